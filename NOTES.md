@@ -1,0 +1,36 @@
+# Notes
+
+## Open questions about the spec
+
+1. **Should a stretch run on past its last supporter?** The brief asks for the longest stretch that reaches the share, so ours does. If the supporters have frontage to spare, it takes in the lots beside them, and those owners are charged although they didn't sign. One signed lot also qualifies by itself, since the brief sets no least length.
+2. **Which of two equally long stretches wins?** The one with more signed frontage, and then the one nearer the start of the list.
+3. **What becomes of a signature when the charge changes?** It lapses, even if the charge goes down, and the owner is asked again.
+4. **Does a road have two sides?** The brief has one list in order, so the app has one row of lots. A clerk with lots on both sides lists them in the order that they're passed.
+5. **Is a share ever an exact fraction?** It's a percentage with two decimals, so two thirds has to be entered as 66.66 or 66.67.
+6. **Who speaks for a lot with several owners?** Whoever has the one email address that the clerk lists for it.
+
+## Rules that must always hold
+
+Who may see and do what:
+
+- A visitor sees only the sign-in form. Anyone can join, with a code that's mailed to them.
+- A lot belongs to whoever signs in with the email address that the clerk listed for it.
+- An owner sees a petition only if it has been opened and they own a lot on that road.
+- Neighbors see each lot's address, owner, frontage and charge, and whether it's signed. They never see an owner's email address, and can't tell a decline from silence.
+- Only a clerk can start, change, open, certify or close a petition. Clerks see every petition, answer and email address. An admin is a clerk who can also give roles.
+
+Signing:
+
+- Owners sign, decline and withdraw only for their own lots. A clerk can't do it for them.
+- Owners answer only while the petition is open.
+- A signature counts only for the lot and the charge that its owner saw. If the lot is corrected or the cost per foot changes, it lapses, and changing them back doesn't revive it.
+- Silence, a decline, a withdrawal and a lapsed signature all count as no.
+
+The stretch:
+
+- A stretch skips no lots, and qualifies when its signed frontage is at least the required share of its whole frontage. Nothing is rounded in that test.
+- The stretch that's drawn is the longest that qualifies, in feet, even when the whole road doesn't.
+- A clerk certifies only the stretch that they saw, and only if it's the longest that qualifies at that moment. So certification fails if a withdrawal has left it short.
+- Once a petition is certified or closed, nothing about it changes.
+- A lot is charged its frontage times the cost per foot, to the nearest cent, and only if it's in the certified stretch.
+- No lot is listed twice in a petition.
