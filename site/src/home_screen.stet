@@ -1,0 +1,52 @@
+// The first screen lists every petition for a clerk, and an owner's own roads for anyone else.
+import icons { Icon }
+import ../../share/measures { dollars, percent }
+import ../../src/account
+import ../../src/roads { Road }
+import ./layout { Shell }
+import ./terms_forms { NewPetitionDialog }
+
+view Home() at "/" in Shell {
+  live listed = await Server.roads.list()
+  live is_clerk = await Server.account.is_clerk()
+  var is_starting = false
+
+  <header>
+    <h1>"Petitions"</h1>
+    if @is_clerk {
+      <button class="primary" on.click={@is_starting = true}>
+        <Icon name={icons.plus}/>
+        "New petition"
+      </button>
+    }
+  </header>
+  if @listed.is_empty() { <NoPetitions is_clerk={@is_clerk}/> }
+  for road in @listed { <RoadCard road={road}/> }
+  if @is_starting { <NewPetitionDialog on.close={@is_starting = false}/> }
+}
+
+view NoPetitions(is_clerk: Bool) {
+  <div class="empty">
+    <Icon name={icons.route}/>
+    if is_clerk {
+      <h2>"There are no petitions yet"</h2>
+      <p>"Start one, list the lots along the road, and then open it for signatures."</p>
+    } else {
+      <h2>"No petition lists a lot of yours"</h2>
+      <p>
+        "Lots are matched by email address. If your road has a petition, ask the county tax clerk to list the address that you sign in with."
+      </p>
+    }
+  </div>
+}
+
+view RoadCard(road: Road) {
+  live terms = road.terms
+
+  <article class="card stack road-card">
+    <h2>{@terms.road}</h2>
+    <p class="muted">
+      "{dollars(@terms.cost_per_foot)} a foot · {percent(@terms.required_share)} support required"
+    </p>
+  </article>
+}

@@ -1,0 +1,54 @@
+// The forms for a petition's terms.
+import editing { Draft }
+import widgets/dialog
+import ../../src/petition { Terms }
+import ../../src/petitions
+import ./layout { Field }
+
+pub view NewPetitionDialog(on.close) {
+  var draft = Draft<Terms>.blank()
+
+  <dialog.Dialog aria-label="New petition" on.close={on.close()}>
+    <form
+      edits={edit @draft}
+      key={1}
+      on.submit={
+        _ = await Server.petitions.create(form)
+        on.close()
+      }
+    >
+      <h2>"New petition"</h2>
+      <TermsFields terms={edit @draft}/>
+      <footer>
+        <button type="button" on.click={on.close()}>"Cancel"</button>
+        <button class="primary">"Start the petition"</button>
+      </footer>
+    </form>
+  </dialog.Dialog>
+}
+
+view TermsFields(edit terms: Draft<Terms>) {
+  <Field label="Road" value={edit @terms.road} required autofocus/>
+  <div class="field-pair">
+    <Field
+      label="Cost per foot ($)"
+      hint="Charged on each foot of frontage."
+      inputmode="decimal"
+      value={edit @terms.cost_per_foot}
+      required
+    />
+    <Field
+      label="Support required (%)"
+      hint="Of the stretch's frontage."
+      inputmode="decimal"
+      value={edit @terms.required_share}
+      required
+    />
+  </div>
+  <div>
+    <label>
+      "Note to owners (optional)"
+      <textarea rows="3" value={edit @terms.description}></textarea>
+    </label>
+  </div>
+}
