@@ -10,6 +10,16 @@ pub type Frontage = Feet where 0 < it <= 100_000, "Enter a frontage above 0, up 
 pub type CostPerFoot = Usd where 0 < it <= 100_000, "Enter a cost above $0, up to $100,000."
 pub type Share = Percent where 0 < it <= 100, "Enter a share above 0%, up to 100%."
 
+// Returns what a lot pays if it's paved. Half a cent is rounded up.
+pub fn charge(frontage: Frontage, cost_per_foot: CostPerFoot) -> Usd {
+  claim -50 < result.units * 100 - frontage.units * cost_per_foot.units <= 50
+  claim result >= 0
+
+  Usd.units((frontage.units * cost_per_foot.units + 50) / 100)
+}
+
+expect [charge(100, 42.50), charge(80.25, 42.50), charge(0.01, 0.49)] == [4250, 3410.63, 0]
+
 pub fn feet(length: Feet) -> Text { "{without_spare_zeros(length.units)} ft" }
 pub fn percent(share: Percent) -> Text { "{without_spare_zeros(share.units)}%" }
 pub fn dollars(amount: Usd) -> Text { "${with_two_decimals(amount.units)}" }

@@ -14,3 +14,10 @@
 .sign-in-again > .row { order: -1 }
 .sign-in-again::backdrop { background: var(--background) }
 fieldset[name=code] { display: contents }
+
+/* The clerk's list of lots */
+.lot-row { display: flex; flex: 1; align-items: center; gap: .75rem; min-width: 0 }
+.lot-row > div { flex: 1; min-width: 0; overflow-wrap: anywhere }
+.lot-row small { display: block; color: var(--muted-foreground) }
+.lot-row .number { white-space: nowrap }
+.lot-number { display: inline-grid; flex: none; place-items: center; min-width: 1.75rem; height: 1.75rem; border-radius: .375rem; background: var(--muted); font-size: .8125rem; font-weight: 600 }

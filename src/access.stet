@@ -1,6 +1,7 @@
 // Who may see and do what. Queries and mutations get their rows from these functions, and don't
 // test the user themselves.
-import server/backend { User }
+import calls
+import server/backend { Staff, User }
 import ./petition { Petition }
 import ./roles { Role }
 import ./state { State }
@@ -10,4 +11,14 @@ pub fn is_clerk(user: User) -> Bool { user.role >= Role.clerk.rank() }
 // Returns the petitions that the user may see, with their ids, newest first.
 pub fn petitions(db: State, user: User) -> List<(Text, Petition)> {
   if is_clerk(user) { db.petitions.all().to_list().reversed() } else { [] }
+}
+
+// A petition that the user may not see gets the same answer as one that doesn't exist.
+pub fn petition(db: State, user: User, id: Str) -> Petition {
+  if db.petitions.get(id) is some(saved) and is_clerk(user) { return saved }
+  fail calls.not_found("There's no such petition, or it doesn't list a lot of yours.")
+}
+
+pub fn petition_to_change(db: State, clerk: Staff, id: Str) -> Petition {
+  petition(db, User.of_staff(clerk), id)
 }

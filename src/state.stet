@@ -4,7 +4,7 @@ import unicode
 import server/members
 import server/saved_state
 import server/store
-import ./petition { Petition }
+import ./petition { address_key, Petition }
 import ./roles { Role }
 
 // A form shows the message that follows each `where`.
@@ -65,5 +65,16 @@ pub State is saved_state.Stored {
     only_clerks = petitions.all_changes(before.petitions, (_, _, _) => is_clerk)
     kept_only_clerks = tx.keeps_rule("only a clerk can change a petition", only_clerks)
     proved require kept_only_clerks
+
+    no_repeats = petitions.all_new_values(
+      before.petitions,
+      saved => saved.lots,
+      lots => {
+        Set.of(lots.map(lot => lot.id)).size == lots.size
+          and Set.of(lots.map(lot => address_key(lot.details.address))).size == lots.size
+      },
+    )
+
+    tx.guard_rule("no lot is listed twice", no_repeats)
   }
 }

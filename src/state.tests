@@ -1,5 +1,7 @@
 // These tests break each rule in `State.rules` on purpose. The mutations never do, so nothing else
 // would notice if a rule were weakened or removed.
+import ./lots { lot_of }
+import ./petition { Lot }
 import ./petitions { quarry_terms }
 
 fn sample_state() -> State {
@@ -8,7 +10,12 @@ fn sample_state() -> State {
     sample.accounts.put(id, Account("Someone", "{id}@example.com"))
   }
 
-  sample.petitions.put("quarry", Petition { terms: quarry_terms })
+  lots: List<Lot> = [
+    Lot { id: 1, revision: 1, details: lot_of("ann", 1, 100) },
+    Lot { id: 2, revision: 2, details: lot_of("bo", 2, 50) },
+  ]
+
+  sample.petitions.put("quarry", Petition { terms: quarry_terms, lots, counter: 2 })
   sample
 }
 
@@ -19,6 +26,11 @@ fn broken_rule(before: State, user_id: Str, make_edit: fn(edit State)) -> Text? 
   make_edit(edit after)
   saved_state.run_rules(before, after, edit tx)
   tx.broken_rule.map(broken => "{broken.text()}")
+}
+
+// Returns the rule that stops a clerk from making this edit to the petition.
+fn clerk_breaks(before: State, make_edit: fn(edit Petition)) -> Text? {
+  broken_rule(before, "clerk", db => { _ = db.petitions.update("quarry", make_edit) })
 }
 
 test "nobody can give an account someone else's address" {
@@ -32,4 +44,13 @@ test "only a clerk can change a petition" {
   expect broken_rule(sample_state(), "clerk", db => db.petitions.put("mill", another)) is none
   expect broken_rule(sample_state(), "ann", db => db.petitions.put("mill", another))
     == "only a clerk can change a petition"
+}
+
+test "no lot is listed twice" {
+  repeat = each(
+    Lot { id: 1, revision: 3, details: lot_of("cy", 3, 10) },
+    Lot { id: 3, revision: 3, details: lot_of("cy", 1, 10) },
+  )
+
+  expect clerk_breaks(sample_state(), saved => saved.lots.push(repeat)) == "no lot is listed twice"
 }

@@ -44,7 +44,7 @@ view RoadCard(road: Road) {
   live terms = road.terms
 
   <article class="card stack road-card">
-    <h2>{@terms.road}</h2>
+    <h2><a href="/petitions/{road.id}">{@terms.road}</a></h2>
     <p class="muted">
       "{dollars(@terms.cost_per_foot)} a foot · {percent(@terms.required_share)} support required"
     </p>

@@ -1,5 +1,6 @@
 // The forms for a petition's terms.
 import editing { Draft }
+import router
 import widgets/dialog
 import ../../src/petition { Terms }
 import ../../src/petitions
@@ -13,8 +14,8 @@ pub view NewPetitionDialog(on.close) {
       edits={edit @draft}
       key={1}
       on.submit={
-        _ = await Server.petitions.create(form)
-        on.close()
+        id = await Server.petitions.create(form)
+        router.push("/petitions/{id}?tab=lots")
       }
     >
       <h2>"New petition"</h2>

@@ -1,0 +1,122 @@
+import email { Email }
+import test_tabs { BrowserTab, css }
+import server/scenarios { TestClient }
+import ../share/measures { Frontage }
+import ./account { joined }
+import ./main { play }
+import ./petitions { new_clerk, quarry_terms }
+
+// Returns the lot at that number on Quarry Road, whose owner is `joined(name)`.
+pub fn lot_of(name: Str, number: Int, frontage: Frontage) -> LotDetails {
+  email = Email.read("{name}@example.com")
+  LotDetails { address: "{number} Quarry Rd", owner: name, email, frontage }
+}
+
+// Returns the id of a petition that isn't open yet. Its lots' ids and numbers count from 1.
+pub fn drafted(clerk: TestClient, owners: [(Str, Frontage)]) -> Text {
+  id = clerk.send(Server.petitions.create(quarry_terms))
+  for i, (name, frontage) in owners {
+    clerk.send(Server.lots.add(id, lot_of(name, i + 1, frontage)))
+  }
+
+  id
+}
+
+pub fn correct_lot(clerk: TestClient, id: Str, position: Int, details: LotDetails) {
+  lot = copy clerk.send(Server.lots.list(id))[position]
+  _ = clerk.send(Server.lots.correct(id, lot.id, Edit.of(lot.details, details)))
+}
+
+pub fn listed_owners(clerk: TestClient, id: Str) -> List<Text> {
+  clerk.send(Server.lots.list(id)).map(lot => lot.details.owner)
+}
+
+fn add_by_form(tab: BrowserTab, address: Str, owner: Str, email: Str, frontage: Str) {
+  tab.type("Address or parcel number", address)
+  tab.type("Owner", owner)
+  tab.type("Owner's email", email)
+  tab.type("Frontage (feet)", frontage)
+  tab.click("Add lot")
+}
+
+test "a clerk adds, corrects and removes lots" with scenarios, test_tabs {
+  play(() => {
+    clerk = new_clerk()
+    tab = clerk.open_tab("/petitions/{drafted(clerk, [])}?tab=lots")
+    add_by_form(tab, "1 Quarry Rd", "Ann", "ann@example.com", "120.5")
+    add_by_form(tab, "2 Quarry Rd", "Bo", "", "80")
+    expect tab.texts(css(".lot-row small"))
+      == ["Ann · ann@example.com", "Bo · no email, so can't sign"]
+    expect tab.has_text(css("main"), "2 lots and 200.5 ft in all.")
+
+    tab.click("Correct 2 Quarry Rd")
+    tab.type(css("dialog input[inputmode=decimal]"), "85")
+    tab.click("Save")
+    expect tab.texts(css(".lot-row .number")) == ["120.5 ft", "85 ft"]
+
+    tab.click("Remove 1 Quarry Rd")
+    tab.click("Remove")
+    expect tab.texts(css(".lot-row strong")) == ["2 Quarry Rd"]
+    expect tab.texts(css(".lot-row .lot-number")) == ["1"]
+  })
+}
+
+test "a repeated address or an impossible frontage is explained" with scenarios, test_tabs {
+  play(() => {
+    clerk = new_clerk()
+    tab = clerk.open_tab("/petitions/{drafted(clerk, [("ann", 100)])}?tab=lots")
+    add_by_form(tab, "1  quarry RD", "Bo", "", each("0", "-5", "100001"))
+    expect tab.is_visible("Enter a frontage above 0, up to 100,000 feet.")
+    add_by_form(tab, "1 quarry RD", "Bo", "", "80")
+    expect tab.has_text(css("main"), "1 quarry RD is already listed.")
+    expect tab.count(css(".lot-row")) == 1
+  })
+}
+
+test "a lot can be moved anywhere, but not next to one that has gone" with scenarios {
+  play(() => {
+    clerk = new_clerk()
+    id = drafted(clerk, [("ann", 100), ("bo", 100), ("cy", 100)])
+    clerk.send(Server.lots.move(id, 1, 3))
+    expect listed_owners(clerk, id) == ["bo", "ann", "cy"]
+    clerk.send(Server.lots.move(id, 2, none))
+    clerk.send(Server.lots.move(id, 2, 2))
+    expect clerk.send(Server.lots.move(id, 1, 9)) fails e and e.kind is :not_found
+    expect listed_owners(clerk, id) == ["ann", "cy", "bo"]
+  })
+}
+
+test "a lot is moved with the keys" with scenarios, test_tabs {
+  play(() => {
+    clerk = new_clerk()
+    id = drafted(clerk, [("ann", 100), ("bo", 100), ("cy", 100)])
+    tab = clerk.open_tab("/petitions/{id}?tab=lots")
+    tab.click("Move 1 Quarry Rd")
+    tab.press("arrowdown")
+    tab.press("enter")
+    expect tab.texts(css(".lot-row strong")) == ["2 Quarry Rd", "1 Quarry Rd", "3 Quarry Rd"]
+    expect listed_owners(clerk, id) == ["bo", "ann", "cy"]
+  })
+}
+
+test "a clerk can't overwrite or remove a correction that they haven't seen" with scenarios {
+  play(() => {
+    (clerk, deputy) = (new_clerk(), new_clerk("deputy"))
+    id = drafted(clerk, [("ann", 100)])
+    seen = copy clerk.send(Server.lots.list(id))[0]
+    correct_lot(deputy, id, 0, lot_of("bo", 1, 100))
+    late = Server.lots.correct(id, 1, Edit.of(seen.details, lot_of("ann", 1, 90)))
+    expect clerk.send(late) fails e and e.code == "changed_elsewhere"
+    expect clerk.send(Server.lots.remove(id, Seen.of(seen))) fails e
+      and e.code == "changed_elsewhere"
+    expect listed_owners(clerk, id) == ["bo"]
+  })
+}
+
+test "an owner can't list or change lots" with scenarios {
+  play(() => {
+    (ann, id) = (joined("ann"), drafted(new_clerk(), [("ann", 100)]))
+    expect ann.send(Server.lots.list(id)) fails e and e.kind is :forbidden
+    expect ann.send(Server.lots.add(id, lot_of("ann", 2, 900))) fails e and e.kind is :forbidden
+  })
+}
