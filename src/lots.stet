@@ -2,6 +2,7 @@
 import calls { Edit, Seen }
 import server/backend { Staff, User }
 import ./access
+import ./pasted_lots
 import ./petition { Lot, LotDetails }
 import ./state { State }
 
@@ -13,6 +14,18 @@ export mutation add(clerk: Staff, edit db: State, id: Text, details: LotDetails)
   var saved = access.petition_to_change(db, clerk, id)
   saved.add_lot(details)
   db.petitions.put(id, saved)
+}
+
+// Adds all of the lots at the end of the road, or else none. Returns how many there were.
+export mutation paste(clerk: Staff, edit db: State, id: Text, text: Text) -> Int {
+  var saved = access.petition_to_change(db, clerk, id)
+  pasted = pasted_lots.read(text)
+  for details in pasted {
+    saved.add_lot(details) catch refusal { fail calls.invalid(refusal.message, field: "text") }
+  }
+
+  db.petitions.put(id, saved)
+  pasted.size
 }
 
 export mutation correct(

@@ -73,6 +73,32 @@ test "a repeated address or an impossible frontage is explained" with scenarios,
   })
 }
 
+test "pasted lots are all added, or else none is" with scenarios, test_tabs {
+  play(() => {
+    clerk = new_clerk()
+    id = drafted(clerk, [("ann", 100)])
+    tab = clerk.open_tab("/petitions/{id}?tab=lots")
+    tab.type("Lots to add", "2 Quarry Rd,bo,,80\n1 Quarry Rd,cy,,90")
+    tab.click("Add these lots")
+    expect tab.is_visible("1 Quarry Rd is already listed.") and listed_owners(clerk, id) == ["ann"]
+
+    tab.type("Lots to add", "2 Quarry Rd,bo,,80\n3 Quarry Rd,cy,,90")
+    tab.click("Add these lots")
+    expect tab.is_visible("Added 2 lots.") and listed_owners(clerk, id) == ["ann", "bo", "cy"]
+  })
+}
+
+test "a petition takes 300 lots, and no more" with scenarios {
+  play(() => {
+    clerk = new_clerk()
+    id = drafted(clerk, [])
+    lines: List<Text> = List.filled_by(300, i => "{i} Elm,Ann,,50")
+    expect clerk.send(Server.lots.paste(id, lines.join("\n"))) == 300
+    expect clerk.send(Server.lots.add(id, lot_of("bo", 1, 50))) fails e
+      and e.message == "A petition can list up to 300 lots."
+  })
+}
+
 test "a lot can be moved anywhere, but not next to one that has gone" with scenarios {
   play(() => {
     clerk = new_clerk()

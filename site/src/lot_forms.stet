@@ -1,6 +1,7 @@
 // The forms that add and correct lots.
 import editing { Draft }
 import widgets/dialog
+import widgets/toasts
 import ../../src/lots
 import ../../src/petition { Lot, LotDetails }
 import ../../src/roads { Road }
@@ -23,6 +24,35 @@ pub view NewLotForm(id: Text) {
     <Field label="Address or parcel number" id="new-address" value={edit @draft.address} required/>
     <OwnerAndFrontageFields lot={edit @draft}/>
     <button>"Add lot"</button>
+  </form>
+}
+
+pub view PasteLotsForm(id: Text) {
+  <form
+    class="card"
+    key={id}
+    on.submit={
+      count = await Server.lots.paste(id, form)
+      form.reset()
+      toasts.show("Added {count.with_noun("lot", "lots")}.", kind: :success)
+    }
+  >
+    <h2>"Or paste from a spreadsheet"</h2>
+    <div class="field">
+      <label>
+        "Lots to add"
+        <textarea
+          name="text"
+          rows="3"
+          placeholder="12 Quarry Rd, Ann Lee, ann@example.com, 120"
+          required
+        ></textarea>
+      </label>
+      <small class="muted">
+        "One lot to a line, in order: address, owner, email and frontage."
+      </small>
+    </div>
+    <button>"Add these lots"</button>
   </form>
 }
 

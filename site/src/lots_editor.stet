@@ -7,7 +7,7 @@ import ../../share/measures { feet }
 import ../../src/lots
 import ../../src/petition { Lot }
 import ../../src/roads { Road }
-import ./lot_forms { CorrectLotDialog, NewLotForm }
+import ./lot_forms { CorrectLotDialog, NewLotForm, PasteLotsForm }
 
 pub view LotsEditor(road: Road) {
   live saved = Server.lots.list(road.id)
@@ -17,7 +17,7 @@ pub view LotsEditor(road: Road) {
       <h2>"Lots, in order along the road"</h2>
       if @saved is some(listed) { <LotList road={road} saved={listed}/> }
     </div>
-    <div class="stack"><NewLotForm id={road.id}/></div>
+    <div class="stack"><NewLotForm id={road.id}/><PasteLotsForm id={road.id}/></div>
   </div>
 }
 

@@ -1,0 +1,55 @@
+// Reads lots that a clerk has pasted from a spreadsheet or a CSV file. Each line has an address, an
+// owner, an email address and a frontage.
+import calls
+import csv
+import email { Email }
+import unicode
+import ../share/measures { Feet, Frontage }
+import ./petition { Address, LotDetails, OwnerName }
+
+// Fails at the first line that can't be read, since to leave one out would skip a lot.
+pub fn read(text: Str) -> List<LotDetails> {
+  var reader = csv.reader(text, if text.has('\t') { '\t' } else { ',' }), lots = List<LotDetails>()
+  while (reader.next() catch problem { fail at_line(problem.line, "Check its quotation marks.") }) {
+    cells = reader.row.map(cell => Text(unicode.trim(cell)))
+    if cells.all(cell => cell.is_empty()) or (lots.is_empty() and is_heading(cells)) { continue }
+    lots.push(read_lot(reader.line, cells))
+  }
+
+  if lots.is_empty() { fail calls.invalid("Paste at least one lot.", field: "text") }
+  lots
+}
+
+// This is strict, so that a first lot with a mistake in it isn't taken for a heading.
+fn is_heading(cells: [Text]) -> Bool {
+  cells.last() is some(last) and last.lower_ascii().starts_with("frontage")
+}
+
+fn read_lot(line: Int, cells: [Text]) -> LotDetails {
+  [address, owner, typed_email, frontage] =
+    cells else fail at_line(line, "It needs four columns: address, owner, email and frontage.")
+  email = Email.read(typed_email)
+  if email is none and not typed_email.is_empty() {
+    fail at_line(line, "Its email address doesn't look right.")
+  }
+
+  LotDetails {
+    address: Address.of(address)
+      else fail at_line(line, "It needs an address of up to 80 characters."),
+    owner: OwnerName.of(owner)
+      else fail at_line(line, "It needs an owner of up to 100 characters."),
+    email,
+    frontage: read_frontage(frontage)
+      else fail at_line(line, "Its frontage should be a number of feet, such as 120 or 87.5."),
+  }
+}
+
+// A comma may only mark thousands, so that 80,5 isn't read as 805.
+fn read_frontage(cell: Str) -> Frontage? {
+  if cell.cut(',').1 is some(rest) and rest.cut('.').0.size != 3 { return none }
+  Frontage.of(try Feet.read(cell.replace(",", "")))
+}
+
+fn at_line(line: Int, problem: Str) -> calls.CallError {
+  calls.invalid("Line {line} can't be read. {problem}", field: "text")
+}

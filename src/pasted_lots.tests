@@ -1,0 +1,33 @@
+fn summary(text: Str) -> List<Text> {
+  read(text).map(lot => "{lot.address}|{lot.owner}|{lot.email?.local_part else ""}|{lot.frontage}")
+}
+
+test "cells from a spreadsheet are read, without their heading or blank rows" {
+  text = "Address\tOwner\tEmail\tFrontage (ft)\r\n1 Elm\tLee, Ann\tann@example.com\t1,200.5\r\n\t\t\t\r\n2 Elm\t Bo \t\t80\r\n"
+  expect summary(text) == ["1 Elm|Lee, Ann|ann|1200.50", "2 Elm|Bo||80.00"]
+}
+
+test "CSV is read, with its quotes" {
+  expect summary(`1 Elm,"Lee, Ann", ann@example.com, 75`) == ["1 Elm|Lee, Ann|ann|75.00"]
+}
+
+test "a line that can't be read is named, and never skipped" {
+  bad = each(
+    "2 Elm,Bo,80",
+    "2 Elm,Bo,,8o",
+    "2 Elm,Bo,,0",
+    "2 Elm,Bo,,80.125",
+    `2 Elm,Bo,,"80,5"`,
+    "2 Elm,Bo,bo.example.com,80",
+    ",Bo,,80",
+    "2 Elm,,,80",
+    `"2 Elm,Bo,,80`,
+  )
+
+  expect read("{bad}\n") fails e and e.message.starts_with("Line 1 can't be read.")
+  expect read("1 Elm,Ann,,75\n{bad}") fails e and e.message.starts_with("Line 2 can't be read.")
+}
+
+test "no text makes it panic" (text: Text) {
+  _ = read(text) catch _ { [] }
+}
