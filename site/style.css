@@ -21,3 +21,8 @@ fieldset[name=code] { display: contents }
 .lot-row small { display: block; color: var(--muted-foreground) }
 .lot-row .number { white-space: nowrap }
 .lot-number { display: inline-grid; flex: none; place-items: center; min-width: 1.75rem; height: 1.75rem; border-radius: .375rem; background: var(--muted); font-size: .8125rem; font-weight: 600 }
+
+/* A petition's overview */
+.overview { --gap: 1.5rem }
+.overview > * { --gap: .75rem }
+.description { max-width: 70ch; white-space: pre-line; overflow-wrap: anywhere }

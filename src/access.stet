@@ -2,20 +2,29 @@
 // test the user themselves.
 import calls
 import server/backend { Staff, User }
-import ./petition { Petition }
+import ./petition { Lot, Petition }
 import ./roles { Role }
 import ./state { State }
 
 pub fn is_clerk(user: User) -> Bool { user.role >= Role.clerk.rank() }
 
+pub fn owns(db: State, user: User, lot: Lot) -> Bool { db.is_owner(user.id, lot) }
+
+fn may_see(db: State, user: User, saved: Petition) -> Bool {
+  is_clerk(user) or (saved.stage is not :draft and saved.lots.any(lot => owns(db, user, lot)))
+}
+
 // Returns the petitions that the user may see, with their ids, newest first.
 pub fn petitions(db: State, user: User) -> List<(Text, Petition)> {
-  if is_clerk(user) { db.petitions.all().to_list().reversed() } else { [] }
+  if is_clerk(user) { return db.petitions.all().to_list().reversed() }
+  account = db.accounts.get(user.id) else return []
+  listing_them = db.petitions.all_with_key(it => it.owner, account.email).to_list()
+  listing_them.filter(((_, saved)) => may_see(db, user, saved)).reversed()
 }
 
 // A petition that the user may not see gets the same answer as one that doesn't exist.
 pub fn petition(db: State, user: User, id: Str) -> Petition {
-  if db.petitions.get(id) is some(saved) and is_clerk(user) { return saved }
+  if db.petitions.get(id) is some(saved) and may_see(db, user, saved) { return saved }
   fail calls.not_found("There's no such petition, or it doesn't list a lot of yours.")
 }
 

@@ -54,6 +54,7 @@ export mutation move(clerk: Staff, edit db: State, id: Text, lot_id: Int, before
 export mutation remove(clerk: Staff, edit db: State, id: Text, seen: Seen<Lot>) {
   var saved = access.petition_to_change(db, clerk, id)
   position = saved.position_of(seen.value.id)
-  seen.check_unchanged(saved.lots.remove(position))
+  seen.check_unchanged(saved.lots[position])
+  saved.remove_lot(position)
   db.petitions.put(id, saved)
 }

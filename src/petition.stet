@@ -31,9 +31,30 @@ pub data LotDetails { address: Address, owner: OwnerName, email: Email?, frontag
 // A lot's `revision` changes whenever its owner would need to look at it again.
 pub data Lot { key id: Int, revision: Int, details: LotDetails }
 
-// `lots` are in order along the road. Their ids and revisions come from `counter`, so none is ever
-// used twice.
-pub data Petition { terms: Terms, lots: List<Lot> = [], counter: Int = 0 }
+// Addresses that differ only in case belong to the same account.
+pub fn email_key(email: Str) -> Text { unicode.lower(email) }
+
+pub fn Lot.owner_email(self) -> Text? { email_key("{try @details.email}") }
+
+pub type Stage = draft | open
+
+// `lots` are in order along the road. `revision` goes up with each change to them or to the terms.
+// Lots take their ids and revisions from it, so none is ever used twice.
+pub data Petition { terms: Terms, lots: List<Lot> = [], revision: Int = 0, stage: Stage = :draft }
+
+pub fn Petition.owner_emails(self) -> Set<Text> {
+  Set.of(@lots.filter_map(lot => lot.owner_email()))
+}
+
+// A new cost changes every lot's charge, so every owner has to look again.
+pub fn Petition.set_terms(edit self, terms: Terms) {
+  @revision += 1
+  if terms.cost_per_foot != @terms.cost_per_foot {
+    for edit lot in @lots { lot.revision = @revision }
+  }
+
+  @terms = terms
+}
 
 pub fn Petition.position_of(self, lot_id: Int) -> Size {
   @lots.find_where(lot => lot.id == lot_id)
@@ -45,16 +66,21 @@ pub fn Petition.add_lot(edit self, details: LotDetails) {
     fail calls.invalid("A petition can list up to {max_lots} lots.")
   }
 
-  @counter += 1
-  @check_unlisted(details.address, @counter)
-  @lots.push(Lot { id: @counter, revision: @counter, details })
+  @revision += 1
+  @check_unlisted(details.address, @revision)
+  @lots.push(Lot { id: @revision, revision: @revision, details })
 }
 
 pub fn Petition.correct_lot(edit self, position: Size, details: LotDetails) {
   id = @lots[position].id
   @check_unlisted(details.address, id)
-  @counter += 1
-  @lots[position] = Lot { id, revision: @counter, details }
+  @revision += 1
+  @lots[position] = Lot { id, revision: @revision, details }
+}
+
+pub fn Petition.remove_lot(edit self, position: Size) {
+  _ = @lots.remove(position)
+  @revision += 1
 }
 
 // Puts a lot just before another, or else at the end of the road.
@@ -63,6 +89,7 @@ pub fn Petition.move_lot(edit self, lot_id: Int, before_id: Int?) {
   lot = @lots.remove(@position_of(lot_id))
   position = if before_id is some(id) { @position_of(id) } else { @lots.size }
   @lots.insert(position, lot)
+  @revision += 1
 }
 
 fn Petition.check_unlisted(self, address: Str, lot_id: Int) {

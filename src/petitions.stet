@@ -1,5 +1,7 @@
 // What a clerk does to a petition as a whole.
+import calls { Edit, Seen }
 import server/backend { Staff, Tx }
+import ./access
 import ./petition { Petition, Terms }
 import ./state { State }
 
@@ -8,4 +10,37 @@ export mutation create(_: Staff, edit db: State, edit tx: Tx, terms: Terms) -> T
   id = tx.new_id()
   db.petitions.insert(id, Petition { terms })
   id
+}
+
+export mutation set_terms(clerk: Staff, edit db: State, id: Text, change: Edit<Terms>) -> Terms {
+  var saved = access.petition_to_change(db, clerk, id)
+  terms = change.over(saved.terms)
+  if terms == saved.terms { return terms }
+
+  saved.set_terms(terms)
+  db.petitions.put(id, saved)
+  terms
+}
+
+// Shows the petition to its owners, as the clerk last saw it.
+export mutation open(clerk: Staff, edit db: State, id: Text, seen_revision: Seen<Int>) {
+  var saved = access.petition_to_change(db, clerk, id)
+  if saved.stage is not :draft { fail calls.invalid("This petition is already open.") }
+  seen_revision.check_unchanged(saved.revision)
+  if saved.owner_emails().size == 0 {
+    fail calls.invalid("Nobody could sign yet. List a lot with its owner's email address first.")
+  }
+
+  saved.stage = :open
+  db.petitions.put(id, saved)
+}
+
+export mutation delete_draft(clerk: Staff, edit db: State, id: Text, seen_revision: Seen<Int>) {
+  saved = access.petition_to_change(db, clerk, id)
+  if saved.stage is not :draft {
+    fail calls.invalid("This petition has been opened, so it can't be deleted.")
+  }
+
+  seen_revision.check_unchanged(saved.revision)
+  db.petitions.remove(id)
 }

@@ -1,8 +1,11 @@
 import test_tabs { css, open_tab }
-import server/scenarios { TestClient }
+import server/scenarios { TestClient, becomes_true }
+import ../share/measures { CostPerFoot, Frontage }
 import ./account { join_by_form, joined }
+import ./lots { drafted, lot_of }
 import ./main { play }
 import ./people { invited }
+import ./roads
 
 pub const quarry_terms = Terms {
   road: "Quarry Road",
@@ -12,6 +15,22 @@ pub const quarry_terms = Terms {
 }
 
 pub fn new_clerk(name: Str = "clerk") -> TestClient { invited(name, :clerk).0 }
+
+// Returns the id of a petition that's open for signatures.
+pub fn opened(clerk: TestClient, owners: [(Str, Frontage)]) -> Text {
+  id = drafted(clerk, owners)
+  clerk.send(Server.petitions.open(id, seen_revision(clerk, id)))
+  id
+}
+
+pub fn seen_revision(clerk: TestClient, id: Str) -> Seen<Int> {
+  Seen.of(clerk.send(Server.roads.one(id)).revision)
+}
+
+pub fn set_cost(clerk: TestClient, id: Str, cost_per_foot: CostPerFoot) {
+  terms = clerk.send(Server.roads.one(id)).terms
+  _ = clerk.send(Server.petitions.set_terms(id, Edit.of(terms, Terms { ..terms, cost_per_foot })))
+}
 
 test "a clerk starts a petition, and is told what's wrong with its terms"
     with scenarios, test_tabs {
@@ -48,5 +67,57 @@ test "someone who joins is told why they see no petitions, and can sign out of e
     expect tab.is_visible("No petition lists a lot of yours")
     open_tab("/").click("Sign out")
     expect tab.is_visible("Sign in")
+  })
+}
+
+test "an owner sees a petition once the clerk opens it" with scenarios, test_tabs {
+  play(() => {
+    (clerk, ann) = (new_clerk(), joined("ann"))
+    id = drafted(clerk, [("ann", 100)])
+    (office, home) = (clerk.open_tab("/petitions/{id}"), ann.open_tab("/"))
+    expect home.is_visible("No petition lists a lot of yours")
+    expect ann.send(Server.roads.one(id)) fails e and e.kind is :not_found
+
+    office.click("Open for signatures")
+    office.click("Open it")
+    expect becomes_true(15s, () => home.is_visible("Quarry Road"))
+    home.click("Quarry Road")
+    expect home.is_visible("Taking signatures") and not home.is_visible("Edit terms")
+  })
+}
+
+test "a petition isn't opened if nobody could sign it, or if it has changed unseen" with scenarios {
+  play(() => {
+    clerk = new_clerk()
+    id = drafted(clerk, [])
+    opening = Server.petitions.open(id, seen_revision(clerk, id))
+    expect clerk.send(opening) fails e and e.message.starts_with("Nobody could sign yet.")
+    clerk.send(Server.lots.add(id, lot_of("ann", 1, 100)))
+    expect clerk.send(opening) fails e and e.code == "changed_elsewhere"
+  })
+}
+
+test "a draft can be deleted, but an open petition can't" with scenarios, test_tabs {
+  play(() => {
+    clerk = new_clerk()
+    (draft_id, open_id) = (drafted(clerk, []), opened(clerk, [("ann", 100)]))
+    tab = clerk.open_tab("/petitions/{draft_id}")
+    tab.click("Delete draft")
+    tab.click("Delete")
+    expect tab.address() == "/" and tab.texts(css(".road-card .stage")) == ["Taking signatures"]
+    expect clerk.send(Server.petitions.delete_draft(open_id, seen_revision(clerk, open_id))) fails e
+      and e.message == "This petition has been opened, so it can't be deleted."
+  })
+}
+
+test "a clerk edits the terms" with scenarios, test_tabs {
+  play(() => {
+    clerk = new_clerk()
+    tab = clerk.open_tab("/petitions/{drafted(clerk, [])}")
+    tab.click("Edit terms")
+    tab.type("Cost per foot ($)", "50")
+    tab.type("Support required (%)", "66.67")
+    tab.click("Save")
+    expect tab.is_visible("$50.00 a foot · 66.67% support required")
   })
 }

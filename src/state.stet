@@ -1,10 +1,9 @@
 // What the server saves, and the rules that every change has to follow. Rows are held in memory,
 // and each change is synced to a log on disk before the reply is sent.
-import unicode
 import server/members
 import server/saved_state
 import server/store
-import ./petition { address_key, Petition }
+import ./petition { address_key, email_key, Lot, Petition }
 import ./roles { Role }
 
 // A form shows the message that follows each `where`.
@@ -18,12 +17,18 @@ pub fn Account.new(name: UserName, email: Str) -> Account {
   Account { name, email: email_key(email) }
 }
 
-// Addresses that differ only in case belong to the same account.
-pub fn email_key(email: Str) -> Text { unicode.lower(unicode.trim(email)) }
+// `owner` finds the petitions that list a lot under an email address.
+pub data PetitionIndexes { owner: store.Index<Text> }
+
+pub PetitionIndexes is store.Indexes<Text, Petition> {
+  fn add_keys(edit self, _id: Text, saved: Petition) {
+    for email in saved.owner_emails() { @owner.add(email) }
+  }
+}
 
 pub type State {
   pub accounts: store.Table<Text, Account> = store.Table(),  // by user id
-  pub petitions: store.Table<Text, Petition> = store.Table(),
+  pub petitions: store.Table<Text, Petition, store.InMemory, PetitionIndexes> = store.Table(),
 }
 
 pub State is store.Tables
@@ -66,6 +71,14 @@ pub State is saved_state.Stored {
     kept_only_clerks = tx.keeps_rule("only a clerk can change a petition", only_clerks)
     proved require kept_only_clerks
 
+    stays_open = petitions.all_changes(before.petitions, (_, was, now) => {
+      was?.stage != :open or (now is some(saved) and saved.stage != :draft)
+    })
+
+    kept_open =
+      tx.keeps_rule("a petition that has been opened is never deleted or hidden", stays_open)
+    proved require kept_open
+
     no_repeats = petitions.all_new_values(
       before.petitions,
       saved => saved.lots,
@@ -77,4 +90,12 @@ pub State is saved_state.Stored {
 
     tx.guard_rule("no lot is listed twice", no_repeats)
   }
+}
+
+pub fn State.is_owner(self, user_id: Str, lot: Lot) -> Bool {
+  // The rules and the code both call this, so only its claim would notice a mistake in it.
+  claim result == (@accounts.row(user_id) is some(account) and lot.owner_email() == account.email)
+
+  email = lot.owner_email() else return false
+  @accounts.get(user_id)?.email == email
 }

@@ -1,7 +1,6 @@
 // These tests break each rule in `State.rules` on purpose. The mutations never do, so nothing else
 // would notice if a rule were weakened or removed.
 import ./lots { lot_of }
-import ./petition { Lot }
 import ./petitions { quarry_terms }
 
 fn sample_state() -> State {
@@ -15,7 +14,7 @@ fn sample_state() -> State {
     Lot { id: 2, revision: 2, details: lot_of("bo", 2, 50) },
   ]
 
-  sample.petitions.put("quarry", Petition { terms: quarry_terms, lots, counter: 2 })
+  sample.petitions.put("quarry", Petition { terms: quarry_terms, lots, revision: 2, stage: :open })
   sample
 }
 
@@ -53,4 +52,10 @@ test "no lot is listed twice" {
   )
 
   expect clerk_breaks(sample_state(), saved => saved.lots.push(repeat)) == "no lot is listed twice"
+}
+
+test "a petition that has been opened is never deleted or hidden" {
+  rule = "a petition that has been opened is never deleted or hidden"
+  expect broken_rule(sample_state(), "clerk", db => db.petitions.remove("quarry")) == rule
+  expect clerk_breaks(sample_state(), saved => { saved.stage = :draft }) == rule
 }

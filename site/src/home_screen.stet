@@ -1,8 +1,8 @@
 // The first screen lists every petition for a clerk, and an owner's own roads for anyone else.
 import icons { Icon }
-import ../../share/measures { dollars, percent }
 import ../../src/account
 import ../../src/roads { Road }
+import ./labels { StageBadge, TermsLine }
 import ./layout { Shell }
 import ./terms_forms { NewPetitionDialog }
 
@@ -41,12 +41,13 @@ view NoPetitions(is_clerk: Bool) {
 }
 
 view RoadCard(road: Road) {
-  live terms = road.terms
-
   <article class="card stack road-card">
-    <h2><a href="/petitions/{road.id}">{@terms.road}</a></h2>
-    <p class="muted">
-      "{dollars(@terms.cost_per_foot)} a foot · {percent(@terms.required_share)} support required"
-    </p>
+    <hgroup>
+      <div class="row">
+        <h2><a href="/petitions/{road.id}">{road.terms.road}</a></h2>
+        <StageBadge stage={road.stage}/>
+      </div>
+      <TermsLine terms={road.terms}/>
+    </hgroup>
   </article>
 }

@@ -1,21 +1,47 @@
-// One petition.
-import ../../share/measures { dollars, percent }
+// One petition. Owners get its overview, and clerks get tabs for the rest.
+import widgets/tabs
+import ../../src/account
 import ../../src/roads
+import ./clerk_actions { ClerkActions }
+import ./labels { StageBadge, TermsLine }
 import ./layout { Shell }
 import ./lots_editor { LotsEditor }
+import ./overview { Overview }
 
-view PetitionScreen(id: Text) at "/petitions/{id}" in Shell {
+table Tab  | label: Str {
+  overview | "Overview"
+  lots     | "Edit lots"
+}
+
+view PetitionScreen(id: Text, edit tab: Tab = :overview) at "/petitions/{id}" in Shell {
   live road = await Server.roads.one(id)
-  live terms = @road.terms
+  live is_clerk = await Server.account.is_clerk()
 
-  <title>{@terms.road}</title>
-  <header>
+  <title>{@road.terms.road}</title>
+  <header class="petition-header">
     <hgroup>
-      <h1>{@terms.road}</h1>
-      <p>
-        "{dollars(@terms.cost_per_foot)} a foot · {percent(@terms.required_share)} support required"
-      </p>
+      <div class="row"><h1>{@road.terms.road}</h1><StageBadge stage={@road.stage}/></div>
+      <TermsLine terms={@road.terms}/>
     </hgroup>
+    if @is_clerk { <ClerkActions road={@road}/> }
   </header>
-  <LotsEditor road={@road}/>
+  if @is_clerk {
+    <tabs.Tabs
+      id="parts"
+      aria-label="Parts of the petition"
+      items={Tab.all}
+      selected={@tab}
+      on.select={@tab = value}
+    >
+      view label(item) { {item.label} }
+    </tabs.Tabs>
+    <tabs.Panel id="parts">
+      match @tab {
+        :overview => <Overview road={@road}/>
+        :lots => <LotsEditor road={@road}/>
+      }
+    </tabs.Panel>
+  } else {
+    <Overview road={@road}/>
+  }
 }

@@ -4,6 +4,7 @@ import router
 import widgets/dialog
 import ../../src/petition { Terms }
 import ../../src/petitions
+import ../../src/roads { Road }
 import ./layout { Field }
 
 pub view NewPetitionDialog(on.close) {
@@ -23,6 +24,28 @@ pub view NewPetitionDialog(on.close) {
       <footer>
         <button type="button" on.click={on.close()}>"Cancel"</button>
         <button class="primary">"Start the petition"</button>
+      </footer>
+    </form>
+  </dialog.Dialog>
+}
+
+pub view TermsDialog(road: Road, on.close) {
+  var draft = Draft.of(road.terms)
+
+  <dialog.Dialog aria-label="Edit the terms" on.close={on.close()}>
+    <form
+      edits={edit @draft}
+      key={road.id}
+      on.submit={
+        await Server.petitions.set_terms(road.id, form)
+        on.close()
+      }
+    >
+      <h2>"Edit the terms"</h2>
+      <TermsFields terms={edit @draft}/>
+      <footer>
+        <button type="button" on.click={on.close()}>"Cancel"</button>
+        <button class="primary">"Save"</button>
       </footer>
     </form>
   </dialog.Dialog>

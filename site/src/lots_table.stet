@@ -1,0 +1,57 @@
+// Every lot on the road, with its charge.
+import fields
+import extra/data_table
+import ../../share/measures { dollars, feet, Feet, Usd }
+import ../../src/roads { Road }
+
+data LotRow { number: Int, address: Text, owner: Text, frontage: Feet, charge: Usd, is_mine: Bool }
+
+LotRow is fields.Fields
+
+fn rows_of(road: Road) -> List<LotRow> {
+  List.filled_by(road.lots.size, position => {
+    lot = road.lots[position]
+    LotRow {
+      number: position + 1,
+      address: lot.address,
+      owner: lot.owner,
+      frontage: lot.frontage,
+      charge: lot.charge,
+      is_mine: lot.is_mine,
+    }
+  })
+}
+
+pub view LotsTable(road: Road) {
+  live columns = [
+    data_table.column("number", "Lot", width: 72, cell_class: "card-top"),
+    data_table.column("address", "Address", cell_class: "card-top"),
+    data_table.column("owner", "Owner"),
+    data_table.column("frontage", "Frontage"),
+    data_table.column("charge", "Charge if paved"),
+  ]
+
+  live table =
+    data_table.table(rows_of(road), row => "{row.number}", @columns, default_sort: "number")
+
+  <div class="stack lots-table">
+    <div class="row">
+      <h2>"Lots along the road"</h2>
+      <div class="end"><data_table.Search table={@table} label="Find a lot"/></div>
+    </div>
+    <data_table.Table table={@table} label="Lots" empty="No lots are listed yet.">
+      view cell(row, field) {
+        match field {
+          "owner" => {
+            {row.owner}
+            if row.is_mine { " " <span class="badge">"You"</span> }
+          }
+          "frontage" => "{feet(row.frontage)}"
+          "charge" => "{dollars(row.charge)}"
+          else => "{@table.cell_text(row, field)}"
+        }
+      }
+    </data_table.Table>
+    if @table.page_count > 1 { <data_table.Footer table={@table}/> }
+  </div>
+}
