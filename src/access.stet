@@ -2,6 +2,8 @@
 // test the user themselves.
 import calls
 import server/backend { Staff, User }
+import server/private_rows
+import ./answer { Answer }
 import ./petition { Lot, Petition }
 import ./roles { Role }
 import ./state { State }
@@ -30,4 +32,33 @@ pub fn petition(db: State, user: User, id: Str) -> Petition {
 
 pub fn petition_to_change(db: State, clerk: Staff, id: Str) -> Petition {
   petition(db, User.of_staff(clerk), id)
+}
+
+// Returns one of the user's own lots, on a petition that they can still answer.
+pub fn lot_to_answer(db: State, user: User, saved: Petition, lot_id: Int) -> Lot {
+  claim if succeeds {
+    saved.lots.has(result) and result.id == lot_id and db.is_owner(user.id, result)
+  }
+
+  lot = saved.lots[saved.position_of(lot_id)]
+  if not owns(db, user, lot) {
+    fail calls.forbidden("Only a lot's owner can answer for it.")
+  }
+
+  if saved.stage is not :open { fail calls.invalid("This petition isn't taking signatures.") }
+  lot
+}
+
+pub fn may_read_answer(db: State, user: User, lot: Lot) -> Bool {
+  is_clerk(user) or owns(db, user, lot)
+}
+
+// Returns none if there's no answer, or if it's someone else's and the user isn't a clerk.
+pub fn answer(db: State, user: User, id: Str, lot_id: Int) -> Answer? {
+  claim if result is not none {
+    is_clerk(user) or db.answers.row((id, lot_id))?.owner == user.id
+  }
+
+  stored = try db.answers.get((id, lot_id))
+  copy try stored.read(private_rows.read_as(if is_clerk(user) { stored.owner } else { user.id }))
 }

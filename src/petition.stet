@@ -2,7 +2,7 @@
 import calls
 import email { Email }
 import unicode
-import ../share/measures { CostPerFoot, Frontage, Share }
+import ../share/measures { CostPerFoot, Frontage, Share, Usd }
 
 // Finding the stretch takes time that grows with the square of this.
 pub const max_lots = 300
@@ -44,6 +44,10 @@ pub data Petition { terms: Terms, lots: List<Lot> = [], revision: Int = 0, stage
 
 pub fn Petition.owner_emails(self) -> Set<Text> {
   Set.of(@lots.filter_map(lot => lot.owner_email()))
+}
+
+pub fn Petition.charge_for(self, lot: Lot) -> Usd {
+  measures.charge(lot.details.frontage, @terms.cost_per_foot)
 }
 
 // A new cost changes every lot's charge, so every owner has to look again.

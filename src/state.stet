@@ -1,10 +1,13 @@
-// What the server saves, and the rules that every change has to follow. Rows are held in memory,
-// and each change is synced to a log on disk before the reply is sent.
+// What the server saves. Rows are held in memory, and each change is synced to a log on disk before
+// the reply is sent. rules.stet has the rules that every change has to follow.
 import server/members
+import server/private_rows { Private }
 import server/saved_state
 import server/store
-import ./petition { address_key, email_key, Lot, Petition }
+import ./answer { Answer }
+import ./petition { email_key, Lot, Petition }
 import ./roles { Role }
+import ./rules
 
 // A form shows the message that follows each `where`.
 pub type UserName = Text
@@ -29,6 +32,9 @@ pub PetitionIndexes is store.Indexes<Text, Petition> {
 pub type State {
   pub accounts: store.Table<Text, Account> = store.Table(),  // by user id
   pub petitions: store.Table<Text, Petition, store.InMemory, PetitionIndexes> = store.Table(),
+
+  // The latest answer for each lot, by the ids of its petition and its lot.
+  pub answers: store.Table<(Text, Int), Private<Answer>> = store.Table(),
 }
 
 pub State is store.Tables
@@ -49,46 +55,13 @@ pub State is saved_state.Stored {
   keeps_jobs = true
   staff_role = Role.clerk.rank()  // The lowest rank for an export that takes `Staff`.
 
-  // This runs after every change, and nothing is saved if a rule is broken. Each `proved require`
-  // has `stet prove` show that no mutation can break that rule. state.tests breaks each on purpose.
+  // This runs after every change, and nothing is saved if a rule is broken.
   fn rules(before: State, after: State, edit tx: saved_state.Tx) {
-    State { accounts, petitions } = after
-    is_clerk = tx.role >= Role.clerk.rank()
-
-    // Lots are matched to people by this address, so even a clerk can't give an account another.
-    has_own_email = accounts.all_changes(before.accounts, (id, _, account) => {
-      saved = account else return is_clerk
-      tx.members.get(id) is some(member) and saved.email == email_key(member.name)
-    })
-
-    tx.guard_rule("an account has the address that it signs in with", has_own_email)
-
-    only_own_name =
-      accounts.all_changes(before.accounts, (id, _, _) => is_clerk or id == tx.user_id)
-    tx.guard_rule("only a clerk can set someone else's name", only_own_name)
-
-    only_clerks = petitions.all_changes(before.petitions, (_, _, _) => is_clerk)
-    kept_only_clerks = tx.keeps_rule("only a clerk can change a petition", only_clerks)
-    proved require kept_only_clerks
-
-    stays_open = petitions.all_changes(before.petitions, (_, was, now) => {
-      was?.stage != :open or (now is some(saved) and saved.stage != :draft)
-    })
-
-    kept_open =
-      tx.keeps_rule("a petition that has been opened is never deleted or hidden", stays_open)
-    proved require kept_open
-
-    no_repeats = petitions.all_new_values(
-      before.petitions,
-      saved => saved.lots,
-      lots => {
-        Set.of(lots.map(lot => lot.id)).size == lots.size
-          and Set.of(lots.map(lot => address_key(lot.details.address))).size == lots.size
-      },
-    )
-
-    tx.guard_rule("no lot is listed twice", no_repeats)
+    // A new table won't compile until it's listed here, as a reminder to give it a rule.
+    State { accounts: _, petitions: _, answers: _ } = after
+    rules.for_accounts(before, after, edit tx)
+    rules.for_petitions(before, after, edit tx)
+    rules.for_answers(before, after, edit tx)
   }
 }
 
@@ -98,4 +71,18 @@ pub fn State.is_owner(self, user_id: Str, lot: Lot) -> Bool {
 
   email = lot.owner_email() else return false
   @accounts.get(user_id)?.email == email
+}
+
+// Whether a lot counts as support. Neighbors may know this much about an answer, and no more.
+pub fn State.is_signed(self, id: Str, saved: Petition, lot: Lot) -> Bool {
+  claim result
+    == (@answers.row((id, lot.id)) is some(stored)
+      and stored.read(private_rows.read_as(stored.owner)) is some(given)
+      and given.choice == :signed
+      and given.lot == lot
+      and given.charge == saved.charge_for(lot))
+
+  stored = @answers.get((id, lot.id)) else return false
+  given = stored.read(private_rows.read_as(stored.owner)) else return false
+  given.choice is :signed and given.is_current(saved, lot)
 }

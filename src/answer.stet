@@ -1,0 +1,13 @@
+// An owner's answer as it's saved.
+import ../share/measures { Usd }
+import ./petition { Lot, Petition }
+
+pub type Choice = signed | declined | withdrawn
+
+// `lot` and `charge` are what the owner was looking at when they chose.
+pub data Answer { choice: Choice, lot: Lot, charge: Usd, at: Moment }
+
+// An answer lapses when its lot or its charge changes.
+pub fn Answer.is_current(self, saved: Petition, lot: Lot) -> Bool {
+  @lot == lot and @charge == saved.charge_for(lot)
+}

@@ -1,0 +1,134 @@
+import server/scenarios { TestClient, anonymous, kill, start }
+import ./account { joined }
+import ./lots { correct_lot, drafted, lot_of }
+import ./main { play }
+import ./petitions { new_clerk, opened, set_cost }
+import ./roads { Standing }
+
+pub fn ballot_of(owner: TestClient, id: Str, position: Int) -> Ballot {
+  copy (owner.send(Server.roads.one(id)).lots[position].ballot else panic("they can't answer"))
+}
+
+pub fn choose(owner: TestClient, id: Str, position: Int, choice: Choice = :signed) {
+  owner.send(Server.answers.give(Seen.of(ballot_of(owner, id, position)), choice))
+}
+
+pub fn standings(viewer: TestClient, id: Str) -> List<Standing> {
+  viewer.send(Server.roads.one(id)).lots.map(lot => lot.standing)
+}
+
+test "the clerk sees every answer, and a neighbor only which lots are signed" with scenarios {
+  play(() => {
+    (clerk, ann, bo) = (new_clerk(), joined("ann"), joined("bo"))
+    id = opened(clerk, [("ann", 10), ("ann", 10), ("ann", 10), ("ann", 10), ("bo", 10)])
+    choose(ann, id, 0)
+    choose(ann, id, 1, :declined)
+    choose(ann, id, 2)
+    choose(ann, id, 2, :withdrawn)
+    expect standings(clerk, id) == [:signed, :declined, :withdrawn, :silent, :silent]
+    expect standings(ann, id) == [:signed, :declined, :withdrawn, :silent, :not_signed]
+    expect standings(bo, id) == [:signed, :not_signed, :not_signed, :not_signed, :silent]
+  })
+}
+
+test "nobody else can answer for a lot, even with its owner's ballot" with scenarios {
+  play(() => {
+    (clerk, ann, bo) = (new_clerk(), joined("ann"), joined("bo"))
+    id = opened(clerk, [("ann", 100), ("bo", 100)])
+    forged = Server.answers.give(Seen.of(ballot_of(ann, id, 0)), each(Choice.all))
+    expect bo.send(forged) fails e and e.message == "Only a lot's owner can answer for it."
+    expect clerk.send(forged) fails e and e.message == "Only a lot's owner can answer for it."
+    expect joined("mal").send(forged) fails e and e.kind is :not_found
+    expect anonymous().send(forged) fails e and e.kind is :signed_out
+    expect standings(clerk, id) == [:silent, :silent]
+  })
+}
+
+test "a clerk who owns a lot can't sign before the petition is open" with scenarios {
+  play(() => {
+    clerk = new_clerk()
+    id = drafted(clerk, [("clerk", 100)])
+    expect clerk.send(Server.roads.one(id)).lots[0].ballot is none
+    made_up = Ballot {
+      petition_id: id,
+      lot_id: 1,
+      lot_revision: 1,
+      charge: 4250,
+      last_choice: none,
+      answered_at: none,
+    }
+
+    expect clerk.send(Server.answers.give(Seen.of(made_up), :signed)) fails e
+      and e.message == "This petition isn't taking signatures."
+  })
+}
+
+test "nobody signs for a charge that they haven't seen" with scenarios {
+  play(() => {
+    (clerk, ann) = (new_clerk(), joined("ann"))
+    id = opened(clerk, [("ann", 100)])
+    seen = Seen.of(ballot_of(ann, id, 0))
+    set_cost(clerk, id, 80)
+    expect ann.send(Server.answers.give(seen, :signed)) fails e
+      and e.message.starts_with("Your estimated charge has just changed to $8,000.00")
+    expect standings(clerk, id) == [:silent]
+  })
+}
+
+test "a signature lapses when the cost changes, and doesn't come back with it" with scenarios {
+  play(() => {
+    (clerk, ann) = (new_clerk(), joined("ann"))
+    id = opened(clerk, [("ann", 100)])
+    choose(ann, id, 0)
+    set_cost(clerk, id, each(42.49, 42.51))
+    expect standings(ann, id) == [:lapsed]
+    set_cost(clerk, id, 42.50)
+    expect standings(ann, id) == [:lapsed]
+    choose(ann, id, 0)
+    expect standings(ann, id) == [:signed]
+  })
+}
+
+test "a correction lapses only its own lot's signature, and a buyer starts afresh" with scenarios {
+  play(() => {
+    (clerk, ann, bo) = (new_clerk(), joined("ann"), joined("bo"))
+    id = opened(clerk, [("ann", 100), ("ann", 100), ("ann", 100)])
+    for position in 0..3 { choose(ann, id, position) }
+    correct_lot(clerk, id, 0, lot_of("ann", 1, 120))
+    correct_lot(clerk, id, 1, lot_of("bo", 2, 100))
+    correct_lot(clerk, id, 2, lot_of("ann", 3, 100))  // This changes nothing.
+    expect standings(clerk, id) == [:lapsed, :silent, :signed]
+    expect ballot_of(bo, id, 1).last_choice is none
+
+    clerk.send(Server.lots.move(id, 3, 1))
+    expect standings(clerk, id) == [:signed, :lapsed, :silent]
+  })
+}
+
+test "a signature that arrives late doesn't undo a withdrawal" with scenarios {
+  play(() => {
+    ann = joined("ann")
+    id = opened(new_clerk(), [("ann", 100)])
+    late = Server.answers.give(Seen.of(ballot_of(ann, id, 0)), :signed)
+    expect choose(ann, id, 0, :withdrawn) fails e
+      and e.message == "This lot has no signature to withdraw."
+    choose(ann, id, 0)
+    choose(ann, id, 0, :withdrawn)
+    expect ann.send(late) fails e and e.message.starts_with("You've just answered")
+    expect standings(ann, id) == [:withdrawn]
+  })
+}
+
+test "a signature outlasts a crash, and sending it again is harmless" with scenarios {
+  play(() => {
+    ann = joined("ann")
+    id = opened(new_clerk(), [("ann", 100)])
+    signing = Server.answers.give(Seen.of(ballot_of(ann, id, 0)), :signed)
+    same_call = ann.with_header("idempotency-key", "k1")
+    same_call.send(signing)
+    kill()
+    start([])
+    expect standings(ann, id) == [:signed]
+    same_call.send(signing)
+  })
+}

@@ -1,0 +1,120 @@
+// These tests break each rule on purpose. The mutations never do, so nothing else
+// would notice if a rule were weakened or removed.
+import ../share/measures
+import ./answer { Choice }
+import ./lots { lot_of }
+import ./petition { Lot }
+import ./petitions { quarry_terms }
+import ./state { Account }
+
+fn sample_state() -> State {
+  var sample = State {}
+  for id in ["ann", "bo"] {
+    sample.accounts.put(id, Account("Someone", "{id}@example.com"))
+  }
+
+  lots: List<Lot> = [
+    Lot { id: 1, revision: 1, details: lot_of("ann", 1, 100) },
+    Lot { id: 2, revision: 2, details: lot_of("bo", 2, 50) },
+  ]
+
+  sample.petitions.put("quarry", Petition { terms: quarry_terms, lots, revision: 2, stage: :open })
+  sample
+}
+
+// Returns the name of the rule that stops `user_id` from making this edit, if any does.
+fn broken_rule(before: State, user_id: Str, make_edit: fn(edit State)) -> Text? {
+  role: Role = if user_id == "clerk" { :clerk } else { :owner }
+  var after = copy before, tx = saved_state.fake_tx(user_id, Moment.epoch(), role.rank())
+  make_edit(edit after)
+  saved_state.run_rules(before, after, edit tx)
+  tx.broken_rule.map(broken => "{broken.text()}")
+}
+
+// Returns the rule that stops a clerk from making this edit to the petition.
+fn clerk_breaks(before: State, make_edit: fn(edit Petition)) -> Text? {
+  broken_rule(before, "clerk", db => { _ = db.petitions.update("quarry", make_edit) })
+}
+
+test "nobody can give an account someone else's address" {
+  anns = Account("Bo", "ann@example.com")
+  expect broken_rule(sample_state(), each("bo", "clerk"), db => db.accounts.put("bo", anns))
+    == "an account has the address that it signs in with"
+}
+
+test "only a clerk can change a petition" {
+  another = Petition { terms: quarry_terms }
+  expect broken_rule(sample_state(), "clerk", db => db.petitions.put("mill", another)) is none
+  expect broken_rule(sample_state(), "ann", db => db.petitions.put("mill", another))
+    == "only a clerk can change a petition"
+}
+
+test "no lot is listed twice" {
+  repeat = each(
+    Lot { id: 1, revision: 3, details: lot_of("cy", 3, 10) },
+    Lot { id: 3, revision: 3, details: lot_of("cy", 1, 10) },
+  )
+
+  broken = clerk_breaks(sample_state(), saved => {
+    saved.revision += 1
+    saved.lots.push(repeat)
+  })
+
+  expect broken == "no lot is listed twice"
+}
+
+test "a petition that has been opened is never deleted or hidden" {
+  rule = "a petition that has been opened is never deleted or hidden"
+  expect broken_rule(sample_state(), "clerk", db => db.petitions.remove("quarry")) == rule
+  expect clerk_breaks(sample_state(), saved => { saved.stage = :draft }) == rule
+}
+
+// Saves an answer for the lot at `position`, with none of the mutation's checks.
+fn force_answer(
+  edit db: State,
+  user_id: Str,
+  position: Int,
+  choice: Choice = :signed,
+  extra_cents: Int = 0,
+) {
+  saved = db.petitions.get("quarry") else panic("it's in the sample")
+  lot = saved.lots[position]
+  charge = saved.charge_for(lot) + measures.Usd.units(extra_cents)
+  db.answers.put(("quarry", lot.id), Private(user_id, Answer {
+    choice,
+    lot,
+    charge,
+    at: Moment.epoch(),
+  }))
+}
+
+test "owners answer only for their own lots" {
+  rule = "owners answer only for their own lots"
+  var signed = sample_state()
+  force_answer(edit signed, "ann", 0)
+  expect broken_rule(sample_state(), "ann", db => force_answer(edit db, "ann", 0)) is none
+
+  other = each("bo", "clerk", "stranger", "")
+  expect broken_rule(sample_state(), other, db => force_answer(edit db, other, 0)) == rule
+  expect broken_rule(signed, other, db => force_answer(edit db, "ann", 0, :withdrawn)) == rule
+  expect broken_rule(signed, other, db => db.answers.remove(("quarry", 1))) == rule
+}
+
+test "an answer is for the lot's real charge" {
+  expect broken_rule(sample_state(), "ann", db => force_answer(edit db, "ann", 0, extra_cents: 1))
+    == "owners answer only for their own lots"
+}
+
+test "owners answer only while the petition is open" {
+  var draft = sample_state()
+  _ = draft.petitions.update("quarry", saved => { saved.stage = :draft })
+  expect broken_rule(draft, "ann", db => force_answer(edit db, "ann", 0))
+    == "owners answer only while the petition is open"
+}
+
+test "a lot whose charge or details change gets a new revision" {
+  rule = "a lot whose charge or details change gets a new revision"
+  expect clerk_breaks(sample_state(), saved => { saved.terms.cost_per_foot = 50 }) == rule
+  expect clerk_breaks(sample_state(), saved => { saved.lots[0].details.frontage = 5 }) == rule
+  expect clerk_breaks(sample_state(), saved => { saved.revision = 1 }) == rule
+}
