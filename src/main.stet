@@ -22,7 +22,7 @@ import ./state { database }
 claim never uses private_rows.read_as except [
   access.answer,
   state.State.is_signed,
-  rules.for_answers,
+  rules.only_own_lots,
 ]
 
 fn main() {

@@ -1,9 +1,10 @@
 // These tests break each rule on purpose. The mutations never do, so nothing else
 // would notice if a rule were weakened or removed.
+import server/private_rows { Private }
 import ../share/measures
 import ./answer { Choice }
 import ./lots { lot_of }
-import ./petition { Lot }
+import ./petition { Lot, Petition }
 import ./petitions { quarry_terms }
 import ./state { Account }
 

@@ -1,5 +1,5 @@
 // What the server saves. Rows are held in memory, and each change is synced to a log on disk before
-// the reply is sent. rules.stet has the rules that every change has to follow.
+// the reply is sent. rules.stet spells out the rules that are listed here.
 import server/members
 import server/private_rows { Private }
 import server/saved_state
@@ -59,9 +59,32 @@ pub State is saved_state.Stored {
   fn rules(before: State, after: State, edit tx: saved_state.Tx) {
     // A new table won't compile until it's listed here, as a reminder to give it a rule.
     State { accounts: _, petitions: _, answers: _ } = after
-    rules.for_accounts(before, after, edit tx)
-    rules.for_petitions(before, after, edit tx)
-    rules.for_answers(before, after, edit tx)
+
+    has_real_emails = rules.emails_are_real(before, after, tx)
+    tx.guard_rule("an account has the address that it signs in with", has_real_emails)
+    is_own_name = rules.only_own_name(before, after, tx)
+    tx.guard_rule("only a clerk can set someone else's name", is_own_name)
+    tx.guard_rule("no lot is listed twice", rules.no_repeated_lots(before, after))
+    is_revised = rules.changed_lots_are_revised(before, after)
+    tx.guard_rule("a lot whose charge or details change gets a new revision", is_revised)
+
+    // The rest are checked in the same way, and it's also proved that no mutation can break them.
+    is_by_clerk = rules.only_clerks(before, after, tx)
+    kept_clerks = tx.keeps_rule("only a clerk can change a petition", is_by_clerk)
+    proved require kept_clerks
+
+    is_shown = rules.never_hidden(before, after)
+    kept_shown =
+      tx.keeps_rule("a petition that has been opened is never deleted or hidden", is_shown)
+    proved require kept_shown
+
+    is_by_owner = rules.only_own_lots(before, after, tx)
+    kept_owners = tx.keeps_rule("owners answer only for their own lots", is_by_owner)
+    proved require kept_owners
+
+    is_in_time = rules.only_while_open(before, after)
+    kept_in_time = tx.keeps_rule("owners answer only while the petition is open", is_in_time)
+    proved require kept_in_time
   }
 }
 
