@@ -26,3 +26,12 @@ fieldset[name=code] { display: contents }
 .overview { --gap: 1.5rem }
 .overview > * { --gap: .75rem }
 .description { max-width: 70ch; white-space: pre-line; overflow-wrap: anywhere }
+
+/* An owner's own lots */
+.my-lots { display: grid; gap: .75rem }
+.my-lot { display: flex; flex-wrap: wrap; align-items: center; gap: 1rem 3rem; border-inline-start: 4px solid var(--primary) }
+.my-lot > .stack { --gap: .5rem; flex: 1 1 22rem; min-width: 0; overflow-wrap: anywhere }
+.estimate { display: grid; flex: 0 0 13rem }
+.estimate strong { font-size: 2rem; line-height: 1.2; font-variant-numeric: tabular-nums }
+.estimate .row { margin-top: .75rem }
+.estimate button { flex: 1 }

@@ -1,4 +1,5 @@
-import server/scenarios { TestClient, anonymous, kill, start }
+import test_tabs { css }
+import server/scenarios { TestClient, anonymous, becomes_true, kill, start, wait }
 import ./account { joined }
 import ./lots { correct_lot, drafted, lot_of }
 import ./main { play }
@@ -130,5 +131,69 @@ test "a signature outlasts a crash, and sending it again is harmless" with scena
     start([])
     expect standings(ann, id) == [:signed]
     same_call.send(signing)
+  })
+}
+
+// ## Through the page
+
+test "an owner sees their charge, and declines, signs and withdraws" with scenarios, test_tabs {
+  play(() => {
+    tab = joined("ann").open_tab("/petitions/{opened(new_clerk(), [("bo", 300), ("ann", 80.25)])}")
+    expect tab.texts(css(".estimate strong")) == ["$3,410.63"]
+      and tab.is_visible("80.25 ft × $42.50")
+    expect not tab.is_visible("Sign for 1 Quarry Rd")
+
+    tab.click("Decline for 2 Quarry Rd")
+    expect tab.texts(css("td .standing")) == ["Not signed", "Declined"]
+    tab.click("Sign for 2 Quarry Rd")
+    expect tab.has_text(css("dialog"), "an estimated charge of $3,410.63")
+    tab.click("Sign the petition")
+    expect tab.texts(css(".my-lot .standing")) == ["Signed"]
+    tab.click("Withdraw signature for 2 Quarry Rd")
+    tab.click("Withdraw it")
+    expect tab.texts(css("td .standing")) == ["Not signed", "Withdrawn"]
+  })
+}
+
+test "a cost that goes up while the owner is deciding isn't signed for" with scenarios, test_tabs {
+  play(() => {
+    clerk = new_clerk()
+    id = opened(clerk, [("ann", 100)])
+    tab = joined("ann").open_tab("/petitions/{id}")
+    tab.click("Sign for 1 Quarry Rd")
+    set_cost(clerk, id, 80)
+    expect becomes_true(15s, () => tab.texts(css(".estimate strong")) == ["$8,000.00"])
+    tab.click("Sign the petition")
+    expect tab.has_text(css("body"), "Your estimated charge has just changed to $8,000.00")
+    expect standings(clerk, id) == [:silent]
+  })
+}
+
+test "the clerk is warned before signatures lapse, and the owner is told"
+    with scenarios, test_tabs {
+  play(() => {
+    (clerk, ann) = (new_clerk(), joined("ann"))
+    id = opened(clerk, [("ann", 100), ("bo", 100)])
+    choose(ann, id, 0)
+    office = clerk.open_tab("/petitions/{id}")
+    office.click("Edit terms")
+    expect not office.has_text(css("dialog"), "will lapse")
+    office.type("Cost per foot ($)", "50")
+    expect office.has_text(css("dialog"), "1 signature will lapse")
+    office.click("Save")
+    expect ann.open_tab("/petitions/{id}")
+      .has_text(css(".my-lot"), "your signature no longer counts")
+  })
+}
+
+test "a signature is saved, whatever the network does" with scenarios, test_tabs {
+  play(() => {
+    tab = joined("ann").open_tab("/petitions/{opened(new_clerk(), [("ann", 100)])}")
+    tab.click("Sign for 1 Quarry Rd")
+    tab.set_network(each(:lost_request(1), :lost_reply(1), :repeat(5s)))
+    tab.click("Sign the petition")
+    wait(45s)
+    expect tab.texts(css(".my-lot .standing")) == ["Signed"]
+    expect not tab.has_text(css("body"), "nothing was saved")
   })
 }

@@ -71,6 +71,11 @@ pub view CorrectLotDialog(road: Road, lot: Lot, on.close) {
       <h2>"Correct a lot"</h2>
       <Field label="Address or parcel number" value={edit @draft.address} required/>
       <OwnerAndFrontageFields lot={edit @draft}/>
+      if road.lots.any(shown => shown.id == lot.id and shown.standing is :signed) {
+        <p class="alert warning">
+          "This lot is signed. If you change it, the signature will lapse, and its owner will have to answer again."
+        </p>
+      }
       <footer>
         <button type="button" on.click={on.close()}>"Cancel"</button>
         <button class="primary">"Save"</button>

@@ -2,9 +2,18 @@
 import fields
 import extra/data_table
 import ../../share/measures { dollars, feet, Feet, Usd }
-import ../../src/roads { Road }
+import ../../src/roads { Road, Standing }
+import ./labels { StandingBadge }
 
-data LotRow { number: Int, address: Text, owner: Text, frontage: Feet, charge: Usd, is_mine: Bool }
+data LotRow {
+  number: Int,
+  address: Text,
+  owner: Text,
+  frontage: Feet,
+  standing: Standing,
+  charge: Usd,
+  is_mine: Bool,
+}
 
 LotRow is fields.Fields
 
@@ -16,6 +25,7 @@ fn rows_of(road: Road) -> List<LotRow> {
       address: lot.address,
       owner: lot.owner,
       frontage: lot.frontage,
+      standing: lot.standing,
       charge: lot.charge,
       is_mine: lot.is_mine,
     }
@@ -27,6 +37,7 @@ pub view LotsTable(road: Road) {
     data_table.column("number", "Lot", width: 72, cell_class: "card-top"),
     data_table.column("address", "Address", cell_class: "card-top"),
     data_table.column("owner", "Owner"),
+    data_table.column("standing", "Answer", searchable: false),
     data_table.column("frontage", "Frontage"),
     data_table.column("charge", "Charge if paved"),
   ]
@@ -46,6 +57,7 @@ pub view LotsTable(road: Road) {
             {row.owner}
             if row.is_mine { " " <span class="badge">"You"</span> }
           }
+          "standing" => <StandingBadge standing={row.standing}/>
           "frontage" => "{feet(row.frontage)}"
           "charge" => "{dollars(row.charge)}"
           else => "{@table.cell_text(row, field)}"

@@ -43,6 +43,12 @@ pub view TermsDialog(road: Road, on.close) {
     >
       <h2>"Edit the terms"</h2>
       <TermsFields terms={edit @draft}/>
+      signatures = road.lots.count(lot => lot.standing is :signed)
+      if signatures > 0 and @draft.cost_per_foot.value() != road.terms.cost_per_foot {
+        <p class="alert warning">
+          "A new cost changes every charge, so {signatures.with_noun("signature", "signatures")} will lapse, and the owners will have to answer again."
+        </p>
+      }
       <footer>
         <button type="button" on.click={on.close()}>"Cancel"</button>
         <button class="primary">"Save"</button>
