@@ -20,6 +20,13 @@ pub fn charge(frontage: Frontage, cost_per_foot: CostPerFoot) -> Usd {
 
 expect [charge(100, 42.50), charge(80.25, 42.50), charge(0.01, 0.49)] == [4250, 3410.63, 0]
 
+// This rounds down, so that a share that falls short is never shown as enough.
+pub fn share_of(part: Feet, whole: Feet) -> Percent {
+  if whole == 0 { 0 } else { Percent.units(part.units * 10_000 / whole.units) }
+}
+
+expect [share_of(2, 3), share_of(599.99, 1000), share_of(0, 0)] == [66.66, 59.99, 0]
+
 pub fn feet(length: Feet) -> Text { "{without_spare_zeros(length.units)} ft" }
 pub fn percent(share: Percent) -> Text { "{without_spare_zeros(share.units)}%" }
 pub fn dollars(amount: Usd) -> Text { "${with_two_decimals(amount.units)}" }

@@ -1,6 +1,7 @@
 // Petitions as the page shows them, to clerks and owners alike. Nothing here has an email address.
 import server/backend { User }
 import ../share/measures { Frontage, Usd }
+import ../share/stretch { Stretch }
 import ./access
 import ./answers { Ballot }
 import ./petition { Lot, Petition, Terms }
@@ -24,7 +25,14 @@ pub data RoadLot {
   ballot: Ballot?,
 }
 
-pub data Road { key id: Text, revision: Int, terms: Terms, stage: Stage, lots: List<RoadLot> }
+pub data Road {
+  key id: Text,
+  revision: Int,
+  terms: Terms,
+  stage: Stage,
+  lots: List<RoadLot>,
+  stretch: Stretch?,
+}
 
 export query list(user: User, db: State) -> List<Road> {
   access.petitions(db, user).map(((id, saved)) => shown_road(db, user, id, saved))
@@ -41,6 +49,7 @@ fn shown_road(db: State, user: User, id: Str, saved: Petition) -> Road {
     terms: saved.terms,
     stage: saved.stage,
     lots: saved.lots.map(lot => shown_lot(db, user, id, saved, lot)),
+    stretch: db.longest_stretch(id, saved),
   }
 }
 

@@ -1,5 +1,7 @@
-import server/scenarios
+import test_tabs { css }
+import server/scenarios { TestClient, becomes_true }
 import ./account { joined }
+import ./answers { choose }
 import ./lots { correct_lot, lot_of }
 import ./main { play }
 import ./petitions { new_clerk, opened }
@@ -21,5 +23,77 @@ test "someone who has sold their lot no longer sees the petition" with scenarios
     correct_lot(clerk, id, 0, lot_of("bo", 1, 100))
     expect ann.send(Server.roads.list()).is_empty()
     expect ann.send(Server.roads.one(id)) fails e and e.kind is :not_found
+  })
+}
+
+// ## The stretch
+
+// Opens a road of 1,000 ft, on which Bo's and Di's signatures carry lots 2 to 4.
+pub fn partly_signed(clerk: TestClient, bo: TestClient, di: TestClient) -> Text {
+  id = opened(clerk, [("ann", 200), ("bo", 100), ("cy", 80), ("di", 120), ("ed", 500)])
+  choose(bo, id, 1)
+  choose(di, id, 3)
+  id
+}
+
+test "the stretch is drawn to scale, with its figures, though the whole road falls short"
+    with scenarios, test_tabs {
+  play(() => {
+    clerk = new_clerk()
+    tab = clerk.open_tab("/petitions/{partly_signed(clerk, joined("bo"), joined("di"))}")
+    expect tab.is_visible("300 ft of the road's 1,000 ft qualifies")
+    expect tab.is_visible("Lots 2 to 4: 2 Quarry Rd to 4 Quarry Rd")
+    expect tab.texts(css(".stats dd")) == [
+      "73.33%", "220 ft signed, 180 ft needed",
+      "$12,750.00", "Charged to 3 lots",
+      "22%", "380 ft more would pave it all",
+    ]
+
+    expect tab.texts(css(".is-paved b")) == ["2", "3", "4"]
+    expect tab.texts(css(".is-signed b")) == ["2", "4"]
+    expect tab.texts(css("td .place")) == ["Outside", "Inside", "Inside", "Inside", "Outside"]
+    expect tab.texts(css("td:last-child"))
+      == ["$8,500.00", "$4,250.00", "$3,400.00", "$5,100.00", "$21,250.00"]
+
+    (road, measure) = (tab.bounding_box(css(".map-lots")), tab.bounding_box(css(".map-measure")))
+    widths =
+      tab.bounding_boxes(css(".map-lot")).map(lot => (lot.width / road.width * 100.0).round())
+    expect widths == [20.0, 10.0, 8.0, 12.0, 50.0]
+    expect ((measure.x - road.x) / road.width * 100.0).round() == 20.0
+    expect (measure.width / road.width * 100.0).round() == 30.0
+  })
+}
+
+test "an owner is told what their signature would do, and a neighbor sees it happen"
+    with scenarios, test_tabs {
+  play(() => {
+    (ann, bo) = (joined("ann"), joined("bo"))
+    id = partly_signed(new_clerk(), bo, joined("di"))
+    (anns, bos) = (ann.open_tab("/"), bo.open_tab("/petitions/{id}"))
+    anns.click("Answer for your lot")
+    expect anns.texts(css(".outlook")) == [
+      "Your lot is outside the stretch that qualifies now. If you sign, 500 ft will qualify, including your lot.",
+    ]
+
+    expect bos.texts(css(".outlook")) == ["Your lot is in the stretch that qualifies now."]
+    expect bos.texts(css(".is-mine b")) == ["2"]
+    choose(ann, id, 0)
+    expect becomes_true(15s, () => bos.texts(css(".is-paved b")) == ["1", "2", "3", "4"])
+    anns.visit("/")
+    expect anns.is_visible("500 ft of the road's 1,000 ft qualifies")
+    expect not anns.is_visible("Answer for your lot")
+  })
+}
+
+test "a road goes from no stretch to all of it" with scenarios, test_tabs {
+  play(() => {
+    ann = joined("ann")
+    id = opened(new_clerk(), [("ann", 60), ("bo", 40)])
+    tab = ann.open_tab("/petitions/{id}")
+    expect tab.is_visible("No stretch qualifies yet") and tab.count(css(".is-paved")) == 0
+    expect tab.texts(css(".stats dd")) == ["0%", "60 ft more would pave it all"]
+    choose(ann, id, 0)
+    expect becomes_true(15s, () => tab.is_visible("The whole road qualifies, all 100 ft"))
+    expect tab.is_visible("Enough to pave it all")
   })
 }

@@ -4,6 +4,7 @@ import server/members
 import server/private_rows { Private }
 import server/saved_state
 import server/store
+import ../share/stretch { Parcel, Stretch }
 import ./answer { Answer }
 import ./petition { email_key, Lot, Petition }
 import ./roles { Role }
@@ -108,4 +109,20 @@ pub fn State.is_signed(self, id: Str, saved: Petition, lot: Lot) -> Bool {
   stored = @answers.get((id, lot.id)) else return false
   given = stored.read(private_rows.read_as(stored.owner)) else return false
   given.choice is :signed and given.is_current(saved, lot)
+}
+
+pub fn State.parcels(self, id: Str, saved: Petition) -> List<Parcel> {
+  claim result.size == saved.lots.size
+  claim every i, lot in saved.lots {
+    result[i].frontage == lot.details.frontage and result[i].is_signed == @is_signed(id, saved, lot)
+  }
+
+  saved.lots.map(lot => Parcel {
+    frontage: lot.details.frontage,
+    is_signed: @is_signed(id, saved, lot),
+  })
+}
+
+pub fn State.longest_stretch(self, id: Str, saved: Petition) -> Stretch? {
+  stretch.longest(@parcels(id, saved), saved.terms.required_share)
 }

@@ -4,6 +4,8 @@ import ../../src/account
 import ../../src/roads { Road }
 import ./labels { StageBadge, TermsLine }
 import ./layout { Shell }
+import ./road_map { RoadMap }
+import ./stretch_card { headline }
 import ./terms_forms { NewPetitionDialog }
 
 view Home() at "/" in Shell {
@@ -49,5 +51,18 @@ view RoadCard(road: Road) {
       </div>
       <TermsLine terms={road.terms}/>
     </hgroup>
+    if not road.lots.is_empty() {
+      <RoadMap road={road}/>
+      <div class="row">
+        <strong>{headline(road)}</strong>
+        waiting =
+          road.lots.count(lot => lot.ballot is not none and lot.standing is :silent | :lapsed)
+        if waiting > 0 {
+          <a class="button primary end" href="/petitions/{road.id}">
+            "Answer for {if waiting == 1 { "your lot" } else { "{waiting} lots" }}"
+          </a>
+        }
+      </div>
+    }
   </article>
 }

@@ -3,6 +3,7 @@ import fields
 import extra/data_table
 import ../../share/measures { dollars, feet, Feet, Usd }
 import ../../src/roads { Road, Standing }
+import ./figures { is_in_stretch }
 import ./labels { StandingBadge }
 
 data LotRow {
@@ -12,6 +13,7 @@ data LotRow {
   frontage: Feet,
   standing: Standing,
   charge: Usd,
+  is_in_stretch: Bool,
   is_mine: Bool,
 }
 
@@ -27,6 +29,7 @@ fn rows_of(road: Road) -> List<LotRow> {
       frontage: lot.frontage,
       standing: lot.standing,
       charge: lot.charge,
+      is_in_stretch: is_in_stretch(road, position),
       is_mine: lot.is_mine,
     }
   })
@@ -38,6 +41,7 @@ pub view LotsTable(road: Road) {
     data_table.column("address", "Address", cell_class: "card-top"),
     data_table.column("owner", "Owner"),
     data_table.column("standing", "Answer", searchable: false),
+    data_table.column("is_in_stretch", "Stretch", searchable: false),
     data_table.column("frontage", "Frontage"),
     data_table.column("charge", "Charge if paved"),
   ]
@@ -58,6 +62,11 @@ pub view LotsTable(road: Road) {
             if row.is_mine { " " <span class="badge">"You"</span> }
           }
           "standing" => <StandingBadge standing={row.standing}/>
+          "is_in_stretch" => if row.is_in_stretch {
+            <strong class="place">"Inside"</strong>
+          } else {
+            <span class="place muted">"Outside"</span>
+          }
           "frontage" => "{feet(row.frontage)}"
           "charge" => "{dollars(row.charge)}"
           else => "{@table.cell_text(row, field)}"

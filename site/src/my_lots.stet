@@ -4,6 +4,7 @@ import widgets/dialog
 import ../../share/measures { dollars, feet }
 import ../../src/answers { Choice }
 import ../../src/roads { Road, RoadLot }
+import ./figures { is_in_stretch, stretch_if_signed }
 import ./labels { StandingBadge }
 
 pub view MyLots(road: Road) {
@@ -26,6 +27,7 @@ view MyLot(road: Road, lot: RoadLot, position: Size) {
           "The clerk changed this lot or the cost after you signed, so your signature no longer counts."
         </p>
       }
+      <p class="outlook">{outlook(road, position)}</p>
       <p class="muted">
         "Every lot in the certified stretch is charged, whether or not its owner signed. You can change your answer until then."
       </p>
@@ -37,6 +39,27 @@ view MyLot(road: Road, lot: RoadLot, position: Size) {
       if lot.ballot is not none { <AnswerButtons lot={lot}/> }
     </div>
   </article>
+}
+
+// Says whether the lot would be charged, and what difference its signature would make.
+fn outlook(road: Road, position: Size) -> Text {
+  lot = road.lots[position]
+  place = if is_in_stretch(road, position) { "is in" } else { "is outside" }
+  now: Text = if road.stretch is none {
+    "No stretch qualifies yet."
+  } else {
+    "Your lot {place} the stretch that qualifies now."
+  }
+
+  if lot.ballot is none or lot.standing is :signed { return now }
+  found = stretch_if_signed(road, lot.id) else return now
+  if road.stretch?.frontage == found.frontage
+      and is_in_stretch(road, position) == found.has(position) {
+    return now
+  }
+
+  reach = if found.has(position) { "including" } else { "without" }
+  "{now} If you sign, {feet(found.frontage)} will qualify, {reach} your lot."
 }
 
 view AnswerButtons(lot: RoadLot) {

@@ -1,0 +1,37 @@
+// The figures that the page works out from a road.
+import ../../share/measures { Feet, Usd }
+import ../../share/stretch { Parcel, Stretch }
+import ../../src/roads { Road, RoadLot }
+
+pub fn frontage_of(lots: [RoadLot]) -> Feet { lots.sum(lot => Feet(0) + lot.frontage) }
+
+pub fn signed_frontage(road: Road) -> Feet {
+  frontage_of(road.lots.filter(lot => lot.standing is :signed))
+}
+
+pub fn is_in_stretch(road: Road, position: Int) -> Bool { road.stretch?.has(position) == true }
+
+// Each lot's charge is rounded by itself, so this is what the bills add up to.
+pub fn total_charge(road: Road, found: Stretch) -> Usd {
+  road.lots[found.from..found.to].sum(lot => lot.charge)
+}
+
+// Lots are numbered from 1.
+pub fn lot_numbers(found: Stretch) -> Text {
+  if found.to - found.from == 1 { "Lot {found.to}" } else { "Lots {found.from + 1} to {found.to}" }
+}
+
+pub fn end_addresses(road: Road, found: Stretch) -> Text {
+  (first, last) = (road.lots[found.from], road.lots[found.to - 1])
+  if first.id == last.id { first.address } else { "{first.address} to {last.address}" }
+}
+
+// Returns the stretch that there would be if one more lot were signed.
+pub fn stretch_if_signed(road: Road, lot_id: Int) -> Stretch? {
+  parcels = road.lots.map(lot => Parcel {
+    frontage: lot.frontage,
+    is_signed: lot.standing is :signed or lot.id == lot_id,
+  })
+
+  stretch.longest(parcels, road.terms.required_share)
+}
