@@ -31,7 +31,17 @@ pub fn petition(db: State, user: User, id: Str) -> Petition {
 }
 
 pub fn petition_to_change(db: State, clerk: Staff, id: Str) -> Petition {
-  petition(db, User.of_staff(clerk), id)
+  saved = petition(db, User.of_staff(clerk), id)
+  check_not_final(saved)
+  saved
+}
+
+fn check_not_final(saved: Petition) {
+  match saved.stage {
+    :draft | :open => {}
+    :certified(_) => fail calls.invalid("This petition has been certified, so it can't be changed.")
+    :closed(_) => fail calls.invalid("This petition has been closed, so it can't be changed.")
+  }
 }
 
 // Returns one of the user's own lots, on a petition that they can still answer.
@@ -45,7 +55,8 @@ pub fn lot_to_answer(db: State, user: User, saved: Petition, lot_id: Int) -> Lot
     fail calls.forbidden("Only a lot's owner can answer for it.")
   }
 
-  if saved.stage is not :open { fail calls.invalid("This petition isn't taking signatures.") }
+  check_not_final(saved)
+  if saved.stage is :draft { fail calls.invalid("This petition isn't taking signatures.") }
   lot
 }
 

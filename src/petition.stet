@@ -3,6 +3,7 @@ import calls
 import email { Email }
 import unicode
 import ../share/measures { CostPerFoot, Frontage, Share, Usd }
+import ../share/stretch { Stretch }
 
 // Finding the stretch takes time that grows with the square of this.
 pub const max_lots = 300
@@ -36,7 +37,17 @@ pub fn email_key(email: Str) -> Text { unicode.lower(email) }
 
 pub fn Lot.owner_email(self) -> Text? { email_key("{try @details.email}") }
 
-pub type Stage = draft | open
+pub data Certificate { stretch: Stretch, clerk: Text, at: Moment }
+
+pub type Reason = Text
+  where not it.is_blank() and it.char_count() <= 500, "Give a reason of up to 500 characters."
+
+pub data Closure { reason: Reason, at: Moment }
+
+// A petition that's closed has ended with nothing paved.
+pub type Stage = draft | open | certified(Certificate) | closed(Closure)
+
+pub fn Stage.is_final(self) -> Bool { self is :certified(_) | :closed(_) }
 
 // `lots` are in order along the road. `revision` goes up with each change to them or to the terms.
 // Lots take their ids and revisions from it, so none is ever used twice.

@@ -2,7 +2,7 @@
 import calls { Edit, Seen }
 import server/backend { Staff, Tx }
 import ./access
-import ./petition { Petition, Terms }
+import ./petition { Closure, Petition, Reason, Terms }
 import ./state { State }
 
 // Returns the new petition's id.
@@ -43,4 +43,23 @@ export mutation delete_draft(clerk: Staff, edit db: State, id: Text, seen_revisi
 
   seen_revision.check_unchanged(saved.revision)
   db.petitions.remove(id)
+}
+
+// Ends a petition with nothing paved and nobody charged.
+export mutation close(
+  clerk: Staff,
+  edit db: State,
+  edit tx: Tx,
+  id: Text,
+  seen_revision: Seen<Int>,
+  reason: Reason,
+) {
+  var saved = access.petition_to_change(db, clerk, id)
+  if saved.stage is :draft {
+    fail calls.invalid("This petition hasn't been opened. Delete it instead.")
+  }
+
+  seen_revision.check_unchanged(saved.revision)
+  saved.stage = :closed(Closure { reason, at: tx.now })
+  db.petitions.put(id, saved)
 }

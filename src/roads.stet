@@ -49,7 +49,11 @@ fn shown_road(db: State, user: User, id: Str, saved: Petition) -> Road {
     terms: saved.terms,
     stage: saved.stage,
     lots: saved.lots.map(lot => shown_lot(db, user, id, saved, lot)),
-    stretch: db.longest_stretch(id, saved),
+    stretch: match saved.stage {
+      :draft | :closed(_) => none
+      :open => db.longest_stretch(id, saved)
+      :certified(certificate) => certificate.stretch
+    },
   }
 }
 

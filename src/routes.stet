@@ -5,6 +5,7 @@ import ./account
 import ./account_mail
 import ./petitions
 import ./answers
+import ./certifying
 import ./lots
 import ./people
 import ./reset
@@ -23,6 +24,7 @@ pub fn add(edit router: backend.Router) {
   account.add_routes(edit router)
   petitions.add_routes(edit router)
   answers.add_routes(edit router)
+  certifying.add_routes(edit router)
   lots.add_routes(edit router)
   people.add_routes(edit router)
   reset.add_routes(edit router)

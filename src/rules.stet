@@ -34,6 +34,10 @@ pub fn never_hidden(before: State, after: State) -> Bool {
   })
 }
 
+pub fn final_is_final(before: State, after: State) -> Bool {
+  after.petitions.all_old_rows(before.petitions, saved => saved.stage is :draft | :open)
+}
+
 pub fn no_repeated_lots(before: State, after: State) -> Bool {
   after.petitions.all_new_values(
     before.petitions,
@@ -77,5 +81,34 @@ fn is_for_own_lot(db: State, user_id: Str, id: Str, given: Answer) -> Bool {
 pub fn only_while_open(before: State, after: State) -> Bool {
   after.answers.all_changes(before.answers, ((id, _), _, _) => {
     before.petitions.get(id)?.stage == :open and after.petitions.get(id)?.stage == :open
+  })
+}
+
+// ## Certificates
+
+// The change that certifies a petition changes nothing else about it.
+pub fn only_the_longest(before: State, after: State) -> Bool {
+  after.petitions.all_changes(before.petitions, (id, was, now) => {
+    later = now else return true
+    :certified(certificate) = later.stage else return true
+    earlier = was else return false
+    earlier.stage is :open
+      and later.lots == earlier.lots
+      and later.terms == earlier.terms
+      and before.longest_stretch(id, earlier) == certificate.stretch
+  })
+}
+
+// This counts the signatures for itself, so that it doesn't depend on the search.
+pub fn never_short(before: State, after: State) -> Bool {
+  after.petitions.all_changes(before.petitions, (id, _, now) => {
+    saved = now else return true
+    :certified(certificate) = saved.stage else return true
+    if certificate.stretch.to > saved.lots.size { return false }
+    lots = saved.lots[certificate.stretch.from..certificate.stretch.to]
+    whole = lots.sum(lot => lot.details.frontage.units)
+    signed =
+      lots.filter(lot => after.is_signed(id, saved, lot)).sum(lot => lot.details.frontage.units)
+    signed * 10_000 >= whole * saved.terms.required_share.units
   })
 }

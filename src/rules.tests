@@ -2,9 +2,10 @@
 // would notice if a rule were weakened or removed.
 import server/private_rows { Private }
 import ../share/measures
+import ../share/stretch { Stretch }
 import ./answer { Choice }
 import ./lots { lot_of }
-import ./petition { Lot, Petition }
+import ./petition { Certificate, Closure, Lot, Petition }
 import ./petitions { quarry_terms }
 import ./state { Account }
 
@@ -118,4 +119,36 @@ test "a lot whose charge or details change gets a new revision" {
   expect clerk_breaks(sample_state(), saved => { saved.terms.cost_per_foot = 50 }) == rule
   expect clerk_breaks(sample_state(), saved => { saved.lots[0].details.frontage = 5 }) == rule
   expect clerk_breaks(sample_state(), saved => { saved.revision = 1 }) == rule
+}
+
+// Certifies the lots before position `to`.
+fn force_certificate(edit saved: Petition, to: Size, frontage: measures.Feet) {
+  stretch = Stretch { from: 0, to, frontage, signed: 100 }
+  saved.stage = :certified(Certificate { stretch, clerk: "Clerk", at: Moment.epoch() })
+}
+
+test "only the longest stretch that qualifies is certified, and never one that's short" {
+  var db = sample_state()
+  force_answer(edit db, "ann", 0)
+  expect clerk_breaks(db, saved => force_certificate(edit saved, 2, 150)) is none
+  expect clerk_breaks(db, saved => force_certificate(edit saved, 1, 100))
+    == "only the longest stretch that qualifies is certified"
+
+  force_answer(edit db, "ann", 0, :withdrawn)
+  expect clerk_breaks(db, saved => force_certificate(edit saved, 2, 150))
+    == "a stretch that's short is never certified"
+}
+
+test "a certified or closed petition never changes" {
+  var db = sample_state()
+  _ = db.petitions.update("quarry", saved => {
+    saved.stage = :closed(Closure { reason: "No funds", at: Moment.epoch() })
+    if each(true, false) { force_certificate(edit saved, 2, 150) }
+  })
+
+  rule = "a certified or closed petition never changes"
+  expect clerk_breaks(db, saved => { saved.stage = :open }) == rule
+  expect broken_rule(db, "clerk", after => after.petitions.remove("quarry")) == rule
+  expect broken_rule(db, "ann", after => force_answer(edit after, "ann", 0))
+    == "owners answer only while the petition is open"
 }

@@ -68,6 +68,7 @@ pub State is saved_state.Stored {
     tx.guard_rule("no lot is listed twice", rules.no_repeated_lots(before, after))
     is_revised = rules.changed_lots_are_revised(before, after)
     tx.guard_rule("a lot whose charge or details change gets a new revision", is_revised)
+    tx.guard_rule("a stretch that's short is never certified", rules.never_short(before, after))
 
     // The rest are checked in the same way, and it's also proved that no mutation can break them.
     is_by_clerk = rules.only_clerks(before, after, tx)
@@ -86,6 +87,14 @@ pub State is saved_state.Stored {
     is_in_time = rules.only_while_open(before, after)
     kept_in_time = tx.keeps_rule("owners answer only while the petition is open", is_in_time)
     proved require kept_in_time
+
+    is_longest = rules.only_the_longest(before, after)
+    kept_longest = tx.keeps_rule("only the longest stretch that qualifies is certified", is_longest)
+    proved require kept_longest
+
+    is_final = rules.final_is_final(before, after)
+    kept_final = tx.keeps_rule("a certified or closed petition never changes", is_final)
+    proved require kept_final
   }
 }
 

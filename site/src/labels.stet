@@ -7,6 +7,8 @@ pub view StageBadge(stage: Stage) {
   match stage {
     :draft => <span class="badge stage">"Draft"</span>
     :open => <span class="badge stage warning">"Taking signatures"</span>
+    :certified(_) => <span class="badge stage success">"Certified"</span>
+    :closed(_) => <span class="badge stage">"Closed"</span>
   }
 }
 

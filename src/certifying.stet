@@ -1,0 +1,53 @@
+// How a clerk certifies a stretch.
+import calls { Seen }
+import server/backend { Staff, Tx }
+import ../share/measures { feet, Feet }
+import ../share/stretch { needed, Parcel, Stretch }
+import ./access
+import ./account
+import ./petition { Certificate, Petition }
+import ./state { State }
+
+// The stretch that the clerk was shown, and the petition's revision at the time.
+pub data Proposal { revision: Int, stretch: Stretch }
+
+export mutation certify(clerk: Staff, edit db: State, edit tx: Tx, id: Text, seen: Seen<Proposal>) {
+  var saved = access.petition_to_change(db, clerk, id)
+  check_proposal(db, id, saved, seen.value)
+  name = account.name_of(db, tx.user_id)
+  saved.stage = :certified(Certificate { stretch: seen.value.stretch, clerk: name, at: tx.now })
+  db.petitions.put(id, saved)
+}
+
+// The rules would all hold if nothing were ever certified, so this claims exactly when it is.
+fn check_proposal(db: State, id: Str, saved: Petition, seen: Proposal) {
+  claim succeeds
+    == (saved.stage is :open
+      and seen.revision == saved.revision
+      and db.longest_stretch(id, saved) == seen.stretch)
+
+  if saved.stage is not :open { fail refusal("The petition isn't open.") }
+  if seen.revision != saved.revision {
+    fail refusal("A clerk has just changed the lots or the terms. Please look again.")
+  }
+
+  if db.longest_stretch(id, saved) != seen.stretch {
+    fail refusal(what_changed(db, id, saved, seen.stretch))
+  }
+}
+
+fn what_changed(db: State, id: Str, saved: Petition, seen: Stretch) -> Text {
+  if seen.to > saved.lots.size { return "That stretch isn't on this road." }
+  parcels = db.parcels(id, saved)[seen.from..seen.to]
+  signed = total_frontage(parcels.filter(parcel => parcel.is_signed))
+  least = needed(total_frontage(parcels), saved.terms.required_share)
+  if signed >= least {
+    return "An owner has just changed their answer. Please look again."
+  }
+
+  "A withdrawal has left that stretch short: it has {feet(signed)} signed, and needs {feet(least)}."
+}
+
+fn total_frontage(parcels: [Parcel]) -> Feet { parcels.sum(parcel => Feet(0) + parcel.frontage) }
+
+fn refusal(reason: Str) -> calls.CallError { calls.invalid("Nothing was certified. {reason}") }

@@ -1,0 +1,117 @@
+import tasks
+import server/scenarios { TestClient }
+import ./account { joined }
+import ./answers { ballot_of, choose, standings }
+import ./lots { lot_of }
+import ./main { play }
+import ./petitions { new_clerk, seen_revision, set_cost }
+import ./roads { partly_signed }
+
+// Returns the call that would certify the stretch that the clerk sees now.
+pub fn certifying(clerk: TestClient, id: Str) -> calls.ExportCall<()> {
+  road = clerk.send(Server.roads.one(id))
+  stretch = road.stretch else panic("nothing qualifies")
+  Server.certifying.certify(id, Seen.of(Proposal { revision: road.revision, stretch }))
+}
+
+fn is_certified(clerk: TestClient, id: Str) -> Bool {
+  clerk.send(Server.roads.one(id)).stage is :certified(_)
+}
+
+test "certification fails if a withdrawal has left the stretch short" with scenarios {
+  play(() => {
+    (clerk, bo) = (new_clerk(), joined("bo"))
+    id = partly_signed(clerk, bo, joined("di"))
+    stale = certifying(clerk, id)
+    choose(bo, id, 1, each(:withdrawn, :declined))
+    expect clerk.send(stale) fails e
+      and e.message
+        == "Nothing was certified. A withdrawal has left that stretch short: it has 120 ft signed, and needs 180 ft."
+
+    // Di's lot still carries Cy's, at exactly 60%.
+    clerk.send(certifying(clerk, id))
+    expect clerk.send(Server.roads.one(id)).stretch
+      == Stretch { from: 2, to: 4, frontage: 200, signed: 120 }
+  })
+}
+
+test "a clerk looks again if the stretch has grown, or the lots have changed" with scenarios {
+  play(() => {
+    clerk = new_clerk()
+    id = partly_signed(clerk, joined("bo"), joined("di"))
+    shorter = certifying(clerk, id)
+    choose(joined("ann"), id, 0)
+    expect clerk.send(shorter) fails e and e.message.contains("An owner has just changed")
+
+    // The stretch's figures are the same after this move, but its lots are in another order.
+    unmoved = certifying(clerk, id)
+    clerk.send(Server.lots.move(id, 3, 2))
+    expect clerk.send(unmoved) fails e and e.message.contains("A clerk has just changed")
+    expect not is_certified(clerk, id)
+  })
+}
+
+test "an owner can't certify, and a clerk can't make up a stretch" with scenarios {
+  play(() => {
+    (clerk, bo) = (new_clerk(), joined("bo"))
+    id = partly_signed(clerk, bo, joined("di"))
+    expect bo.send(certifying(clerk, id)) fails e and e.kind is :forbidden
+
+    stretch = Stretch { from: 1, to: each(2, 5, 900), frontage: 300, signed: 220 }
+    made_up = Proposal { revision: seen_revision(clerk, id).value, stretch }
+    expect clerk.send(Server.certifying.certify(id, Seen.of(made_up))) fails e
+      and e.kind is :invalid
+    expect not is_certified(clerk, id)
+  })
+}
+
+test "nothing changes once a petition is certified or closed" with scenarios {
+  play(() => {
+    (clerk, bo) = (new_clerk(), joined("bo"))
+    id = partly_signed(clerk, bo, joined("di"))
+    withdrawing = Server.answers.give(Seen.of(ballot_of(bo, id, 1)), :withdrawn)
+    (certify, close) =
+      (certifying(clerk, id), Server.petitions.close(id, seen_revision(clerk, id), "No funds"))
+    ending = each("certified", "closed")
+    clerk.send(if ending == "certified" { certify } else { close })
+
+    too_late: Text = "This petition has been {ending}, so it can't be changed."
+    expect bo.send(withdrawing) fails e and e.message == too_late
+    expect set_cost(clerk, id, 99) fails e and e.message == too_late
+    for call in [
+      certify,
+      close,
+      Server.lots.add(id, lot_of("flo", 6, 10)),
+      Server.lots.move(id, 1, none),
+    ] {
+      expect clerk.send(call) fails e and e.message == too_late
+    }
+  })
+}
+
+test "of a withdrawal and a certification at the same time, exactly one succeeds" with scenarios {
+  play(() => {
+    (clerk, bo) = (new_clerk(), joined("bo"))
+    id = partly_signed(clerk, bo, joined("di"))
+    withdrawing = Server.answers.give(Seen.of(ballot_of(bo, id, 1)), :withdrawn)
+    racers = [(copy clerk, certifying(clerk, id)), (bo, withdrawing)]
+    first = each(0, 1)
+    simulate(only: [], () => {
+      replies = tasks.map_index(2, i => racers[i ^ first].0.post_call(racers[i ^ first].1))
+      expect replies.count(reply => reply.status() < 300) == 1
+    })
+
+    expect is_certified(clerk, id) == (standings(clerk, id)[1] is :signed)
+  })
+}
+
+test "a stretch is certified once, even if the server crashes or its disk fails" with scenarios {
+  play(() => {
+    clerk = new_clerk()
+    id = partly_signed(clerk, joined("bo"), joined("di"))
+    (same_call, certify) = (clerk.with_header("idempotency-key", "k1"), certifying(clerk, id))
+    _ = simulate(() => same_call.post_call(certify))
+    same_call.send(certify)
+    expect is_certified(clerk, id)
+  })
+}
