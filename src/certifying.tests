@@ -1,10 +1,11 @@
 import tasks
-import server/scenarios { TestClient }
+import test_tabs { css }
+import server/scenarios { TestClient, becomes_true }
 import ./account { joined }
 import ./answers { ballot_of, choose, standings }
 import ./lots { lot_of }
 import ./main { play }
-import ./petitions { new_clerk, seen_revision, set_cost }
+import ./petitions { new_clerk, opened, seen_revision, set_cost }
 import ./roads { partly_signed }
 
 // Returns the call that would certify the stretch that the clerk sees now.
@@ -113,5 +114,64 @@ test "a stretch is certified once, even if the server crashes or its disk fails"
     _ = simulate(() => same_call.post_call(certify))
     same_call.send(certify)
     expect is_certified(clerk, id)
+  })
+}
+
+// ## Through the page
+
+test "a clerk certifies the stretch, and owners see whether they're charged"
+    with scenarios, test_tabs {
+  play(() => {
+    clerk = new_clerk()
+    path: Text = "/petitions/{partly_signed(clerk, joined("bo"), joined("di"))}"
+    (office, cys) = (clerk.open_tab(path), joined("cy").open_tab(path))
+    expect not cys.is_visible("Certify the stretch")
+    office.click("Certify the stretch")
+    expect office.is_visible("Certify 300 ft of Quarry Road?")
+    expect office.has_text(css("dialog"), "73.33% support, will be charged an estimated $12,750.00")
+    office.click("Certify")
+    expect office.is_visible("300 ft of the road's 1,000 ft is certified for paving")
+    expect not office.is_visible("Edit terms") and not office.is_visible("Edit lots")
+
+    // Cy never answered, and is charged all the same.
+    expect becomes_true(15s, () => cys.is_visible("Your lot is in the certified stretch."))
+    expect cys.texts(css(".estimate strong")) == ["$3,400.00"]
+      and cys.count(css(".my-lot button")) == 0
+    expect joined("ann").open_tab(path).texts(css(".estimate strong")) == ["None"]
+  })
+}
+
+test "a clerk is told of a withdrawal that comes while they're deciding" with scenarios, test_tabs {
+  play(() => {
+    (clerk, ann) = (new_clerk(), joined("ann"))
+    id = opened(clerk, [("ann", 100), ("bo", 50)])
+    choose(ann, id, 0)
+    office = clerk.open_tab("/petitions/{id}")
+    office.click("Certify the stretch")
+    choose(ann, id, 0, :withdrawn)
+    expect becomes_true(15s, () => office.has_text(css("main"), "No stretch qualifies yet"))
+    office.click("Certify")
+    expect office.has_text(
+      css("body"),
+      "left that stretch short: it has 0 ft signed, and needs 90 ft.",
+    )
+    expect office.is_disabled("Certify the stretch") and not is_certified(clerk, id)
+  })
+}
+
+test "a clerk closes a petition, and owners see why" with scenarios, test_tabs {
+  play(() => {
+    (clerk, bo) = (new_clerk(), joined("bo"))
+    path: Text = "/petitions/{partly_signed(clerk, bo, joined("di"))}"
+    office = clerk.open_tab(path)
+    office.click("Close petition")
+    office.type("Reason, which the owners will see", "The state is paving it.")
+    office.click("Close it")
+
+    tab = bo.open_tab(path)
+    expect tab.is_visible(
+      "The clerk closed this petition on March 1, 2027: The state is paving it."
+    )
+    expect tab.texts(css(".estimate strong")) == ["None"] and tab.count(css(".is-paved")) == 0
   })
 }

@@ -47,8 +47,6 @@ pub data Closure { reason: Reason, at: Moment }
 // A petition that's closed has ended with nothing paved.
 pub type Stage = draft | open | certified(Certificate) | closed(Closure)
 
-pub fn Stage.is_final(self) -> Bool { self is :certified(_) | :closed(_) }
-
 // `lots` are in order along the road. `revision` goes up with each change to them or to the terms.
 // Lots take their ids and revisions from it, so none is ever used twice.
 pub data Petition { terms: Terms, lots: List<Lot> = [], revision: Int = 0, stage: Stage = :draft }

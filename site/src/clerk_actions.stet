@@ -1,14 +1,20 @@
 // The buttons that move a petition from one stage to the next.
-import calls
+import calls { Seen }
+import icons { Icon }
 import router
 import widgets/dialog
+import ../../share/measures { dollars, feet, percent, share_of }
+import ../../share/stretch { Stretch }
+import ../../src/certifying { Proposal }
 import ../../src/petitions
 import ../../src/roads { Road }
+import ./figures { end_addresses, lot_numbers, total_charge }
 import ./terms_forms { TermsDialog }
 
 pub view ClerkActions(road: Road) {
   live decision = calls.deciding_on(road.revision)
   var is_editing = false
+  var is_closing = false
 
   fn open() {
     question = "Open {road.terms.road} for signatures?"
@@ -26,14 +32,68 @@ pub view ClerkActions(road: Road) {
     }
   }
 
+  // The proposal is made before the question is asked, so it's the one that the question describes.
+  fn certify() {
+    found = copy (road.stretch else return)
+    proposal = Proposal { revision: road.revision, stretch: found }
+    question = "Certify {feet(found.frontage)} of {road.terms.road}?"
+    if await dialog.confirm(question, detail: consequences(road, found), accept: "Certify") {
+      // allow(unchecked-edit): the question names the stretch, and the server says what has changed.
+      await Server.certifying.certify(road.id, Seen.of(proposal))
+    }
+  }
+
   <div class="row">
-    <button class="ghost" on.click={@is_editing = true}>"Edit terms"</button>
+    if road.stage is :draft | :open {
+      <button class="ghost" on.click={@is_editing = true}>"Edit terms"</button>
+    }
     if road.stage is :draft {
       <button class="ghost" on.click={await delete_draft()}>"Delete draft"</button>
       <button class="primary" on.click={await open()}>"Open for signatures"</button>
+    }
+    if road.stage is :open {
+      <button class="ghost" on.click={@is_closing = true}>"Close petition"</button>
+      <button class="primary" disabled={road.stretch is none} on.click={await certify()}>
+        <Icon name={icons.stamp}/>
+        "Certify the stretch"
+      </button>
     }
   </div>
   if @is_editing {
     <TermsDialog road={road} on.close={@is_editing = false}/>
   }
+  if @is_closing {
+    <CloseDialog road={road} on.close={@is_closing = false}/>
+  }
+}
+
+fn consequences(road: Road, found: Stretch) -> Text {
+  support = percent(share_of(found.signed, found.frontage))
+  total = dollars(total_charge(road, found))
+  "{lot_numbers(found)} ({end_addresses(road, found)}), with {support} support, will be charged an estimated {total} in all. This ends the petition, and can't be undone."
+}
+
+view CloseDialog(road: Road, on.close) {
+  live decision = calls.deciding_on(road.revision)
+
+  <dialog.Dialog aria-label="Close the petition" on.close={on.close()}>
+    <form
+      on.submit={
+        await Server.petitions.close(road.id, @decision.seen, form)
+        on.close()
+      }
+    >
+      <h2>"Close the petition without paving?"</h2>
+      <p class="muted">"Nobody will be charged. This can't be undone."</p>
+      <div>
+        <label>
+          "Reason, which the owners will see" <textarea name="reason" required autofocus></textarea>
+        </label>
+      </div>
+      <footer>
+        <button type="button" on.click={on.close()}>"Cancel"</button>
+        <button class="danger">"Close it"</button>
+      </footer>
+    </form>
+  </dialog.Dialog>
 }

@@ -22,20 +22,27 @@ view MyLot(road: Road, lot: RoadLot, position: Size) {
         <h2>"Your lot at {lot.address}"</h2>
         <StandingBadge standing={lot.standing}/>
       </div>
-      if lot.standing is :lapsed {
+      if lot.standing is :lapsed and lot.ballot is not none {
         <p class="alert warning">
           "The clerk changed this lot or the cost after you signed, so your signature no longer counts."
         </p>
       }
       <p class="outlook">{outlook(road, position)}</p>
-      <p class="muted">
-        "Every lot in the certified stretch is charged, whether or not its owner signed. You can change your answer until then."
-      </p>
+      if lot.ballot is not none {
+        <p class="muted">
+          "You can change your answer until the clerk certifies a stretch. Every lot in that is charged, whether or not its owner signed."
+        </p>
+      }
     </div>
     <div class="estimate">
-      <span class="muted">"Your estimated charge"</span>
-      <strong>{dollars(lot.charge)}</strong>
-      <span class="muted">"{feet(lot.frontage)} × {dollars(road.terms.cost_per_foot)}"</span>
+      if road.stage is :certified(_) | :closed(_) and not is_in_stretch(road, position) {
+        <span class="muted">"Your charge"</span>
+        <strong>"None"</strong>
+      } else {
+        <span class="muted">"Your estimated charge"</span>
+        <strong>{dollars(lot.charge)}</strong>
+        <span class="muted">"{feet(lot.frontage)} × {dollars(road.terms.cost_per_foot)}"</span>
+      }
       if lot.ballot is not none { <AnswerButtons lot={lot}/> }
     </div>
   </article>
@@ -45,10 +52,11 @@ view MyLot(road: Road, lot: RoadLot, position: Size) {
 fn outlook(road: Road, position: Size) -> Text {
   lot = road.lots[position]
   place = if is_in_stretch(road, position) { "is in" } else { "is outside" }
-  now: Text = if road.stretch is none {
-    "No stretch qualifies yet."
-  } else {
-    "Your lot {place} the stretch that qualifies now."
+  now: Text = match road.stage {
+    :certified(_) => "Your lot {place} the certified stretch."
+    :closed(_) => "This petition is closed."
+    _ if road.stretch is none => "No stretch qualifies yet."
+    else => "Your lot {place} the stretch that qualifies now."
   }
 
   if lot.ballot is none or lot.standing is :signed { return now }
@@ -82,6 +90,7 @@ view AnswerButtons(lot: RoadLot) {
       :declined => true
     }
 
+    // allow(unchecked-edit): the question names the charge, and the server says what has changed.
     if is_sure { await Server.answers.give(Seen.of(ballot), choice) }
   }
 

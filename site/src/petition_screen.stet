@@ -16,6 +16,9 @@ table Tab  | label: Str {
 view PetitionScreen(id: Text, edit tab: Tab = :overview) at "/petitions/{id}" in Shell {
   live road = await Server.roads.one(id)
   live is_clerk = await Server.account.is_clerk()
+  live is_final = @road.stage is :certified(_) | :closed(_)
+  live offered = Tab.all.filter(item => item is not :lots or not @is_final)
+  live shown = if @offered.has(@tab) { @tab } else { Tab.overview }
 
   <title>{@road.terms.road}</title>
   <header class="petition-header">
@@ -29,14 +32,14 @@ view PetitionScreen(id: Text, edit tab: Tab = :overview) at "/petitions/{id}" in
     <tabs.Tabs
       id="parts"
       aria-label="Parts of the petition"
-      items={Tab.all}
-      selected={@tab}
+      items={@offered}
+      selected={@shown}
       on.select={@tab = value}
     >
       view label(item) { {item.label} }
     </tabs.Tabs>
     <tabs.Panel id="parts">
-      match @tab {
+      match @shown {
         :overview => <Overview road={@road}/>
         :lots => <LotsEditor road={@road}/>
       }

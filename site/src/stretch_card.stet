@@ -1,4 +1,5 @@
 // The longest stretch that qualifies, as a drawing and in figures.
+import locale
 import ../../share/measures { dollars, feet, percent, share_of }
 import ../../share/stretch { needed, Stretch }
 import ../../src/roads { Road }
@@ -10,7 +11,9 @@ pub view StretchCard(road: Road) {
     <hgroup>
       <h2>{headline(road)}</h2>
       <p class="muted">
-        if road.stretch is some(found) {
+        if road.stage is :closed(closure) {
+          "The clerk closed this petition on {locale.moment_date(closure.at, :long)}: {closure.reason}"
+        } else if road.stretch is some(found) {
           "{lot_numbers(found)}: {end_addresses(road, found)}"
         } else {
           "A stretch qualifies when the owners of {percent(road.terms.required_share)} of its frontage have signed. Silence counts as no."
@@ -32,7 +35,12 @@ pub fn headline(road: Road) -> Text {
     return "{road.lots.size.with_noun("lot", "lots")} along {feet(length)}"
   }
 
+  if road.stage is :closed(_) { return "Closed with nothing paved" }
   found = road.stretch else return "No stretch qualifies yet"
+  if road.stage is :certified(_) {
+    return "{feet(found.frontage)} of the road's {feet(length)} is certified for paving"
+  }
+
   if found.frontage == length { return "The whole road qualifies, all {feet(length)}" }
   "{feet(found.frontage)} of the road's {feet(length)} qualifies"
 }
@@ -61,7 +69,13 @@ view WholeRoadFigure(road: Road) {
     <dt>"Support on the whole road"</dt>
     <dd>{percent(share_of(@signed, @length))}</dd>
     <dd>
-      if @missing > 0 { "{feet(@missing)} more would pave it all" } else { "Enough to pave it all" }
+      if road.stage is :certified(_) | :closed(_) {
+        "{feet(@signed)} signed"
+      } else if @missing > 0 {
+        "{feet(@missing)} more would pave it all"
+      } else {
+        "Enough to pave it all"
+      }
     </dd>
   </div>
 }
