@@ -35,3 +35,18 @@ fieldset[name=code] { display: contents }
 .estimate strong { font-size: 2rem; line-height: 1.2; font-variant-numeric: tabular-nums }
 .estimate .row { margin-top: .75rem }
 .estimate button { flex: 1 }
+
+/* The certificate */
+.certificate { --gap: 1.25rem; padding: clamp(1rem, 5vw, 3rem); border-top: 6px solid var(--primary) }
+.certificate hgroup { text-align: center }
+.certificate hgroup p { max-width: none; color: var(--primary-text); font-weight: 600; letter-spacing: .08em; text-transform: uppercase }
+.certificate h1 { font: 700 2.25rem/1.2 Georgia, serif }
+.finding { align-self: center; margin-inline: auto; font: 1.125rem/1.6 Georgia, serif; text-align: center }
+.roll-total { max-width: none; font-size: 1.125rem }
+.seal { display: flex; align-items: center; gap: .75rem; font: italic 1.125rem Georgia, serif }
+.seal svg { flex: none; color: var(--primary-text) }
+
+@media print {
+  .screen-only, .shell > header { display: none }
+  .certificate { padding: 0; border: 0 }
+}

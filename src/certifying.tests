@@ -3,7 +3,7 @@ import test_tabs { css }
 import server/scenarios { TestClient, becomes_true }
 import ./account { joined }
 import ./answers { ballot_of, choose, standings }
-import ./lots { lot_of }
+import ./lots { drafted, lot_of }
 import ./main { play }
 import ./petitions { new_clerk, opened, seen_revision, set_cost }
 import ./roads { partly_signed }
@@ -173,5 +173,50 @@ test "a clerk closes a petition, and owners see why" with scenarios, test_tabs {
       "The clerk closed this petition on March 1, 2027: The state is paving it."
     )
     expect tab.texts(css(".estimate strong")) == ["None"] and tab.count(css(".is-paved")) == 0
+  })
+}
+
+test "the certificate and its CSV list just the lots that are charged" with scenarios, test_tabs {
+  play(() => {
+    (clerk, bo) = (new_clerk(), joined("bo"))
+    id = partly_signed(clerk, bo, joined("di"))
+    tab = bo.open_tab("/petitions/{id}/certificate")
+    expect tab.is_visible("No stretch of Quarry Road has been certified.")
+    clerk.send(certifying(clerk, id))
+    tab.visit("/petitions/{id}")
+    tab.click("See the certificate")
+
+    expect tab.texts(css(".finding")) == [
+      "The stretch at 2 Quarry Rd to 4 Quarry Rd has 300 ft of unbroken frontage. The owners of 220 ft signed, which is 73.33% of it, and 60% is required.",
+    ]
+
+    expect tab.texts(css("td:last-child")) == ["$4,250.00", "$3,400.00", "$5,100.00"]
+    expect tab.texts(css(".roll-total strong")) == ["$12,750.00"]
+    expect tab.is_visible("Certified by clerk on March 1, 2027")
+
+    tab.click("Download CSV")
+    expect tab.downloads()[0].text().lines()[1..] == [
+      "2,2 Quarry Rd,bo,Yes,100.00,4250.00",
+      "3,3 Quarry Rd,cy,No,80.00,3400.00",
+      "4,4 Quarry Rd,di,Yes,120.00,5100.00",
+    ]
+  })
+}
+
+test "the certificate of the longest road lists all 300 lots" with scenarios, test_tabs {
+  set_time_limit(2m)
+  play(() => {
+    (clerk, ann) = (new_clerk(), joined("ann"))
+    id = drafted(clerk, [("ann", 100_000)])
+    lines: List<Text> = List.filled_by(299, i => "{i} Elm,Bo,,50")
+    _ = clerk.send(Server.lots.paste(id, lines.join("\n")))
+    set_cost(clerk, id, 100_000)
+    clerk.send(Server.petitions.open(id, seen_revision(clerk, id)))
+    choose(ann, id, 0)
+    clerk.send(certifying(clerk, id))
+
+    tab = clerk.open_tab("/petitions/{id}/certificate")
+    expect tab.count(css("tbody tr")) == 300
+    expect tab.texts(css(".roll-total strong")) == ["$11,495,000,000.00"]
   })
 }

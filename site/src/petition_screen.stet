@@ -26,7 +26,11 @@ view PetitionScreen(id: Text, edit tab: Tab = :overview) at "/petitions/{id}" in
       <div class="row"><h1>{@road.terms.road}</h1><StageBadge stage={@road.stage}/></div>
       <TermsLine terms={@road.terms}/>
     </hgroup>
-    if @is_clerk { <ClerkActions road={@road}/> }
+    if @road.stage is :certified(_) {
+      <a class="button primary" href="/petitions/{id}/certificate">"See the certificate"</a>
+    } else if @is_clerk {
+      <ClerkActions road={@road}/>
+    }
   </header>
   if @is_clerk {
     <tabs.Tabs

@@ -1,0 +1,133 @@
+// The record of a certified stretch, to print or to take into the county's billing.
+import browser { File }
+import csv
+import fields
+import icons { Icon }
+import locale
+import extra/data_table
+import ../../share/measures { dollars, feet, Feet, percent, share_of, Usd }
+import ../../src/petition { Certificate }
+import ../../src/roads { Road }
+import ./figures { end_addresses, total_charge }
+import ./layout { Shell }
+import ./road_map { RoadMap }
+
+// One line of the assessment roll, which lists the lots that are charged.
+data Assessment {
+  number: Int,
+  address: Text,
+  owner: Text,
+  signed: Text,
+  frontage: Feet,
+  charge: Usd,
+}
+
+Assessment is fields.Fields
+
+fn roll_of(road: Road, certificate: Certificate) -> List<Assessment> {
+  var roll = List<Assessment>()
+  for position, lot in road.lots {
+    if not certificate.stretch.has(position) { continue }
+    roll.push(Assessment {
+      number: position + 1,
+      address: lot.address,
+      owner: lot.owner,
+      signed: if lot.standing is :signed { "Yes" } else { "No" },
+      frontage: lot.frontage,
+      charge: lot.charge,
+    })
+  }
+
+  roll
+}
+
+fn download(road: Road, certificate: Certificate) {
+  var sheet = csv.Writer.for_people(',', [:general, :words, :words])
+  sheet.write_row(["Lot", "Address", "Owner", "Signed", "Frontage (ft)", "Charge ($)"])
+  for line in roll_of(road, certificate) {
+    sheet.write_row([
+      "{line.number}",
+      line.address,
+      line.owner,
+      line.signed,
+      "{line.frontage}",
+      "{line.charge}",
+    ])
+  }
+
+  Files.download(File([sheet.take_text()], "{road.terms.road} assessment roll.csv"))
+}
+
+view CertificateScreen(id: Text) at "/petitions/{id}/certificate" in Shell {
+  live road = await Server.roads.one(id)
+
+  <title>"Certificate for {@road.terms.road}"</title>
+  <div class="row screen-only">
+    <a class="button ghost" href="/petitions/{id}">
+      <Icon name={icons.arrow_left}/>"Back to the petition"
+    </a>
+    if @road.stage is :certified(certificate) {
+      <button class="end" on.click={download(@road, certificate)}>
+        <Icon name={icons.download}/>
+        "Download CSV"
+      </button>
+      <button class="primary" on.click={Window.print()}><Icon name={icons.printer}/>"Print"</button>
+    }
+  </div>
+  if @road.stage is :certified(certificate) {
+    <CertificateSheet road={@road} certificate={certificate}/>
+  } else {
+    <p class="empty">"No stretch of {@road.terms.road} has been certified."</p>
+  }
+}
+
+view CertificateSheet(road: Road, certificate: Certificate) {
+  live found = certificate.stretch
+
+  <article class="card stack certificate">
+    <hgroup>
+      <p>"Certificate of a sufficient petition"</p>
+      <h1>{road.terms.road}</h1>
+    </hgroup>
+    <p class="finding">
+      "The stretch at {end_addresses(road, @found)} has {feet(@found.frontage)} of unbroken frontage. "
+      "The owners of {feet(@found.signed)} signed, which is {percent(share_of(@found.signed, @found.frontage))} of it, and {percent(road.terms.required_share)} is required."
+    </p>
+    <RoadMap road={road}/>
+    <h2>"Assessment roll"</h2>
+    <Roll roll={roll_of(road, certificate)}/>
+    <p class="row roll-total">
+      <span>"Estimated total, at {dollars(road.terms.cost_per_foot)} a foot"</span>
+      <strong class="end">{dollars(total_charge(road, @found))}</strong>
+    </p>
+    <p class="seal">
+      <Icon name={icons.stamp}/>
+      "Certified by {certificate.clerk} on {locale.moment_date(certificate.at, :long)}"
+    </p>
+  </article>
+}
+
+view Roll(roll: List<Assessment>) {
+  live columns = [
+    data_table.column("number", "Lot", sortable: false, cell_class: "card-top"),
+    data_table.column("address", "Address", sortable: false, cell_class: "card-top wrap"),
+    data_table.column("owner", "Owner", sortable: false, cell_class: "wrap"),
+    data_table.column("signed", "Signed", sortable: false),
+    data_table.column("frontage", "Frontage", sortable: false),
+    data_table.column("charge", "Charge", sortable: false),
+  ]
+
+  // One page holds them all, so that they're all printed.
+  live all_rows = data_table.Query { page_size: max(roll.size, 1) }
+  live table = data_table.table(roll, line => "{line.number}", @columns, @all_rows)
+
+  <data_table.Table table={@table} label="Assessment roll">
+    view cell(line, field) {
+      match field {
+        "frontage" => "{feet(line.frontage)}"
+        "charge" => "{dollars(line.charge)}"
+        else => "{@table.cell_text(line, field)}"
+      }
+    }
+  </data_table.Table>
+}
