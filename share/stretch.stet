@@ -9,6 +9,11 @@ pub data Stretch { from: Size, to: Size, frontage: Feet, signed: Feet } where fr
 
 pub fn Stretch.has(self, position: Int) -> Bool { @from <= position < @to }
 
+// People number lots from 1.
+pub fn Stretch.lot_numbers(self) -> Text {
+  if @to - @from == 1 { "Lot {@to}" } else { "Lots {@from + 1} to {@to}" }
+}
+
 // ## What the brief asks for, in hundredths of a foot
 
 pub spec fn frontage_of(parcels: [Parcel]) -> Int { parcels.sum(parcel => parcel.frontage.units) }

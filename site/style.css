@@ -4,6 +4,7 @@
 @palette { color: #14663f; gray: warm }
 
 .short-form { max-width: 30rem }
+.second-line { display: block }
 .field { display: grid; gap: .25rem; align-content: start }
 .field-pair { display: grid; grid-template-columns: repeat(auto-fit, minmax(11rem, 1fr)); gap: 1rem }
 

@@ -6,7 +6,7 @@ import server/private_rows
 import ./answer { Answer }
 import ./petition { Lot, Petition }
 import ./roles { Role }
-import ./state { State }
+import ./state { Event, State }
 
 pub fn is_clerk(user: User) -> Bool { user.role >= Role.clerk.rank() }
 
@@ -72,4 +72,10 @@ pub fn answer(db: State, user: User, id: Str, lot_id: Int) -> Answer? {
 
   stored = try db.answers.get((id, lot_id))
   copy try stored.read(private_rows.read_as(if is_clerk(user) { stored.owner } else { user.id }))
+}
+
+// Returns a petition's history, oldest first. Only a clerk can be given as `Staff`.
+pub fn events(db: State, _clerk: Staff, id: Str) -> List<Event> {
+  rows = db.history.all().under(id).values()
+  rows.filter_map(stored => copy try stored.read(private_rows.read_as(id)))
 }

@@ -5,6 +5,7 @@ import server/private_rows { Private }
 import ../share/measures { dollars, Usd }
 import ./access
 import ./answer { Answer }
+import ./history
 import ./petition { Lot, Petition }
 import ./state { State }
 
@@ -45,6 +46,14 @@ export mutation give(user: User, edit db: State, edit tx: Tx, seen: Seen<Ballot>
 
   given = Answer { choice, lot, charge: saved.charge_for(lot), at: tx.now }
   db.answers.put((id, lot.id), Private(tx.user_id, given))
+  what: Text = "{verb(choice)} for {lot.details.address}, at an estimated {dollars(given.charge)}"
+  history.record(edit db, tx, id, what)
+}
+
+table verb(choice: Choice) -> Str {
+  :signed    => "Signed"
+  :declined  => "Declined"
+  :withdrawn => "Withdrew the signature"
 }
 
 fn why_stale(seen: Ballot, current: Ballot) -> Text {

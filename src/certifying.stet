@@ -5,6 +5,7 @@ import ../share/measures { feet, Feet }
 import ../share/stretch { needed, Parcel, Stretch }
 import ./access
 import ./account
+import ./changes
 import ./petition { Certificate, Petition }
 import ./state { State }
 
@@ -16,7 +17,11 @@ export mutation certify(clerk: Staff, edit db: State, edit tx: Tx, id: Text, see
   check_proposal(db, id, saved, seen.value)
   name = account.name_of(db, tx.user_id)
   saved.stage = :certified(Certificate { stretch: seen.value.stretch, clerk: name, at: tx.now })
-  db.petitions.put(id, saved)
+  changes.save(edit db, edit tx, id, saved, describe(seen.value.stretch))
+}
+
+fn describe(found: Stretch) -> Text {
+  "Certified {feet(found.frontage)}, {found.lot_numbers().lower_ascii()}, with {feet(found.signed)} signed"
 }
 
 // The rules would all hold if nothing were ever certified, so this claims exactly when it is.

@@ -18,9 +18,10 @@ import ./routes
 import ./rules
 import ./state { database }
 
-// Only these can look inside a saved answer.
+// Only these can look inside a saved answer or the history.
 claim never uses private_rows.read_as except [
   access.answer,
+  access.events,
   state.State.is_signed,
   rules.only_own_lots,
 ]

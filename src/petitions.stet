@@ -2,6 +2,8 @@
 import calls { Edit, Seen }
 import server/backend { Staff, Tx }
 import ./access
+import ./changes
+import ./history { describe_terms }
 import ./petition { Closure, Petition, Reason, Terms }
 import ./state { State }
 
@@ -12,18 +14,30 @@ export mutation create(_: Staff, edit db: State, edit tx: Tx, terms: Terms) -> T
   id
 }
 
-export mutation set_terms(clerk: Staff, edit db: State, id: Text, change: Edit<Terms>) -> Terms {
+export mutation set_terms(
+  clerk: Staff,
+  edit db: State,
+  edit tx: Tx,
+  id: Text,
+  change: Edit<Terms>,
+) -> Terms {
   var saved = access.petition_to_change(db, clerk, id)
   terms = change.over(saved.terms)
   if terms == saved.terms { return terms }
 
   saved.set_terms(terms)
-  db.petitions.put(id, saved)
+  changes.save(edit db, edit tx, id, saved, "Edited the terms: {describe_terms(terms)}")
   terms
 }
 
 // Shows the petition to its owners, as the clerk last saw it.
-export mutation open(clerk: Staff, edit db: State, id: Text, seen_revision: Seen<Int>) {
+export mutation open(
+  clerk: Staff,
+  edit db: State,
+  edit tx: Tx,
+  id: Text,
+  seen_revision: Seen<Int>,
+) {
   var saved = access.petition_to_change(db, clerk, id)
   if saved.stage is not :draft { fail calls.invalid("This petition is already open.") }
   seen_revision.check_unchanged(saved.revision)
@@ -32,7 +46,7 @@ export mutation open(clerk: Staff, edit db: State, id: Text, seen_revision: Seen
   }
 
   saved.stage = :open
-  db.petitions.put(id, saved)
+  changes.save(edit db, edit tx, id, saved, "Opened the petition: {describe_terms(saved.terms)}")
 }
 
 export mutation delete_draft(clerk: Staff, edit db: State, id: Text, seen_revision: Seen<Int>) {
@@ -61,5 +75,5 @@ export mutation close(
 
   seen_revision.check_unchanged(saved.revision)
   saved.stage = :closed(Closure { reason, at: tx.now })
-  db.petitions.put(id, saved)
+  changes.save(edit db, edit tx, id, saved, "Closed the petition: {reason}")
 }

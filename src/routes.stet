@@ -6,6 +6,7 @@ import ./account_mail
 import ./petitions
 import ./answers
 import ./certifying
+import ./history
 import ./lots
 import ./people
 import ./reset
@@ -25,6 +26,7 @@ pub fn add(edit router: backend.Router) {
   petitions.add_routes(edit router)
   answers.add_routes(edit router)
   certifying.add_routes(edit router)
+  history.add_routes(edit router)
   lots.add_routes(edit router)
   people.add_routes(edit router)
   reset.add_routes(edit router)

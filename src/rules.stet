@@ -112,3 +112,20 @@ pub fn never_short(before: State, after: State) -> Bool {
     signed * 10_000 >= whole * saved.terms.required_share.units
   })
 }
+
+// ## History
+
+pub fn all_recorded(before: State, after: State) -> Bool {
+  after.answers.all_changes(before.answers, ((id, _), _, _) => has_new_event(before, after, id))
+    and after.petitions.all_changes(before.petitions, (id, _, now) => {
+      now is none or now?.stage == :draft or has_new_event(before, after, id)
+    })
+}
+
+fn has_new_event(before: State, after: State, id: Str) -> Bool {
+  after.history.count_under(id) > before.history.count_under(id)
+}
+
+pub fn history_stays(before: State, after: State) -> Bool {
+  after.history.all_old_rows(before.history, _ => false)
+}

@@ -4,10 +4,11 @@ import server/private_rows { Private }
 import ../share/measures
 import ../share/stretch { Stretch }
 import ./answer { Choice }
+import ./history
 import ./lots { lot_of }
 import ./petition { Certificate, Closure, Lot, Petition }
 import ./petitions { quarry_terms }
-import ./state { Account }
+import ./state { Account, Event }
 
 fn sample_state() -> State {
   var sample = State {}
@@ -25,9 +26,15 @@ fn sample_state() -> State {
 }
 
 // Returns the name of the rule that stops `user_id` from making this edit, if any does.
-fn broken_rule(before: State, user_id: Str, make_edit: fn(edit State)) -> Text? {
+fn broken_rule(
+  before: State,
+  user_id: Str,
+  is_recorded: Bool = true,
+  make_edit: fn(edit State),
+) -> Text? {
   role: Role = if user_id == "clerk" { :clerk } else { :owner }
   var after = copy before, tx = saved_state.fake_tx(user_id, Moment.epoch(), role.rank())
+  if is_recorded { history.record(edit after, tx, "quarry", "Something") }
   make_edit(edit after)
   saved_state.run_rules(before, after, edit tx)
   tx.broken_rule.map(broken => "{broken.text()}")
@@ -151,4 +158,20 @@ test "a certified or closed petition never changes" {
   expect broken_rule(db, "clerk", after => after.petitions.remove("quarry")) == rule
   expect broken_rule(db, "ann", after => force_answer(edit after, "ann", 0))
     == "owners answer only while the petition is open"
+}
+
+test "every change to an open petition is recorded" {
+  rule = "every change to an open petition is recorded"
+  expect broken_rule(sample_state(), "ann", false, db => force_answer(edit db, "ann", 0)) == rule
+  expect broken_rule(sample_state(), "clerk", false, db => {
+    _ = db.petitions.update("quarry", saved => { saved.terms.required_share = 1 })
+  }) == rule
+}
+
+test "the history is never rewritten" {
+  var before = sample_state()
+  event = Event { at: Moment.epoch(), user_id: "ann", what: "Declined" }
+  before.history.put(("quarry", 0), Private("quarry", event))
+  expect broken_rule(before, "clerk", db => db.history.remove(("quarry", 0)))
+    == "the history is never rewritten"
 }

@@ -21,6 +21,8 @@ pub fn Account.new(name: UserName, email: Str) -> Account {
   Account { name, email: email_key(email) }
 }
 
+pub data Event { at: Moment, user_id: Text, what: Text }
+
 // `owner` finds the petitions that list a lot under an email address.
 pub data PetitionIndexes { owner: store.Index<Text> }
 
@@ -36,6 +38,9 @@ pub type State {
 
   // The latest answer for each lot, by the ids of its petition and its lot.
   pub answers: store.Table<(Text, Int), Private<Answer>> = store.Table(),
+
+  // By the petition's id, and then in order. These belong to the petition, and not to a person.
+  pub history: store.Table<(Text, Int), Private<Event>> = store.Table(),
 }
 
 pub State is store.Tables
@@ -59,7 +64,7 @@ pub State is saved_state.Stored {
   // This runs after every change, and nothing is saved if a rule is broken.
   fn rules(before: State, after: State, edit tx: saved_state.Tx) {
     // A new table won't compile until it's listed here, as a reminder to give it a rule.
-    State { accounts: _, petitions: _, answers: _ } = after
+    State { accounts: _, petitions: _, answers: _, history: _ } = after
 
     has_real_emails = rules.emails_are_real(before, after, tx)
     tx.guard_rule("an account has the address that it signs in with", has_real_emails)
@@ -69,6 +74,7 @@ pub State is saved_state.Stored {
     is_revised = rules.changed_lots_are_revised(before, after)
     tx.guard_rule("a lot whose charge or details change gets a new revision", is_revised)
     tx.guard_rule("a stretch that's short is never certified", rules.never_short(before, after))
+    tx.guard_rule("every change to an open petition is recorded", rules.all_recorded(before, after))
 
     // The rest are checked in the same way, and it's also proved that no mutation can break them.
     is_by_clerk = rules.only_clerks(before, after, tx)
@@ -95,6 +101,10 @@ pub State is saved_state.Stored {
     is_final = rules.final_is_final(before, after)
     kept_final = tx.keeps_rule("a certified or closed petition never changes", is_final)
     proved require kept_final
+
+    kept_history =
+      tx.keeps_rule("the history is never rewritten", rules.history_stays(before, after))
+    proved require kept_history
   }
 }
 

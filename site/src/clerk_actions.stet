@@ -8,7 +8,7 @@ import ../../share/stretch { Stretch }
 import ../../src/certifying { Proposal }
 import ../../src/petitions
 import ../../src/roads { Road }
-import ./figures { end_addresses, lot_numbers, total_charge }
+import ./figures { end_addresses, total_charge }
 import ./terms_forms { TermsDialog }
 
 pub view ClerkActions(road: Road) {
@@ -70,7 +70,7 @@ pub view ClerkActions(road: Road) {
 fn consequences(road: Road, found: Stretch) -> Text {
   support = percent(share_of(found.signed, found.frontage))
   total = dollars(total_charge(road, found))
-  "{lot_numbers(found)} ({end_addresses(road, found)}), with {support} support, will be charged an estimated {total} in all. This ends the petition, and can't be undone."
+  "{found.lot_numbers()} ({end_addresses(road, found)}), with {support} support, will be charged an estimated {total} in all. This ends the petition, and can't be undone."
 }
 
 view CloseDialog(road: Road, on.close) {

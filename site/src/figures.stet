@@ -16,11 +16,6 @@ pub fn total_charge(road: Road, found: Stretch) -> Usd {
   road.lots[found.from..found.to].sum(lot => lot.charge)
 }
 
-// Lots are numbered from 1.
-pub fn lot_numbers(found: Stretch) -> Text {
-  if found.to - found.from == 1 { "Lot {found.to}" } else { "Lots {found.from + 1} to {found.to}" }
-}
-
 pub fn end_addresses(road: Road, found: Stretch) -> Text {
   (first, last) = (road.lots[found.from], road.lots[found.to - 1])
   if first.id == last.id { first.address } else { "{first.address} to {last.address}" }

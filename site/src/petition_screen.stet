@@ -3,6 +3,7 @@ import widgets/tabs
 import ../../src/account
 import ../../src/roads
 import ./clerk_actions { ClerkActions }
+import ./history_table { HistoryTable }
 import ./labels { StageBadge, TermsLine }
 import ./layout { Shell }
 import ./lots_editor { LotsEditor }
@@ -11,6 +12,7 @@ import ./overview { Overview }
 table Tab  | label: Str {
   overview | "Overview"
   lots     | "Edit lots"
+  history  | "History"
 }
 
 view PetitionScreen(id: Text, edit tab: Tab = :overview) at "/petitions/{id}" in Shell {
@@ -45,6 +47,7 @@ view PetitionScreen(id: Text, edit tab: Tab = :overview) at "/petitions/{id}" in
     <tabs.Panel id="parts">
       match @shown {
         :overview => <Overview road={@road}/>
+        :history => <HistoryTable id={id}/>
         :lots => <LotsEditor road={@road}/>
       }
     </tabs.Panel>

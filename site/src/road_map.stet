@@ -2,7 +2,7 @@
 import icons { Icon }
 import ../../share/measures { feet, Feet }
 import ../../src/roads { Road, RoadLot }
-import ./figures { frontage_of, is_in_stretch, lot_numbers }
+import ./figures { frontage_of, is_in_stretch }
 import ./labels { standing_label }
 
 pub view RoadMap(road: Road) {
@@ -64,6 +64,6 @@ pub view MapKey(road: Road) {
 fn percent_of(part: Feet, whole: Feet) -> F64 { F64(part.units) * 100.0 / F64(whole.units) }
 
 fn description(road: Road) -> Text {
-  paved: Text = if road.stretch is some(found) { lot_numbers(found) } else { "No lots" }
+  paved: Text = if road.stretch is some(found) { found.lot_numbers() } else { "No lots" }
   "A drawing of {road.terms.road}. {paved} would be paved."
 }

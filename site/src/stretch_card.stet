@@ -3,7 +3,7 @@ import locale
 import ../../share/measures { dollars, feet, percent, share_of }
 import ../../share/stretch { needed, Stretch }
 import ../../src/roads { Road }
-import ./figures { end_addresses, frontage_of, lot_numbers, signed_frontage, total_charge }
+import ./figures { end_addresses, frontage_of, signed_frontage, total_charge }
 import ./road_map { MapKey, RoadMap }
 
 pub view StretchCard(road: Road) {
@@ -14,7 +14,7 @@ pub view StretchCard(road: Road) {
         if road.stage is :closed(closure) {
           "The clerk closed this petition on {locale.moment_date(closure.at, :long)}: {closure.reason}"
         } else if road.stretch is some(found) {
-          "{lot_numbers(found)}: {end_addresses(road, found)}"
+          "{found.lot_numbers()}: {end_addresses(road, found)}"
         } else {
           "A stretch qualifies when the owners of {percent(road.terms.required_share)} of its frontage have signed. Silence counts as no."
         }

@@ -1,0 +1,43 @@
+import calls { Seen }
+import test_tabs { css }
+import server/scenarios
+import ./account { joined }
+import ./answers { choose }
+import ./certifying { certifying }
+import ./lots { correct_lot, lot_of }
+import ./main { play }
+import ./petitions { new_clerk, opened, set_cost }
+
+test "the history has everything since the petition was opened, newest first"
+    with scenarios, test_tabs {
+  play(() => {
+    (clerk, ann) = (new_clerk(), joined("ann"))
+    id = opened(clerk, [("ann", 100), ("bo", 50)])
+    choose(ann, id, 0, :declined)
+    set_cost(clerk, id, 40)
+    correct_lot(clerk, id, 1, lot_of("cy", 2, 55))
+    clerk.send(Server.lots.add(id, lot_of("di", 3, 10)))
+    clerk.send(Server.lots.move(id, 2, 1))
+    clerk.send(Server.lots.remove(id, Seen.of(clerk.send(Server.lots.list(id))[2])))
+    choose(ann, id, 1)
+    clerk.send(certifying(clerk, id))
+
+    tab = clerk.open_tab("/petitions/{id}")
+    tab.click("History")
+    expect tab.texts(css(".what")) == [
+      "Certified 155 ft, lots 1 to 2, with 100 ft signed",
+      "Signed for 1 Quarry Rd, at an estimated $4,000.00",
+      "Removed 3 Quarry Rd (di, di@example.com, 10 ft)",
+      "Moved 2 Quarry Rd to place 1",
+      "Added 3 Quarry Rd (di, di@example.com, 10 ft)",
+      "Corrected 2 Quarry Rd (bo, bo@example.com, 50 ft) to 2 Quarry Rd (cy, cy@example.com, 55 ft)",
+      "Edited the terms: Quarry Road, $40.00 a foot, 60% required",
+      "Declined for 1 Quarry Rd, at an estimated $4,250.00",
+      "Opened the petition: Quarry Road, $42.50 a foot, 60% required",
+    ]
+
+    expect tab.texts(css("td small"))[..2] == ["clerk@example.com", "ann@example.com"]
+    expect ann.send(Server.history.list(id)) fails e and e.kind is :forbidden
+    expect not ann.open_tab("/petitions/{id}?tab=history").is_visible("History")
+  })
+}
