@@ -1,12 +1,15 @@
 // Every change that a clerk makes to a petition is saved here, along with what has to follow it.
 import server/backend { Tx }
 import ./history
+import ./notices
 import ./petition { Petition }
 import ./state { State }
 
 // `what` describes the change for the history, which begins when the petition is opened.
 pub fn save(edit db: State, edit tx: Tx, id: Str, changed: Petition, what: Str) {
+  earlier = db.petitions.get(id) else panic("it was read to be changed")
   db.petitions.put(id, changed)
   if changed.stage is :draft { return }
   history.record(edit db, tx, id, what)
+  notices.queue(edit tx, id, earlier, changed)
 }

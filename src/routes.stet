@@ -8,6 +8,7 @@ import ./answers
 import ./certifying
 import ./history
 import ./lots
+import ./notices
 import ./people
 import ./reset
 import ./roads
@@ -34,6 +35,7 @@ pub fn add(edit router: backend.Router) {
   backend.add_sign_out(edit router, database)
   router.background(() => account_mail.send_codes(database))
   router.background(() => account_mail.send_links(database))
+  router.background(() => notices.send_all())
 }
 
 // Says who sent each request.

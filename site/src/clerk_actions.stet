@@ -18,7 +18,7 @@ pub view ClerkActions(road: Road) {
 
   fn open() {
     question = "Open {road.terms.road} for signatures?"
-    detail = "Its owners will see the lots and their estimated charges, and can sign or decline."
+    detail = "Each owner will be emailed their estimated charge, and can then sign or decline."
     if await dialog.confirm(question, detail: detail, accept: "Open it") {
       await Server.petitions.open(road.id, @decision.seen)
     }

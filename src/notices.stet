@@ -1,0 +1,101 @@
+// The mail that tells owners of a petition, of a change that needs a new answer, and of the result.
+import error
+import json { Json }
+import smtp
+import server/backend { Tx }
+import server/jobs
+import server/mail
+import ../share/measures { dollars, feet }
+import ./mail_settings { Mailer }
+import ./petition { Lot, Petition }
+import ./state { database }
+
+// The letter is written when it's sent, so that it never has a charge that's out of date.
+data Notice { petition_id: Text, email: Text }
+
+Notice is Json { is_saved = true }
+
+data Notices {}
+
+Notices is jobs.Queue {
+  name = "notices"
+  Value = Notice
+}
+
+// Queues one mail for each owner whom this change concerns.
+pub fn queue(edit tx: Tx, id: Str, earlier: Petition, later: Petition) {
+  concerned =
+    later.lots.filter(lot => later.stage != earlier.stage or lot.revision > earlier.revision)
+  for email in Set.of(concerned.filter_map(lot => lot.owner_email())) {
+    Notices {}.add(edit tx, id, Notice { petition_id: id, email })
+  }
+}
+
+// Sends them until the server stops. With no settings for mail they wait, and account_mail logs
+// why.
+pub fn send_all() {
+  (mailer, site_url) = (mail_settings.mailer(), mail_settings.site_url()) catch _ { return }
+  Notices {}.run_calls(database, :one_peer, job => send(mailer, site_url, job.value))
+}
+
+fn send(mailer: Mailer, site_url: Href, notice: Notice) {
+  saved = database.state().petitions.get(notice.petition_id) else return
+  link: Href = "{site_url}/petitions/{notice.petition_id}"
+  (subject, text) = letter(saved, notice.email, link) else return
+  address = smtp.Address.parse_international(notice.email)
+    else fail jobs.give_up(error.other("an owner's address can't be mailed"))
+  message = smtp.Mail {
+    sender: smtp.Mailbox { name: "Pave Our Stretch", address: mailer.sender },
+    to: [smtp.Mailbox { name: "", address }],
+    subject,
+    text,
+  }
+
+  with mail.Transport = mailer.relay { jobs.require_sent(mail.try_send("", message)) }
+}
+
+// Returns the subject and the text, or none if they no longer own a lot on the road.
+fn letter(saved: Petition, email: Str, link: Href) -> (Text, Text)? {
+  var lines = ""
+  for position, lot in saved.lots {
+    if lot.owner_email() == email {
+      lines.add("- {lot.details.address}: {outcome(saved, position, lot)}\n")
+    }
+  }
+
+  if lines.is_empty() { return none }
+  (subject, news) = try news_of(saved)
+  (
+    subject,
+    "{news}\n\n{lines}\n{link}\n\nSign in with this email address, or create an account with it.\n",
+  )
+}
+
+fn news_of(saved: Petition) -> (Text, Text)? {
+  road = saved.terms.road.words().list().join(" ")  // A subject can't have a line break.
+  match saved.stage {
+    :draft => none
+    :open => (
+      "Sign or decline: paving {road}",
+      "There's a petition to pave {road}. Please sign or decline, since silence counts as no. If you've answered before, the cost or one of your lots has changed, and needs a new answer.",
+    )
+    :certified(certificate) => (
+      "Certified: paving {road}",
+      "The clerk has certified {feet(certificate.stretch.frontage)} of {road} for paving.",
+    )
+    :closed(closure) => (
+      "Closed: paving {road}",
+      "The clerk has closed the petition to pave {road}: {closure.reason}",
+    )
+  }
+}
+
+fn outcome(saved: Petition, position: Int, lot: Lot) -> Text {
+  charge = dollars(saved.charge_for(lot))
+  match saved.stage {
+    :draft | :open => "an estimated {charge}, if it's in the stretch that's paved"
+    :certified(certificate) if certificate.stretch.has(position) =>
+      "in the stretch, and charged an estimated {charge}"
+    :certified(_) | :closed(_) => "not charged"
+  }
+}

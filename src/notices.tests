@@ -1,0 +1,72 @@
+import server/scenarios { Checkpoint, checkpoint, last_as_reply, wait }
+import ./account { joined }
+import ./certifying { certifying }
+import ./lots { correct_lot, drafted, lot_of }
+import ./main { play }
+import ./petitions { new_clerk, opened, seen_revision, set_cost }
+import ./roads { partly_signed }
+
+// Returns a checkpoint from after all the earlier mail has gone.
+fn quiet() -> Checkpoint {
+  wait(30s)
+  checkpoint()
+}
+
+// Returns how many mails Ann and Bo have had.
+fn counts(since: Checkpoint) -> List<Int> {
+  wait(30s)
+  ["ann", "bo"].map(name => since.outgoing_calls("MAIL {name}@example.com").size)
+}
+
+fn last_mail(since: Checkpoint, name: Str) -> Text {
+  wait(30s)
+  Text(last_as_reply(since.outgoing_calls("MAIL {name}@example.com")).body)
+}
+
+test "each owner is mailed their own charges once, when the petition is opened" with scenarios {
+  play(() => {
+    (clerk, since) = (new_clerk(), quiet())
+    id = drafted(clerk, [("ann", 100), ("bo", 80), ("ANN", 10)])
+    expect counts(since) == [0, 0]
+    clerk.send(Server.petitions.open(id, seen_revision(clerk, id)))
+    expect counts(since) == [1, 1]
+    expect last_mail(since, "ann").lines()[2..6] == [
+      "- 1 Quarry Rd: an estimated $4,250.00, if it's in the stretch that's paved",
+      "- 3 Quarry Rd: an estimated $425.00, if it's in the stretch that's paved",
+      "",
+      "https://app.example/petitions/{id}",
+    ]
+  })
+}
+
+test "a change is mailed only to the owners who have to answer again" with scenarios {
+  play(() => {
+    clerk = new_clerk()
+    (id, since) = (opened(clerk, [("ann", 100), ("bo", 80)]), quiet())
+    clerk.send(Server.lots.move(id, 1, none))
+    expect counts(since) == [0, 0]
+    correct_lot(clerk, id, 0, lot_of("bo", 2, 90))
+    expect counts(since) == [0, 1]
+    set_cost(clerk, id, 50)
+    expect counts(since) == [1, 2] and last_mail(since, "bo").contains("$4,500.00")
+  })
+}
+
+test "every owner is told whether they're charged" with scenarios {
+  play(() => {
+    clerk = new_clerk()
+    (id, since) = (partly_signed(clerk, joined("bo"), joined("di")), quiet())
+    is_certified = each(true, false)
+    closing = Server.petitions.close(id, seen_revision(clerk, id), "No funds")
+    clerk.send(if is_certified { certifying(clerk, id) } else { closing })
+
+    cys = if is_certified {
+      "in the stretch, and charged an estimated $3,400.00"
+    } else {
+      "not charged"
+    }
+
+    expect last_mail(since, "cy").contains("- 3 Quarry Rd: {cys}")
+    expect last_mail(since, "ed").contains("- 5 Quarry Rd: not charged")
+  })
+}
