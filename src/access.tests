@@ -1,13 +1,20 @@
+import calls { Edit, Seen }
+import email { Email }
 import server/access_test { Customer }
-import server/scenarios { anonymous }
+import server/request_search
+import server/scenarios { TestClient, anonymous }
 import server/two_worlds
 import ./account { joined, signed_in }
+import ./answers { ballot_of, choose }
+import ./certifying { certifying }
+import ./lots { correct_lot, lot_of }
 import ./main { play }
 import ./people { invited }
+import ./petition { LotDetails, Terms }
+import ./petitions { new_clerk, opened, quarry_terms, seen_revision }
 
-// This fails if a user can see or change what's another's, or use what's only for staff. It finds
-// each export by itself, so keep it when you replace the example. If the app is meant to share
-// something, list that here.
+// This fails if the owner on one road can see or change anything on another, or use what's only for
+// clerks. It finds each export by itself.
 test "each route keeps users apart" with scenarios {
   set_time_limit(5m)
   access_test.run(play, set_up_users, [
@@ -16,10 +23,47 @@ test "each route keeps users apart" with scenarios {
   ])
 }
 
-// The test above lets a `:shared` route send anything. This one plays a scene twice, changing only
-// a secret, and fails if any route then sends an outsider something different. Copy it for each
-// thing that your app hides, such as a private title or a bid.
-test "only staff can tell what a member's email address is" with scenarios {
+test "no request breaks a rule or panics" (seed: request_search.Seed) with scenarios {
+  set_time_limit(5m)
+  request_search.run(play, seed, set_up_users)
+}
+
+// The next three play a scene twice, changing only a secret, and fail if any route then sends an
+// outsider something different.
+test "a neighbor can't tell a decline from silence" with scenarios {
+  set_time_limit(5m)
+  two_worlds.run(play, worlds => {
+    (clerk, ann, bo) = (new_clerk(), joined("ann"), joined("bo"))
+    id = opened(clerk, [("ann", 100), ("bo", 100)])
+    declining = Server.answers.give(Seen.of(ballot_of(ann, id, 0)), :declined)
+    anns_ballot = Seen.of(ballot_of(ann, id, 0))
+    _ = worlds.secretly(owner: ann, outsiders: [bo, anonymous()], () => ann.post_call(declining))
+    expect bo.send(Server.answers.give(anns_ballot, :signed)) fails e and e.kind is :forbidden
+    choose(bo, id, 1)
+    try_clerks_calls([bo, anonymous()], id, certifying(clerk, id))
+  })
+}
+
+test "a neighbor can't tell what an owner's email address is" with scenarios {
+  set_time_limit(5m)
+  two_worlds.run(play, worlds => {
+    (clerk, bo) = (new_clerk(), joined("bo"))
+    id = opened(clerk, [("bo", 100)])
+    anns = lot_of("ann", 2, 100)
+    other = LotDetails { ..anns, email: Email.read("amy@example.com") }
+    _ = worlds.secretly_either(
+      owner: clerk,
+      outsiders: [bo, anonymous()],
+      () => clerk.post_call(Server.lots.add(id, anns)),
+      () => clerk.post_call(Server.lots.add(id, other)),
+    )
+
+    choose(bo, id, 0)
+    try_clerks_calls([bo, anonymous()], id, certifying(clerk, id))
+  })
+}
+
+test "only a clerk can tell what a member's email address is" with scenarios {
   set_time_limit(5m)
   two_worlds.run(play, worlds => {
     (admin, (bo, _)) = (signed_in("admin"), invited("bo"))
@@ -30,6 +74,18 @@ test "only staff can tell what a member's email address is" with scenarios {
       () => admin.post_call(Server.people.invite("Ann", "amy@example.com", :owner)),
     )
   })
+}
+
+// two_worlds can't make up arguments for these, so the scenes send them.
+fn try_clerks_calls(outsiders: [TestClient], id: Str, certify: calls.ExportCall<()>) {
+  correction = Edit.of(lot_of("ann", 2, 100), lot_of("bo", 2, 100))
+  for outsider in outsiders {
+    expect outsider.send(certify) fails e and e.kind is :forbidden | :signed_out
+    expect outsider.send(Server.lots.paste(id, "9 Elm,Bo,,50")) fails e
+      and e.kind is :forbidden | :signed_out
+    expect outsider.send(Server.lots.correct(id, 2, correction)) fails e
+      and e.kind is :forbidden | :signed_out
+  }
 }
 
 // List what a lower role may use after `except`, so that a route that's added later is refused too.
@@ -45,6 +101,16 @@ fn set_up_users(name: Str) -> Customer {
   expect signed_out.post("/_calls/sign_out", "").status() == 204
   ((clerk, _), (leaver, leaver_id)) =
     (invited("clerk-{name}", :clerk), invited("left-{name}", :clerk))
+
+  // Each user has a petition at each stage.
+  _ = draft_for(clerk, name)
+  for is_to_certify in [false, true] {
+    id = draft_for(clerk, name)
+    clerk.send(Server.petitions.open(id, seen_revision(clerk, id)))
+    choose(user, id, 0)
+    if is_to_certify { clerk.send(certifying(clerk, id)) }
+  }
+
   Customer {
     people: [user],
     staff: [copy admin, copy clerk],  // They may see every user's data.
@@ -55,4 +121,15 @@ fn set_up_users(name: Str) -> Customer {
     refused: [(signed_out, "/_calls/account/my_name"), (clerk, only_for_admins)],
     leavers: [(leaver, admin.new_call(Server.people.set_disabled(leaver_id, true)))],
   }
+}
+
+// The test recognizes a leak by the user's name, so that's in the road's name too.
+fn draft_for(clerk: TestClient, name: Str) -> Text {
+  id = clerk.send(Server.petitions.create(Terms { ..quarry_terms, road: "{name} Road" }))
+  clerk.send(Server.lots.add(id, lot_of(name, 1, 100)))
+  _ = clerk.send(Server.lots.paste(id, "2 Quarry Rd,{name},{name}@example.com,50"))
+  correct_lot(clerk, id, 1, lot_of(name, 2, 60))
+  clerk.send(Server.lots.add(id, lot_of(name, 3, 10)))
+  clerk.send(Server.lots.remove(id, Seen.of(clerk.send(Server.lots.list(id))[2])))
+  id
 }
