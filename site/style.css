@@ -3,6 +3,8 @@
 /* The green of a highway sign. The build works out the page's other colors from it. */
 @palette { color: #14663f; gray: warm }
 
+:root { --font-size: 15px }
+
 .short-form { max-width: 30rem }
 .second-line { display: block }
 .field { display: grid; gap: .25rem; align-content: start }
@@ -21,18 +23,27 @@ fieldset[name=code] { display: contents }
 .lot-row > div { flex: 1; min-width: 0; overflow-wrap: anywhere }
 .lot-row small { display: block; color: var(--muted-foreground) }
 .lot-row .number { white-space: nowrap }
+@media (width < 40rem) {
+  .lot-row { flex-wrap: wrap; gap: 0 .5rem; padding-block: .375rem }
+  .lot-row > div { flex-basis: calc(100% - 3rem) }
+  .lot-row .number { flex: 1; padding-inline-start: 2.25rem }
+}
+
 .lot-number { display: inline-grid; flex: none; place-items: center; min-width: 1.75rem; height: 1.75rem; border-radius: .375rem; background: var(--muted); font-size: .8125rem; font-weight: 600 }
 
 /* A petition's overview */
 .overview { --gap: 1.5rem }
 .overview > * { --gap: .75rem }
+.stretch-card h2 { font-size: 1.375rem }
+.stretch-card .stats { grid-template-columns: repeat(auto-fit, minmax(min(100%, 14rem), 1fr)); margin-top: .5rem }
+.lots-table > .row { justify-content: space-between }
 .description { max-width: 70ch; white-space: pre-line; overflow-wrap: anywhere }
 
 /* An owner's own lots */
 .my-lots { display: grid; gap: .75rem }
 .my-lot { display: flex; flex-wrap: wrap; align-items: center; gap: 1rem 3rem; border-inline-start: 4px solid var(--primary) }
-.my-lot > .stack { --gap: .5rem; flex: 1 1 22rem; min-width: 0; overflow-wrap: anywhere }
-.estimate { display: grid; flex: 0 0 13rem }
+.my-lot > .stack { --gap: .5rem; flex: 99 1 22rem; min-width: 0; overflow-wrap: anywhere }
+.estimate { display: grid; flex: 1 0 13rem; max-width: 20rem }
 .estimate strong { font-size: 2rem; line-height: 1.2; font-variant-numeric: tabular-nums }
 .estimate .row { margin-top: .75rem }
 .estimate button { flex: 1 }
@@ -51,3 +62,8 @@ fieldset[name=code] { display: contents }
   .screen-only, .shell > header { display: none }
   .certificate { padding: 0; border: 0 }
 }
+
+/* The list of petitions */
+.road-card { --gap: .5rem }
+.road-card h2 { font-size: 1.25rem }
+.road-card h2, .petition-header h1 { overflow-wrap: anywhere }

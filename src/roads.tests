@@ -55,12 +55,12 @@ test "the stretch is drawn to scale, with its figures, though the whole road fal
     expect tab.texts(css("td:last-child"))
       == ["$8,500.00", "$4,250.00", "$3,400.00", "$5,100.00", "$21,250.00"]
 
-    (road, measure) = (tab.bounding_box(css(".map-lots")), tab.bounding_box(css(".map-measure")))
+    (road, paving) = (tab.bounding_box(css(".map-lots")), tab.bounding_box(css(".paving")))
     widths =
       tab.bounding_boxes(css(".map-lot")).map(lot => (lot.width / road.width * 100.0).round())
     expect widths == [20.0, 10.0, 8.0, 12.0, 50.0]
-    expect ((measure.x - road.x) / road.width * 100.0).round() == 20.0
-    expect (measure.width / road.width * 100.0).round() == 30.0
+    expect ((paving.x - road.x) / road.width * 100.0).round() == 20.0
+    expect (paving.width / road.width * 100.0).round() == 30.0
   })
 }
 

@@ -45,14 +45,14 @@ pub view ClerkActions(road: Road) {
 
   <div class="row">
     if road.stage is :draft | :open {
-      <button class="ghost" on.click={@is_editing = true}>"Edit terms"</button>
+      <button on.click={@is_editing = true}>"Edit terms"</button>
     }
     if road.stage is :draft {
-      <button class="ghost" on.click={await delete_draft()}>"Delete draft"</button>
+      <button on.click={await delete_draft()}>"Delete draft"</button>
       <button class="primary" on.click={await open()}>"Open for signatures"</button>
     }
     if road.stage is :open {
-      <button class="ghost" on.click={@is_closing = true}>"Close petition"</button>
+      <button on.click={@is_closing = true}>"Close petition"</button>
       <button class="primary" disabled={road.stretch is none} on.click={await certify()}>
         <Icon name={icons.stamp}/>
         "Certify the stretch"

@@ -38,8 +38,8 @@ fn rows_of(road: Road) -> List<LotRow> {
 pub view LotsTable(road: Road) {
   live columns = [
     data_table.column("number", "Lot", width: 72, cell_class: "card-top"),
-    data_table.column("address", "Address", cell_class: "card-top"),
-    data_table.column("owner", "Owner"),
+    data_table.column("address", "Address", cell_class: "card-top wrap"),
+    data_table.column("owner", "Owner", cell_class: "wrap"),
     data_table.column("standing", "Answer", searchable: false),
     data_table.column("is_in_stretch", "Stretch", searchable: false),
     data_table.column("frontage", "Frontage"),
@@ -52,15 +52,12 @@ pub view LotsTable(road: Road) {
   <div class="stack lots-table">
     <div class="row">
       <h2>"Lots along the road"</h2>
-      <div class="end"><data_table.Search table={@table} label="Find a lot"/></div>
+      <div><data_table.Search table={@table} label="Find a lot"/></div>
     </div>
     <data_table.Table table={@table} label="Lots" empty="No lots are listed yet.">
       view cell(row, field) {
         match field {
-          "owner" => {
-            {row.owner}
-            if row.is_mine { " " <span class="badge">"You"</span> }
-          }
+          "owner" => if row.is_mine { <strong>"{row.owner} (you)"</strong> } else { "{row.owner}" }
           "standing" => <StandingBadge standing={row.standing}/>
           "is_in_stretch" => if row.is_in_stretch {
             <strong class="place">"Inside"</strong>

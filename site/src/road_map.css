@@ -3,7 +3,7 @@
   --gravel: light-dark(#dcc9a3, #7a6a4c);
   --pebble: light-dark(#b9a275, #5d5038);
   --paint: #f6c945;
-  --unsigned: light-dark(#f1eee6, #2e2c28);
+  --unsigned: light-dark(#eeeadf, #2e2c28);
   --signed: light-dark(#bfe5c8, #1d5236);
   --declined: light-dark(#f7d9d3, #552a25);
   print-color-adjust: exact;
@@ -16,11 +16,13 @@
 .parcel {
   position: relative;
   display: grid;
-  place-content: center;
+  grid-template-columns: minmax(0, 1fr);
+  align-content: center;
   justify-items: center;
   gap: .125rem;
   height: var(--lot-height);
   margin: 0 min(1.5px, 8cqw) 4px;
+  border-bottom: 3px solid transparent;
   border-radius: .5rem .5rem .125rem .125rem;
   background: var(--unsigned);
   color: var(--muted-foreground);
@@ -29,9 +31,10 @@
 }
 
 .parcel small { font-size: .75rem }
-.parcel :global(svg) { width: min(1.375rem, 70cqw); height: min(1.375rem, 70cqw) }
+.parcel :global(svg) { width: min(1.375rem, 70cqw); height: 1.375rem }
 .is-signed .parcel { background: var(--signed); color: light-dark(#0d4a2c, #d3f3dd) }
 .is-declined .parcel, .is-withdrawn .parcel { background: var(--declined); color: light-dark(#86281b, #f8d2cb) }
+.is-paved .parcel { border-bottom: 3px solid light-dark(var(--asphalt), #8b8f94) }
 .is-mine .parcel { box-shadow: inset 0 0 0 2px var(--foreground) }
 
 .you {
@@ -49,11 +52,12 @@
 }
 
 /* A narrow lot drops its labels, which are still in its tooltip and in the table. */
-@container (width < 3.25rem) { .parcel small { display: none } }
-@container (width < 1.125rem) { .parcel b { display: none } }
-@container (width < .625rem) { .parcel :global(svg) { display: none } }
+@container (width < 3.25rem) { .parcel small { visibility: hidden } }
+@container (width < 1.125rem) { .parcel b { visibility: hidden } }
+@container (width < .875rem) { .parcel :global(svg) { visibility: hidden } }
 
-.roadway { height: var(--road-height); margin-inline-end: -.5px }
+.roadway { height: var(--road-height) }
+.roadway:has(.paving) { margin-bottom: 1.875rem }
 
 .roadway, .map-key .gravel {
   background:
@@ -62,7 +66,10 @@
     var(--gravel);
 }
 
-.is-paved .roadway {
+.paving {
+  position: relative;
+  height: 100%;
+  transition: margin .6s, width .6s;
   border-block: 2px solid light-dark(var(--asphalt), #8b8f94);
   background:
     linear-gradient(90deg, transparent 20%, var(--paint) 0 80%, transparent 0) 0 50% / 2rem 3px round no-repeat,
@@ -70,11 +77,12 @@
 }
 
 .map-measure {
+  position: absolute;
+  inset: calc(100% + .75rem) 0 auto;
   display: flex;
   align-items: center;
   justify-content: center;
   height: .875rem;
-  margin-block: .625rem .25rem;
   border-inline: 2px solid;
   background: linear-gradient(currentColor 0 0) center / 100% 2px no-repeat;
 }
@@ -93,4 +101,5 @@
 :global(.road-card) .parcel { border-radius: .25rem .25rem 0 0; margin-bottom: 2px }
 :global(.road-card) .parcel :is(b, small), :global(.road-card) .parcel :global(svg) { display: none }
 
-@media (width < 40rem) { .map { --lot-height: 4.5rem; --road-height: 2rem } }
+@media (width < 40rem) { .map { --lot-height: 5rem; --road-height: 2rem } }
+@media (prefers-reduced-motion) { .paving { transition: none } }

@@ -19,19 +19,20 @@ pub view RoadMap(road: Road) {
           data-tip="{lot.address} · {lot.owner} · {feet(lot.frontage)} · {standing_label(lot.standing)}"
         >
           <Parcel lot={lot} number={position + 1}/>
-          <div class="roadway"></div>
         </div>
       }
     </div>
-    if road.stretch is some(found) {
-      <div
-        class="map-measure"
-        style.margin-inline-start="{percent_of(frontage_of(road.lots[..found.from]), @length)}%"
-        style.width="{percent_of(found.frontage, @length)}%"
-      >
-        <span>{feet(found.frontage)}</span>
-      </div>
-    }
+    <div class="roadway">
+      if road.stretch is some(found) {
+        <div
+          class="paving"
+          style.margin-inline-start="{percent_of(frontage_of(road.lots[..found.from]), @length)}%"
+          style.width="{percent_of(found.frontage, @length)}%"
+        >
+          <div class="map-measure"><span>{feet(found.frontage)}</span></div>
+        </div>
+      }
+    </div>
   </div>
 }
 

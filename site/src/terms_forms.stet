@@ -62,7 +62,7 @@ view TermsFields(edit terms: Draft<Terms>) {
   <div class="field-pair">
     <Field
       label="Cost per foot ($)"
-      hint="Charged on each foot of frontage."
+      hint="For each foot of frontage."
       inputmode="decimal"
       value={edit @terms.cost_per_foot}
       required
