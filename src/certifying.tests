@@ -187,7 +187,7 @@ test "the certificate and its CSV list just the lots that are charged" with scen
     tab.click("See the certificate")
 
     expect tab.texts(css(".finding")) == [
-      "The stretch at 2 Quarry Rd to 4 Quarry Rd has 300 ft of unbroken frontage. The owners of 220 ft signed, which is 73.33% of it, and 60% is required.",
+      "This stretch, 2 Quarry Rd to 4 Quarry Rd, has 300 ft of unbroken frontage. The owners of 220 ft signed, which is 73.33% of it, and 60% is required.",
     ]
 
     expect tab.texts(css("td:last-child")) == ["$4,250.00", "$3,400.00", "$5,100.00"]
@@ -200,6 +200,19 @@ test "the certificate and its CSV list just the lots that are charged" with scen
       "3,3 Quarry Rd,cy,No,80.00,3400.00",
       "4,4 Quarry Rd,di,Yes,120.00,5100.00",
     ]
+  })
+}
+
+test "the certificate that a clerk prints doesn't show who declined" with scenarios, test_tabs {
+  play(() => {
+    clerk = new_clerk()
+    id = partly_signed(clerk, joined("bo"), joined("di"))
+    choose(joined("cy"), id, 2, :declined)
+    clerk.send(certifying(clerk, id))
+    tab = clerk.open_tab("/petitions/{id}")
+    expect tab.count(css(".map .is-declined")) == 1
+    tab.click("See the certificate")
+    expect tab.count(css(".map .is-declined")) == 0 and tab.count(css(".map .is-signed")) == 2
   })
 }
 

@@ -58,6 +58,16 @@ fn download(road: Road, certificate: Certificate) {
   Files.download(File([sheet.take_text()], "{road.terms.road} assessment roll.csv"))
 }
 
+// A certificate is printed and passed around, so even a clerk's doesn't show who declined.
+fn as_posted(take road: Road) -> Road {
+  for edit lot in road.lots {
+    lot.is_mine = false
+    if lot.standing is not :signed { lot.standing = :not_signed }
+  }
+
+  road
+}
+
 view CertificateScreen(id: Text) at "/petitions/{id}/certificate" in Shell {
   live road = await Server.roads.one(id)
 
@@ -90,10 +100,10 @@ view CertificateSheet(road: Road, certificate: Certificate) {
       <h1>{road.terms.road}</h1>
     </hgroup>
     <p class="finding">
-      "The stretch at {end_addresses(road, @found)} has {feet(@found.frontage)} of unbroken frontage. "
+      "This stretch, {end_addresses(road, @found)}, has {feet(@found.frontage)} of unbroken frontage. "
       "The owners of {feet(@found.signed)} signed, which is {percent(share_of(@found.signed, @found.frontage))} of it, and {percent(road.terms.required_share)} is required."
     </p>
-    <RoadMap road={road}/>
+    <RoadMap road={as_posted(road)}/>
     <h2>"Assessment roll"</h2>
     <Roll roll={roll_of(road, certificate)}/>
     <p class="row roll-total">
