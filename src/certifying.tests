@@ -136,7 +136,7 @@ test "a clerk certifies the stretch, and owners see whether they're charged"
     // Cy never answered, and is charged all the same.
     expect becomes_true(15s, () => cys.is_visible("Your lot is in the certified stretch."))
     expect cys.texts(css(".estimate strong")) == ["$3,400.00"]
-      and cys.count(css(".my-lot button")) == 0
+      and not cys.is_visible("Sign for 3 Quarry Rd")
     expect joined("ann").open_tab(path).texts(css(".estimate strong")) == ["None"]
   })
 }
@@ -156,6 +156,20 @@ test "a clerk is told of a withdrawal that comes while they're deciding" with sc
       "left that stretch short: it has 0 ft signed, and needs 90 ft.",
     )
     expect office.is_disabled("Certify the stretch") and not is_certified(clerk, id)
+  })
+}
+
+test "an owner is told if the stretch is certified while they're withdrawing"
+    with scenarios, test_tabs {
+  play(() => {
+    (clerk, bo) = (new_clerk(), joined("bo"))
+    id = partly_signed(clerk, bo, joined("di"))
+    tab = bo.open_tab("/petitions/{id}")
+    tab.click("Withdraw signature for 2 Quarry Rd")
+    clerk.send(certifying(clerk, id))
+    expect becomes_true(15s, () => tab.has_text(css("main"), "is certified for paving"))
+    tab.click("Withdraw it")
+    expect tab.has_text(css("body"), "This petition has been certified, so it can't be changed.")
   })
 }
 

@@ -43,7 +43,7 @@ view MyLot(road: Road, lot: RoadLot, position: Size) {
         <strong>{dollars(lot.charge)}</strong>
         <span class="muted">"{feet(lot.frontage)} × {dollars(road.terms.cost_per_foot)}"</span>
       }
-      if lot.ballot is not none { <AnswerButtons lot={lot}/> }
+      <AnswerButtons lot={lot}/>
     </div>
   </article>
 }
@@ -70,6 +70,7 @@ fn outlook(road: Road, position: Size) -> Text {
   "{now} If you sign, {feet(found.frontage)} will qualify, {reach} your lot."
 }
 
+// This stays when the petition ends, so that someone who is still deciding is told that it's too late.
 view AnswerButtons(lot: RoadLot) {
   // The ballot is copied before the question is asked, so it has the charge that the question
   // names, even if a new one arrives meanwhile.
@@ -94,7 +95,7 @@ view AnswerButtons(lot: RoadLot) {
     if is_sure { await Server.answers.give(Seen.of(ballot), choice) }
   }
 
-  <div class="row">
+  <div class="row" hidden={lot.ballot is none}>
     if lot.standing is :signed {
       <button aria-label="Withdraw signature for {lot.address}" on.click={await answer(:withdrawn)}>
         "Withdraw signature"
