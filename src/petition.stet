@@ -32,8 +32,9 @@ pub data LotDetails { address: Address, owner: OwnerName, email: Email?, frontag
 // A lot's `revision` changes whenever its owner would need to look at it again.
 pub data Lot { key id: Int, revision: Int, details: LotDetails }
 
-// Addresses that differ only in case belong to the same account.
-pub fn email_key(email: Str) -> Text { unicode.lower(email) }
+// Addresses that differ only in case belong to the same account. A lot's address is all ASCII, and
+// no other letter may pass for one of those.
+pub fn email_key(email: Str) -> Text { email.lower_ascii() }
 
 pub fn Lot.owner_email(self) -> Text? { email_key("{try @details.email}") }
 
