@@ -1,5 +1,5 @@
 // Joining, signing in, and a user's own account.
-import calls
+import calls { Edit }
 import server/backend { Password, Session, User }
 import ../share/joining { anyone_may_join }
 import ./access
@@ -11,7 +11,17 @@ pub type UserName = state.UserName
 
 pub fn name_of(db: State, user_id: Str) -> Text { db.accounts.get(user_id)?.name else "" }
 
-export query my_name(user: User, db: State) -> Text { name_of(db, user.id) }
+export query my_name(user: User, db: State) -> UserName {
+  db.accounts.get(user.id)?.name else panic("joining saves an account")
+}
+
+// A clerk's name goes on the certificates that they make, and the first admin starts without one.
+export mutation rename(user: User, edit db: State, change: Edit<UserName>) -> UserName {
+  var saved = db.accounts.get(user.id) else panic("joining saves an account")
+  saved.name = change.over(saved.name)
+  db.accounts.put(user.id, saved)
+  saved.name
+}
 
 export query is_clerk(user: User) -> Bool { access.is_clerk(user) }
 export query is_admin(user: User) -> Bool { user.role >= Role.admin.rank() }

@@ -24,6 +24,7 @@ test "an admin invites someone as a clerk, demotes them, and disables them"
   play(() => {
     (office, since) = (signed_in("admin").open_tab("/account"), checkpoint())
     office.click("People")
+    office.click("Invite someone")
     office.type("Their name", "ann")
     office.type("Their email", "ann@example.com")
     office.type("Their role", "clerk")
@@ -39,9 +40,9 @@ test "an admin invites someone as a clerk, demotes them, and disables them"
   })
 }
 
-test "a clerk can't give a role, or change their equals or an admin" with scenarios {
+test "a clerk can't give a role, or disable anyone" with scenarios {
   play(() => {
-    ((ann, _), _) = (invited("ann", :clerk), invited("bo", :clerk))
+    ((ann, _), _, _) = (invited("ann", :clerk), invited("bo", :clerk), invited("di"))
     inviting = Server.people.invite("cy", "cy@example.com", :clerk)
     expect ann.send(inviting) fails e and e.kind is :forbidden
     for person in ann.send(Server.people.list()) {

@@ -70,7 +70,8 @@ fn outlook(road: Road, position: Size) -> Text {
   "{now} If you sign, {feet(found.frontage)} will qualify, {reach} your lot."
 }
 
-// This stays when the petition ends, so that someone who is still deciding is told that it's too late.
+// This stays when the petition ends, so that someone who is still deciding is told that it's too
+// late.
 view AnswerButtons(lot: RoadLot) {
   // The ballot is copied before the question is asked, so it has the charge that the question
   // names, even if a new one arrives meanwhile.
