@@ -25,7 +25,7 @@ test "each route keeps users apart" with scenarios {
 
 test "no request breaks a rule or panics" (seed: request_search.Seed) with scenarios {
   set_time_limit(5m)
-  request_search.run(play, seed, set_up_users)
+  request_search.run(play, seed, set_up_one_road, requests: 300)
 }
 
 // The next three play a scene twice, changing only a secret, and fail if any route then sends an
@@ -91,7 +91,6 @@ fn try_clerks_calls(outsiders: [TestClient], id: Str, certify: calls.ExportCall<
 // List what a lower role may use after `except`, so that a route that's added later is refused too.
 const only_for_admins = """
   /_calls/people/* except /_calls/people/list /_calls/people/invite /_calls/people/withdraw
-  /_calls/people/set_disabled
   """
 
 // This is called for each of two users, on one server. If the test can't make an export work, it
@@ -121,6 +120,16 @@ fn set_up_users(name: Str) -> Customer {
     refused: [(signed_out, "/_calls/account/my_name"), (clerk, only_for_admins)],
     leavers: [(leaver, admin.new_call(Server.people.set_disabled(leaver_id, true)))],
   }
+}
+
+// The search sets this up again for every run, so it's small. changes.tests has a search of its own,
+// which reaches the calls that need what a screen has shown.
+fn set_up_one_road(name: Str) -> Customer {
+  (owner, admin) = (joined(name), signed_in("admin"))
+  id = draft_for(admin, name)
+  admin.send(Server.petitions.open(id, seen_revision(admin, id)))
+  choose(owner, id, 0)
+  Customer { people: [admin, owner] }
 }
 
 // The test recognizes a leak by the user's name, so that's in the road's name too.
