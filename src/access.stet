@@ -18,6 +18,8 @@ fn may_see(db: State, user: User, saved: Petition) -> Bool {
 
 // Returns the petitions that the user may see, with their ids, newest first.
 pub fn petitions(db: State, user: User) -> List<(Text, Petition)> {
+  claim every listed in result { may_see(db, user, listed.1) }
+
   if is_clerk(user) { return db.petitions.all().to_list().reversed() }
   account = db.accounts.get(user.id) else return []
   listing_them = db.petitions.all_with_key(it => it.owner, account.email).to_list()
@@ -26,6 +28,11 @@ pub fn petitions(db: State, user: User) -> List<(Text, Petition)> {
 
 // A petition that the user may not see gets the same answer as one that doesn't exist.
 pub fn petition(db: State, user: User, id: Str) -> Petition {
+  claim succeeds
+    == (db.petitions.row(id) is some(asked)
+      and (user.role >= Role.clerk.rank()
+        or (asked.stage != :draft and any lot in asked.lots { db.is_owner(user.id, lot) })))
+
   if db.petitions.get(id) is some(saved) and may_see(db, user, saved) { return saved }
   fail calls.not_found("There's no such petition, or it doesn't list a lot of yours.")
 }

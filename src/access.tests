@@ -122,8 +122,8 @@ fn set_up_users(name: Str) -> Customer {
   }
 }
 
-// The search sets this up again for every run, so it's small. changes.tests has a search of its own,
-// which reaches the calls that need what a screen has shown.
+// The search sets this up again for every run, so it's small. changes.tests has a search of its
+// own, which reaches the calls that need what a screen has shown.
 fn set_up_one_road(name: Str) -> Customer {
   (owner, admin) = (joined(name), signed_in("admin"))
   id = draft_for(admin, name)

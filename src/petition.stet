@@ -57,6 +57,8 @@ pub fn Petition.owner_emails(self) -> Set<Text> {
 }
 
 pub fn Petition.charge_for(self, lot: Lot) -> Usd {
+  claim -50 < result.units * 100 - lot.details.frontage.units * @terms.cost_per_foot.units <= 50
+
   measures.charge(lot.details.frontage, @terms.cost_per_foot)
 }
 

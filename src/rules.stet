@@ -99,17 +99,11 @@ pub fn only_the_longest(before: State, after: State) -> Bool {
   })
 }
 
-// This counts the signatures for itself, so that it doesn't depend on the search.
 pub fn never_short(before: State, after: State) -> Bool {
-  after.petitions.all_changes(before.petitions, (id, _, now) => {
-    saved = now else return true
-    :certified(certificate) = saved.stage else return true
-    if certificate.stretch.to > saved.lots.size { return false }
-    lots = saved.lots[certificate.stretch.from..certificate.stretch.to]
-    whole = lots.sum(lot => lot.details.frontage.units)
-    signed =
-      lots.filter(lot => after.is_signed(id, saved, lot)).sum(lot => lot.details.frontage.units)
-    signed * 10_000 >= whole * saved.terms.required_share.units
+  after.petitions.all_changes(before.petitions, (id, was, now) => {
+    later = now else return true
+    :certified(certificate) = later.stage else return true
+    was is some(earlier) and before.is_enough(id, earlier, certificate.stretch)
   })
 }
 

@@ -73,7 +73,6 @@ pub State is saved_state.Stored {
     tx.guard_rule("no lot is listed twice", rules.no_repeated_lots(before, after))
     is_revised = rules.changed_lots_are_revised(before, after)
     tx.guard_rule("a lot whose charge or details change gets a new revision", is_revised)
-    tx.guard_rule("a stretch that's short is never certified", rules.never_short(before, after))
     tx.guard_rule("every change to an open petition is recorded", rules.all_recorded(before, after))
 
     // The rest are checked in the same way, and it's also proved that no mutation can break them.
@@ -93,6 +92,10 @@ pub State is saved_state.Stored {
     is_in_time = rules.only_while_open(before, after)
     kept_in_time = tx.keeps_rule("owners answer only while the petition is open", is_in_time)
     proved require kept_in_time
+
+    is_enough = rules.never_short(before, after)
+    kept_enough = tx.keeps_rule("a stretch that's short is never certified", is_enough)
+    proved require kept_enough
 
     is_longest = rules.only_the_longest(before, after)
     kept_longest = tx.keeps_rule("only the longest stretch that qualifies is certified", is_longest)
@@ -143,5 +146,17 @@ pub fn State.parcels(self, id: Str, saved: Petition) -> List<Parcel> {
 }
 
 pub fn State.longest_stretch(self, id: Str, saved: Petition) -> Stretch? {
+  claim result == stretch.longest(@parcels(id, saved), saved.terms.required_share)
+  claim if result is some(found) { @is_enough(id, saved, found) }
+
   stretch.longest(@parcels(id, saved), saved.terms.required_share)
+}
+
+// Counts the signatures in a stretch for itself, so that it doesn't depend on the search.
+pub fn State.is_enough(self, id: Str, saved: Petition, found: Stretch) -> Bool {
+  if found.to > saved.lots.size { return false }
+  parcels = @parcels(id, saved)[found.from..found.to]
+  whole = parcels.sum(parcel => parcel.frontage.units)
+  signed = parcels.sum(parcel => if parcel.is_signed { parcel.frontage.units } else { 0 })
+  signed * 10_000 >= whole * saved.terms.required_share.units
 }
