@@ -39,5 +39,11 @@ pub fn describe_lot(lot: LotDetails) -> Text {
 }
 
 pub fn describe_terms(terms: Terms) -> Text {
-  "{terms.road}, {dollars(terms.cost_per_foot)} a foot, {percent(terms.required_share)} required"
+  note: Text = if terms.description.is_blank() {
+    ""
+  } else {
+    ", with the note “{terms.description}”"
+  }
+
+  "{terms.road}, {dollars(terms.cost_per_foot)} a foot, {percent(terms.required_share)} required{note}"
 }

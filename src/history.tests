@@ -6,7 +6,7 @@ import ./answers { choose }
 import ./certifying { certifying }
 import ./lots { correct_lot, lot_of }
 import ./main { play }
-import ./petitions { new_clerk, opened, set_cost }
+import ./petitions { new_clerk, opened, quarry_terms, set_cost }
 
 test "the history has everything since the petition was opened, newest first"
     with scenarios, test_tabs {
@@ -40,4 +40,9 @@ test "the history has everything since the petition was opened, newest first"
     expect ann.send(Server.history.list(id)) fails e and e.kind is :forbidden
     expect not ann.open_tab("/petitions/{id}?tab=history").is_visible("History")
   })
+}
+
+test "the history keeps the note that owners were shown" {
+  expect describe_terms(Terms { ..quarry_terms, description: "Two lanes." })
+    == "Quarry Road, $42.50 a foot, 60% required, with the note “Two lanes.”"
 }
