@@ -176,13 +176,22 @@ test "the clerk is warned before signatures lapse, and the owner is told"
     id = opened(clerk, [("ann", 100), ("bo", 100)])
     choose(ann, id, 0)
     office = clerk.open_tab("/petitions/{id}")
+    office.click("Edit lots")
+    for number in [1, 2] {
+      office.click("Correct {number} Quarry Rd")
+      expect office.has_text(css("dialog"), "the signature will lapse") == (number == 1)
+      office.click("Cancel")
+    }
+
     office.click("Edit terms")
     expect not office.has_text(css("dialog"), "will lapse")
     office.type("Cost per foot ($)", "50")
     expect office.has_text(css("dialog"), "1 signature will lapse")
     office.click("Save")
-    expect ann.open_tab("/petitions/{id}")
-      .has_text(css(".my-lot"), "your signature no longer counts")
+
+    tab = ann.open_tab("/")
+    tab.click("Answer for your lot")
+    expect tab.has_text(css(".my-lot"), "your signature no longer counts")
   })
 }
 

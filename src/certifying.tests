@@ -131,6 +131,7 @@ test "a clerk certifies the stretch, and owners see whether they're charged"
     expect office.has_text(css("dialog"), "73.33% support, will be charged an estimated $12,750.00")
     office.click("Certify")
     expect office.is_visible("300 ft of the road's 1,000 ft is certified for paving")
+    expect office.texts(css(".stats dd"))[4..] == ["22%", "220 ft signed"]
     expect not office.is_visible("Edit terms") and not office.is_visible("Edit lots")
 
     // Cy never answered, and is charged all the same.

@@ -77,11 +77,25 @@ test "an owner is told what their signature would do, and a neighbor sees it hap
 
     expect bos.texts(css(".outlook")) == ["Your lot is in the stretch that qualifies now."]
     expect bos.texts(css(".is-mine b")) == ["2"]
+      and bos.texts(css("td", text: "bo (you)")).size == 1
     choose(ann, id, 0)
     expect becomes_true(15s, () => bos.texts(css(".is-paved b")) == ["1", "2", "3", "4"])
     anns.visit("/")
     expect anns.is_visible("500 ft of the road's 1,000 ft qualifies")
     expect not anns.is_visible("Answer for your lot")
+  })
+}
+
+test "an owner isn't told that their signature would help when it wouldn't"
+    with scenarios, test_tabs {
+  play(() => {
+    bo = joined("bo")
+    id = opened(new_clerk(), [("bo", 300), ("ann", 10), ("cy", 900), ("ann", 20)])
+    choose(bo, id, 0)
+    expect joined("ann").open_tab("/petitions/{id}").texts(css(".outlook")) == [
+      "Your lot is in the stretch that qualifies now.",
+      "Your lot is outside the stretch that qualifies now.",
+    ]
   })
 }
 

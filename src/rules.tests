@@ -51,6 +51,14 @@ test "nobody can give an account someone else's address" {
     == "an account has the address that it signs in with"
 }
 
+test "only a clerk can set someone else's name" {
+  var after = sample_state()
+  after.accounts.put("ann", Account("Annie", "ann@example.com"))
+  (user_id, role) = each(("ann", Role.owner), ("bo", Role.owner), ("clerk", Role.clerk))
+  tx = saved_state.fake_tx(user_id, Moment.epoch(), role.rank())
+  expect only_own_name(sample_state(), after, tx) == (user_id != "bo")
+}
+
 test "only a clerk can change a petition" {
   another = Petition { terms: quarry_terms }
   expect broken_rule(sample_state(), "clerk", db => db.petitions.put("mill", another)) is none

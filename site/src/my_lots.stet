@@ -61,13 +61,9 @@ fn outlook(road: Road, position: Size) -> Text {
 
   if lot.ballot is none or lot.standing is :signed { return now }
   found = stretch_if_signed(road, lot.id) else return now
-  if road.stretch?.frontage == found.frontage
-      and is_in_stretch(road, position) == found.has(position) {
-    return now
-  }
-
-  reach = if found.has(position) { "including" } else { "without" }
-  "{now} If you sign, {feet(found.frontage)} will qualify, {reach} your lot."
+  is_just_as_long = is_in_stretch(road, position) and road.stretch?.frontage == found.frontage
+  if is_just_as_long or not found.has(position) { return now }
+  "{now} If you sign, {feet(found.frontage)} will qualify, including your lot."
 }
 
 // This stays when the petition ends, so that someone who is still deciding is told that it's too
