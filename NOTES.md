@@ -34,3 +34,18 @@ The stretch:
 - Once a petition is certified or closed, nothing about it changes.
 - A lot is charged its frontage times the cost per foot, to the nearest cent, and only if it's in the certified stretch.
 - No lot is listed twice in a petition.
+- Everything that's done to a petition once it's open is recorded in a history that only clerks see and nobody can change.
+
+## Other rules
+
+- Frontage, cost and share have two decimals. Half a cent is rounded up, and a share that's shown is rounded down.
+- A petition lists up to 300 lots. Two addresses that differ only in case or spacing are the same lot. Nothing notices a lot that's in two petitions.
+- A petition can't be opened until one of its lots has an email address. A lot without one can't be signed for, and is still charged if it's in the stretch.
+- A draft can be deleted. An open petition has no deadline, and ends when a clerk certifies it or closes it with a reason.
+- A clerk can still add, correct, move and remove lots, and edit the terms, while a petition is open. Moving lots, or changing the share, the road's name or the note, lapses no signature and sends no mail.
+- A decline or a withdrawal also goes back to "no answer" when its lot or the cost changes.
+- An owner with several lots answers for each separately. A clerk who owns a lot answers for it as anyone does.
+- Owners are mailed when a petition is opened, certified or closed, and when one of their lots is added or needs a new answer.
+- Pasted lots are added together or not at all. A first line whose last column begins with "frontage" is taken for a heading.
+- The certificate never shows who declined, even to a clerk.
+- Only an admin can disable an account. Its signatures still count.
