@@ -3,9 +3,10 @@ import test_tabs { css }
 import server/scenarios { TestClient, becomes_true }
 import ./account { joined }
 import ./answers { ballot_of, choose, standings }
-import ./lots { drafted, lot_of }
+import ./lots { correct_lot, drafted, lot_of }
 import ./main { play }
-import ./petitions { new_clerk, opened, seen_revision, set_cost }
+import ./petition { Terms }
+import ./petitions { new_clerk, opened, seen_revision, set_cost, edit_terms }
 import ./roads { partly_signed }
 
 // Returns the call that would certify the stretch that the clerk sees now.
@@ -49,6 +50,25 @@ test "a clerk looks again if the stretch has grown, or the lots have changed" wi
     clerk.send(Server.lots.move(id, 3, 2))
     expect clerk.send(unmoved) fails e and e.message.contains("A clerk has just changed")
     expect not is_certified(clerk, id)
+  })
+}
+
+test "a clerk looks again after any edit, even one that leaves the stretch's figures alone"
+    with scenarios {
+  play(() => {
+    clerk = new_clerk()
+    id = partly_signed(clerk, joined("bo"), joined("di"))
+    (stale, road) = (certifying(clerk, id), clerk.send(Server.roads.one(id)))
+    match each("remove", "add", "correct", "share", "name") {
+      "remove" => clerk.send(Server.lots.remove(id, Seen.of(clerk.send(Server.lots.list(id))[4])))
+      "add" => clerk.send(Server.lots.add(id, lot_of("flo", 6, 10)))
+      "correct" => correct_lot(clerk, id, 2, lot_of("flo", 3, 80))
+      "share" => edit_terms(clerk, id, Terms { ..road.terms, required_share: 61 })
+      else => edit_terms(clerk, id, Terms { ..road.terms, road: "Mill Lane" })
+    }
+
+    expect clerk.send(Server.roads.one(id)).stretch == road.stretch
+    expect clerk.send(stale) fails e and e.message.contains("A clerk has just changed")
   })
 }
 

@@ -22,7 +22,10 @@ export mutation add(clerk: Staff, edit db: State, edit tx: Tx, id: Text, details
 export mutation paste(clerk: Staff, edit db: State, edit tx: Tx, id: Text, text: Text) -> Int {
   var saved = access.petition_to_change(db, clerk, id)
   pasted = pasted_lots.read(text)
+  spec earlier = saved
   for details in pasted {
+    invariant saved == earlier or saved.revision > earlier.revision
+
     saved.add_lot(details) catch refusal { fail calls.invalid(refusal.message, field: "text") }
   }
 

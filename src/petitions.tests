@@ -27,9 +27,13 @@ pub fn seen_revision(clerk: TestClient, id: Str) -> Seen<Int> {
   Seen.of(clerk.send(Server.roads.one(id)).revision)
 }
 
+pub fn edit_terms(clerk: TestClient, id: Str, terms: Terms) {
+  was = clerk.send(Server.roads.one(id)).terms
+  _ = clerk.send(Server.petitions.set_terms(id, Edit.of(was, terms)))
+}
+
 pub fn set_cost(clerk: TestClient, id: Str, cost_per_foot: CostPerFoot) {
-  terms = clerk.send(Server.roads.one(id)).terms
-  _ = clerk.send(Server.petitions.set_terms(id, Edit.of(terms, Terms { ..terms, cost_per_foot })))
+  edit_terms(clerk, id, Terms { ..clerk.send(Server.roads.one(id)).terms, cost_per_foot })
 }
 
 test "a clerk starts a petition, and is told what's wrong with its terms"

@@ -49,6 +49,16 @@ pub fn no_repeated_lots(before: State, after: State) -> Bool {
   )
 }
 
+// So two looks at a petition that find the same revision have found the same lots and terms, which
+// is how a clerk is known to have seen what they open, certify or close.
+pub fn changed_petitions_are_revised(before: State, after: State) -> Bool {
+  after.petitions.all_changes(before.petitions, (_, was, now) => {
+    (some(earlier), some(later)) = (was, now) else return true
+    is_same = later.lots == earlier.lots and later.terms == earlier.terms
+    later.revision > earlier.revision or (is_same and later.revision == earlier.revision)
+  })
+}
+
 // This is why a signature that has lapsed can't come back.
 pub fn changed_lots_are_revised(before: State, after: State) -> Bool {
   after.petitions.all_changes(before.petitions, (_, was, now) => {

@@ -6,7 +6,7 @@ import ../share/stretch { Stretch }
 import ./answer { Choice }
 import ./history
 import ./lots { lot_of }
-import ./petition { Certificate, Closure, Lot, Petition }
+import ./petition { Certificate, Closure, Lot, Petition, Terms }
 import ./petitions { quarry_terms }
 import ./state { Account, Event }
 
@@ -136,6 +136,26 @@ test "a lot whose charge or details change gets a new revision" {
   expect clerk_breaks(sample_state(), saved => { saved.revision = 1 }) == rule
 }
 
+test "a petition whose lots or terms change gets a new revision" {
+  edited = each("share", "note", "removed", "moved")
+  raise = each(0, 1)
+  broken = clerk_breaks(sample_state(), saved => {
+    saved.revision += raise
+    match edited {
+      "share" => saved.terms.required_share = 1
+      "note" => saved.terms.description = "Two lanes."
+      "removed" => saved.lots.truncate(1)
+      else => saved.lots.reverse()
+    }
+  })
+
+  if raise == 1 {
+    expect broken is none
+  } else {
+    expect broken == "a petition whose lots or terms change gets a new revision"
+  }
+}
+
 // Certifies the lots before position `to`.
 fn force_certificate(edit saved: Petition, to: Size, frontage: measures.Feet) {
   stretch = Stretch { from: 0, to, frontage, signed: 100 }
@@ -172,7 +192,10 @@ test "every change to an open petition is recorded" {
   rule = "every change to an open petition is recorded"
   expect broken_rule(sample_state(), "ann", false, db => force_answer(edit db, "ann", 0)) == rule
   expect broken_rule(sample_state(), "clerk", false, db => {
-    _ = db.petitions.update("quarry", saved => { saved.terms.required_share = 1 })
+    _ = db.petitions.update("quarry", saved => saved.set_terms(Terms {
+      ..saved.terms,
+      required_share: 1,
+    }))
   }) == rule
 }
 

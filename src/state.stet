@@ -85,6 +85,10 @@ pub State is saved_state.Stored {
       tx.keeps_rule("a petition that has been opened is never deleted or hidden", is_shown)
     proved require kept_shown
 
+    is_new = rules.changed_petitions_are_revised(before, after)
+    kept_new = tx.keeps_rule("a petition whose lots or terms change gets a new revision", is_new)
+    proved require kept_new
+
     is_by_owner = rules.only_own_lots(before, after, tx)
     kept_owners = tx.keeps_rule("owners answer only for their own lots", is_by_owner)
     proved require kept_owners
