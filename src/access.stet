@@ -33,11 +33,19 @@ pub fn petition(db: State, user: User, id: Str) -> Petition {
       and (user.role >= Role.clerk.rank()
         or (asked.stage != :draft and any lot in asked.lots { db.is_owner(user.id, lot) })))
 
+  claim if succeeds { db.petitions.row(id) == result }
+
   if db.petitions.get(id) is some(saved) and may_see(db, user, saved) { return saved }
   fail calls.not_found("There's no such petition, or it doesn't list a lot of yours.")
 }
 
 pub fn petition_to_change(db: State, clerk: Staff, id: Str) -> Petition {
+  claim if clerk.role >= Role.clerk.rank() {
+    succeeds == (db.petitions.row(id)?.stage is some(:draft | :open))
+  }
+
+  claim if succeeds { db.petitions.row(id) == result }
+
   saved = petition(db, User.of_staff(clerk), id)
   check_not_final(saved)
   saved

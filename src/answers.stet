@@ -35,6 +35,15 @@ pub fn ballot(db: State, user: User, id: Str, saved: Petition, lot: Lot) -> Ball
 }
 
 export mutation give(user: User, edit db: State, edit tx: Tx, seen: Seen<Ballot>, choice: Choice) {
+  // The rules would all hold if every answer were refused, so this claims exactly when one is
+  // taken.
+  claim succeeds == is_valid(old db, user, seen.value, choice)
+  claim if succeeds { is_saved(db, tx.user_id, seen.value, choice) }
+
+  // It changes nobody else's answer, and no lot or account.
+  claim db.answers.differs_only_at(old db.answers, (seen.value.petition_id, seen.value.lot_id))
+  claim identical(db.petitions, old db.petitions) and identical(db.accounts, old db.accounts)
+
   id = seen.value.petition_id
   saved = access.petition(db, user, id)
   lot = access.lot_to_answer(db, user, saved, seen.value.lot_id)
@@ -48,6 +57,28 @@ export mutation give(user: User, edit db: State, edit tx: Tx, seen: Seen<Ballot>
   db.answers.put((id, lot.id), Private(tx.user_id, given))
   what: Text = "{verb(choice)} for {lot.details.address}, at an estimated {dollars(given.charge)}"
   history.record(edit db, tx, id, what)
+}
+
+// This doesn't call `ballot`, so that it would notice if that left something out.
+spec fn is_valid(db: State, user: User, seen: Ballot, choice: Choice) -> Bool {
+  saved = db.petitions.row(seen.petition_id) else return false
+  lot = saved.lots.first_where(listed => listed.id == seen.lot_id) else return false
+  last = access.answer(db, user, seen.petition_id, lot.id)
+  saved.stage is :open
+    and db.is_owner(user.id, lot)
+    and (seen.lot_revision, seen.charge) == (lot.revision, saved.charge_for(lot))
+    and (seen.last_choice, seen.answered_at) == (last?.choice, last?.at)
+    and (choice is not :withdrawn or db.is_signed(seen.petition_id, saved, lot))
+}
+
+// Whether the lot's answer is this choice, for the charge that was seen, and counts as it should.
+spec fn is_saved(db: State, user_id: Str, seen: Ballot, choice: Choice) -> Bool {
+  saved = db.petitions.row(seen.petition_id) else return false
+  lot = saved.lots.first_where(listed => listed.id == seen.lot_id) else return false
+  stored = db.answers.row((seen.petition_id, lot.id)) else return false
+  given = stored.read(private_rows.read_as(user_id)) else return false
+  (given.choice, given.lot, given.charge) == (choice, lot, seen.charge)
+    and db.is_signed(seen.petition_id, saved, lot) == (choice is :signed)
 }
 
 table verb(choice: Choice) -> Str {

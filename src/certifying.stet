@@ -7,12 +7,27 @@ import ./access
 import ./account
 import ./changes
 import ./petition { Certificate, Petition }
+import ./roles { Role }
 import ./state { State }
 
 // The stretch that the clerk was shown, and the petition's revision at the time.
 pub data Proposal { revision: Int, stretch: Stretch }
 
 export mutation certify(clerk: Staff, edit db: State, edit tx: Tx, id: Text, seen: Seen<Proposal>) {
+  // The rules would all hold if nothing were ever certified, so this claims exactly when it is.
+  claim if clerk.role >= Role.clerk.rank() {
+    succeeds
+      == ((old db).petitions.row(id) is some(shown)
+        and shown.stage is :open
+        and shown.revision == seen.value.revision
+        and (old db).longest_stretch(id, shown) == seen.value.stretch)
+  }
+
+  claim if succeeds {
+    db.petitions.row(id)?.stage is some(:certified(certificate))
+      and certificate.stretch == seen.value.stretch
+  }
+
   var saved = access.petition_to_change(db, clerk, id)
   check_proposal(db, id, saved, seen.value)
   name = account.name_of(db, tx.user_id)
@@ -24,7 +39,6 @@ fn describe(found: Stretch) -> Text {
   "Certified {feet(found.frontage)}, {found.lot_numbers().lower_ascii()}, with {feet(found.signed)} signed"
 }
 
-// The rules would all hold if nothing were ever certified, so this claims exactly when it is.
 fn check_proposal(db: State, id: Str, saved: Petition, seen: Proposal) {
   claim succeeds
     == (saved.stage is :open

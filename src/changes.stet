@@ -7,6 +7,8 @@ import ./state { State }
 
 // `what` describes the change for the history, which begins when the petition is opened.
 pub fn save(edit db: State, edit tx: Tx, id: Str, changed: Petition, what: Str) {
+  claim succeeds and db.petitions.row(id) == changed
+
   earlier = db.petitions.get(id) else panic("it was read to be changed")
   db.petitions.put(id, changed)
   if changed.stage is :draft { return }
