@@ -12,13 +12,18 @@ pub fn is_clerk(user: User) -> Bool { user.role >= Role.clerk.rank() }
 
 pub fn owns(db: State, user: User, lot: Lot) -> Bool { db.is_owner(user.id, lot) }
 
-fn may_see(db: State, user: User, saved: Petition) -> Bool {
+pub fn may_see(db: State, user: User, saved: Petition) -> Bool {
+  claim result
+    == (user.role >= Role.clerk.rank()
+      or (saved.stage != :draft and any lot in saved.lots { db.is_owner(user.id, lot) }))
+
   is_clerk(user) or (saved.stage is not :draft and saved.lots.any(lot => owns(db, user, lot)))
 }
 
 // Returns the petitions that the user may see, with their ids, newest first.
 pub fn petitions(db: State, user: User) -> List<(Text, Petition)> {
   claim every listed in result { may_see(db, user, listed.1) }
+  claim every listed in result { db.petitions.row(listed.0) == listed.1 }
 
   if is_clerk(user) { return db.petitions.all().to_list().reversed() }
   account = db.accounts.get(user.id) else return []

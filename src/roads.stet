@@ -35,14 +35,56 @@ pub data Road {
 }
 
 export query list(user: User, db: State) -> List<Road> {
+  claim succeeds and every road in result { is_true(db, user, road) }
+
   access.petitions(db, user).map(((id, saved)) => shown_road(db, user, id, saved))
 }
 
 export query one(user: User, db: State, id: Text) -> Road {
+  claim succeeds == (db.petitions.row(id) is some(saved) and access.may_see(db, user, saved))
+  claim if succeeds { result.id == id and is_true(db, user, result) }
+
   shown_road(db, user, id, access.petition(db, user, id))
 }
 
+// Whether the user may see this petition, and it's shown as it's saved.
+pub spec fn is_true(db: State, user: User, road: Road) -> Bool {
+  saved = db.petitions.row(road.id) else return false
+  access.may_see(db, user, saved) and shows(db, user, saved, road)
+}
+
+spec fn shows(db: State, user: User, saved: Petition, road: Road) -> Bool {
+  (road.revision, road.terms, road.stage) == (saved.revision, saved.terms, saved.stage)
+    and road.lots.size == saved.lots.size
+    and (every i, lot in saved.lots { shows_lot(db, user, road.id, saved, lot, road.lots[i]) })
+    and (if saved.stage is :open { road.stretch == db.longest_stretch(road.id, saved) })
+    and (if saved.stage is :certified(certificate) { road.stretch == certificate.stretch })
+    and (if saved.stage is :draft | :closed(_) { road.stretch is none })
+}
+
+spec fn shows_lot(
+  db: State,
+  user: User,
+  id: Str,
+  saved: Petition,
+  lot: Lot,
+  shown: RoadLot,
+) -> Bool {
+  details = lot.details
+  (shown.id, shown.address, shown.owner) == (lot.id, details.address, details.owner)
+    and shown.frontage == details.frontage
+    and shown.charge == saved.charge_for(lot)
+    and (shown.standing is :signed) == db.is_signed(id, saved, lot)
+    and shown.is_mine == db.is_owner(user.id, lot)
+    and (shown.ballot is not none) == (shown.is_mine and saved.stage is :open)
+    and (if shown.ballot is some(ballot) {
+      (ballot.petition_id, ballot.lot_id, ballot.charge) == (id, lot.id, shown.charge)
+    })
+}
+
 fn shown_road(db: State, user: User, id: Str, saved: Petition) -> Road {
+  claim result.id == id and shows(db, user, saved, result)
+
   Road {
     id,
     revision: saved.revision,
@@ -58,6 +100,8 @@ fn shown_road(db: State, user: User, id: Str, saved: Petition) -> Road {
 }
 
 fn shown_lot(db: State, user: User, id: Str, saved: Petition, lot: Lot) -> RoadLot {
+  claim shows_lot(db, user, id, saved, lot, result)
+
   is_mine = access.owns(db, user, lot)
   RoadLot {
     id: lot.id,
