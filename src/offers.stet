@@ -1,0 +1,58 @@
+// Proves that the server accepts what a screen offers. Each function reads a road as the page does,
+// and sends back what its button would. Nothing calls this code: `stet prove` proves it.
+import calls { Seen }
+import server/backend { Staff, Tx, User }
+import ./answers { Choice }
+import ./certifying { Proposal }
+import ./petition { Lot, Petition }
+import ./roads
+import ./roles { Role }
+import ./state { State }
+
+// An owner's answer is taken, and counts as support only if it's a signature. Their screen may be
+// from an `earlier` state, in which anything was different but their own lot, charge and answer.
+pub fn answer_is_taken(
+  earlier: State,
+  edit db: State,
+  edit tx: Tx,
+  user: User,
+  id: Text,
+  position: Size,
+  choice: Choice,
+) -> Bool fails nothing {
+  claim result
+
+  shown = open_petition(earlier, id) else return true
+  saved = open_petition(db, id) else return true
+  lot = shown.lots.get(position) else return true
+  is_theirs = earlier.is_owner(user.id, lot) and db.is_owner(user.id, lot)
+  is_unchanged = saved.lots.first_where(listed => listed.id == lot.id) == lot
+    and saved.charge_for(lot) == shown.charge_for(lot)
+    and db.answers.get((id, lot.id)) == earlier.answers.get((id, lot.id))
+  if not is_theirs or not is_unchanged { return true }
+
+  road = roads.one(user, earlier, id) catch _ { return false }
+  ballot = road.lots[position].ballot else return false
+  if choice is :withdrawn and road.lots[position].standing is not :signed { return true }
+  answers.give(user, edit db, edit tx, Seen.of(ballot), choice) catch _ { return false }
+  db.is_signed(id, saved, lot) == (choice is :signed)
+}
+
+// A clerk can certify the stretch that's drawn, and that's the one that is then shown as certified.
+pub fn drawn_stretch_is_certified(edit db: State, edit tx: Tx, clerk: Staff, id: Text) -> Bool
+    fails nothing {
+  claim result
+
+  if clerk.role < Role.clerk.rank() or open_petition(db, id) is none { return true }
+  road = roads.one(User.of_staff(clerk), db, id) catch _ { return false }
+  stretch = road.stretch else return true
+  seen = Seen.of(Proposal { revision: road.revision, stretch })
+  certifying.certify(clerk, edit db, edit tx, id, seen) catch _ { return false }
+  certified = roads.one(User.of_staff(clerk), db, id) catch _ { return false }
+  certified.stage is :certified(_) and certified.stretch == stretch
+}
+
+fn open_petition(db: State, id: Str) -> Petition? {
+  saved = try db.petitions.get(id)
+  if saved.stage is :open { saved } else { none }
+}
