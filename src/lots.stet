@@ -25,6 +25,10 @@ export mutation paste(clerk: Staff, edit db: State, edit tx: Tx, id: Text, text:
   spec earlier = saved
   for details in pasted {
     invariant saved == earlier or saved.revision > earlier.revision
+    invariant saved.terms == earlier.terms
+    invariant every lot in saved.lots {
+      earlier.revision < lot.revision <= saved.revision or earlier.lots.has(lot)
+    }
 
     saved.add_lot(details) catch refusal { fail calls.invalid(refusal.message, field: "text") }
   }

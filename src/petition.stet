@@ -64,6 +64,14 @@ pub fn Petition.charge_for(self, lot: Lot) -> Usd {
 
 // A new cost changes every lot's charge, so every owner has to look again.
 pub fn Petition.set_terms(edit self, terms: Terms) {
+  claim @terms == terms and @revision > old @revision and @stage == old @stage
+  claim @lots
+    == if terms.cost_per_foot == (old @terms).cost_per_foot {
+      old @lots
+    } else {
+      (old @lots).map(lot => Lot { ..lot, revision: @revision })
+    }
+
   @revision += 1
   if terms.cost_per_foot != @terms.cost_per_foot {
     for edit lot in @lots { lot.revision = @revision }

@@ -68,14 +68,13 @@ pub State is saved_state.Stored {
 
     has_real_emails = rules.emails_are_real(before, after, tx)
     tx.guard_rule("an account has the address that it signs in with", has_real_emails)
-    is_own_name = rules.only_own_name(before, after, tx)
-    tx.guard_rule("only a clerk can set someone else's name", is_own_name)
     tx.guard_rule("no lot is listed twice", rules.no_repeated_lots(before, after))
-    is_revised = rules.changed_lots_are_revised(before, after)
-    tx.guard_rule("a lot whose charge or details change gets a new revision", is_revised)
-    tx.guard_rule("every change to an open petition is recorded", rules.all_recorded(before, after))
 
     // The rest are checked in the same way, and it's also proved that no mutation can break them.
+    is_own_name = rules.only_own_name(before, after, tx)
+    kept_names = tx.keeps_rule("only a clerk can set someone else's name", is_own_name)
+    proved require kept_names
+
     is_by_clerk = rules.only_clerks(before, after, tx)
     kept_clerks = tx.keeps_rule("only a clerk can change a petition", is_by_clerk)
     proved require kept_clerks
@@ -84,6 +83,11 @@ pub State is saved_state.Stored {
     kept_shown =
       tx.keeps_rule("a petition that has been opened is never deleted or hidden", is_shown)
     proved require kept_shown
+
+    is_revised = rules.changed_lots_are_revised(before, after)
+    kept_revised =
+      tx.keeps_rule("a lot whose charge or details change gets a new revision", is_revised)
+    proved require kept_revised
 
     is_new = rules.changed_petitions_are_revised(before, after)
     kept_new = tx.keeps_rule("a petition whose lots or terms change gets a new revision", is_new)
@@ -108,6 +112,10 @@ pub State is saved_state.Stored {
     is_final = rules.final_is_final(before, after)
     kept_final = tx.keeps_rule("a certified or closed petition never changes", is_final)
     proved require kept_final
+
+    is_recorded = rules.all_recorded(before, after)
+    kept_recorded = tx.keeps_rule("every change to an open petition is recorded", is_recorded)
+    proved require kept_recorded
 
     kept_history =
       tx.keeps_rule("the history is never rewritten", rules.history_stays(before, after))
