@@ -88,6 +88,38 @@ fn is_for_own_lot(db: State, user_id: Str, id: Str, given: Answer) -> Bool {
     and given.charge == saved.charge_for(given.lot)
 }
 
+// Whatever a clerk does to a petition, a lot that wasn't signed doesn't become signed, and nor does
+// one that has been changed. So a signature that has lapsed never comes back.
+pub fn edits_never_sign(before: State, after: State) -> Bool {
+  after.petitions.all_changes(before.petitions, (id, was, now) => {
+    later = now else return true
+    later.lots.all(lot => {
+      if not after.is_signed(id, later, lot) { return true }
+      was is some(earlier) and earlier.lots.has(lot) and before.is_signed(id, earlier, lot)
+    })
+  })
+}
+
+// Every answer is to a petition that has been opened, and no answer or lot has a revision that its
+// petition has yet to reach. So no later edit can happen to match an old answer.
+pub spec fn revisions_are_past(db: State) -> Bool {
+  (every id: Text {
+    if db.petitions.row(id) is some(saved) {
+      every lot in saved.lots { lot.revision <= saved.revision }
+    }
+  })
+    and every key: (Text, Int) {
+      if db.answers.row(key) is some(stored)
+          and stored.read(private_rows.read_as(stored.owner)) is some(given) {
+        db.petitions.row(key.0) is some(saved)
+          and saved.stage != :draft
+          and given.lot.revision <= saved.revision
+      }
+    }
+}
+
+pub proof fn revisions_start_past() { claim revisions_are_past(State {}) }
+
 pub fn only_while_open(before: State, after: State) -> Bool {
   after.answers.all_changes(before.answers, ((id, _), _, _) => {
     before.petitions.get(id)?.stage == :open and after.petitions.get(id)?.stage == :open

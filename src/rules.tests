@@ -156,6 +156,18 @@ test "a petition whose lots or terms change gets a new revision" {
   }
 }
 
+test "no edit of a petition makes a lot count as signed" {
+  // Ann's signature is for a revision that the petition hasn't reached, so an edit can match it.
+  var signed = sample_state()
+  _ = signed.petitions.update("quarry", saved => { saved.lots[0].revision = 3 })
+  force_answer(edit signed, "ann", 0)
+  expect clerk_breaks(signed, saved => saved.move_lot(1, none)) is none
+
+  lapsed = State { ..sample_state(), answers: signed.answers }
+  expect clerk_breaks(lapsed, saved => saved.correct_lot(0, lot_of("ann", 1, 100)))
+    == "no edit of a petition makes a lot count as signed"
+}
+
 // Certifies the lots before position `to`.
 fn force_certificate(edit saved: Petition, to: Size, frontage: measures.Feet) {
   stretch = Stretch { from: 0, to, frontage, signed: 100 }

@@ -120,6 +120,14 @@ pub State is saved_state.Stored {
     kept_history =
       tx.keeps_rule("the history is never rewritten", rules.history_stays(before, after))
     proved require kept_history
+
+    // This one's proof rests on a fact about all the rows, which every change is proved to keep.
+    is_unsigned = rules.edits_never_sign(before, after)
+    tx.guard_rule("no edit of a petition makes a lot count as signed", is_unsigned)
+    if not tx.skips_proof {
+      proved require if rules.revisions_are_past(before) { rules.revisions_are_past(after) }
+      proved require if rules.revisions_are_past(before) { is_unsigned }
+    }
   }
 }
 
