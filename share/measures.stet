@@ -22,6 +22,10 @@ expect [charge(100, 42.50), charge(80.25, 42.50), charge(0.01, 0.49)] == [4250, 
 
 // This rounds down, so that a share that falls short is never shown as enough.
 pub fn share_of(part: Feet, whole: Feet) -> Percent {
+  claim if part >= 0 and whole > 0 {
+    result.units * whole.units <= part.units * 10_000 < (result.units + 1) * whole.units
+  }
+
   if whole == 0 { 0 } else { Percent.units(part.units * 10_000 / whole.units) }
 }
 

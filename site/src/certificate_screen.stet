@@ -1,65 +1,29 @@
 // The record of a certified stretch, to print or to take into the county's billing.
 import browser { File }
-import csv
-import fields
 import icons { Icon }
 import locale
 import extra/data_table
-import ../../share/measures { dollars, feet, Feet, percent, share_of, Usd }
+import ../../share/measures { dollars, feet, percent, share_of }
 import ../../src/petition { Certificate }
 import ../../src/roads { Road }
 import ./figures { end_addresses, total_charge }
 import ./layout { Shell }
 import ./road_map { RoadMap }
-
-// One line of the assessment roll, which lists the lots that are charged.
-data Assessment {
-  number: Int,
-  address: Text,
-  owner: Text,
-  signed: Text,
-  frontage: Feet,
-  charge: Usd,
-}
-
-Assessment is fields.Fields
-
-fn roll_of(road: Road, certificate: Certificate) -> List<Assessment> {
-  var roll = List<Assessment>()
-  for position, lot in road.lots {
-    if not certificate.stretch.has(position) { continue }
-    roll.push(Assessment {
-      number: position + 1,
-      address: lot.address,
-      owner: lot.owner,
-      signed: if lot.standing is :signed { "Yes" } else { "No" },
-      frontage: lot.frontage,
-      charge: lot.charge,
-    })
-  }
-
-  roll
-}
+import ./roll { as_csv, Assessment, roll_of }
 
 fn download(road: Road, certificate: Certificate) {
-  var sheet = csv.Writer.for_people(',', [:general, :words, :words])
-  sheet.write_row(["Lot", "Address", "Owner", "Signed", "Frontage (ft)", "Charge ($)"])
-  for line in roll_of(road, certificate) {
-    sheet.write_row([
-      "{line.number}",
-      line.address,
-      line.owner,
-      line.signed,
-      "{line.frontage}",
-      "{line.charge}",
-    ])
-  }
-
-  Files.download(File([sheet.take_text()], "{road.terms.road} assessment roll.csv"))
+  Files.download(
+    File([as_csv(road.lots, certificate.stretch)], "{road.terms.road} assessment roll.csv")
+  )
 }
 
 // A certificate is printed and passed around, so even a clerk's doesn't show who declined.
 fn as_posted(take road: Road) -> Road {
+  claim result.stretch == road.stretch and result.lots.size == road.lots.size
+  claim every i, lot in road.lots {
+    result.lots[i].standing == if lot.standing is :signed { :signed } else { :not_signed }
+  }
+
   for edit lot in road.lots {
     lot.is_mine = false
     if lot.standing is not :signed { lot.standing = :not_signed }
@@ -105,7 +69,7 @@ view CertificateSheet(road: Road, certificate: Certificate) {
     </p>
     <RoadMap road={as_posted(road)}/>
     <h2>"Assessment roll"</h2>
-    <Roll roll={roll_of(road, certificate)}/>
+    <Roll roll={roll_of(road.lots, @found)}/>
     <p class="row roll-total">
       <span>"Estimated total, at {dollars(road.terms.cost_per_foot)} a foot"</span>
       <strong class="end">{dollars(total_charge(road, @found))}</strong>

@@ -9,10 +9,20 @@ pub fn signed_frontage(road: Road) -> Feet {
   frontage_of(road.lots.filter(lot => lot.standing is :signed))
 }
 
-pub fn is_in_stretch(road: Road, position: Int) -> Bool { road.stretch?.has(position) == true }
+pub fn is_in_stretch(road: Road, position: Int) -> Bool {
+  claim result == (road.stretch is some(found) and found.from <= position < found.to)
+
+  road.stretch?.has(position) == true
+}
+
+pub spec fn cents_charged(lots: [RoadLot], found: Stretch) -> Int {
+  lots[found.from..found.to].sum(lot => lot.charge.units)
+}
 
 // Each lot's charge is rounded by itself, so this is what the bills add up to.
 pub fn total_charge(road: Road, found: Stretch) -> Usd {
+  claim result.units == cents_charged(road.lots, found)
+
   road.lots[found.from..found.to].sum(lot => lot.charge)
 }
 
