@@ -230,6 +230,9 @@ test "the certificate and its CSV list just the lots that are charged" with scen
     expect tab.is_visible("Certified by clerk on March 1, 2027")
 
     tab.click("Download CSV")
+
+    // Without this mark, Excel garbles a name such as Muñoz.
+    expect tab.downloads()[0].body.starts_with("\u{feff}Lot,")
     expect tab.downloads()[0].text().lines()[1..] == [
       "2,2 Quarry Rd,bo,Yes,100.00,4250.00",
       "3,3 Quarry Rd,cy,No,80.00,3400.00",

@@ -11,10 +11,10 @@ import ./layout { Shell }
 import ./road_map { RoadMap }
 import ./roll { as_csv, Assessment, roll_of }
 
+// The byte-order mark tells Excel that the file is UTF-8.
 fn download(road: Road, certificate: Certificate) {
-  Files.download(
-    File([as_csv(road.lots, certificate.stretch)], "{road.terms.road} assessment roll.csv")
-  )
+  text: Text = "\u{feff}{as_csv(road.lots, certificate.stretch)}"
+  Files.download(File([text], "{road.terms.road} assessment roll.csv"))
 }
 
 // A certificate is printed and passed around, so even a clerk's doesn't show who declined.
