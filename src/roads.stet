@@ -82,7 +82,7 @@ spec fn shows_lot(
     })
 }
 
-fn shown_road(db: State, user: User, id: Str, saved: Petition) -> Road {
+pub fn shown_road(db: State, user: User, id: Str, saved: Petition) -> Road {
   claim result.id == id and shows(db, user, saved, result)
 
   Road {
@@ -99,7 +99,7 @@ fn shown_road(db: State, user: User, id: Str, saved: Petition) -> Road {
   }
 }
 
-fn shown_lot(db: State, user: User, id: Str, saved: Petition, lot: Lot) -> RoadLot {
+pub fn shown_lot(db: State, user: User, id: Str, saved: Petition, lot: Lot) -> RoadLot {
   claim shows_lot(db, user, id, saved, lot, result)
 
   is_mine = access.owns(db, user, lot)
