@@ -24,10 +24,31 @@ pub fn may_see(db: State, user: User, saved: Petition) -> Bool {
 pub fn petitions(db: State, user: User) -> List<(Text, Petition)> {
   claim every listed in result { may_see(db, user, listed.1) }
   claim every listed in result { db.petitions.row(listed.0) == listed.1 }
+  claim every id: Text {
+    if db.petitions.row(id) is some(saved) and may_see(db, user, saved) { result.has((id, saved)) }
+  }
 
   if is_clerk(user) { return db.petitions.all().to_list().reversed() }
   account = db.accounts.get(user.id) else return []
   listing_them = db.petitions.all_with_key(it => it.owner, account.email).to_list()
+  prove every id: Text {
+    if db.petitions.row(id) is some(saved) and may_see(db, user, saved) {
+      saved.owner_emails().has(account.email)
+    }
+  }
+
+  prove every id: Text {
+    if db.petitions.row(id) is some(saved) and may_see(db, user, saved) {
+      db.petitions.rows_with(it => it.owner, account.email).has(id)
+    }
+  }
+
+  prove every id: Text {
+    if db.petitions.row(id) is some(saved) and may_see(db, user, saved) {
+      listing_them.has((id, saved))
+    }
+  }
+
   listing_them.filter(((_, saved)) => may_see(db, user, saved)).reversed()
 }
 

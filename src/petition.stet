@@ -53,6 +53,10 @@ pub type Stage = draft | open | certified(Certificate) | closed(Closure)
 pub data Petition { terms: Terms, lots: List<Lot> = [], revision: Int = 0, stage: Stage = :draft }
 
 pub fn Petition.owner_emails(self) -> Set<Text> {
+  claim every lot in @lots {
+    if lot.owner_email() is some(email) { result.has(email) }
+  }
+
   Set.of(@lots.filter_map(lot => lot.owner_email()))
 }
 

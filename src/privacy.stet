@@ -79,6 +79,26 @@ pub fn one_road_tells_no_more(a: State, b: State, user: User, id: Text) -> Proof
   proof_only(from_a == from_b)
 }
 
+// Either list has each road that's in the other. This says nothing of their order.
+pub fn list_tells_no_more(a: State, b: State, user: User, position: Size) -> ProofOnly<Bool>
+    fails nothing {
+  require user.role < Role.clerk.rank()
+  proved require every id: Text { look_alike(a, b, user, id) }
+  claim result
+
+  from_a = roads.list(user, a) catch _ { return proof_only(false) }
+  from_b = roads.list(user, b) catch _ { return proof_only(false) }
+  road = from_a.get(position) else return proof_only(true)
+  prove look_alike(a, b, user, road.id) and is_on_road(a, user, road.id)
+  (some(in_a), some(in_b)) =
+    (a.petitions.get(road.id), b.petitions.get(road.id)) else return proof_only(false)
+  proof roads_are_shown_alike(a, b, user, road.id, in_a, in_b)
+  other = from_b.first_where(listed => listed.id == road.id) else return proof_only(false)
+  prove road == roads.shown_road(a, user, road.id, in_a)
+  prove other == roads.shown_road(b, user, road.id, in_b)
+  proof_only(road == other)
+}
+
 pub fn answering_tells_no_more(
   edit a: State,
   edit b: State,

@@ -36,6 +36,11 @@ pub data Road {
 
 export query list(user: User, db: State) -> List<Road> {
   claim succeeds and every road in result { is_true(db, user, road) }
+  claim succeeds and every id: Text {
+    if db.petitions.row(id) is some(saved) and access.may_see(db, user, saved) {
+      any road in result { road.id == id }
+    }
+  }
 
   access.petitions(db, user).map(((id, saved)) => shown_road(db, user, id, saved))
 }

@@ -28,7 +28,16 @@ pub data PetitionIndexes { owner: store.Index<Text> }
 
 pub PetitionIndexes is store.Indexes<Text, Petition> {
   fn add_keys(edit self, _id: Text, saved: Petition) {
-    for email in saved.owner_emails() { @owner.add(email) }
+    claim every lot in saved.lots {
+      if lot.owner_email() is some(email) { @owner.has(email) }
+    }
+
+    emails = saved.owner_emails()
+    for email in emails {
+      invariant every key in emails { _rest.has(key) or @owner.has(key) }
+
+      @owner.add(email)
+    }
   }
 }
 
