@@ -7,11 +7,11 @@ import server/two_worlds
 import ./account { joined, signed_in }
 import ./answers { ballot_of, choose }
 import ./certifying { certifying }
-import ./lots { correct_lot, lot_of }
+import ./lots { correct_lot, drafted, lot_of }
 import ./main { play }
-import ./people { invited }
+import ./people { id_of, invited }
 import ./petition { LotDetails, Terms }
-import ./petitions { new_clerk, opened, quarry_terms, seen_revision }
+import ./petitions { new_clerk, opened, quarry_terms, seen_revision, set_cost }
 
 // This fails if the owner on one road can see or change anything on another, or use what's only for
 // clerks. It finds each export by itself.
@@ -25,7 +25,7 @@ test "each route keeps users apart" with scenarios {
 
 test "no request breaks a rule or panics" (seed: request_search.Seed) with scenarios {
   set_time_limit(5m)
-  request_search.run(play, seed, set_up_one_road, requests: 300)
+  request_search.run(play, seed, set_up_search, requests: 300)
 }
 
 // The next three play a scene twice, changing only a secret, and fail if any route then sends an
@@ -73,6 +73,10 @@ test "only a clerk can tell what a member's email address is" with scenarios {
       () => admin.post_call(Server.people.invite("Ann", "ann@example.com", :owner)),
       () => admin.post_call(Server.people.invite("Ann", "amy@example.com", :owner)),
     )
+
+    id = opened(admin, [("bo", 100)])
+    choose(bo, id, 0)
+    try_clerks_calls([bo, anonymous()], id, certifying(admin, id))
   })
 }
 
@@ -122,10 +126,29 @@ fn set_up_users(name: Str) -> Customer {
   }
 }
 
-// The search sets this up again for every run, so it's small. changes.tests has a search of its
-// own, which reaches the calls that need what a screen has shown.
-fn set_up_one_road(name: Str) -> Customer {
-  (owner, admin) = (joined(name), signed_in("admin"))
+// The search replays parts of this, so it makes each call that's hard to get right by chance.
+fn set_up_search(name: Str) -> Customer {
+  ((owner, _), admin) = (invited(name), signed_in("admin"))
+  admin.send(Server.people.invite("Left", "left-{name}@example.com", :owner))
+  left_id = id_of(admin, "left-{name}")
+  admin.send(Server.people.set_role(left_id, :clerk))
+  admin.send(Server.people.set_disabled(left_id, true))
+  admin.send(Server.people.set_disabled(left_id, false))
+  admin.send(Server.people.withdraw(left_id))
+
+  unwanted = drafted(admin, [])
+  admin.send(Server.petitions.delete_draft(unwanted, seen_revision(admin, unwanted)))
+
+  closed = opened(admin, [(name, 100)])
+  correct_lot(admin, closed, 0, lot_of(name, 1, 60))
+  admin.send(Server.lots.remove(closed, Seen.of(admin.send(Server.lots.list(closed))[0])))
+  set_cost(admin, closed, 50)
+  admin.send(Server.petitions.close(closed, seen_revision(admin, closed), "No funds"))
+
+  certified = opened(admin, [(name, 100)])
+  choose(owner, certified, 0)
+  admin.send(certifying(admin, certified))
+
   id = draft_for(admin, name)
   admin.send(Server.petitions.open(id, seen_revision(admin, id)))
   choose(owner, id, 0)
