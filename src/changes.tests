@@ -1,125 +1,311 @@
 // Takes a petition through generated steps, and compares the server with a plain model after each.
-import calls { Edit, Seen }
-import server/scenarios { TestClient }
+// Everyone keeps what their screens have offered, and sends it again once it's out of date.
+import calls { CallError, Seen }
+import server/scenarios { TestClient, kill, start, wait }
 import ../share/measures { CostPerFoot, Frontage, Share }
 import ./account { joined, signed_in }
-import ./answers { choose }
-import ./certifying { certifying }
+import ./answers { Ballot, Choice }
+import ./certifying { Proposal }
 import ./lots { correct_lot, lot_of }
 import ./main { play }
-import ./petition { Terms }
-import ./petitions { opened }
-import ./roads
+import ./petition { LotDetails, Terms }
+import ./petitions { edit_terms, opened, quarry_terms, seen_revision }
+import ./roads { Road, Standing }
 
 type Pick = Int where 0 <= it <= 5
+
+// The admin is the clerk, and may own a lot too.
+type Person = ann | bo | admin
 
 type Step =
   | sign(Pick)
   | sign_two(Pick)
   | take_back(Pick)
-  | add(Pick)
+  | add(Pick, Person)
   | resurvey(Pick, Pick)
+  | sell(Pick, Person)
   | move_to_end(Pick)
   | remove(Pick)
   | set_terms(Bool, Pick)
+  | crash
 
-data ModelLot { id: Int, feet: Int, is_signed: Bool = false }
-data Model { lots: List<ModelLot>, added: Int, cost: Int = 40, share: Int = 60 }
+// ## The model
 
-// Returns the first and last positions of the best stretch.
-fn Model.best(self) -> (Int, Int)? {
-  var qualifying = List<(Int, Int, Int, Int)>()
+data ModelAnswer { giver: Person, choice: Choice, is_current: Bool = true }
+
+// `version` goes up whenever its owner's screen would be out of date.
+data ModelLot {
+  number: Int,
+  owner: Person,
+  feet: Int,
+  answer: ModelAnswer? = none,
+  version: Int = 0,
+}
+
+fn ModelLot.is_signed(self) -> Bool {
+  @answer is some(last) and last.choice is :signed and last.is_current
+}
+
+fn ModelLot.lapse(edit self) {
+  @version += 1
+  if edit @answer is some(last) { last.is_current = false }
+}
+
+fn ModelLot.standing(self, viewer: Person) -> Standing {
+  if @is_signed() { return :signed }
+  if viewer != @owner and viewer is not :admin { return :not_signed }
+  last = @answer else return :silent
+  match last.choice {
+    :signed if last.giver == @owner => :lapsed
+    :declined if last.is_current => :declined
+    :withdrawn if last.is_current => :withdrawn
+    else => :silent
+  }
+}
+
+fn ModelLot.details(self) -> LotDetails { lot_of(@owner.name, @number, Frontage(@feet)) }
+
+// `edits` counts the clerk's changes, and `answers` the owners'.
+data Model {
+  lots: List<ModelLot>,
+  added: Int,
+  cost: Int = 40,
+  share: Int = 60,
+  edits: Int = 0,
+  answers: Int = 0,
+}
+
+// A stretch's first and last positions, its length, and how much of that is signed.
+type Best = (Int, Int, Int, Int)
+
+fn Model.best(self) -> Best? {
+  var qualifying = List<Best>()
   for first in 0..@lots.size {
     for last in first..@lots.size {
       whole = @lots[first..last + 1].sum(lot => lot.feet)
-      signed = @lots[first..last + 1].filter(lot => lot.is_signed).sum(lot => lot.feet)
-      if signed * 100 >= whole * @share { qualifying.push((-whole, -signed, first, last)) }
+      signed = @lots[first..last + 1].filter(lot => lot.is_signed()).sum(lot => lot.feet)
+      if signed * 100 >= whole * @share { qualifying.push((first, last, whole, signed)) }
     }
   }
 
-  qualifying.sorted().first().map(best => (best.2, best.3))
+  copy qualifying.min_by(((first, _, whole, signed)) => (-whole, -signed, first))
+}
+
+fn Model.is_seen_by(self, viewer: Person) -> Bool {
+  viewer is :admin or @lots.any(lot => lot.owner == viewer)
 }
 
 fn length(pick: Pick) -> Int { 20 * (pick + 1) }
 
-// Ann owns every lot, since other tests cover who may answer.
-fn Model.take_step(edit self, clerk: TestClient, ann: TestClient, id: Str, step: Step) {
-  count = @lots.size
+// ## The model beside the server
+
+// `ballots` has the first that was shown for each number and version of a lot, and `proposals` the
+// first for each count of edits and stretch.
+data Run {
+  id: Text,
+  clients: List<TestClient>,
+  model: Model,
+  ballots: Map<(Int, Int), (Person, Ballot)> = Map(),
+  proposals: Map<(Int, Best), Proposal> = Map(),
+}
+
+fn Run.client(self, person: Person) -> TestClient { copy @clients[Int(person)] }
+
+fn Run.take_step(edit self, step: Step) {
+  (clerk, count) = (@client(:admin), @model.lots.size)
   match step {
-    :sign(pick) => {
-      choose(ann, id, pick % count)
-      @lots[pick % count].is_signed = true
-    }
+    :sign(pick) => @answer(pick % count, :signed)
     :sign_two(pick) => for at in [pick % count, (pick + 2) % count] {
-      choose(ann, id, at)
-      @lots[at].is_signed = true
+      @answer(at, :signed)
+      @look()
     }
-    :take_back(pick) => {
-      choose(
-        ann,
-        id,
-        pick % count,
-        if @lots[pick % count].is_signed { :withdrawn } else { :declined },
-      )
-      @lots[pick % count].is_signed = false
+    :take_back(pick) => @answer(
+      pick % count,
+      if @model.lots[pick % count].is_signed() { :withdrawn } else { :declined },
+    )
+    :add(pick, owner) => {
+      @model.added += 1
+      lot = ModelLot { number: @model.added, owner, feet: length(pick) }
+      clerk.send(Server.lots.add(@id, lot.details()))
+      @model.lots.push(lot)
+      @model.edits += 1
     }
-    :add(pick) => {
-      @added += 1
-      clerk.send(Server.lots.add(id, lot_of("ann", @added, Frontage(length(pick)))))
-      @lots.push(ModelLot { id: @added, feet: length(pick) })
-    }
-    :resurvey(pick, size) => {
-      edit lot = @lots[pick % count]
-      correct_lot(clerk, id, pick % count, lot_of("ann", lot.id, Frontage(length(size))))
-      if lot.feet != length(size) { lot = ModelLot { id: lot.id, feet: length(size) } }
-    }
+    :resurvey(pick, size) =>
+      @correct(pick % count, ModelLot { ..@model.lots[pick % count], feet: length(size) })
+    :sell(pick, owner) => @correct(pick % count, ModelLot { ..@model.lots[pick % count], owner })
     :move_to_end(pick) => {
-      clerk.send(Server.lots.move(id, clerk.send(Server.lots.list(id))[pick % count].id, none))
-      moved = @lots.remove(pick % count)
-      @lots.push(moved)
+      clerk.send(Server.lots.move(@id, clerk.send(Server.lots.list(@id))[pick % count].id, none))
+      moved = @model.lots.remove(pick % count)
+      @model.lots.push(moved)
+      @model.edits += 1
     }
     :remove(pick) => if count > 1 {
-      clerk.send(Server.lots.remove(id, Seen.of(clerk.send(Server.lots.list(id))[pick % count])))
-      _ = @lots.remove(pick % count)
+      clerk.send(Server.lots.remove(@id, Seen.of(clerk.send(Server.lots.list(@id))[pick % count])))
+      _ = @model.lots.remove(pick % count)
+      @model.edits += 1
     }
-    :set_terms(is_dear, pick) =>
-      @set_terms(clerk, id, if is_dear { 50 } else { 40 }, 50 + 10 * pick)
+    :set_terms(is_dear, pick) => @set_terms(if is_dear { 50 } else { 40 }, 50 + 10 * pick)
+    :crash => {
+      kill()
+      start([])
+    }
   }
 }
 
-fn Model.set_terms(edit self, clerk: TestClient, id: Str, cost: Int, share: Int) {
-  was = clerk.send(Server.roads.one(id)).terms
-  terms = Terms { ..was, cost_per_foot: CostPerFoot(cost), required_share: Share(share) }
-  _ = clerk.send(Server.petitions.set_terms(id, Edit.of(was, terms)))
-  if cost != @cost {
-    for edit lot in @lots { lot.is_signed = false }
+// The owner uses the oldest screen that should still do.
+fn Run.answer(edit self, position: Int, choice: Choice) {
+  lot = copy @model.lots[position]
+  (_, ballot) = @ballots.get((lot.number, lot.version)) else panic("every owner has looked")
+  wait(1s)
+  @client(lot.owner).send(Server.answers.give(Seen.of(ballot), choice))
+  @model.lots[position] = ModelLot {
+    ..lot,
+    answer: ModelAnswer { giver: lot.owner, choice },
+    version: lot.version + 1,
   }
 
-  (@cost, @share) = (cost, share)
+  @model.answers += 1
 }
 
-fn Model.expect_shown(self, viewer: TestClient, id: Str) {
-  road = viewer.send(Server.roads.one(id))
-  expect road.lots.map(lot => lot.standing is :signed) == @lots.map(lot => lot.is_signed)
+fn Run.correct(edit self, position: Int, take corrected: ModelLot) {
+  correct_lot(@client(:admin), @id, position, corrected.details())
+  if corrected == @model.lots[position] { return }
+  corrected.lapse()
+  @model.lots[position] = corrected
+  @model.edits += 1
+}
+
+fn Run.set_terms(edit self, cost: Int, share: Int) {
+  terms = Terms { ..quarry_terms, cost_per_foot: CostPerFoot(cost), required_share: Share(share) }
+  edit_terms(@client(:admin), @id, terms)
+  if (cost, share) != (@model.cost, @model.share) { @model.edits += 1 }
+  if cost != @model.cost {
+    for edit lot in @model.lots { lot.lapse() }
+  }
+
+  (@model.cost, @model.share) = (cost, share)
+}
+
+// Everyone checks their screen, and keeps what it offers.
+fn Run.look(edit self) {
+  best = @model.best()
+  for viewer in Person.all {
+    client = @client(viewer)
+    listed = client.send(Server.roads.list())
+    if not @model.is_seen_by(viewer) {
+      expect listed.is_empty()
+      expect client.send(Server.roads.one(@id)) fails e and e.kind is :not_found
+      continue
+    }
+
+    road = client.send(Server.roads.one(@id))
+    expect listed == [copy road]
+    @model.expect_lots(viewer, road)
+    expect road.stretch.map(
+      it => (Int(it.from), it.to - 1, it.frontage.units / 100, it.signed.units / 100)
+    ) == best
+    for i, lot in @model.lots {
+      ballot = road.lots[i].ballot else continue
+      _ = @ballots.get_or_insert((lot.number, lot.version), (viewer, ballot))
+    }
+
+    if best is some(found) and road.stretch is some(stretch) {
+      _ = @proposals.get_or_insert((@model.edits, found), Proposal {
+        revision: road.revision,
+        stretch,
+      })
+    }
+  }
+}
+
+fn Model.expect_lots(self, viewer: Person, road: Road) {
+  expect road.lots.map(lot => lot.address) == @lots.map(lot => lot.details().address)
+  expect road.lots.map(lot => lot.standing) == @lots.map(lot => lot.standing(viewer))
   expect road.lots.map(lot => lot.charge.units) == @lots.map(lot => lot.feet * @cost * 100)
-  expect road.stretch.map(found => (Int(found.from), found.to - 1)) == @best()
+  expect road.lots.map(lot => lot.ballot is not none)
+    == @lots.map(lot => lot.owner == viewer and road.stage is :open)
+}
+
+fn Run.expect_old_screens_refused(self) {
+  for (number, version), (holder, ballot) in @ballots {
+    lot = @model.lots.first_where(listed => listed.number == number)
+    if lot?.version == version { continue }
+    signing = Server.answers.give(Seen.of(ballot), :signed)
+    if lot is none or not @model.is_seen_by(holder) {
+      expect @client(holder).send(signing) fails e and e.kind is :not_found
+    } else if lot?.owner != holder {
+      expect @client(holder).send(signing) fails e and e.kind is :forbidden
+    } else {
+      expect @client(holder).send(signing) fails e and e.code == "changed_elsewhere"
+    }
+  }
+
+  for (edits, found), proposal in @proposals {
+    if edits == @model.edits and @model.best() == found { continue }
+    expect @client(:admin).send(Server.certifying.certify(@id, Seen.of(proposal))) fails e
+      and e.message.starts_with("Nothing was certified.")
+  }
+}
+
+// Certifies from the oldest screen that should still do, or closes if nothing qualifies.
+fn Run.finish(edit self) {
+  clerk = @client(:admin)
+  if @model.best() is some(found) {
+    proposal = @proposals.get((@model.edits, found)) else panic("the clerk has looked")
+    clerk.send(Server.certifying.certify(@id, Seen.of(proposal)))
+  } else {
+    clerk.send(Server.petitions.close(@id, seen_revision(clerk, @id), "No support"))
+  }
+
+  for lot in @model.lots {
+    (_, ballot) = @ballots.get((lot.number, lot.version)) else panic("every owner has looked")
+    expect @client(lot.owner).send(Server.answers.give(Seen.of(ballot), :declined)) fails e
+      and e.message.ends_with("so it can't be changed.")
+  }
+
+  // The history also has the opening, the first change of terms and the end.
+  expect clerk.send(Server.history.list(@id)).size == @model.edits + @model.answers + 3
+  @look()
+}
+
+fn follow(steps: [Step]) {
+  play(() => {
+    lots = List.filled_by(4, i => ModelLot {
+      number: i + 1,
+      owner: Person.all[i % 2],
+      feet: [60, 40, 60, 120][i],
+    })
+
+    clerk = signed_in("admin")
+    id = opened(clerk, [("ann", 60), ("bo", 40), ("ann", 60), ("bo", 120)])
+    var run = Run {
+      id,
+      clients: [joined("ann"), joined("bo"), clerk],
+      model: Model { lots, added: 4 },
+    }
+
+    run.set_terms(40, 60)
+    run.look()
+    for step in steps {
+      run.take_step(step)
+      run.expect_old_screens_refused()
+      run.look()
+    }
+
+    run.finish()
+  })
 }
 
 test "the stretch, the signatures and the charges follow a plain model" (steps: [Step; 12])
     with scenarios {
   set_time_limit(2m)
-  play(() => {
-    (clerk, ann) = (signed_in("admin"), joined("ann"))
-    id = opened(clerk, [("ann", 60), ("ann", 40), ("ann", 60), ("ann", 120)])
-    lots = List.filled_by(4, i => ModelLot { id: i + 1, feet: [60, 40, 60, 120][i] })
-    var model = Model { lots, added: 4 }
-    model.set_terms(clerk, id, 40, 60)
-    for step in steps {
-      model.take_step(clerk, ann, id, step)
-      model.expect_shown(ann, id)
-    }
+  follow(steps)
+}
 
-    if model.best() is not none { clerk.send(certifying(clerk, id)) }
-    model.expect_shown(clerk, id)
-  })
+test "nothing comes back when a lot is sold and bought back, or the cost is put back"
+    with scenarios {
+  follow([
+    :sign_two(0), :take_back(1), :sell(0, :bo), :sell(2, :bo), :sell(0, :ann), :sell(1, :ann),
+    :sign(3), :set_terms(true, 1), :set_terms(false, 1), :sign(0),
+  ])
 }
