@@ -73,6 +73,15 @@ test "a repeated address or an impossible frontage is explained" with scenarios,
   })
 }
 
+test "a lot can't be corrected to another's address" with scenarios {
+  play(() => {
+    clerk = new_clerk()
+    id = drafted(clerk, [("ann", 100), ("bo", 100)])
+    expect correct_lot(clerk, id, 1, lot_of("bo", 1, 100)) fails e
+      and e.message == "1 Quarry Rd is already listed."
+  })
+}
+
 test "pasted lots are all added, or else none is" with scenarios, test_tabs {
   play(() => {
     clerk = new_clerk()

@@ -34,7 +34,14 @@ pub data Lot { key id: Int, revision: Int, details: LotDetails }
 
 // Addresses that differ only in case belong to the same account. A lot's address is all ASCII, and
 // no other letter may pass for one of those.
-pub fn email_key(email: Str) -> Text { email.lower_ascii() }
+pub fn email_key(email: Str) -> Text {
+  claim result.size == email.size
+  claim every i, byte in email.bytes {
+    result[i] == if byte is 'A'..='Z' { byte + 32 } else { byte }
+  }
+
+  email.lower_ascii()
+}
 
 pub fn Lot.owner_email(self) -> Text? { email_key("{try @details.email}") }
 

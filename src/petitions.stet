@@ -4,7 +4,7 @@ import server/backend { Staff, Tx }
 import ./access
 import ./changes
 import ./history { describe_terms }
-import ./petition { Closure, Petition, Reason, Terms }
+import ./petition { Closure, Petition, Reason, Stage, Terms }
 import ./state { State }
 
 // Returns the new petition's id.
@@ -38,6 +38,10 @@ export mutation open(
   id: Text,
   seen_revision: Seen<Int>,
 ) {
+  claim if succeeds {
+    is_at(old db, id, :draft, seen_revision.value) and is_at(db, id, :open, seen_revision.value)
+  }
+
   var saved = access.petition_to_change(db, clerk, id)
   if saved.stage is not :draft { fail calls.invalid("This petition is already open.") }
   seen_revision.check_unchanged(saved.revision)
@@ -50,6 +54,10 @@ export mutation open(
 }
 
 export mutation delete_draft(clerk: Staff, edit db: State, id: Text, seen_revision: Seen<Int>) {
+  claim if succeeds {
+    is_at(old db, id, :draft, seen_revision.value) and db.petitions.row(id) is none
+  }
+
   saved = access.petition_to_change(db, clerk, id)
   if saved.stage is not :draft {
     fail calls.invalid("This petition has been opened, so it can't be deleted.")
@@ -68,6 +76,11 @@ export mutation close(
   seen_revision: Seen<Int>,
   reason: Reason,
 ) {
+  claim if succeeds {
+    is_at(old db, id, :open, seen_revision.value)
+      and db.petitions.row(id)?.stage is some(:closed(_))
+  }
+
   var saved = access.petition_to_change(db, clerk, id)
   if saved.stage is :draft {
     fail calls.invalid("This petition hasn't been opened. Delete it instead.")
@@ -76,4 +89,8 @@ export mutation close(
   seen_revision.check_unchanged(saved.revision)
   saved.stage = :closed(Closure { reason, at: tx.now })
   changes.save(edit db, edit tx, id, saved, "Closed the petition: {reason}")
+}
+
+spec fn is_at(db: State, id: Str, stage: Stage, revision: Int) -> Bool {
+  db.petitions.row(id) is some(saved) and saved.stage == stage and saved.revision == revision
 }

@@ -101,6 +101,17 @@ test "a petition isn't opened if nobody could sign it, or if it has changed unse
   })
 }
 
+test "a petition isn't deleted or closed if it has changed unseen" with scenarios {
+  play(() => {
+    clerk = new_clerk()
+    (draft_id, open_id) = (drafted(clerk, []), opened(clerk, [("ann", 100)]))
+    deleting = Server.petitions.delete_draft(draft_id, seen_revision(clerk, draft_id))
+    closing = Server.petitions.close(open_id, seen_revision(clerk, open_id), "No funds")
+    for id in [draft_id, open_id] { clerk.send(Server.lots.add(id, lot_of("bo", 2, 50))) }
+    expect clerk.send(each(deleting, closing)) fails e and e.code == "changed_elsewhere"
+  })
+}
+
 test "a draft can be deleted, but an open petition can't" with scenarios, test_tabs {
   play(() => {
     clerk = new_clerk()

@@ -16,6 +16,24 @@ test "an owner sees only their own roads, whatever the case of their address" wi
   })
 }
 
+test "an owner's roads are listed newest first, whichever changed last" with scenarios {
+  play(() => {
+    (clerk, ann) = (new_clerk(), joined("ann"))
+    ids = List.filled_by(3, _ => opened(clerk, [("ann", 100)]))
+    correct_lot(clerk, ids[1], 0, lot_of("ann", 1, 90))
+    expect ann.send(Server.roads.list()).map(road => road.id) == ids.reversed()
+  })
+}
+
+test "an address that's only like the owner's doesn't own the lot" with scenarios {
+  play(() => {
+    (listed, other) = each(("ann.lee", "annlee"), ("ann+lot", "ann"), ("joann", "ann"))
+    id = opened(new_clerk(), [(listed, 100)])
+    expect joined(other).send(Server.roads.one(id)) fails e and e.kind is :not_found
+    expect joined(listed).send(Server.roads.one(id)).lots[0].is_mine
+  })
+}
+
 test "someone who has sold their lot no longer sees the petition" with scenarios {
   play(() => {
     (clerk, ann) = (new_clerk(), joined("ann"))
