@@ -43,7 +43,13 @@ pub fn email_key(email: Str) -> Text {
   email.lower_ascii()
 }
 
-pub fn Lot.owner_email(self) -> Text? { email_key("{try @details.email}") }
+pub fn Lot.owner_email(self) -> Text? {
+  // Every claim about who owns a lot calls this, so only its own would notice a mistake in it.
+  claim (result is none) == (@details.email is none)
+  claim if @details.email is some(address) { result == email_key("{address}") }
+
+  email_key("{try @details.email}")
+}
 
 pub data Certificate { stretch: Stretch, clerk: Text, at: Moment }
 

@@ -56,7 +56,7 @@ spec fn known(db: State, user: User, id: Str, saved: Petition, lot: Lot) -> Know
   }
 }
 
-// ## The calls that an owner can make
+// ## The calls that read petitions or answers, other than a clerk's. Add a proof for each new one.
 
 type Outcome<T, E> = replied(T) | refused(E)
 
@@ -64,6 +64,7 @@ fn outcome<T, E>(call: fn() -> T fails E) -> Outcome<T, E> {
   :replied(call() catch failure { return :refused(failure) })
 }
 
+// This covers the refusal too, so they can't tell a hidden petition from one that doesn't exist.
 pub fn one_road_tells_no_more(a: State, b: State, user: User, id: Text) -> ProofOnly<Bool>
     fails nothing {
   require user.role < Role.clerk.rank()
@@ -99,6 +100,7 @@ pub fn list_tells_no_more(a: State, b: State, user: User, position: Size) -> Pro
   proof_only(road == other)
 }
 
+// An answer is accepted in both states, or else refused in the same words.
 pub fn answering_tells_no_more(
   edit a: State,
   edit b: State,

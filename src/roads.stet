@@ -35,11 +35,17 @@ pub data Road {
 }
 
 export query list(user: User, db: State) -> List<Road> {
+  // It has just the petitions that the user may see.
   claim succeeds and every road in result { is_true(db, user, road) }
   claim succeeds and every id: Text {
     if db.petitions.row(id) is some(saved) and access.may_see(db, user, saved) {
       any road in result { road.id == id }
     }
+  }
+
+  // privacy.stet rests on this.
+  claim succeeds and every road in result {
+    db.petitions.row(road.id) is some(saved) and road == shown_road(db, user, road.id, saved)
   }
 
   access.petitions(db, user).map(((id, saved)) => shown_road(db, user, id, saved))
