@@ -23,6 +23,7 @@ Signing:
 
 - Owners sign, decline and withdraw only for their own lots. A clerk can't do it for them.
 - Owners answer only while the petition is open.
+- While it's open, an owner's answer or withdrawal is accepted, unless their lot, its charge or its answer has changed since their screen was drawn.
 - A signature counts only for the lot and the charge that its owner saw. If the lot is corrected or the cost per foot changes, it lapses, and changing them back doesn't revive it.
 - Silence, a decline, a withdrawal and a lapsed signature all count as no.
 
@@ -31,6 +32,7 @@ The stretch:
 - A stretch skips no lots, and qualifies when its signed frontage is at least the required share of its whole frontage. Nothing is rounded in that test.
 - The stretch that's drawn is the longest that qualifies, in feet, even when the whole road doesn't.
 - A clerk certifies only the stretch that they saw, and only if it's the longest that qualifies at that moment. So certification fails if a withdrawal has left it short.
+- Any change to the lots or the terms puts a clerk's screen out of date, so they look again before they open, delete, certify or close the petition.
 - Once a petition is certified or closed, nothing about it changes.
 - A lot is charged its frontage times the cost per foot, to the nearest cent, and only if it's in the certified stretch.
 - No lot is listed twice in a petition.
@@ -48,4 +50,5 @@ The stretch:
 - Owners are mailed when a petition is opened, certified or closed, and when one of their lots is added or needs a new answer.
 - Pasted lots are added together or not at all. A first line whose last column begins with "frontage" is taken for a heading.
 - The certificate never shows who declined, even to a clerk.
+- Its CSV is meant for a spreadsheet. It begins with a byte-order mark, and a name or an address that would run as a formula gets a ' before it.
 - Only an admin can disable an account. Its signatures still count.
