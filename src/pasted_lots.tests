@@ -28,6 +28,21 @@ test "a line that can't be read is named, and never skipped" {
   expect read("1 Elm,Ann,,75\n{bad}") fails e and e.message.starts_with("Line 2 can't be read.")
 }
 
+test "two ditto marks don't run two lots together" {
+  expect summary("1 Elm\tAnn\t\t10\n2 Elm\t\"\t\t20\n3 Elm\t\"\t\t30") fails e
+    and e.message.starts_with("Line 2 can't be read.")
+}
+
+test "a lot with a mistake in it isn't dropped as a heading" {
+  (text, line) = each(
+    ("Address,Owner,Email,Frontage\n1 Elm,Ann,,frontage unknown\n2 Elm,Bo,,10", 2),
+    ("1 Elm,Ann,ann@example.com,Frontage 80\n2 Elm,Bo,,10", 1),
+    ("Frontage Rd 1,Ann,,80\n2 Elm\tBo\t\t10", 1),
+  )
+
+  expect summary(text) fails e and e.message.starts_with("Line {line} can't be read.")
+}
+
 test "no text makes it panic" (text: Text) {
   _ = read(text) catch _ { [] }
 }
