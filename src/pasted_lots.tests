@@ -43,6 +43,33 @@ test "a lot with a mistake in it isn't dropped as a heading" {
   expect summary(text) fails e and e.message.starts_with("Line {line} can't be read.")
 }
 
+// What a county's spreadsheet might have in a lot's row, where # is the lot's number.
+table Row       | cells: Str {
+  plain         | `# Elm|Ann|ann@example.com|80`
+  without_email | `# Elm|Ann||80`
+  quoted        | `"# Elm"|"Lee, Ann"||"1,200"`
+  ditto_owner   | `# Elm|"||80`
+  open_quote    | `"# Elm|Ann||80`
+  closing_quote | `# Elm"|Ann||80`
+  unmeasured    | `# Elm|Ann|no email|frontage unknown`
+  only_address  | `Frontage Rd #`
+}
+
+test "every pasted lot is listed in order, or else none is" {
+  rows = [each(Row.all), each(Row.all)]
+  var lines = List<Text>()
+  if each(false, true) { lines.push("Address|Owner|Email|Frontage") }
+  for i, row in rows { lines.push(row.cells.replace("#", "{i + 1}")) }
+  lines.push("3 Elm|Cy||50")
+
+  lots = read(lines.join("\n").replace("|", each(",", "\t"))) catch _ {
+    expect rows.any(row => row is not :plain | :without_email | :quoted)
+    return
+  }
+
+  expect lots.map(lot => Text(lot.address)) == ["1 Elm", "2 Elm", "3 Elm"]
+}
+
 test "no text makes it panic" (text: Text) {
   _ = read(text) catch _ { [] }
 }
