@@ -13,6 +13,12 @@ pub fn read(text: Str) -> List<LotDetails> {
   while (reader.next() catch problem { fail at_line(problem.line, "Check its quotation marks.") }) {
     cells = reader.row.map(cell => Text(unicode.trim(cell)))
     if cells.all(cell => cell.is_empty()) or (lots.is_empty() and is_heading(cells)) { continue }
+
+    // Two stray quotation marks, such as ditto marks, make one cell of the lots between them.
+    if reader.row.any(cell => cell.has('\n') or cell.has('\r')) {
+      fail at_line(reader.line, "A cell runs on to the next line. Check its quotation marks.")
+    }
+
     lots.push(read_lot(reader.line, cells))
   }
 
@@ -22,7 +28,10 @@ pub fn read(text: Str) -> List<LotDetails> {
 
 // This is strict, so that a first lot with a mistake in it isn't taken for a heading.
 fn is_heading(cells: [Text]) -> Bool {
-  cells.last() is some(last) and last.lower_ascii().starts_with("frontage")
+  [_, _, email, frontage] = cells else return false
+  email.lower_ascii().contains("mail")
+    and frontage.lower_ascii().starts_with("frontage")
+    and not cells.any(cell => cell.bytes.any(byte => byte is '0'..='9' | '@'))
 }
 
 fn read_lot(line: Int, cells: [Text]) -> LotDetails {
