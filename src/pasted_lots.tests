@@ -70,6 +70,11 @@ test "every pasted lot is listed in order, or else none is" {
   expect lots.map(lot => Text(lot.address)) == ["1 Elm", "2 Elm", "3 Elm"]
 }
 
+test "a stray comma doesn't change a frontage" {
+  typed = each("1,2,3", "0,125", ",500", "1.5,000")
+  expect summary("1 Elm\tAnn\t\t{typed}") fails e and e.message.starts_with("Line 1 can't be read.")
+}
+
 test "no text makes it panic" (text: Text) {
   _ = read(text) catch _ { [] }
 }
