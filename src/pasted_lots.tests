@@ -75,6 +75,26 @@ test "a stray comma doesn't change a frontage" {
   expect summary("1 Elm\tAnn\t\t{typed}") fails e and e.message.starts_with("Line 1 can't be read.")
 }
 
+test "commas are only read where the app itself would write them" {
+  plain = each("0.25", "500", "80.5", "1200", "1200.55", "100000")
+  frontage = Feet.read(plain) else panic("it's a number")
+
+  // Each bit puts a comma before one character.
+  for commas in 0..1 << plain.size {
+    var typed = ""
+    for i, byte in plain.bytes {
+      if (commas >> i) & 1 == 1 { typed.add(",") }
+      typed.push_char(Char(byte))
+    }
+
+    if typed == plain or "{typed} ft" == measures.feet(frontage) {
+      expect read_frontage(typed)?.units == frontage.units
+    } else {
+      expect (typed, read_frontage(typed)) is (_, none)
+    }
+  }
+}
+
 test "no text makes it panic" (text: Text) {
   _ = read(text) catch _ { [] }
 }
