@@ -53,10 +53,11 @@ fn read_lot(line: Int, cells: [Text]) -> LotDetails {
   }
 }
 
-// A comma may only mark thousands, so that 80,5 isn't read as 805.
+// A comma may only mark thousands, so that 80,5 isn't read as 805, or 0,125 as 125.
 fn read_frontage(cell: Str) -> Frontage? {
-  if cell.cut(',').1 is some(rest) and rest.cut('.').0.size != 3 { return none }
-  Frontage.of(try Feet.read(cell.replace(",", "")))
+  plain = cell.replace(",", "")
+  if cell.has(',') and (cell != plain.with_commas() or cell[0] is not '1'..='9') { return none }
+  Frontage.of(try Feet.read(plain))
 }
 
 fn at_line(line: Int, problem: Str) -> calls.CallError {
