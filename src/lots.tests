@@ -82,6 +82,17 @@ test "a lot can't be corrected to another's address" with scenarios {
   })
 }
 
+test "a lot isn't listed again with a space that looks like another, or like none" with scenarios {
+  play(() => {
+    clerk = new_clerk()
+    id = drafted(clerk, [("ann", 100)])
+    for address in ["1\u{a0}Quarry Rd", "1 Quarry\u{200b} Rd"] {
+      expect clerk.send(Server.lots.paste(id, "{address},ann,,100")) fails e
+        and e.message == "{address} is already listed."
+    }
+  })
+}
+
 test "pasted lots are all added, or else none is" with scenarios, test_tabs {
   play(() => {
     clerk = new_clerk()
