@@ -41,7 +41,7 @@ The stretch:
 ## Other rules
 
 - Frontage, cost and share have two decimals. Half a cent is rounded up, and a share that's shown is rounded down.
-- A petition lists up to 300 lots. Two addresses that differ only in case or spacing are the same lot. Nothing notices a lot that's in two petitions.
+- A petition lists up to 300 lots. Two addresses that differ only in case, spacing or invisible characters are the same lot. Nothing notices a lot that's in two petitions.
 - A petition can't be opened until one of its lots has an email address. A lot without one can't be signed for, and is still charged if it's in the stretch.
 - A draft can be deleted. An open petition has no deadline, and ends when a clerk certifies it or closes it with a reason.
 - A clerk can still add, correct, move and remove lots, and edit the terms, while a petition is open. Moving lots, or changing the share, the road's name or the note, lapses no signature and sends no mail.

@@ -140,5 +140,12 @@ fn Petition.check_unlisted(self, address: Str, lot_id: Int) {
   }
 }
 
-// Addresses that differ only in case or spacing are the same lot.
-pub fn address_key(address: Str) -> Text { unicode.name_key(address).words().list().join(" ") }
+// Addresses that differ only in case, spacing or characters that can't be seen are the same lot.
+pub fn address_key(address: Str) -> Text {
+  var visible = ""
+  for char in address.chars {
+    if not unicode.is_default_ignorable(char) { visible.push_char(char) }
+  }
+
+  unicode.name_key(unicode.words(visible).join(" "))
+}

@@ -2,7 +2,7 @@
 import server/private_rows
 import server/saved_state { Tx }
 import ./answer { Answer }
-import ./petition { address_key, email_key }
+import ./petition { address_key, email_key, Petition }
 import ./roles { Role }
 import ./state { State }
 
@@ -38,15 +38,18 @@ pub fn final_is_final(before: State, after: State) -> Bool {
   after.petitions.all_old_rows(before.petitions, saved => saved.stage is :draft | :open)
 }
 
+// A petition that was saved with repeated addresses can still be changed, so that a clerk can
+// remove them one at a time.
 pub fn no_repeated_lots(before: State, after: State) -> Bool {
-  after.petitions.all_new_values(
-    before.petitions,
-    saved => saved.lots,
-    lots => {
-      Set.of(lots.map(lot => lot.id)).size == lots.size
-        and Set.of(lots.map(lot => address_key(lot.details.address))).size == lots.size
-    },
-  )
+  after.petitions.all_changes(before.petitions, (_, was, now) => {
+    later = now else return true
+    Set.of(later.lots.map(lot => lot.id)).size == later.lots.size
+      and repeats(later) <= if was is some(earlier) { repeats(earlier) } else { 0 }
+  })
+}
+
+fn repeats(saved: Petition) -> Int {
+  saved.lots.size - Set.of(saved.lots.map(lot => address_key(lot.details.address))).size
 }
 
 // So two looks at a petition that find the same revision have found the same lots and terms, which

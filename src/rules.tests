@@ -80,6 +80,21 @@ test "no lot is listed twice" {
   expect broken == "no lot is listed twice"
 }
 
+test "a petition that was saved with repeats can lose them, but can't gain one" {
+  var db = sample_state()
+  _ = db.petitions.update("quarry", saved => {
+    for _ in 0..2 { force_repeat(edit saved) }
+  })
+
+  expect clerk_breaks(db, saved => saved.remove_lot(3)) is none
+  expect clerk_breaks(db, force_repeat) == "no lot is listed twice"
+}
+
+fn force_repeat(edit saved: Petition) {
+  saved.revision += 1
+  saved.lots.push(Lot { ..saved.lots[0], id: saved.revision, revision: saved.revision })
+}
+
 test "a petition that has been opened is never deleted or hidden" {
   rule = "a petition that has been opened is never deleted or hidden"
   expect broken_rule(sample_state(), "clerk", db => db.petitions.remove("quarry")) == rule
