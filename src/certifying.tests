@@ -1,6 +1,6 @@
 import tasks
 import test_tabs { css }
-import server/scenarios { TestClient, becomes_true }
+import server/scenarios { TestClient, becomes_true, wait }
 import ./account { joined }
 import ./answers { ballot_of, choose, standings }
 import ./lots { correct_lot, drafted, lot_of }
@@ -208,6 +208,28 @@ test "a clerk closes a petition, and owners see why" with scenarios, test_tabs {
       "The clerk closed this petition on March 1, 2027: The state is paving it."
     )
     expect tab.texts(css(".estimate strong")) == ["None"] and tab.count(css(".is-paved")) == 0
+  })
+}
+
+test "a clerk looks again if support or the terms change before they close"
+    with scenarios, test_tabs {
+  play(() => {
+    (clerk, ann) = (new_clerk(), joined("ann"))
+    id = opened(clerk, [("ann", 100), ("bo", 50)])
+    office = clerk.open_tab("/petitions/{id}")
+    is_asked_first = each(true, false)
+    if is_asked_first { office.click("Close petition") }
+    if each(true, false) { choose(ann, id, 0) } else { set_cost(new_clerk("deputy"), id, 10) }
+    wait(2s)
+    if not is_asked_first { office.click("Close petition") }
+
+    office.type("Reason, which the owners will see", "Nobody signed at this price.")
+    office.click("Close it")
+    expect clerk.send(Server.roads.one(id)).stage is :open
+
+    office.click("Close it")
+    expect clerk.send(Server.roads.one(id)).stage is :closed(closure)
+      and closure.reason == "Nobody signed at this price."
   })
 }
 
