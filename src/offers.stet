@@ -4,7 +4,8 @@ import calls { Seen }
 import server/backend { Staff, Tx, User }
 import ./answers { Choice }
 import ./certifying { Proposal }
-import ./petition { Lot, Petition }
+import ./petition { Lot, Petition, Reason }
+import ./petitions
 import ./roads
 import ./roles { Role }
 import ./state { State }
@@ -50,6 +51,27 @@ pub fn drawn_stretch_is_certified(edit db: State, edit tx: Tx, clerk: Staff, id:
   certifying.certify(clerk, edit db, edit tx, id, seen) catch _ { return false }
   certified = roads.one(User.of_staff(clerk), db, id) catch _ { return false }
   certified.stage is :certified(_) and certified.stretch == stretch
+}
+
+// A clerk can close a petition just if it still has the revision and the stretch that they saw. So
+// a stretch that has qualified since their screen was drawn is never thrown away.
+pub fn only_what_was_seen_is_closed(
+  earlier: State,
+  edit db: State,
+  edit tx: Tx,
+  clerk: Staff,
+  id: Text,
+  reason: Reason,
+) -> Bool fails nothing {
+  claim result
+
+  if clerk.role < Role.clerk.rank() or open_petition(earlier, id) is none { return true }
+  saved = open_petition(db, id) else return true
+  road = roads.one(User.of_staff(clerk), earlier, id) catch _ { return false }
+  is_unchanged = saved.revision == road.revision and db.longest_stretch(id, saved) == road.stretch
+  seen = Seen.of(road.revision)
+  petitions.close(clerk, edit db, edit tx, id, seen, reason) catch _ { return not is_unchanged }
+  is_unchanged
 }
 
 fn open_petition(db: State, id: Str) -> Petition? {
