@@ -32,7 +32,7 @@ The stretch:
 - A stretch skips no lots, and qualifies when its signed frontage is at least the required share of its whole frontage. Nothing is rounded in that test.
 - The stretch that's drawn is the longest that qualifies, in feet, even when the whole road doesn't.
 - A clerk certifies only the stretch that they saw, and only if it's the longest that qualifies at that moment. So certification fails if a withdrawal has left it short.
-- Any change to the lots or the terms puts a clerk's screen out of date, so they look again before they open, delete, certify or close the petition.
+- Any change to the lots or the terms puts a clerk's screen out of date, so they look again before they open, delete, certify or close the petition. They also look again before closing it if an answer has changed the stretch.
 - Once a petition is certified or closed, nothing about it changes.
 - A lot is charged its frontage times the cost per foot, to the nearest cent, and only if it's in the certified stretch.
 - No lot is listed twice in a petition.

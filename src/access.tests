@@ -11,7 +11,7 @@ import ./lots { correct_lot, drafted, lot_of }
 import ./main { play }
 import ./people { id_of, invited }
 import ./petition { LotDetails, Terms }
-import ./petitions { new_clerk, opened, quarry_terms, seen_revision, set_cost }
+import ./petitions { closing, new_clerk, opened, quarry_terms, seen_revision, set_cost }
 
 // This fails if the owner on one road can see or change anything on another, or use what's only for
 // clerks. It finds each export by itself.
@@ -143,7 +143,7 @@ fn set_up_search(name: Str) -> Customer {
   correct_lot(admin, closed, 0, lot_of(name, 1, 60))
   admin.send(Server.lots.remove(closed, Seen.of(admin.send(Server.lots.list(closed))[0])))
   set_cost(admin, closed, 50)
-  admin.send(Server.petitions.close(closed, seen_revision(admin, closed), "No funds"))
+  admin.send(closing(admin, closed))
 
   certified = opened(admin, [(name, 100)])
   choose(owner, certified, 0)

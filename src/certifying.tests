@@ -6,7 +6,7 @@ import ./answers { ballot_of, choose, standings }
 import ./lots { correct_lot, drafted, lot_of }
 import ./main { play }
 import ./petition { Terms }
-import ./petitions { new_clerk, opened, seen_revision, set_cost, edit_terms }
+import ./petitions { closing, new_clerk, opened, seen_revision, set_cost, edit_terms }
 import ./roads { partly_signed }
 
 // Returns the call that would certify the stretch that the clerk sees now.
@@ -91,8 +91,7 @@ test "nothing changes once a petition is certified or closed" with scenarios {
     (clerk, bo) = (new_clerk(), joined("bo"))
     id = partly_signed(clerk, bo, joined("di"))
     withdrawing = Server.answers.give(Seen.of(ballot_of(bo, id, 1)), :withdrawn)
-    (certify, close) =
-      (certifying(clerk, id), Server.petitions.close(id, seen_revision(clerk, id), "No funds"))
+    (certify, close) = (certifying(clerk, id), closing(clerk, id))
     ending = each("certified", "closed")
     clerk.send(if ending == "certified" { certify } else { close })
 
@@ -200,6 +199,7 @@ test "a clerk closes a petition, and owners see why" with scenarios, test_tabs {
     path: Text = "/petitions/{partly_signed(clerk, bo, joined("di"))}"
     office = clerk.open_tab(path)
     office.click("Close petition")
+    expect office.is_visible("300 ft qualifies now, and won't be paved.")
     office.type("Reason, which the owners will see", "The state is paving it.")
     office.click("Close it")
 

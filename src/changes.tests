@@ -9,7 +9,7 @@ import ./certifying { Proposal }
 import ./lots { correct_lot, lot_of }
 import ./main { play }
 import ./petition { LotDetails, Terms }
-import ./petitions { edit_terms, opened, quarry_terms, seen_revision }
+import ./petitions { closing, edit_terms, opened, quarry_terms }
 import ./roads { Road, Standing }
 
 type Pick = Int where 0 <= it <= 5
@@ -254,7 +254,7 @@ fn Run.finish(edit self) {
     proposal = @proposals.get((@model.edits, found)) else panic("the clerk has looked")
     clerk.send(Server.certifying.certify(@id, Seen.of(proposal)))
   } else {
-    clerk.send(Server.petitions.close(@id, seen_revision(clerk, @id), "No support"))
+    clerk.send(closing(clerk, @id))
   }
 
   for lot in @model.lots {

@@ -3,7 +3,7 @@ import ./account { joined }
 import ./certifying { certifying }
 import ./lots { correct_lot, drafted, lot_of }
 import ./main { play }
-import ./petitions { new_clerk, opened, seen_revision, set_cost }
+import ./petitions { closing, new_clerk, opened, seen_revision, set_cost }
 import ./roads { partly_signed }
 
 // Returns a checkpoint from after all the earlier mail has gone.
@@ -57,8 +57,7 @@ test "every owner is told whether they're charged" with scenarios {
     clerk = new_clerk()
     (id, since) = (partly_signed(clerk, joined("bo"), joined("di")), quiet())
     is_certified = each(true, false)
-    closing = Server.petitions.close(id, seen_revision(clerk, id), "No funds")
-    clerk.send(if is_certified { certifying(clerk, id) } else { closing })
+    clerk.send(if is_certified { certifying(clerk, id) } else { closing(clerk, id) })
 
     cys = if is_certified {
       "in the stretch, and charged an estimated $3,400.00"

@@ -5,7 +5,7 @@ import server/backend { Staff, Tx, User }
 import ./answers { Choice }
 import ./certifying { Proposal }
 import ./petition { Lot, Petition, Reason }
-import ./petitions
+import ./petitions { Progress }
 import ./roads
 import ./roles { Role }
 import ./state { State }
@@ -69,7 +69,7 @@ pub fn only_what_was_seen_is_closed(
   saved = open_petition(db, id) else return true
   road = roads.one(User.of_staff(clerk), earlier, id) catch _ { return false }
   is_unchanged = saved.revision == road.revision and db.longest_stretch(id, saved) == road.stretch
-  seen = Seen.of(road.revision)
+  seen = Seen.of(Progress { revision: road.revision, stretch: road.stretch })
   petitions.close(clerk, edit db, edit tx, id, seen, reason) catch _ { return not is_unchanged }
   is_unchanged
 }

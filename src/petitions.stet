@@ -1,6 +1,7 @@
 // What a clerk does to a petition as a whole.
 import calls { Edit, Seen }
 import server/backend { Staff, Tx }
+import ../share/stretch { Stretch }
 import ./access
 import ./changes
 import ./history { describe_terms }
@@ -67,17 +68,21 @@ export mutation delete_draft(clerk: Staff, edit db: State, id: Text, seen_revisi
   db.petitions.remove(id)
 }
 
+// How far a petition had got when the clerk looked. An answer can change its stretch, and never
+// changes its revision.
+pub data Progress { revision: Int, stretch: Stretch? }
+
 // Ends a petition with nothing paved and nobody charged.
 export mutation close(
   clerk: Staff,
   edit db: State,
   edit tx: Tx,
   id: Text,
-  seen_revision: Seen<Int>,
+  seen: Seen<Progress>,
   reason: Reason,
 ) {
   claim if succeeds {
-    is_at(old db, id, :open, seen_revision.value)
+    is_at(old db, id, :open, seen.value.revision)
       and db.petitions.row(id)?.stage is some(:closed(_))
   }
 
@@ -86,7 +91,11 @@ export mutation close(
     fail calls.invalid("This petition hasn't been opened. Delete it instead.")
   }
 
-  seen_revision.check_unchanged(saved.revision)
+  seen.check_unchanged(Progress {
+    revision: saved.revision,
+    stretch: db.longest_stretch(id, saved),
+  })
+
   saved.stage = :closed(Closure { reason, at: tx.now })
   changes.save(edit db, edit tx, id, saved, "Closed the petition: {reason}")
 }

@@ -27,6 +27,13 @@ pub fn seen_revision(clerk: TestClient, id: Str) -> Seen<Int> {
   Seen.of(clerk.send(Server.roads.one(id)).revision)
 }
 
+// Returns the call that would close the petition as the clerk sees it now.
+pub fn closing(clerk: TestClient, id: Str) -> calls.ExportCall<()> {
+  road = clerk.send(Server.roads.one(id))
+  seen = Seen.of(Progress { revision: road.revision, stretch: road.stretch })
+  Server.petitions.close(id, seen, "No funds")
+}
+
 pub fn edit_terms(clerk: TestClient, id: Str, terms: Terms) {
   was = clerk.send(Server.roads.one(id)).terms
   _ = clerk.send(Server.petitions.set_terms(id, Edit.of(was, terms)))
@@ -106,9 +113,9 @@ test "a petition isn't deleted or closed if it has changed unseen" with scenario
     clerk = new_clerk()
     (draft_id, open_id) = (drafted(clerk, []), opened(clerk, [("ann", 100)]))
     deleting = Server.petitions.delete_draft(draft_id, seen_revision(clerk, draft_id))
-    closing = Server.petitions.close(open_id, seen_revision(clerk, open_id), "No funds")
+    ending = closing(clerk, open_id)
     for id in [draft_id, open_id] { clerk.send(Server.lots.add(id, lot_of("bo", 2, 50))) }
-    expect clerk.send(each(deleting, closing)) fails e and e.code == "changed_elsewhere"
+    expect clerk.send(each(deleting, ending)) fails e and e.code == "changed_elsewhere"
   })
 }
 

@@ -6,13 +6,14 @@ import widgets/dialog
 import ../../share/measures { dollars, feet, percent, share_of }
 import ../../share/stretch { Stretch }
 import ../../src/certifying { Proposal }
-import ../../src/petitions
+import ../../src/petitions { Progress }
 import ../../src/roads { Road }
 import ./figures { end_addresses, total_charge }
 import ./terms_forms { TermsDialog }
 
 pub view ClerkActions(road: Road) {
   live decision = calls.deciding_on(road.revision)
+  live closing = calls.deciding_on(Progress { revision: road.revision, stretch: road.stretch })
   var is_editing = false
   var is_closing = false
 
@@ -63,7 +64,7 @@ pub view ClerkActions(road: Road) {
     <TermsDialog road={road} on.close={@is_editing = false}/>
   }
   if @is_closing {
-    <CloseDialog road={road} on.close={@is_closing = false}/>
+    <CloseDialog road={road} seen={@closing.seen} on.close={@is_closing = false}/>
   }
 }
 
@@ -73,18 +74,19 @@ fn consequences(road: Road, found: Stretch) -> Text {
   "{found.lot_numbers()} ({end_addresses(road, found)}), with {support} support, will be charged an estimated {total} in all. This ends the petition, and can't be undone."
 }
 
-view CloseDialog(road: Road, on.close) {
-  live decision = calls.deciding_on(road.revision)
-
+view CloseDialog(road: Road, seen: Seen<Progress>, on.close) {
   <dialog.Dialog aria-label="Close the petition" on.close={on.close()}>
     <form
       on.submit={
-        await Server.petitions.close(road.id, @decision.seen, form)
+        await Server.petitions.close(road.id, seen, form)
         on.close()
       }
     >
       <h2>"Close the petition without paving?"</h2>
       <p class="muted">"Nobody will be charged. This can't be undone."</p>
+      if road.stretch is some(found) {
+        <p class="alert warning">"{feet(found.frontage)} qualifies now, and won't be paved."</p>
+      }
       <div>
         <label>
           "Reason, which the owners will see" <textarea name="reason" required autofocus></textarea>
