@@ -134,6 +134,18 @@ test "a signature outlasts a crash, and sending it again is harmless" with scena
   })
 }
 
+test "an owner can't decline without end" with scenarios {
+  play(() => {
+    (clerk, ann) = (new_clerk(), joined("ann"))
+    id = opened(clerk, [("ann", 100)])
+    for _ in 0..100 {
+      _ = ann.post_call(Server.answers.give(Seen.of(ballot_of(ann, id, 0)), :declined))
+    }
+
+    expect clerk.send(Server.history.list(id)).size < 100
+  })
+}
+
 // ## Through the page
 
 test "an owner sees their charge, and declines, signs and withdraws" with scenarios, test_tabs {
