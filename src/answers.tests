@@ -1,5 +1,5 @@
 import test_tabs { css }
-import server/scenarios { TestClient, anonymous, becomes_true, kill, start, wait }
+import server/scenarios { TestClient, anonymous, becomes_true, kill, start, stored_rows, wait }
 import ./account { joined }
 import ./lots { correct_lot, drafted, lot_of }
 import ./main { play }
@@ -143,6 +143,29 @@ test "an owner can't decline without end" with scenarios {
     }
 
     expect clerk.send(Server.history.list(id)).size < 100
+  })
+}
+
+test "whatever an owner repeats, the store stops growing, and they can still withdraw"
+    with scenarios {
+  set_time_limit(2m)
+  play(() => {
+    (clerk, ann) = (new_clerk(), joined("ann"))
+    id = opened(clerk, [("ann", 100)])
+    repeated = [each(Choice.all), each(Choice.all)]
+    sizes = [60, 5].map(times => {
+      for _ in 0..times {
+        for choice in repeated {
+          _ = ann.post_call(Server.answers.give(Seen.of(ballot_of(ann, id, 0)), choice))
+        }
+      }
+
+      stored_rows().size
+    })
+
+    expect sizes[1] <= sizes[0]
+    if standings(ann, id) == [:signed] { choose(ann, id, 0, :withdrawn) }
+    expect clerk.send(Server.roads.one(id)).stretch is none
   })
 }
 
