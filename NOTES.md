@@ -24,6 +24,7 @@ Signing:
 - Owners sign, decline and withdraw only for their own lots. A clerk can't do it for them.
 - Owners answer only while the petition is open.
 - While it's open, an owner's answer or withdrawal is accepted, unless their lot, its charge or its answer has changed since their screen was drawn.
+- After 50 answers for a lot, its owner can only withdraw, until the clerk corrects the lot or changes the cost.
 - A signature counts only for the lot and the charge that its owner saw. If the lot is corrected or the cost per foot changes, it lapses, and changing them back doesn't revive it.
 - Silence, a decline, a withdrawal and a lapsed signature all count as no.
 

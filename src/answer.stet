@@ -4,8 +4,9 @@ import ./petition { Lot, Petition }
 
 pub type Choice = signed | declined | withdrawn
 
-// `lot` and `charge` are what the owner was looking at when they chose.
-pub data Answer { choice: Choice, lot: Lot, charge: Usd, at: Moment }
+// `lot` and `charge` are what the owner was looking at when they chose. `count` is how many times
+// they've answered for that revision of the lot, including this time.
+pub data Answer { choice: Choice, lot: Lot, charge: Usd, at: Moment, count: Int = 1 }
 
 // An answer lapses when its lot or its charge changes.
 pub fn Answer.is_current(self, saved: Petition, lot: Lot) -> Bool {

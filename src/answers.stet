@@ -11,6 +11,22 @@ import ./state { State }
 
 pub type Choice = answer.Choice
 
+// Each answer is kept in the history for good, so without a limit one owner could fill the server.
+// It never stops a withdrawal, and each of those takes a signature.
+const max_answers = 50
+
+pub fn times_answered(db: State, user: User, id: Str, lot: Lot) -> Int {
+  // The claims about the limit call this, so only its own would notice if it counted a seller's
+  // answers, or those from before the clerk's change.
+  claim if result != 0 {
+    db.answers.row((id, lot.id)) is some(stored)
+      and stored.read(private_rows.read_as(stored.owner)) is some(given)
+      and (given.lot, given.count) == (lot, result)
+  }
+
+  if access.answer(db, user, id, lot.id) is some(last) and last.lot == lot { last.count } else { 0 }
+}
+
 // What an owner was shown, which the page sends back with their choice. It has their last answer,
 // so that a request that arrives late can't undo a newer one.
 pub data Ballot {
@@ -53,7 +69,14 @@ export mutation give(user: User, edit db: State, edit tx: Tx, seen: Seen<Ballot>
     fail calls.invalid("This lot has no signature to withdraw.")
   }
 
-  given = Answer { choice, lot, charge: saved.charge_for(lot), at: tx.now }
+  count = times_answered(db, user, id, lot) + 1
+  if count > max_answers and choice is not :withdrawn {
+    fail calls.invalid(
+      "You've answered {max_answers} times for this lot, which is the limit. Please contact the clerk."
+    )
+  }
+
+  given = Answer { choice, lot, charge: saved.charge_for(lot), at: tx.now, count }
   db.answers.put((id, lot.id), Private(tx.user_id, given))
   what: Text = "{verb(choice)} for {lot.details.address}, at an estimated {dollars(given.charge)}"
   history.record(edit db, tx, id, what)
@@ -69,6 +92,7 @@ spec fn is_valid(db: State, user: User, seen: Ballot, choice: Choice) -> Bool {
     and (seen.lot_revision, seen.charge) == (lot.revision, saved.charge_for(lot))
     and (seen.last_choice, seen.answered_at) == (last?.choice, last?.at)
     and (choice is not :withdrawn or db.is_signed(seen.petition_id, saved, lot))
+    and (choice is :withdrawn or times_answered(db, user, seen.petition_id, lot) < 50)
 }
 
 // Whether the lot's answer is this choice, for the charge that was seen, and counts as it should.

@@ -1,5 +1,6 @@
 import test_tabs { css }
 import server/scenarios { TestClient, anonymous, becomes_true, kill, start, stored_rows, wait }
+import ../share/measures { CostPerFoot }
 import ./account { joined }
 import ./lots { correct_lot, drafted, lot_of }
 import ./main { play }
@@ -146,6 +147,26 @@ test "an owner can't decline without end" with scenarios {
   })
 }
 
+test "an owner has 50 answers for each lot, and 50 more when they're asked again" with scenarios {
+  set_time_limit(2m)
+  play(() => {
+    (clerk, ann) = (new_clerk(), joined("ann"))
+    id = opened(clerk, [("ann", 100), ("ann", 100)])
+    for cost in [50, 60] {
+      set_cost(clerk, id, CostPerFoot(cost))
+      for _ in 0..25 {
+        choose(ann, id, 0, :declined)
+        choose(ann, id, 0)
+      }
+
+      expect choose(ann, id, 0, :declined) fails e
+        and e.message.starts_with("You've answered 50 times for this lot")
+      choose(ann, id, 0, :withdrawn)
+      choose(ann, id, 1)
+    }
+  })
+}
+
 test "whatever an owner repeats, the store stops growing, and they can still withdraw"
     with scenarios {
   set_time_limit(2m)
@@ -160,7 +181,8 @@ test "whatever an owner repeats, the store stops growing, and they can still wit
         }
       }
 
-      stored_rows().size
+      // The library keeps a key for each request, which it limits and removes after a day.
+      stored_rows().count(row => not row.table.starts_with("kit_keys_"))
     })
 
     expect sizes[1] <= sizes[0]

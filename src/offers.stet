@@ -31,6 +31,7 @@ pub fn answer_is_taken(
     and saved.charge_for(lot) == shown.charge_for(lot)
     and db.answers.get((id, lot.id)) == earlier.answers.get((id, lot.id))
   if not is_theirs or not is_unchanged { return true }
+  if choice is not :withdrawn and answers.times_answered(db, user, id, lot) >= 50 { return true }
 
   road = roads.one(user, earlier, id) catch _ { return false }
   ballot = road.lots[position].ballot else return false
