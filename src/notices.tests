@@ -1,4 +1,4 @@
-import server/scenarios { Checkpoint, checkpoint, last_as_reply, wait }
+import server/scenarios { Checkpoint, checkpoint, last_as_reply, set_peer, wait }
 import ./account { joined }
 import ./certifying { certifying }
 import ./lots { correct_lot, drafted, lot_of }
@@ -67,5 +67,18 @@ test "every owner is told whether they're charged" with scenarios {
 
     expect last_mail(since, "cy").contains("- 3 Quarry Rd: {cys}")
     expect last_mail(since, "ed").contains("- 5 Quarry Rd: not charged")
+  })
+}
+
+test "a notice outlasts a relay that's down for a long weekend" with scenarios {
+  play(() => {
+    (clerk, _) = (new_clerk(), quiet())
+    set_peer("smtp", :down)
+    _ = opened(clerk, [("ann", 100)])
+    wait(80h)
+    since = checkpoint()
+    set_peer("smtp", :ok)
+    wait(2h)
+    expect counts(since) == [1, 0]
   })
 }
