@@ -1,4 +1,6 @@
-import server/scenarios { Checkpoint, checkpoint, last_as_reply, set_peer, wait }
+import server/scenarios {
+  Checkpoint, PeerResponse, checkpoint, kill, last_as_reply, set_peer, start, wait,
+}
 import ./account { joined }
 import ./certifying { certifying }
 import ./lots { correct_lot, drafted, lot_of }
@@ -80,5 +82,22 @@ test "a notice outlasts a relay that's down for a long weekend" with scenarios {
     set_peer("smtp", :ok)
     wait(2h)
     expect counts(since) == [1, 0]
+  })
+}
+
+test "every owner is told once the relay works, however it failed, and across a crash"
+    with scenarios {
+  set_time_limit(2m)
+  play(() => {
+    (clerk, _) = (new_clerk(), quiet())
+    set_peer("smtp", each<PeerResponse>(:status(552), :status(550), :status(451), :down, :drop))
+    _ = opened(clerk, [("ann", 100), ("bo", 80)])
+    wait(each(10m, 336h))
+    kill()
+    since = checkpoint()
+    set_peer("smtp", :ok)
+    start([])
+    wait(2h)
+    expect counts(since) == [1, 1]
   })
 }
