@@ -48,7 +48,7 @@ The stretch:
 - A clerk can still add, correct, move and remove lots, and edit the terms, while a petition is open. Moving lots, or changing the share, the road's name or the note, lapses no signature and sends no mail.
 - A decline or a withdrawal also goes back to "no answer" when its lot or the cost changes.
 - An owner with several lots answers for each separately. A clerk who owns a lot answers for it as anyone does.
-- Owners are mailed when a petition is opened, certified or closed, and when one of their lots is added or needs a new answer.
+- Owners are mailed when a petition is opened, certified or closed, and when one of their lots is added or needs a new answer. A notice that fails or is refused is tried again every hour for about a month.
 - Pasted lots are added together or not at all. Each has to be on one line. A line above them is taken for a heading if its third column has "mail", its fourth begins with "frontage", and it has no digit or @.
 - The certificate never shows who declined, even to a clerk.
 - Its CSV is meant for a spreadsheet. It begins with a byte-order mark, and a name or an address that would run as a formula gets a ' before it.

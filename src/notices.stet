@@ -31,11 +31,20 @@ pub fn queue(edit tx: Tx, id: Str, earlier: Petition, later: Petition) {
   }
 }
 
+// An owner who isn't told can be charged unasked, and a relay may word a full mailbox or a sending
+// limit as a refusal. So even a refused notice is tried again, for about a month.
+const retries = jobs.Options { waits: [10s, 1m, 10m, 1h], give_up: :after_tries(720) }
+
 // Sends them until the server stops. With no settings for mail they wait, and account_mail logs
 // why.
 pub fn send_all() {
   (mailer, site_url) = (mail_settings.mailer(), mail_settings.site_url()) catch _ { return }
-  Notices {}.run_calls(database, :one_peer, job => send(mailer, site_url, job.value))
+  Notices {}.run_calls(
+    database,
+    :one_peer,
+    job => send(mailer, site_url, job.value),
+    options: retries,
+  )
 }
 
 fn send(mailer: Mailer, site_url: Href, notice: Notice) {
