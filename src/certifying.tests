@@ -276,6 +276,23 @@ test "the certificate that a clerk prints doesn't show who declined" with scenar
   })
 }
 
+test "a long parcel number doesn't push the charges off the printed page"
+    with scenarios, test_tabs {
+  set_time_limit(2m)
+  play(() => {
+    clerk = new_clerk()
+    id = opened(clerk, [("clerk", 100)])
+    _ = clerk.send(Server.lots.paste(id, "{"9".repeat(50)},Featherstonehaugh,,20"))
+    choose(clerk, id, 0)
+    clerk.send(certifying(clerk, id))
+
+    tab = clerk.open_tab("/petitions/{id}/certificate")
+    tab.set_printing(true)
+    tab.resize(720, 1000)
+    expect tab.bounding_boxes(css("td:last-child")).count(cell => cell.x + cell.width <= 720.0) == 2
+  })
+}
+
 test "the certificate of the longest road lists all 300 lots" with scenarios, test_tabs {
   set_time_limit(2m)
   play(() => {
