@@ -293,6 +293,28 @@ test "a long parcel number doesn't push the charges off the printed page"
   })
 }
 
+test "a petition and its certificate fit a phone and paper, with every text at its longest"
+    with scenarios, test_tabs {
+  set_time_limit(2m)
+  play(() => {
+    (clerk, word) = (new_clerk(), "W".repeat(80))
+    id = opened(clerk, [("clerk", 100)])
+    terms = clerk.send(Server.roads.one(id)).terms
+    edit_terms(clerk, id, Terms { ..terms, road: word, description: "W".repeat(2_000) })
+    _ = clerk.send(Server.lots.paste(id, "{word},{"W".repeat(100)},,20"))
+    _ = clerk.send(Server.account.rename(calls.Edit.of("clerk", "W".repeat(100))))
+    choose(clerk, id, 0)
+    clerk.send(certifying(clerk, id))
+
+    tab = clerk.open_tab("/petitions/{id}{each("/certificate", "")}")
+    for (is_printing, width) in [(true, 720), (false, 390)] {
+      tab.set_printing(is_printing)
+      tab.resize(width, 1000)
+      expect not tab.overflows_horizontally(css("html"))
+    }
+  })
+}
+
 test "the certificate of the longest road lists all 300 lots" with scenarios, test_tabs {
   set_time_limit(2m)
   play(() => {
