@@ -58,6 +58,9 @@ fieldset[name=code] { display: contents }
 .seal { display: flex; align-items: center; gap: .75rem; font: italic 1.125rem Georgia, serif }
 .seal svg { flex: none; color: var(--primary-text) }
 
+/* A parcel number or a name may be one long word. */
+.certificate :is(h1, .finding, .seal), .stretch-card hgroup, td.wrap { overflow-wrap: anywhere }
+
 @media print {
   .screen-only, .shell > header { display: none }
   .certificate { padding: 0; border: 0 }
