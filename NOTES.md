@@ -8,6 +8,15 @@
 4. **Does a road have two sides?** The brief has one list in order, so the app has one row of lots. A clerk with lots on both sides lists them in the order that they're passed.
 5. **Is a share ever an exact fraction?** It's a percentage with two decimals, so two thirds has to be entered as 66.66 or 66.67.
 6. **Who speaks for a lot with several owners?** Whoever has the one email address that the clerk lists for it.
+7. **Is one clerk trusted to say who owns a lot?** Yes. A clerk can put their own email address on a lot whose owner declined, sign, and certify. The roll then shows that owner as signed. The owner gets no mail and can no longer see the petition, and only the history shows what happened. Instead, the app could mail the old address, or need a second clerk's approval.
+8. **May the share, the road's name or the note change under a signature?** Yes, and nobody is mailed. Lowering the share to 0.01% lets one signature carry the whole road. Instead, those could be fixed at opening, or lapse the signatures as the cost does.
+9. **May a lot be removed or moved once the petition is open?** Yes, and nobody is mailed. "Skips no lots" goes by the clerk's list, so removing a holdout joins its neighbors into one stretch. Instead, the order could be fixed at opening, or the certificate could name what was changed.
+10. **May a lot be in two petitions?** Yes. Both can be certified, and then both charge it. To refuse that, the app would need the county's parcel numbers, since two towns can share an address.
+11. **Does a disabled account's signature count?** Yes, though its owner can't withdraw it. Instead, it could lapse.
+12. **Should owners be invited at all?** Clerks can invite them. One who lets the invitation expire, after a week, can't join or answer until a clerk deletes it or invites them again. Instead, invitations could be for clerks only.
+13. **How often may an owner change their answer?** The brief sets no limit. Ours is 50, since every answer is kept for good.
+
+Settle 7 to 12 before a release, since each lets an owner be wronged with every proof still true.
 
 ## Rules that must always hold
 
@@ -21,9 +30,9 @@ Who may see and do what:
 
 Signing:
 
-- Owners sign, decline and withdraw only for their own lots. A clerk can't do it for them.
+- Owners sign, decline and withdraw only for their own lots. A clerk can't do it for them without changing the lot's email address (question 7).
 - Owners answer only while the petition is open.
-- While it's open, an owner's answer or withdrawal is accepted, unless their lot, its charge or its answer has changed since their screen was drawn.
+- While it's open, an owner's answer or withdrawal is accepted, unless their lot, its charge or its answer has changed since their screen was drawn, or the next rule stops it.
 - After 50 answers for a lot, its owner can only withdraw, until the clerk corrects the lot or changes the cost.
 - A signature counts only for the lot and the charge that its owner saw. If the lot is corrected or the cost per foot changes, it lapses, and changing them back doesn't revive it.
 - Silence, a decline, a withdrawal and a lapsed signature all count as no.
@@ -42,7 +51,7 @@ The stretch:
 ## Other rules
 
 - Frontage, cost and share have two decimals. Half a cent is rounded up, and a share that's shown is rounded down.
-- A petition lists up to 300 lots. Two addresses that differ only in case, spacing or invisible characters are the same lot. Nothing notices a lot that's in two petitions.
+- A petition lists up to 300 lots. Two addresses that differ only in case, spacing or invisible characters are the same lot.
 - A petition can't be opened until one of its lots has an email address. A lot without one can't be signed for, and is still charged if it's in the stretch.
 - A draft can be deleted. An open petition has no deadline, and ends when a clerk certifies it or closes it with a reason.
 - A clerk can still add, correct, move and remove lots, and edit the terms, while a petition is open. Moving lots, or changing the share, the road's name or the note, lapses no signature and sends no mail.
@@ -52,4 +61,4 @@ The stretch:
 - Pasted lots are added together or not at all. Each has to be on one line. A line above them is taken for a heading if its third column has "mail", its fourth begins with "frontage", and it has no digit or @.
 - The certificate never shows who declined, even to a clerk.
 - Its CSV is meant for a spreadsheet. It begins with a byte-order mark, and a name or an address that would run as a formula gets a ' before it.
-- Only an admin can disable an account. Its signatures still count.
+- Only an admin can disable an account.
