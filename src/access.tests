@@ -40,7 +40,7 @@ test "a neighbor can't tell a decline from silence" with scenarios {
     _ = worlds.secretly(owner: ann, outsiders: [bo, anonymous()], () => ann.post_call(declining))
     expect bo.send(Server.answers.give(anns_ballot, :signed)) fails e and e.kind is :forbidden
     choose(bo, id, 1)
-    try_clerks_calls([bo, anonymous()], id, certifying(clerk, id))
+    try_clerks_calls([bo, anonymous()], clerk, id)
   })
 }
 
@@ -59,7 +59,7 @@ test "a neighbor can't tell what an owner's email address is" with scenarios {
     )
 
     choose(bo, id, 0)
-    try_clerks_calls([bo, anonymous()], id, certifying(clerk, id))
+    try_clerks_calls([bo, anonymous()], clerk, id)
   })
 }
 
@@ -76,15 +76,17 @@ test "only a clerk can tell what a member's email address is" with scenarios {
 
     id = opened(admin, [("bo", 100)])
     choose(bo, id, 0)
-    try_clerks_calls([bo, anonymous()], id, certifying(admin, id))
+    try_clerks_calls([bo, anonymous()], admin, id)
   })
 }
 
 // two_worlds can't make up arguments for these, so the scenes send them.
-fn try_clerks_calls(outsiders: [TestClient], id: Str, certify: calls.ExportCall<()>) {
+fn try_clerks_calls(outsiders: [TestClient], clerk: TestClient, id: Str) {
+  (certify, close) = (certifying(clerk, id), closing(clerk, id))
   correction = Edit.of(lot_of("ann", 2, 100), lot_of("bo", 2, 100))
   for outsider in outsiders {
     expect outsider.send(certify) fails e and e.kind is :forbidden | :signed_out
+    expect outsider.send(close) fails e and e.kind is :forbidden | :signed_out
     expect outsider.send(Server.lots.paste(id, "9 Elm,Bo,,50")) fails e
       and e.kind is :forbidden | :signed_out
     expect outsider.send(Server.lots.correct(id, 2, correction)) fails e
