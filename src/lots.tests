@@ -1,10 +1,13 @@
 import email { Email }
 import test_tabs { BrowserTab, css }
-import server/scenarios { TestClient }
+import server/scenarios { TestClient, wait }
 import ../share/measures { Frontage }
 import ./account { joined }
+import ./elm_road { elm_lots, elm_road, lot_at }
 import ./main { play }
-import ./petitions { new_clerk, quarry_terms }
+import ./notices { quiet }
+import ./petitions { new_clerk, opened, quarry_terms }
+import ./roads
 
 // Returns the lot at that number on Quarry Road, whose owner is `joined(name)`.
 pub fn lot_of(name: Str, number: Int, frontage: Frontage) -> LotDetails {
@@ -156,6 +159,36 @@ test "a clerk can't overwrite or remove a correction that they haven't seen" wit
     expect clerk.send(Server.lots.remove(id, Seen.of(seen))) fails e
       and e.code == "changed_elsewhere"
     expect listed_owners(clerk, id) == ["bo"]
+  })
+}
+
+test "a clerk can't put their own address on an open petition's lot, but another clerk can"
+    with scenarios {
+  play(() => {
+    (elm, deputy) = (elm_road(), new_clerk("deputy"))
+    (clerk, id, since) = (elm.clerk, elm.id, quiet())
+    (was, own) = (clerk.send(Server.roads.one(id)), Email.read("CLERK@EXAMPLE.COM"))
+    taken = LotDetails { ..elm_lots()[1], email: own }
+    refusal = "The petition is open, so another clerk has to put your email address on"
+    expect correct_lot(clerk, id, 1, taken) fails e and e.message == "{refusal} 2 Elm."
+    expect clerk.send(Server.lots.add(id, lot_at("4 Elm", "CLERK", 50))) fails e
+      and e.message == "{refusal} 4 Elm."
+    expect clerk.send(Server.lots.paste(id, "5 Elm,di,,50\n4 Elm,me,CLERK@EXAMPLE.COM,50")) fails e
+      and e.message == "{refusal} 4 Elm."
+    wait(30s)
+    expect clerk.send(Server.roads.one(id)) == was and since.outgoing_calls("MAIL").is_empty()
+
+    correct_lot(deputy, id, 1, taken)
+    expect clerk.send(Server.roads.one(id)).lots[1].is_mine
+  })
+}
+
+test "a clerk can correct a lot of their own, but can't make it another lot" with scenarios {
+  play(() => {
+    clerk = new_clerk()
+    id = opened(clerk, [("clerk", 100)])
+    correct_lot(clerk, id, 0, lot_at("1 QUARRY RD", "Clerk", 90))
+    expect correct_lot(clerk, id, 0, lot_of("clerk", 2, 90)) fails e and e.kind is :invalid
   })
 }
 

@@ -1,15 +1,18 @@
+import email { Email }
 import server/scenarios {
   Checkpoint, PeerResponse, checkpoint, kill, last_as_reply, set_peer, start, wait,
 }
 import ./account { joined }
 import ./certifying { certifying }
+import ./elm_road { elm_lots, elm_road, remove_lot }
 import ./lots { correct_lot, drafted, lot_of }
 import ./main { play }
+import ./petition { LotDetails }
 import ./petitions { closing, new_clerk, opened, seen_revision, set_cost }
 import ./roads { partly_signed }
 
 // Returns a checkpoint from after all the earlier mail has gone.
-fn quiet() -> Checkpoint {
+pub fn quiet() -> Checkpoint {
   wait(30s)
   checkpoint()
 }
@@ -18,6 +21,12 @@ fn quiet() -> Checkpoint {
 fn counts(since: Checkpoint) -> List<Int> {
   wait(30s)
   ["ann", "bo"].map(name => since.outgoing_calls("MAIL {name}@example.com").size)
+}
+
+// Returns the text of each mail that they've had.
+pub fn mail_to(since: Checkpoint, name: Str) -> List<Text> {
+  wait(30s)
+  since.outgoing_calls("MAIL {name}@example.com").map(call => copy call.body)
 }
 
 fn last_mail(since: Checkpoint, name: Str) -> Text {
@@ -51,6 +60,29 @@ test "a change is mailed only to the owners who have to answer again" with scena
     expect counts(since) == [0, 1]
     set_cost(clerk, id, 50)
     expect counts(since) == [1, 2] and last_mail(since, "bo").contains("$4,500.00")
+  })
+}
+
+test "the old address is told who changed or cleared it, and not what it is now" with scenarios {
+  play(() => {
+    (elm, deputy) = (elm_road(), new_clerk("deputy"))
+    (since, email) = (quiet(), Email.read(each("CLERK@EXAMPLE.COM", "")))
+    correct_lot(deputy, elm.id, 1, LotDetails { ..elm_lots()[1], email })
+    expect mail_to(since, "bo") == [
+      "The clerk, deputy, has taken your email address off 2 Elm in the petition to pave Elm Road. You can no longer answer for that lot, and it can still be charged. If that's a mistake, please contact the county tax clerk's office.\n",
+    ]
+  })
+}
+
+test "an owner is told who removed their lot" with scenarios {
+  play(() => {
+    (elm, since) = (elm_road(), quiet())
+    remove_lot(elm.clerk, elm.id, 1)
+    expect mail_to(since, "bo") == [
+      "The clerk, clerk, has removed 2 Elm from the petition to pave Elm Road. If that's a mistake, please contact the county tax clerk's office.\n",
+    ]
+
+    expect since.outgoing_calls("MAIL").size == 1
   })
 }
 
