@@ -1,7 +1,7 @@
 // Takes a petition through generated steps, and compares the server with a plain model after each.
 // Everyone keeps what their screens have offered, and sends it again once it's out of date.
 import calls { CallError, Seen }
-import server/scenarios { TestClient, kill, start, wait }
+import server/scenarios { Checkpoint, TestClient, checkpoint, kill, start, wait }
 import ../share/measures { CostPerFoot, Frontage, Share }
 import ./account { joined, signed_in }
 import ./answers { Ballot, Choice }
@@ -9,12 +9,12 @@ import ./certifying { Proposal }
 import ./lots { correct_lot, lot_of }
 import ./main { play }
 import ./petition { LotDetails, Terms }
-import ./petitions { closing, edit_terms, opened, quarry_terms }
+import ./petitions { closing, edit_terms, new_clerk, opened, quarry_terms }
 import ./roads { Road, Standing }
 
 type Pick = Int where 0 <= it <= 5
 
-// The admin is the clerk, and may own a lot too.
+// The admin is the clerk, and may own a lot too, if a deputy gives it to them.
 type Person = ann | bo | admin
 
 type Step =
@@ -65,7 +65,8 @@ fn ModelLot.standing(self, viewer: Person) -> Standing {
 
 fn ModelLot.details(self) -> LotDetails { lot_of(@owner.name, @number, Frontage(@feet)) }
 
-// `edits` counts the clerk's changes, and `answers` the owners'.
+// `edits` counts the clerk's changes, and `answers` the owners'. `mail` has who should be mailed
+// for the latest step, and some words that their mail should have.
 data Model {
   lots: List<ModelLot>,
   added: Int,
@@ -73,6 +74,7 @@ data Model {
   share: Int = 60,
   edits: Int = 0,
   answers: Int = 0,
+  mail: List<(Person, Text)> = [],
 }
 
 // A stretch's first and last positions, its length, and how much of that is signed.
@@ -104,12 +106,17 @@ fn length(pick: Pick) -> Int { 20 * (pick + 1) }
 data Run {
   id: Text,
   clients: List<TestClient>,
+  deputy: TestClient,
   model: Model,
   ballots: Map<(Int, Int), (Person, Ballot)> = Map(),
   proposals: Map<(Int, Best), Proposal> = Map(),
 }
 
 fn Run.client(self, person: Person) -> TestClient { copy @clients[Int(person)] }
+
+fn Run.client_to_list(self, is_for_admin: Bool) -> TestClient {
+  if is_for_admin { copy @deputy } else { @client(:admin) }
+}
 
 fn Run.take_step(edit self, step: Step) {
   (clerk, count) = (@client(:admin), @model.lots.size)
@@ -126,7 +133,10 @@ fn Run.take_step(edit self, step: Step) {
     :add(pick, owner) => {
       @model.added += 1
       lot = ModelLot { number: @model.added, owner, feet: length(pick) }
-      clerk.send(Server.lots.add(@id, lot.details()))
+      adding = Server.lots.add(@id, lot.details())
+      if owner is :admin { expect clerk.send(adding) fails e and e.kind is :invalid }
+      @client_to_list(owner is :admin).send(adding)
+      @model.mail.push((owner, "Please sign or decline"))
       @model.lots.push(lot)
       @model.edits += 1
     }
@@ -141,7 +151,8 @@ fn Run.take_step(edit self, step: Step) {
     }
     :remove(pick) => if count > 1 {
       clerk.send(Server.lots.remove(@id, Seen.of(clerk.send(Server.lots.list(@id))[pick % count])))
-      _ = @model.lots.remove(pick % count)
+      lot = @model.lots.remove(pick % count)
+      @model.mail.push((lot.owner, "Admin, has removed {lot.number} Quarry Rd from"))
       @model.edits += 1
     }
     :set_terms(is_dear, pick) => @set_terms(if is_dear { 50 } else { 40 }, 50 + 10 * pick)
@@ -168,8 +179,20 @@ fn Run.answer(edit self, position: Int, choice: Choice) {
 }
 
 fn Run.correct(edit self, position: Int, take corrected: ModelLot) {
-  correct_lot(@client(:admin), @id, position, corrected.details())
+  seller = @model.lots[position].owner
+  is_for_admin = corrected.owner is :admin and seller is not :admin
+  if is_for_admin {
+    expect correct_lot(@client(:admin), @id, position, corrected.details()) fails e
+      and e.kind is :invalid
+  }
+
+  correct_lot(@client_to_list(is_for_admin), @id, position, corrected.details())
   if corrected == @model.lots[position] { return }
+  @model.mail.push((corrected.owner, "Please sign or decline"))
+  if corrected.owner != seller {
+    @model.mail.push((seller, "has taken your email address off {corrected.number} Quarry Rd"))
+  }
+
   corrected.lapse()
   @model.lots[position] = corrected
   @model.edits += 1
@@ -181,6 +204,9 @@ fn Run.set_terms(edit self, cost: Int, share: Int) {
   if (cost, share) != (@model.cost, @model.share) { @model.edits += 1 }
   if cost != @model.cost {
     for edit lot in @model.lots { lot.lapse() }
+    for owner in Set.of(@model.lots.map(lot => lot.owner)) {
+      @model.mail.push((owner, "Please sign or decline"))
+    }
   }
 
   (@model.cost, @model.share) = (cost, share)
@@ -224,6 +250,18 @@ fn Model.expect_lots(self, viewer: Person, road: Road) {
   expect road.lots.map(lot => lot.charge.units) == @lots.map(lot => lot.feet * @cost * 100)
   expect road.lots.map(lot => lot.ballot is not none)
     == @lots.map(lot => lot.owner == viewer and road.stage is :open)
+}
+
+fn Model.expect_mail(edit self, since: Checkpoint) {
+  wait(5s)
+  for person in Person.all {
+    sent = since.outgoing_calls("MAIL {person.name}@example.com")
+    due = @mail.filter(((to, _)) => to == person)
+    expect sent.size == due.size
+    for (_, words) in due { expect sent.any(mail => mail.body.contains(words)) }
+  }
+
+  @mail.clear()
 }
 
 fn Run.expect_old_screens_refused(self) {
@@ -281,13 +319,17 @@ fn follow(steps: [Step]) {
     var run = Run {
       id,
       clients: [joined("ann"), joined("bo"), clerk],
+      deputy: new_clerk("deputy"),
       model: Model { lots, added: 4 },
     }
 
     run.set_terms(40, 60)
     run.look()
+    wait(30s)
     for step in steps {
+      since = checkpoint()
       run.take_step(step)
+      run.model.expect_mail(since)
       run.expect_old_screens_refused()
       run.look()
     }

@@ -73,6 +73,21 @@ pub fn changed_lots_are_revised(before: State, after: State) -> Bool {
   })
 }
 
+// A clerk could sign for a lot that has their address, so it takes another clerk to give them one.
+// With another street address, it's another lot.
+pub fn clerks_gain_no_lots(before: State, after: State, tx: Tx) -> Bool {
+  after.petitions.all_changes(before.petitions, (_, was, now) => {
+    (some(earlier), some(later)) = (was, now) else return true
+    earlier.stage is :draft or later.lots.all(lot => {
+      not before.is_owner(tx.user_id, lot) or earlier.lots.any(held => {
+        held.id == lot.id
+          and before.is_owner(tx.user_id, held)
+          and address_key(held.details.address) == address_key(lot.details.address)
+      })
+    })
+  })
+}
+
 // ## Answers
 
 pub fn only_own_lots(before: State, after: State, tx: Tx) -> Bool {

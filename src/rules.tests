@@ -12,7 +12,7 @@ import ./state { Account, Event }
 
 fn sample_state() -> State {
   var sample = State {}
-  for id in ["ann", "bo"] {
+  for id in ["ann", "bo", "clerk"] {
     sample.accounts.put(id, Account("Someone", "{id}@example.com"))
   }
 
@@ -99,6 +99,18 @@ test "a petition that has been opened is never deleted or hidden" {
   rule = "a petition that has been opened is never deleted or hidden"
   expect broken_rule(sample_state(), "clerk", db => db.petitions.remove("quarry")) == rule
   expect clerk_breaks(sample_state(), saved => { saved.stage = :draft }) == rule
+}
+
+test "no clerk gives themselves a lot in an open petition" {
+  rule = "no clerk gives themselves a lot in an open petition"
+  (db, own) = (sample_state(), lot_of("CLERK", 3, 10))
+  expect clerk_breaks(db, saved => saved.add_lot(own)) == rule
+  expect clerk_breaks(db, saved => saved.correct_lot(1, lot_of("clerk", 2, 50))) == rule
+
+  var owning = sample_state()
+  _ = owning.petitions.update("quarry", saved => saved.add_lot(own))
+  expect clerk_breaks(owning, saved => saved.correct_lot(2, lot_of("clerk", 3, 20))) is none
+  expect clerk_breaks(owning, saved => saved.correct_lot(2, lot_of("clerk", 4, 10))) == rule
 }
 
 // Saves an answer for the lot at `position`, with none of the mutation's checks.

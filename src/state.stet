@@ -102,6 +102,10 @@ pub State is saved_state.Stored {
     kept_new = tx.keeps_rule("a petition whose lots or terms change gets a new revision", is_new)
     proved require kept_new
 
+    gains_none = rules.clerks_gain_no_lots(before, after, tx)
+    kept_apart = tx.keeps_rule("no clerk gives themselves a lot in an open petition", gains_none)
+    proved require kept_apart
+
     is_by_owner = rules.only_own_lots(before, after, tx)
     kept_owners = tx.keeps_rule("owners answer only for their own lots", is_by_owner)
     proved require kept_owners
