@@ -8,7 +8,6 @@
 4. **Does a road have two sides?** The brief has one list in order, so the app has one row of lots. A clerk with lots on both sides lists them in the order that they're passed.
 5. **Is a share ever an exact fraction?** It's a percentage with two decimals, so two thirds has to be entered as 66.66 or 66.67.
 6. **Who speaks for a lot with several owners?** Whoever has the one email address that the clerk lists for it.
-7. **Is one clerk trusted to say who owns a lot?** Yes. A clerk can put their own email address on a lot whose owner declined, sign, and certify. The roll then shows that owner as signed. The owner gets no mail and can no longer see the petition, and only the history shows what happened. Instead, the app could mail the old address, or need a second clerk's approval.
 8. **May the share, the road's name or the note change under a signature?** Yes, and nobody is mailed. Lowering the share to 0.01% lets one signature carry the whole road. Instead, those could be fixed at opening, or lapse the signatures as the cost does.
 9. **May a lot be removed or moved once the petition is open?** Yes, and nobody is mailed. "Skips no lots" goes by the clerk's list, so removing a holdout joins its neighbors into one stretch. Instead, the order could be fixed at opening, or the certificate could name what was changed.
 10. **May a lot be in two petitions?** Yes. Both can be certified, and then both charge it. To refuse that, the app would need the county's parcel numbers, since two towns can share an address.
@@ -30,7 +29,9 @@ Who may see and do what:
 
 Signing:
 
-- Owners sign, decline and withdraw only for their own lots. A clerk can't do it for them without changing the lot's email address (question 7).
+- Owners sign, decline and withdraw only for their own lots.
+- Once a petition is open, a clerk can't put their own email address on a lot, by adding, pasting or correcting. Another clerk may do it for them.
+- When an open petition's lot is removed, or its email address is changed or cleared, the old address is mailed. That names the road, the lot and the clerk, and never the new address.
 - Owners answer only while the petition is open.
 - While it's open, an owner's answer or withdrawal is accepted, unless their lot, its charge or its answer has changed since their screen was drawn, or the next rule stops it.
 - After 50 answers for a lot, its owner can only withdraw, until the clerk corrects the lot or changes the cost.
@@ -56,7 +57,7 @@ The stretch:
 - A draft can be deleted. An open petition has no deadline, and ends when a clerk certifies it or closes it with a reason.
 - A clerk can still add, correct, move and remove lots, and edit the terms, while a petition is open. Moving lots, or changing the share, the road's name or the note, lapses no signature and sends no mail.
 - A decline or a withdrawal also goes back to "no answer" when its lot or the cost changes.
-- An owner with several lots answers for each separately. A clerk who owns a lot answers for it as anyone does.
+- An owner with several lots answers for each separately. A clerk who owns a lot answers for it as anyone does. They can correct it too, but once the petition is open it takes another clerk to give it a different street address, since that makes it another lot.
 - Owners are mailed when a petition is opened, certified or closed, and when one of their lots is added or needs a new answer. A notice that fails or is refused is tried again every hour for about a month.
 - Pasted lots are added together or not at all. Each has to be on one line. A line above them is taken for a heading if its third column has "mail", its fourth begins with "frontage", and it has no digit or @.
 - The certificate never shows who declined, even to a clerk.

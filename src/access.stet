@@ -1,10 +1,10 @@
 // Who may see and do what. Queries and mutations get their rows from these functions, and don't
 // test the user themselves.
 import calls
-import server/backend { Staff, User }
+import server/backend { Staff, Tx, User }
 import server/private_rows
 import ./answer { Answer }
-import ./petition { Lot, Petition }
+import ./petition { email_key, Lot, LotDetails, Petition }
 import ./roles { Role }
 import ./state { Event, State }
 
@@ -82,6 +82,17 @@ fn check_not_final(saved: Petition) {
     :draft | :open => {}
     :certified(_) => fail calls.invalid("This petition has been certified, so it can't be changed.")
     :closed(_) => fail calls.invalid("This petition has been closed, so it can't be changed.")
+  }
+}
+
+// A clerk who could put their own address on a lot could sign for it.
+pub fn check_may_list(db: State, tx: Tx, saved: Petition, details: LotDetails, field: Str) {
+  email = details.email else return
+  if saved.stage is :open and db.accounts.get(tx.user_id)?.email == email_key("{email}") {
+    fail calls.invalid(
+      "The petition is open, so another clerk has to put your email address on {details.address.trim()}.",
+      field: field,
+    )
   }
 }
 

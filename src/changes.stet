@@ -1,5 +1,6 @@
 // Every change that a clerk makes to a petition is saved here, along with what has to follow it.
 import server/backend { Tx }
+import ./account
 import ./history
 import ./notices
 import ./petition { Petition }
@@ -13,5 +14,5 @@ pub fn save(edit db: State, edit tx: Tx, id: Str, changed: Petition, what: Str) 
   db.petitions.put(id, changed)
   if changed.stage is :draft { return }
   history.record(edit db, tx, id, what)
-  notices.queue(edit tx, id, earlier, changed)
+  notices.queue(edit tx, id, earlier, changed, account.name_of(db, tx.user_id))
 }

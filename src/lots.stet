@@ -5,7 +5,7 @@ import ./access
 import ./changes
 import ./history { describe_lot }
 import ./pasted_lots
-import ./petition { Lot, LotDetails }
+import ./petition { address_key, Lot, LotDetails }
 import ./state { State }
 
 export query list(clerk: Staff, db: State, id: Text) -> List<Lot> {
@@ -14,6 +14,7 @@ export query list(clerk: Staff, db: State, id: Text) -> List<Lot> {
 
 export mutation add(clerk: Staff, edit db: State, edit tx: Tx, id: Text, details: LotDetails) {
   var saved = access.petition_to_change(db, clerk, id)
+  access.check_may_list(db, tx, saved, details, "email")
   saved.add_lot(details)
   changes.save(edit db, edit tx, id, saved, "Added {describe_lot(details)}")
 }
@@ -25,11 +26,16 @@ export mutation paste(clerk: Staff, edit db: State, edit tx: Tx, id: Text, text:
   spec earlier = saved
   for details in pasted {
     invariant saved == earlier or saved.revision > earlier.revision
-    invariant saved.terms == earlier.terms
+    invariant saved.terms == earlier.terms and saved.stage == earlier.stage
     invariant every lot in saved.lots {
       earlier.revision < lot.revision <= saved.revision or earlier.lots.has(lot)
     }
 
+    invariant every lot in saved.lots {
+      if saved.stage is :open and db.is_owner(tx.user_id, lot) { earlier.lots.has(lot) }
+    }
+
+    access.check_may_list(db, tx, saved, details, "text")
     saved.add_lot(details) catch refusal { fail calls.invalid(refusal.message, field: "text") }
   }
 
@@ -50,6 +56,11 @@ export mutation correct(
   was = copy saved.lots[position].details
   details = change.over(was)
   if details == was { return details }
+
+  is_another_lot = address_key(details.address) != address_key(was.address)
+  if is_another_lot or not db.is_owner(tx.user_id, saved.lots[position]) {
+    access.check_may_list(db, tx, saved, details, "email")
+  }
 
   saved.correct_lot(position, details)
   changes.save(

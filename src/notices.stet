@@ -1,4 +1,4 @@
-// The mail that tells owners of a petition, of a change that needs a new answer, and of the result.
+// The mail that tells owners of a petition, of a change that concerns them, and of the result.
 import error
 import json { Json }
 import smtp
@@ -11,7 +11,14 @@ import ./petition { Lot, Petition }
 import ./state { database }
 
 // The letter is written when it's sent, so that it never has a charge that's out of date.
-data Notice { petition_id: Text, email: Text }
+data Notice { petition_id: Text, email: Text, topic: Topic = :progress }
+
+// `progress` asks for an answer, or gives the result. The others are for someone who has lost a
+// lot, and may no longer be able to see the petition.
+type Topic = progress | lot_removed(Loss) | email_replaced(Loss)
+
+// `address` is the lot's, as its owner knew it.
+data Loss { address: Text, clerk: Text }
 
 Notice is Json { is_saved = true }
 
@@ -22,12 +29,21 @@ Notices is jobs.Queue {
   Value = Notice
 }
 
-// Queues one mail for each owner whom this change concerns.
-pub fn queue(edit tx: Tx, id: Str, earlier: Petition, later: Petition) {
+// Queues the mail for each owner whom this clerk's change concerns.
+pub fn queue(edit tx: Tx, id: Str, earlier: Petition, later: Petition, clerk: Str) {
   concerned =
     later.lots.filter(lot => later.stage != earlier.stage or lot.revision > earlier.revision)
   for email in Set.of(concerned.filter_map(lot => lot.owner_email())) {
     Notices {}.add(edit tx, id, Notice { petition_id: id, email })
+  }
+
+  for lot in earlier.lots {
+    email = lot.owner_email() else continue
+    kept = later.lots.first_where(listed => listed.id == lot.id)
+    if kept?.owner_email() == email { continue }
+    loss = Loss { address: lot.details.address, clerk }
+    topic: Topic = if kept is none { :lot_removed(loss) } else { :email_replaced(loss) }
+    Notices {}.add(edit tx, id, Notice { petition_id: id, email, topic })
   }
 }
 
@@ -50,7 +66,7 @@ pub fn send_all() {
 fn send(mailer: Mailer, site_url: Href, notice: Notice) {
   saved = database.state().petitions.get(notice.petition_id) else return
   link: Href = "{site_url}/petitions/{notice.petition_id}"
-  (subject, text) = letter(saved, notice.email, link) else return
+  (subject, text) = letter(saved, notice, link) else return
   address = smtp.Address.parse_international(notice.email)
     else fail jobs.give_up(error.other("an owner's address can't be mailed"))
   message = smtp.Mail {
@@ -63,8 +79,26 @@ fn send(mailer: Mailer, site_url: Href, notice: Notice) {
   with mail.Transport = mailer.relay { jobs.require_sent(mail.try_send("", message)) }
 }
 
-// Returns the subject and the text, or none if they no longer own a lot on the road.
-fn letter(saved: Petition, email: Str, link: Href) -> (Text, Text)? {
+const if_wrong = "If that's a mistake, please contact the county tax clerk's office.\n"
+
+// Returns the subject and the text, or none if there's no longer anything to say.
+fn letter(saved: Petition, notice: Notice, link: Href) -> (Text, Text)? {
+  road = saved.terms.road.words().list().join(" ")  // A subject can't have a line break.
+  match notice.topic {
+    :progress => letter_to_owner(saved, notice.email, try news_of(saved, road), link)
+    :lot_removed(loss) => (
+      "Your lot was removed: paving {road}",
+      "The clerk, {loss.clerk}, has removed {loss.address} from the petition to pave {road}. {if_wrong}",
+    )
+    :email_replaced(loss) => (
+      "Your email address was taken off a lot: paving {road}",
+      "The clerk, {loss.clerk}, has taken your email address off {loss.address} in the petition to pave {road}. You can no longer answer for that lot, and it can still be charged. {if_wrong}",
+    )
+  }
+}
+
+// Adds their lots to the news. Returns none if they no longer own one on the road.
+fn letter_to_owner(saved: Petition, email: Str, headed: (Text, Text), link: Href) -> (Text, Text)? {
   var lines = ""
   for position, lot in saved.lots {
     if lot.owner_email() == email {
@@ -73,15 +107,14 @@ fn letter(saved: Petition, email: Str, link: Href) -> (Text, Text)? {
   }
 
   if lines.is_empty() { return none }
-  (subject, news) = try news_of(saved)
+  (subject, news) = headed
   (
     subject,
     "{news}\n\n{lines}\n{link}\n\nSign in with this email address, or create an account with it.\n",
   )
 }
 
-fn news_of(saved: Petition) -> (Text, Text)? {
-  road = saved.terms.road.words().list().join(" ")  // A subject can't have a line break.
+fn news_of(saved: Petition, road: Str) -> (Text, Text)? {
   match saved.stage {
     :draft => none
     :open => (
