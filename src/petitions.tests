@@ -2,8 +2,11 @@ import test_tabs { css, open_tab }
 import server/scenarios { TestClient, becomes_true }
 import ../share/measures { CostPerFoot, Frontage }
 import ./account { join_by_form, joined }
+import ./answers { standings }
+import ./elm_road { elm_road, elm_terms }
 import ./lots { drafted, lot_of }
 import ./main { play }
+import ./notices { mail_to, quiet }
 import ./people { invited }
 import ./roads
 
@@ -132,14 +135,75 @@ test "a draft can be deleted, but an open petition can't" with scenarios, test_t
   })
 }
 
-test "a clerk edits the terms" with scenarios, test_tabs {
+test "a clerk edits a draft's terms" with scenarios, test_tabs {
   play(() => {
     clerk = new_clerk()
     tab = clerk.open_tab("/petitions/{drafted(clerk, [])}")
     tab.click("Edit terms")
+    tab.type("Road", "Oak Road")
     tab.type("Cost per foot ($)", "50")
     tab.type("Support required (%)", "66.67")
     tab.click("Save")
-    expect tab.is_visible("$50.00 a foot · 66.67% support required")
+    expect tab.is_visible("$50.00 a foot · 66.67% support required") and tab.is_visible("Oak Road")
+  })
+}
+
+test "an open petition's share and name can't be changed, even along with the cost" with scenarios {
+  play(() => {
+    elm = elm_road()
+    was = elm.clerk.send(Server.roads.one(elm.id))
+    for terms in [
+      Terms { ..elm_terms, required_share: 0.01 },
+      Terms { ..elm_terms, required_share: 75 },
+      Terms { ..elm_terms, road: "Oak Road" },
+      Terms { ..elm_terms, road: "ELM ROAD" },
+      Terms { ..elm_terms, required_share: 50, cost_per_foot: 45 },
+    ] {
+      expect edit_terms(elm.clerk, elm.id, terms) fails e
+        and e.message == "The road's name and the share can't be changed once a petition is open."
+    }
+
+    expect elm.clerk.send(Server.roads.one(elm.id)) == was
+  })
+}
+
+test "a new note lapses nothing, and each owner is told of it once" with scenarios {
+  play(() => {
+    (elm, since) = (elm_road(), quiet())
+    edit_terms(elm.clerk, elm.id, Terms { ..elm_terms, description: "Two lanes." })
+    for name in ["ann", "bo", "cy"] {
+      expect mail_to(since, name).map(text => copy text.lines()[0]) == [
+        "The clerk has changed the note to owners on the petition to pave Elm Road. That doesn't affect any answer that you've given.",
+      ]
+    }
+
+    expect standings(elm.clerk, elm.id) == [:signed, :declined, :signed]
+    expect elm.clerk.send(Server.roads.one(elm.id)).stretch
+      == Stretch { from: 2, to: 3, frontage: 120, signed: 120 }
+  })
+}
+
+test "a clerk is warned that opening locks the share and the name, and can still edit the note"
+    with scenarios, test_tabs {
+  play(() => {
+    clerk = new_clerk()
+    id = drafted(clerk, [("ann", 100)])
+
+    // If the form tidied this name, every edit would be refused.
+    terms = Terms { ..quarry_terms, road: " Quarry\n Road " }
+    edit_terms(clerk, id, terms)
+    tab = clerk.open_tab("/petitions/{id}")
+    tab.click("Open for signatures")
+    expect tab.has_text(css("dialog"), "The road's name and the 60% share can't be changed after")
+    tab.click("Open it")
+
+    tab.click("Edit terms")
+    for label in ["Road", "Support required (%)"] {
+      expect tab.attribute(label, "readonly") is not none
+    }
+
+    tab.type("Note to owners (optional)", "Two lanes.")
+    tab.click("Save")
+    expect clerk.send(Server.roads.one(id)).terms == Terms { ..terms, description: "Two lanes." }
   })
 }
