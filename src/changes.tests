@@ -6,10 +6,11 @@ import ../share/measures { CostPerFoot, Frontage, Share }
 import ./account { joined, signed_in }
 import ./answers { Ballot, Choice }
 import ./certifying { Proposal }
-import ./lots { correct_lot, lot_of }
+import ./elm_road { open_draft }
+import ./lots { correct_lot, drafted, lot_of }
 import ./main { play }
 import ./petition { LotDetails, Terms }
-import ./petitions { closing, edit_terms, new_clerk, opened, quarry_terms }
+import ./petitions { closing, edit_terms, new_clerk }
 import ./roads { Road, Standing }
 
 type Pick = Int where 0 <= it <= 5
@@ -26,7 +27,8 @@ type Step =
   | sell(Pick, Person)
   | move_to_end(Pick)
   | remove(Pick)
-  | set_terms(Bool, Pick)
+  | set_terms(is_dear: Bool, has_note: Bool)
+  | try_locked_terms(Pick)
   | crash
 
 // ## The model
@@ -71,7 +73,8 @@ data Model {
   lots: List<ModelLot>,
   added: Int,
   cost: Int = 40,
-  share: Int = 60,
+  share: Int,
+  has_note: Bool = false,
   edits: Int = 0,
   answers: Int = 0,
   mail: List<(Person, Text)> = [],
@@ -91,6 +94,15 @@ fn Model.best(self) -> Best? {
   }
 
   copy qualifying.min_by(((first, _, whole, signed)) => (-whole, -signed, first))
+}
+
+fn Model.terms(self) -> Terms {
+  Terms {
+    road: "Quarry Road",
+    description: if @has_note { "Two lanes." } else { "" },
+    cost_per_foot: CostPerFoot(@cost),
+    required_share: Share(@share),
+  }
 }
 
 fn Model.is_seen_by(self, viewer: Person) -> Bool {
@@ -155,7 +167,12 @@ fn Run.take_step(edit self, step: Step) {
       @model.mail.push((lot.owner, "Admin, has removed {lot.number} Quarry Rd from"))
       @model.edits += 1
     }
-    :set_terms(is_dear, pick) => @set_terms(if is_dear { 50 } else { 40 }, 50 + 10 * pick)
+    :set_terms(is_dear, has_note) => @set_terms(if is_dear { 50 } else { 40 }, has_note)
+    :try_locked_terms(pick) => {
+      var terms = Terms { ..@model.terms(), cost_per_foot: 45 }
+      if pick < 3 { terms.road = "Oak Road" } else { terms.required_share = Share(11 * pick) }
+      expect edit_terms(clerk, @id, terms) fails e and e.kind is :invalid
+    }
     :crash => {
       kill()
       start([])
@@ -198,18 +215,23 @@ fn Run.correct(edit self, position: Int, take corrected: ModelLot) {
   @model.edits += 1
 }
 
-fn Run.set_terms(edit self, cost: Int, share: Int) {
-  terms = Terms { ..quarry_terms, cost_per_foot: CostPerFoot(cost), required_share: Share(share) }
-  edit_terms(@client(:admin), @id, terms)
-  if (cost, share) != (@model.cost, @model.share) { @model.edits += 1 }
-  if cost != @model.cost {
+fn Run.set_terms(edit self, cost: Int, has_note: Bool) {
+  (is_new_cost, is_new_note) = (cost != @model.cost, has_note != @model.has_note)
+  (@model.cost, @model.has_note) = (cost, has_note)
+  edit_terms(@client(:admin), @id, @model.terms())
+  if not is_new_cost and not is_new_note { return }
+  @model.edits += 1
+  if is_new_cost {
     for edit lot in @model.lots { lot.lapse() }
-    for owner in Set.of(@model.lots.map(lot => lot.owner)) {
-      @model.mail.push((owner, "Please sign or decline"))
-    }
   }
 
-  (@model.cost, @model.share) = (cost, share)
+  words = match (is_new_cost, is_new_note) {
+    (true, true) => "needs a new answer. The note to owners has changed too."
+    (true, false) => "needs a new answer.\n"
+    else => "has changed the note"
+  }
+
+  for owner in Set.of(@model.lots.map(lot => lot.owner)) { @model.mail.push((owner, words)) }
 }
 
 // Everyone checks their screen, and keeps what it offers.
@@ -226,6 +248,7 @@ fn Run.look(edit self) {
 
     road = client.send(Server.roads.one(@id))
     expect listed == [copy road]
+    expect road.terms == @model.terms()
     @model.expect_lots(viewer, road)
     expect road.stretch.map(
       it => (Int(it.from), it.to - 1, it.frontage.units / 100, it.signed.units / 100)
@@ -301,12 +324,12 @@ fn Run.finish(edit self) {
       and e.message.ends_with("so it can't be changed.")
   }
 
-  // The history also has the opening, the first change of terms and the end.
-  expect clerk.send(Server.history.list(@id)).size == @model.edits + @model.answers + 3
+  // The history also has the opening and the end.
+  expect clerk.send(Server.history.list(@id)).size == @model.edits + @model.answers + 2
   @look()
 }
 
-fn follow(steps: [Step]) {
+fn follow(share: Int, steps: [Step]) {
   play(() => {
     lots = List.filled_by(4, i => ModelLot {
       number: i + 1,
@@ -314,16 +337,17 @@ fn follow(steps: [Step]) {
       feet: [60, 40, 60, 120][i],
     })
 
-    clerk = signed_in("admin")
-    id = opened(clerk, [("ann", 60), ("bo", 40), ("ann", 60), ("bo", 120)])
+    (clerk, model) = (signed_in("admin"), Model { lots, added: 4, share })
+    id = drafted(clerk, [("ann", 60), ("bo", 40), ("ann", 60), ("bo", 120)])
+    edit_terms(clerk, id, model.terms())
+    open_draft(clerk, id)
     var run = Run {
       id,
       clients: [joined("ann"), joined("bo"), clerk],
       deputy: new_clerk("deputy"),
-      model: Model { lots, added: 4 },
+      model,
     }
 
-    run.set_terms(40, 60)
     run.look()
     wait(30s)
     for step in steps {
@@ -338,16 +362,16 @@ fn follow(steps: [Step]) {
   })
 }
 
-test "the stretch, the signatures and the charges follow a plain model" (steps: [Step; 12])
+test "the stretch, the signatures and the charges follow a plain model" (share: Pick, steps: [Step; 12])
     with scenarios {
   set_time_limit(2m)
-  follow(steps)
+  follow(50 + 10 * share, steps)
 }
 
 test "nothing comes back when a lot is sold and bought back, or the cost is put back"
     with scenarios {
-  follow([
+  follow(60, [
     :sign_two(0), :take_back(1), :sell(0, :bo), :sell(2, :bo), :sell(0, :ann), :sell(1, :ann),
-    :sign(3), :set_terms(true, 1), :set_terms(false, 1), :sign(0),
+    :sign(3), :set_terms(true, false), :set_terms(false, true), :sign(0),
   ])
 }

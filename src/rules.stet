@@ -34,6 +34,15 @@ pub fn never_hidden(before: State, after: State) -> Bool {
   })
 }
 
+pub fn share_and_road_stay(before: State, after: State) -> Bool {
+  after.petitions.all_changes(before.petitions, (_, was, now) => {
+    (some(earlier), some(later)) = (was, now) else return true
+    earlier.stage is :draft
+      or (later.terms.required_share == earlier.terms.required_share
+        and later.terms.road == earlier.terms.road)
+  })
+}
+
 pub fn final_is_final(before: State, after: State) -> Bool {
   after.petitions.all_old_rows(before.petitions, saved => saved.stage is :draft | :open)
 }

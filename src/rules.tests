@@ -25,6 +25,12 @@ fn sample_state() -> State {
   sample
 }
 
+fn draft_state() -> State {
+  var sample = sample_state()
+  _ = sample.petitions.update("quarry", saved => { saved.stage = :draft })
+  sample
+}
+
 // Returns the name of the rule that stops `user_id` from making this edit, if any does.
 fn broken_rule(
   before: State,
@@ -101,6 +107,13 @@ test "a petition that has been opened is never deleted or hidden" {
   expect clerk_breaks(sample_state(), saved => { saved.stage = :draft }) == rule
 }
 
+test "the share and the road's name are locked at opening" {
+  terms = each(Terms { ..quarry_terms, required_share: 61 }, Terms { ..quarry_terms, road: "Oak" })
+  expect clerk_breaks(sample_state(), saved => saved.set_terms(terms))
+    == "the share and the road's name are locked at opening"
+  expect clerk_breaks(draft_state(), saved => saved.set_terms(terms)) is none
+}
+
 test "no clerk gives themselves a lot in an open petition" {
   rule = "no clerk gives themselves a lot in an open petition"
   (db, own) = (sample_state(), lot_of("CLERK", 3, 10))
@@ -150,9 +163,7 @@ test "an answer is for the lot's real charge" {
 }
 
 test "owners answer only while the petition is open" {
-  var draft = sample_state()
-  _ = draft.petitions.update("quarry", saved => { saved.stage = :draft })
-  expect broken_rule(draft, "ann", db => force_answer(edit db, "ann", 0))
+  expect broken_rule(draft_state(), "ann", db => force_answer(edit db, "ann", 0))
     == "owners answer only while the petition is open"
 }
 
@@ -166,7 +177,7 @@ test "a lot whose charge or details change gets a new revision" {
 test "a petition whose lots or terms change gets a new revision" {
   edited = each("share", "note", "removed", "moved")
   raise = each(0, 1)
-  broken = clerk_breaks(sample_state(), saved => {
+  broken = clerk_breaks(if edited == "share" { draft_state() } else { sample_state() }, saved => {
     saved.revision += raise
     match edited {
       "share" => saved.terms.required_share = 1
@@ -233,7 +244,7 @@ test "every change to an open petition is recorded" {
   expect broken_rule(sample_state(), "clerk", false, db => {
     _ = db.petitions.update("quarry", saved => saved.set_terms(Terms {
       ..saved.terms,
-      required_share: 1,
+      description: "Two lanes.",
     }))
   }) == rule
 }

@@ -93,6 +93,10 @@ pub State is saved_state.Stored {
       tx.keeps_rule("a petition that has been opened is never deleted or hidden", is_shown)
     proved require kept_shown
 
+    is_locked = rules.share_and_road_stay(before, after)
+    kept_locked = tx.keeps_rule("the share and the road's name are locked at opening", is_locked)
+    proved require kept_locked
+
     is_revised = rules.changed_lots_are_revised(before, after)
     kept_revised =
       tx.keeps_rule("a lot whose charge or details change gets a new revision", is_revised)
