@@ -8,7 +8,6 @@
 4. **Does a road have two sides?** The brief has one list in order, so the app has one row of lots. A clerk with lots on both sides lists them in the order that they're passed.
 5. **Is a share ever an exact fraction?** It's a percentage with two decimals, so two thirds has to be entered as 66.66 or 66.67.
 6. **Who speaks for a lot with several owners?** Whoever has the one email address that the clerk lists for it.
-8. **May the share, the road's name or the note change under a signature?** Yes, and nobody is mailed. Lowering the share to 0.01% lets one signature carry the whole road. Instead, those could be fixed at opening, or lapse the signatures as the cost does.
 9. **May a lot be removed or moved once the petition is open?** Yes, and nobody is mailed. "Skips no lots" goes by the clerk's list, so removing a holdout joins its neighbors into one stretch. Instead, the order could be fixed at opening, or the certificate could name what was changed.
 10. **May a lot be in two petitions?** Yes. Both can be certified, and then both charge it. To refuse that, the app would need the county's parcel numbers, since two towns can share an address.
 11. **Does a disabled account's signature count?** Yes, though its owner can't withdraw it. Instead, it could lapse.
@@ -44,6 +43,7 @@ The stretch:
 - The stretch that's drawn is the longest that qualifies, in feet, even when the whole road doesn't.
 - A clerk certifies only the stretch that they saw, and only if it's the longest that qualifies at that moment. So certification fails if a withdrawal has left it short.
 - Any change to the lots or the terms puts a clerk's screen out of date, so they look again before they open, delete, certify or close the petition. They also look again before closing it if an answer has changed the stretch.
+- After opening, the share and the road's name never change. An edit that would change either is refused whole, and the clerk is warned of that before opening.
 - Once a petition is certified or closed, nothing about it changes.
 - A lot is charged its frontage times the cost per foot, to the nearest cent, and only if it's in the certified stretch.
 - No lot is listed twice in a petition.
@@ -55,7 +55,8 @@ The stretch:
 - A petition lists up to 300 lots. Two addresses that differ only in case, spacing or invisible characters are the same lot.
 - A petition can't be opened until one of its lots has an email address. A lot without one can't be signed for, and is still charged if it's in the stretch.
 - A draft can be deleted. An open petition has no deadline, and ends when a clerk certifies it or closes it with a reason.
-- A clerk can still add, correct, move and remove lots, and edit the terms, while a petition is open. Moving lots, or changing the share, the road's name or the note, lapses no signature and sends no mail.
+- A clerk can still add, correct, move and remove lots, and change the cost or the note, while a petition is open. Moving a lot lapses no signature and sends no mail.
+- A new note lapses nothing, and each owner is mailed once to say so. If the cost changes with it, one mail says both.
 - A decline or a withdrawal also goes back to "no answer" when its lot or the cost changes.
 - An owner with several lots answers for each separately. A clerk who owns a lot answers for it as anyone does. They can correct it too, but once the petition is open it takes another clerk to give it a different street address, since that makes it another lot.
 - Owners are mailed when a petition is opened, certified or closed, and when one of their lots is added or needs a new answer. A notice that fails or is refused is tried again every hour for about a month.

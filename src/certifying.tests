@@ -59,12 +59,11 @@ test "a clerk looks again after any edit, even one that leaves the stretch's fig
     clerk = new_clerk()
     id = partly_signed(clerk, joined("bo"), joined("di"))
     (stale, road) = (certifying(clerk, id), clerk.send(Server.roads.one(id)))
-    match each("remove", "add", "correct", "share", "name") {
+    match each("remove", "add", "correct", "note") {
       "remove" => clerk.send(Server.lots.remove(id, Seen.of(clerk.send(Server.lots.list(id))[4])))
       "add" => clerk.send(Server.lots.add(id, lot_of("flo", 6, 10)))
       "correct" => correct_lot(clerk, id, 2, lot_of("flo", 3, 80))
-      "share" => edit_terms(clerk, id, Terms { ..road.terms, required_share: 61 })
-      else => edit_terms(clerk, id, Terms { ..road.terms, road: "Mill Lane" })
+      else => edit_terms(clerk, id, Terms { ..road.terms, description: "Two lanes." })
     }
 
     expect clerk.send(Server.roads.one(id)).stretch == road.stretch
@@ -298,9 +297,10 @@ test "a petition and its certificate fit a phone and paper, with every text at i
   set_time_limit(2m)
   play(() => {
     (clerk, word) = (new_clerk(), "W".repeat(80))
-    id = opened(clerk, [("clerk", 100)])
+    id = drafted(clerk, [("clerk", 100)])
     terms = clerk.send(Server.roads.one(id)).terms
     edit_terms(clerk, id, Terms { ..terms, road: word, description: "W".repeat(2_000) })
+    clerk.send(Server.petitions.open(id, seen_revision(clerk, id)))
     _ = clerk.send(Server.lots.paste(id, "{word},{"W".repeat(100)},,20"))
     _ = clerk.send(Server.account.rename(calls.Edit.of("clerk", "W".repeat(100))))
     choose(clerk, id, 0)

@@ -362,8 +362,10 @@ fn follow(share: Int, steps: [Step]) {
   })
 }
 
-test "the stretch, the signatures and the charges follow a plain model" (share: Pick, steps: [Step; 12])
-    with scenarios {
+test "the stretch, the signatures and the charges follow a plain model" (
+  share: Pick,
+  steps: [Step; 12],
+) with scenarios {
   set_time_limit(2m)
   follow(50 + 10 * share, steps)
 }

@@ -13,9 +13,9 @@ import ./state { database }
 // The letter is written when it's sent, so that it never has a charge that's out of date.
 data Notice { petition_id: Text, email: Text, topic: Topic = :progress }
 
-// `progress` asks for an answer, or gives the result. The others are for someone who has lost a
-// lot, and may no longer be able to see the petition.
-type Topic = progress | lot_removed(Loss) | email_replaced(Loss)
+// `progress` asks for an answer, or gives the result. A Loss is for someone who may no longer be
+// able to see the petition.
+type Topic = progress | new_note | new_cost_and_note | lot_removed(Loss) | email_replaced(Loss)
 
 // `address` is the lot's, as its owner knew it.
 data Loss { address: Text, clerk: Text }
@@ -31,10 +31,18 @@ Notices is jobs.Queue {
 
 // Queues the mail for each owner whom this clerk's change concerns.
 pub fn queue(edit tx: Tx, id: Str, earlier: Petition, later: Petition, clerk: Str) {
-  concerned =
-    later.lots.filter(lot => later.stage != earlier.stage or lot.revision > earlier.revision)
-  for email in Set.of(concerned.filter_map(lot => lot.owner_email())) {
-    Notices {}.add(edit tx, id, Notice { petition_id: id, email })
+  has_new_note = later.terms.description != earlier.terms.description
+  asked = later.lots.filter(lot => later.stage != earlier.stage or lot.revision > earlier.revision)
+  asked_emails = Set.of(asked.filter_map(lot => lot.owner_email()))
+  for email in later.owner_emails() {
+    topic: Topic = match (asked_emails.has(email), has_new_note) {
+      (true, true) => :new_cost_and_note
+      (true, false) => :progress
+      (false, true) => :new_note
+      (false, false) => continue
+    }
+
+    Notices {}.add(edit tx, id, Notice { petition_id: id, email, topic })
   }
 
   for lot in earlier.lots {
@@ -85,7 +93,15 @@ const if_wrong = "If that's a mistake, please contact the county tax clerk's off
 fn letter(saved: Petition, notice: Notice, link: Href) -> (Text, Text)? {
   road = saved.terms.road.words().list().join(" ")  // A subject can't have a line break.
   match notice.topic {
-    :progress => letter_to_owner(saved, notice.email, try news_of(saved, road), link)
+    :progress | :new_cost_and_note => {
+      (subject, news) = try news_of(saved, road)
+      also = if notice.topic is :progress { "" } else { " The note to owners has changed too." }
+      (subject, try with_lots("{news}{also}", saved, notice.email, link))
+    }
+    :new_note => {
+      news: Text = "The clerk has changed the note to owners on the petition to pave {road}. That doesn't affect any answer that you've given."
+      ("A new note: paving {road}", try with_lots(news, saved, notice.email, link))
+    }
     :lot_removed(loss) => (
       "Your lot was removed: paving {road}",
       "The clerk, {loss.clerk}, has removed {loss.address} from the petition to pave {road}. {if_wrong}",
@@ -97,8 +113,8 @@ fn letter(saved: Petition, notice: Notice, link: Href) -> (Text, Text)? {
   }
 }
 
-// Adds their lots to the news. Returns none if they no longer own one on the road.
-fn letter_to_owner(saved: Petition, email: Str, headed: (Text, Text), link: Href) -> (Text, Text)? {
+// Returns none if they no longer own a lot on the road.
+fn with_lots(news: Str, saved: Petition, email: Str, link: Href) -> Text? {
   var lines = ""
   for position, lot in saved.lots {
     if lot.owner_email() == email {
@@ -107,11 +123,7 @@ fn letter_to_owner(saved: Petition, email: Str, headed: (Text, Text), link: Href
   }
 
   if lines.is_empty() { return none }
-  (subject, news) = headed
-  (
-    subject,
-    "{news}\n\n{lines}\n{link}\n\nSign in with this email address, or create an account with it.\n",
-  )
+  "{news}\n\n{lines}\n{link}\n\nSign in with this email address, or create an account with it.\n"
 }
 
 fn news_of(saved: Petition, road: Str) -> (Text, Text)? {

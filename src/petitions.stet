@@ -26,6 +26,12 @@ export mutation set_terms(
   terms = change.over(saved.terms)
   if terms == saved.terms { return terms }
 
+  is_locked_changed =
+    terms.road != saved.terms.road or terms.required_share != saved.terms.required_share
+  if saved.stage is :open and is_locked_changed {
+    fail calls.invalid("The road's name and the share can't be changed once a petition is open.")
+  }
+
   saved.set_terms(terms)
   changes.save(edit db, edit tx, id, saved, "Edited the terms: {describe_terms(terms)}")
   terms

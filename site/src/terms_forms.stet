@@ -42,7 +42,7 @@ pub view TermsDialog(road: Road, on.close) {
       }
     >
       <h2>"Edit the terms"</h2>
-      <TermsFields terms={edit @draft}/>
+      <TermsFields terms={edit @draft} is_open={road.stage is not :draft}/>
       signatures = road.lots.count(lot => lot.standing is :signed)
       if signatures > 0 and @draft.cost_per_foot.value() != road.terms.cost_per_foot {
         <p class="alert warning">
@@ -57,8 +57,15 @@ pub view TermsDialog(road: Road, on.close) {
   </dialog.Dialog>
 }
 
-view TermsFields(edit terms: Draft<Terms>) {
-  <Field label="Road" value={edit @terms.road} required autofocus/>
+view TermsFields(edit terms: Draft<Terms>, is_open: Bool = false) {
+  <p class="muted">
+    if is_open {
+      "The road's name and the support required were locked when the petition was opened."
+    } else {
+      "The road's name and the support required will be locked when you open the petition."
+    }
+  </p>
+  <Field label="Road" value={edit @terms.road} required readonly={is_open} autofocus/>
   <div class="field-pair">
     <Field
       label="Cost per foot ($)"
@@ -73,6 +80,7 @@ view TermsFields(edit terms: Draft<Terms>) {
       inputmode="decimal"
       value={edit @terms.required_share}
       required
+      readonly={is_open}
     />
   </div>
   <div>
