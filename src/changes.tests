@@ -4,6 +4,7 @@ import calls { CallError, Seen }
 import server/scenarios { Checkpoint, TestClient, checkpoint, kill, start, wait }
 import ../share/measures { CostPerFoot, Frontage, Share }
 import ./account { joined, signed_in }
+import ./amendments { SinceOpening }
 import ./answers { Ballot, Choice }
 import ./certifying { Proposal }
 import ./elm_road { open_draft }
@@ -105,6 +106,10 @@ fn Model.terms(self) -> Terms {
   }
 }
 
+fn Model.listing(self) -> List<(Text, Text, Frontage)> {
+  @lots.map(lot => (lot.details().address, Text(lot.owner.name), Frontage(lot.feet)))
+}
+
 fn Model.is_seen_by(self, viewer: Person) -> Bool {
   viewer is :admin or @lots.any(lot => lot.owner == viewer)
 }
@@ -117,6 +122,7 @@ fn length(pick: Pick) -> Int { 20 * (pick + 1) }
 // first for each count of edits and stretch.
 data Run {
   id: Text,
+  at_opening: Model,
   clients: List<TestClient>,
   deputy: TestClient,
   model: Model,
@@ -243,6 +249,7 @@ fn Run.look(edit self) {
     if not @model.is_seen_by(viewer) {
       expect listed.is_empty()
       expect client.send(Server.roads.one(@id)) fails e and e.kind is :not_found
+      expect client.send(Server.amendments.list(@id)) fails e and e.kind is :not_found
       continue
     }
 
@@ -250,6 +257,7 @@ fn Run.look(edit self) {
     expect listed == [copy road]
     expect road.terms == @model.terms()
     @model.expect_lots(viewer, road)
+    @expect_explained(client.send(Server.amendments.list(@id)))
     expect road.stretch.map(
       it => (Int(it.from), it.to - 1, it.frontage.units / 100, it.signed.units / 100)
     ) == best
@@ -273,6 +281,41 @@ fn Model.expect_lots(self, viewer: Person, road: Road) {
   expect road.lots.map(lot => lot.charge.units) == @lots.map(lot => lot.feet * @cost * 100)
   expect road.lots.map(lot => lot.ballot is not none)
     == @lots.map(lot => lot.owner == viewer and road.stage is :open)
+}
+
+// From the petition as it was opened, and its list of changes, an owner can work out how it is now.
+// Here an owner's name and email address always change together.
+fn Run.expect_explained(self, since: SinceOpening) {
+  var listing = @at_opening.listing(), cost = CostPerFoot(@at_opening.cost), has_note = false
+  var unexplained_emails = 0
+  for change in since.amendments.flat_map(edited => copy edited.changes) {
+    match change {
+      :added(lot, owner, frontage) => listing.push((lot, owner, frontage))
+      :removed(lot, owner, frontage) =>
+        expect listing.remove(place_of(listing, lot)) == (lot, owner, frontage)
+      :moved(lot, from, to) => {
+        moved = listing.remove(from - 1)
+        expect moved.0 == lot and from != to
+        listing.insert(to - 1, moved)
+      }
+      :owner(lot, was, now) => {
+        expect replace(edit listing[place_of(listing, lot)].1, now) == was
+        unexplained_emails += 1
+      }
+      :email(_) => unexplained_emails -= 1
+      :frontage(lot, was, now) => expect replace(edit listing[place_of(listing, lot)].2, now) == was
+      :cost(was, now) => expect replace(edit cost, now) == was
+      :note => has_note = not has_note
+      :address(_, _) => panic("no step changes an address")
+    }
+  }
+
+  expect listing == @model.listing() and unexplained_emails == 0
+  expect cost == CostPerFoot(@model.cost) and has_note == @model.has_note and since.is_complete
+}
+
+fn place_of(listing: [(Text, Text, Frontage)], address: Str) -> Size {
+  listing.find_where(lot => lot.0 == address) else panic("it isn't listed")
 }
 
 fn Model.expect_mail(edit self, since: Checkpoint) {
@@ -343,6 +386,7 @@ fn follow(share: Int, steps: [Step]) {
     open_draft(clerk, id)
     var run = Run {
       id,
+      at_opening: copy model,
       clients: [joined("ann"), joined("bo"), clerk],
       deputy: new_clerk("deputy"),
       model,

@@ -62,8 +62,15 @@ pub data Closure { reason: Reason, at: Moment }
 pub type Stage = draft | open | certified(Certificate) | closed(Closure)
 
 // `lots` are in order along the road. `revision` goes up with each change to them or to the terms.
-// Lots take their ids and revisions from it, so none is ever used twice.
-pub data Petition { terms: Terms, lots: List<Lot> = [], revision: Int = 0, stage: Stage = :draft }
+// Lots take their ids and revisions from it, so none is ever used twice. `has_all_amendments` is set
+// at opening, so it's false for a petition that was opened before edits were listed for owners.
+pub data Petition {
+  terms: Terms,
+  lots: List<Lot> = [],
+  revision: Int = 0,
+  stage: Stage = :draft,
+  has_all_amendments: Bool = false,
+}
 
 pub fn Petition.owner_emails(self) -> Set<Text> {
   claim every lot in @lots {

@@ -192,3 +192,26 @@ fn has_new_event(before: State, after: State, id: Str) -> Bool {
 pub fn history_stays(before: State, after: State) -> Bool {
   after.history.all_old_rows(before.history, _ => false)
 }
+
+// ## Changes since opening
+
+pub fn all_edits_listed(before: State, after: State) -> Bool {
+  after.petitions.all_changes(before.petitions, (id, was, now) => {
+    (some(earlier), some(later)) = (was, now) else return true
+    count = before.amendments.count_under(id)
+    earlier.stage is :draft
+      or (later.lots == earlier.lots and later.terms == earlier.terms)
+      or (after.amendments.count_under(id) > count
+        and after.amendments.get((id, count)) is some(newest)
+        and not newest.changes.is_empty())
+  })
+}
+
+// Nor is a list that may have missed some edits ever called complete.
+pub fn amendments_stay(before: State, after: State) -> Bool {
+  after.amendments.all_old_rows(before.amendments, _ => false)
+    and after.petitions.all_changes(before.petitions, (_, was, now) => {
+      (some(earlier), some(later)) = (was, now) else return true
+      earlier.stage is :draft or later.has_all_amendments == earlier.has_all_amendments
+    })
+}

@@ -3,6 +3,7 @@
 import server/private_rows { Private }
 import ../share/measures
 import ../share/stretch { Stretch }
+import ./amendment { Amendment, Change }
 import ./answer { Choice }
 import ./history
 import ./lots { lot_of }
@@ -31,16 +32,23 @@ fn draft_state() -> State {
   sample
 }
 
+fn list_edit(edit db: State, changes: List<Change>) {
+  number = db.amendments.count_under("quarry")
+  db.amendments.put(("quarry", number), Amendment { at: Moment.epoch(), clerk: "Clerk", changes })
+}
+
 // Returns the name of the rule that stops `user_id` from making this edit, if any does.
 fn broken_rule(
   before: State,
   user_id: Str,
   is_recorded: Bool = true,
+  is_listed: Bool = true,
   make_edit: fn(edit State),
 ) -> Text? {
   role: Role = if user_id == "clerk" { :clerk } else { :owner }
   var after = copy before, tx = saved_state.fake_tx(user_id, Moment.epoch(), role.rank())
   if is_recorded { history.record(edit after, tx, "quarry", "Something") }
+  if is_listed { list_edit(edit after, [:note]) }
   make_edit(edit after)
   saved_state.run_rules(before, after, edit tx)
   tx.broken_rule.map(broken => "{broken.text()}")
@@ -240,8 +248,13 @@ test "a certified or closed petition never changes" {
 
 test "every change to an open petition is recorded" {
   rule = "every change to an open petition is recorded"
-  expect broken_rule(sample_state(), "ann", false, db => force_answer(edit db, "ann", 0)) == rule
-  expect broken_rule(sample_state(), "clerk", false, db => {
+  expect broken_rule(
+    sample_state(),
+    "ann",
+    is_recorded: false,
+    db => force_answer(edit db, "ann", 0),
+  ) == rule
+  expect broken_rule(sample_state(), "clerk", is_recorded: false, db => {
     _ = db.petitions.update("quarry", saved => saved.set_terms(Terms {
       ..saved.terms,
       description: "Two lanes.",
@@ -255,4 +268,25 @@ test "the history is never rewritten" {
   before.history.put(("quarry", 0), Private("quarry", event))
   expect broken_rule(before, "clerk", db => db.history.remove(("quarry", 0)))
     == "the history is never rewritten"
+}
+
+test "every edit since opening is listed for owners" {
+  broken = broken_rule(sample_state(), "clerk", is_listed: false, db => {
+    if each(true, false) { list_edit(edit db, []) }
+    _ = db.petitions.update("quarry", saved => match each("moved", "removed", "note") {
+      "moved" => saved.move_lot(1, none)
+      "removed" => saved.remove_lot(0)
+      else => saved.set_terms(Terms { ..saved.terms, description: "Two lanes." })
+    })
+  })
+
+  expect broken == "every edit since opening is listed for owners"
+}
+
+test "the list of edits is never rewritten" {
+  rule = "the list of edits is never rewritten"
+  var before = sample_state()
+  list_edit(edit before, [:email("1 Quarry Rd")])
+  expect broken_rule(before, "clerk", db => db.amendments.remove(("quarry", 0))) == rule
+  expect clerk_breaks(before, saved => { saved.has_all_amendments = true }) == rule
 }

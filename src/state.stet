@@ -5,6 +5,7 @@ import server/private_rows { Private }
 import server/saved_state
 import server/store
 import ../share/stretch { Parcel, Stretch }
+import ./amendment { Amendment }
 import ./answer { Answer }
 import ./petition { email_key, Lot, Petition }
 import ./roles { Role }
@@ -50,6 +51,9 @@ pub type State {
 
   // By the petition's id, and then in order. These belong to the petition, and not to a person.
   pub history: store.Table<(Text, Int), Private<Event>> = store.Table(),
+
+  // The edits that owners are shown, by the petition's id and then in order.
+  pub amendments: store.Table<(Text, Int), Amendment> = store.Table(),
 }
 
 pub State is store.Tables
@@ -73,7 +77,7 @@ pub State is saved_state.Stored {
   // This runs after every change, and nothing is saved if a rule is broken.
   fn rules(before: State, after: State, edit tx: saved_state.Tx) {
     // A new table won't compile until it's listed here, as a reminder to give it a rule.
-    State { accounts: _, petitions: _, answers: _, history: _ } = after
+    State { accounts: _, petitions: _, answers: _, history: _, amendments: _ } = after
 
     has_real_emails = rules.emails_are_real(before, after, tx)
     tx.guard_rule("an account has the address that it signs in with", has_real_emails)
@@ -137,6 +141,14 @@ pub State is saved_state.Stored {
     kept_history =
       tx.keeps_rule("the history is never rewritten", rules.history_stays(before, after))
     proved require kept_history
+
+    is_listed = rules.all_edits_listed(before, after)
+    kept_listed = tx.keeps_rule("every edit since opening is listed for owners", is_listed)
+    proved require kept_listed
+
+    is_list_kept = rules.amendments_stay(before, after)
+    kept_list = tx.keeps_rule("the list of edits is never rewritten", is_list_kept)
+    proved require kept_list
 
     // This one's proof rests on a fact about all the rows, which every change is proved to keep.
     is_unsigned = rules.edits_never_sign(before, after)
