@@ -8,7 +8,6 @@
 4. **Does a road have two sides?** The brief has one list in order, so the app has one row of lots. A clerk with lots on both sides lists them in the order that they're passed.
 5. **Is a share ever an exact fraction?** It's a percentage with two decimals, so two thirds has to be entered as 66.66 or 66.67.
 6. **Who speaks for a lot with several owners?** Whoever has the one email address that the clerk lists for it.
-9. **May a lot be removed or moved once the petition is open?** Yes, and nobody is mailed. "Skips no lots" goes by the clerk's list, so removing a holdout joins its neighbors into one stretch. Instead, the order could be fixed at opening, or the certificate could name what was changed.
 10. **May a lot be in two petitions?** Yes. Both can be certified, and then both charge it. To refuse that, the app would need the county's parcel numbers, since two towns can share an address.
 11. **Does a disabled account's signature count?** Yes, though its owner can't withdraw it. Instead, it could lapse.
 12. **Should owners be invited at all?** Clerks can invite them. One who lets the invitation expire, after a week, can't join or answer until a clerk deletes it or invites them again. Instead, invitations could be for clerks only.
@@ -47,6 +46,7 @@ The stretch:
 - Once a petition is certified or closed, nothing about it changes.
 - A lot is charged its frontage times the cost per foot, to the nearest cent, and only if it's in the certified stretch.
 - No lot is listed twice in a petition.
+- Every edit of an open petition's lots or terms is listed under "Changes since opening", with its date and clerk, for all who can see the petition and on the printed certificate. The list never shows an email address or anyone's answer.
 - Everything that's done to a petition once it's open is recorded in a history that only clerks see and nobody can change.
 
 ## Other rules
@@ -61,6 +61,8 @@ The stretch:
 - An owner with several lots answers for each separately. A clerk who owns a lot answers for it as anyone does. They can correct it too, but once the petition is open it takes another clerk to give it a different street address, since that makes it another lot.
 - Owners are mailed when a petition is opened, certified or closed, and when one of their lots is added or needs a new answer. A notice that fails or is refused is tried again every hour for about a month.
 - Pasted lots are added together or not at all. Each has to be on one line. A line above them is taken for a heading if its third column has "mail", its fourth begins with "frontage", and it has no digit or @.
+- "Changes since opening" is oldest first, and gives each clerk's name as it was then. It has the address, owner and frontage of a lot that's added or removed, the old and new places of one that's moved, and the old and new values of an address, owner, frontage or cost. Of an email address or the note, it only says that it changed. A move to the same place isn't listed, and the CSV doesn't have the list.
+- A petition that was opened before that list was kept says that it may have had changes that aren't shown.
 - The certificate never shows who declined, even to a clerk.
 - Its CSV is meant for a spreadsheet. It begins with a byte-order mark, and a name or an address that would run as a formula gets a ' before it.
 - Only an admin can disable an account.

@@ -59,7 +59,7 @@ fieldset[name=code] { display: contents }
 .seal svg { flex: none; color: var(--primary-text) }
 
 /* A parcel number or a name may be one long word. */
-.certificate :is(h1, .finding, .seal), .stretch-card hgroup, td.wrap { overflow-wrap: anywhere }
+.certificate :is(h1, .finding, .seal), .stretch-card hgroup, .amendments, td.wrap { overflow-wrap: anywhere }
 
 @media print {
   .screen-only, .shell > header { display: none }

@@ -28,7 +28,7 @@ test "no request breaks a rule or panics" (seed: request_search.Seed) with scena
   request_search.run(play, seed, set_up_search, requests: 300)
 }
 
-// The next three play a scene twice, changing only a secret, and fail if any route then sends an
+// The next four play a scene twice, changing only a secret, and fail if any route then sends an
 // outsider something different.
 test "a neighbor can't tell a decline from silence" with scenarios {
   set_time_limit(5m)
@@ -56,6 +56,26 @@ test "a neighbor can't tell what an owner's email address is" with scenarios {
       outsiders: [bo, anonymous()],
       () => clerk.post_call(Server.lots.add(id, anns)),
       () => clerk.post_call(Server.lots.add(id, other)),
+    )
+
+    choose(bo, id, 0)
+    try_clerks_calls([bo, anonymous()], clerk, id)
+  })
+}
+
+test "a neighbor can't tell what a lot's email address was changed to" with scenarios {
+  set_time_limit(5m)
+  two_worlds.run(play, worlds => {
+    (clerk, bo) = (new_clerk(), joined("bo"))
+    id = opened(clerk, [("bo", 100), ("ann", 100)])
+    was = lot_of("ann", 2, 100)
+    other = LotDetails { ..was, email: Email.read("amy@example.com") }
+    cleared = LotDetails { ..was, email: none }
+    _ = worlds.secretly_either(
+      owner: clerk,
+      outsiders: [bo, anonymous()],
+      () => clerk.post_call(Server.lots.correct(id, 2, Edit.of(was, other))),
+      () => clerk.post_call(Server.lots.correct(id, 2, Edit.of(was, cleared))),
     )
 
     choose(bo, id, 0)

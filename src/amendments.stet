@@ -9,7 +9,10 @@ pub data SinceOpening { amendments: List<Amendment>, is_complete: Bool }
 
 export query list(user: User, db: State, id: Text) -> SinceOpening {
   claim succeeds == (db.petitions.row(id) is some(saved) and access.may_see(db, user, saved))
-  claim if succeeds { db.petitions.row(id)?.has_all_amendments == result.is_complete }
+  claim if succeeds {
+    db.petitions.row(id)?.has_all_amendments == result.is_complete
+  }
+
   claim if succeeds {
     every number: Int {
       if db.amendments.row((id, number)) is some(saved) { result.amendments.has(saved) }

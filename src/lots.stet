@@ -2,6 +2,7 @@
 import calls { Edit, Seen }
 import server/backend { Staff, Tx, User }
 import ./access
+import ./amendment { addition, Change, removal }
 import ./changes
 import ./history { describe_lot }
 import ./pasted_lots
@@ -16,7 +17,8 @@ export mutation add(clerk: Staff, edit db: State, edit tx: Tx, id: Text, details
   var saved = access.petition_to_change(db, clerk, id)
   access.check_may_list(db, tx, saved, details, "email")
   saved.add_lot(details)
-  changes.save(edit db, edit tx, id, saved, "Added {describe_lot(details)}")
+  what: Text = "Added {describe_lot(details)}"
+  changes.save(edit db, edit tx, id, saved, what, listed: [addition(details)])
 }
 
 // Adds all of the lots at the end of the road, or else none. Returns how many there were.
@@ -39,7 +41,8 @@ export mutation paste(clerk: Staff, edit db: State, edit tx: Tx, id: Text, text:
     saved.add_lot(details) catch refusal { fail calls.invalid(refusal.message, field: "text") }
   }
 
-  changes.save(edit db, edit tx, id, saved, "Added {pasted.map(describe_lot).join("; ")}")
+  what: Text = "Added {pasted.map(describe_lot).join("; ")}"
+  changes.save(edit db, edit tx, id, saved, what, listed: pasted.map(addition))
   pasted.size
 }
 
@@ -63,13 +66,8 @@ export mutation correct(
   }
 
   saved.correct_lot(position, details)
-  changes.save(
-    edit db,
-    edit tx,
-    id,
-    saved,
-    "Corrected {describe_lot(was)} to {describe_lot(details)}",
-  )
+  what: Text = "Corrected {describe_lot(was)} to {describe_lot(details)}"
+  changes.save(edit db, edit tx, id, saved, what, listed: amendment.of_lot(was, details))
   details
 }
 
@@ -82,10 +80,10 @@ export mutation move(
   before_id: Int?,
 ) {
   var saved = access.petition_to_change(db, clerk, id)
-  saved.move_lot(lot_id, before_id)
-  position = saved.position_of(lot_id)
-  what: Text = "Moved {saved.lots[position].details.address} to place {position + 1}"
-  changes.save(edit db, edit tx, id, saved, what)
+  (from, to) = saved.move_lot(lot_id, before_id)
+  address = saved.lots[to].details.address
+  listed: List<Change> = if from == to { [] } else { [:moved(address, from + 1, to + 1)] }
+  changes.save(edit db, edit tx, id, saved, "Moved {address} to place {to + 1}", listed: listed)
 }
 
 export mutation remove(clerk: Staff, edit db: State, edit tx: Tx, id: Text, seen: Seen<Lot>) {
@@ -93,5 +91,6 @@ export mutation remove(clerk: Staff, edit db: State, edit tx: Tx, id: Text, seen
   position = saved.position_of(seen.value.id)
   seen.check_unchanged(saved.lots[position])
   saved.remove_lot(position)
-  changes.save(edit db, edit tx, id, saved, "Removed {describe_lot(seen.value.details)}")
+  what: Text = "Removed {describe_lot(seen.value.details)}"
+  changes.save(edit db, edit tx, id, saved, what, listed: [removal(seen.value.details)])
 }

@@ -131,13 +131,15 @@ pub fn Petition.remove_lot(edit self, position: Size) {
   @revision += 1
 }
 
-// Puts a lot just before another, or else at the end of the road.
-pub fn Petition.move_lot(edit self, lot_id: Int, before_id: Int?) {
-  if before_id == lot_id { return }
-  lot = @lots.remove(@position_of(lot_id))
-  position = if before_id is some(id) { @position_of(id) } else { @lots.size }
-  @lots.insert(position, lot)
+// Puts a lot just before another, or else at the end of the road. Returns its old and new positions.
+pub fn Petition.move_lot(edit self, lot_id: Int, before_id: Int?) -> (Size, Size) {
+  from = @position_of(lot_id)
+  if before_id == lot_id { return (from, from) }
+  lot = @lots.remove(from)
+  to = if before_id is some(id) { @position_of(id) } else { @lots.size }
+  @lots.insert(to, lot)
   @revision += 1
+  (from, to)
 }
 
 fn Petition.check_unlisted(self, address: Str, lot_id: Int) {

@@ -3,6 +3,7 @@ import calls { Edit, Seen }
 import server/backend { Staff, Tx }
 import ../share/stretch { Stretch }
 import ./access
+import ./amendment
 import ./changes
 import ./history { describe_terms }
 import ./petition { Closure, Petition, Reason, Stage, Terms }
@@ -32,8 +33,10 @@ export mutation set_terms(
     fail calls.invalid("The road's name and the share can't be changed once a petition is open.")
   }
 
+  listed = amendment.of_terms(saved.terms, terms)
   saved.set_terms(terms)
-  changes.save(edit db, edit tx, id, saved, "Edited the terms: {describe_terms(terms)}")
+  what: Text = "Edited the terms: {describe_terms(terms)}"
+  changes.save(edit db, edit tx, id, saved, what, listed: listed)
   terms
 }
 
@@ -57,6 +60,7 @@ export mutation open(
   }
 
   saved.stage = :open
+  saved.has_all_amendments = true
   changes.save(edit db, edit tx, id, saved, "Opened the petition: {describe_terms(saved.terms)}")
 }
 

@@ -5,6 +5,8 @@ import calls { Seen }
 import server/backend { Tx, User }
 import server/private_rows { Private }
 import ../share/measures { Frontage }
+import ./amendment { Amendment }
+import ./amendments
 import ./answer { Answer }
 import ./answers { Ballot, Choice }
 import ./petition { Lot, Petition }
@@ -21,9 +23,15 @@ spec fn look_alike(a: State, b: State, user: User, id: Str) -> Bool {
   (some(in_a), some(in_b)) = (a.petitions.row(id), b.petitions.row(id)) else return false
   (in_a.terms, in_a.revision, in_a.stage) == (in_b.terms, in_b.revision, in_b.stage)
     and in_a.lots.size == in_b.lots.size
+    and in_a.has_all_amendments == in_b.has_all_amendments
+    and amendments_of(a, id) == amendments_of(b, id)
     and every i, lot in in_a.lots {
       known(a, user, id, in_a, lot) == known(b, user, id, in_b, in_b.lots[i])
     }
+}
+
+spec fn amendments_of(db: State, id: Str) -> List<Amendment> {
+  db.amendments.all().under(id).values()
 }
 
 spec fn is_on_road(db: State, user: User, id: Str) -> Bool {
@@ -98,6 +106,17 @@ pub fn list_tells_no_more(a: State, b: State, user: User, position: Size) -> Pro
   prove road == roads.shown_road(a, user, road.id, in_a)
   prove other == roads.shown_road(b, user, road.id, in_b)
   proof_only(road == other)
+}
+
+pub fn amendments_tell_no_more(a: State, b: State, user: User, id: Text) -> ProofOnly<Bool>
+    fails nothing {
+  require user.role < Role.clerk.rank()
+  proved require look_alike(a, b, user, id)
+  claim result
+
+  from_a = outcome(() => amendments.list(user, a, id))
+  from_b = outcome(() => amendments.list(user, b, id))
+  proof_only(from_a == from_b)
 }
 
 // An answer is accepted in both states, or else refused in the same words.

@@ -207,7 +207,7 @@ test "no edit of a petition makes a lot count as signed" {
   var signed = sample_state()
   _ = signed.petitions.update("quarry", saved => { saved.lots[0].revision = 3 })
   force_answer(edit signed, "ann", 0)
-  expect clerk_breaks(signed, saved => saved.move_lot(1, none)) is none
+  expect clerk_breaks(signed, saved => { _ = saved.move_lot(1, none) }) is none
 
   lapsed = State { ..sample_state(), answers: signed.answers }
   expect clerk_breaks(lapsed, saved => saved.correct_lot(0, lot_of("ann", 1, 100)))
@@ -274,7 +274,7 @@ test "every edit since opening is listed for owners" {
   broken = broken_rule(sample_state(), "clerk", is_listed: false, db => {
     if each(true, false) { list_edit(edit db, []) }
     _ = db.petitions.update("quarry", saved => match each("moved", "removed", "note") {
-      "moved" => saved.move_lot(1, none)
+      "moved" => _ = saved.move_lot(1, none)
       "removed" => saved.remove_lot(0)
       else => saved.set_terms(Terms { ..saved.terms, description: "Two lanes." })
     })

@@ -4,8 +4,10 @@ import icons { Icon }
 import locale
 import extra/data_table
 import ../../share/measures { dollars, feet, percent, share_of }
+import ../../src/amendments { SinceOpening }
 import ../../src/petition { Certificate }
 import ../../src/roads { Road }
+import ./amendment_list { AmendmentList }
 import ./figures { end_addresses, total_charge }
 import ./layout { Shell }
 import ./road_map { RoadMap }
@@ -34,6 +36,7 @@ fn as_posted(take road: Road) -> Road {
 
 view CertificateScreen(id: Text) at "/petitions/{id}/certificate" in Shell {
   live road = await Server.roads.one(id)
+  live since = await Server.amendments.list(id)
 
   <title>"Certificate for {@road.terms.road}"</title>
   <div class="row screen-only">
@@ -49,13 +52,13 @@ view CertificateScreen(id: Text) at "/petitions/{id}/certificate" in Shell {
     }
   </div>
   if @road.stage is :certified(certificate) {
-    <CertificateSheet road={@road} certificate={certificate}/>
+    <CertificateSheet road={@road} certificate={certificate} since={@since}/>
   } else {
     <p class="empty">"No stretch of {@road.terms.road} has been certified."</p>
   }
 }
 
-view CertificateSheet(road: Road, certificate: Certificate) {
+view CertificateSheet(road: Road, certificate: Certificate, since: SinceOpening) {
   live found = certificate.stretch
 
   <article class="card stack certificate">
@@ -74,6 +77,7 @@ view CertificateSheet(road: Road, certificate: Certificate) {
       <span>"Estimated total, at {dollars(road.terms.cost_per_foot)} a foot"</span>
       <strong class="end">{dollars(total_charge(road, @found))}</strong>
     </p>
+    <AmendmentList since={since}/>
     <p class="seal">
       <Icon name={icons.stamp}/>
       "Certified by {certificate.clerk} on {locale.moment_date(certificate.at, :long)}"

@@ -1,6 +1,7 @@
 // One petition. Owners get its overview, and clerks get tabs for the rest.
 import widgets/tabs
 import ../../src/account
+import ../../src/amendments
 import ../../src/roads
 import ./clerk_actions { ClerkActions }
 import ./history_table { HistoryTable }
@@ -17,6 +18,7 @@ table Tab  | label: Str {
 
 view PetitionScreen(id: Text, edit tab: Tab = :overview) at "/petitions/{id}" in Shell {
   live road = await Server.roads.one(id)
+  live since = await Server.amendments.list(id)
   live is_clerk = await Server.account.is_clerk()
   live is_final = @road.stage is :certified(_) | :closed(_)
   live offered = Tab.all.filter(item => item is not :lots or not @is_final)
@@ -46,12 +48,12 @@ view PetitionScreen(id: Text, edit tab: Tab = :overview) at "/petitions/{id}" in
     </tabs.Tabs>
     <tabs.Panel id="parts">
       match @shown {
-        :overview => <Overview road={@road}/>
+        :overview => <Overview road={@road} since={@since}/>
         :history => <HistoryTable id={id}/>
         :lots => <LotsEditor road={@road}/>
       }
     </tabs.Panel>
   } else {
-    <Overview road={@road}/>
+    <Overview road={@road} since={@since}/>
   }
 }
