@@ -1,0 +1,2 @@
+
+3857941654 21350 47 2 4810
