@@ -86,6 +86,22 @@ pub fn Petition.charge_for(self, lot: Lot) -> Usd {
   measures.charge(lot.details.frontage, @terms.cost_per_foot)
 }
 
+// Two lots are the same if they have the same key, and their roads do too.
+pub fn Lot.key(self) -> Text { address_key(@details.address) }
+pub fn Petition.road_key(self) -> Text { address_key(@terms.road) }
+
+pub fn Petition.keys_in(self, found: Stretch) -> List<Text> {
+  // The rule against charging twice and the code both call this.
+  claim result.size == found.to - found.from
+  claim every i, key in result { key == address_key(@lots[found.from + i].details.address) }
+
+  @lots[found.from..found.to].map(lot => lot.key())
+}
+
+pub fn Petition.charged_keys(self) -> List<Text> {
+  if @stage is :certified(certificate) { @keys_in(certificate.stretch) } else { [] }
+}
+
 // A new cost changes every lot's charge, so every owner has to look again.
 pub fn Petition.set_terms(edit self, terms: Terms) {
   claim @terms == terms and @revision > old @revision and @stage == old @stage

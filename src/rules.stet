@@ -176,6 +176,21 @@ pub fn never_short(before: State, after: State) -> Bool {
   })
 }
 
+// This goes through every petition, so that it doesn't depend on the index of roads.
+pub fn never_charged_twice(before: State, after: State) -> Bool {
+  after.petitions.all_changes(before.petitions, (id, _, now) => {
+    later = now else return true
+    keys = later.charged_keys()
+    if keys.is_empty() { return true }
+    keys.all(key => keys.count(other => other == key) == 1)
+      and after.petitions.all().to_list().all(((other_id, other)) => {
+        other_id == id
+          or other.road_key() != later.road_key()
+          or other.charged_keys().all(key => not keys.has(key))
+      })
+  })
+}
+
 // ## History
 
 pub fn all_recorded(before: State, after: State) -> Bool {

@@ -232,6 +232,24 @@ test "only the longest stretch that qualifies is certified, and never one that's
     == "a stretch that's short is never certified"
 }
 
+test "no certification charges a lot twice for the same road" {
+  rule = "no certification charges a lot twice for the same road"
+  var db = sample_state()
+  force_answer(edit db, "ann", 0)
+  var other = db.petitions.get("quarry") else panic("it's in the sample")
+  (road, is_certified) = (each("quarry  ROAD", "Mill Lane"), each(true, false))
+  other.terms.road = road
+  other.lots.reverse()
+  if is_certified { force_certificate(edit other, 1, 50) }
+  db.petitions.put("other", other)
+  broken = clerk_breaks(db, saved => force_certificate(edit saved, 2, 150))
+  if is_certified and road != "Mill Lane" { expect broken == rule } else { expect broken is none }
+
+  db.petitions.remove("other")
+  _ = db.petitions.update("quarry", saved => { saved.lots[1].details.address = "1 QUARRY RD" })
+  expect clerk_breaks(db, saved => force_certificate(edit saved, 2, 150)) == rule
+}
+
 test "a certified or closed petition never changes" {
   var db = sample_state()
   _ = db.petitions.update("quarry", saved => {

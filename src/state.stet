@@ -130,6 +130,10 @@ pub State is saved_state.Stored {
     kept_longest = tx.keeps_rule("only the longest stretch that qualifies is certified", is_longest)
     proved require kept_longest
 
+    is_once = rules.never_charged_twice(before, after)
+    kept_once = tx.keeps_rule("no certification charges a lot twice for the same road", is_once)
+    proved require kept_once
+
     is_final = rules.final_is_final(before, after)
     kept_final = tx.keeps_rule("a certified or closed petition never changes", is_final)
     proved require kept_final
