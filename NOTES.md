@@ -8,7 +8,6 @@
 4. **Does a road have two sides?** The brief has one list in order, so the app has one row of lots. A clerk with lots on both sides lists them in the order that they're passed.
 5. **Is a share ever an exact fraction?** It's a percentage with two decimals, so two thirds has to be entered as 66.66 or 66.67.
 6. **Who speaks for a lot with several owners?** Whoever has the one email address that the clerk lists for it.
-10. **May a lot be in two petitions?** Yes. Both can be certified, and then both charge it. To refuse that, the app would need the county's parcel numbers, since two towns can share an address.
 11. **Does a disabled account's signature count?** Yes, though its owner can't withdraw it. Instead, it could lapse.
 12. **Should owners be invited at all?** Clerks can invite them. One who lets the invitation expire, after a week, can't join or answer until a clerk deletes it or invites them again. Instead, invitations could be for clerks only.
 13. **How often may an owner change their answer?** The brief sets no limit. Ours is 50, since every answer is kept for good.
@@ -46,13 +45,16 @@ The stretch:
 - Once a petition is certified or closed, nothing about it changes.
 - A lot is charged its frontage times the cost per foot, to the nearest cent, and only if it's in the certified stretch.
 - No lot is listed twice in a petition.
+- No certification charges a lot twice for the same road, even if older data lists it twice. The refusal names the lot.
+- A petition isn't opened, and an open one's lot isn't added, pasted or corrected, if that would list a lot that's in another open petition or a certified stretch. The refusal names the lot. Drafts, closed petitions and lots outside a certified stretch block nothing.
 - Every edit of an open petition's lots or terms is listed under "Changes since opening", with its date and clerk, for all who can see the petition and on the printed certificate. The list never shows an email address or anyone's answer.
 - Everything that's done to a petition once it's open is recorded in a history that only clerks see and nobody can change.
 
 ## Other rules
 
 - Frontage, cost and share have two decimals. Half a cent is rounded up, and a share that's shown is rounded down.
-- A petition lists up to 300 lots. Two addresses that differ only in case, spacing or invisible characters are the same lot.
+- A petition lists up to 300 lots. Two lots are the same if their road's names and their addresses differ only in case, spacing or invisible characters.
+- A lot that older data has in two petitions can still be corrected, since that lists nothing new. The first certified stretch that has it charges it.
 - A petition can't be opened until one of its lots has an email address. A lot without one can't be signed for, and is still charged if it's in the stretch.
 - A draft can be deleted. An open petition has no deadline, and ends when a clerk certifies it or closes it with a reason.
 - A clerk can still add, correct, move and remove lots, and change the cost or the note, while a petition is open. Moving a lot lapses no signature and sends no mail.

@@ -128,9 +128,9 @@ fn set_up_users(name: Str) -> Customer {
     (invited("clerk-{name}", :clerk), invited("left-{name}", :clerk))
 
   // Each user has a petition at each stage.
-  _ = draft_for(clerk, name)
+  _ = draft_for(clerk, name, "Road")
   for is_to_certify in [false, true] {
-    id = draft_for(clerk, name)
+    id = draft_for(clerk, name, if is_to_certify { "Lane" } else { "Street" })
     clerk.send(Server.petitions.open(id, seen_revision(clerk, id)))
     choose(user, id, 0)
     if is_to_certify { clerk.send(certifying(clerk, id)) }
@@ -161,25 +161,25 @@ fn set_up_search(name: Str) -> Customer {
   unwanted = drafted(admin, [])
   admin.send(Server.petitions.delete_draft(unwanted, seen_revision(admin, unwanted)))
 
-  closed = opened(admin, [(name, 100)])
+  closed = opened(admin, [(name, 100)], road: "{name} Street")
   correct_lot(admin, closed, 0, lot_of(name, 1, 60))
   admin.send(Server.lots.remove(closed, Seen.of(admin.send(Server.lots.list(closed))[0])))
   set_cost(admin, closed, 50)
   admin.send(closing(admin, closed))
 
-  certified = opened(admin, [(name, 100)])
+  certified = opened(admin, [(name, 100)], road: "{name} Lane")
   choose(owner, certified, 0)
   admin.send(certifying(admin, certified))
 
-  id = draft_for(admin, name)
+  id = draft_for(admin, name, "Road")
   admin.send(Server.petitions.open(id, seen_revision(admin, id)))
   choose(owner, id, 0)
   Customer { people: [admin, owner] }
 }
 
 // The test recognizes a leak by the user's name, so that's in the road's name too.
-fn draft_for(clerk: TestClient, name: Str) -> Text {
-  id = clerk.send(Server.petitions.create(Terms { ..quarry_terms, road: "{name} Road" }))
+fn draft_for(clerk: TestClient, name: Str, kind: Str) -> Text {
+  id = clerk.send(Server.petitions.create(Terms { ..quarry_terms, road: "{name} {kind}" }))
   clerk.send(Server.lots.add(id, lot_of(name, 1, 100)))
   _ = clerk.send(Server.lots.paste(id, "2 Quarry Rd,{name},{name}@example.com,50"))
   correct_lot(clerk, id, 1, lot_of(name, 2, 60))

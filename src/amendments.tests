@@ -8,7 +8,6 @@ import ./lots { correct_lot }
 import ./main { play }
 import ./petition { LotDetails, Terms }
 import ./petitions { edit_terms, new_clerk }
-import ./roads
 
 fn changes_on(tab: BrowserTab) -> List<Text> { tab.texts(css(".amendment")) }
 

@@ -6,6 +6,7 @@ import ../share/stretch { needed, Parcel, Stretch }
 import ./access
 import ./account
 import ./changes
+import ./overlaps { is_charged_once }
 import ./petition { Certificate, Petition }
 import ./roles { Role }
 import ./state { State }
@@ -20,7 +21,8 @@ export mutation certify(clerk: Staff, edit db: State, edit tx: Tx, id: Text, see
       == ((old db).petitions.row(id) is some(shown)
         and shown.stage is :open
         and shown.revision == seen.value.revision
-        and (old db).longest_stretch(id, shown) == seen.value.stretch)
+        and (old db).longest_stretch(id, shown) == seen.value.stretch
+        and is_charged_once(old db, id, shown, seen.value.stretch))
   }
 
   claim if succeeds {
@@ -43,7 +45,8 @@ fn check_proposal(db: State, id: Str, saved: Petition, seen: Proposal) {
   claim succeeds
     == (saved.stage is :open
       and seen.revision == saved.revision
-      and db.longest_stretch(id, saved) == seen.stretch)
+      and db.longest_stretch(id, saved) == seen.stretch
+      and is_charged_once(db, id, saved, seen.stretch))
 
   if saved.stage is not :open { fail refusal("The petition isn't open.") }
   if seen.revision != saved.revision {
@@ -52,6 +55,10 @@ fn check_proposal(db: State, id: Str, saved: Petition, seen: Proposal) {
 
   if db.longest_stretch(id, saved) != seen.stretch {
     fail refusal(what_changed(db, id, saved, seen.stretch))
+  }
+
+  if overlaps.charged_twice(db, id, saved, seen.stretch) is some(lot) {
+    fail refusal("{lot.details.address.trim()} would be charged twice for this road.")
   }
 }
 

@@ -5,6 +5,7 @@ import ./access
 import ./amendment { addition, Change, removal }
 import ./changes
 import ./history { describe_lot }
+import ./overlaps
 import ./pasted_lots
 import ./petition { address_key, Lot, LotDetails }
 import ./state { State }
@@ -16,6 +17,10 @@ export query list(clerk: Staff, db: State, id: Text) -> List<Lot> {
 export mutation add(clerk: Staff, edit db: State, edit tx: Tx, id: Text, details: LotDetails) {
   var saved = access.petition_to_change(db, clerk, id)
   access.check_may_list(db, tx, saved, details, "email")
+  if saved.stage is :open {
+    overlaps.check_free(db, id, saved, [copy details], "address")
+  }
+
   saved.add_lot(details)
   what: Text = "Added {describe_lot(details)}"
   changes.save(edit db, edit tx, id, saved, what, listed: [addition(details)])
@@ -25,6 +30,7 @@ export mutation add(clerk: Staff, edit db: State, edit tx: Tx, id: Text, details
 export mutation paste(clerk: Staff, edit db: State, edit tx: Tx, id: Text, text: Text) -> Int {
   var saved = access.petition_to_change(db, clerk, id)
   pasted = pasted_lots.read(text)
+  if saved.stage is :open { overlaps.check_free(db, id, saved, pasted, "text") }
   spec earlier = saved
   for details in pasted {
     invariant saved == earlier or saved.revision > earlier.revision
@@ -63,6 +69,10 @@ export mutation correct(
   is_another_lot = address_key(details.address) != address_key(was.address)
   if is_another_lot or not db.is_owner(tx.user_id, saved.lots[position]) {
     access.check_may_list(db, tx, saved, details, "email")
+  }
+
+  if is_another_lot and saved.stage is :open {
+    overlaps.check_free(db, id, saved, [copy details], "address")
   }
 
   saved.correct_lot(position, details)

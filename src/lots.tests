@@ -6,6 +6,7 @@ import ./account { joined }
 import ./elm_road { elm_lots, elm_road, lot_at }
 import ./main { play }
 import ./notices { quiet }
+import ./petition { Terms }
 import ./petitions { new_clerk, opened, quarry_terms }
 import ./roads
 
@@ -16,8 +17,8 @@ pub fn lot_of(name: Str, number: Int, frontage: Frontage) -> LotDetails {
 }
 
 // Returns the id of a petition that isn't open yet. Its lots' ids and numbers count from 1.
-pub fn drafted(clerk: TestClient, owners: [(Str, Frontage)]) -> Text {
-  id = clerk.send(Server.petitions.create(quarry_terms))
+pub fn drafted(clerk: TestClient, owners: [(Str, Frontage)], road: Str = "Quarry Road") -> Text {
+  id = clerk.send(Server.petitions.create(Terms { ..quarry_terms, road }))
   for i, (name, frontage) in owners {
     clerk.send(Server.lots.add(id, lot_of(name, i + 1, frontage)))
   }

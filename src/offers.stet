@@ -4,6 +4,7 @@ import calls { Seen }
 import server/backend { Staff, Tx, User }
 import ./answers { Choice }
 import ./certifying { Proposal }
+import ./overlaps
 import ./petition { Lot, Petition, Reason }
 import ./petitions { Progress }
 import ./roads
@@ -40,14 +41,17 @@ pub fn answer_is_taken(
   db.is_signed(id, saved, lot) == (choice is :signed)
 }
 
-// A clerk can certify the stretch that's drawn, and that's the one that is then shown as certified.
+// A clerk can certify the stretch that's drawn, unless it would charge a lot twice, and that's the
+// one that is then shown as certified.
 pub fn drawn_stretch_is_certified(edit db: State, edit tx: Tx, clerk: Staff, id: Text) -> Bool
     fails nothing {
   claim result
 
-  if clerk.role < Role.clerk.rank() or open_petition(db, id) is none { return true }
+  if clerk.role < Role.clerk.rank() { return true }
+  saved = open_petition(db, id) else return true
   road = roads.one(User.of_staff(clerk), db, id) catch _ { return false }
   stretch = road.stretch else return true
+  if overlaps.charged_twice(db, id, saved, stretch) is not none { return true }
   seen = Seen.of(Proposal { revision: road.revision, stretch })
   certifying.certify(clerk, edit db, edit tx, id, seen) catch _ { return false }
   certified = roads.one(User.of_staff(clerk), db, id) catch _ { return false }

@@ -2,7 +2,7 @@ import tasks
 import server/scenarios
 import ./answers { choose }
 import ./certifying { certifying }
-import ./elm_road { draft_of, elm_lots, elm_road, lot_at, open_draft, remove_lot }
+import ./elm_road { draft_of, elm_lots, elm_road, elm_terms, lot_at, open_draft, remove_lot }
 import ./lots { correct_lot }
 import ./main { play }
 import ./older_data { id_of_road, play_on_older_data, returning }
@@ -76,4 +76,18 @@ test "a lot that older data has in two petitions is charged by only one" with sc
     choose(returning("cy"), second, 2, :withdrawn)
     admin.send(certifying(admin, second))
   })
+}
+
+test "a lot that older data has twice in one petition is named only if both are in the stretch" {
+  lots: List<Lot> = List.filled_by(3, i => Lot {
+    id: i,
+    revision: i,
+    details: lot_at(["1 Elm", "2 Elm", "2\u{a0}ELM"][i], "bo", 100),
+  })
+
+  saved = Petition { terms: elm_terms, lots, stage: :open }
+  for (from, to, named) in [(0, 3, some(1)), (1, 3, some(1)), (0, 2, none), (2, 3, none)] {
+    found = Stretch { from: Size(from), to: Size(to), frontage: 0, signed: 0 }
+    expect charged_twice(State {}, "elm", saved, found)?.id == named
+  }
 }

@@ -62,8 +62,8 @@ pub data Closure { reason: Reason, at: Moment }
 pub type Stage = draft | open | certified(Certificate) | closed(Closure)
 
 // `lots` are in order along the road. `revision` goes up with each change to them or to the terms.
-// Lots take their ids and revisions from it, so none is ever used twice. `has_all_amendments` is set
-// at opening, so it's false for a petition that was opened before edits were listed for owners.
+// Lots take their ids and revisions from it, so none is ever used twice. `has_all_amendments` is
+// set at opening, so it's false for a petition that was opened before edits were listed for owners.
 pub data Petition {
   terms: Terms,
   lots: List<Lot> = [],
@@ -147,7 +147,8 @@ pub fn Petition.remove_lot(edit self, position: Size) {
   @revision += 1
 }
 
-// Puts a lot just before another, or else at the end of the road. Returns its old and new positions.
+// Puts a lot just before another, or else at the end of the road. Returns its old and new
+// positions.
 pub fn Petition.move_lot(edit self, lot_id: Int, before_id: Int?) -> (Size, Size) {
   from = @position_of(lot_id)
   if before_id == lot_id { return (from, from) }

@@ -6,6 +6,7 @@ import ./access
 import ./amendment
 import ./changes
 import ./history { describe_terms }
+import ./overlaps
 import ./petition { Closure, Petition, Reason, Stage, Terms }
 import ./state { State }
 
@@ -59,6 +60,7 @@ export mutation open(
     fail calls.invalid("Nobody could sign yet. List a lot with its owner's email address first.")
   }
 
+  overlaps.check_free(db, id, saved, saved.lots.map(lot => copy lot.details))
   saved.stage = :open
   saved.has_all_amendments = true
   changes.save(edit db, edit tx, id, saved, "Opened the petition: {describe_terms(saved.terms)}")

@@ -20,8 +20,8 @@ pub const quarry_terms = Terms {
 pub fn new_clerk(name: Str = "clerk") -> TestClient { invited(name, :clerk).0 }
 
 // Returns the id of a petition that's open for signatures.
-pub fn opened(clerk: TestClient, owners: [(Str, Frontage)]) -> Text {
-  id = drafted(clerk, owners)
+pub fn opened(clerk: TestClient, owners: [(Str, Frontage)], road: Str = "Quarry Road") -> Text {
+  id = drafted(clerk, owners, road)
   clerk.send(Server.petitions.open(id, seen_revision(clerk, id)))
   id
 }

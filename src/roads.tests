@@ -9,7 +9,8 @@ import ./petitions { new_clerk, opened }
 test "an owner sees only their own roads, whatever the case of their address" with scenarios {
   play(() => {
     (clerk, ann) = (new_clerk(), joined("Ann"))
-    (theirs, other) = (opened(clerk, [("aNN", 100), ("ann", 50)]), opened(clerk, [("bo", 100)]))
+    theirs = opened(clerk, [("aNN", 100), ("ann", 50)])
+    other = opened(clerk, [("bo", 100)], road: "Mill Lane")
     expect ann.send(Server.roads.list()).map(road => road.id) == [copy theirs]
     expect ann.send(Server.roads.one(other)) fails e and e.kind is :not_found
     expect clerk.send(Server.roads.list()).map(road => road.id) == [other, theirs]
@@ -19,7 +20,7 @@ test "an owner sees only their own roads, whatever the case of their address" wi
 test "an owner's roads are listed newest first, whichever changed last" with scenarios {
   play(() => {
     (clerk, ann) = (new_clerk(), joined("ann"))
-    ids = List.filled_by(3, _ => opened(clerk, [("ann", 100)]))
+    ids = List.filled_by(3, i => opened(clerk, [("ann", 100)], road: "Route {i}"))
     correct_lot(clerk, ids[1], 0, lot_of("ann", 1, 90))
     expect ann.send(Server.roads.list()).map(road => road.id) == ids.reversed()
   })

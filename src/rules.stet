@@ -1,7 +1,9 @@
 // What each rule in `State.rules` means. Each function says whether one change keeps its rule.
 import server/private_rows
 import server/saved_state { Tx }
+import ../share/stretch { Stretch }
 import ./answer { Answer }
+import ./overlaps
 import ./petition { address_key, email_key, Petition }
 import ./roles { Role }
 import ./state { State }
@@ -176,19 +178,35 @@ pub fn never_short(before: State, after: State) -> Bool {
   })
 }
 
-// This goes through every petition, so that it doesn't depend on the index of roads.
 pub fn never_charged_twice(before: State, after: State) -> Bool {
   after.petitions.all_changes(before.petitions, (id, _, now) => {
     later = now else return true
-    keys = later.charged_keys()
-    if keys.is_empty() { return true }
-    keys.all(key => keys.count(other => other == key) == 1)
-      and after.petitions.all().to_list().all(((other_id, other)) => {
-        other_id == id
-          or other.road_key() != later.road_key()
-          or other.charged_keys().all(key => not keys.has(key))
-      })
+    :certified(certificate) = later.stage else return true
+    charges_once(after, id, later, certificate.stretch)
   })
+}
+
+// This goes through every petition, so that it doesn't depend on the index of roads.
+fn charges_once(db: State, id: Str, saved: Petition, found: Stretch) -> Bool {
+  claim result == overlaps.is_charged_once(db, id, saved, found)
+
+  (road, keys) = (saved.road_key(), saved.keys_in(found))
+  if keys.any(key => keys.count(other => other == key) != 1) { return false }
+  everything = db.petitions.all().to_list()
+  for done, (other_id, other) in everything {
+    invariant every earlier in everything[..done] {
+      if earlier.0 != id and earlier.1.road_key() == road {
+        every key in keys { not earlier.1.charged_keys().has(key) }
+      }
+    }
+
+    if other_id == id or other.road_key() != road { continue }
+    prove overlaps.other_on_road(db, id, saved, other_id) == other
+    charged = other.charged_keys()
+    if keys.any(key => charged.has(key)) { return false }
+  }
+
+  true
 }
 
 // ## History

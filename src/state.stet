@@ -24,8 +24,9 @@ pub fn Account.new(name: UserName, email: Str) -> Account {
 
 pub data Event { at: Moment, user_id: Text, what: Text }
 
-// `owner` finds the petitions that list a lot under an email address.
-pub data PetitionIndexes { owner: store.Index<Text> }
+// `owner` finds the petitions that list a lot under an email address, and `road` those with a
+// `road_key`.
+pub data PetitionIndexes { owner: store.Index<Text>, road: store.Index<Text> }
 
 pub PetitionIndexes is store.Indexes<Text, Petition> {
   fn add_keys(edit self, _id: Text, saved: Petition) {
@@ -33,6 +34,11 @@ pub PetitionIndexes is store.Indexes<Text, Petition> {
       if lot.owner_email() is some(email) { @owner.has(email) }
     }
 
+    claim every key: Text {
+      @road.has(key) == ((old @road).has(key) or key == saved.road_key())
+    }
+
+    @road.add(saved.road_key())
     emails = saved.owner_emails()
     for email in emails {
       invariant every key in emails { _rest.has(key) or @owner.has(key) }

@@ -1,0 +1,64 @@
+// Keeps a lot from being in two petitions for the same road, and so from being charged twice.
+import calls
+import ../share/stretch { Stretch }
+import ./petition { address_key, Lot, LotDetails, Petition }
+import ./state { State }
+
+// Refuses the first of these lots that's in another open petition or a certified stretch.
+pub fn check_free(db: State, id: Str, saved: Petition, listed: [LotDetails], field: Str? = none) {
+  for (_, other) in others_on_road(db, id, saved) {
+    (keys, place) = if other.stage is :open {
+      (other.lots.map(lot => lot.key()), "another open petition for")
+    } else {
+      (other.charged_keys(), "a certified stretch of")
+    }
+
+    if listed.first_where(details => keys.has(address_key(details.address))) is some(taken) {
+      fail calls.invalid("{taken.address.trim()} is already in {place} this road.", field: field)
+    }
+  }
+}
+
+// Older data may list a lot twice, in one petition or in two.
+pub fn charged_twice(db: State, id: Str, saved: Petition, found: Stretch) -> Lot? {
+  claim (result is none) == is_charged_once(db, id, saved, found)
+
+  keys = saved.keys_in(found)
+  charged = others_on_road(db, id, saved).map(((_, other)) => other.charged_keys())
+  position = try keys.find_where(key => {
+    keys.count(other => other == key) != 1 or charged.any(theirs => theirs.has(key))
+  })
+
+  copy saved.lots[found.from + position]
+}
+
+// Whether this stretch has each of its lots once, and no other petition has charged any of them.
+pub spec fn is_charged_once(db: State, id: Str, saved: Petition, found: Stretch) -> Bool {
+  keys = saved.keys_in(found)
+  (every key in keys { keys.count(other => other == key) == 1 }) and every other_id: Text {
+    if other_on_road(db, id, saved, other_id) is some(other) {
+      every key in keys { not other.charged_keys().has(key) }
+    }
+  }
+}
+
+pub spec fn other_on_road(db: State, id: Str, saved: Petition, other_id: Str) -> Petition? {
+  other = try db.petitions.row(other_id)
+  if other_id != id and other.road_key() == saved.road_key() { other } else { none }
+}
+
+fn others_on_road(db: State, id: Str, saved: Petition) -> List<(Text, Petition)> {
+  claim every listed in result { other_on_road(db, id, saved, listed.0) == listed.1 }
+  claim every other_id: Text {
+    if other_on_road(db, id, saved, other_id) is some(other) { result.has((other_id, other)) }
+  }
+
+  on_road = db.petitions.all_with_key(it => it.road, saved.road_key()).to_list()
+  prove every other_id: Text {
+    if other_on_road(db, id, saved, other_id) is not none {
+      db.petitions.rows_with(it => it.road, saved.road_key()).has(other_id)
+    }
+  }
+
+  on_road.filter(((other_id, _)) => other_id != id)
+}
