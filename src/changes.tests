@@ -7,6 +7,7 @@ import ./account { joined, signed_in }
 import ./amendments { SinceOpening }
 import ./answers { Ballot, Choice }
 import ./certifying { Proposal }
+import ./disabling { set_disabled }
 import ./elm_road { open_draft }
 import ./lots { correct_lot, drafted, lot_of }
 import ./main { play }
@@ -30,6 +31,7 @@ type Step =
   | remove(Pick)
   | set_terms(is_dear: Bool, has_note: Bool)
   | try_locked_terms(Pick)
+  | disable_for_a_while(is_ann: Bool)
   | crash
 
 // ## The model
@@ -68,7 +70,7 @@ fn ModelLot.standing(self, viewer: Person) -> Standing {
 
 fn ModelLot.details(self) -> LotDetails { lot_of(@owner.name, @number, Frontage(@feet)) }
 
-// `edits` counts the clerk's changes, and `answers` the owners'. `mail` has who should be mailed
+// `edits` counts the clerk's changes, and `answers` those to the answers. `mail` has who should be mailed
 // for the latest step, and some words that their mail should have.
 data Model {
   lots: List<ModelLot>,
@@ -179,6 +181,7 @@ fn Run.take_step(edit self, step: Step) {
       if pick < 3 { terms.road = "Oak Road" } else { terms.required_share = Share(11 * pick) }
       expect edit_terms(clerk, @id, terms) fails e and e.kind is :invalid
     }
+    :disable_for_a_while(is_ann) => @disable_for_a_while(if is_ann { :ann } else { :bo })
     :crash => {
       kill()
       start([])
@@ -238,6 +241,19 @@ fn Run.set_terms(edit self, cost: Int, has_note: Bool) {
   }
 
   for owner in Set.of(@model.lots.map(lot => lot.owner)) { @model.mail.push((owner, words)) }
+}
+
+fn Run.disable_for_a_while(edit self, owner: Person) {
+  for is_disabled in [true, false] { set_disabled(@client(:admin), owner.name, is_disabled) }
+  @clients[Int(owner)] = signed_in(owner.name)
+  signatures = @model.lots.count(lot => lot.owner == owner and lot.is_signed())
+  if signatures > 0 { @model.mail.push((owner, "Your account has been disabled")) }
+  @model.answers += signatures
+  for edit lot in @model.lots {
+    if lot.owner == owner and lot.is_signed() {
+      lot.answer = ModelAnswer { giver: owner, choice: :signed, is_current: false }
+    }
+  }
 }
 
 // Everyone checks their screen, and keeps what it offers.
@@ -419,5 +435,13 @@ test "nothing comes back when a lot is sold and bought back, or the cost is put 
   follow(60, [
     :sign_two(0), :take_back(1), :sell(0, :bo), :sell(2, :bo), :sell(0, :ann), :sell(1, :ann),
     :sign(3), :set_terms(true, false), :set_terms(false, true), :sign(0),
+  ])
+}
+
+test "disabling lapses only that account's signatures, and no edit brings them back"
+    with scenarios {
+  follow(60, [
+    :sign_two(0), :sign(1), :take_back(3), :disable_for_a_while(true), :move_to_end(0), :sign(1),
+    :set_terms(false, true), :disable_for_a_while(false), :sell(0, :ann), :sell(0, :bo),
   ])
 }

@@ -9,6 +9,7 @@ import ./roles { Role }
 import ./state { State }
 
 fn is_by_clerk(tx: Tx) -> Bool { tx.role >= Role.clerk.rank() }
+fn is_disabled(tx: Tx, user_id: Str) -> Bool { tx.members.get(user_id)?.disabled == true }
 
 // ## Accounts
 
@@ -175,6 +176,16 @@ pub fn never_short(before: State, after: State) -> Bool {
     later = now else return true
     :certified(certificate) = later.stage else return true
     was is some(earlier) and before.is_enough(id, earlier, certificate.stretch)
+  })
+}
+
+pub fn no_disabled_signers(before: State, after: State, tx: Tx) -> Bool {
+  after.petitions.all_changes(before.petitions, (id, _, now) => {
+    later = now else return true
+    later.stage is not :certified(_) or later.lots.all(lot => {
+      stored = after.answers.get((id, lot.id)) else return true
+      not after.is_signed(id, later, lot) or not is_disabled(tx, stored.owner)
+    })
   })
 }
 

@@ -1,5 +1,6 @@
 // These tests break each rule on purpose. The mutations never do, so nothing else
 // would notice if a rule were weakened or removed.
+import server/members
 import server/private_rows { Private }
 import ../share/measures
 import ../share/stretch { Stretch }
@@ -9,7 +10,7 @@ import ./history
 import ./lots { lot_of }
 import ./petition { Certificate, Closure, Lot, Petition, Terms }
 import ./petitions { quarry_terms }
-import ./state { Account, Event }
+import ./state { Account, database, Event }
 
 fn sample_state() -> State {
   var sample = State {}
@@ -230,6 +231,33 @@ test "only the longest stretch that qualifies is certified, and never one that's
   force_answer(edit db, "ann", 0, :withdrawn)
   expect clerk_breaks(db, saved => force_certificate(edit saved, 2, 150))
     == "a stretch that's short is never certified"
+}
+
+// Returns a clerk's Tx in which Ann is a member, and her id.
+fn tx_with_ann(is_disabled: Bool) -> (Tx, Text) {
+  var tx = saved_state.fake_tx("clerk", Moment.epoch(), Role.clerk.rank())
+  ann = members.add_account(edit tx, "ann", members.no_password(), database)
+  if is_disabled {
+    members.disable(edit tx, ann.id, members.allowed_by_app(), database)
+  }
+
+  (tx, copy ann.id)
+}
+
+test "a disabled account's signature is never certified" {
+  is_disabled = each(true, false)
+  var (tx, ann_id) = tx_with_ann(is_disabled), before = sample_state()
+  force_answer(edit before, ann_id, 0)
+  var after = copy before
+  _ = after.petitions.update("quarry", saved => force_certificate(edit saved, 2, 150))
+  history.record(edit after, tx, "quarry", "Something")
+  saved_state.run_rules(before, after, edit tx)
+  broken = tx.broken_rule.map(rule => Text("{rule.text()}"))
+  if is_disabled {
+    expect broken == "a disabled account's signature is never certified"
+  } else {
+    expect broken is none
+  }
 }
 
 test "no certification charges a lot twice for the same road" {

@@ -88,6 +88,8 @@ pub State is saved_state.Stored {
     has_real_emails = rules.emails_are_real(before, after, tx)
     tx.guard_rule("an account has the address that it signs in with", has_real_emails)
     tx.guard_rule("no lot is listed twice", rules.no_repeated_lots(before, after))
+    has_able_signers = rules.no_disabled_signers(before, after, tx)
+    tx.guard_rule("a disabled account's signature is never certified", has_able_signers)
 
     // The rest are checked in the same way, and it's also proved that no mutation can break them.
     is_own_name = rules.only_own_name(before, after, tx)
