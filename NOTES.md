@@ -8,7 +8,6 @@
 4. **Does a road have two sides?** The brief has one list in order, so the app has one row of lots. A clerk with lots on both sides lists them in the order that they're passed.
 5. **Is a share ever an exact fraction?** It's a percentage with two decimals, so two thirds has to be entered as 66.66 or 66.67.
 6. **Who speaks for a lot with several owners?** Whoever has the one email address that the clerk lists for it.
-11. **Does a disabled account's signature count?** Yes, though its owner can't withdraw it. Instead, it could lapse.
 12. **Should owners be invited at all?** Clerks can invite them. One who lets the invitation expire, after a week, can't join or answer until a clerk deletes it or invites them again. Instead, invitations could be for clerks only.
 13. **How often may an owner change their answer?** The brief sets no limit. Ours is 50, since every answer is kept for good.
 
@@ -33,6 +32,7 @@ Signing:
 - While it's open, an owner's answer or withdrawal is accepted, unless their lot, its charge or its answer has changed since their screen was drawn, or the next rule stops it.
 - After 50 answers for a lot, its owner can only withdraw, until the clerk corrects the lot or changes the cost.
 - A signature counts only for the lot and the charge that its owner saw. If the lot is corrected or the cost per foot changes, it lapses, and changing them back doesn't revive it.
+- A disabled account's signature never counts toward a new certificate. Disabling lapses its signatures on open petitions for good, records that in the history, and mails the owner.
 - Silence, a decline, a withdrawal and a lapsed signature all count as no.
 
 The stretch:
@@ -67,4 +67,5 @@ The stretch:
 - A petition that was opened before that list was kept says that it may have had changes that aren't shown.
 - The certificate never shows who declined, even to a clerk.
 - Its CSV is meant for a spreadsheet. It begins with a byte-order mark, and a name or an address that would run as a formula gets a ' before it.
-- Only an admin can disable an account.
+- Only an admin can disable an account. Its owner gets one mail for each open petition that they'd signed. Once it's enabled they can sign again, within the same 50 answers.
+- When the server starts, it lapses any signature on an open petition whose account an earlier release disabled. That entry in the history has nobody's name.

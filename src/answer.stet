@@ -5,10 +5,18 @@ import ./petition { Lot, Petition }
 pub type Choice = signed | declined | withdrawn
 
 // `lot` and `charge` are what the owner was looking at when they chose. `count` is how many times
-// they've answered for that revision of the lot, including this time.
-pub data Answer { choice: Choice, lot: Lot, charge: Usd, at: Moment, count: Int = 1 }
+// they've answered for that revision of the lot, including this time. A signature `is_void` once
+// its account has been disabled.
+pub data Answer {
+  choice: Choice,
+  lot: Lot,
+  charge: Usd,
+  at: Moment,
+  count: Int = 1,
+  is_void: Bool = false,
+}
 
-// An answer lapses when its lot or its charge changes.
+// An answer also lapses when its lot or its charge changes.
 pub fn Answer.is_current(self, saved: Petition, lot: Lot) -> Bool {
-  @lot == lot and @charge == saved.charge_for(lot)
+  not @is_void and @lot == lot and @charge == saved.charge_for(lot)
 }

@@ -1,6 +1,6 @@
 // How a clerk certifies a stretch.
 import calls { Seen }
-import server/backend { Staff, Tx }
+import server/backend { Staff, Tx, User }
 import ../share/measures { feet, Feet }
 import ../share/stretch { needed, Parcel, Stretch }
 import ./access
@@ -31,7 +31,7 @@ export mutation certify(clerk: Staff, edit db: State, edit tx: Tx, id: Text, see
   }
 
   var saved = access.petition_to_change(db, clerk, id)
-  check_proposal(db, id, saved, seen.value)
+  check_proposal(db, clerk, id, saved, seen.value)
   name = account.name_of(db, tx.user_id)
   saved.stage = :certified(Certificate { stretch: seen.value.stretch, clerk: name, at: tx.now })
   changes.save(edit db, edit tx, id, saved, describe(seen.value.stretch))
@@ -41,7 +41,7 @@ fn describe(found: Stretch) -> Text {
   "Certified {feet(found.frontage)}, {found.lot_numbers().lower_ascii()}, with {feet(found.signed)} signed"
 }
 
-fn check_proposal(db: State, id: Str, saved: Petition, seen: Proposal) {
+fn check_proposal(db: State, clerk: Staff, id: Str, saved: Petition, seen: Proposal) {
   claim succeeds
     == (saved.stage is :open
       and seen.revision == saved.revision
@@ -54,7 +54,7 @@ fn check_proposal(db: State, id: Str, saved: Petition, seen: Proposal) {
   }
 
   if db.longest_stretch(id, saved) != seen.stretch {
-    fail refusal(what_changed(db, id, saved, seen.stretch))
+    fail refusal(what_changed(db, clerk, id, saved, seen.stretch))
   }
 
   if overlaps.charged_twice(db, id, saved, seen.stretch) is some(lot) {
@@ -62,16 +62,22 @@ fn check_proposal(db: State, id: Str, saved: Petition, seen: Proposal) {
   }
 }
 
-fn what_changed(db: State, id: Str, saved: Petition, seen: Stretch) -> Text {
+fn what_changed(db: State, clerk: Staff, id: Str, saved: Petition, seen: Stretch) -> Text {
   if seen.to > saved.lots.size { return "That stretch isn't on this road." }
   parcels = db.parcels(id, saved)[seen.from..seen.to]
   signed = total_frontage(parcels.filter(parcel => parcel.is_signed))
   least = needed(total_frontage(parcels), saved.terms.required_share)
+  has_void = saved.lots[seen.from..seen.to].any(lot => {
+    access.answer(db, User.of_staff(clerk), id, lot.id)?.is_void == true
+  })
+
   if signed >= least {
-    return "An owner has just changed their answer. Please look again."
+    also = if has_void { ", or their account has been disabled" } else { "" }
+    return "An owner has just changed their answer{also}. Please look again."
   }
 
-  "A withdrawal has left that stretch short: it has {feet(signed)} signed, and needs {feet(least)}."
+  cause = if has_void { "A withdrawal or a disabled account" } else { "A withdrawal" }
+  "{cause} has left that stretch short: it has {feet(signed)} signed, and needs {feet(least)}."
 }
 
 fn total_frontage(parcels: [Parcel]) -> Feet { parcels.sum(parcel => Feet(0) + parcel.frontage) }

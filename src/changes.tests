@@ -70,8 +70,8 @@ fn ModelLot.standing(self, viewer: Person) -> Standing {
 
 fn ModelLot.details(self) -> LotDetails { lot_of(@owner.name, @number, Frontage(@feet)) }
 
-// `edits` counts the clerk's changes, and `answers` those to the answers. `mail` has who should be mailed
-// for the latest step, and some words that their mail should have.
+// `edits` counts the clerk's changes, and `answers` those to the answers. `mail` has who should be
+// mailed for the latest step, and some words that their mail should have.
 data Model {
   lots: List<ModelLot>,
   added: Int,

@@ -1,7 +1,7 @@
 import calls { Seen }
 import tasks
 import test_tabs { css }
-import server/scenarios { TestClient, checkpoint, kill, start }
+import server/scenarios { Checkpoint, TestClient, kill, start }
 import ../share/stretch { Stretch }
 import ./account { joined, signed_in }
 import ./answers { ballot_of, choose, standings }
@@ -104,7 +104,7 @@ test "a signature that races the disabling of its account doesn't count" with sc
 
 test "an account that an earlier release disabled loses its signature, once" with scenarios {
   play_on_older_data(() => {
-    since = checkpoint()
+    since = Checkpoint {}  // This is from before the server started.
     admin = returning("admin")
     id = id_of_road(admin, "Oak Road")
     expect standings(admin, id) == [:lapsed]

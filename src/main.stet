@@ -13,6 +13,7 @@ import server/http
 import server/private_rows
 import server/saved_state
 import ./access
+import ./disabling
 import ./offers
 import ./people
 import ./privacy
@@ -25,7 +26,9 @@ claim never uses private_rows.read_as except [
   access.answer,
   access.events,
   state.State.is_signed,
+  state.State.void_answer,
   rules.only_own_lots,
+  rules.is_voided,
 ]
 
 fn main() {
@@ -38,6 +41,7 @@ fn main() {
     // After a deploy, a returning visitor then downloads only what has changed in the scripts.
     earlier_pages.remember(edit page, database.upload_folder().path)
     people.add_first_admin()
+    disabling.lapse_older_signatures()
 
     // Up to four cores serve requests. They share what's provided above, and each has its own
     // copy of anything that's created inside this call (stet doc SERVICE.cores).

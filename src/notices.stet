@@ -15,7 +15,13 @@ data Notice { petition_id: Text, email: Text, topic: Topic = :progress }
 
 // `progress` asks for an answer, or gives the result. A Loss is for someone who may no longer be
 // able to see the petition.
-type Topic = progress | new_note | new_cost_and_note | lot_removed(Loss) | email_replaced(Loss)
+type Topic =
+  | progress
+  | new_note
+  | new_cost_and_note
+  | lot_removed(Loss)
+  | email_replaced(Loss)
+  | disabled(addresses: List<Text>)
 
 // `address` is the lot's, as its owner knew it.
 data Loss { address: Text, clerk: Text }
@@ -53,6 +59,11 @@ pub fn queue(edit tx: Tx, id: Str, earlier: Petition, later: Petition, clerk: St
     topic: Topic = if kept is none { :lot_removed(loss) } else { :email_replaced(loss) }
     Notices {}.add(edit tx, id, Notice { petition_id: id, email, topic })
   }
+}
+
+// `addresses` are those of the lots whose signatures lapsed when the account was disabled.
+pub fn queue_lapse(edit tx: Tx, id: Str, email: Str, addresses: List<Text>) {
+  Notices {}.add(edit tx, id, Notice { petition_id: id, email, topic: :disabled(addresses) })
 }
 
 // An owner who isn't told can be charged unasked, and a relay may word a full mailbox or a sending
@@ -109,6 +120,10 @@ fn letter(saved: Petition, notice: Notice, link: Href) -> (Text, Text)? {
     :email_replaced(loss) => (
       "Your email address was taken off a lot: paving {road}",
       "The clerk, {loss.clerk}, has taken your email address off {loss.address} in the petition to pave {road}. You can no longer answer for that lot, and it can still be charged. {if_wrong}",
+    )
+    :disabled(addresses) => (
+      "Your signature has lapsed: paving {road}",
+      "Your account has been disabled, so your signature on the petition to pave {road} has lapsed for {addresses.join("; ")}. That counts as no, and a lot can still be charged. If your account is enabled while the petition is open, you can sign again. {if_wrong}",
     )
   }
 }

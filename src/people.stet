@@ -11,6 +11,7 @@ import server/password_reset
 import ./account
 import ./account { UserName }
 import ./account_mail
+import ./disabling
 import ./roles
 import ./roles { Role }
 import ./state { Account, database, State }
@@ -85,10 +86,10 @@ export mutation set_role(staff: Staff, edit _db: State, edit tx: Tx, id: Text, r
 }
 
 // For someone who has left. They're signed out and can't sign in, and their rows stay. Only an
-// admin may do this, so that a clerk can't keep an owner from withdrawing.
+// admin may do this, so that a clerk can't lapse an owner's signatures.
 export mutation set_disabled(
   staff: Staff,
-  edit _db: State,
+  edit db: State,
   edit tx: Tx,
   id: Text,
   is_disabled: Bool,
@@ -96,6 +97,7 @@ export mutation set_disabled(
   roles.check_at_least(staff.role, :admin)
   if is_disabled {
     members.disable(edit tx, id, members.as_staff(staff), database)
+    disabling.lapse_signatures(edit db, edit tx, id)
   } else {
     members.enable(edit tx, id, members.as_staff(staff), database)
   }

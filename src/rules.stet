@@ -1,5 +1,5 @@
 // What each rule in `State.rules` means. Each function says whether one change keeps its rule.
-import server/private_rows
+import server/private_rows { Private }
 import server/saved_state { Tx }
 import ../share/stretch { Stretch }
 import ./answer { Answer }
@@ -102,12 +102,29 @@ pub fn clerks_gain_no_lots(before: State, after: State, tx: Tx) -> Bool {
 
 // ## Answers
 
+// All that anyone else can do is to void an answer, which the next rule limits.
 pub fn only_own_lots(before: State, after: State, tx: Tx) -> Bool {
-  after.answers.all_changes(before.answers, ((id, lot_id), _, now) => {
+  after.answers.all_changes(before.answers, ((id, lot_id), was, now) => {
     stored = now else return false
-    given = stored.read(private_rows.read_as(tx.user_id)) else return false
-    given.lot.id == lot_id and is_for_own_lot(before, tx.user_id, id, given)
+    if stored.read(private_rows.read_as(tx.user_id)) is some(given) and not given.is_void {
+      return given.lot.id == lot_id and is_for_own_lot(before, tx.user_id, id, given)
+    }
+
+    was is some(earlier) and is_voided(earlier, stored)
   })
+}
+
+pub fn only_disabled_are_voided(before: State, after: State, tx: Tx) -> Bool {
+  after.answers.all_changes(before.answers, (_, was, now) => {
+    (some(earlier), some(later)) = (was, now) else return true
+    not is_voided(earlier, later) or is_disabled(tx, later.owner)
+  })
+}
+
+pub fn is_voided(was: Private<Answer>, now: Private<Answer>) -> Bool {
+  reader = private_rows.read_as(now.owner)
+  (some(earlier), some(later)) = (was.read(reader), now.read(reader)) else return false
+  later == Answer { ..earlier, is_void: true }
 }
 
 // The answer also has to be for the lot and the charge as they really are.

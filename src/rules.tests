@@ -1,7 +1,6 @@
 // These tests break each rule on purpose. The mutations never do, so nothing else
 // would notice if a rule were weakened or removed.
 import server/members
-import server/private_rows { Private }
 import ../share/measures
 import ../share/stretch { Stretch }
 import ./amendment { Amendment, Change }
@@ -257,6 +256,24 @@ test "a disabled account's signature is never certified" {
     expect broken == "a disabled account's signature is never certified"
   } else {
     expect broken is none
+  }
+}
+
+test "all that anyone else can do to an answer is to void it, once its account is disabled" {
+  (is_disabled, edited) = (each(true, false), each("voided", "revived", "declined"))
+  var (tx, ann_id) = tx_with_ann(is_disabled), before = sample_state()
+  force_answer(edit before, ann_id, 0)
+  if edited == "revived" { _ = before.void_answer("quarry", 1, ann_id) }
+  var after = copy before
+  force_answer(edit after, ann_id, 0, if edited == "declined" { :declined } else { :signed })
+  if edited != "revived" { _ = after.void_answer("quarry", 1, ann_id) }
+  history.record(edit after, tx, "quarry", "Something")
+  saved_state.run_rules(before, after, edit tx)
+  broken = tx.broken_rule.map(rule => Text("{rule.text()}"))
+  match (edited, is_disabled) {
+    ("voided", true) => expect broken is none
+    ("voided", false) => expect broken == "only a disabled account's signature is voided"
+    else => expect broken == "owners answer only for their own lots"
   }
 }
 

@@ -90,6 +90,8 @@ pub State is saved_state.Stored {
     tx.guard_rule("no lot is listed twice", rules.no_repeated_lots(before, after))
     has_able_signers = rules.no_disabled_signers(before, after, tx)
     tx.guard_rule("a disabled account's signature is never certified", has_able_signers)
+    is_rightly_void = rules.only_disabled_are_voided(before, after, tx)
+    tx.guard_rule("only a disabled account's signature is voided", is_rightly_void)
 
     // The rest are checked in the same way, and it's also proved that no mutation can break them.
     is_own_name = rules.only_own_name(before, after, tx)
@@ -186,12 +188,21 @@ pub fn State.is_signed(self, id: Str, saved: Petition, lot: Lot) -> Bool {
     == (@answers.row((id, lot.id)) is some(stored)
       and stored.read(private_rows.read_as(stored.owner)) is some(given)
       and given.choice == :signed
+      and not given.is_void
       and given.lot == lot
       and given.charge == saved.charge_for(lot))
 
   stored = @answers.get((id, lot.id)) else return false
   given = stored.read(private_rows.read_as(stored.owner)) else return false
   given.choice is :signed and given.is_current(saved, lot)
+}
+
+// Returns false if this user has no answer for the lot.
+pub fn State.void_answer(edit self, id: Str, lot_id: Int, user_id: Str) -> Bool {
+  stored = @answers.get((id, lot_id)) else return false
+  given = stored.read(private_rows.read_as(user_id)) else return false
+  @answers.put((id, lot_id), Private(user_id, Answer { ..given, is_void: true }))
+  true
 }
 
 pub fn State.parcels(self, id: Str, saved: Petition) -> List<Parcel> {

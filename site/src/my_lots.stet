@@ -24,7 +24,7 @@ view MyLot(road: Road, lot: RoadLot, position: Size) {
       </div>
       if lot.standing is :lapsed and lot.ballot is not none {
         <p class="alert warning">
-          "The clerk changed this lot or the cost after you signed, so your signature no longer counts."
+          "After you signed, the clerk changed this lot or the cost, or your account was disabled, so your signature no longer counts."
         </p>
       }
       <p class="outlook">{outlook(road, position)}</p>

@@ -38,6 +38,11 @@ view PeopleScreen() at "/people" in Shell {
       }
     }
   </DataTable>
+  if @is_admin {
+    <p class="muted">
+      "Disabling an account lapses its signatures on open petitions. Enabling it doesn't bring them back."
+    </p>
+  }
   if @is_inviting {
     <InviteDialog is_admin={@is_admin} on.close={@is_inviting = false}/>
   }
