@@ -1,7 +1,8 @@
-import test_tabs { open_tab }
+import test_tabs { css, open_tab }
 import server/scenarios { TestClient, anonymous, checkpoint }
-import ./account { mailed_code, signed_in }
+import ./account { joined, mailed_code, signed_in }
 import ./main { play }
+import ./older_data { play_on_older_data, returning }
 import ./people
 import ./reset
 import ./roles { Role }
@@ -57,5 +58,37 @@ test "an admin can disable another, even the first, but not themselves" with sce
     ann.send(Server.people.set_disabled(id_of(ann, "admin"), true))
     expect first.send(Server.people.list()) fails e and e.kind is :signed_out
     expect ann.send(Server.people.set_disabled(ann_id, true)) fails e and e.kind is :forbidden
+  })
+}
+
+test "nobody can invite an owner, who joins by a mailed code instead" with scenarios {
+  play(() => {
+    ((clerk, _), admin) = (invited("clerk", :clerk), signed_in("admin"))
+    inviting = Server.people.invite("Ann", "ann@example.com", :owner)
+    expect clerk.send(inviting) fails e and e.kind is :forbidden
+    expect admin.send(inviting) fails e and e.message.starts_with("Owners aren't invited.")
+    expect joined("ann").send(Server.account.my_name()) == "ann"
+  })
+}
+
+test "the page only offers an admin to invite clerks and admins" with scenarios, test_tabs {
+  play(() => {
+    expect not invited("clerk", :clerk).0.open_tab("/people").is_visible("Invite someone")
+    office = signed_in("admin").open_tab("/people")
+    office.click("Invite someone")
+    expect office.texts(css("dialog option")) == ["clerk", "admin"]
+    office.type("Their name", "ann")
+    office.type("Their email", "ann@example.com")
+    office.click("Invite")
+    expect office.is_visible("Make ann@example.com admin")
+    expect not office.is_visible("Make ann@example.com owner")
+  })
+}
+
+test "a clerk deletes an owner's old invitation, and they can then join" with scenarios, test_tabs {
+  play_on_older_data(() => {
+    _ = returning("admin")
+    invited("clerk", :clerk).0.open_tab("/people").click("Delete bo@example.com")
+    expect joined("bo").send(Server.account.my_name()) == "bo"
   })
 }
