@@ -92,3 +92,28 @@ test "a clerk deletes an owner's old invitation, and they can then join" with sc
     expect joined("bo").send(Server.account.my_name()) == "bo"
   })
 }
+
+type StaffCall = invite(Role) | set_role(Role) | withdraw
+
+test "whatever staff do to an address, it's invited as staff or else it can join" (
+  steps: [(Bool, StaffCall); 4],
+) with scenarios {
+  set_time_limit(2m)
+  play(() => {
+    ((clerk, _), admin) = (invited("clerk", :clerk), signed_in("admin"))
+    var ann: Person? = none
+    for (is_by_admin, step) in steps {
+      id: Text = ann?.id else ""
+      _ = (if is_by_admin { admin } else { clerk }).post_call(match step {
+        :invite(role) => Server.people.invite("Ann", "ann@example.com", role)
+        :set_role(role) => Server.people.set_role(id, role)
+        :withdraw => Server.people.withdraw(id)
+      })
+
+      ann = copy admin.send(Server.people.list()).first_where(it => it.email == "ann@example.com")
+      expect ann?.role != :owner
+    }
+
+    if ann is none { _ = joined("ann") }
+  })
+}
