@@ -8,7 +8,6 @@
 4. **Does a road have two sides?** The brief has one list in order, so the app has one row of lots. A clerk with lots on both sides lists them in the order that they're passed.
 5. **Is a share ever an exact fraction?** It's a percentage with two decimals, so two thirds has to be entered as 66.66 or 66.67.
 6. **Who speaks for a lot with several owners?** Whoever has the one email address that the clerk lists for it.
-12. **Should owners be invited at all?** Clerks can invite them. One who lets the invitation expire, after a week, can't join or answer until a clerk deletes it or invites them again. Instead, invitations could be for clerks only.
 13. **How often may an owner change their answer?** The brief sets no limit. Ours is 50, since every answer is kept for good.
 
 Settle 7 to 12 before a release, since each lets an owner be wronged with every proof still true.
@@ -67,5 +66,6 @@ The stretch:
 - A petition that was opened before that list was kept says that it may have had changes that aren't shown.
 - The certificate never shows who declined, even to a clerk.
 - Its CSV is meant for a spreadsheet. It begins with a byte-order mark, and a name or an address that would run as a formula gets a ' before it.
+- Owners aren't invited, and join by a mailed code. Only an admin invites, and only clerks and admins, so someone who hasn't accepted can't be made an owner either. An owner's old invitation still holds their address until a clerk deletes it.
 - Only an admin can disable an account. Its owner gets one mail for each open petition that they'd signed. Once it's enabled they can sign again, within the same 50 answers.
 - When the server starts, it lapses any signature on an open petition whose account an earlier release disabled. That entry in the history has nobody's name.

@@ -86,18 +86,25 @@ test "a neighbor can't tell what a lot's email address was changed to" with scen
 test "only a clerk can tell what a member's email address is" with scenarios {
   set_time_limit(5m)
   two_worlds.run(play, worlds => {
-    (admin, (bo, _)) = (signed_in("admin"), invited("bo"))
+    (admin, bo) = (signed_in("admin"), former_clerk("bo"))
     _ = worlds.secretly_either(
       owner: admin,
       outsiders: [bo, anonymous()],
-      () => admin.post_call(Server.people.invite("Ann", "ann@example.com", :owner)),
-      () => admin.post_call(Server.people.invite("Ann", "amy@example.com", :owner)),
+      () => admin.post_call(Server.people.invite("Ann", "ann@example.com", :clerk)),
+      () => admin.post_call(Server.people.invite("Ann", "amy@example.com", :clerk)),
     )
 
     id = opened(admin, [("bo", 100)])
     choose(bo, id, 0)
     try_clerks_calls([bo, anonymous()], admin, id)
   })
+}
+
+// Returns an owner who has set a password by a link, so that the tests have that call to try.
+fn former_clerk(name: Str) -> TestClient {
+  (client, id) = invited(name, :clerk)
+  signed_in("admin").send(Server.people.set_role(id, :owner))
+  client
 }
 
 // two_worlds can't make up arguments for these, so the scenes send them.
@@ -116,7 +123,7 @@ fn try_clerks_calls(outsiders: [TestClient], clerk: TestClient, id: Str) {
 
 // List what a lower role may use after `except`, so that a route that's added later is refused too.
 const only_for_admins = """
-  /_calls/people/* except /_calls/people/list /_calls/people/invite /_calls/people/withdraw
+  /_calls/people/* except /_calls/people/list /_calls/people/withdraw
   """
 
 // This is called for each of two users, on one server. If the test can't make an export work, it
@@ -132,6 +139,7 @@ fn set_up_users(name: Str) -> Customer {
   for is_to_certify in [false, true] {
     id = draft_for(clerk, name, if is_to_certify { "Lane" } else { "Street" })
     clerk.send(Server.petitions.open(id, seen_revision(clerk, id)))
+    clerk.send(Server.lots.add(id, lot_of(name, 3, 10)))
     choose(user, id, 0)
     if is_to_certify { clerk.send(certifying(clerk, id)) }
   }
@@ -150,10 +158,10 @@ fn set_up_users(name: Str) -> Customer {
 
 // The search replays parts of this, so it makes each call that's hard to get right by chance.
 fn set_up_search(name: Str) -> Customer {
-  ((owner, _), admin) = (invited(name), signed_in("admin"))
-  admin.send(Server.people.invite("Left", "left-{name}@example.com", :owner))
+  (owner, admin) = (former_clerk(name), signed_in("admin"))
+  admin.send(Server.people.invite("Left", "left-{name}@example.com", :clerk))
   left_id = id_of(admin, "left-{name}")
-  admin.send(Server.people.set_role(left_id, :clerk))
+  admin.send(Server.people.set_role(left_id, :admin))
   admin.send(Server.people.set_disabled(left_id, true))
   admin.send(Server.people.set_disabled(left_id, false))
   admin.send(Server.people.withdraw(left_id))

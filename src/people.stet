@@ -4,6 +4,7 @@
 //
 // Nothing here sets a password or an address, since whoever can do that can sign in as anyone, and
 // read what's private to them. People choose their own passwords, by a link that's mailed to them.
+import calls
 import fields
 import server/backend { After, Staff, Tx }
 import server/members
@@ -55,9 +56,9 @@ export query list(staff: Staff) -> List<Person> {
   })
 }
 
-// Adds a member, and mails them a link. Until they've used it, inviting them again sends a new one.
-// Checking the mail settings needs a port, which a transaction can't use. So this returns `After`,
-// and Invitation's `save` is the transaction.
+// Adds a clerk or an admin, and mails them a link. Until they've used it, inviting them again sends
+// a new one. Checking the mail settings needs a port, which a transaction can't use. So this
+// returns `After`, and Invitation's `save` is the transaction.
 export mutation invite(_: Staff, name: UserName, email: Text, role: Role) -> After<Invitation, ()> {
   account_mail.check_can_send()
   After(Invitation { name, email, role })
@@ -67,10 +68,18 @@ data Invitation { name: UserName, email: Text, role: Role }
 
 Invitation is backend.Change {
   fn save(self, staff: Staff, edit db: State, edit tx: Tx) {
-    if @role is not :owner { roles.check_at_least(staff.role, :admin) }
+    roles.check_at_least(staff.role, :admin)
+    check_may_be_invited(@role)
     member = password_reset.invite(edit tx, @email, members.as_staff(staff), database)
     members.set_role(edit tx, member.id, @role.rank(), members.as_staff(staff), database)
     db.accounts.put(member.id, Account(@name, member.name))
+  }
+}
+
+// An invitation holds its address even once it has expired, so an owner with one couldn't join.
+fn check_may_be_invited(role: Role) {
+  if role is :owner {
+    fail calls.invalid("Owners aren't invited. They create their own accounts, by a mailed code.")
   }
 }
 
@@ -82,6 +91,7 @@ export mutation withdraw(staff: Staff, edit db: State, edit tx: Tx, id: Text) {
 
 export mutation set_role(staff: Staff, edit _db: State, edit tx: Tx, id: Text, role: Role) {
   roles.check_at_least(staff.role, :admin)
+  if tx.members.get(id)?.invited == true { check_may_be_invited(role) }
   members.set_role(edit tx, id, role.rank(), members.as_staff(staff), database)
 }
 

@@ -8,7 +8,7 @@ import ./reset
 import ./roles { Role }
 
 // Returns someone whom the admin has invited, and their account's id.
-pub fn invited(name: Str, role: Role = :owner) -> (TestClient, Text) {
+pub fn invited(name: Str, role: Role) -> (TestClient, Text) {
   (admin, since) = (signed_in("admin"), checkpoint())
   admin.send(Server.people.invite(name, "{name}@example.com", role))
   anonymous().send(Server.reset.set_password(mailed_code(name, since), "a-password"))
@@ -43,7 +43,7 @@ test "an admin invites someone as a clerk, demotes them, and disables them"
 
 test "a clerk can't give a role, or disable anyone" with scenarios {
   play(() => {
-    ((ann, _), _, _) = (invited("ann", :clerk), invited("bo", :clerk), invited("di"))
+    ((ann, _), _, _) = (invited("ann", :clerk), invited("bo", :clerk), joined("di"))
     inviting = Server.people.invite("cy", "cy@example.com", :clerk)
     expect ann.send(inviting) fails e and e.kind is :forbidden
     for person in ann.send(Server.people.list()) {

@@ -27,7 +27,9 @@ view PeopleScreen() at "/people" in Shell {
         "Owners don't need an invitation. They join with the address that's listed for their lot."
       </p>
     </hgroup>
-    <button class="primary" on.click={@is_inviting = true}>"Invite someone"</button>
+    if @is_admin {
+      <button class="primary" on.click={@is_inviting = true}>"Invite someone"</button>
+    }
   </header>
   <DataTable table={@table} label="People">
     view cell(person, field) {
@@ -44,7 +46,7 @@ view PeopleScreen() at "/people" in Shell {
     </p>
   }
   if @is_inviting {
-    <InviteDialog is_admin={@is_admin} on.close={@is_inviting = false}/>
+    <InviteDialog on.close={@is_inviting = false}/>
   }
 }
 
@@ -60,6 +62,7 @@ view PersonButtons(person: Person, is_admin: Bool) {
   <div class="row">
     if is_admin {
       for role in Role.all.filter(it => it != person.role) key role {
+        if role is :owner and person.is_invited { continue }
         <button
           class="small"
           aria-label="Make {person.email} {role.name}"
@@ -89,7 +92,7 @@ view PersonButtons(person: Person, is_admin: Bool) {
   </div>
 }
 
-view InviteDialog(is_admin: Bool, on.close) {
+view InviteDialog(on.close) {
   <dialog.Dialog aria-label="Invite someone" on.close={on.close()}>
     <form
       on.submit={
@@ -103,14 +106,12 @@ view InviteDialog(is_admin: Bool, on.close) {
       <label>
         "Their role"
         <select name="role">
-          for role in Role.all.filter(it => is_admin or it is :owner) key role {
+          for role in Role.all.filter(it => it is not :owner) key role {
             <option value={role}>{role.name}</option>
           }
         </select>
       </label>
-      if is_admin {
-        <p class="muted">"An admin can demote or disable any other admin, including you."</p>
-      }
+      <p class="muted">"An admin can demote or disable any other admin, including you."</p>
       <footer>
         <button type="button" on.click={on.close()}>"Cancel"</button>
         <button class="primary">"Invite"</button>
