@@ -3,7 +3,7 @@ import server/scenarios { TestClient, becomes_true }
 import ../share/measures { CostPerFoot, Frontage }
 import ./account { join_by_form, joined }
 import ./answers { standings }
-import ./elm_road { elm_road, elm_terms }
+import ./elm_road { elm_road, elm_terms, open_draft }
 import ./lots { drafted, lot_of }
 import ./main { play }
 import ./notices { mail_to, quiet }
@@ -205,5 +205,22 @@ test "a clerk is warned that opening locks the share and the name, and can still
     tab.type("Note to owners (optional)", "Two lanes.")
     tab.click("Save")
     expect clerk.send(Server.roads.one(id)).terms == Terms { ..terms, description: "Two lanes." }
+  })
+}
+
+test "a new name that's typed as another clerk opens the petition is refused, and then forgotten"
+    with scenarios, test_tabs {
+  play(() => {
+    clerk = new_clerk()
+    id = drafted(clerk, [("ann", 100)])
+    tab = clerk.open_tab("/petitions/{id}")
+    tab.click("Edit terms")
+    tab.type("Road", "Oak Road")
+    open_draft(new_clerk("deputy"), id)
+    tab.click("Save")
+    expect tab.has_text(css("dialog"), "can't be changed once a petition is open")
+    tab.click("Cancel")
+    tab.click("Edit terms")
+    expect tab.value("Road") == "Quarry Road"
   })
 }

@@ -1,20 +1,29 @@
 #!/usr/bin/env python3
-"""Takes the largest petition through the built server, from pasting its lots to certifying it."""
+"""Takes the largest petitions through the built server, from pasting their lots to their end."""
 import json
 import os
+import re
 import subprocess
+import tempfile
 import time
 import urllib.error
 import urllib.request
 
 URL = os.environ["URL"]
 EMAIL, PASSWORD = "admin@example.com", "a-long-password"
-cookies = urllib.request.HTTPCookieProcessor()
-client = urllib.request.build_opener(urllib.request.ProxyHandler({}), cookies)
+TERMS = {"road": "R" * 80, "description": "d" * 2000, "cost_per_foot": 100000, "required_share": 50}
 slowest = 0
 
 
-def call(name, **arguments):
+def new_client():
+    cookies = urllib.request.HTTPCookieProcessor()
+    return urllib.request.build_opener(urllib.request.ProxyHandler({}), cookies)
+
+
+admin = new_client()
+
+
+def call(name, /, client=admin, **arguments):
     global slowest
     headers = {"content-type": "application/json", "origin": URL}
     request = urllib.request.Request(f"{URL}/_calls/{name}", json.dumps(arguments).encode(), headers)
@@ -30,18 +39,29 @@ def call(name, **arguments):
 def wait_for_server():
     for _ in range(300):
         try:
-            return client.open(f"{URL}/healthz", timeout=5)
+            return admin.open(f"{URL}/healthz", timeout=5)
         except OSError:
             time.sleep(0.1)
     raise SystemExit("the server didn't start")
 
 
+def wait_for_log(pattern):
+    for _ in range(300):
+        with open(log.name, errors="replace") as lines:
+            if found := re.search(pattern, lines.read()):
+                return found[1]
+        time.sleep(0.1)
+    raise SystemExit(f"the log never had {pattern}")
+
+
+def longest_lots(numbers, email):
+    return "\n".join(f"{number:080}\t{'é' * 100}\t{email}\t100,000" for number in numbers)
+
+
 def certify_longest_road():
     call("account/sign_in", email=EMAIL, password=PASSWORD)
-    terms = {"road": "R" * 80, "description": "d" * 2000, "cost_per_foot": 100000, "required_share": 50}
-    id = call("petitions/create", terms=terms)
-    lines = [f"{number:080}\t{'é' * 100}\t{EMAIL}\t100,000" for number in range(300)]
-    assert call("lots/paste", id=id, text="\n".join(lines)) == 300
+    id = call("petitions/create", terms=TERMS)
+    assert call("lots/paste", id=id, text=longest_lots(range(300), EMAIL)) == 300
     call("petitions/open", id=id, seen_revision=call("roads/one", id=id)["revision"])
 
     # The last 100 lots sign, and at 50% they carry the 100 before them.
@@ -53,11 +73,35 @@ def certify_longest_road():
     assert len(call("history/list", id=id)) == 102
 
 
-settings = {**os.environ, "ADMIN_EMAIL": EMAIL, "ADMIN_PASSWORD": PASSWORD}
-server = subprocess.Popen([os.environ["PROGRAM"]], env=settings)
+def lapse_longest_road():
+    """Edits a second petition for the same road, and then disables the owner of all its lots."""
+    owner, account = new_client(), {"name": "Ann", "email": "ann@example.com", "password": PASSWORD}
+    call("account/join", owner, code=None, **account)
+    call("account/join", owner, code=wait_for_log(r"mail: +(\w{4}-\w{4}-\w{4})"), **account)
+
+    id = call("petitions/create", terms=TERMS)
+    call("lots/paste", id=id, text=longest_lots([300], account["email"]))
+    call("petitions/open", id=id, seen_revision=call("roads/one", id=id)["revision"])
+    assert call("lots/paste", id=id, text=longest_lots(range(301, 600), account["email"])) == 299
+    for lot in call("roads/one", owner, id=id)["lots"]:
+        call("lots/move", id=id, lot_id=lot["id"], before_id=None)
+        call("answers/give", owner, seen=lot["ballot"], choice="signed")
+    listed = call("amendments/list", owner, id=id)["amendments"]
+    assert [len(edit["changes"]) for edit in listed] == [299] + [1] * 300
+
+    [ann] = [person for person in call("people/list") if person["name"] == "Ann"]
+    call("people/set_disabled", id=ann["id"], is_disabled=True)
+    assert [lot["standing"] for lot in call("roads/one", id=id)["lots"]] == ["lapsed"] * 300
+    wait_for_log("(Your signature has lapsed)")
+
+
+log = tempfile.NamedTemporaryFile()
+settings = {**os.environ, "ADMIN_EMAIL": EMAIL, "ADMIN_PASSWORD": PASSWORD, "SMTP": "log"}
+server = subprocess.Popen([os.environ["PROGRAM"]], env=settings, stderr=log)
 try:
     wait_for_server()
     certify_longest_road()
+    lapse_longest_road()
     print(f"The slowest call took {slowest:.2f} s.")
 finally:
     server.terminate()
