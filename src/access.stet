@@ -85,8 +85,20 @@ fn check_not_final(saved: Petition) {
   }
 }
 
-// A clerk who could put their own address on a lot could sign for it.
-pub fn check_may_list(db: State, tx: Tx, saved: Petition, details: LotDetails, field: Str) {
+// A clerk who could put their own address on a lot could sign for it. They may go on
+// `correcting` a lot that's theirs already, so long as it stays the same lot.
+pub fn check_may_list(
+  db: State,
+  tx: Tx,
+  saved: Petition,
+  details: LotDetails,
+  field: Str,
+  correcting: Lot? = none,
+) {
+  if correcting is some(lot) and db.is_owner(tx.user_id, lot) and lot.is_at(details.address) {
+    return
+  }
+
   email = details.email else return
   if saved.stage is :open and db.accounts.get(tx.user_id)?.email == email_key("{email}") {
     fail calls.invalid(

@@ -7,7 +7,7 @@ import ./changes
 import ./history { describe_lot }
 import ./overlaps
 import ./pasted_lots
-import ./petition { address_key, Lot, LotDetails }
+import ./petition { Lot, LotDetails }
 import ./state { State }
 
 export query list(clerk: Staff, db: State, id: Text) -> List<Lot> {
@@ -66,12 +66,8 @@ export mutation correct(
   details = change.over(was)
   if details == was { return details }
 
-  is_another_lot = address_key(details.address) != address_key(was.address)
-  if is_another_lot or not db.is_owner(tx.user_id, saved.lots[position]) {
-    access.check_may_list(db, tx, saved, details, "email")
-  }
-
-  if is_another_lot and saved.stage is :open {
+  access.check_may_list(db, tx, saved, details, "email", correcting: saved.lots[position])
+  if saved.stage is :open and not saved.lots[position].is_at(details.address) {
     overlaps.check_free(db, id, saved, [copy details], "address")
   }
 

@@ -33,18 +33,20 @@ pub fn charged_twice(db: State, id: Str, saved: Petition, found: Stretch) -> Lot
 }
 
 // Whether this stretch has each of its lots once, and no other petition has charged any of them.
+// This doesn't call `charged_keys` or `road_key`, so that it would notice a mistake in those.
 pub spec fn is_charged_once(db: State, id: Str, saved: Petition, found: Stretch) -> Bool {
   keys = saved.keys_in(found)
   (every key in keys { keys.count(other => other == key) == 1 }) and every other_id: Text {
-    if other_on_road(db, id, saved, other_id) is some(other) {
-      every key in keys { not other.charged_keys().has(key) }
+    if other_on_road(db, id, saved, other_id) is some(other) and other.stage is :certified(theirs) {
+      every key in keys { not other.keys_in(theirs.stretch).has(key) }
     }
   }
 }
 
 pub spec fn other_on_road(db: State, id: Str, saved: Petition, other_id: Str) -> Petition? {
   other = try db.petitions.row(other_id)
-  if other_id != id and other.road_key() == saved.road_key() { other } else { none }
+  is_same_road = address_key(other.terms.road) == address_key(saved.terms.road)
+  if other_id != id and is_same_road { other } else { none }
 }
 
 fn others_on_road(db: State, id: Str, saved: Petition) -> List<(Text, Petition)> {

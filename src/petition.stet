@@ -88,6 +88,7 @@ pub fn Petition.charge_for(self, lot: Lot) -> Usd {
 
 // Two lots are the same if they have the same key, and their roads do too.
 pub fn Lot.key(self) -> Text { address_key(@details.address) }
+pub fn Lot.is_at(self, address: Str) -> Bool { @key() == address_key(address) }
 pub fn Petition.road_key(self) -> Text { address_key(@terms.road) }
 
 pub fn Petition.keys_in(self, found: Stretch) -> List<Text> {
