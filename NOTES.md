@@ -2,15 +2,7 @@
 
 ## Open questions about the spec
 
-1. **Should a stretch run on past its last supporter?** The brief asks for the longest stretch that reaches the share, so ours does. If the supporters have frontage to spare, it takes in the lots beside them, and those owners are charged although they didn't sign. One signed lot also qualifies by itself, since the brief sets no least length.
-2. **Which of two equally long stretches wins?** The one with more signed frontage, and then the one nearer the start of the list.
-3. **What becomes of a signature when the charge changes?** It lapses, even if the charge goes down, and the owner is asked again.
-4. **Does a road have two sides?** The brief has one list in order, so the app has one row of lots. A clerk with lots on both sides lists them in the order that they're passed.
-5. **Is a share ever an exact fraction?** It's a percentage with two decimals, so two thirds has to be entered as 66.66 or 66.67.
-6. **Who speaks for a lot with several owners?** Whoever has the one email address that the clerk lists for it.
-13. **How often may an owner change their answer?** The brief sets no limit. Ours is 50, since every answer is kept for good.
-
-Settle 7 to 12 before a release, since each lets an owner be wronged with every proof still true.
+There are none.
 
 ## Rules that must always hold
 
@@ -30,7 +22,7 @@ Signing:
 - Owners answer only while the petition is open.
 - While it's open, an owner's answer or withdrawal is accepted, unless their lot, its charge or its answer has changed since their screen was drawn, or the next rule stops it.
 - After 50 answers for a lot, its owner can only withdraw, until the clerk corrects the lot or changes the cost.
-- A signature counts only for the lot and the charge that its owner saw. If the lot is corrected or the cost per foot changes, it lapses, and changing them back doesn't revive it.
+- A signature counts only for the lot and the charge that its owner saw. If the lot is corrected or the cost per foot changes, it lapses, even if the charge goes down, and changing them back doesn't revive it.
 - A disabled account's signature never counts toward a new certificate. Disabling lapses its signatures on open petitions for good, records that in the history, and mails the owner.
 - Silence, a decline, a withdrawal and a lapsed signature all count as no.
 
@@ -51,13 +43,18 @@ The stretch:
 
 ## Other rules
 
-- Frontage, cost and share have two decimals. Half a cent is rounded up, and a share that's shown is rounded down.
+- The stretch runs on past its last supporter if there's frontage to spare, so the lots beside them are charged although they didn't sign. One signed lot qualifies by itself.
+- Of two equally long stretches, the one with more signed frontage wins, and then the one nearer the start of the list.
+- A road has one row of lots. A clerk with lots on both sides lists them in the order that they're passed.
+- A lot with several owners is answered for by whoever has the one email address that's listed for it.
+- Frontage, cost and share have two decimals, so two thirds is entered as 66.66 or 66.67. Half a cent is rounded up, and a share that's shown is rounded down.
 - A petition lists up to 300 lots. Two lots are the same if their road's names and their addresses differ only in case, spacing or invisible characters.
 - A lot that older data has in two petitions can still be corrected, since that lists nothing new. The first certified stretch that has it charges it.
 - A petition can't be opened until one of its lots has an email address. A lot without one can't be signed for, and is still charged if it's in the stretch.
 - A draft can be deleted. An open petition has no deadline, and ends when a clerk certifies it or closes it with a reason.
 - A clerk can still add, correct, move and remove lots, and change the cost or the note, while a petition is open. Moving a lot lapses no signature and sends no mail.
 - A new note lapses nothing, and each owner is mailed once to say so. If the cost changes with it, one mail says both.
+- An email address that only changes in case is still the same owner's, so they're just asked to answer again.
 - A decline or a withdrawal also goes back to "no answer" when its lot or the cost changes.
 - An owner with several lots answers for each separately. A clerk who owns a lot answers for it as anyone does. They can correct it too, but once the petition is open it takes another clerk to give it a different street address, since that makes it another lot.
 - Owners are mailed when a petition is opened, certified or closed, and when one of their lots is added or needs a new answer. A notice that fails or is refused is tried again every hour for about a month.
