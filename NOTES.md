@@ -9,10 +9,11 @@ There are none.
 Who may see and do what:
 
 - A visitor sees only the sign-in form. Anyone can join, with a code that's mailed to them.
-- A lot belongs to whoever signs in with the email address that the clerk listed for it.
+- A lot belongs to whoever signs in with the email address that the clerk listed for it, or that it was claimed with.
 - An owner sees a petition only if it has been opened and they own a lot on that road.
-- Neighbors see each lot's address, owner, frontage and charge, and whether it's signed. They never see an owner's email address, and can't tell a decline from silence.
-- Only a clerk can start, change, open, certify or close a petition. Clerks see every petition, answer and email address. An admin is a clerk who can also give roles.
+- Neighbors see each lot's address, owner, frontage and charge, and whether it's signed. They never see an owner's email address, and can't tell a decline from silence. They aren't shown which lots have notices or were claimed.
+- The app never shows an owner a postal address or a notice's code.
+- Only a clerk can start, change, open, certify or close a petition, or print its letters. The one change that an owner can make is to claim a lot. Clerks see every petition, answer, email address and postal address. An admin is a clerk who can also give roles.
 
 Signing:
 
@@ -22,9 +23,19 @@ Signing:
 - Owners answer only while the petition is open.
 - While it's open, an owner's answer or withdrawal is accepted, unless their lot, its charge or its answer has changed since their screen was drawn, or the next rule stops it.
 - After 50 answers for a lot, its owner can only withdraw, until the clerk corrects the lot or changes the cost.
-- A signature counts only for the lot and the charge that its owner saw. If the lot is corrected or the cost per foot changes, it lapses, even if the charge goes down, and changing them back doesn't revive it.
+- A signature counts only for the lot and the charge that its owner saw. If the lot is corrected or the cost per foot changes, it lapses, even if the charge goes down, and changing them back doesn't revive it. A correction of the postal address alone lapses nothing and sends no mail.
 - A disabled account's signature never counts toward a new certificate. Disabling lapses its signatures on open petitions for good, records that in the history, and mails the owner.
 - Silence, a decline, a withdrawal and a lapsed signature all count as no.
+
+Notices by post:
+
+- Notices are printed only while a petition is open, and only for lots with no email address. Such a lot needs one until it's printed, and another after each correction to it or change of cost, even one that's undone.
+- No new certificate charges a lot with no email address, unless a notice was printed for that lot as it stands, at that charge. The refusal names the lots.
+- A code gives one lot to one account, once, and never takes a lot that has an email address. It works only while its petition is open.
+- Printing a lot's notice again cancels its code for good, and so does correcting or removing the lot. A new cost doesn't.
+- A wrong, used or cancelled code gets one and the same refusal, which names no lot or road.
+- Clerks and admins can't claim a lot, and trying doesn't use a code up.
+- A claim gives the lot the account's email address, and doesn't sign. It sends no mail, and stays out of "Changes since opening".
 
 The stretch:
 
@@ -38,8 +49,8 @@ The stretch:
 - No lot is listed twice in a petition.
 - No certification charges a lot twice for the same road, even if older data lists it twice. The refusal names the lot.
 - A petition isn't opened, and an open one's lot isn't added, pasted or corrected, if that would list a lot that's in another open petition or a certified stretch. The refusal names the lot. Drafts, closed petitions and lots outside a certified stretch block nothing.
-- Every edit of an open petition's lots or terms is listed under "Changes since opening", with its date and clerk, for all who can see the petition and on the printed certificate. The list never shows an email address or anyone's answer.
-- Everything that's done to a petition once it's open is recorded in a history that only clerks see and nobody can change.
+- Every edit that a clerk makes to an open petition's lots or terms is listed under "Changes since opening", with its date and clerk, for all who can see the petition and on the printed certificate. The list never shows an email address, a postal address or anyone's answer.
+- Everything that's done to a petition once it's open is recorded in a history that only clerks see and nobody can change. That includes each printing of notices, without its codes, and each claim, with the account's name and email address.
 
 ## Other rules
 
@@ -50,16 +61,22 @@ The stretch:
 - Frontage, cost and share have two decimals, so two thirds is entered as 66.66 or 66.67. Half a cent is rounded up, and a share that's shown is rounded down.
 - A petition lists up to 300 lots. Two lots are the same if their road's names and their addresses differ only in case, spacing or invisible characters.
 - A lot that older data has in two petitions can still be corrected, since that lists nothing new. The first certified stretch that has it charges it.
-- A petition can't be opened until one of its lots has an email address. A lot without one can't be signed for, and is still charged if it's in the stretch.
+- A petition can't be opened until it has a lot. A lot with no email address can't be signed for until it's claimed, and is still charged if it's in the stretch.
+- A postal address is one line of up to 200 characters, with a letter of any alphabet. Changing it alone cancels the lot's code and calls for a new notice. It leaves the owner's answer as it was, even a decline, and their count of 50 too.
+- A clerk prints the notices that are needed, all of them, or one lot's. Each starts a page, and goes to the postal address, or else to the lot on its road. A notice counts as printed once the app has made it, and its code can't be shown again.
+- A code has 16 letters and digits, with no look-alikes. Case, spaces and hyphens don't matter.
+- A claim changes a lot, so a clerk who was about to certify or close looks again. Printing doesn't have that effect. A clerk undoes a claim by clearing the lot's email address, and the lot then needs a notice.
+- An account can't claim if a clerk couldn't list its email address, as when that has letters beyond ASCII. It's told so, and the code isn't used up.
+- Once a petition is certified or closed, a clerk can print the result for each lot with no email address. Those letters have no code, and printing them changes nothing.
 - A draft can be deleted. An open petition has no deadline, and ends when a clerk certifies it or closes it with a reason.
 - A clerk can still add, correct, move and remove lots, and change the cost or the note, while a petition is open. Moving a lot lapses no signature and sends no mail.
 - A new note lapses nothing, and each owner is mailed once to say so. If the cost changes with it, one mail says both.
 - An email address that only changes in case is still the same owner's, so they're just asked to answer again.
 - A decline or a withdrawal also goes back to "no answer" when its lot or the cost changes.
 - An owner with several lots answers for each separately. A clerk who owns a lot answers for it as anyone does. They can correct it too, but once the petition is open it takes another clerk to give it a different street address, since that makes it another lot.
-- Owners are mailed when a petition is opened, certified or closed, and when one of their lots is added or needs a new answer. A notice that fails or is refused is tried again every hour for about a month.
-- Pasted lots are added together or not at all. Each has to be on one line. A line above them is taken for a heading if its third column has "mail", its fourth begins with "frontage", and it has no digit or @.
-- "Changes since opening" is oldest first, and gives each clerk's name as it was then. It has the address, owner and frontage of a lot that's added or removed, the old and new places of one that's moved, and the old and new values of an address, owner, frontage or cost. Of an email address or the note, it only says that it changed. A move to the same place isn't listed, and the CSV doesn't have the list.
+- Owners are mailed when a petition is opened, certified or closed, and when one of their lots is added or needs a new answer. A mail that fails or is refused is tried again every hour for about a month.
+- Pasted lots are added together or not at all. Each has to be on one line, with the postal address as an optional fifth column. A line above them is taken for a heading if its third column has "mail", its fourth begins with "frontage", and it has no digit or @.
+- "Changes since opening" is oldest first, and gives each clerk's name as it was then. It has the address, owner and frontage of a lot that's added or removed, the old and new places of one that's moved, and the old and new values of an address, owner, frontage or cost. Of an email address, a postal address or the note, it only says that it changed. A move to the same place isn't listed, and the CSV doesn't have the list.
 - A petition that was opened before that list was kept says that it may have had changes that aren't shown.
 - The certificate never shows who declined, even to a clerk.
 - Its CSV is meant for a spreadsheet. It begins with a byte-order mark, and a name or an address that would run as a formula gets a ' before it.
