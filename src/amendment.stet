@@ -1,5 +1,5 @@
 // An edit of an open petition's lots or terms, as it's saved. Owners see all of this, so it has no
-// place for an email address or an answer.
+// place for an email address, a postal address or an answer.
 import json { Json }
 import ../share/measures { CostPerFoot, Frontage }
 import ./petition { LotDetails, Terms }
@@ -15,6 +15,7 @@ pub type Change =
   | email(lot: Text)
   | cost(was: CostPerFoot, now: CostPerFoot)
   | note
+  | postal_address(lot: Text)
 
 // `clerk` is their name at the time.
 pub data Amendment { at: Moment, clerk: Text, changes: List<Change> }
@@ -33,6 +34,7 @@ pub fn of_lot(was: LotDetails, now: LotDetails) -> List<Change> {
   }
 
   if now.email != was.email { changes.push(:email(now.address)) }
+  if now.postal_address != was.postal_address { changes.push(:postal_address(now.address)) }
   changes
 }
 

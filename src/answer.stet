@@ -18,5 +18,5 @@ pub data Answer {
 
 // An answer also lapses when its lot or its charge changes.
 pub fn Answer.is_current(self, saved: Petition, lot: Lot) -> Bool {
-  not @is_void and @lot == lot and @charge == saved.charge_for(lot)
+  not @is_void and @lot == lot.as_answered() and @charge == saved.charge_for(lot)
 }

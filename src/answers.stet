@@ -21,10 +21,11 @@ pub fn times_answered(db: State, user: User, id: Str, lot: Lot) -> Int {
   claim if result != 0 {
     db.answers.row((id, lot.id)) is some(stored)
       and stored.read(private_rows.read_as(stored.owner)) is some(given)
-      and (given.lot, given.count) == (lot, result)
+      and (given.lot, given.count) == (lot.as_answered(), result)
   }
 
-  if access.answer(db, user, id, lot.id) is some(last) and last.lot == lot { last.count } else { 0 }
+  last = access.answer(db, user, id, lot.id) else return 0
+  if last.lot == lot.as_answered() { last.count } else { 0 }
 }
 
 // What an owner was shown, which the page sends back with their choice. It has their last answer,
@@ -76,7 +77,14 @@ export mutation give(user: User, edit db: State, edit tx: Tx, seen: Seen<Ballot>
     )
   }
 
-  given = Answer { choice, lot, charge: saved.charge_for(lot), at: tx.now, count }
+  given = Answer {
+    choice,
+    lot: lot.as_answered(),
+    charge: saved.charge_for(lot),
+    at: tx.now,
+    count,
+  }
+
   db.answers.put((id, lot.id), Private(tx.user_id, given))
   what: Text = "{verb(choice)} for {lot.details.address}, at an estimated {dollars(given.charge)}"
   history.record(edit db, tx, id, what)
@@ -101,7 +109,7 @@ spec fn is_saved(db: State, user_id: Str, seen: Ballot, choice: Choice) -> Bool 
   lot = saved.lots.first_where(listed => listed.id == seen.lot_id) else return false
   stored = db.answers.row((seen.petition_id, lot.id)) else return false
   given = stored.read(private_rows.read_as(user_id)) else return false
-  (given.choice, given.lot, given.charge) == (choice, lot, seen.charge)
+  (given.choice, given.lot, given.charge) == (choice, lot.as_answered(), seen.charge)
     and db.is_signed(seen.petition_id, saved, lot) == (choice is :signed)
 }
 

@@ -322,7 +322,7 @@ fn Run.expect_explained(self, since: SinceOpening) {
       :frontage(lot, was, now) => expect replace(edit listing[place_of(listing, lot)].2, now) == was
       :cost(was, now) => expect replace(edit cost, now) == was
       :note => has_note = not has_note
-      :address(_, _) => panic("no step changes an address")
+      :address(_, _) | :postal_address(_) => panic("no step changes an address")
     }
   }
 

@@ -35,7 +35,8 @@ pub fn record(edit db: State, tx: Tx, id: Str, what: Str) {
 
 pub fn describe_lot(lot: LotDetails) -> Text {
   email: Text = if lot.email is some(address) { "{address}" } else { "no email" }
-  "{lot.address} ({lot.owner}, {email}, {feet(lot.frontage)})"
+  post: Text = if lot.postal_address is some(address) { ", post to {address}" } else { "" }
+  "{lot.address} ({lot.owner}, {email}, {feet(lot.frontage)}{post})"
 }
 
 pub fn describe_terms(terms: Terms) -> Text {

@@ -2,7 +2,9 @@ import email { Email }
 import test_tabs { BrowserTab, css }
 import server/scenarios { TestClient, wait }
 import ../share/measures { Frontage }
+import ../share/postal { PostalAddress }
 import ./account { joined }
+import ./answers { ballot_of, choose, standings }
 import ./elm_road { elm_lots, elm_road, lot_at }
 import ./main { play }
 import ./notices { quiet }
@@ -62,6 +64,70 @@ test "a clerk adds, corrects and removes lots" with scenarios, test_tabs {
     tab.click("Remove")
     expect tab.texts(css(".lot-row strong")) == ["2 Quarry Rd"]
     expect tab.texts(css(".lot-row .lot-number")) == ["1"]
+  })
+}
+
+pub fn set_postal_address(clerk: TestClient, id: Str, position: Int, address: Str) {
+  was = copy clerk.send(Server.lots.list(id))[position].details
+  correct_lot(clerk, id, position, LotDetails { ..was, postal_address: PostalAddress.of(address) })
+}
+
+test "a clerk gives a lot a postal address, and clears it" with scenarios, test_tabs {
+  play(() => {
+    clerk = new_clerk()
+    tab = clerk.open_tab("/petitions/{drafted(clerk, [])}?tab=lots")
+    tab.type("Postal address", "200")
+    add_by_form(tab, "1 Quarry Rd", "Bo", "bo@example.com", "80")
+    expect tab.has_text(css("main"), "Enter a postal address on one line, with a letter")
+    tab.type("Postal address", "PO Box 7, Ash")
+    tab.click("Add lot")
+    expect tab.texts(css(".lot-row small")) == ["Bo · bo@example.com", "Post to PO Box 7, Ash"]
+
+    tab.click("Correct 1 Quarry Rd")
+    tab.type(css("dialog input[autocomplete=off]"), each("", " "))
+    tab.click("Save")
+    expect tab.texts(css(".lot-row small")) == ["Bo · bo@example.com"]
+  })
+}
+
+test "a new postal address leaves answers and owners' screens good, and is listed but not mailed"
+    with scenarios, test_tabs {
+  play(() => {
+    (elm, since) = (elm_road(), quiet())
+    withdrawing = Server.answers.give(Seen.of(ballot_of(elm.cy, elm.id, 2)), :withdrawn)
+    for position in 0..3 {
+      set_postal_address(elm.clerk, elm.id, position, "5 Lake Dr, Ash")
+    }
+
+    expect standings(elm.clerk, elm.id) == [:signed, :declined, :signed]
+    expect elm.clerk.send(Server.history.list(elm.id))[0].what
+      == "Corrected 3 Elm (cy, cy@example.com, 120 ft) to 3 Elm (cy, cy@example.com, 120 ft, post to 5 Lake Dr, Ash)"
+    elm.cy.send(withdrawing)
+    choose(elm.bo, elm.id, 1)
+    set_postal_address(elm.clerk, elm.id, 1, "")
+    expect standings(elm.clerk, elm.id) == [:signed, :signed, :withdrawn]
+
+    tab = elm.ann.open_tab("/petitions/{elm.id}")
+    expect tab.texts(css(".amendment"))
+      == [1, 2, 3, 2].map(number => "Changed the postal address for {number} Elm")
+    wait(30s)
+    expect not tab.received_text().contains("Lake Dr") and since.outgoing_calls("MAIL").is_empty()
+  })
+}
+
+test "a signature lapses if anything else is corrected along with the postal address"
+    with scenarios {
+  play(() => {
+    elm = elm_road()
+    postal_address = PostalAddress.of("5 Lake Dr, Ash")
+    correct_lot(elm.clerk, elm.id, 0, LotDetails {
+      ..elm_lots()[0],
+      owner: "Annie",
+      postal_address,
+    })
+
+    correct_lot(elm.clerk, elm.id, 0, elm_lots()[0])
+    expect standings(elm.clerk, elm.id)[0] is :lapsed
   })
 }
 

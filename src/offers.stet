@@ -28,7 +28,8 @@ pub fn answer_is_taken(
   saved = open_petition(db, id) else return true
   lot = shown.lots.get(position) else return true
   is_theirs = earlier.is_owner(user.id, lot) and db.is_owner(user.id, lot)
-  is_unchanged = saved.lots.first_where(listed => listed.id == lot.id) == lot
+  is_unchanged = saved.lots.first_where(listed => listed.id == lot.id)?.as_answered()
+      == lot.as_answered()
     and saved.charge_for(lot) == shown.charge_for(lot)
     and db.answers.get((id, lot.id)) == earlier.answers.get((id, lot.id))
   if not is_theirs or not is_unchanged { return true }

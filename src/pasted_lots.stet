@@ -1,10 +1,11 @@
 // Reads lots that a clerk has pasted from a spreadsheet or a CSV file. Each line has an address, an
-// owner, an email address and a frontage.
+// owner, an email address and a frontage, and may then have a postal address.
 import calls
 import csv
 import email { Email }
 import unicode
 import ../share/measures { Feet, Frontage }
+import ../share/postal { PostalAddress }
 import ./petition { Address, LotDetails, OwnerName }
 
 // Fails at the first line that can't be read, since to leave one out would skip a lot.
@@ -28,15 +29,22 @@ pub fn read(text: Str) -> List<LotDetails> {
 
 // This is strict, so that a first lot with a mistake in it isn't taken for a heading.
 fn is_heading(cells: [Text]) -> Bool {
-  [_, _, email, frontage] = cells else return false
-  email.lower_ascii().contains("mail")
+  [_, _, email, frontage, ..] = cells else return false
+  cells.size <= 5
+    and email.lower_ascii().contains("mail")
     and frontage.lower_ascii().starts_with("frontage")
     and not cells.any(cell => cell.bytes.any(byte => byte is '0'..='9' | '@'))
 }
 
 fn read_lot(line: Int, cells: [Text]) -> LotDetails {
-  [address, owner, typed_email, frontage] =
-    cells else fail at_line(line, "It needs four columns: address, owner, email and frontage.")
+  if cells.size is not 4 | 5 {
+    fail at_line(
+      line,
+      "It needs four columns: address, owner, email and frontage. A fifth may have a postal address. Put quotation marks around any that has a comma.",
+    )
+  }
+
+  (address, owner, typed_email, frontage) = (cells[0], cells[1], cells[2], cells[3])
   email = Email.read(typed_email)
   if email is none and not typed_email.is_empty() {
     fail at_line(line, "Its email address doesn't look right.")
@@ -50,7 +58,16 @@ fn read_lot(line: Int, cells: [Text]) -> LotDetails {
     email,
     frontage: read_frontage(frontage)
       else fail at_line(line, "Its frontage should be a number of feet, such as 120 or 87.5."),
+    postal_address: if cells.size == 5 { read_postal_address(line, cells[4]) } else { none },
   }
+}
+
+fn read_postal_address(line: Int, cell: Str) -> PostalAddress? {
+  if cell.is_empty() { return none }
+  PostalAddress.of(cell) else fail at_line(
+    line,
+    "Its fifth column should be a postal address, with a letter and up to 200 characters. Put quotation marks around a frontage that has a comma.",
+  )
 }
 
 // A comma may only mark thousands, so that 80,5 isn't read as 805, or 0,125 as 125.

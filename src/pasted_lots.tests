@@ -11,11 +11,23 @@ test "CSV is read, with its quotes" {
   expect summary(`1 Elm,"Lee, Ann", ann@example.com, 75`) == ["1 Elm|Lee, Ann|ann|75.00"]
 }
 
+test "a fifth column is a postal address, which any line may leave out" {
+  heading = each("", "Address,Owner,Email,Frontage,Mailing address\n")
+  lots = read(heading + `1 Oak,Ed,,90,"9 Pine St, Ash"` + "\n2 Oak,Flo,,110\n3 Oak,Gus,,70, ")
+  expect lots.map(lot => "{lot.frontage}|{lot.postal_address else "none"}")
+    == ["90.00|9 Pine St, Ash", "110.00|none", "70.00|none"]
+}
+
 test "a line that can't be read is named, and never skipped" {
   bad = each(
     "2 Elm,Bo,80",
     "2 Elm,Bo,,8o",
     "2 Elm,Bo,,0",
+    "3 Oak,Gus,,1,200",
+    "3 Oak,Gus,,1,200.5",
+    "3 Oak,Gus,,1,200,PO Box 7",
+    "2 Elm,Bo,,80,9 Pine St, Ash",
+    "2 Elm,Bo,,80,{"a".repeat(201)}",
     "2 Elm,Bo,,80.125",
     `2 Elm,Bo,,"80,5"`,
     "2 Elm,Bo,bo.example.com,80",
@@ -48,6 +60,7 @@ table Row       | cells: Str {
   plain         | `# Elm|Ann|ann@example.com|80`
   without_email | `# Elm|Ann||80`
   quoted        | `"# Elm"|"Lee, Ann"||"1,200"`
+  with_postal   | `# Elm|Ann||80|"PO Box 7, Ash"`
   ditto_owner   | `# Elm|"||80`
   open_quote    | `"# Elm|Ann||80`
   closing_quote | `# Elm"|Ann||80`
@@ -63,7 +76,7 @@ test "every pasted lot is listed in order, or else none is" {
   lines.push("3 Elm|Cy||50")
 
   lots = read(lines.join("\n").replace("|", each(",", "\t"))) catch _ {
-    expect rows.any(row => row is not :plain | :without_email | :quoted)
+    expect rows.any(row => row is not :plain | :without_email | :quoted | :with_postal)
     return
   }
 

@@ -3,6 +3,7 @@ import calls
 import email { Email }
 import unicode
 import ../share/measures { CostPerFoot, Frontage, Share, Usd }
+import ../share/postal { PostalAddress }
 import ../share/stretch { Stretch }
 
 // Finding the stretch takes time that grows with the square of this.
@@ -26,11 +27,28 @@ pub type Address = Text
 pub type OwnerName = Text
   where not it.is_blank() and it.char_count() <= 100, "Enter an owner of up to 100 characters."
 
-// Nobody can answer for a lot that has no email address.
-pub data LotDetails { address: Address, owner: OwnerName, email: Email?, frontage: Frontage }
+// Nobody can answer for a lot that has no email address. Only clerks see its `postal_address`.
+pub data LotDetails {
+  address: Address,
+  owner: OwnerName,
+  email: Email?,
+  frontage: Frontage,
+  postal_address: PostalAddress? = none,
+}
 
 // A lot's `revision` changes whenever its owner would need to look at it again.
 pub data Lot { key id: Int, revision: Int, details: LotDetails }
+
+// What an owner answers for, which is all of the lot but its postal address.
+pub fn Lot.as_answered(self) -> Lot {
+  // Every claim about which answers still count calls this, so only its own would notice a mistake.
+  claim (result.id, result.revision) == (@id, @revision)
+  claim (result.details.address, result.details.owner) == (@details.address, @details.owner)
+  claim (result.details.email, result.details.frontage) == (@details.email, @details.frontage)
+  claim result.details.postal_address is none
+
+  Lot { ..self, details: LotDetails { ..@details, postal_address: none } }
+}
 
 // Addresses that differ only in case belong to the same account. A lot's address is all ASCII, and
 // no other letter may pass for one of those.
@@ -121,6 +139,11 @@ pub fn Petition.set_terms(edit self, terms: Terms) {
   @terms = terms
 }
 
+// Whether it lists this lot, with any postal address.
+pub fn Petition.lists(self, lot: Lot) -> Bool {
+  @lots.any(listed => listed.id == lot.id and listed.as_answered() == lot.as_answered())
+}
+
 pub fn Petition.position_of(self, lot_id: Int) -> Size {
   @lots.find_where(lot => lot.id == lot_id)
     else fail calls.not_found("That lot is no longer on this petition.")
@@ -137,10 +160,12 @@ pub fn Petition.add_lot(edit self, details: LotDetails) {
 }
 
 pub fn Petition.correct_lot(edit self, position: Size, details: LotDetails) {
-  id = @lots[position].id
-  @check_unlisted(details.address, id)
+  was = copy @lots[position]
+  @check_unlisted(details.address, was.id)
   @revision += 1
-  @lots[position] = Lot { id, revision: @revision, details }
+  var corrected = Lot { ..was, details }
+  if corrected.as_answered() != was.as_answered() { corrected.revision = @revision }
+  @lots[position] = corrected
 }
 
 pub fn Petition.remove_lot(edit self, position: Size) {

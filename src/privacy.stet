@@ -39,7 +39,8 @@ spec fn is_on_road(db: State, user: User, id: Str) -> Bool {
   saved.stage != :draft and any lot in saved.lots { db.is_owner(user.id, lot) }
 }
 
-// Of a neighbor's lot, they know nothing but this. Of their own, they don't know a seller's answer.
+// Of a neighbor's lot, they know nothing but this. Of their own, they don't know its postal
+// address or a seller's answer.
 spec data Known {
   id: Int,
   address: Text,
@@ -59,7 +60,7 @@ spec fn known(db: State, user: User, id: Str, saved: Petition, lot: Lot) -> Know
     owner: lot.details.owner,
     frontage: lot.details.frontage,
     is_signed: db.is_signed(id, saved, lot),
-    own_lot: if is_theirs { lot } else { none },
+    own_lot: if is_theirs { lot.as_answered() } else { none },
     own_answer: if is_theirs and stored?.owner == user.id { stored } else { none },
   }
 }

@@ -80,7 +80,7 @@ pub fn changed_lots_are_revised(before: State, after: State) -> Bool {
     (some(earlier), some(later)) = (was, now) else return true
     is_same_cost = later.terms.cost_per_foot == earlier.terms.cost_per_foot
     later.revision >= earlier.revision and later.lots.all(lot => {
-      earlier.revision < lot.revision <= later.revision or (is_same_cost and earlier.lots.has(lot))
+      earlier.revision < lot.revision <= later.revision or (is_same_cost and earlier.lists(lot))
     })
   })
 }
@@ -130,19 +130,20 @@ pub fn is_voided(was: Private<Answer>, now: Private<Answer>) -> Bool {
 // The answer also has to be for the lot and the charge as they really are.
 fn is_for_own_lot(db: State, user_id: Str, id: Str, given: Answer) -> Bool {
   saved = db.petitions.get(id) else return false
-  saved.lots.has(given.lot)
+  saved.lists(given.lot)
     and db.is_owner(user_id, given.lot)
     and given.charge == saved.charge_for(given.lot)
 }
 
 // Whatever a clerk does to a petition, a lot that wasn't signed doesn't become signed, and nor does
-// one that has been changed. So a signature that has lapsed never comes back.
+// one that has been changed, other than in its postal address. So a signature that has lapsed never
+// comes back.
 pub fn edits_never_sign(before: State, after: State) -> Bool {
   after.petitions.all_changes(before.petitions, (id, was, now) => {
     later = now else return true
     later.lots.all(lot => {
       if not after.is_signed(id, later, lot) { return true }
-      was is some(earlier) and earlier.lots.has(lot) and before.is_signed(id, earlier, lot)
+      was is some(earlier) and earlier.lists(lot) and before.is_signed(id, earlier, lot)
     })
   })
 }

@@ -210,8 +210,10 @@ test "no edit of a petition makes a lot count as signed" {
   expect clerk_breaks(signed, saved => { _ = saved.move_lot(1, none) }) is none
 
   lapsed = State { ..sample_state(), answers: signed.answers }
-  expect clerk_breaks(lapsed, saved => saved.correct_lot(0, lot_of("ann", 1, 100)))
-    == "no edit of a petition makes a lot count as signed"
+  expect clerk_breaks(lapsed, saved => {
+    saved.revision = 3
+    saved.lots[0].revision = 3
+  }) == "no edit of a petition makes a lot count as signed"
 }
 
 // Certifies the lots before position `to`.

@@ -189,7 +189,7 @@ pub fn State.is_signed(self, id: Str, saved: Petition, lot: Lot) -> Bool {
       and stored.read(private_rows.read_as(stored.owner)) is some(given)
       and given.choice == :signed
       and not given.is_void
-      and given.lot == lot
+      and given.lot == lot.as_answered()
       and given.charge == saved.charge_for(lot))
 
   stored = @answers.get((id, lot.id)) else return false

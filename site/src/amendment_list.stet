@@ -40,6 +40,7 @@ fn describe(change: Change) -> Text {
     :owner(lot, was, now) => "Changed the owner of {lot} from {was} to {now}"
     :frontage(lot, was, now) => "Changed the frontage of {lot} from {feet(was)} to {feet(now)}"
     :email(lot) => "Changed the email address for {lot}"
+    :postal_address(lot) => "Changed the postal address for {lot}"
     :cost(was, now) => "Changed the cost from {dollars(was)} to {dollars(now)} a foot"
     :note => "Changed the note to owners"
   }

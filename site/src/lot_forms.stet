@@ -49,7 +49,7 @@ pub view PasteLotsForm(id: Text) {
         ></textarea>
       </label>
       <small class="muted">
-        "One lot to a line, in order: address, owner, email and frontage."
+        "One lot to a line, in order: address, owner, email, frontage and, if there is one, postal address."
       </small>
     </div>
     <button>"Add these lots"</button>
@@ -73,7 +73,7 @@ pub view CorrectLotDialog(road: Road, lot: Lot, on.close) {
       <OwnerAndFrontageFields lot={edit @draft}/>
       if road.lots.any(shown => shown.id == lot.id and shown.standing is :signed) {
         <p class="alert warning">
-          "This lot is signed. If you change it, the signature will lapse, and its owner will have to answer again."
+          "This lot is signed. If you change anything but its postal address, the signature will lapse, and its owner will have to answer again."
         </p>
       }
       <footer>
@@ -93,4 +93,10 @@ view OwnerAndFrontageFields(edit lot: Draft<LotDetails>) {
     value={edit @lot.email}
   />
   <Field label="Frontage (feet)" inputmode="decimal" value={edit @lot.frontage} required/>
+  <Field
+    label="Postal address"
+    hint="Only clerks see this. Without it, a notice is addressed to the lot."
+    autocomplete="off"
+    value={edit @lot.postal_address}
+  />
 }

@@ -86,6 +86,7 @@ view LotRow(road: Road, lot: Lot, number: Int, on.correct) {
           <span class="warning">"no email, so can't sign"</span>
         }
       </small>
+      if @details.postal_address is some(address) { <small>"Post to {address}"</small> }
     </div>
     <span class="number">{feet(@details.frontage)}</span>
     <button class="ghost icon" aria-label="Correct {@details.address}" on.click={on.correct()}>
