@@ -56,8 +56,8 @@ export mutation open(
   var saved = access.petition_to_change(db, clerk, id)
   if saved.stage is not :draft { fail calls.invalid("This petition is already open.") }
   seen_revision.check_unchanged(saved.revision)
-  if saved.owner_emails().size == 0 {
-    fail calls.invalid("Nobody could sign yet. List a lot with its owner's email address first.")
+  if saved.lots.is_empty() {
+    fail calls.invalid("Nobody could sign yet. List a lot first.")
   }
 
   overlaps.check_free(db, id, saved, saved.lots.map(lot => copy lot.details))

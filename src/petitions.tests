@@ -3,7 +3,7 @@ import server/scenarios { TestClient, becomes_true }
 import ../share/measures { CostPerFoot, Frontage }
 import ./account { join_by_form, joined }
 import ./answers { standings }
-import ./elm_road { elm_road, elm_terms, open_draft }
+import ./elm_road { draft_of, elm_road, elm_terms, open_draft }
 import ./lots { drafted, lot_of }
 import ./main { play }
 import ./notices { mail_to, quiet }
@@ -108,6 +108,19 @@ test "a petition isn't opened if nobody could sign it, or if it has changed unse
     expect clerk.send(opening) fails e and e.message.starts_with("Nobody could sign yet.")
     clerk.send(Server.lots.add(id, lot_of("ann", 1, 100)))
     expect clerk.send(opening) fails e and e.code == "changed_elsewhere"
+  })
+}
+
+test "a petition opens with no email addresses" with scenarios {
+  play(() => {
+    clerk = new_clerk()
+    id = draft_of(clerk, "Oak Road", [])
+    expect clerk.send(Server.lots.paste(id, `1 Oak,Ed,,90,"9 Pine St, Ash"` + "\n2 Oak,Flo,,110"))
+      == 2
+    expect clerk.send(Server.lots.paste(id, "3 Oak,Gus,,1,200")) fails e and e.kind is :invalid
+    open_draft(clerk, id)
+    road = clerk.send(Server.roads.one(id))
+    expect road.stage is :open and road.lots.map(lot => lot.frontage) == [90, 110]
   })
 }
 
