@@ -7,6 +7,7 @@ import server/two_worlds
 import ./account { joined, signed_in }
 import ./answers { ballot_of, choose }
 import ./certifying { certifying }
+import ./letters { print_codes }
 import ./lots { correct_lot, drafted, lot_of }
 import ./main { play }
 import ./people { id_of, invited }
@@ -140,6 +141,8 @@ fn set_up_users(name: Str) -> Customer {
     id = draft_for(clerk, name, if is_to_certify { "Lane" } else { "Street" })
     clerk.send(Server.petitions.open(id, seen_revision(clerk, id)))
     clerk.send(Server.lots.add(id, lot_of(name, 3, 10)))
+    clerk.send(Server.lots.add(id, LotDetails { ..lot_of(name, 4, 10), email: none }))
+    _ = print_codes(clerk, id)
     choose(user, id, 0)
     if is_to_certify { clerk.send(certifying(clerk, id)) }
   }
@@ -149,7 +152,7 @@ fn set_up_users(name: Str) -> Customer {
     staff: [copy admin, copy clerk],  // They may see every user's data.
     staff_only: [
       "/_calls/people/*", "/_calls/petitions/*", "/_calls/lots/*", "/_calls/certifying/*",
-      "/_calls/history/*",
+      "/_calls/history/*", "/_calls/letters/*",
     ],
     refused: [(signed_out, "/_calls/account/my_name"), (clerk, only_for_admins)],
     leavers: [(leaver, admin.new_call(Server.people.set_disabled(leaver_id, true)))],
@@ -181,6 +184,8 @@ fn set_up_search(name: Str) -> Customer {
 
   id = draft_for(admin, name, "Road")
   admin.send(Server.petitions.open(id, seen_revision(admin, id)))
+  admin.send(Server.lots.add(id, LotDetails { ..lot_of(name, 4, 10), email: none }))
+  _ = print_codes(admin, id, :all)
   choose(owner, id, 0)
   Customer { people: [admin, owner] }
 }

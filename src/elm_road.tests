@@ -1,8 +1,9 @@
-// An open petition that many tests start from.
+// Two open petitions that many tests start from.
 import calls { Seen }
 import email { Email }
 import server/scenarios { TestClient }
 import ../share/measures { Frontage }
+import ../share/postal { PostalAddress }
 import ./account { joined }
 import ./answers { choose }
 import ./lots
@@ -50,4 +51,30 @@ pub fn elm_road() -> ElmRoad {
   choose(bo, id, 1, :declined)
   choose(cy, id, 2)
   ElmRoad { id, clerk, ann, bo, cy }
+}
+
+// Bo and Di have no email address, and only Bo has a postal address.
+pub fn postal_lots() -> List<LotDetails> {
+  [
+    lot_at("1 Elm", "Ann", 100),
+    LotDetails {
+      ..lot_at("2 Elm", "Bo", 80),
+      email: none,
+      postal_address: PostalAddress.of("PO Box 7, Ash"),
+    },
+    lot_at("3 Elm", "Cy", 120),
+    LotDetails { ..lot_at("4 Elm", "Di", 400), email: none },
+  ]
+}
+
+pub data PostalRoad { id: Text, clerk: TestClient, ann: TestClient, cy: TestClient }
+
+// Ann and Cy have signed, so the stretch is 1 Elm to 3 Elm. Nothing has been printed.
+pub fn postal_road() -> PostalRoad {
+  (clerk, ann, cy) = (new_clerk(), joined("ann"), joined("cy"))
+  id = draft_of(clerk, "Elm Road", postal_lots())
+  open_draft(clerk, id)
+  choose(ann, id, 0)
+  choose(cy, id, 2)
+  PostalRoad { id, clerk, ann, cy }
 }

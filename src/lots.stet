@@ -72,6 +72,7 @@ export mutation correct(
   }
 
   saved.correct_lot(position, details)
+  db.printed_notices.remove((id, lot_id))
   what: Text = "Corrected {describe_lot(was)} to {describe_lot(details)}"
   changes.save(edit db, edit tx, id, saved, what, listed: amendment.of_lot(was, details))
   details
@@ -97,6 +98,7 @@ export mutation remove(clerk: Staff, edit db: State, edit tx: Tx, id: Text, seen
   position = saved.position_of(seen.value.id)
   seen.check_unchanged(saved.lots[position])
   saved.remove_lot(position)
+  db.printed_notices.remove((id, seen.value.id))
   what: Text = "Removed {describe_lot(seen.value.details)}"
   changes.save(edit db, edit tx, id, saved, what, listed: [removal(seen.value.details)])
 }

@@ -8,6 +8,7 @@ import ./petitions
 import ./answers
 import ./certifying
 import ./history
+import ./letters
 import ./lots
 import ./notices
 import ./people
@@ -30,6 +31,7 @@ pub fn add(edit router: backend.Router) {
   answers.add_routes(edit router)
   certifying.add_routes(edit router)
   history.add_routes(edit router)
+  letters.add_routes(edit router)
   lots.add_routes(edit router)
   people.add_routes(edit router)
   reset.add_routes(edit router)

@@ -174,6 +174,32 @@ pub fn only_while_open(before: State, after: State) -> Bool {
   })
 }
 
+// ## Notices by post
+
+pub fn notices_are_true(before: State, after: State, tx: Tx) -> Bool {
+  after.printed_notices.all_changes(before.printed_notices, ((id, lot_id), _, now) => {
+    notice = now else return is_by_clerk(tx)
+    saved = after.petitions.get(id) else return false
+    is_by_clerk(tx)
+      and saved.stage is :open
+      and notice.lot.id == lot_id
+      and saved.lots.has(notice.lot)
+      and notice.lot.details.email is none
+      and notice.charge == saved.charge_for(notice.lot)
+  })
+}
+
+// So a code doesn't come back when a correction is undone.
+pub fn changed_lots_lose_codes(before: State, after: State) -> Bool {
+  after.petitions.all_changes(before.petitions, (id, was, now) => {
+    (some(earlier), some(later)) = (was, now) else return true
+    earlier.lots.all(lot => {
+      not after.printed_notices.has((id, lot.id))
+        or later.lots.any(kept => kept.id == lot.id and kept.details == lot.details)
+    })
+  })
+}
+
 // ## Certificates
 
 // The change that certifies a petition changes nothing else about it.
@@ -242,6 +268,9 @@ fn charges_once(db: State, id: Str, saved: Petition, found: Stretch) -> Bool {
 
 pub fn all_recorded(before: State, after: State) -> Bool {
   after.answers.all_changes(before.answers, ((id, _), _, _) => has_new_event(before, after, id))
+    and after.printed_notices.all_changes(before.printed_notices, ((id, _), _, now) => {
+      now is none or has_new_event(before, after, id)
+    })
     and after.petitions.all_changes(before.petitions, (id, _, now) => {
       now is none or now?.stage == :draft or has_new_event(before, after, id)
     })

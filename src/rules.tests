@@ -5,10 +5,12 @@ import ../share/measures
 import ../share/stretch { Stretch }
 import ./amendment { Amendment, Change }
 import ./answer { Choice }
+import ./codes
 import ./history
 import ./lots { lot_of }
 import ./petition { Certificate, Closure, Lot, Petition, Terms }
 import ./petitions { quarry_terms }
+import ./printed_notice { PrintedNotice }
 import ./state { Account, database, Event }
 
 fn sample_state() -> State {
@@ -214,6 +216,66 @@ test "no edit of a petition makes a lot count as signed" {
     saved.revision = 3
     saved.lots[0].revision = 3
   }) == "no edit of a petition makes a lot count as signed"
+}
+
+// Bo's lot has no email address.
+fn postal_state() -> State {
+  var sample = sample_state()
+  _ = sample.petitions.update("quarry", saved => { saved.lots[1].details.email = none })
+  sample
+}
+
+fn notice_for(db: State, position: Int) -> PrintedNotice {
+  saved = db.petitions.get("quarry") else panic("it's in the sample")
+  lot = saved.lots[position]
+  PrintedNotice {
+    lot,
+    charge: saved.charge_for(lot),
+    at: Moment.epoch(),
+    code_hash: codes.hash("A"),
+  }
+}
+
+fn force_notice(edit db: State, notice: PrintedNotice) {
+  db.printed_notices.put(("quarry", notice.lot.id), notice)
+}
+
+fn noticed_state() -> State {
+  var sample = postal_state()
+  force_notice(edit sample, notice_for(postal_state(), 1))
+  sample
+}
+
+test "a notice is printed by a clerk, for a lot as it stands, and is recorded" {
+  (rule, before) = ("a notice is printed by a clerk, for a lot as it stands", postal_state())
+  notice = notice_for(before, 1)
+  expect broken_rule(before, "clerk", db => force_notice(edit db, notice)) is none
+  expect broken_rule(before, "ann", db => force_notice(edit db, notice)) == rule
+  expect broken_rule(noticed_state(), "ann", db => db.printed_notices.remove(("quarry", 2))) == rule
+  expect broken_rule(before, "clerk", is_recorded: false, db => force_notice(edit db, notice))
+    == "every change to an open petition is recorded"
+
+  for untrue in [
+    notice_for(before, 0),
+    PrintedNotice { ..notice, charge: 1 },
+    PrintedNotice { ..notice, lot: Lot { ..notice.lot, revision: 1 } },
+  ] {
+    expect broken_rule(before, "clerk", db => force_notice(edit db, untrue)) == rule
+  }
+
+  var draft = postal_state()
+  _ = draft.petitions.update("quarry", saved => { saved.stage = :draft })
+  expect broken_rule(draft, "clerk", db => force_notice(edit db, notice)) == rule
+}
+
+test "no code outlasts a change to its lot" {
+  (rule, db) = ("no code outlasts a change to its lot", noticed_state())
+  var moved_house = copy notice_for(db, 1).lot.details
+  moved_house.postal_address = "PO Box 7"
+  expect clerk_breaks(db, saved => saved.correct_lot(1, moved_house)) == rule
+  expect clerk_breaks(db, saved => saved.remove_lot(1)) == rule
+  expect clerk_breaks(db, saved => saved.set_terms(Terms { ..saved.terms, cost_per_foot: 9 }))
+    is none
 }
 
 // Certifies the lots before position `to`.

@@ -8,6 +8,7 @@ import ../share/stretch { Parcel, Stretch }
 import ./amendment { Amendment }
 import ./answer { Answer }
 import ./petition { email_key, Lot, Petition }
+import ./printed_notice { NoticeIndexes, PrintedNotice }
 import ./roles { Role }
 import ./rules
 
@@ -60,6 +61,10 @@ pub type State {
 
   // The edits that owners are shown, by the petition's id and then in order.
   pub amendments: store.Table<(Text, Int), Amendment> = store.Table(),
+
+  // By the ids of the petition and the lot. One is removed when its code is cancelled or used.
+  pub printed_notices: store.Table<(Text, Int), PrintedNotice, store.InMemory, NoticeIndexes> =
+    store.Table(),
 }
 
 pub State is store.Tables
@@ -83,7 +88,8 @@ pub State is saved_state.Stored {
   // This runs after every change, and nothing is saved if a rule is broken.
   fn rules(before: State, after: State, edit tx: saved_state.Tx) {
     // A new table won't compile until it's listed here, as a reminder to give it a rule.
-    State { accounts: _, petitions: _, answers: _, history: _, amendments: _ } = after
+    State { accounts: _, petitions: _, answers: _, history: _, amendments: _, printed_notices: _ } =
+      after
 
     has_real_emails = rules.emails_are_real(before, after, tx)
     tx.guard_rule("an account has the address that it signs in with", has_real_emails)
@@ -164,6 +170,15 @@ pub State is saved_state.Stored {
     kept_list = tx.keeps_rule("the list of edits is never rewritten", is_list_kept)
     proved require kept_list
 
+    is_true_notice = rules.notices_are_true(before, after, tx)
+    kept_notices =
+      tx.keeps_rule("a notice is printed by a clerk, for a lot as it stands", is_true_notice)
+    proved require kept_notices
+
+    is_cancelled = rules.changed_lots_lose_codes(before, after)
+    kept_cancelled = tx.keeps_rule("no code outlasts a change to its lot", is_cancelled)
+    proved require kept_cancelled
+
     // This one's proof rests on a fact about all the rows, which every change is proved to keep.
     is_unsigned = rules.edits_never_sign(before, after)
     tx.guard_rule("no edit of a petition makes a lot count as signed", is_unsigned)
@@ -203,6 +218,16 @@ pub fn State.void_answer(edit self, id: Str, lot_id: Int, user_id: Str) -> Bool 
   given = stored.read(private_rows.read_as(user_id)) else return false
   @answers.put((id, lot_id), Private(user_id, Answer { ..given, is_void: true }))
   true
+}
+
+// Returns none unless it was printed for the lot and its charge as they are now.
+pub fn State.current_notice(self, id: Str, saved: Petition, lot: Lot) -> PrintedNotice? {
+  notice = try @printed_notices.get((id, lot.id))
+  if notice.lot == lot and notice.charge == saved.charge_for(lot) { notice } else { none }
+}
+
+pub fn State.needs_notice(self, id: Str, saved: Petition, lot: Lot) -> Bool {
+  lot.details.email is none and @current_notice(id, saved, lot) is none
 }
 
 pub fn State.parcels(self, id: Str, saved: Petition) -> List<Parcel> {

@@ -1,0 +1,104 @@
+// The letters that a clerk prints for lots with no email address. Each export's `id` is the
+// petition's.
+import calls
+import server/backend { After, Staff, Tx, User }
+import ../share/measures { dollars, Frontage, Usd }
+import ./access
+import ./codes
+import ./history
+import ./mail_settings
+import ./petition { Lot, max_lots, Petition, Terms }
+import ./printed_notice { PrintedNotice }
+import ./state { State }
+
+// A lot needs a notice unless it has a `printed_at`.
+pub data NoticeStatus { lot_id: Int, printed_at: Moment? }
+
+// Gives the lots for which a notice can be printed.
+export query statuses(clerk: Staff, db: State, id: Text) -> List<NoticeStatus> {
+  saved = access.petition(db, User.of_staff(clerk), id)
+  if saved.stage is not :open { return [] }
+  saved.lots
+    .filter(lot => lot.details.email is none)
+    .map(lot => NoticeStatus { lot_id: lot.id, printed_at: db.current_notice(id, saved, lot)?.at })
+}
+
+// `lot` is the lot's street address.
+pub data Addressee { owner: Text, lot: Text, postal_address: Text? }
+
+fn addressee(lot: Lot) -> Addressee {
+  details = lot.details
+  Addressee { owner: details.owner, lot: details.address, postal_address: details.postal_address }
+}
+
+pub data NoticeLetter { to: Addressee, frontage: Frontage, charge: Usd, code: Text }
+pub data NoticeBatch { terms: Terms, site_url: Text, at: Moment, letters: List<NoticeLetter> }
+
+pub type Selection = needed | all | one(lot_id: Int)
+
+// A transaction can't read settings or draw random numbers, so this makes enough codes for any
+// petition, and Printing's `save` uses those that it needs.
+export mutation print_notices(
+  _: Staff,
+  id: Text,
+  which: Selection,
+) -> After<Printing, NoticeBatch> {
+  site_url = mail_settings.site_url() catch _ {
+    fail calls.forbidden("A notice gives this site's address, which hasn't been set yet.")
+  }
+
+  new_codes = List.filled_by(max_lots, _ => codes.new_code())
+  After(Printing { id, which, site_url: "{site_url}", new_codes })
+}
+
+data Printing { id: Text, which: Selection, site_url: Text, new_codes: List<Text> }
+
+Printing is backend.Change {
+  fn save(self, clerk: Staff, edit db: State, edit tx: Tx) -> NoticeBatch {
+    saved = access.petition_to_change(db, clerk, @id)
+    if saved.stage is :draft {
+      fail calls.invalid("Open the petition before you print notices.")
+    }
+
+    chosen = chosen_lots(db, @id, saved, @which)
+    var letters = List<NoticeLetter>()
+    for i, lot in chosen {
+      (code, charge) = (@new_codes[i], saved.charge_for(lot))
+      notice = PrintedNotice { lot, charge, at: tx.now, code_hash: codes.hash(code) }
+      db.printed_notices.put((@id, lot.id), notice)
+      letters.push(NoticeLetter {
+        to: addressee(lot),
+        frontage: lot.details.frontage,
+        charge,
+        code,
+      })
+    }
+
+    history.record(edit db, tx, @id, describe(letters))
+    NoticeBatch { terms: saved.terms, site_url: @site_url, at: tx.now, letters }
+  }
+}
+
+fn chosen_lots(db: State, id: Str, saved: Petition, which: Selection) -> List<Lot> {
+  chosen = saved.lots.filter(
+    lot => lot.details.email is none and match which {
+      :needed => db.needs_notice(id, saved, lot)
+      :all => true
+      :one(lot_id) => lot.id == lot_id
+    }
+  )
+
+  if not chosen.is_empty() { return chosen }
+  why: Text = match which {
+    :needed => "No lot needs a notice."
+    :all => "Every lot has an email address."
+    :one(lot_id) => "{saved.lots[saved.position_of(lot_id)].details.address} has an email address."
+  }
+
+  fail calls.invalid("Nothing was printed. {why}")
+}
+
+fn describe(letters: [NoticeLetter]) -> Text {
+  lots: List<Text> = letters.map(letter => "{letter.to.lot} ({dollars(letter.charge)})")
+  "Printed {letters.size.with_noun("notice", "notices")}: {lots.join("; ")}"
+}

@@ -1,0 +1,95 @@
+import server/scenarios { TestClient, stored_rows, wait }
+import ./elm_road { draft_of, elm_terms, postal_lots, postal_road, PostalRoad }
+import ./lots { correct_lot, set_postal_address }
+import ./main { play }
+import ./notices { quiet }
+import ./petition { LotDetails }
+import ./petitions { closing, edit_terms, set_cost }
+import ./roads
+
+// Prints notices, and returns their codes in the lots' order.
+pub fn print_codes(clerk: TestClient, id: Str, which: Selection = :needed) -> List<Text> {
+  clerk.send(Server.letters.print_notices(id, which)).letters.map(letter => copy letter.code)
+}
+
+// Returns the ids of the lots that need a notice.
+pub fn needing(clerk: TestClient, id: Str) -> List<Int> {
+  listed = clerk.send(Server.letters.statuses(id))
+  listed.filter(status => status.printed_at is none).map(status => status.lot_id)
+}
+
+fn printed_lots(elm: PostalRoad, which: Selection) -> List<Text> {
+  elm.clerk.send(Server.letters.print_notices(elm.id, which)).letters
+    .map(letter => copy letter.to.lot)
+}
+
+test "a clerk prints one notice, those that are needed, or all of them" with scenarios {
+  play(() => {
+    elm = postal_road()
+    expect needing(elm.clerk, elm.id) == [2, 4]
+    expect printed_lots(elm, :one(4)) == ["4 Elm"] and needing(elm.clerk, elm.id) == [2]
+    expect printed_lots(elm, :needed) == ["2 Elm"] and needing(elm.clerk, elm.id).is_empty()
+    expect printed_lots(elm, :needed) fails e
+      and e.message == "Nothing was printed. No lot needs a notice."
+    expect printed_lots(elm, :all) == ["2 Elm", "4 Elm"]
+  })
+}
+
+test "a printing is recorded without its codes, and changes nothing else" with scenarios {
+  play(() => {
+    (elm, since) = (postal_road(), quiet())
+    was = elm.clerk.send(Server.roads.one(elm.id))
+    printed = print_codes(elm.clerk, elm.id)
+    expect elm.clerk.send(Server.history.list(elm.id))[0].what
+      == "Printed 2 notices: 2 Elm ($3,200.00); 4 Elm ($16,000.00)"
+    expect printed[0] != printed[1] and stored_rows("printed_notices").size == 2
+    expect not stored_rows("printed_notices")
+      .any(row => printed.any(code => row.value.contains(code)))
+    wait(30s)
+    expect elm.clerk.send(Server.roads.one(elm.id)) == was
+      and since.outgoing_calls("MAIL").is_empty()
+  })
+}
+
+test "a notice is only printed by a clerk, for an open petition's lot that has no email address"
+    with scenarios {
+  play(() => {
+    elm = postal_road()
+    (clerk, id) = (elm.clerk, elm.id)
+    expect print_codes(elm.ann, id) fails e and e.kind is :forbidden
+    expect needing(elm.ann, id) fails e and e.kind is :forbidden
+    expect print_codes(clerk, id, :one(1)) fails e
+      and e.message == "Nothing was printed. 1 Elm has an email address."
+    expect print_codes(clerk, id, :one(9)) fails e and e.kind is :not_found
+    expect print_codes(clerk, draft_of(clerk, "Oak Road", postal_lots()), :all) fails e
+      and e.message == "Open the petition before you print notices."
+    clerk.send(closing(clerk, id))
+    expect print_codes(clerk, id, :all) fails e and e.message.ends_with("so it can't be changed.")
+  })
+}
+
+test "a lot needs another notice after a correction or a new cost, even one that's undone"
+    with scenarios {
+  play(() => {
+    elm = postal_road()
+    (clerk, id) = (elm.clerk, elm.id)
+    _ = print_codes(clerk, id)
+    edit_terms(clerk, id, Terms { ..elm_terms, description: "Two lanes." })
+    clerk.send(Server.lots.move(id, 4, 1))
+    correct_lot(clerk, id, 2, postal_lots()[1])
+    expect needing(clerk, id).is_empty()
+
+    edited = each("owner", "postal address", "cost")
+    match edited {
+      "owner" => correct_lot(clerk, id, 2, LotDetails { ..postal_lots()[1], owner: "Flo" })
+      "postal address" => set_postal_address(clerk, id, 2, "PO Box 8, Ash")
+      else => set_cost(clerk, id, 45)
+    }
+
+    due: List<Int> = if edited == "cost" { [4, 2] } else { [2] }
+    expect needing(clerk, id) == due
+    correct_lot(clerk, id, 2, postal_lots()[1])
+    set_cost(clerk, id, 40)
+    expect needing(clerk, id) == due
+  })
+}
