@@ -30,6 +30,8 @@ fieldset[name=code] { display: contents }
 }
 
 .lot-number { display: inline-grid; flex: none; place-items: center; min-width: 1.75rem; height: 1.75rem; border-radius: .375rem; background: var(--muted); font-size: .8125rem; font-weight: 600 }
+.lot-notice { --gap: 0 .5rem; margin-top: .25rem }
+.notice-bar { max-width: none }
 
 /* A petition's overview */
 .overview { --gap: 1.5rem }
@@ -58,12 +60,23 @@ fieldset[name=code] { display: contents }
 .seal { display: flex; align-items: center; gap: .75rem; font: italic 1.125rem Georgia, serif }
 .seal svg { flex: none; color: var(--primary-text) }
 
+/* Letters. These are plain blocks, since not every browser breaks pages in a grid. */
+.letter { display: block; max-width: 46rem; margin: 0 auto 1rem; padding: clamp(1rem, 5vw, 3rem); overflow-wrap: anywhere }
+.letter > * { max-width: none; margin-block: 0 .75rem }
+.letter address { margin-block: 2rem; font-size: 1.125rem; font-style: normal }
+.letter dl { display: grid; grid-template-columns: max-content 1fr; gap: .25rem 1.5rem }
+.letter dl > * { margin: 0 }
+.letter .code { padding: .5rem; border: 2px solid; font: 700 clamp(1rem, 5vw, 1.625rem) monospace; letter-spacing: .08em; text-align: center }
+
 /* A parcel number or a name may be one long word. */
 .certificate :is(h1, .finding, .seal), .stretch-card hgroup, .amendments, td.wrap { overflow-wrap: anywhere }
 
 @media print {
   .screen-only, .shell > header { display: none }
   .certificate { padding: 0; border: 0 }
+  .shell:has(.letters), main:has(.letters) { display: block; min-height: 0; padding-block: 0 }
+  .letter { margin-bottom: 0; padding: 0; border: 0; box-shadow: none; break-inside: auto }
+  .letter + .letter { break-before: page }
 }
 
 /* The list of petitions */

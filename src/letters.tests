@@ -1,10 +1,11 @@
+import test_tabs { css }
 import server/scenarios { TestClient, stored_rows, wait }
-import ./elm_road { draft_of, elm_terms, postal_lots, postal_road, PostalRoad }
+import ./elm_road { draft_of, elm_terms, open_draft, postal_lots, postal_road, PostalRoad }
 import ./lots { correct_lot, set_postal_address }
 import ./main { play }
 import ./notices { quiet }
 import ./petition { LotDetails }
-import ./petitions { closing, edit_terms, set_cost }
+import ./petitions { closing, edit_terms, new_clerk, set_cost }
 import ./roads
 
 // Prints notices, and returns their codes in the lots' order.
@@ -91,5 +92,90 @@ test "a lot needs another notice after a correction or a new cost, even one that
     correct_lot(clerk, id, 2, postal_lots()[1])
     set_cost(clerk, id, 40)
     expect needing(clerk, id) == due
+  })
+}
+
+// ## Through the page
+
+test "a notice has its address, the terms, the charge, the steps and a code"
+    with scenarios, test_tabs {
+  set_time_limit(2m)
+  play(() => {
+    elm = postal_road()
+    edit_terms(elm.clerk, elm.id, Terms { ..elm_terms, description: "Two lanes." })
+    tab = elm.clerk.open_tab("/petitions/{elm.id}?tab=lots")
+    expect tab.is_visible("2 lots need a notice by post.")
+    expect tab.texts(css(".lot-notice .badge")) == ["Needs a notice", "Needs a notice"]
+    tab.click("Print needed notices")
+
+    tab.set_printing(true)
+    expect tab.texts(css(".letter address div"))
+      == ["Bo", "PO Box 7, Ash", "Di", "4 Elm", "Elm Road"]
+    expect tab.texts(css(".letter dd"))
+      == ["2 Elm", "80 ft", "$40.00", "$3,200.00", "4 Elm", "400 ft", "$40.00", "$16,000.00"]
+    for words in [
+      "Notice of a petition to pave Elm Road",
+      "the owners of 60% of its frontage",
+      "Silence counts as no, and your lot can still be charged",
+      "Go to https://app.example",
+      "Two lanes.",
+    ] {
+      expect tab.texts(css(".letter")).count(letter => letter.contains(words)) == 2
+    }
+
+    expect Set.of(tab.texts(css(".letter .code"))).size == 2
+    expect not tab.is_visible("Done") and not tab.screen().contains("Ann")
+
+    tab.set_printing(false)
+    tab.click("Done")
+    expect tab.texts(css(".lot-notice .badge"))
+      == ["Notice printed March 1, 2027", "Notice printed March 1, 2027"]
+    expect tab.is_disabled("Print needed notices")
+  })
+}
+
+test "a clerk is warned before a notice is printed again" with scenarios, test_tabs {
+  play(() => {
+    elm = postal_road()
+    tab = elm.clerk.open_tab("/petitions/{elm.id}?tab=lots")
+    tab.click("Print a notice for 4 Elm")
+    expect tab.count(css(".letter")) == 1 and needing(elm.clerk, elm.id) == [2]
+    tab.click("Done")
+
+    (button, count) = each(("Print a notice for 4 Elm", 1), ("Print all notices", 2))
+    tab.click(button)
+    expect tab.has_text(css("dialog"), "cancels the code on the lot's earlier one")
+    tab.click(css("dialog button", text: "Print"))
+    expect tab.count(css(".letter")) == count
+  })
+}
+
+test "a clerk still gets the notices if the reply is lost" with scenarios, test_tabs {
+  play(() => {
+    elm = postal_road()
+    tab = elm.clerk.open_tab("/petitions/{elm.id}?tab=lots")
+    tab.set_network(:lost_reply(1), only: "/_calls/letters/print_notices")
+    tab.click("Print needed notices")
+    wait(30s)
+    expect tab.count(css(".letter")) == 2 and not tab.is_visible("Print needed notices")
+    expect elm.clerk.send(Server.history.list(elm.id)).count(it => it.what.starts_with("Printed"))
+      == 1
+  })
+}
+
+test "300 notices are printed in one go, and none for a draft" with scenarios, test_tabs {
+  set_time_limit(2m)
+  play(() => {
+    clerk = new_clerk()
+    id = draft_of(clerk, "Oak Road", [])
+    lines: List<Text> = List.filled_by(300, i => "{i} Oak,Ed,,90,PO Box {i}")
+    _ = clerk.send(Server.lots.paste(id, lines.join("\n")))
+    expect clerk.send(Server.letters.statuses(id)).is_empty()
+    open_draft(clerk, id)
+    tab = clerk.open_tab("/petitions/{id}?tab=lots")
+    tab.click("Print needed notices")
+    expect Set.of(tab.texts(css(".letter .code"))).size == 300
+    expect tab.texts(css(".letter address div:last-child"))
+      == List.filled_by(300, i => "PO Box {i}")
   })
 }

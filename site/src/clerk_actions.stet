@@ -19,7 +19,7 @@ pub view ClerkActions(road: Road) {
 
   fn open() {
     question = "Open {road.terms.road} for signatures?"
-    detail: Text = "Each owner will be emailed their estimated charge, and can then sign or decline. The road's name and the {percent(road.terms.required_share)} share can't be changed after this."
+    detail: Text = "Each owner will be emailed their estimated charge, and can then sign or decline. You can print notices for those with no email address under Edit lots. The road's name and the {percent(road.terms.required_share)} share can't be changed after this."
     if await dialog.confirm(question, detail: detail, accept: "Open it") {
       await Server.petitions.open(road.id, @decision.seen)
     }

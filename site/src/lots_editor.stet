@@ -4,24 +4,32 @@ import icons { Icon }
 import extra/sortable { Sortable }
 import widgets/dialog
 import ../../share/measures { feet }
+import ../../src/letters { NoticeStatus, Selection }
 import ../../src/lots
 import ../../src/petition { Lot }
 import ../../src/roads { Road }
 import ./lot_forms { CorrectLotDialog, NewLotForm, PasteLotsForm }
+import ./notice_controls { LotNotice, NoticeBar }
 
-pub view LotsEditor(road: Road) {
+pub view LotsEditor(road: Road, on.print: Selection) {
   live saved = Server.lots.list(road.id)
+  live notices = Server.letters.statuses(road.id)
 
   <div class="columns lots-editor">
     <div class="wide stack">
       <h2>"Lots, in order along the road"</h2>
-      if @saved is some(listed) { <LotList road={road} saved={listed}/> }
+      if (@saved, @notices) is (some(listed), some(statuses)) {
+        if not statuses.is_empty() {
+          <NoticeBar statuses={statuses} on.print={await on.print(value)}/>
+        }
+        <LotList road={road} saved={listed} statuses={statuses} on.print={await on.print(value)}/>
+      }
     </div>
     <div class="stack"><NewLotForm id={road.id}/><PasteLotsForm id={road.id}/></div>
   </div>
 }
 
-view LotList(road: Road, saved: List<Lot>) {
+view LotList(road: Road, saved: List<Lot>, statuses: List<NoticeStatus>, on.print: Selection) {
   // A lot stays where it was dropped while the move is being saved.
   live in_order = {
     var moved = copy saved
@@ -52,7 +60,15 @@ view LotList(road: Road, saved: List<Lot>) {
     >
       view row(lot) {
         number = (@in_order.find_where(other => other.id == lot.id) else 0) + 1
-        <LotRow road={road} lot={lot} number={number} on.correct={@correcting_id = lot.id}/>
+        <LotRow road={road} lot={lot} number={number} on.correct={@correcting_id = lot.id}>
+          if statuses.first_where(status => status.lot_id == lot.id) is some(status) {
+            <LotNotice
+              status={status}
+              address={lot.details.address}
+              on.print={await on.print(value)}
+            />
+          }
+        </LotRow>
       }
     </Sortable>
   }
@@ -62,7 +78,7 @@ view LotList(road: Road, saved: List<Lot>) {
   }
 }
 
-view LotRow(road: Road, lot: Lot, number: Int, on.correct) {
+view LotRow(road: Road, lot: Lot, number: Int, children: view(), on.correct) {
   live details = lot.details
   live decision = calls.deciding_on(lot)
 
@@ -87,6 +103,7 @@ view LotRow(road: Road, lot: Lot, number: Int, on.correct) {
         }
       </small>
       if @details.postal_address is some(address) { <small>"Post to {address}"</small> }
+      children()
     </div>
     <span class="number">{feet(@details.frontage)}</span>
     <button class="ghost icon" aria-label="Correct {@details.address}" on.click={on.correct()}>

@@ -2,11 +2,13 @@
 import widgets/tabs
 import ../../src/account
 import ../../src/amendments
+import ../../src/letters { NoticeBatch }
 import ../../src/roads
 import ./clerk_actions { ClerkActions }
 import ./history_table { HistoryTable }
 import ./labels { StageBadge, TermsLine }
 import ./layout { Shell }
+import ./letter_sheets { NoticeSheets }
 import ./lots_editor { LotsEditor }
 import ./overview { Overview }
 
@@ -23,8 +25,13 @@ view PetitionScreen(id: Text, edit tab: Tab = :overview) at "/petitions/{id}" in
   live is_final = @road.stage is :certified(_) | :closed(_)
   live offered = Tab.all.filter(item => item is not :lots or not @is_final)
   live shown = if @offered.has(@tab) { @tab } else { Tab.overview }
+  var printed: NoticeBatch? = none
 
   <title>{@road.terms.road}</title>
+  if @printed is some(batch) {
+    <NoticeSheets batch={batch} on.close={@printed = none}/>
+    return
+  }
   <header class="petition-header">
     <hgroup>
       <div class="row"><h1>{@road.terms.road}</h1><StageBadge stage={@road.stage}/></div>
@@ -50,7 +57,10 @@ view PetitionScreen(id: Text, edit tab: Tab = :overview) at "/petitions/{id}" in
       match @shown {
         :overview => <Overview road={@road} since={@since}/>
         :history => <HistoryTable id={id}/>
-        :lots => <LotsEditor road={@road}/>
+        :lots => <LotsEditor
+          road={@road}
+          on.print={@printed = await Server.letters.print_notices(id, value)}
+        />
       }
     </tabs.Panel>
   } else {

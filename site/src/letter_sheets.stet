@@ -1,0 +1,82 @@
+// The letters that a clerk posts, one to a sheet.
+import icons { Icon }
+import locale
+import ../../share/measures { dollars, feet, percent }
+import ../../src/letters { Addressee, NoticeBatch, NoticeLetter }
+
+// This takes the petition's place, so that nothing else is printed.
+pub view NoticeSheets(batch: NoticeBatch, on.close) {
+  task open_print_dialog {
+    _ = await Window.next_frame()
+    Window.print()
+  }
+
+  <div class="stack screen-only">
+    <div class="row">
+      <h1>"{batch.letters.size.with_noun("notice", "notices")} to post"</h1>
+      <button class="end" on.click={on.close()}>"Done"</button>
+      <button class="primary" on.click={Window.print()}><Icon name={icons.printer}/>"Print"</button>
+    </div>
+    <p class="alert warning">
+      "These now count as printed, and their codes can't be shown again. Check that they're all on paper before you leave this screen."
+    </p>
+  </div>
+  <div class="letters">
+    for letter in batch.letters key letter.code { <NoticeSheet batch={batch} letter={letter}/> }
+  </div>
+}
+
+// The note comes last, so that a long one can't push the code off the sheet that has the address.
+view NoticeSheet(batch: NoticeBatch, letter: NoticeLetter) {
+  live terms = batch.terms
+
+  <Letter to={letter.to} road={@terms.road} at={batch.at}>
+    <h2>"Notice of a petition to pave {@terms.road}"</h2>
+    <p>
+      "The longest unbroken stretch of the road can be paved if the owners of {percent(@terms.required_share)} of its frontage sign. Every lot in that stretch is charged."
+    </p>
+    <dl>
+      <dt>"Your lot"</dt><dd>{letter.to.lot}</dd>
+      <dt>"Frontage"</dt><dd>{feet(letter.frontage)}</dd>
+      <dt>"Cost per foot"</dt><dd>{dollars(@terms.cost_per_foot)}</dd>
+      <dt>"Estimated charge"</dt><dd><strong>{dollars(letter.charge)}</strong></dd>
+    </dl>
+    <p>
+      <strong>"Silence counts as no, and your lot can still be charged"</strong>
+      " if it's in the stretch, whether or not you sign."
+    </p>
+    <h3>"To sign or decline"</h3>
+    <ol>
+      <li>"Go to " <strong>{batch.site_url}</strong></li>
+      <li>
+        "Sign in, or create an account with your email address and the code that's emailed to it."
+      </li>
+      <li>"On your home page, enter the code below under “Claim a lot”."</li>
+      <li>"Choose Sign or Decline. Claiming the lot doesn't sign for it."</li>
+    </ol>
+    <p class="code">{letter.code}</p>
+    <p>
+      "Keep this code to yourself, since whoever enters it can answer for your lot. It works once, while the petition is open, and replaces any earlier one. If it's refused, please contact the county tax clerk's office."
+    </p>
+    if not @terms.description.is_blank() {
+      <h3>"A note from the clerk"</h3>
+      <p class="description">{@terms.description}</p>
+    }
+  </Letter>
+}
+
+view Letter(to: Addressee, road: Str, at: Moment, children: view()) {
+  <article class="card letter">
+    <p class="muted">"From the county tax clerk, {locale.moment_date(at, :long)}"</p>
+    <address>
+      <div>{to.owner}</div>
+      if to.postal_address is some(address) {
+        <div>{address}</div>
+      } else {
+        <div>{to.lot}</div>
+        <div>{road}</div>
+      }
+    </address>
+    children()
+  </article>
+}
