@@ -22,7 +22,8 @@ export mutation certify(clerk: Staff, edit db: State, edit tx: Tx, id: Text, see
         and shown.stage is :open
         and shown.revision == seen.value.revision
         and (old db).longest_stretch(id, shown) == seen.value.stretch
-        and is_charged_once(old db, id, shown, seen.value.stretch))
+        and is_charged_once(old db, id, shown, seen.value.stretch)
+        and (old db).are_all_told(id, shown, seen.value.stretch))
   }
 
   claim if succeeds {
@@ -46,7 +47,8 @@ fn check_proposal(db: State, clerk: Staff, id: Str, saved: Petition, seen: Propo
     == (saved.stage is :open
       and seen.revision == saved.revision
       and db.longest_stretch(id, saved) == seen.stretch
-      and is_charged_once(db, id, saved, seen.stretch))
+      and is_charged_once(db, id, saved, seen.stretch)
+      and db.are_all_told(id, saved, seen.stretch))
 
   if saved.stage is not :open { fail refusal("The petition isn't open.") }
   if seen.revision != saved.revision {
@@ -59,6 +61,13 @@ fn check_proposal(db: State, clerk: Staff, id: Str, saved: Petition, seen: Propo
 
   if overlaps.charged_twice(db, id, saved, seen.stretch) is some(lot) {
     fail refusal("{lot.details.address.trim()} would be charged twice for this road.")
+  }
+
+  untold =
+    saved.lots[seen.stretch.from..seen.stretch.to].filter(lot => db.needs_notice(id, saved, lot))
+  if not untold.is_empty() {
+    addresses = untold.map(lot => Text(lot.details.address.trim()))
+    fail refusal("First print a notice, under Edit lots, for {addresses.join("; ")}.")
   }
 }
 

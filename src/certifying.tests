@@ -3,9 +3,12 @@ import test_tabs { css }
 import server/scenarios { TestClient, becomes_true, wait }
 import ./account { joined }
 import ./answers { ballot_of, choose, standings }
-import ./lots { correct_lot, drafted, lot_of }
+import ./elm_road { postal_road }
+import ./letters { print_codes }
+import ./lots { correct_lot, drafted, lot_of, set_postal_address }
 import ./main { play }
-import ./petition { Terms }
+import ./older_data { id_of_road, play_on_older_data, returning }
+import ./petition { LotDetails, Terms }
 import ./petitions { closing, new_clerk, opened, seen_revision, set_cost, edit_terms }
 import ./roads { partly_signed }
 
@@ -82,6 +85,49 @@ test "an owner can't certify, and a clerk can't make up a stretch" with scenario
     expect clerk.send(Server.certifying.certify(id, Seen.of(made_up))) fails e
       and e.kind is :invalid
     expect not is_certified(clerk, id)
+  })
+}
+
+const first_print = "Nothing was certified. First print a notice, under Edit lots, for"
+
+test "a stretch isn't certified while a lot in it needs a notice" with scenarios {
+  play(() => {
+    elm = postal_road()
+    (clerk, id) = (elm.clerk, elm.id)
+    expect clerk.send(certifying(clerk, id)) fails e and e.message == "{first_print} 2 Elm."
+    _ = print_codes(clerk, id, :one(4))
+    expect clerk.send(certifying(clerk, id)) fails e and e.message == "{first_print} 2 Elm."
+    _ = print_codes(clerk, id)
+    set_postal_address(clerk, id, 1, "PO Box 8, Ash")
+    _ = clerk.send(Server.lots.paste(id, "0 Elm,Ed,,10"))
+    clerk.send(Server.lots.move(id, clerk.send(Server.lots.list(id))[4].id, 1))
+    certify = certifying(clerk, id)
+    expect clerk.send(certify) fails e and e.message == "{first_print} 0 Elm; 2 Elm."
+
+    // Printing doesn't put the clerk's screen out of date.
+    _ = print_codes(clerk, id)
+    clerk.send(certify)
+    expect is_certified(clerk, id)
+  })
+}
+
+test "a petition that an earlier release opened needs notices too, and keeps its signatures"
+    with scenarios {
+  play_on_older_data(() => {
+    admin = returning("admin")
+    id = id_of_road(admin, "Elm Road")
+    set_postal_address(admin, id, 0, "5 Lake Dr, Ash")
+    correct_lot(admin, id, 1, LotDetails {
+      address: "2 Elm",
+      owner: "Bo",
+      email: none,
+      frontage: 80,
+    })
+
+    expect standings(admin, id) == [:signed, :silent, :signed]
+    expect admin.send(certifying(admin, id)) fails e and e.message == "{first_print} 2 Elm."
+    _ = print_codes(admin, id)
+    admin.send(certifying(admin, id))
   })
 }
 
@@ -282,6 +328,7 @@ test "a long parcel number doesn't push the charges off the printed page"
     clerk = new_clerk()
     id = opened(clerk, [("clerk", 100)])
     _ = clerk.send(Server.lots.paste(id, "{"9".repeat(50)},Featherstonehaugh,,20"))
+    _ = print_codes(clerk, id)
     choose(clerk, id, 0)
     clerk.send(certifying(clerk, id))
 
@@ -302,6 +349,7 @@ test "a petition and its certificate fit a phone and paper, with every text at i
     edit_terms(clerk, id, Terms { ..terms, road: word, description: "W".repeat(2_000) })
     clerk.send(Server.petitions.open(id, seen_revision(clerk, id)))
     _ = clerk.send(Server.lots.paste(id, "{word},{"W".repeat(100)},,20"))
+    _ = print_codes(clerk, id)
     _ = clerk.send(Server.account.rename(calls.Edit.of("clerk", "W".repeat(100))))
     choose(clerk, id, 0)
     clerk.send(certifying(clerk, id))
@@ -325,6 +373,7 @@ test "the certificate of the longest road lists all 300 lots" with scenarios, te
     set_cost(clerk, id, 100_000)
     clerk.send(Server.petitions.open(id, seen_revision(clerk, id)))
     choose(ann, id, 0)
+    _ = print_codes(clerk, id)
     clerk.send(certifying(clerk, id))
 
     tab = clerk.open_tab("/petitions/{id}/certificate")

@@ -233,6 +233,14 @@ pub fn no_disabled_signers(before: State, after: State, tx: Tx) -> Bool {
   })
 }
 
+pub fn never_charged_untold(before: State, after: State) -> Bool {
+  after.petitions.all_changes(before.petitions, (id, _, now) => {
+    later = now else return true
+    :certified(certificate) = later.stage else return true
+    before.are_all_told(id, later, certificate.stretch)
+  })
+}
+
 pub fn never_charged_twice(before: State, after: State) -> Bool {
   after.petitions.all_changes(before.petitions, (id, _, now) => {
     later = now else return true

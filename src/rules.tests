@@ -296,6 +296,24 @@ test "only the longest stretch that qualifies is certified, and never one that's
     == "a stretch that's short is never certified"
 }
 
+test "no lot is charged without an email address or a notice for it as it stands" {
+  rule = "no lot is charged without an email address or a notice"
+  var db = postal_state()
+  force_answer(edit db, "ann", 0)
+  expect clerk_breaks(db, saved => force_certificate(edit saved, 2, 150)) == rule
+
+  notice = notice_for(db, 1)
+  var elsewhere = copy notice
+  elsewhere.lot.details.postal_address = "PO Box 7"
+  for stale in [elsewhere, PrintedNotice { ..notice, charge: 1 }] {
+    force_notice(edit db, stale)
+    expect clerk_breaks(db, saved => force_certificate(edit saved, 2, 150)) == rule
+  }
+
+  force_notice(edit db, notice)
+  expect clerk_breaks(db, saved => force_certificate(edit saved, 2, 150)) is none
+}
+
 // Returns a clerk's Tx in which Ann is a member, and her id.
 fn tx_with_ann(is_disabled: Bool) -> (Tx, Text) {
   var tx = saved_state.fake_tx("clerk", Moment.epoch(), Role.clerk.rank())

@@ -150,6 +150,10 @@ pub State is saved_state.Stored {
     kept_once = tx.keeps_rule("no certification charges a lot twice for the same road", is_once)
     proved require kept_once
 
+    is_told = rules.never_charged_untold(before, after)
+    kept_told = tx.keeps_rule("no lot is charged without an email address or a notice", is_told)
+    proved require kept_told
+
     is_final = rules.final_is_final(before, after)
     kept_final = tx.keeps_rule("a certified or closed petition never changes", is_final)
     proved require kept_final
@@ -228,6 +232,16 @@ pub fn State.current_notice(self, id: Str, saved: Petition, lot: Lot) -> Printed
 
 pub fn State.needs_notice(self, id: Str, saved: Petition, lot: Lot) -> Bool {
   lot.details.email is none and @current_notice(id, saved, lot) is none
+}
+
+// Whether each lot in the stretch has an email address, or a notice for it as it stands, at its
+// charge. This doesn't call `needs_notice`, so that it would notice a mistake there.
+pub fn State.are_all_told(self, id: Str, saved: Petition, found: Stretch) -> Bool {
+  found.to <= saved.lots.size and saved.lots[found.from..found.to].all(lot => {
+    lot.details.email is not none
+      or (@printed_notices.get((id, lot.id)) is some(notice)
+        and (notice.lot, notice.charge) == (lot, saved.charge_for(lot)))
+  })
 }
 
 pub fn State.parcels(self, id: Str, saved: Petition) -> List<Parcel> {
