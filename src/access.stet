@@ -1,9 +1,11 @@
 // Who may see and do what. Queries and mutations get their rows from these functions, and don't
 // test the user themselves.
 import calls
+import email { Email }
 import server/backend { Staff, Tx, User }
 import server/private_rows
 import ./answer { Answer }
+import ./codes
 import ./petition { email_key, Lot, LotDetails, Petition }
 import ./roles { Role }
 import ./state { Event, State }
@@ -122,6 +124,40 @@ pub fn lot_to_answer(db: State, user: User, saved: Petition, lot_id: Int) -> Lot
   check_not_final(saved)
   if saved.stage is :draft { fail calls.invalid("This petition isn't taking signatures.") }
   lot
+}
+
+// Clerks see the codes, so they can't claim a lot.
+pub fn email_to_claim_with(db: State, tx: Tx) -> Email {
+  if tx.role >= Role.clerk.rank() {
+    fail calls.forbidden("Clerks and admins see the codes, so they can't claim a lot.")
+  }
+
+  account = db.accounts.get(tx.user_id) else panic("joining saves an account")
+  if Email.read(account.email) is some(address) and email_key("{address}") == account.email {
+    return address
+  }
+
+  fail calls.invalid(
+    "Your account's email address can't be put on a lot. Please create an account with another, and use your code there."
+  )
+}
+
+// Returns the petition that a code is for, with its id and the lot's position. There's one refusal,
+// so that it doesn't say whether a code ever worked.
+pub fn lot_to_claim(db: State, code: Str) -> (Text, Petition, Size) {
+  if db.printed_notices.find(it => it.code_hash, codes.hash(code)) is some(((id, lot_id), notice))
+      and db.petitions.get(id) is some(saved)
+      and saved.stage is :open
+      and saved.lots.find_where(lot => lot.id == lot_id) is some(position)
+      and saved.lots[position].details == notice.lot.details
+      and notice.lot.details.email is none {
+    return (id, saved, position)
+  }
+
+  fail calls.invalid(
+    "That code doesn't work. Check it against your latest notice, or contact the county tax clerk's office.",
+    field: "code",
+  )
 }
 
 pub fn may_read_answer(db: State, user: User, lot: Lot) -> Bool {

@@ -7,6 +7,7 @@ import server/two_worlds
 import ./account { joined, signed_in }
 import ./answers { ballot_of, choose }
 import ./certifying { certifying }
+import ./claiming { enter_code }
 import ./letters { print_codes }
 import ./lots { correct_lot, drafted, lot_of }
 import ./main { play }
@@ -21,6 +22,7 @@ test "each route keeps users apart" with scenarios {
   access_test.run(play, set_up_users, [
     :shared("/_calls/account/join"),
     :shared("/_calls/reset/*"),
+    :shared_input("POST /_calls/claiming/claim_lot", "code"),  // It works for whoever holds it.
   ])
 }
 
@@ -108,13 +110,18 @@ fn former_clerk(name: Str) -> TestClient {
   client
 }
 
-// two_worlds can't make up arguments for these, so the scenes send them.
+// two_worlds can't make up arguments for these, so the scenes send them. The first outsider also
+// claims a lot.
 fn try_clerks_calls(outsiders: [TestClient], clerk: TestClient, id: Str) {
   (certify, close) = (certifying(clerk, id), closing(clerk, id))
   correction = Edit.of(lot_of("ann", 2, 100), lot_of("bo", 2, 100))
+  clerk.send(Server.lots.add(id, LotDetails { ..lot_of("bo", 8, 10), email: none }))
+  added = copy clerk.send(Server.lots.list(id)).reversed()[0]
+  enter_code(outsiders[0], print_codes(clerk, id, :one(added.id))[0])
   for outsider in outsiders {
     expect outsider.send(certify) fails e and e.kind is :forbidden | :signed_out
     expect outsider.send(close) fails e and e.kind is :forbidden | :signed_out
+    expect enter_code(outsider, "AAAA-AAAA-AAAA-AAAA") fails e and e.kind is :invalid | :signed_out
     expect outsider.send(Server.lots.paste(id, "9 Elm,Bo,,50")) fails e
       and e.kind is :forbidden | :signed_out
     expect outsider.send(Server.lots.correct(id, 2, correction)) fails e
@@ -142,7 +149,8 @@ fn set_up_users(name: Str) -> Customer {
     clerk.send(Server.petitions.open(id, seen_revision(clerk, id)))
     clerk.send(Server.lots.add(id, lot_of(name, 3, 10)))
     clerk.send(Server.lots.add(id, LotDetails { ..lot_of(name, 4, 10), email: none }))
-    _ = print_codes(clerk, id)
+    clerk.send(Server.lots.add(id, LotDetails { ..lot_of(name, 5, 10), email: none }))
+    enter_code(user, print_codes(clerk, id)[0])
     choose(user, id, 0)
     if is_to_certify { clerk.send(certifying(clerk, id)) }
   }
@@ -185,7 +193,8 @@ fn set_up_search(name: Str) -> Customer {
   id = draft_for(admin, name, "Road")
   admin.send(Server.petitions.open(id, seen_revision(admin, id)))
   admin.send(Server.lots.add(id, LotDetails { ..lot_of(name, 4, 10), email: none }))
-  _ = print_codes(admin, id, :all)
+  admin.send(Server.lots.add(id, LotDetails { ..lot_of(name, 5, 10), email: none }))
+  enter_code(owner, print_codes(admin, id, :all)[0])
   choose(owner, id, 0)
   Customer { people: [admin, owner] }
 }

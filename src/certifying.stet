@@ -52,7 +52,9 @@ fn check_proposal(db: State, clerk: Staff, id: Str, saved: Petition, seen: Propo
 
   if saved.stage is not :open { fail refusal("The petition isn't open.") }
   if seen.revision != saved.revision {
-    fail refusal("A clerk has just changed the lots or the terms. Please look again.")
+    fail refusal(
+      "A clerk has just changed the lots or the terms, or an owner has claimed a lot. Please look again."
+    )
   }
 
   if db.longest_stretch(id, saved) != seen.stretch {

@@ -168,6 +168,12 @@ pub fn Petition.correct_lot(edit self, position: Size, details: LotDetails) {
   @lots[position] = corrected
 }
 
+pub fn Petition.give_lot(edit self, position: Size, email: Email) {
+  @revision += 1
+  @lots[position].revision = @revision
+  @lots[position].details.email = email
+}
+
 pub fn Petition.remove_lot(edit self, position: Size) {
   _ = @lots.remove(position)
   @revision += 1

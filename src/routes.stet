@@ -7,6 +7,7 @@ import ./amendments
 import ./petitions
 import ./answers
 import ./certifying
+import ./claiming
 import ./history
 import ./letters
 import ./lots
@@ -30,6 +31,7 @@ pub fn add(edit router: backend.Router) {
   petitions.add_routes(edit router)
   answers.add_routes(edit router)
   certifying.add_routes(edit router)
+  claiming.add_routes(edit router)
   history.add_routes(edit router)
   letters.add_routes(edit router)
   lots.add_routes(edit router)

@@ -28,7 +28,9 @@ pub fn only_own_name(before: State, after: State, tx: Tx) -> Bool {
 // ## Petitions
 
 pub fn only_clerks(before: State, after: State, tx: Tx) -> Bool {
-  after.petitions.all_changes(before.petitions, (_, _, _) => is_by_clerk(tx))
+  after.petitions.all_changes(before.petitions, (id, _, _) => {
+    is_by_clerk(tx) or is_claim(before, after, tx, id)
+  })
 }
 
 pub fn never_hidden(before: State, after: State) -> Bool {
@@ -88,9 +90,9 @@ pub fn changed_lots_are_revised(before: State, after: State) -> Bool {
 // A clerk could sign for a lot that has their address, so it takes another clerk to give them one.
 // With another street address, it's another lot.
 pub fn clerks_gain_no_lots(before: State, after: State, tx: Tx) -> Bool {
-  after.petitions.all_changes(before.petitions, (_, was, now) => {
+  after.petitions.all_changes(before.petitions, (id, was, now) => {
     (some(earlier), some(later)) = (was, now) else return true
-    earlier.stage is :draft or later.lots.all(lot => {
+    earlier.stage is :draft or is_claim(before, after, tx, id) or later.lots.all(lot => {
       not before.is_owner(tx.user_id, lot) or earlier.lots.any(held => {
         held.id == lot.id
           and before.is_owner(tx.user_id, held)
@@ -178,8 +180,12 @@ pub fn only_while_open(before: State, after: State) -> Bool {
 
 pub fn notices_are_true(before: State, after: State, tx: Tx) -> Bool {
   after.printed_notices.all_changes(before.printed_notices, ((id, lot_id), _, now) => {
-    notice = now else return is_by_clerk(tx)
     saved = after.petitions.get(id) else return false
+    notice = now
+      else return is_by_clerk(tx)
+        or (is_claim(before, after, tx, id)
+          and saved.lots.any(lot => lot.id == lot_id and before.is_owner(tx.user_id, lot)))
+
     is_by_clerk(tx)
       and saved.stage is :open
       and notice.lot.id == lot_id
@@ -198,6 +204,28 @@ pub fn changed_lots_lose_codes(before: State, after: State) -> Bool {
         or later.lots.any(kept => kept.id == lot.id and kept.details == lot.details)
     })
   })
+}
+
+// Whether all that has happened to this open petition is that someone who isn't a clerk has put
+// their own address on one lot, which had none, and so used up the code that was printed for it.
+fn is_claim(before: State, after: State, tx: Tx, id: Str) -> Bool {
+  if is_by_clerk(tx) { return false }
+  (some(earlier), some(later)) =
+    (before.petitions.get(id), after.petitions.get(id)) else return false
+  position = earlier.lots.find_where(lot => {
+    before.printed_notices.has((id, lot.id)) and not after.printed_notices.has((id, lot.id))
+  }) else return false
+
+  lot = earlier.lots[position]
+  claimed = later.lots.get(position) else return false
+  var expected = Petition { ..earlier, revision: later.revision }
+  expected.lots[position].revision = later.revision
+  expected.lots[position].details.email = claimed.details.email
+  later == expected
+    and earlier.stage is :open
+    and lot.details.email is none
+    and before.printed_notices.get((id, lot.id))?.lot.details == lot.details
+    and before.is_owner(tx.user_id, claimed)
 }
 
 // ## Certificates
@@ -294,12 +322,13 @@ pub fn history_stays(before: State, after: State) -> Bool {
 
 // ## Changes since opening
 
-pub fn all_edits_listed(before: State, after: State) -> Bool {
+pub fn all_edits_listed(before: State, after: State, tx: Tx) -> Bool {
   after.petitions.all_changes(before.petitions, (id, was, now) => {
     (some(earlier), some(later)) = (was, now) else return true
     count = before.amendments.count_under(id)
     earlier.stage is :draft
       or (later.lots == earlier.lots and later.terms == earlier.terms)
+      or is_claim(before, after, tx, id)
       or (after.amendments.count_under(id) > count
         and after.amendments.get((id, count)) is some(newest)
         and not newest.changes.is_empty())

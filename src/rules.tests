@@ -1,5 +1,6 @@
 // These tests break each rule on purpose. The mutations never do, so nothing else
 // would notice if a rule were weakened or removed.
+import email { Email }
 import server/members
 import ../share/measures
 import ../share/stretch { Stretch }
@@ -79,7 +80,7 @@ test "only a clerk can change a petition" {
   another = Petition { terms: quarry_terms }
   expect broken_rule(sample_state(), "clerk", db => db.petitions.put("mill", another)) is none
   expect broken_rule(sample_state(), "ann", db => db.petitions.put("mill", another))
-    == "only a clerk can change a petition"
+    == "only a clerk can change a petition, except by a claim"
 }
 
 test "no lot is listed twice" {
@@ -276,6 +277,42 @@ test "no code outlasts a change to its lot" {
   expect clerk_breaks(db, saved => saved.remove_lot(1)) == rule
   expect clerk_breaks(db, saved => saved.set_terms(Terms { ..saved.terms, cost_per_foot: 9 }))
     is none
+}
+
+// Gives the lot this owner's address and uses up its code, with none of the mutation's checks.
+fn force_claim(edit db: State, name: Str, position: Size = 1) {
+  email = Email.read("{name}@example.com") else panic("it's an address")
+  _ = db.petitions.update("quarry", saved => saved.give_lot(position, email))
+  db.printed_notices.remove(("quarry", position + 1))
+}
+
+test "a claim uses up a code, and only gives its lot the caller's own address" {
+  rule = "only a clerk can change a petition, except by a claim"
+  db = noticed_state()
+  expect broken_rule(db, "ann", is_listed: false, after => force_claim(edit after, "ann")) is none
+  expect broken_rule(db, "ann", after => force_claim(edit after, "bo")) == rule
+  expect broken_rule(postal_state(), "ann", after => force_claim(edit after, "ann")) == rule
+  expect broken_rule(db, "clerk", after => force_claim(edit after, "clerk"))
+    == "no clerk gives themselves a lot in an open petition"
+
+  expect broken_rule(db, "ann", after => {
+    force_claim(edit after, "ann")
+    match each("code kept", "frontage", "another lot", "note") {
+      "code kept" => force_notice(edit after, notice_for(db, 1))
+      "frontage" =>
+        _ = after.petitions.update("quarry", saved => { saved.lots[1].details.frontage = 5 })
+      "another lot" =>
+        _ = after.petitions.update("quarry", saved => { saved.lots[0].details.owner = "Me" })
+      else => _ = after.petitions.update("quarry", saved => { saved.terms.description = "Mine." })
+    }
+  }) == rule
+}
+
+test "a code never takes a lot that has an email address, even if it was left uncancelled" {
+  var db = sample_state()
+  force_notice(edit db, notice_for(sample_state(), 0))
+  expect broken_rule(db, "bo", after => force_claim(edit after, "bo", 0))
+    == "only a clerk can change a petition, except by a claim"
 }
 
 // Certifies the lots before position `to`.

@@ -105,7 +105,8 @@ pub State is saved_state.Stored {
     proved require kept_names
 
     is_by_clerk = rules.only_clerks(before, after, tx)
-    kept_clerks = tx.keeps_rule("only a clerk can change a petition", is_by_clerk)
+    kept_clerks =
+      tx.keeps_rule("only a clerk can change a petition, except by a claim", is_by_clerk)
     proved require kept_clerks
 
     is_shown = rules.never_hidden(before, after)
@@ -166,7 +167,7 @@ pub State is saved_state.Stored {
       tx.keeps_rule("the history is never rewritten", rules.history_stays(before, after))
     proved require kept_history
 
-    is_listed = rules.all_edits_listed(before, after)
+    is_listed = rules.all_edits_listed(before, after, tx)
     kept_listed = tx.keeps_rule("every edit since opening is listed for owners", is_listed)
     proved require kept_listed
 

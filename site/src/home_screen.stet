@@ -2,6 +2,7 @@
 import icons { Icon }
 import ../../src/account
 import ../../src/roads { Road }
+import ./claim_form { ClaimForm }
 import ./labels { StageBadge, TermsLine }
 import ./layout { Shell }
 import ./road_map { RoadMap }
@@ -24,6 +25,7 @@ view Home() at "/" in Shell {
   </header>
   if @listed.is_empty() { <NoPetitions is_clerk={@is_clerk}/> }
   for road in @listed { <RoadCard road={road}/> }
+  if not @is_clerk { <ClaimForm/> }
   if @is_starting { <NewPetitionDialog on.close={@is_starting = false}/> }
 }
 
@@ -36,7 +38,7 @@ view NoPetitions(is_clerk: Bool) {
     } else {
       <h2>"No petition lists a lot of yours"</h2>
       <p>
-        "Lots are matched by email address. If your road has a petition, ask the county tax clerk to list the address that you sign in with."
+        "Lots are matched by email address. If your road has a petition, enter the code from your notice below, or ask the county tax clerk to list the address that you sign in with."
       </p>
     }
   </div>

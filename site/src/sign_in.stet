@@ -10,7 +10,9 @@ pub view SignInForm() {
   <div class="card stack sign-in">
     <hgroup>
       <h2>"Welcome"</h2>
-      <p>"Use the email address that the county has for your lot."</p>
+      <p>
+        "Use the email address that the county has for your lot. If you've had a notice by post, use any of your own."
+      </p>
     </hgroup>
     if @is_joining {
       <JoinForm/>
