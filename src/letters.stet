@@ -7,7 +7,7 @@ import ./access
 import ./codes
 import ./history
 import ./mail_settings
-import ./petition { Lot, max_lots, Petition, Terms }
+import ./petition { Lot, max_lots, Petition, Stage, Terms }
 import ./printed_notice { PrintedNotice }
 import ./state { State }
 
@@ -101,4 +101,29 @@ fn chosen_lots(db: State, id: Str, saved: Petition, which: Selection) -> List<Lo
 fn describe(letters: [NoticeLetter]) -> Text {
   lots: List<Text> = letters.map(letter => "{letter.to.lot} ({dollars(letter.charge)})")
   "Printed {letters.size.with_noun("notice", "notices")}: {lots.join("; ")}"
+}
+
+// `charge` is none if the lot isn't charged.
+pub data ResultLetter { to: Addressee, charge: Usd? }
+
+// `at` is when the petition was certified or closed.
+pub data ResultBatch { road: Text, stage: Stage, at: Moment, letters: List<ResultLetter> }
+
+export query results(clerk: Staff, db: State, id: Text) -> ResultBatch {
+  saved = access.petition(db, User.of_staff(clerk), id)
+  at = match saved.stage {
+    :certified(certificate) => certificate.at
+    :closed(closure) => closure.at
+    :draft | :open => fail calls.invalid("This petition has no result yet.")
+  }
+
+  var letters = List<ResultLetter>()
+  for position, lot in saved.lots {
+    if lot.details.email is not none { continue }
+    is_charged = saved.stage is :certified(certificate) and certificate.stretch.has(position)
+    charge = if is_charged { some(saved.charge_for(lot)) } else { none }
+    letters.push(ResultLetter { to: addressee(lot), charge })
+  }
+
+  ResultBatch { road: saved.terms.road, stage: saved.stage, at, letters }
 }

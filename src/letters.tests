@@ -1,6 +1,12 @@
 import test_tabs { css }
 import server/scenarios { TestClient, stored_rows, wait }
-import ./elm_road { draft_of, elm_terms, open_draft, postal_lots, postal_road, PostalRoad }
+import ./account { joined }
+import ./answers { choose }
+import ./certifying { certifying }
+import ./claiming { enter_code }
+import ./elm_road {
+  elm_road, draft_of, elm_terms, open_draft, postal_lots, postal_road, PostalRoad,
+}
 import ./lots { correct_lot, set_postal_address }
 import ./main { play }
 import ./notices { quiet }
@@ -177,5 +183,61 @@ test "300 notices are printed in one go, and none for a draft" with scenarios, t
     expect Set.of(tab.texts(css(".letter .code"))).size == 300
     expect tab.texts(css(".letter address div:last-child"))
       == List.filled_by(300, i => "PO Box {i}")
+  })
+}
+
+test "result letters give each lot's charge, have no code, and aren't recorded"
+    with scenarios, test_tabs {
+  play(() => {
+    elm = postal_road()
+    (clerk, id) = (elm.clerk, elm.id)
+    expect clerk.send(Server.letters.results(id)) fails e and e.kind is :invalid
+    _ = print_codes(clerk, id)
+    clerk.send(certifying(clerk, id))
+    recorded = clerk.send(Server.history.list(id))
+
+    tab = clerk.open_tab("/petitions/{id}/certificate")
+    expect tab.texts(css(".roll-total strong")) == ["$12,000.00"]
+    tab.click("Back to the petition")
+    tab.click("Result letters")
+    tab.click("Print 2 letters")
+    expect tab.texts(css(".letter address div"))
+      == ["Bo", "PO Box 7, Ash", "Di", "4 Elm", "Elm Road"]
+    expect tab.texts(css(".letter strong"))
+      == ["2 Elm is in the stretch, and is charged an estimated $3,200.00.", "4 Elm isn't charged."]
+    expect tab.count(css(".code")) == 0 and clerk.send(Server.history.list(id)) == recorded
+
+    expect not elm.ann.open_tab("/petitions/{id}").is_visible("Result letters")
+    expect elm.ann.send(Server.letters.results(id)) fails e and e.kind is :forbidden
+  })
+}
+
+test "a claimed lot gets no result letter, and a closed petition's charge nobody"
+    with scenarios, test_tabs {
+  play(() => {
+    (elm, di) = (postal_road(), joined("di"))
+    enter_code(di, print_codes(elm.clerk, elm.id)[1])
+    choose(di, elm.id, 3)
+    (ending, outcome) = each(
+      (
+        certifying(elm.clerk, elm.id),
+        "2 Elm is in the stretch, and is charged an estimated $3,200.00.",
+      ),
+      (closing(elm.clerk, elm.id), "2 Elm isn't charged."),
+    )
+
+    elm.clerk.send(ending)
+    tab = elm.clerk.open_tab("/petitions/{elm.id}")
+    tab.click("Result letters")
+    expect tab.texts(css(".letter strong")) == [outcome]
+  })
+}
+
+test "a clerk is told if there are no result letters" with scenarios, test_tabs {
+  play(() => {
+    elm = elm_road()
+    elm.clerk.send(certifying(elm.clerk, elm.id))
+    tab = elm.clerk.open_tab("/petitions/{elm.id}/letters")
+    expect tab.is_visible("Every lot has an email address, so there are no letters to post.")
   })
 }

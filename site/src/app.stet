@@ -8,6 +8,7 @@ import ./home_screen
 import ./people_screen
 import ./petition_screen
 import ./reset_screens
+import ./results_screen
 import ./welcome { Welcome }
 
 const config = site.Config {}

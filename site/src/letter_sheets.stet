@@ -2,7 +2,7 @@
 import icons { Icon }
 import locale
 import ../../share/measures { dollars, feet, percent }
-import ../../src/letters { Addressee, NoticeBatch, NoticeLetter }
+import ../../src/letters { Addressee, NoticeBatch, NoticeLetter, ResultBatch, ResultLetter }
 
 // This takes the petition's place, so that nothing else is printed.
 pub view NoticeSheets(batch: NoticeBatch, on.close) {
@@ -62,6 +62,26 @@ view NoticeSheet(batch: NoticeBatch, letter: NoticeLetter) {
       <h3>"A note from the clerk"</h3>
       <p class="description">{@terms.description}</p>
     }
+  </Letter>
+}
+
+pub view ResultSheet(results: ResultBatch, letter: ResultLetter) {
+  <Letter to={letter.to} road={results.road} at={results.at}>
+    <h2>"Result of the petition to pave {results.road}"</h2>
+    if results.stage is :certified(certificate) {
+      <p>"The clerk has certified {feet(certificate.stretch.frontage)} of the road for paving."</p>
+    } else if results.stage is :closed(closure) {
+      <p>"The clerk has closed the petition with nothing paved: {closure.reason}"</p>
+    }
+    <p>
+      <strong>
+        if letter.charge is some(charge) {
+          "{letter.to.lot} is in the stretch, and is charged an estimated {dollars(charge)}."
+        } else {
+          "{letter.to.lot} isn't charged."
+        }
+      </strong>
+    </p>
   </Letter>
 }
 

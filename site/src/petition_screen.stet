@@ -37,8 +37,15 @@ view PetitionScreen(id: Text, edit tab: Tab = :overview) at "/petitions/{id}" in
       <div class="row"><h1>{@road.terms.road}</h1><StageBadge stage={@road.stage}/></div>
       <TermsLine terms={@road.terms}/>
     </hgroup>
-    if @road.stage is :certified(_) {
-      <a class="button primary" href="/petitions/{id}/certificate">"See the certificate"</a>
+    if @is_final {
+      <div class="row">
+        if @is_clerk {
+          <a class="button" href="/petitions/{id}/letters">"Result letters"</a>
+        }
+        if @road.stage is :certified(_) {
+          <a class="button primary" href="/petitions/{id}/certificate">"See the certificate"</a>
+        }
+      </div>
     } else if @is_clerk {
       <ClerkActions road={@road}/>
     }
