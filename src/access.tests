@@ -4,10 +4,12 @@ import server/access_test { Customer }
 import server/request_search
 import server/scenarios { TestClient, anonymous }
 import server/two_worlds
+import ../share/postal { PostalAddress }
 import ./account { joined, signed_in }
 import ./answers { ballot_of, choose }
 import ./certifying { certifying }
 import ./claiming { enter_code }
+import ./elm_road { postal_road }
 import ./letters { print_codes }
 import ./lots { correct_lot, drafted, lot_of }
 import ./main { play }
@@ -31,7 +33,7 @@ test "no request breaks a rule or panics" (seed: request_search.Seed) with scena
   request_search.run(play, seed, set_up_search, requests: 300)
 }
 
-// The next four play a scene twice, changing only a secret, and fail if any route then sends an
+// The next seven play a scene twice, changing only a secret, and fail if any route then sends an
 // outsider something different.
 test "a neighbor can't tell a decline from silence" with scenarios {
   set_time_limit(5m)
@@ -84,6 +86,63 @@ test "a neighbor can't tell what a lot's email address was changed to" with scen
     choose(bo, id, 0)
     try_clerks_calls([bo, anonymous()], clerk, id)
   })
+}
+
+test "not even a lot's owner can tell what its postal address is" with scenarios {
+  set_time_limit(5m)
+  two_worlds.run(play, worlds => {
+    (clerk, bo) = (new_clerk(), joined("bo"))
+    id = opened(clerk, [("bo", 100)])
+    was = lot_of("bo", 1, 100)
+    moves = ["5 Lake Dr, Ash", "PO Box 7, Ash"].map(address => {
+      now = LotDetails { ..was, postal_address: PostalAddress.of(address) }
+      Server.lots.correct(id, 1, Edit.of(was, now))
+    })
+
+    _ = worlds.secretly_either(
+      owner: clerk,
+      outsiders: [bo, anonymous()],
+      () => clerk.post_call(moves[0]),
+      () => clerk.post_call(moves[1]),
+    )
+
+    choose(bo, id, 0)
+    try_clerks_calls([bo, anonymous()], clerk, id)
+  })
+}
+
+// two_worlds would hand the neighbor the real codes, and whoever holds one is meant to get its lot.
+const tells_code_holders: [Str] = ["POST /_calls/claiming/claim_lot"]
+
+test "a neighbor can't tell which lot has a notice" with scenarios {
+  set_time_limit(5m)
+  two_worlds.run(play, worlds => {
+    elm = postal_road()
+    _ = worlds.secretly_either(
+      owner: elm.clerk,
+      outsiders: [elm.ann, anonymous()],
+      () => elm.clerk.post_call(Server.letters.print_notices(elm.id, :one(2))),
+      () => elm.clerk.post_call(Server.letters.print_notices(elm.id, :one(4))),
+    )
+
+    try_clerks_calls([elm.ann, anonymous()], elm.clerk, elm.id)
+  }, except: tells_code_holders)
+}
+
+test "a neighbor can't tell which lot was claimed" with scenarios {
+  set_time_limit(5m)
+  two_worlds.run(play, worlds => {
+    (elm, di) = (postal_road(), joined("di"))
+    printed = print_codes(elm.clerk, elm.id)
+    _ = worlds.secretly_either(
+      owner: di,
+      outsiders: [elm.ann, anonymous()],
+      () => di.post_call(Server.claiming.claim_lot(printed[0])),
+      () => di.post_call(Server.claiming.claim_lot(printed[1])),
+    )
+
+    try_clerks_calls([elm.ann, anonymous()], elm.clerk, elm.id)
+  }, except: tells_code_holders)
 }
 
 test "only a clerk can tell what a member's email address is" with scenarios {

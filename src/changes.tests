@@ -1,14 +1,18 @@
 // Takes a petition through generated steps, and compares the server with a plain model after each.
 // Everyone keeps what their screens have offered, and sends it again once it's out of date.
 import calls { CallError, Seen }
+import email { Email }
 import server/scenarios { Checkpoint, TestClient, checkpoint, kill, start, wait }
 import ../share/measures { CostPerFoot, Frontage, Share }
+import ../share/postal { PostalAddress }
 import ./account { joined, signed_in }
 import ./amendments { SinceOpening }
 import ./answers { Ballot, Choice }
 import ./certifying { Proposal }
+import ./claiming { enter_code, expect_refused }
 import ./disabling { set_disabled }
 import ./elm_road { open_draft }
+import ./letters { needing, Selection }
 import ./lots { correct_lot, drafted, lot_of }
 import ./main { play }
 import ./petition { LotDetails, Terms }
@@ -32,17 +36,26 @@ type Step =
   | set_terms(is_dear: Bool, has_note: Bool)
   | try_locked_terms(Pick)
   | disable_for_a_while(is_ann: Bool)
+  | clear_email(Pick)
+  | change_postal_address(Pick)
+  | print(is_all: Bool)
+  | post_and_claim(Pick, Person)
   | crash
 
 // ## The model
 
 data ModelAnswer { giver: Person, choice: Choice, is_current: Bool = true }
 
-// `version` goes up whenever its owner's screen would be out of date.
+// `owner` is the name on the lot, and `holder` is whose email address it has. `code` is the one
+// that would claim it. `version` goes up whenever its holder's screen would be out of date.
 data ModelLot {
   number: Int,
   owner: Person,
+  holder: Person?,
   feet: Int,
+  has_po_box: Bool = false,
+  code: Text? = none,
+  has_notice: Bool = false,
   answer: ModelAnswer? = none,
   version: Int = 0,
 }
@@ -51,27 +64,37 @@ fn ModelLot.is_signed(self) -> Bool {
   @answer is some(last) and last.choice is :signed and last.is_current
 }
 
+fn ModelLot.needs_notice(self) -> Bool { @holder is none and not @has_notice }
+
 fn ModelLot.lapse(edit self) {
   @version += 1
+  @has_notice = false
   if edit @answer is some(last) { last.is_current = false }
 }
 
 fn ModelLot.standing(self, viewer: Person) -> Standing {
   if @is_signed() { return :signed }
-  if viewer != @owner and viewer is not :admin { return :not_signed }
+  if @holder != viewer and viewer is not :admin { return :not_signed }
   last = @answer else return :silent
   match last.choice {
-    :signed if last.giver == @owner => :lapsed
+    :signed if @holder == last.giver => :lapsed
     :declined if last.is_current => :declined
     :withdrawn if last.is_current => :withdrawn
     else => :silent
   }
 }
 
-fn ModelLot.details(self) -> LotDetails { lot_of(@owner.name, @number, Frontage(@feet)) }
+fn ModelLot.details(self) -> LotDetails {
+  LotDetails {
+    ..lot_of(@owner.name, @number, Frontage(@feet)),
+    email: if @holder is some(person) { Email.read("{person.name}@example.com") } else { none },
+    postal_address: if @has_po_box { PostalAddress.of("PO Box 7") } else { none },
+  }
+}
 
-// `edits` counts the clerk's changes, and `answers` those to the answers. `mail` has who should be
-// mailed for the latest step, and some words that their mail should have.
+// `edits` counts the changes to the lots and terms, and `answers` those to the answers. `codes` has
+// all that were ever printed. `mail` has who should be mailed for the latest step, and some words
+// that their mail should have.
 data Model {
   lots: List<ModelLot>,
   added: Int,
@@ -80,6 +103,10 @@ data Model {
   has_note: Bool = false,
   edits: Int = 0,
   answers: Int = 0,
+  printings: Int = 0,
+  email_corrections: Int = 0,
+  postal_corrections: Int = 0,
+  codes: List<Text> = [],
   mail: List<(Person, Text)> = [],
 }
 
@@ -113,7 +140,7 @@ fn Model.listing(self) -> List<(Text, Text, Frontage)> {
 }
 
 fn Model.is_seen_by(self, viewer: Person) -> Bool {
-  viewer is :admin or @lots.any(lot => lot.owner == viewer)
+  viewer is :admin or @lots.any(lot => lot.holder == viewer)
 }
 
 fn length(pick: Pick) -> Int { 20 * (pick + 1) }
@@ -152,7 +179,7 @@ fn Run.take_step(edit self, step: Step) {
     )
     :add(pick, owner) => {
       @model.added += 1
-      lot = ModelLot { number: @model.added, owner, feet: length(pick) }
+      lot = ModelLot { number: @model.added, owner, holder: owner, feet: length(pick) }
       adding = Server.lots.add(@id, lot.details())
       if owner is :admin { expect clerk.send(adding) fails e and e.kind is :invalid }
       @client_to_list(owner is :admin).send(adding)
@@ -162,7 +189,8 @@ fn Run.take_step(edit self, step: Step) {
     }
     :resurvey(pick, size) =>
       @correct(pick % count, ModelLot { ..@model.lots[pick % count], feet: length(size) })
-    :sell(pick, owner) => @correct(pick % count, ModelLot { ..@model.lots[pick % count], owner })
+    :sell(pick, owner) =>
+      @correct(pick % count, ModelLot { ..@model.lots[pick % count], owner, holder: owner })
     :move_to_end(pick) => {
       clerk.send(Server.lots.move(@id, clerk.send(Server.lots.list(@id))[pick % count].id, none))
       moved = @model.lots.remove(pick % count)
@@ -172,7 +200,10 @@ fn Run.take_step(edit self, step: Step) {
     :remove(pick) => if count > 1 {
       clerk.send(Server.lots.remove(@id, Seen.of(clerk.send(Server.lots.list(@id))[pick % count])))
       lot = @model.lots.remove(pick % count)
-      @model.mail.push((lot.owner, "Admin, has removed {lot.number} Quarry Rd from"))
+      if lot.holder is some(holder) {
+        @model.mail.push((holder, "Admin, has removed {lot.number} Quarry Rd from"))
+      }
+
       @model.edits += 1
     }
     :set_terms(is_dear, has_note) => @set_terms(if is_dear { 50 } else { 40 }, has_note)
@@ -182,6 +213,11 @@ fn Run.take_step(edit self, step: Step) {
       expect edit_terms(clerk, @id, terms) fails e and e.kind is :invalid
     }
     :disable_for_a_while(is_ann) => @disable_for_a_while(if is_ann { :ann } else { :bo })
+    :clear_email(pick) =>
+      @correct(pick % count, ModelLot { ..@model.lots[pick % count], holder: none })
+    :change_postal_address(pick) => @change_postal_address(pick % count)
+    :print(is_all) => @print(if is_all { :all } else { :needed })
+    :post_and_claim(pick, claimant) => @post_and_claim(pick % count, claimant)
     :crash => {
       kill()
       start([])
@@ -192,12 +228,13 @@ fn Run.take_step(edit self, step: Step) {
 // The owner uses the oldest screen that should still do.
 fn Run.answer(edit self, position: Int, choice: Choice) {
   lot = copy @model.lots[position]
+  holder = lot.holder else return
   (_, ballot) = @ballots.get((lot.number, lot.version)) else panic("every owner has looked")
   wait(1s)
-  @client(lot.owner).send(Server.answers.give(Seen.of(ballot), choice))
+  @client(holder).send(Server.answers.give(Seen.of(ballot), choice))
   @model.lots[position] = ModelLot {
     ..lot,
-    answer: ModelAnswer { giver: lot.owner, choice },
+    answer: ModelAnswer { giver: holder, choice },
     version: lot.version + 1,
   }
 
@@ -205,8 +242,8 @@ fn Run.answer(edit self, position: Int, choice: Choice) {
 }
 
 fn Run.correct(edit self, position: Int, take corrected: ModelLot) {
-  seller = @model.lots[position].owner
-  is_for_admin = corrected.owner is :admin and seller is not :admin
+  seller = @model.lots[position].holder
+  is_for_admin = corrected.holder == :admin and seller != :admin
   if is_for_admin {
     expect correct_lot(@client(:admin), @id, position, corrected.details()) fails e
       and e.kind is :invalid
@@ -214,13 +251,69 @@ fn Run.correct(edit self, position: Int, take corrected: ModelLot) {
 
   correct_lot(@client_to_list(is_for_admin), @id, position, corrected.details())
   if corrected == @model.lots[position] { return }
-  @model.mail.push((corrected.owner, "Please sign or decline"))
-  if corrected.owner != seller {
-    @model.mail.push((seller, "has taken your email address off {corrected.number} Quarry Rd"))
+  if corrected.holder is some(holder) { @model.mail.push((holder, "Please sign or decline")) }
+  if corrected.holder != seller { @model.email_corrections += 1 }
+  if corrected.holder != seller and seller is some(loser) {
+    @model.mail.push((loser, "has taken your email address off {corrected.number} Quarry Rd"))
   }
 
   corrected.lapse()
+  corrected.code = none
   @model.lots[position] = corrected
+  @model.edits += 1
+}
+
+fn Run.change_postal_address(edit self, position: Int) {
+  was = copy @model.lots[position]
+  @model.lots[position] = ModelLot {
+    ..was,
+    has_po_box: not was.has_po_box,
+    code: none,
+    has_notice: false,
+  }
+
+  correct_lot(@client(:admin), @id, position, @model.lots[position].details())
+  @model.postal_corrections += 1
+  @model.edits += 1
+}
+
+fn Run.print(edit self, which: Selection) {
+  due = @model.lots.filter(lot => lot.needs_notice() or (which is :all and lot.holder is none))
+  printing = Server.letters.print_notices(@id, which)
+  if due.is_empty() {
+    expect @client(:admin).send(printing) fails e and e.kind is :invalid
+    return
+  }
+
+  letters = @client(:admin).send(printing).letters
+  expect letters.map(letter => (copy letter.to.lot, letter.charge.units))
+    == due.map(lot => (Text(lot.details().address), lot.feet * @model.cost * 100))
+  for edit lot in @model.lots {
+    letter = letters.first_where(it => it.to.lot == lot.details().address) else continue
+    expect (letter.to.postal_address is not none) == lot.has_po_box
+    (lot.code, lot.has_notice) = (letter.code, true)
+  }
+
+  @model.codes.extend(letters.map(letter => copy letter.code))
+  @model.printings += 1
+}
+
+// They use the code that the lot has, however old, or else a new one.
+fn Run.post_and_claim(edit self, position: Int, claimant: Person) {
+  if @model.lots[position].code is none {
+    @correct(position, ModelLot { ..@model.lots[position], holder: none })
+    @print(:needed)
+  }
+
+  code = copy (@model.lots[position].code else panic("it was just printed"))
+  if claimant is :admin {
+    expect enter_code(@client(:admin), code) fails e and e.kind is :forbidden
+    return
+  }
+
+  enter_code(@client(claimant), code)
+  @model.lots[position] = ModelLot { ..@model.lots[position], holder: claimant, code: none }
+  @model.lots[position].lapse()
   @model.edits += 1
 }
 
@@ -240,17 +333,19 @@ fn Run.set_terms(edit self, cost: Int, has_note: Bool) {
     else => "has changed the note"
   }
 
-  for owner in Set.of(@model.lots.map(lot => lot.owner)) { @model.mail.push((owner, words)) }
+  for owner in Set.of(@model.lots.filter_map(lot => lot.holder)) {
+    @model.mail.push((owner, words))
+  }
 }
 
 fn Run.disable_for_a_while(edit self, owner: Person) {
   for is_disabled in [true, false] { set_disabled(@client(:admin), owner.name, is_disabled) }
   @clients[Int(owner)] = signed_in(owner.name)
-  signatures = @model.lots.count(lot => lot.owner == owner and lot.is_signed())
+  signatures = @model.lots.count(lot => lot.holder == owner and lot.is_signed())
   if signatures > 0 { @model.mail.push((owner, "Your account has been disabled")) }
   @model.answers += signatures
   for edit lot in @model.lots {
-    if lot.owner == owner and lot.is_signed() {
+    if lot.holder == owner and lot.is_signed() {
       lot.answer = ModelAnswer { giver: owner, choice: :signed, is_current: false }
     }
   }
@@ -296,14 +391,13 @@ fn Model.expect_lots(self, viewer: Person, road: Road) {
   expect road.lots.map(lot => lot.standing) == @lots.map(lot => lot.standing(viewer))
   expect road.lots.map(lot => lot.charge.units) == @lots.map(lot => lot.feet * @cost * 100)
   expect road.lots.map(lot => lot.ballot is not none)
-    == @lots.map(lot => lot.owner == viewer and road.stage is :open)
+    == @lots.map(lot => lot.holder == viewer and road.stage is :open)
 }
 
 // From the petition as it was opened, and its list of changes, an owner can work out how it is now.
-// Here an owner's name and email address always change together.
 fn Run.expect_explained(self, since: SinceOpening) {
   var listing = @at_opening.listing(), cost = CostPerFoot(@at_opening.cost), has_note = false
-  var unexplained_emails = 0
+  var emails = 0, postal_addresses = 0
   for change in since.amendments.flat_map(edited => copy edited.changes) {
     match change {
       :added(lot, owner, frontage) => listing.push((lot, owner, frontage))
@@ -314,19 +408,18 @@ fn Run.expect_explained(self, since: SinceOpening) {
         expect moved.0 == lot and from != to
         listing.insert(to - 1, moved)
       }
-      :owner(lot, was, now) => {
-        expect replace(edit listing[place_of(listing, lot)].1, now) == was
-        unexplained_emails += 1
-      }
-      :email(_) => unexplained_emails -= 1
+      :owner(lot, was, now) => expect replace(edit listing[place_of(listing, lot)].1, now) == was
+      :email(_) => emails += 1
+      :postal_address(_) => postal_addresses += 1
       :frontage(lot, was, now) => expect replace(edit listing[place_of(listing, lot)].2, now) == was
       :cost(was, now) => expect replace(edit cost, now) == was
       :note => has_note = not has_note
-      :address(_, _) | :postal_address(_) => panic("no step changes an address")
+      :address(_, _) => panic("no step changes an address")
     }
   }
 
-  expect listing == @model.listing() and unexplained_emails == 0
+  expect listing == @model.listing()
+  expect (emails, postal_addresses) == (@model.email_corrections, @model.postal_corrections)
   expect cost == CostPerFoot(@model.cost) and has_note == @model.has_note and since.is_complete
 }
 
@@ -353,7 +446,7 @@ fn Run.expect_old_screens_refused(self) {
     signing = Server.answers.give(Seen.of(ballot), :signed)
     if lot is none or not @model.is_seen_by(holder) {
       expect @client(holder).send(signing) fails e and e.kind is :not_found
-    } else if lot?.owner != holder {
+    } else if lot?.holder != holder {
       expect @client(holder).send(signing) fails e and e.kind is :forbidden
     } else {
       expect @client(holder).send(signing) fails e and e.code == "changed_elsewhere"
@@ -367,24 +460,45 @@ fn Run.expect_old_screens_refused(self) {
   }
 }
 
+fn Run.expect_notices(self) {
+  clerk = @client(:admin)
+  (listed, needy) = (clerk.send(Server.lots.list(@id)), needing(clerk, @id))
+  expect listed.map(lot => copy lot.details) == @model.lots.map(lot => lot.details())
+  expect listed.map(lot => needy.has(lot.id)) == @model.lots.map(lot => lot.needs_notice())
+  for code in @model.codes {
+    if not @model.lots.any(lot => lot.code == code) { expect_refused(@client(:ann), code) }
+  }
+}
+
 // Certifies from the oldest screen that should still do, or closes if nothing qualifies.
 fn Run.finish(edit self) {
   clerk = @client(:admin)
   if @model.best() is some(found) {
     proposal = @proposals.get((@model.edits, found)) else panic("the clerk has looked")
-    clerk.send(Server.certifying.certify(@id, Seen.of(proposal)))
+    certify = Server.certifying.certify(@id, Seen.of(proposal))
+    untold = @model.lots[found.0..found.1 + 1].filter(lot => lot.needs_notice())
+    if not untold.is_empty() {
+      named = untold.map(lot => Text(lot.details().address)).join("; ")
+      expect clerk.send(certify) fails e and e.message.ends_with(" for {named}.")
+      @print(:needed)
+    }
+
+    clerk.send(certify)
   } else {
     clerk.send(closing(clerk, @id))
   }
 
+  for code in @model.codes { expect_refused(@client(:ann), code) }
   for lot in @model.lots {
+    holder = lot.holder else continue
     (_, ballot) = @ballots.get((lot.number, lot.version)) else panic("every owner has looked")
-    expect @client(lot.owner).send(Server.answers.give(Seen.of(ballot), :declined)) fails e
+    expect @client(holder).send(Server.answers.give(Seen.of(ballot), :declined)) fails e
       and e.message.ends_with("so it can't be changed.")
   }
 
   // The history also has the opening and the end.
-  expect clerk.send(Server.history.list(@id)).size == @model.edits + @model.answers + 2
+  expect clerk.send(Server.history.list(@id)).size
+    == @model.edits + @model.answers + @model.printings + 2
   @look()
 }
 
@@ -393,6 +507,7 @@ fn follow(share: Int, steps: [Step]) {
     lots = List.filled_by(4, i => ModelLot {
       number: i + 1,
       owner: Person.all[i % 2],
+      holder: Person.all[i % 2],
       feet: [60, 40, 60, 120][i],
     })
 
@@ -415,6 +530,7 @@ fn follow(share: Int, steps: [Step]) {
       run.take_step(step)
       run.model.expect_mail(since)
       run.expect_old_screens_refused()
+      run.expect_notices()
       run.look()
     }
 
@@ -424,7 +540,7 @@ fn follow(share: Int, steps: [Step]) {
 
 test "the stretch, the signatures and the charges follow a plain model" (
   share: Pick,
-  steps: [Step; 12],
+  steps: [Step; 16],
 ) with scenarios {
   set_time_limit(2m)
   follow(50 + 10 * share, steps)
@@ -443,5 +559,13 @@ test "disabling lapses only that account's signatures, and no edit brings them b
   follow(60, [
     :sign_two(0), :sign(1), :take_back(3), :disable_for_a_while(true), :move_to_end(0), :sign(1),
     :set_terms(false, true), :disable_for_a_while(false), :sell(0, :ann), :sell(0, :bo),
+  ])
+}
+
+test "a code outlasts moves, costs and crashes, but no correction" with scenarios {
+  follow(50, [
+    :sign(3), :clear_email(3), :clear_email(2), :print(false), :set_terms(true, true),
+    :move_to_end(0), :crash, :post_and_claim(2, :admin), :post_and_claim(2, :bo), :sign(2),
+    :change_postal_address(2), :print(true), :change_postal_address(1), :change_postal_address(1),
   ])
 }

@@ -54,6 +54,15 @@ def wait_for_log(pattern):
     raise SystemExit(f"the log never had {pattern}")
 
 
+def join(name):
+    owner, email = new_client(), f"{name.lower()}@example.com"
+    account = {"name": name, "email": email, "password": PASSWORD}
+    call("account/join", owner, code=None, **account)
+    code = wait_for_log(rf"(?s){email}.*?mail: +(\w{{4}}-\w{{4}}-\w{{4}})")
+    call("account/join", owner, code=code, **account)
+    return owner, email
+
+
 def longest_lots(numbers, email):
     return "\n".join(f"{number:080}\t{'é' * 100}\t{email}\t100,000" for number in numbers)
 
@@ -75,14 +84,11 @@ def certify_longest_road():
 
 def lapse_longest_road():
     """Edits a second petition for the same road, and then disables the owner of all its lots."""
-    owner, account = new_client(), {"name": "Ann", "email": "ann@example.com", "password": PASSWORD}
-    call("account/join", owner, code=None, **account)
-    call("account/join", owner, code=wait_for_log(r"mail: +(\w{4}-\w{4}-\w{4})"), **account)
-
+    owner, email = join("Ann")
     id = call("petitions/create", terms=TERMS)
-    call("lots/paste", id=id, text=longest_lots([300], account["email"]))
+    call("lots/paste", id=id, text=longest_lots([300], email))
     call("petitions/open", id=id, seen_revision=call("roads/one", id=id)["revision"])
-    assert call("lots/paste", id=id, text=longest_lots(range(301, 600), account["email"])) == 299
+    assert call("lots/paste", id=id, text=longest_lots(range(301, 600), email)) == 299
     for lot in call("roads/one", owner, id=id)["lots"]:
         call("lots/move", id=id, lot_id=lot["id"], before_id=None)
         call("answers/give", owner, seen=lot["ballot"], choice="signed")
@@ -95,6 +101,36 @@ def lapse_longest_road():
     wait_for_log("(Your signature has lapsed)")
 
 
+def post_longest_road():
+    """Prints every notice of a petition with no email addresses, and has half of them claimed."""
+    owner, _ = join("Bo")
+    id = call("petitions/create", terms=TERMS)
+    lines = longest_lots(range(600, 900), "").split("\n")
+    assert call("lots/paste", id=id, text="\n".join(f"{line}\t{'é' * 200}" for line in lines)) == 300
+    call("petitions/open", id=id, seen_revision=call("roads/one", id=id)["revision"])
+    assert len(call("letters/statuses", id=id)) == 300
+    codes = [letter["code"] for letter in call("letters/print_notices", id=id, which="needed")["letters"]]
+    assert len(set(codes)) == 300
+
+    # After a new cost the codes still work, and the lots that aren't claimed need new notices.
+    call("petitions/set_terms", id=id, change={"was": TERMS, "now": {**TERMS, "cost_per_foot": 99999}})
+    for code in codes[:150]:
+        assert call("claiming/claim_lot", owner, code=code) == id
+    for lot in call("roads/one", owner, id=id)["lots"][:150]:
+        call("answers/give", owner, seen=lot["ballot"], choice="signed")
+    road = call("roads/one", id=id)
+    seen = {"revision": road["revision"], "stretch": road["stretch"]}
+    try:
+        call("certifying/certify", id=id, seen=seen)
+        raise AssertionError("it was certified with no notices")
+    except SystemExit as refusal:
+        assert re.findall(r"\d{80}", str(refusal)) == [f"{number:080}" for number in range(750, 900)]
+
+    assert len(call("letters/print_notices", id=id, which="all")["letters"]) == 150
+    call("certifying/certify", id=id, seen=seen)
+    assert [letter["charge"] for letter in call("letters/results", id=id)["letters"]] == [9_999_900_000] * 150
+
+
 log = tempfile.NamedTemporaryFile()
 settings = {**os.environ, "ADMIN_EMAIL": EMAIL, "ADMIN_PASSWORD": PASSWORD, "SMTP": "log"}
 server = subprocess.Popen([os.environ["PROGRAM"]], env=settings, stderr=log)
@@ -102,6 +138,7 @@ try:
     wait_for_server()
     certify_longest_road()
     lapse_longest_road()
+    post_longest_road()
     print(f"The slowest call took {slowest:.2f} s.")
 finally:
     server.terminate()
