@@ -64,7 +64,7 @@ fieldset[name=code] { display: contents }
 .letter { display: block; max-width: 46rem; margin: 0 auto 1rem; padding: clamp(1rem, 5vw, 3rem); overflow-wrap: anywhere }
 .letter > * { max-width: none; margin-block: 0 .75rem }
 .letter address { margin-block: 2rem; font-size: 1.125rem; font-style: normal }
-.letter dl { display: grid; grid-template-columns: max-content 1fr; gap: .25rem 1.5rem }
+.letter dl { display: grid; grid-template-columns: max-content 1fr; align-items: baseline; gap: .25rem 1.5rem }
 .letter dl > * { margin: 0 }
 .letter .code { padding: .5rem; border: 2px solid; font: 700 clamp(1rem, 5vw, 1.625rem) monospace; letter-spacing: .08em; text-align: center }
 

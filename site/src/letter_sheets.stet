@@ -33,7 +33,7 @@ view NoticeSheet(batch: NoticeBatch, letter: NoticeLetter) {
   <Letter to={letter.to} road={@terms.road} at={batch.at}>
     <h2>"Notice of a petition to pave {@terms.road}"</h2>
     <p>
-      "The longest unbroken stretch of the road can be paved if the owners of {percent(@terms.required_share)} of its frontage sign. Every lot in that stretch is charged."
+      "An unbroken stretch of the road qualifies for paving if the owners of {percent(@terms.required_share)} of its frontage sign. The clerk certifies the longest, and every lot in it is charged."
     </p>
     <dl>
       <dt>"Your lot"</dt><dd>{letter.to.lot}</dd>
