@@ -128,6 +128,10 @@ pub fn lot_to_answer(db: State, user: User, saved: Petition, lot_id: Int) -> Lot
 
 // Clerks see the codes, so they can't claim a lot.
 pub fn email_to_claim_with(db: State, tx: Tx) -> Email {
+  claim if succeeds {
+    tx.role < Role.clerk.rank() and db.accounts.row(tx.user_id)?.email == email_key("{result}")
+  }
+
   if tx.role >= Role.clerk.rank() {
     fail calls.forbidden("Clerks and admins see the codes, so they can't claim a lot.")
   }
@@ -145,6 +149,17 @@ pub fn email_to_claim_with(db: State, tx: Tx) -> Email {
 // Returns the petition that a code is for, with its id and the lot's position. There's one refusal,
 // so that it doesn't say whether a code ever worked.
 pub fn lot_to_claim(db: State, code: Str) -> (Text, Petition, Size) {
+  claim if succeeds {
+    db.petitions.row(result.0) == result.1
+      and result.1.stage is :open
+      and result.1.lots.get(result.2) is some(lot)
+      and result.1.lots.find_where(listed => listed.id == lot.id) == result.2
+      and lot.details.email is none
+      and db.printed_notices.row((result.0, lot.id)) is some(notice)
+      and notice.code_hash == codes.hash(code)
+      and notice.lot.details == lot.details
+  }
+
   if db.printed_notices.find(it => it.code_hash, codes.hash(code)) is some(((id, lot_id), notice))
       and db.petitions.get(id) is some(saved)
       and saved.stage is :open

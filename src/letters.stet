@@ -61,25 +61,69 @@ Printing is backend.Change {
     }
 
     chosen = chosen_lots(db, @id, saved, @which)
-    var letters = List<NoticeLetter>()
-    for i, lot in chosen {
-      (code, charge) = (@new_codes[i], saved.charge_for(lot))
-      notice = PrintedNotice { lot, charge, at: tx.now, code_hash: codes.hash(code) }
-      db.printed_notices.put((@id, lot.id), notice)
-      letters.push(NoticeLetter {
-        to: addressee(lot),
-        frontage: lot.details.frontage,
-        charge,
-        code,
-      })
-    }
-
+    letters = issue(edit db, @id, saved, chosen, @new_codes, tx.now)
     history.record(edit db, tx, @id, describe(letters))
     NoticeBatch { terms: saved.terms, site_url: @site_url, at: tx.now, letters }
   }
 }
 
+// Saves a notice for each of the lots, in place of any earlier one, and returns their letters.
+fn issue(
+  edit db: State,
+  id: Str,
+  saved: Petition,
+  lots: [Lot],
+  new_codes: [Text],
+  at: Moment,
+) -> List<NoticeLetter> {
+  claim only_issued(old db, db, id, saved, lots)
+  claim result.size == lots.size
+  claim every i, lot in lots { is_letter_for(saved, lot, result[i]) }
+
+  var letters = List<NoticeLetter>()
+  for i, lot in lots {
+    invariant only_issued(old db, db, id, saved, lots)
+    invariant letters.size == i
+    invariant every done, letter in letters { is_letter_for(saved, lots[done], letter) }
+
+    (code, charge) = (new_codes[i], saved.charge_for(lot))
+    notice = PrintedNotice { lot, charge, at, code_hash: codes.hash(code) }
+    db.printed_notices.put((id, lot.id), notice)
+    letters.push(NoticeLetter { to: addressee(lot), frontage: lot.details.frontage, charge, code })
+  }
+
+  letters
+}
+
+// Whether all that has changed is that some of these lots have a notice at their charge.
+spec fn only_issued(before: State, after: State, id: Str, saved: Petition, lots: [Lot]) -> Bool {
+  identical(after, State { ..before, printed_notices: after.printed_notices })
+    and every key: (Text, Int) {
+      identical(after.printed_notices.row(key), before.printed_notices.row(key))
+        or (after.printed_notices.row(key) is some(notice)
+          and key.0 == id
+          and key.1 == notice.lot.id
+          and lots.has(notice.lot)
+          and notice.charge == saved.charge_for(notice.lot))
+    }
+}
+
+spec fn is_addressed_to(lot: Lot, to: Addressee) -> Bool {
+  (to.owner, to.lot) == (lot.details.owner, lot.details.address)
+    and to.postal_address == lot.details.postal_address
+}
+
+spec fn is_letter_for(saved: Petition, lot: Lot, letter: NoticeLetter) -> Bool {
+  is_addressed_to(lot, letter.to)
+    and letter.frontage == lot.details.frontage
+    and letter.charge == saved.charge_for(lot)
+}
+
 fn chosen_lots(db: State, id: Str, saved: Petition, which: Selection) -> List<Lot> {
+  claim if succeeds {
+    every lot in result { saved.lots.has(lot) and lot.details.email is none }
+  }
+
   chosen = saved.lots.filter(
     lot => lot.details.email is none and match which {
       :needed => db.needs_notice(id, saved, lot)
@@ -110,6 +154,19 @@ pub data ResultLetter { to: Addressee, charge: Usd? }
 pub data ResultBatch { road: Text, stage: Stage, at: Moment, letters: List<ResultLetter> }
 
 export query results(clerk: Staff, db: State, id: Text) -> ResultBatch {
+  // Each letter is for a lot with no email address, and each such lot has one.
+  claim if succeeds {
+    db.petitions.row(id) is some(ended)
+      and (every letter in result.letters {
+        any i in 0..ended.lots.size { gives_result(ended, i, letter) }
+      })
+      and every i, lot in ended.lots {
+        if lot.details.email is none {
+          any letter in result.letters { gives_result(ended, i, letter) }
+        }
+      }
+  }
+
   saved = access.petition(db, User.of_staff(clerk), id)
   at = match saved.stage {
     :certified(certificate) => certificate.at
@@ -119,6 +176,16 @@ export query results(clerk: Staff, db: State, id: Text) -> ResultBatch {
 
   var letters = List<ResultLetter>()
   for position, lot in saved.lots {
+    invariant every letter in letters {
+      any i in 0..position { gives_result(saved, i, letter) }
+    }
+
+    invariant every i in 0..position {
+      if saved.lots[i].details.email is none {
+        any letter in letters { gives_result(saved, i, letter) }
+      }
+    }
+
     if lot.details.email is not none { continue }
     is_charged = saved.stage is :certified(certificate) and certificate.stretch.has(position)
     charge = if is_charged { some(saved.charge_for(lot)) } else { none }
@@ -126,4 +193,13 @@ export query results(clerk: Staff, db: State, id: Text) -> ResultBatch {
   }
 
   ResultBatch { road: saved.terms.road, stage: saved.stage, at, letters }
+}
+
+spec fn gives_result(saved: Petition, position: Int, letter: ResultLetter) -> Bool {
+  lot = saved.lots.get(position) else return false
+  is_paved = saved.stage is :certified(certificate)
+    and certificate.stretch.from <= position < certificate.stretch.to
+  lot.details.email is none
+    and is_addressed_to(lot, letter.to)
+    and if is_paved { letter.charge == saved.charge_for(lot) } else { letter.charge is none }
 }

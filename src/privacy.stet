@@ -1,6 +1,6 @@
 // Proves that what an owner is sent about petitions depends only on what they may know. So it can't
-// give away a neighbor's email address, whether a neighbor declined, the history, or a petition on
-// another road. Nothing calls this code: `stet prove` proves it.
+// give away a neighbor's email address, whether a neighbor declined, a postal address, a notice,
+// the history, or a petition on another road. Nothing calls this code: `stet prove` proves it.
 import calls { Seen }
 import server/backend { Tx, User }
 import server/private_rows { Private }
@@ -9,6 +9,7 @@ import ./amendment { Amendment }
 import ./amendments
 import ./answer { Answer }
 import ./answers { Ballot, Choice }
+import ./claiming
 import ./petition { Lot, Petition }
 import ./roads
 import ./roles { Role }
@@ -141,6 +142,25 @@ pub fn answering_tells_no_more(
 
   from_a = outcome(() => answers.give(user, edit a, edit tx, seen, choice))
   from_b = outcome(() => answers.give(user, edit b, edit tx, seen, choice))
+  proof_only(identical(from_a, from_b))
+}
+
+// Someone is refused in the same words whatever code they try, and whatever has become of it.
+pub fn refused_codes_tell_nothing(
+  edit a: State,
+  edit b: State,
+  edit tx: Tx,
+  user: User,
+  code_a: Text,
+  code_b: Text,
+) -> ProofOnly<Bool> fails nothing {
+  proved require a.accounts.row(tx.user_id) == b.accounts.row(tx.user_id)
+  claim result
+
+  :refused(from_a) =
+    outcome(() => claiming.claim_lot(user, edit a, edit tx, code_a)) else return proof_only(true)
+  :refused(from_b) =
+    outcome(() => claiming.claim_lot(user, edit b, edit tx, code_b)) else return proof_only(true)
   proof_only(identical(from_a, from_b))
 }
 

@@ -132,7 +132,7 @@ pub fn is_voided(was: Private<Answer>, now: Private<Answer>) -> Bool {
 // The answer also has to be for the lot and the charge as they really are.
 fn is_for_own_lot(db: State, user_id: Str, id: Str, given: Answer) -> Bool {
   saved = db.petitions.get(id) else return false
-  saved.lists(given.lot)
+  saved.lots.any(lot => lot.id == given.lot.id and lot.as_answered() == given.lot)
     and db.is_owner(user_id, given.lot)
     and given.charge == saved.charge_for(given.lot)
 }
@@ -208,7 +208,7 @@ pub fn changed_lots_lose_codes(before: State, after: State) -> Bool {
 
 // Whether all that has happened to this open petition is that someone who isn't a clerk has put
 // their own address on one lot, which had none, and so used up the code that was printed for it.
-fn is_claim(before: State, after: State, tx: Tx, id: Str) -> Bool {
+pub fn is_claim(before: State, after: State, tx: Tx, id: Str) -> Bool {
   if is_by_clerk(tx) { return false }
   (some(earlier), some(later)) =
     (before.petitions.get(id), after.petitions.get(id)) else return false
