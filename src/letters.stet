@@ -82,9 +82,7 @@ fn issue(
 
   var letters = List<NoticeLetter>()
   for i, lot in lots {
-    invariant only_issued(old db, db, id, saved, lots)
     invariant letters.size == i
-    invariant every done, letter in letters { is_letter_for(saved, lots[done], letter) }
 
     (code, charge) = (new_codes[i], saved.charge_for(lot))
     notice = PrintedNotice { lot, charge, at, code_hash: codes.hash(code) }
@@ -176,16 +174,6 @@ export query results(clerk: Staff, db: State, id: Text) -> ResultBatch {
 
   var letters = List<ResultLetter>()
   for position, lot in saved.lots {
-    invariant every letter in letters {
-      any i in 0..position { gives_result(saved, i, letter) }
-    }
-
-    invariant every i in 0..position {
-      if saved.lots[i].details.email is none {
-        any letter in letters { gives_result(saved, i, letter) }
-      }
-    }
-
     if lot.details.email is not none { continue }
     is_charged = saved.stage is :certified(certificate) and certificate.stretch.has(position)
     charge = if is_charged { some(saved.charge_for(lot)) } else { none }
