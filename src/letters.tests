@@ -1,15 +1,16 @@
 import test_tabs { css }
-import server/scenarios { TestClient, stored_rows, wait }
-import ./account { joined }
+import server/scenarios { TestClient, becomes_true, stored_rows, wait }
+import ./account { joined, signed_in }
 import ./answers { choose }
 import ./certifying { certifying }
 import ./claiming { enter_code }
 import ./elm_road {
-  elm_road, draft_of, elm_terms, open_draft, postal_lots, postal_road, PostalRoad,
+  elm_road, draft_of, elm_terms, lot_at, open_draft, postal_lots, postal_road, PostalRoad,
 }
 import ./lots { correct_lot, set_postal_address }
 import ./main { play }
 import ./notices { quiet }
+import ./people { id_of }
 import ./petition { LotDetails }
 import ./petitions { closing, edit_terms, new_clerk, set_cost }
 import ./roads
@@ -239,5 +240,44 @@ test "a clerk is told if there are no result letters" with scenarios, test_tabs 
     elm.clerk.send(certifying(elm.clerk, elm.id))
     tab = elm.clerk.open_tab("/petitions/{elm.id}/letters")
     expect tab.is_visible("Every lot has an email address, so there are no letters to post.")
+  })
+}
+
+test "no postal address or code is on an owner's page, the certificate or its CSV"
+    with scenarios, test_tabs {
+  play(() => {
+    elm = postal_road()
+    set_postal_address(elm.clerk, elm.id, 0, "5 Lake Dr, Ash")
+    secrets = print_codes(elm.clerk, elm.id) + ["Lake Dr", "PO Box"]
+    anns = elm.ann.open_tab("/petitions/{elm.id}")
+    expect anns.texts(css(".amendment")) == ["Changed the postal address for 1 Elm"]
+    elm.clerk.send(certifying(elm.clerk, elm.id))
+
+    var shown = List<Text>()
+    for viewer in [elm.ann, elm.clerk] {
+      tab = viewer.open_tab("/petitions/{elm.id}/certificate")
+      tab.click("Download CSV")
+      shown.extend([tab.screen(), tab.downloads()[0].text()])
+    }
+
+    expect shown.all(text => text.contains("2 Elm"))
+    anns.visit("/petitions/{elm.id}/letters")
+    shown.push(anns.received_text())
+    for secret in secrets { expect not shown.any(text => text.contains(secret)) }
+  })
+}
+
+test "a clerk who is made an owner isn't shown the codes again" with scenarios, test_tabs {
+  play(() => {
+    (elm, admin) = (postal_road(), signed_in("admin"))
+    same_call = elm.clerk.with_header("idempotency-key", "k1")
+    _ = print_codes(same_call, elm.id, :one(4))
+    correct_lot(admin, elm.id, 2, lot_at("3 Elm", "clerk", 120))
+    tab = elm.clerk.open_tab("/petitions/{elm.id}?tab=lots")
+    tab.click("Print needed notices")
+
+    admin.send(Server.people.set_role(id_of(admin, "clerk"), :owner))
+    expect print_codes(same_call, elm.id, :one(4)) fails e and e.kind is :forbidden
+    expect becomes_true(1m, () => tab.count(css(".letter")) == 0)
   })
 }

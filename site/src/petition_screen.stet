@@ -28,7 +28,7 @@ view PetitionScreen(id: Text, edit tab: Tab = :overview) at "/petitions/{id}" in
   var printed: NoticeBatch? = none
 
   <title>{@road.terms.road}</title>
-  if @printed is some(batch) {
+  if @is_clerk and @printed is some(batch) {
     <NoticeSheets batch={batch} on.close={@printed = none}/>
     return
   }
