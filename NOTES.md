@@ -75,7 +75,7 @@ The stretch:
 - A decline or a withdrawal also goes back to "no answer" when its lot or the cost changes.
 - An owner with several lots answers for each separately. A clerk who owns a lot answers for it as anyone does. They can correct it too, but once the petition is open it takes another clerk to give it a different street address, since that makes it another lot.
 - Owners are mailed when a petition is opened, certified or closed, and when one of their lots is added or needs a new answer. A mail that fails or is refused is tried again every hour for about a month.
-- Pasted lots are added together or not at all. Each has to be on one line, with the postal address as an optional fifth column. A line above them is taken for a heading if its third column has "mail", its fourth begins with "frontage", and it has no digit or @.
+- Pasted lots are added together or not at all. Each has to be on one line, with the postal address as an optional fifth column. A frontage or a postal address that has a comma needs quotation marks, unless tabs separate the columns. A line above them is taken for a heading if its third column has "mail", its fourth begins with "frontage", and it has no digit or @.
 - "Changes since opening" is oldest first, and gives each clerk's name as it was then. It has the address, owner and frontage of a lot that's added or removed, the old and new places of one that's moved, and the old and new values of an address, owner, frontage or cost. Of an email address, a postal address or the note, it only says that it changed. A move to the same place isn't listed, and the CSV doesn't have the list.
 - A petition that was opened before that list was kept says that it may have had changes that aren't shown.
 - The certificate never shows who declined, even to a clerk.
