@@ -2,7 +2,8 @@
 
 ## Open questions about the spec
 
-There are none.
+1. Should a new postal address, by itself, clear a decline or a withdrawal and restart the 50 answers, as other corrections do? For now it doesn't, since its owner isn't mailed and has nothing new to answer.
+2. The pasted line `3 Oak,Gus,,1,200 ft` has a letter in its fifth column, so it's read as 1 ft with the postal address "200 ft". Should it be refused? For now it isn't, since `90,200 Main St` has the same shape.
 
 ## Rules that must always hold
 
@@ -22,7 +23,7 @@ Signing:
 - When an open petition's lot is removed, or its email address is changed or cleared, the old address is mailed. That names the road, the lot and the clerk, and never the new address.
 - Owners answer only while the petition is open.
 - While it's open, an owner's answer or withdrawal is accepted, unless their lot, its charge or its answer has changed since their screen was drawn, or the next rule stops it.
-- After 50 answers for a lot, its owner can only withdraw, until the clerk corrects the lot or changes the cost.
+- After 50 answers for a lot, its owner can only withdraw, until the clerk corrects more than the lot's postal address, or changes the cost.
 - A signature counts only for the lot and the charge that its owner saw. If the lot is corrected or the cost per foot changes, it lapses, even if the charge goes down, and changing them back doesn't revive it. A correction of the postal address alone lapses nothing and sends no mail.
 - A disabled account's signature never counts toward a new certificate. Disabling lapses its signatures on open petitions for good, records that in the history, and mails the owner.
 - Silence, a decline, a withdrawal and a lapsed signature all count as no.
