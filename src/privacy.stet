@@ -209,7 +209,9 @@ proof fn ballots_are_alike(
     known(a, user, id, in_a, in_a.lots[i]) == known(b, user, id, in_b, in_b.lots[i])
       and if a.is_owner(user.id, in_a.lots[i]) {
         answers.ballot(a, user, id, in_a, in_a.lots[i])
-          == answers.ballot(b, user, id, in_b, in_b.lots[i])
+            == answers.ballot(b, user, id, in_b, in_b.lots[i])
+          and answers.times_answered(a, user, id, in_a.lots[i])
+            == answers.times_answered(b, user, id, in_b.lots[i])
       }
   }
 }
