@@ -2,8 +2,7 @@
 
 ## Open questions about the spec
 
-1. Should a new postal address, by itself, clear a decline or a withdrawal and restart the 50 answers, as other corrections do? For now it doesn't, since its owner isn't mailed and has nothing new to answer.
-2. The pasted line `3 Oak,Gus,,1,200 ft` has a letter in its fifth column, so it's read as 1 ft with the postal address "200 ft". Should it be refused? For now it isn't, since `90,200 Main St` has the same shape.
+1. When the certified stretch has lots on both sides, should "Draft the rest" make one draft or two? For now it makes two, one for each side. In one list the lots at either end of the paved part would be neighbors, so a stretch could skip the lots between them, and signatures on one side could get the other side charged.
 
 ## Rules that must always hold
 
@@ -14,7 +13,7 @@ Who may see and do what:
 - An owner sees a petition only if it has been opened and they own a lot on that road.
 - Neighbors see each lot's address, owner, frontage and charge, and whether it's signed. They never see an owner's email address, and can't tell a decline from silence. They aren't shown which lots have notices or were claimed.
 - The app never shows an owner a postal address or a notice's code.
-- Only a clerk can start, change, open, certify or close a petition, or print its letters. The one change that an owner can make is to claim a lot. Clerks see every petition, answer, email address and postal address. An admin is a clerk who can also give roles.
+- Only a clerk can start, change, open, certify or close a petition, draft the rest of it, or print its letters. The one change that an owner can make is to claim a lot. Clerks see every petition, answer, email address and postal address. An admin is a clerk who can also give roles.
 
 Signing:
 
@@ -53,6 +52,12 @@ The stretch:
 - Every edit that a clerk makes to an open petition's lots or terms is listed under "Changes since opening", with its date and clerk, for all who can see the petition and on the printed certificate. The list never shows an email address, a postal address or anyone's answer.
 - Everything that's done to a petition once it's open is recorded in a history that only clerks see and nobody can change. That includes each printing of notices, without its codes, and each claim, with the account's name and email address.
 
+Drafting the rest:
+
+- Each lot that the old petition didn't charge is copied exactly once, and none that it charged.
+- Lots on opposite sides of the certified stretch never go into the same draft.
+- No answer, notice or code carries over, so every owner is asked afresh.
+
 ## Other rules
 
 - The stretch runs on past its last supporter if there's frontage to spare, so the lots beside them are charged although they didn't sign. One signed lot qualifies by itself.
@@ -63,12 +68,15 @@ The stretch:
 - A petition lists up to 300 lots. Two lots are the same if their road's names and their addresses differ only in case, spacing or invisible characters.
 - A lot that older data has in two petitions can still be corrected, since that lists nothing new. The first certified stretch that has it charges it.
 - A petition can't be opened until it has a lot. A lot with no email address can't be signed for until it's claimed, and is still charged if it's in the stretch.
-- A postal address is one line of up to 200 characters, with a letter of any alphabet. Changing it alone cancels the lot's code and calls for a new notice. It leaves the owner's answer as it was, even a decline, and their count of 50 too.
+- A postal address is one line of up to 200 characters, with a letter of any alphabet. Changing it alone cancels the lot's code and calls for a new notice. It leaves the owner's answer as it was, even a decline or a withdrawal, and their count of 50 too.
 - A clerk prints the notices that are needed, all of them, or one lot's. Each starts a page, and goes to the postal address, or else to the lot on its road. A notice counts as printed once the app has made it, and its code can't be shown again.
 - A code has 16 letters and digits, with no look-alikes. Case, spaces and hyphens don't matter.
 - A claim changes a lot, so a clerk who was about to certify or close looks again. Printing doesn't have that effect. A clerk undoes a claim by clearing the lot's email address, and the lot then needs a notice.
 - An account can't claim if a clerk couldn't list its email address, as when that has letters beyond ASCII. It's told so, and the code isn't used up.
 - Once a petition is certified or closed, a clerk can print the result for each lot with no email address. Those letters have no code, and printing them changes nothing.
+- "Draft the rest" is offered on a certified or closed petition that has a lot it didn't charge. Any other request is refused with the reason, and makes nothing. Each press makes an ordinary draft, or two, with the old road's name, note, cost and share. The lots keep their order, address, owner, frontage, email address and postal address. Nothing is added to the old petition's history.
+- The clerk is then taken to the draft, or shown a link to each if there are two. A lot that another petition has opened or charged since is copied too, and opening the draft is then refused as usual.
+- If older data lists a lot twice, only its first listing is copied, and neither is if one was charged.
 - A draft can be deleted. An open petition has no deadline, and ends when a clerk certifies it or closes it with a reason.
 - A clerk can still add, correct, move and remove lots, and change the cost or the note, while a petition is open. Moving a lot lapses no signature and sends no mail.
 - A new note lapses nothing, and each owner is mailed once to say so. If the cost changes with it, one mail says both.
@@ -76,7 +84,7 @@ The stretch:
 - A decline or a withdrawal also goes back to "no answer" when its lot or the cost changes.
 - An owner with several lots answers for each separately. A clerk who owns a lot answers for it as anyone does. They can correct it too, but once the petition is open it takes another clerk to give it a different street address, since that makes it another lot.
 - Owners are mailed when a petition is opened, certified or closed, and when one of their lots is added or needs a new answer. A mail that fails or is refused is tried again every hour for about a month.
-- Pasted lots are added together or not at all. Each has to be on one line, with the postal address as an optional fifth column. A frontage or a postal address that has a comma needs quotation marks, unless tabs separate the columns. A line above them is taken for a heading if its third column has "mail", its fourth begins with "frontage", and it has no digit or @.
+- Pasted lots are added together or not at all. Each has to be on one line, with the postal address as an optional fifth column. A frontage or a postal address that has a comma needs quotation marks, unless tabs separate the columns. A line is refused if its fifth column is only a number and "ft" or "feet", in any case, with or without a space. A line above them is taken for a heading if its third column has "mail", its fourth begins with "frontage", and it has no digit or @.
 - "Changes since opening" is oldest first, and gives each clerk's name as it was then. It has the address, owner and frontage of a lot that's added or removed, the old and new places of one that's moved, and the old and new values of an address, owner, frontage or cost. Of an email address, a postal address or the note, it only says that it changed. A move to the same place isn't listed, and the CSV doesn't have the list.
 - A petition that was opened before that list was kept says that it may have had changes that aren't shown.
 - The certificate never shows who declined, even to a clerk.
