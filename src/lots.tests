@@ -178,6 +178,24 @@ test "pasted lots are all added, or else none is" with scenarios, test_tabs {
   })
 }
 
+test "a pasted frontage with a comma and its unit isn't taken for a postal address"
+    with scenarios, test_tabs {
+  play(() => {
+    clerk = new_clerk()
+    id = drafted(clerk, [], road: "Oak Road")
+    tab = clerk.open_tab("/petitions/{id}?tab=lots")
+    tab.type("Lots to add", each("3 Oak,Gus,,1,200 ft", "3 Oak,Gus,,1,200.5FEET"))
+    tab.click("Add these lots")
+    expect tab.has_text(css("main"), "Line 1 can't be read. Its fifth column is a length")
+    expect listed_owners(clerk, id).is_empty()
+
+    tab.type("Lots to add", "3 Oak,Gus,,90,200 Ft Worth Ave")
+    tab.click("Add these lots")
+    expect tab.texts(css(".lot-row .number")) == ["90 ft"]
+    expect tab.is_visible("Post to 200 Ft Worth Ave")
+  })
+}
+
 test "a petition takes 300 lots, and no more" with scenarios {
   play(() => {
     clerk = new_clerk()

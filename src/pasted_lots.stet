@@ -64,10 +64,27 @@ fn read_lot(line: Int, cells: [Text]) -> LotDetails {
 
 fn read_postal_address(line: Int, cell: Str) -> PostalAddress? {
   if cell.is_empty() { return none }
+  if is_length(cell) {
+    fail at_line(
+      line,
+      "Its fifth column is a length, and not a postal address. Write the frontage without “ft” or “feet”, and put quotation marks around one that has a comma.",
+    )
+  }
+
   PostalAddress.of(cell) else fail at_line(
     line,
     "Its fifth column should be a postal address, with a letter and up to 200 characters. Put quotation marks around a frontage that has a comma.",
   )
+}
+
+// The end of a frontage such as 1,200 ft has a letter, so it could pass for a postal address. Its
+// number needn't be a frontage by itself, as in 1,000 ft.
+fn is_length(cell: Str) -> Bool {
+  lower = cell.lower_ascii()
+  number = unicode.trim(lower.strip_suffix("ft") else lower.strip_suffix("feet") else return false)
+  unsigned = number.strip_prefix("-") else number.strip_prefix("+") else number
+  unsigned.bytes.any(byte => byte.is_digit())
+    and unsigned.bytes.all(byte => byte is '0'..='9' | '.' | ',')
 }
 
 // A comma may only mark thousands, so that 80,5 isn't read as 805, or 0,125 as 125.

@@ -18,6 +18,19 @@ test "a fifth column is a postal address, which any line may leave out" {
     == ["90.00|9 Pine St, Ash", "110.00|none", "70.00|none"]
 }
 
+test "a fifth column that's only a number of feet is refused" {
+  number = each("200", "200.5", "000", "200.125", ".5", "1,200", "-200")
+  length = "{number}{each("", " ", "  ", "\u{a0}")}{each("ft", "FT", "feet", "FEET", "Feet")}"
+  expect read("2 Oak,Flo,,110\n3 Oak,Gus,,1,\"{length}\"") fails e
+    and e.message.starts_with("Line 2 can't be read. Its fifth column is a length")
+}
+
+test "any other fifth column with a letter is a postal address" {
+  fifth = each("200 Ft Worth Ave", "200 ft.", "200 m", "12 Croft", "Box 7 ft", "Feet", ". ft")
+  lots = read("3 Oak,Gus,,90,{fifth}")
+  expect lots.map(lot => "{lot.frontage}|{lot.postal_address else "none"}") == ["90.00|{fifth}"]
+}
+
 test "a line that can't be read is named, and never skipped" {
   bad = each(
     "2 Elm,Bo,80",
