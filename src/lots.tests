@@ -115,6 +115,23 @@ test "a new postal address leaves answers and owners' screens good, and is liste
   })
 }
 
+test "a new postal address leaves a withdrawal, and gives no more answers" with scenarios {
+  set_time_limit(2m)
+  play(() => {
+    elm = elm_road()
+    for _ in 0..24 {
+      choose(elm.ann, elm.id, 0, :declined)
+      choose(elm.ann, elm.id, 0)
+    }
+
+    choose(elm.ann, elm.id, 0, :withdrawn)
+    set_postal_address(elm.clerk, elm.id, 0, "5 Lake Dr, Ash")
+    expect standings(elm.clerk, elm.id)[0] is :withdrawn
+    expect choose(elm.ann, elm.id, 0) fails e
+      and e.message.starts_with("You've answered 50 times for this lot")
+  })
+}
+
 test "a signature lapses if anything else is corrected along with the postal address"
     with scenarios {
   play(() => {
