@@ -16,6 +16,7 @@ import ./main { play }
 import ./people { id_of, invited }
 import ./petition { LotDetails, Terms }
 import ./petitions { closing, new_clerk, opened, quarry_terms, seen_revision, set_cost }
+import ./remainder { draft_rest }
 
 // This fails if the owner on one road can see or change anything on another, or use what's only for
 // clerks. It finds each export by itself.
@@ -211,7 +212,10 @@ fn set_up_users(name: Str) -> Customer {
     clerk.send(Server.lots.add(id, LotDetails { ..lot_of(name, 5, 10), email: none }))
     enter_code(user, print_codes(clerk, id)[0])
     choose(user, id, 0)
-    if is_to_certify { clerk.send(certifying(clerk, id)) }
+    if is_to_certify {
+      clerk.send(certifying(clerk, id))
+      _ = draft_rest(clerk, id)
+    }
   }
 
   Customer {
@@ -245,9 +249,10 @@ fn set_up_search(name: Str) -> Customer {
   set_cost(admin, closed, 50)
   admin.send(closing(admin, closed))
 
-  certified = opened(admin, [(name, 100)], road: "{name} Lane")
+  certified = opened(admin, [(name, 100), (name, 100)], road: "{name} Lane")
   choose(owner, certified, 0)
   admin.send(certifying(admin, certified))
+  _ = draft_rest(admin, certified)
 
   id = draft_for(admin, name, "Road")
   admin.send(Server.petitions.open(id, seen_revision(admin, id)))

@@ -90,6 +90,12 @@ pub data Petition {
   has_all_amendments: Bool = false,
 }
 
+// The lots get the ids and revisions that adding them one by one would give.
+pub fn Petition.draft_of(terms: Terms, listed: [LotDetails]) -> Petition {
+  lots = List.filled_by(listed.size, i => Lot { id: i + 1, revision: i + 1, details: listed[i] })
+  Petition { terms, lots, revision: listed.size }
+}
+
 pub fn Petition.owner_emails(self) -> Set<Text> {
   claim every lot in @lots {
     if lot.owner_email() is some(email) { result.has(email) }

@@ -1,6 +1,6 @@
 // What a clerk does to a petition as a whole.
 import calls { Edit, Seen }
-import server/backend { Staff, Tx }
+import server/backend { Staff, Tx, User }
 import ../share/stretch { Stretch }
 import ./access
 import ./amendment
@@ -8,6 +8,7 @@ import ./changes
 import ./history { describe_terms }
 import ./overlaps
 import ./petition { Closure, Petition, Reason, Stage, Terms }
+import ./remainder
 import ./state { State }
 
 // Returns the new petition's id.
@@ -110,6 +111,30 @@ export mutation close(
 
   saved.stage = :closed(Closure { reason, at: tx.now })
   changes.save(edit db, edit tx, id, saved, "Closed the petition: {reason}")
+}
+
+// Copies the lots that a petition didn't charge. Returns the new draft's id, or two in the road's
+// order if the certified stretch has lots on both sides.
+export mutation draft_rest(clerk: Staff, edit db: State, edit tx: Tx, id: Text) -> List<Text> {
+  ended = access.petition(db, User.of_staff(clerk), id)
+  if ended.stage is :draft | :open {
+    fail calls.invalid("The rest can't be drafted until this petition is certified or closed.")
+  }
+
+  if ended.lots.is_empty() { fail calls.invalid("This petition has no lots to copy.") }
+  drafts = remainder.drafts(ended)
+  if drafts.is_empty() {
+    fail calls.invalid("This petition charged every lot, so there are none left to draft.")
+  }
+
+  var ids = List<Text>()
+  for draft in drafts {
+    draft_id = tx.new_id()
+    db.petitions.insert(draft_id, draft)
+    ids.push(draft_id)
+  }
+
+  ids
 }
 
 spec fn is_at(db: State, id: Str, stage: Stage, revision: Int) -> Bool {
