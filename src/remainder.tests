@@ -3,7 +3,6 @@ import server/scenarios { TestClient, anonymous, wait }
 import ../share/postal { PostalAddress }
 import ../share/stretch { Stretch }
 import ./account { joined }
-import ./amendments
 import ./answers { choose, standings }
 import ./certifying { certifying }
 import ./claiming { enter_code, expect_refused }
@@ -102,6 +101,29 @@ test "the lots that weren't charged go into a draft, which owners aren't told of
   })
 }
 
+test "the button shows the clerk the draft, and makes just one even if its reply is lost"
+    with scenarios, test_tabs {
+  play(() => {
+    elm = certified_elm()
+    tab = elm.clerk.open_tab("/petitions/{elm.id}")
+    tab.set_network(each(:ok, :lost_reply(1)))
+    tab.click("Draft the rest")
+    wait(30s)
+    expect count_petitions(elm.clerk) == 2
+    expect tab.texts(css("h1")) == ["Elm Road"] and tab.texts(css(".stage")) == ["Draft"]
+    expect tab.is_visible("$40.00 a foot · 60% support required") and tab.is_visible("Asphalt")
+    expect tab.is_visible("3 lots along 690 ft")
+    tab.click("Edit lots")
+    expect tab.texts(css(".lot-row strong")) == ["4 Elm", "5 Elm", "6 Elm"]
+    expect tab.texts(css(".lot-row small")) == [
+      "di · no email, so can't sign",
+      "Post to PO Box 7, Ash",
+      "ed · ed@example.com",
+      "flo · flo@example.com",
+    ]
+  })
+}
+
 test "every owner is asked afresh, and what's left of that petition can be drafted in turn"
     with scenarios, test_tabs {
   play(() => {
@@ -135,12 +157,20 @@ test "every owner is asked afresh, and what's left of that petition can be draft
 }
 
 test "each press on a closed petition copies every lot, and only one of the drafts can open"
-    with scenarios {
+    with scenarios, test_tabs {
   play(() => {
     elm = open_elm()
     clerk = elm.clerk
     clerk.send(closing(clerk, elm.id))
-    (first, second) = (only_draft(clerk, elm.id), only_draft(clerk, elm.id))
+    tab = clerk.open_tab("/petitions/{elm.id}")
+    for _ in 0..2 {
+      tab.click("Draft the rest")
+      expect tab.is_visible("6 lots along 990 ft")
+      tab.back()
+    }
+
+    [second, first, _] =
+      clerk.send(Server.roads.list()).map(road => copy road.id) else panic("two were made")
     expect details_of(clerk, first) == six_lots() and details_of(clerk, second) == six_lots()
     open_draft(clerk, first)
     expect standings(clerk, first) == List.filled(6, roads.Standing.silent)
@@ -153,11 +183,14 @@ test "each press on a closed petition copies every lot, and only one of the draf
 
 fn expect_nothing_drafted(clerk: TestClient, id: Str, reason: Str) {
   count = count_petitions(clerk)
+  tab = clerk.open_tab("/petitions/{id}")
+  expect tab.is_visible("History") and not tab.is_visible("Draft the rest")
   expect draft_rest(clerk, id) fails e and e.kind is :invalid and e.message == reason
   expect count_petitions(clerk) == count
 }
 
-test "nothing is drafted from a petition that hasn't ended, or has no lots left" with scenarios {
+test "nothing is drafted from a petition that hasn't ended, or has no lots left"
+    with scenarios, test_tabs {
   play(() => {
     (elm, di) = (open_elm(), joined("di"))
     clerk = elm.clerk
@@ -181,9 +214,11 @@ test "nothing is drafted from a petition that hasn't ended, or has no lots left"
   })
 }
 
-test "owners and visitors can't draft the rest" with scenarios {
+test "owners and visitors can't draft the rest" with scenarios, test_tabs {
   play(() => {
     elm = certified_elm()
+    tab = elm.ed.open_tab("/petitions/{elm.id}")
+    expect tab.is_visible("See the certificate") and not tab.is_visible("Draft the rest")
     expect draft_rest(elm.ed, elm.id) fails e and e.kind is :forbidden
     expect draft_rest(anonymous(), elm.id) fails e and e.kind is :signed_out
     expect count_petitions(elm.clerk) == 1
@@ -213,6 +248,21 @@ test "each side of a certified stretch gets its own draft, so no stretch can ski
     choose(joined("ed"), far, 0)
     expect clerk.send(Server.roads.one(near)).stretch?.frontage == 120
     expect clerk.send(Server.roads.one(far)).stretch?.frontage == 200
+  })
+}
+
+test "the clerk is shown both drafts, and can go to either" with scenarios, test_tabs {
+  play(() => {
+    clerk = new_clerk()
+    tab = clerk.open_tab("/petitions/{paved_in_the_middle(clerk)}")
+    tab.click("Draft the rest")
+    expect tab.texts(css(".made-drafts a")) == ["1 Elm to 3 Elm", "5 Elm to 6 Elm"]
+    (link, length) =
+      each(("1 Elm to 3 Elm", "3 lots along 300 ft"), ("5 Elm to 6 Elm", "2 lots along 290 ft"))
+    expect tab.has_text(css(".made-drafts li", showing: link), length)
+    tab.click(link)
+    expect tab.texts(css(".stage")) == ["Draft"] and tab.texts(css(".stretch-card h2")) == [length]
+    expect not tab.is_visible("Two drafts were made")
   })
 }
 

@@ -15,6 +15,11 @@ pub fn is_in_stretch(road: Road, position: Int) -> Bool {
   road.stretch?.has(position) == true
 }
 
+// This is for a petition that has ended. One that was closed has no stretch.
+pub fn has_uncharged_lots(road: Road) -> Bool {
+  road.lots.size > if road.stretch is some(found) { found.to - found.from } else { 0 }
+}
+
 pub spec fn cents_charged(lots: [RoadLot], found: Stretch) -> Int {
   lots[found.from..found.to].sum(lot => lot.charge.units)
 }
@@ -27,7 +32,11 @@ pub fn total_charge(road: Road, found: Stretch) -> Usd {
 }
 
 pub fn end_addresses(road: Road, found: Stretch) -> Text {
-  (first, last) = (road.lots[found.from], road.lots[found.to - 1])
+  address_range(road.lots[found.from..found.to])
+}
+
+pub fn address_range(lots: [RoadLot]) -> Text {
+  (first, last) = (lots[0], lots[lots.size - 1])
   if first.id == last.id { first.address } else { "{first.address} to {last.address}" }
 }
 

@@ -5,6 +5,7 @@ import ../../src/amendments
 import ../../src/letters { NoticeBatch }
 import ../../src/roads
 import ./clerk_actions { ClerkActions }
+import ./draft_rest { DraftRest }
 import ./history_table { HistoryTable }
 import ./labels { StageBadge, TermsLine }
 import ./layout { Shell }
@@ -40,6 +41,7 @@ view PetitionScreen(id: Text, edit tab: Tab = :overview) at "/petitions/{id}" in
     if @is_final {
       <div class="row">
         if @is_clerk {
+          <DraftRest road={@road}/>
           <a class="button" href="/petitions/{id}/letters">"Result letters"</a>
         }
         if @road.stage is :certified(_) {
