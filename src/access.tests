@@ -34,7 +34,7 @@ test "no request breaks a rule or panics" (seed: request_search.Seed) with scena
   request_search.run(play, seed, set_up_search, requests: 300)
 }
 
-// The next seven play a scene twice, changing only a secret, and fail if any route then sends an
+// The next eight play a scene twice, changing only a secret, and fail if any route then sends an
 // outsider something different.
 test "a neighbor can't tell a decline from silence" with scenarios {
   set_time_limit(5m)
@@ -144,6 +144,20 @@ test "a neighbor can't tell which lot was claimed" with scenarios {
 
     try_clerks_calls([elm.ann, anonymous()], elm.clerk, elm.id)
   }, except: tells_code_holders)
+}
+
+test "an owner can't tell that their lot has been copied into a draft" with scenarios {
+  set_time_limit(5m)
+  two_worlds.run(play, worlds => {
+    (clerk, bo) = (new_clerk(), joined("bo"))
+    ended = opened(clerk, [("bo", 100)], road: "Elm Road")
+    clerk.send(closing(clerk, ended))
+    drafting = Server.petitions.draft_rest(ended)
+    _ = worlds.secretly(owner: clerk, outsiders: [bo, anonymous()], () => clerk.post_call(drafting))
+    id = opened(clerk, [("bo", 100)])
+    choose(bo, id, 0)
+    try_clerks_calls([bo, anonymous()], clerk, id)
+  })
 }
 
 test "only a clerk can tell what a member's email address is" with scenarios {

@@ -7,7 +7,7 @@ import ../share/measures { CostPerFoot, Frontage, Share }
 import ../share/postal { PostalAddress }
 import ./account { joined, signed_in }
 import ./amendments { SinceOpening }
-import ./answers { Ballot, Choice }
+import ./answers { Ballot, Choice, standings }
 import ./certifying { Proposal }
 import ./claiming { enter_code, expect_refused }
 import ./disabling { set_disabled }
@@ -15,8 +15,10 @@ import ./elm_road { open_draft }
 import ./letters { needing, Selection }
 import ./lots { correct_lot, drafted, lot_of }
 import ./main { play }
+import ./notices { quiet }
 import ./petition { LotDetails, Terms }
 import ./petitions { closing, edit_terms, new_clerk }
+import ./remainder { details_of, draft_rest }
 import ./roads { Road, Standing }
 
 type Pick = Int where 0 <= it <= 5
@@ -124,6 +126,20 @@ fn Model.best(self) -> Best? {
   }
 
   copy qualifying.min_by(((first, _, whole, signed)) => (-whole, -signed, first))
+}
+
+// Each unbroken run of the lots that aren't charged once it's certified or closed.
+fn Model.uncharged_runs(self) -> List<List<ModelLot>> {
+  var runs: List<List<ModelLot>> = [[]]
+  for i, lot in @lots {
+    if @best() is some((first, last, _, _)) and first <= i <= last {
+      runs.push([])
+    } else {
+      runs[runs.size - 1].push(lot)
+    }
+  }
+
+  runs.filter(run => not run.is_empty())
 }
 
 fn Model.terms(self) -> Terms {
@@ -502,6 +518,31 @@ fn Run.finish(edit self) {
   @look()
 }
 
+fn Run.try_again(edit self) {
+  (clerk, runs, since) = (@client(:admin), @model.uncharged_runs(), quiet())
+  if runs.is_empty() {
+    expect draft_rest(clerk, @id) fails e and e.kind is :invalid
+    return @look()
+  }
+
+  ids = draft_rest(clerk, @id)
+  expect ids.map(id => details_of(clerk, id)) == runs.map(run => run.map(lot => lot.details()))
+  @model.expect_mail(since)
+  for i, id in ids {
+    for owner in [Person.ann, Person.bo] {
+      expect @client(owner).send(Server.roads.one(id)) fails e and e.kind is :not_found
+    }
+
+    open_draft(clerk, id)
+    expect clerk.send(Server.roads.one(id)).terms == @model.terms()
+    expect standings(clerk, id) == runs[i].map(_ => Standing.silent)
+    expect needing(clerk, id).size == runs[i].count(lot => lot.holder is none)
+    expect clerk.send(Server.amendments.list(id)).amendments.is_empty()
+  }
+
+  for code in @model.codes { expect_refused(@client(:ann), code) }
+}
+
 fn follow(share: Int, steps: [Step]) {
   play(() => {
     lots = List.filled_by(4, i => ModelLot {
@@ -535,6 +576,7 @@ fn follow(share: Int, steps: [Step]) {
     }
 
     run.finish()
+    run.try_again()
   })
 }
 
@@ -567,5 +609,11 @@ test "a code outlasts moves, costs and crashes, but no correction" with scenario
     :sign(3), :clear_email(3), :clear_email(2), :print(false), :set_terms(true, true),
     :move_to_end(0), :crash, :post_and_claim(2, :admin), :post_and_claim(2, :bo), :sign(2),
     :change_postal_address(2), :print(true), :change_postal_address(1), :change_postal_address(1),
+  ])
+}
+
+test "both sides of a stretch are drafted, with no answer, notice or code" with scenarios {
+  follow(100, [
+    :sign(0), :sign(2), :take_back(0), :clear_email(3), :print(true), :take_back(1), :crash,
   ])
 }

@@ -1,3 +1,4 @@
+import tasks
 import test_tabs { css }
 import server/scenarios { TestClient, anonymous, wait }
 import ../share/postal { PostalAddress }
@@ -178,6 +179,17 @@ test "each press on a closed petition copies every lot, and only one of the draf
       and e.message == "1 Elm is already in another open petition for this road."
     clerk.send(Server.petitions.delete_draft(second, seen_revision(clerk, second)))
     expect count_petitions(clerk) == 2
+  })
+}
+
+test "two clerks who press at the same time each get a whole draft" with scenarios {
+  play(() => {
+    elm = certified_elm()
+    (clerks, pressing) = ([elm.clerk, new_clerk("deputy")], Server.petitions.draft_rest(elm.id))
+    replies = simulate(only: [], () => tasks.map_index(2, i => clerks[i].post_call(pressing)))
+    expect replies.all(reply => reply.status() < 300)
+    made = elm.clerk.send(Server.roads.list()).filter(road => road.id != elm.id)
+    expect made.map(road => details_of(elm.clerk, road.id) == six_lots()[3..]) == [true, true]
   })
 }
 

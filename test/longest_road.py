@@ -67,6 +67,10 @@ def longest_lots(numbers, email):
     return "\n".join(f"{number:080}\t{'é' * 100}\t{email}\t100,000" for number in numbers)
 
 
+def details_of(id):
+    return [lot["details"] for lot in call("lots/list", id=id)]
+
+
 def certify_longest_road():
     call("account/sign_in", email=EMAIL, password=PASSWORD)
     id = call("petitions/create", terms=TERMS)
@@ -80,6 +84,7 @@ def certify_longest_road():
     assert road["stretch"] == {"from": 100, "to": 300, "frontage": 20_000_000, "signed": 10_000_000}
     call("certifying/certify", id=id, seen={"revision": road["revision"], "stretch": road["stretch"]})
     assert len(call("history/list", id=id)) == 102
+    assert [details_of(draft) for draft in call("petitions/draft_rest", id=id)] == [details_of(id)[:100]]
 
 
 def lapse_longest_road():
@@ -131,6 +136,25 @@ def post_longest_road():
     assert [letter["charge"] for letter in call("letters/results", id=id)["letters"]] == [9_999_900_000] * 150
 
 
+def redraft_longest_road():
+    """Copies every lot of a closed petition, and then both sides of that copy's certified stretch."""
+    id = call("petitions/create", terms={**TERMS, "required_share": 100})
+    lines = longest_lots(range(900, 1200), EMAIL).split("\n")
+    call("lots/paste", id=id, text="\n".join(f"{line}\t{'é' * 200}" for line in lines))
+    revision = call("roads/one", id=id)["revision"]
+    call("petitions/open", id=id, seen_revision=revision)
+    call("petitions/close", id=id, seen={"revision": revision, "stretch": None}, reason="No funds")
+    listed = details_of(id)
+    [second] = call("petitions/draft_rest", id=id)
+    assert len(listed) == 300 and details_of(second) == listed
+
+    call("petitions/open", id=second, seen_revision=call("roads/one", id=second)["revision"])
+    call("answers/give", seen=call("roads/one", id=second)["lots"][150]["ballot"], choice="signed")
+    road = call("roads/one", id=second)
+    call("certifying/certify", id=second, seen={"revision": road["revision"], "stretch": road["stretch"]})
+    assert [details_of(side) for side in call("petitions/draft_rest", id=second)] == [listed[:150], listed[151:]]
+
+
 log = tempfile.NamedTemporaryFile()
 settings = {**os.environ, "ADMIN_EMAIL": EMAIL, "ADMIN_PASSWORD": PASSWORD, "SMTP": "log"}
 server = subprocess.Popen([os.environ["PROGRAM"]], env=settings, stderr=log)
@@ -139,6 +163,7 @@ try:
     certify_longest_road()
     lapse_longest_road()
     post_longest_road()
+    redraft_longest_road()
     print(f"The slowest call took {slowest:.2f} s.")
 finally:
     server.terminate()
