@@ -92,6 +92,10 @@ pub data Petition {
 
 // The lots get the ids and revisions that adding them one by one would give.
 pub fn Petition.draft_of(terms: Terms, listed: [LotDetails]) -> Petition {
+  claim result.stage is :draft and result.terms == terms
+  claim result.lots.map(lot => lot.details) == listed
+  claim every lot in result.lots { lot.revision <= result.revision }
+
   lots = List.filled_by(listed.size, i => Lot { id: i + 1, revision: i + 1, details: listed[i] })
   Petition { terms, lots, revision: listed.size }
 }

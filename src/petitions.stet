@@ -9,13 +9,12 @@ import ./history { describe_terms }
 import ./overlaps
 import ./petition { Closure, Petition, Reason, Stage, Terms }
 import ./remainder
+import ./roles { Role }
 import ./state { State }
 
 // Returns the new petition's id.
 export mutation create(_: Staff, edit db: State, edit tx: Tx, terms: Terms) -> Text {
-  id = tx.new_id()
-  db.petitions.insert(id, Petition { terms })
-  id
+  add_draft(edit db, edit tx, Petition { terms })
 }
 
 export mutation set_terms(
@@ -116,6 +115,34 @@ export mutation close(
 // Copies the lots that a petition didn't charge. Returns the new draft's id, or two in the road's
 // order if the certified stretch has lots on both sides.
 export mutation draft_rest(clerk: Staff, edit db: State, edit tx: Tx, id: Text) -> List<Text> {
+  claim if clerk.role >= Role.clerk.rank() {
+    succeeds
+      == ((old db).petitions.row(id) is some(source)
+        and source.stage is :certified(_) | :closed(_)
+        and any key: Text { remainder.is_left(source, key) })
+  }
+
+  claim if succeeds {
+    (old db).petitions.row(id) is some(source)
+      and remainder.are_rest_of(source, result.filter_map(made => db.petitions.row(made)))
+  }
+
+  // It adds those drafts and nothing else, so they have no answers, notices or codes.
+  claim if succeeds {
+    every other: Text {
+      if result.has(other) {
+        (old db).petitions.row(other) is none and db.petitions.row(other) is not none
+      } else {
+        db.petitions.row(other) == (old db).petitions.row(other)
+      }
+    }
+  }
+
+  claim every key: (Text, Int) {
+    db.answers.row(key) == (old db).answers.row(key)
+      and db.printed_notices.row(key) == (old db).printed_notices.row(key)
+  }
+
   ended = access.petition(db, User.of_staff(clerk), id)
   if ended.stage is :draft | :open {
     fail calls.invalid("The rest can't be drafted until this petition is certified or closed.")
@@ -127,14 +154,14 @@ export mutation draft_rest(clerk: Staff, edit db: State, edit tx: Tx, id: Text) 
     fail calls.invalid("This petition charged every lot, so there are none left to draft.")
   }
 
-  var ids = List<Text>()
-  for draft in drafts {
-    draft_id = tx.new_id()
-    db.petitions.insert(draft_id, draft)
-    ids.push(draft_id)
-  }
+  first = add_draft(edit db, edit tx, drafts[0])
+  if drafts.size == 1 { [first] } else { [first, add_draft(edit db, edit tx, drafts[1])] }
+}
 
-  ids
+fn add_draft(edit db: State, edit tx: Tx, draft: Petition) -> Text {
+  id = tx.new_id()
+  db.petitions.insert(id, draft)
+  id
 }
 
 spec fn is_at(db: State, id: Str, stage: Stage, revision: Int) -> Bool {
