@@ -76,7 +76,7 @@ Drafting the rest:
 - Once a petition is certified or closed, a clerk can print the result for each lot with no email address. Those letters have no code, and printing them changes nothing.
 - "Draft the rest" is offered on a certified or closed petition that has a lot it didn't charge. Any other request is refused with the reason, and makes nothing. Each press makes an ordinary draft, or two, with the old road's name, note, cost and share. The lots keep their order, address, owner, frontage, email address and postal address. Nothing is added to the old petition's history.
 - The clerk is then taken to the draft, or shown a link to each if there are two. A lot that another petition has opened or charged since is copied too, and opening the draft is then refused as usual.
-- If older data lists a lot twice, only its first listing is copied, and neither is if one was charged.
+- If older data lists a lot twice, only its first listing is copied, and neither is if one was charged. If that leaves nothing, the button is still offered, and is refused with the reason.
 - A draft can be deleted. An open petition has no deadline, and ends when a clerk certifies it or closes it with a reason.
 - A clerk can still add, correct, move and remove lots, and change the cost or the note, while a petition is open. Moving a lot lapses no signature and sends no mail.
 - A new note lapses nothing, and each owner is mailed once to say so. If the cost changes with it, one mail says both.
