@@ -19,6 +19,15 @@ pub fn certifying(clerk: TestClient, id: Str) -> calls.ExportCall<()> {
   Server.certifying.certify(id, Seen.of(Proposal { revision: road.revision, stretch }))
 }
 
+// Certifies the stretch, and returns its length and what it's charged in all.
+pub fn certified_total(clerk: TestClient, id: Str) -> Text {
+  clerk.send(certifying(clerk, id))
+  road = clerk.send(Server.roads.one(id))
+  found = road.stretch else panic("it was just certified")
+  total = road.lots[found.from..found.to].sum(lot => lot.charge)
+  "{feet(found.frontage)} at {measures.dollars(total)}"
+}
+
 fn is_certified(clerk: TestClient, id: Str) -> Bool {
   clerk.send(Server.roads.one(id)).stage is :certified(_)
 }

@@ -21,6 +21,23 @@ pub fn play_on_older_data(scene: fn()) {
   )
 }
 
+// test/unchecked_data is from the last release that didn't check on mail, paper or paved lots:
+// - "Ash Road" is open with Ann's 100 ft, signed, Bo's 50, Cy's 5 and Di's 5. The relay took Ann's
+//   and Cy's mail, and refused Bo's. Di's was never tried.
+// - "Birch Road" is open with Ann's 100 ft, signed, and two lots of 20 whose notices were printed.
+// - "Elm Road" listed 1 Elm to 3 Elm, and 2 Elm alone was certified. Its newest petition is open
+//   with just 1 Elm, Ann's 500 ft, and 3 Elm, Cy's 300.
+const unchecked_0: [u8] = embed "../test/unchecked_data/state.0"
+const unchecked_1: [u8] = embed "../test/unchecked_data/state.1"
+const unchecked_end: [u8] = embed "../test/unchecked_data/state.end"
+
+pub fn play_on_unchecked_data(scene: fn()) {
+  play(
+    files: [("data/state.0", unchecked_0), ("data/state.1", unchecked_1), ("data/state.end", unchecked_end)],
+    scene,
+  )
+}
+
 // A scene can't check a password that the built server hashed, so they choose another.
 pub fn returning(name: Str) -> TestClient {
   since = checkpoint()

@@ -1,0 +1,2 @@
+
+1365313926 13455 7 3 11874
