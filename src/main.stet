@@ -26,6 +26,7 @@ claim never uses private_rows.read_as except [
   access.answer,
   access.events,
   state.State.is_signed,
+  state.State.has_answered,
   state.State.void_answer,
   rules.only_own_lots,
   rules.is_voided,

@@ -33,7 +33,11 @@ const unchecked_end: [u8] = embed "../test/unchecked_data/state.end"
 
 pub fn play_on_unchecked_data(scene: fn()) {
   play(
-    files: [("data/state.0", unchecked_0), ("data/state.1", unchecked_1), ("data/state.end", unchecked_end)],
+    files: [
+      ("data/state.0", unchecked_0),
+      ("data/state.1", unchecked_1),
+      ("data/state.end", unchecked_end),
+    ],
     scene,
   )
 }

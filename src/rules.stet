@@ -176,6 +176,30 @@ pub fn only_while_open(before: State, after: State) -> Bool {
   })
 }
 
+// ## Mail
+
+// An owner has to be told when the petition opens, and whenever their lot needs a new answer. One
+// who claims a lot has been told by its notice.
+pub fn asked_lots_are_marked(before: State, after: State, tx: Tx) -> Bool {
+  after.petitions.all_changes(before.petitions, (id, was, now) => {
+    later = now else return true
+    later.stage is not :open or is_claim(before, after, tx, id) or later.lots.all(lot => {
+      lot.details.email is none
+        or (was is some(earlier) and earlier.stage is :open and lot.revision <= earlier.revision)
+        or after.unsent_mail.get((id, lot.id)) == lot.revision
+    })
+  })
+}
+
+// Only the queue of mail, which runs for no user, knows what the relay has taken.
+pub fn marks_stay(before: State, after: State, tx: Tx) -> Bool {
+  after.unsent_mail.all_changes(before.unsent_mail, ((id, lot_id), _, now) => {
+    revision = now else return tx.user_id.is_empty()
+    after.petitions.get(id) is some(saved)
+      and saved.lots.any(lot => lot.id == lot_id and lot.revision == revision)
+  })
+}
+
 // ## Notices by post
 
 pub fn notices_are_true(before: State, after: State, tx: Tx) -> Bool {

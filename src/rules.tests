@@ -334,7 +334,7 @@ test "only the longest stretch that qualifies is certified, and never one that's
 }
 
 test "no lot is charged without an email address or a notice for it as it stands" {
-  rule = "no lot is charged without an email address or a notice"
+  rule = "no lot is charged until it has been sent mail or a notice"
   var db = postal_state()
   force_answer(edit db, "ann", 0)
   expect clerk_breaks(db, saved => force_certificate(edit saved, 2, 150)) == rule
@@ -349,6 +349,35 @@ test "no lot is charged without an email address or a notice for it as it stands
 
   force_notice(edit db, notice)
   expect clerk_breaks(db, saved => force_certificate(edit saved, 2, 150)) is none
+}
+
+test "no lot is charged while its mail is unsent, unless its owner has answered" {
+  var db = sample_state()
+  force_answer(edit db, "ann", 0)
+  db.unsent_mail.put(("quarry", 2), 2)
+  expect clerk_breaks(db, saved => force_certificate(edit saved, 2, 150))
+    == "no lot is charged until it has been sent mail or a notice"
+
+  force_answer(edit db, "bo", 1, :declined)
+  expect clerk_breaks(db, saved => force_certificate(edit saved, 2, 150)) is none
+}
+
+test "a lot's mail starts out as not sent" {
+  (rule, db) = ("a lot's mail starts out as not sent", sample_state())
+  expect clerk_breaks(draft_state(), saved => { saved.stage = :open }) == rule
+  expect clerk_breaks(db, saved => saved.add_lot(lot_of("cy", 3, 10))) == rule
+  expect clerk_breaks(db, saved => saved.correct_lot(1, lot_of("cy", 2, 50))) == rule
+  expect clerk_breaks(db, saved => saved.set_terms(Terms { ..saved.terms, cost_per_foot: 9 }))
+    == rule
+}
+
+test "no caller can pass a lot's mail off as sent" {
+  rule = "no caller can pass a lot's mail off as sent"
+  var before = sample_state()
+  before.unsent_mail.put(("quarry", 2), 2)
+  expect broken_rule(before, "", db => db.unsent_mail.remove(("quarry", 2))) is none
+  expect broken_rule(before, "clerk", db => db.unsent_mail.remove(("quarry", 2))) == rule
+  expect broken_rule(before, "clerk", db => db.unsent_mail.put(("quarry", 2), 1)) == rule
 }
 
 // Returns a clerk's Tx in which Ann is a member, and her id.

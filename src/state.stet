@@ -65,6 +65,10 @@ pub type State {
   // By the ids of the petition and the lot. One is removed when its code is cancelled or used.
   pub printed_notices: store.Table<(Text, Int), PrintedNotice, store.InMemory, NoticeIndexes> =
     store.Table(),
+
+  // By the ids of the petition and the lot, the lot's revision when its owner was last asked for an
+  // answer. A row is removed once the relay has taken that mail.
+  pub unsent_mail: store.Table<(Text, Int), Int> = store.Table(),
 }
 
 pub State is store.Tables
@@ -88,8 +92,15 @@ pub State is saved_state.Stored {
   // This runs after every change, and nothing is saved if a rule is broken.
   fn rules(before: State, after: State, edit tx: saved_state.Tx) {
     // A new table won't compile until it's listed here, as a reminder to give it a rule.
-    State { accounts: _, petitions: _, answers: _, history: _, amendments: _, printed_notices: _ } =
-      after
+    State {
+      accounts: _,
+      petitions: _,
+      answers: _,
+      history: _,
+      amendments: _,
+      printed_notices: _,
+      unsent_mail: _,
+    } = after
 
     has_real_emails = rules.emails_are_real(before, after, tx)
     tx.guard_rule("an account has the address that it signs in with", has_real_emails)
@@ -152,8 +163,16 @@ pub State is saved_state.Stored {
     proved require kept_once
 
     is_told = rules.never_charged_untold(before, after)
-    kept_told = tx.keeps_rule("no lot is charged without an email address or a notice", is_told)
+    kept_told = tx.keeps_rule("no lot is charged until it has been sent mail or a notice", is_told)
     proved require kept_told
+
+    is_marked = rules.asked_lots_are_marked(before, after, tx)
+    kept_marked = tx.keeps_rule("a lot's mail starts out as not sent", is_marked)
+    proved require kept_marked
+
+    is_still_marked = rules.marks_stay(before, after, tx)
+    kept_marks = tx.keeps_rule("no caller can pass a lot's mail off as sent", is_still_marked)
+    proved require kept_marks
 
     is_final = rules.final_is_final(before, after)
     kept_final = tx.keeps_rule("a certified or closed petition never changes", is_final)
@@ -217,6 +236,19 @@ pub fn State.is_signed(self, id: Str, saved: Petition, lot: Lot) -> Bool {
   given.choice is :signed and given.is_current(saved, lot)
 }
 
+// Whether its owner has answered for the lot as it stands, and so knows of its charge. That holds
+// even if the answer has been voided since.
+pub fn State.has_answered(self, id: Str, lot: Lot) -> Bool {
+  // The rules and the code both call this, so only its claim would notice a mistake in it.
+  claim result
+    == (@answers.row((id, lot.id)) is some(stored)
+      and stored.read(private_rows.read_as(stored.owner))?.lot == lot.as_answered())
+
+  stored = @answers.get((id, lot.id)) else return false
+  given = stored.read(private_rows.read_as(stored.owner)) else return false
+  given.lot == lot.as_answered()
+}
+
 // Returns false if this user has no answer for the lot.
 pub fn State.void_answer(edit self, id: Str, lot_id: Int, user_id: Str) -> Bool {
   stored = @answers.get((id, lot_id)) else return false
@@ -235,13 +267,16 @@ pub fn State.needs_notice(self, id: Str, saved: Petition, lot: Lot) -> Bool {
   lot.details.email is none and @current_notice(id, saved, lot) is none
 }
 
-// Whether each lot in the stretch has an email address, or a notice for it as it stands, at its
-// charge. This doesn't call `needs_notice`, so that it would notice a mistake there.
+// Whether each lot in the stretch has been mailed or answered for, or has a notice for it as it
+// stands, at its charge. This reads the rows for itself, so that it would notice a mistake above.
 pub fn State.are_all_told(self, id: Str, saved: Petition, found: Stretch) -> Bool {
   found.to <= saved.lots.size and saved.lots[found.from..found.to].all(lot => {
-    lot.details.email is not none
-      or (@printed_notices.get((id, lot.id)) is some(notice)
-        and (notice.lot, notice.charge) == (lot, saved.charge_for(lot)))
+    if lot.details.email is not none {
+      @unsent_mail.get((id, lot.id)) != lot.revision or @has_answered(id, lot)
+    } else {
+      @printed_notices.get((id, lot.id)) is some(notice)
+        and (notice.lot, notice.charge) == (lot, saved.charge_for(lot))
+    }
   })
 }
 
