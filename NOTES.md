@@ -11,7 +11,7 @@ Who may see and do what:
 - A visitor sees only the sign-in form. Anyone can join, with a code that's mailed to them.
 - A lot belongs to whoever signs in with the email address that the clerk listed for it, or that it was claimed with.
 - An owner sees a petition only if it has been opened and they own a lot on that road.
-- Neighbors see each lot's address, owner, frontage and charge, and whether it's signed. They never see an owner's email address, and can't tell a decline from silence. They aren't shown which lots have notices or were claimed.
+- Neighbors see each lot's address, owner, frontage and charge, and whether it's signed. They never see an owner's email address, and can't tell a decline from silence. They aren't shown whose mail was sent, or which lots have notices or were claimed.
 - The app never shows an owner a postal address or a notice's code.
 - Only a clerk can start, change, open, certify or close a petition, draft the rest of it, or print its letters. The one change that an owner can make is to claim a lot. Clerks see every petition, answer, email address and postal address. An admin is a clerk who can also give roles.
 
@@ -26,6 +26,11 @@ Signing:
 - A signature counts only for the lot and the charge that its owner saw. If the lot is corrected or the cost per foot changes, it lapses, even if the charge goes down, and changing them back doesn't revive it. A correction of the postal address alone lapses nothing and sends no mail.
 - A disabled account's signature never counts toward a new certificate. Disabling lapses its signatures on open petitions for good, records that in the history, and mails the owner.
 - Silence, a decline, a withdrawal and a lapsed signature all count as no.
+
+Mail:
+
+- A lot is marked "Mail not sent", for clerks, while the latest mail that asks for its answer is refused or waiting, and its owner hasn't answered for it as it stands.
+- No new certificate charges a lot with that mark. The refusal names the lots.
 
 Notices by post:
 
@@ -84,6 +89,8 @@ Drafting the rest:
 - A decline or a withdrawal also goes back to "no answer" when its lot or the cost changes.
 - An owner with several lots answers for each separately. A clerk who owns a lot answers for it as anyone does. They can correct it too, but once the petition is open it takes another clerk to give it a different street address, since that makes it another lot.
 - Owners are mailed when a petition is opened, certified or closed, and when one of their lots is added or needs a new answer. A mail that fails or is refused is tried again every hour for about a month.
+- "Mail not sent" goes once the relay takes any mail that asks for an answer and gives the lot as it stands. Mail about another of the owner's lots, or only about a new note, doesn't mark it. A signature that lapsed by disabling still counts as having answered. Once the tries have run out, the mark stays until the clerk corrects the lot or the owner answers.
+- Mail from before that mark was kept counts as sent, unless it was still in the queue at the upgrade. An open petition's queued mail then gets a fresh month of tries, even if it had been given up, and any that asks for an answer marks all of its owner's lots there.
 - Pasted lots are added together or not at all. Each has to be on one line, with the postal address as an optional fifth column. A frontage or a postal address that has a comma needs quotation marks, unless tabs separate the columns. A line is refused if its fifth column is only a number and "ft" or "feet", in any case, with or without a space. A line above them is taken for a heading if its third column has "mail", its fourth begins with "frontage", and it has no digit or @.
 - "Changes since opening" is oldest first, and gives each clerk's name as it was then. It has the address, owner and frontage of a lot that's added or removed, the old and new places of one that's moved, and the old and new values of an address, owner, frontage or cost. Of an email address, a postal address or the note, it only says that it changed. A move to the same place isn't listed, and the CSV doesn't have the list.
 - A petition that was opened before that list was kept says that it may have had changes that aren't shown.

@@ -2,7 +2,7 @@ import calls { Edit, Seen }
 import email { Email }
 import server/access_test { Customer }
 import server/request_search
-import server/scenarios { TestClient, anonymous }
+import server/scenarios { Reply, TestClient, anonymous }
 import server/two_worlds
 import ../share/postal { PostalAddress }
 import ./account { joined, signed_in }
@@ -17,6 +17,7 @@ import ./people { id_of, invited }
 import ./petition { LotDetails, Terms }
 import ./petitions { closing, new_clerk, opened, quarry_terms, seen_revision, set_cost }
 import ./remainder { draft_rest }
+import ./unsent_mail { refuse_mail_to }
 
 // This fails if the owner on one road can see or change anything on another, or use what's only for
 // clerks. It finds each export by itself.
@@ -34,7 +35,7 @@ test "no request breaks a rule or panics" (seed: request_search.Seed) with scena
   request_search.run(play, seed, set_up_search, requests: 300)
 }
 
-// The next eight play a scene twice, changing only a secret, and fail if any route then sends an
+// The next nine play a scene twice, changing only a secret, and fail if any route then sends an
 // outsider something different.
 test "a neighbor can't tell a decline from silence" with scenarios {
   set_time_limit(5m)
@@ -67,6 +68,30 @@ test "a neighbor can't tell what an owner's email address is" with scenarios {
     choose(bo, id, 0)
     try_clerks_calls([bo, anonymous()], clerk, id)
   })
+}
+
+test "a neighbor can't tell whose mail was refused" with scenarios {
+  set_time_limit(5m)
+  two_worlds.run(play, worlds => {
+    (clerk, bo) = (new_clerk(), joined("bo"))
+    id = opened(clerk, [("bo", 100)])
+    _ = worlds.secretly_either(
+      owner: clerk,
+      outsiders: [bo, anonymous()],
+      () => add_two_lots(clerk, id, refused: "ann"),
+      () => add_two_lots(clerk, id, refused: "cy"),
+    )
+
+    choose(bo, id, 0)
+    expect bo.send(Server.lots.unmailed(id)) fails e and e.kind is :forbidden
+    try_clerks_calls([bo, anonymous()], clerk, id)
+  })
+}
+
+// Each world needs a refusal, or they'd draw different random numbers, and so get other cookies.
+fn add_two_lots(clerk: TestClient, id: Str, refused: Str) -> Reply {
+  refuse_mail_to(refused)
+  clerk.post_call(Server.lots.paste(id, "2 Elm,Ann,ann@example.com,20\n3 Elm,Cy,cy@example.com,20"))
 }
 
 test "a neighbor can't tell what a lot's email address was changed to" with scenarios {

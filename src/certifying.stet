@@ -7,7 +7,7 @@ import ./access
 import ./account
 import ./changes
 import ./overlaps { is_charged_once }
-import ./petition { Certificate, Petition }
+import ./petition { Certificate, Lot, Petition }
 import ./roles { Role }
 import ./state { State }
 
@@ -65,13 +65,30 @@ fn check_proposal(db: State, clerk: Staff, id: Str, saved: Petition, seen: Propo
     fail refusal("{lot.details.address.trim()} would be charged twice for this road.")
   }
 
-  untold =
-    saved.lots[seen.stretch.from..seen.stretch.to].filter(lot => db.needs_notice(id, saved, lot))
-  if not untold.is_empty() {
-    addresses = untold.map(lot => Text(lot.details.address.trim()))
-    fail refusal("First print a notice, under Edit lots, for {addresses.join("; ")}.")
-  }
+  check_told(db, id, saved, seen.stretch)
 }
+
+fn check_told(db: State, id: Str, saved: Petition, found: Stretch) {
+  claim succeeds == db.are_all_told(id, saved, found)
+
+  lots = saved.lots[found.from..found.to]
+  var reasons = List<Text>()
+  unmailed = lots.filter(lot => db.needs_mail(id, lot))
+  if not unmailed.is_empty() {
+    reasons.push(
+      "Mail hasn't been sent for {addresses(unmailed)}. Wait for it to be tried again, correct the email address, or clear that and post a notice."
+    )
+  }
+
+  unposted = lots.filter(lot => db.needs_notice(id, saved, lot))
+  if not unposted.is_empty() {
+    reasons.push("First print a notice, under Edit lots, for {addresses(unposted)}.")
+  }
+
+  if not reasons.is_empty() { fail refusal(reasons.join(" ")) }
+}
+
+fn addresses(lots: [Lot]) -> Text { lots.map(lot => Text(lot.details.address.trim())).join("; ") }
 
 fn what_changed(db: State, clerk: Staff, id: Str, saved: Petition, seen: Stretch) -> Text {
   if seen.to > saved.lots.size { return "That stretch isn't on this road." }

@@ -29,5 +29,5 @@ pub fn save(
     db.amendments.insert((id, number), Amendment { at: tx.now, clerk, changes: listed })
   }
 
-  notices.queue(edit tx, id, earlier, changed, clerk)
+  notices.queue(edit db, edit tx, id, earlier, changed, clerk)
 }

@@ -14,6 +14,12 @@ export query list(clerk: Staff, db: State, id: Text) -> List<Lot> {
   access.petition(db, User.of_staff(clerk), id).lots
 }
 
+// Gives the ids of the lots to mark "Mail not sent".
+export query unmailed(clerk: Staff, db: State, id: Text) -> List<Int> {
+  saved = access.petition(db, User.of_staff(clerk), id)
+  saved.lots.filter(lot => db.needs_mail(id, lot)).map(lot => lot.id)
+}
+
 export mutation add(clerk: Staff, edit db: State, edit tx: Tx, id: Text, details: LotDetails) {
   var saved = access.petition_to_change(db, clerk, id)
   access.check_may_list(db, tx, saved, details, "email")

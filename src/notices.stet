@@ -5,10 +5,11 @@ import smtp
 import server/backend { Tx }
 import server/jobs
 import server/mail
+import server/rules as server_rules
 import ../share/measures { dollars, feet }
 import ./mail_settings { Mailer }
 import ./petition { Lot, Petition }
-import ./state { database }
+import ./state { database, State }
 
 // The letter is written when it's sent, so that it never has a charge that's out of date.
 data Notice { petition_id: Text, email: Text, topic: Topic = :progress }
@@ -23,6 +24,9 @@ type Topic =
   | email_replaced(Loss)
   | disabled(addresses: List<Text>)
 
+// Whether it asks for an answer, if the petition is still open.
+fn Topic.asks(self) -> Bool { self is :progress | :new_cost_and_note }
+
 // `address` is the lot's, as its owner knew it.
 data Loss { address: Text, clerk: Text }
 
@@ -36,9 +40,10 @@ Notices is jobs.Queue {
 }
 
 // Queues the mail for each owner whom this clerk's change concerns.
-pub fn queue(edit tx: Tx, id: Str, earlier: Petition, later: Petition, clerk: Str) {
+pub fn queue(edit db: State, edit tx: Tx, id: Str, earlier: Petition, later: Petition, clerk: Str) {
   has_new_note = later.terms.description != earlier.terms.description
   asked = later.lots.filter(lot => later.stage != earlier.stage or lot.revision > earlier.revision)
+  if later.stage is :open { mark_unsent(edit db, id, asked) }
   asked_emails = Set.of(asked.filter_map(lot => lot.owner_email()))
   for email in later.owner_emails() {
     topic: Topic = match (asked_emails.has(email), has_new_note) {
@@ -66,26 +71,94 @@ pub fn queue_lapse(edit tx: Tx, id: Str, email: Str, addresses: List<Text>) {
   Notices {}.add(edit tx, id, Notice { petition_id: id, email, topic: :disabled(addresses) })
 }
 
-// An owner who isn't told can be charged unasked, and a relay may word a full mailbox or a sending
-// limit as a refusal. So even a refused notice is tried again, for about a month.
+fn mark_unsent(edit db: State, id: Str, lots: [Lot]) {
+  claim only_marked(old db, db, id, lots)
+
+  for done, lot in lots {
+    invariant only_marked(old db, db, id, lots[..done])
+
+    if lot.details.email is not none { db.unsent_mail.put((id, lot.id), lot.revision) }
+  }
+}
+
+// Whether each of these lots that has an email address is marked, and nothing else has changed.
+spec fn only_marked(before: State, after: State, id: Str, lots: [Lot]) -> Bool {
+  identical(after, State { ..before, unsent_mail: after.unsent_mail })
+    and (every lot in lots { lot.details.email is none or is_marked(after, id, lots, lot.id) })
+    and every key: (Text, Int) {
+      after.unsent_mail.row(key) == before.unsent_mail.row(key)
+        or (key.0 == id and is_marked(after, id, lots, key.1))
+    }
+}
+
+spec fn is_marked(db: State, id: Str, lots: [Lot], lot_id: Int) -> Bool {
+  any lot in lots { lot.id == lot_id and db.unsent_mail.row((id, lot_id)) == lot.revision }
+}
+
+// `asked` has the lots as the letter gave them. One that has changed since needs another.
+fn mark_sent(edit db: State, edit _tx: Tx, notice: Notice, asked: List<Lot>) {
+  for lot in asked {
+    key = (copy notice.petition_id, lot.id)
+    if db.unsent_mail.get(key) == lot.revision { db.unsent_mail.remove(key) }
+  }
+}
+
+// An earlier release kept no record of its mail, so that counts as sent unless it's still queued.
+pub fn mark_older_mail() {
+  if database.state().has_marked_older_mail { return }
+  for id in database.state().petitions.all().keys() {
+    database.change(server_rules.no_caller(), (db, tx) => mark_queued(edit db, edit tx, id))
+  }
+
+  database.change(server_rules.no_caller(), (db, _) => { db.has_marked_older_mail = true })
+}
+
+fn mark_queued(edit db: State, edit tx: Tx, id: Str) {
+  saved = db.petitions.get(id) else return
+  if saved.stage is not :open { return }
+  asking = requeue(edit tx, id).filter(notice => notice.topic.asks())
+  asked = saved.lots.filter(lot => asking.any(notice => lot.owner_email() == notice.email))
+  mark_unsent(edit db, id, asked)
+}
+
+// Returns a petition's unsent mail, including what was given up, and starts its tries afresh. A
+// queue only shows its first job, so they all have to be taken out to be seen.
+fn requeue(edit tx: Tx, id: Str) -> List<Notice> {
+  Notices {}.retry_now_for(edit tx, id)
+  var unsent = List<Notice>()
+  while Notices {}.first_for(tx, id) is some(job) {
+    Notices {}.cancel(edit tx, job)
+    unsent.push(job.value)
+  }
+
+  for notice in unsent { Notices {}.add(edit tx, id, notice) }
+  unsent
+}
+
+// An owner who isn't told holds up the certificate, and a relay may word a full mailbox or a
+// sending limit as a refusal. So even a refused notice is tried again, for about a month.
 const retries = jobs.Options { waits: [10s, 1m, 10m, 1h], give_up: :after_tries(720) }
 
 // Sends them until the server stops. With no settings for mail they wait, and account_mail logs
 // why.
 pub fn send_all() {
   (mailer, site_url) = (mail_settings.mailer(), mail_settings.site_url()) catch _ { return }
-  Notices {}.run_calls(
+  Notices {}.run(
     database,
     :one_peer,
     job => send(mailer, site_url, job.value),
+    mark_sent,
     options: retries,
   )
 }
 
-fn send(mailer: Mailer, site_url: Href, notice: Notice) {
-  saved = database.state().petitions.get(notice.petition_id) else return
+// Returns the lots whose answers it asked for.
+fn send(mailer: Mailer, site_url: Href, notice: Notice) -> List<Lot> {
+  claim if succeeds and not result.is_empty() { jobs.require_sent returned _ }
+
+  saved = database.state().petitions.get(notice.petition_id) else return []
   link: Href = "{site_url}/petitions/{notice.petition_id}"
-  (subject, text) = letter(saved, notice, link) else return
+  (subject, text) = letter(saved, notice, link) else return []
   address = smtp.Address.parse_international(notice.email)
     else fail jobs.give_up(error.other("an owner's address can't be mailed"))
   message = smtp.Mail {
@@ -96,6 +169,8 @@ fn send(mailer: Mailer, site_url: Href, notice: Notice) {
   }
 
   with mail.Transport = mailer.relay { jobs.require_sent(mail.try_send("", message)) }
+  if saved.stage is not :open or not notice.topic.asks() { return [] }
+  saved.lots.filter(lot => lot.owner_email() == notice.email)
 }
 
 const if_wrong = "If that's a mistake, please contact the county tax clerk's office.\n"

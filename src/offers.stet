@@ -43,7 +43,7 @@ pub fn answer_is_taken(
 }
 
 // A clerk can certify the stretch that's drawn, unless it would charge a lot twice or one of its
-// lots needs a notice, and that's the one that is then shown as certified.
+// lots needs mail or a notice, and that's the one that is then shown as certified.
 pub fn drawn_stretch_is_certified(edit db: State, edit tx: Tx, clerk: Staff, id: Text) -> Bool
     fails nothing {
   claim result

@@ -3,7 +3,7 @@
 // - "Oak Road" is open with just Di's lot. She signed, and her account was then disabled.
 // - Bo has an invitation as an owner, which has expired.
 import test_tabs { css }
-import server/scenarios { TestClient, anonymous, checkpoint }
+import server/scenarios { TestClient, anonymous, checkpoint, set_peer, start, wait }
 import ./account { mailed_code, signed_in }
 import ./lots
 import ./main { play }
@@ -31,15 +31,20 @@ const unchecked_0: [u8] = embed "../test/unchecked_data/state.0"
 const unchecked_1: [u8] = embed "../test/unchecked_data/state.1"
 const unchecked_end: [u8] = embed "../test/unchecked_data/state.end"
 
+// The relay refuses the waiting mail once more, so that isn't tried again for some minutes.
 pub fn play_on_unchecked_data(scene: fn()) {
-  play(
-    files: [
-      ("data/state.0", unchecked_0),
-      ("data/state.1", unchecked_1),
-      ("data/state.end", unchecked_end),
-    ],
-    scene,
-  )
+  files: [(Str, [u8])] = [
+    ("data/state.0", unchecked_0),
+    ("data/state.1", unchecked_1),
+    ("data/state.end", unchecked_end),
+  ]
+  play(files: files, autostart: false, () => {
+    set_peer("smtp", :status(550))
+    start([])
+    wait(30s)
+    set_peer("smtp", :ok)
+    scene()
+  })
 }
 
 // A scene can't check a password that the built server hashed, so they choose another.

@@ -186,7 +186,7 @@ pub fn asked_lots_are_marked(before: State, after: State, tx: Tx) -> Bool {
     later.stage is not :open or is_claim(before, after, tx, id) or later.lots.all(lot => {
       lot.details.email is none
         or (was is some(earlier) and earlier.stage is :open and lot.revision <= earlier.revision)
-        or after.unsent_mail.get((id, lot.id)) == lot.revision
+        or is_marked(after, id, lot.id)
     })
   })
 }
@@ -194,10 +194,14 @@ pub fn asked_lots_are_marked(before: State, after: State, tx: Tx) -> Bool {
 // Only the queue of mail, which runs for no user, knows what the relay has taken.
 pub fn marks_stay(before: State, after: State, tx: Tx) -> Bool {
   after.unsent_mail.all_changes(before.unsent_mail, ((id, lot_id), _, now) => {
-    revision = now else return tx.user_id.is_empty()
-    after.petitions.get(id) is some(saved)
-      and saved.lots.any(lot => lot.id == lot_id and lot.revision == revision)
+    if now is none { tx.user_id.is_empty() } else { is_marked(after, id, lot_id) }
   })
+}
+
+fn is_marked(db: State, id: Str, lot_id: Int) -> Bool {
+  saved = db.petitions.get(id) else return false
+  revision = db.unsent_mail.get((id, lot_id)) else return false
+  saved.lots.any(lot => lot.id == lot_id and lot.revision == revision)
 }
 
 // ## Notices by post

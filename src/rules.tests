@@ -46,6 +46,7 @@ fn broken_rule(
   user_id: Str,
   is_recorded: Bool = true,
   is_listed: Bool = true,
+  is_marked: Bool = true,
   make_edit: fn(edit State),
 ) -> Text? {
   role: Role = if user_id == "clerk" { :clerk } else { :owner }
@@ -53,6 +54,10 @@ fn broken_rule(
   if is_recorded { history.record(edit after, tx, "quarry", "Something") }
   if is_listed { list_edit(edit after, [:note]) }
   make_edit(edit after)
+  if is_marked and after.petitions.get("quarry") is some(saved) {
+    for lot in saved.lots { after.unsent_mail.put(("quarry", lot.id), lot.revision) }
+  }
+
   saved_state.run_rules(before, after, edit tx)
   tx.broken_rule.map(broken => "{broken.text()}")
 }
@@ -363,21 +368,30 @@ test "no lot is charged while its mail is unsent, unless its owner has answered"
 }
 
 test "a lot's mail starts out as not sent" {
-  (rule, db) = ("a lot's mail starts out as not sent", sample_state())
-  expect clerk_breaks(draft_state(), saved => { saved.stage = :open }) == rule
-  expect clerk_breaks(db, saved => saved.add_lot(lot_of("cy", 3, 10))) == rule
-  expect clerk_breaks(db, saved => saved.correct_lot(1, lot_of("cy", 2, 50))) == rule
-  expect clerk_breaks(db, saved => saved.set_terms(Terms { ..saved.terms, cost_per_foot: 9 }))
-    == rule
+  edited = each("opened", "added", "corrected", "cost")
+  before = if edited == "opened" { draft_state() } else { sample_state() }
+  broken = broken_rule(before, "clerk", is_marked: false, db => {
+    _ = db.petitions.update("quarry", saved => match edited {
+      "opened" => saved.stage = :open
+      "added" => saved.add_lot(lot_of("cy", 3, 10))
+      "corrected" => saved.correct_lot(1, lot_of("cy", 2, 50))
+      else => saved.set_terms(Terms { ..saved.terms, cost_per_foot: 9 })
+    })
+  })
+
+  expect broken == "a lot's mail starts out as not sent"
 }
 
 test "no caller can pass a lot's mail off as sent" {
   rule = "no caller can pass a lot's mail off as sent"
   var before = sample_state()
   before.unsent_mail.put(("quarry", 2), 2)
-  expect broken_rule(before, "", db => db.unsent_mail.remove(("quarry", 2))) is none
-  expect broken_rule(before, "clerk", db => db.unsent_mail.remove(("quarry", 2))) == rule
-  expect broken_rule(before, "clerk", db => db.unsent_mail.put(("quarry", 2), 1)) == rule
+  expect broken_rule(before, "", is_marked: false, db => db.unsent_mail.remove(("quarry", 2)))
+    is none
+  expect broken_rule(before, "clerk", is_marked: false, db => db.unsent_mail.remove(("quarry", 2)))
+    == rule
+  expect broken_rule(before, "clerk", is_marked: false, db => db.unsent_mail.put(("quarry", 2), 1))
+    == rule
 }
 
 // Returns a clerk's Tx in which Ann is a member, and her id.

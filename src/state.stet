@@ -69,6 +69,9 @@ pub type State {
   // By the ids of the petition and the lot, the lot's revision when its owner was last asked for an
   // answer. A row is removed once the relay has taken that mail.
   pub unsent_mail: store.Table<(Text, Int), Int> = store.Table(),
+
+  // Whether that also covers the mail that an earlier release left in the queue.
+  pub has_marked_older_mail: Bool = false,
 }
 
 pub State is store.Tables
@@ -100,6 +103,7 @@ pub State is saved_state.Stored {
       amendments: _,
       printed_notices: _,
       unsent_mail: _,
+      has_marked_older_mail: _,
     } = after
 
     has_real_emails = rules.emails_are_real(before, after, tx)
@@ -255,6 +259,13 @@ pub fn State.void_answer(edit self, id: Str, lot_id: Int, user_id: Str) -> Bool 
   given = stored.read(private_rows.read_as(user_id)) else return false
   @answers.put((id, lot_id), Private(user_id, Answer { ..given, is_void: true }))
   true
+}
+
+// Whether the mail that asks for this lot's answer is refused or waiting, and is still needed.
+pub fn State.needs_mail(self, id: Str, lot: Lot) -> Bool {
+  lot.details.email is not none
+    and @unsent_mail.get((id, lot.id)) == lot.revision
+    and not @has_answered(id, lot)
 }
 
 // Returns none unless it was printed for the lot and its charge as they are now.

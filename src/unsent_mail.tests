@@ -1,19 +1,22 @@
 // A lot isn't charged until the mail that asks for its answer has been sent.
 import test_tabs { BrowserTab, css }
 import server/scenarios {
-  Behavior, TestClient, becomes_true, kill, set_peer, set_peer_behavior, start, wait,
+  Behavior, PeerResponse, TestClient, becomes_true, checkpoint, kill, set_peer, set_peer_behavior,
+  start, wait,
 }
 import ../share/measures { Frontage }
-import ./account { joined }
+import ./account { joined, signed_in }
 import ./answers { choose }
 import ./certifying { certified_total, certifying }
 import ./elm_road { draft_of, lot_at, open_draft }
 import ./letters { print_codes }
-import ./lots { correct_lot }
+import ./lots { correct_lot, set_postal_address }
 import ./main { play }
+import ./notices { mail_to }
 import ./older_data { id_of_road, play_on_unchecked_data, returning }
 import ./petition { LotDetails }
-import ./petitions { new_clerk }
+import ./petitions { edit_terms, new_clerk, opened, set_cost }
+import ./roads
 
 // The relay answers "no such user" to their mail from now on.
 pub fn refuse_mail_to(name: Str) {
@@ -91,16 +94,111 @@ test "a marked lot outside the stretch holds nothing up" with scenarios, test_ta
   })
 }
 
+test "one refusal names the lots that need mail and those that need a notice" with scenarios {
+  play(() => {
+    ash = ash_road()
+    _ = ash.clerk.send(Server.lots.paste(ash.id, "3 Ash,Cy,,5\n4 Ash,Bo,BO@example.com,5"))
+    expect ash.clerk.send(certifying(ash.clerk, ash.id)) fails e
+      and e.message.contains("Mail hasn't been sent for 2 Ash; 4 Ash.")
+      and e.message.ends_with("under Edit lots, for 3 Ash.")
+  })
+}
+
+test "a lot stays marked once its mail has been given up" with scenarios {
+  set_time_limit(2m)
+  play(() => {
+    ash = ash_road()
+    wait(1_000h, jumps: 1_000)
+    since = checkpoint()
+    set_peer("smtp", :ok)
+    wait(2h)
+    expect mail_to(since, "bo").is_empty()
+    expect_held_up(signed_in("clerk"), ash.id, "2 Ash")
+  })
+}
+
+test "mail that was on its way when the cost changed doesn't lift the mark" with scenarios {
+  play(() => {
+    ash = ash_road()
+    set_peer("smtp", :slow(5s))
+    since = checkpoint()
+    set_cost(ash.clerk, ash.id, 41)
+    wait(1s)
+    refuse_mail_to("bo")
+    set_cost(ash.clerk, ash.id, 42)
+    expect mail_to(since, "bo").any(text => text.contains("$2,050.00"))
+    expect ash.clerk.send(Server.lots.unmailed(ash.id)) == [2]
+  })
+}
+
 test "an earlier release's mail counts as sent, unless it's still in the queue" with scenarios {
-  _ = scenarios.mail_relay_address("smtp")
-  set_peer("smtp", :status(550))
   play_on_unchecked_data(() => {
-    wait(30s)
-    set_peer("smtp", :ok)  // What it has refused isn't tried again for minutes.
     admin = returning("admin")
-    id = id_of_road(admin, "Ash Road")
+    (id, since) = (id_of_road(admin, "Ash Road"), checkpoint())
     expect_held_up(admin, id, "2 Ash; 4 Ash")
     wait(2h)
+    expect ["ann", "bo", "cy", "di"].map(name => mail_to(since, name).size) == [0, 1, 0, 1]
     expect certified_total(admin, id) == "160 ft at $6,400.00"
+  })
+}
+
+// ## Against a plain model
+
+type Position = Int where 0 <= it <= 2
+
+type Step =
+  | answer(Position)
+  | resurvey(Position)
+  | change_postal_address(Position)
+  | change_terms(is_dearer: Bool, has_new_note: Bool)
+  | relay_works_for_a_while
+  | crash
+
+test "a lot is marked from when it needs an answer until it's mailed or answered for" (
+  is_refused: Bool,
+  steps: [Step; 10],
+) with scenarios {
+  set_time_limit(2m)
+  play(() => {
+    (clerk, ann, bo) = (new_clerk(), joined("ann"), joined("bo"))
+    trouble: PeerResponse = if is_refused { :status(550) } else { :down }
+    set_peer("smtp", trouble, optional: true)
+    id = opened(clerk, [("ann", 100), ("bo", 100), ("ann", 100)])
+    var is_told = [false; 3]
+    for step in steps {
+      match step {
+        :answer(at) => {
+          choose(if at == 1 { bo } else { ann }, id, at, :declined)
+          is_told[at] = true
+        }
+        :resurvey(at) => {
+          was = copy clerk.send(Server.lots.list(id))[at].details
+          correct_lot(clerk, id, at, LotDetails { ..was, frontage: was.frontage + 1 })
+          is_told[at] = false
+        }
+        :change_postal_address(at) => set_postal_address(clerk, id, at, "PO Box 7")
+        :change_terms(is_dearer, has_new_note) => {
+          var terms = clerk.send(Server.roads.one(id)).terms
+          if has_new_note { terms.description = "{terms.description} More." }
+          if is_dearer { terms.cost_per_foot += 1 }
+          edit_terms(clerk, id, terms)
+          if is_dearer { is_told.fill(false) }
+        }
+        :relay_works_for_a_while => {
+          set_peer("smtp", :ok)
+          wait(2h, jumps: 10)
+          set_peer("smtp", trouble, optional: true)
+          is_told.fill(true)
+        }
+        :crash => {
+          kill()
+          start([])
+        }
+      }
+
+      wait(5s)
+      expect clerk.send(Server.lots.unmailed(id))
+        == [1, 2, 3].filter(lot_id => not is_told[lot_id - 1])
+    }
   })
 }

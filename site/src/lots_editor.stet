@@ -42,6 +42,7 @@ view LotList(road: Road, saved: List<Lot>, statuses: List<NoticeStatus>, on.prin
     moved
   }
 
+  live unmailed = Server.lots.unmailed(road.id)
   var correcting_id: Int? = none
 
   if saved.is_empty() {
@@ -61,6 +62,9 @@ view LotList(road: Road, saved: List<Lot>, statuses: List<NoticeStatus>, on.prin
       view row(lot) {
         number = (@in_order.find_where(other => other.id == lot.id) else 0) + 1
         <LotRow road={road} lot={lot} number={number} on.correct={@correcting_id = lot.id}>
+          if @unmailed is some(ids) and ids.has(lot.id) {
+            <div class="lot-notice"><span class="badge warning">"Mail not sent"</span></div>
+          }
           if statuses.first_where(status => status.lot_id == lot.id) is some(status) {
             <LotNotice
               status={status}
