@@ -2,14 +2,15 @@ import test_tabs { css }
 import server/scenarios { TestClient, becomes_true, stored_rows, wait }
 import ./account { joined, signed_in }
 import ./answers { choose }
-import ./certifying { certifying }
-import ./claiming { enter_code }
+import ./certifying { certified_total, certifying }
+import ./claiming { enter_code, expect_refused }
 import ./elm_road {
   elm_road, draft_of, elm_terms, lot_at, open_draft, postal_lots, postal_road, PostalRoad,
 }
 import ./lots { correct_lot, set_postal_address }
 import ./main { play }
 import ./notices { quiet }
+import ./older_data { id_of_road, play_on_unchecked_data, returning }
 import ./people { id_of }
 import ./petition { LotDetails }
 import ./petitions { closing, edit_terms, new_clerk, set_cost }
@@ -279,5 +280,86 @@ test "a clerk who is made an owner isn't shown the codes again" with scenarios, 
     admin.send(Server.people.set_role(id_of(admin, "clerk"), :owner))
     expect print_codes(same_call, elm.id, :one(4)) fails e and e.kind is :forbidden
     expect becomes_true(1m, () => tab.count(css(".letter")) == 0)
+  })
+}
+
+// ## Confirming that they're on paper
+
+// Ann has signed for 1 Birch, which carries 2 Birch and 3 Birch. Those have no email addresses.
+fn birch_road(clerk: TestClient) -> Text {
+  id = draft_of(clerk, "Birch Road", [lot_at("1 Birch", "ann", 100)])
+  _ = clerk.send(Server.lots.paste(id, "2 Birch,Bo,,20\n3 Birch,Cy,,20"))
+  open_draft(clerk, id)
+  choose(joined("ann"), id, 0)
+  id
+}
+
+fn expect_held_up(clerk: TestClient, id: Str, named: Str) {
+  expect clerk.send(certifying(clerk, id)) fails e
+    and e.message.ends_with("Edit lots, for {named}.")
+}
+
+test "no other Print is taken while notices are on their way" with scenarios, test_tabs {
+  play(() => {
+    clerk = new_clerk()
+    id = birch_road(clerk)
+    tab = clerk.open_tab("/petitions/{id}?tab=lots")
+    tab.set_network(:offline)
+    tab.click("Print a notice for 2 Birch")
+    wait(1s)
+    for button in ["Print a notice for 3 Birch", "Print needed notices", "Print all notices"] {
+      expect tab.is_disabled(button)
+    }
+
+    tab.set_network(:ok)
+    wait(30s)
+    expect tab.texts(css(".letter address div:first-child")) == ["Bo"]
+    expect stored_rows("printed_notices").size == 1
+    tab.click("They're on paper")
+    expect_held_up(clerk, id, "3 Birch")
+
+    tab.click("Print a notice for 3 Birch")
+    tab.click("They're on paper")
+    expect certified_total(clerk, id) == "140 ft at $5,600.00"
+  })
+}
+
+test "a notice counts only once it's confirmed, and only while it's the latest"
+    with scenarios, test_tabs {
+  play(() => {
+    (clerk, deputy, bo) = (new_clerk(), new_clerk("deputy"), joined("bo"))
+    id = birch_road(clerk)
+    tab = clerk.open_tab("/petitions/{id}?tab=lots")
+    tab.set_network(:late_reply(5s), only: "/_calls/letters/print_notices")
+    tab.click("Print needed notices")
+    tab.click("Account")
+    wait(30s)
+    expect tab.address() == "/account" and needing(clerk, id) == [2, 3]
+    expect_held_up(clerk, id, "2 Birch; 3 Birch")
+
+    tab.back()
+    tab.click("Print needed notices")
+    earlier_code = copy tab.texts(css(".letter .code"))[0]
+    correct_lot(deputy, id, 2, LotDetails { ..lot_at("3 Birch", "Cy", 25), email: none })
+    tab.click("They're on paper")
+    expect tab.texts(css(".outdated li")) == ["3 Birch, which still needs a notice"]
+    expect needing(clerk, id) == [3]
+
+    tab.click("Done")
+    tab.click("Print a notice for 2 Birch")
+    tab.click(css("dialog button", text: "Print"))
+    new_code = copy tab.texts(css(".letter .code"))[0]
+    tab.click("Leave without confirming")
+    expect tab.texts(css(".lot-notice .badge")) == ["Needs a notice", "Needs a notice"]
+    expect_refused(bo, earlier_code)
+    enter_code(bo, new_code)
+    expect bo.send(Server.roads.one(id)).lots[1].is_mine
+  })
+}
+
+test "notices that an earlier release printed still count" with scenarios {
+  play_on_unchecked_data(() => {
+    admin = returning("admin")
+    expect certified_total(admin, id_of_road(admin, "Birch Road")) == "140 ft at $5,600.00"
   })
 }
