@@ -84,7 +84,9 @@ fn mark_unsent(edit db: State, id: Str, lots: [Lot]) {
 // Whether each of these lots that has an email address is marked, and nothing else has changed.
 spec fn only_marked(before: State, after: State, id: Str, lots: [Lot]) -> Bool {
   identical(after, State { ..before, unsent_mail: after.unsent_mail })
-    and (every lot in lots { lot.details.email is none or is_marked(after, id, lots, lot.id) })
+    and (every lot in lots {
+      lot.details.email is none or is_marked(after, id, lots, lot.id)
+    })
     and every key: (Text, Int) {
       after.unsent_mail.row(key) == before.unsent_mail.row(key)
         or (key.0 == id and is_marked(after, id, lots, key.1))
@@ -92,7 +94,9 @@ spec fn only_marked(before: State, after: State, id: Str, lots: [Lot]) -> Bool {
 }
 
 spec fn is_marked(db: State, id: Str, lots: [Lot], lot_id: Int) -> Bool {
-  any lot in lots { lot.id == lot_id and db.unsent_mail.row((id, lot_id)) == lot.revision }
+  any lot in lots {
+    lot.id == lot_id and db.unsent_mail.row((id, lot_id)) == lot.revision
+  }
 }
 
 // `asked` has the lots as the letter gave them. One that has changed since needs another.

@@ -5,7 +5,14 @@ import ./codes
 import ./petition { Lot }
 
 // `lot` and `charge` are what it was printed for. Its code isn't kept, so no query can show it.
-pub data PrintedNotice { lot: Lot, charge: Usd, at: Moment, code_hash: codes.Hash }
+// It counts once a clerk confirms that it `is_on_paper`, or if it's from before they were asked to.
+pub data PrintedNotice {
+  lot: Lot,
+  charge: Usd,
+  at: Moment,
+  code_hash: codes.Hash,
+  is_on_paper: Bool = true,
+}
 
 pub data NoticeIndexes { code_hash: store.Index<codes.Hash> }
 

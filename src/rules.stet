@@ -5,6 +5,7 @@ import ../share/stretch { Stretch }
 import ./answer { Answer }
 import ./overlaps
 import ./petition { address_key, email_key, Petition }
+import ./printed_notice { PrintedNotice }
 import ./roles { Role }
 import ./state { State }
 
@@ -220,6 +221,15 @@ pub fn notices_are_true(before: State, after: State, tx: Tx) -> Bool {
       and saved.lots.has(notice.lot)
       and notice.lot.details.email is none
       and notice.charge == saved.charge_for(notice.lot)
+  })
+}
+
+// The change that makes a notice can't know that its reply will reach the clerk.
+pub fn notices_start_unconfirmed(before: State, after: State) -> Bool {
+  after.printed_notices.all_changes(before.printed_notices, (_, was, now) => {
+    later = now else return true
+    not later.is_on_paper
+      or (was is some(earlier) and later == PrintedNotice { ..earlier, is_on_paper: true })
   })
 }
 

@@ -11,7 +11,6 @@ import ./history
 import ./lots { lot_of }
 import ./petition { Certificate, Closure, Lot, Petition, Terms }
 import ./petitions { quarry_terms }
-import ./printed_notice { PrintedNotice }
 import ./state { Account, database, Event }
 
 fn sample_state() -> State {
@@ -239,6 +238,7 @@ fn notice_for(db: State, position: Int) -> PrintedNotice {
     charge: saved.charge_for(lot),
     at: Moment.epoch(),
     code_hash: codes.hash("A"),
+    is_on_paper: false,
   }
 }
 
@@ -272,6 +272,15 @@ test "a notice is printed by a clerk, for a lot as it stands, and is recorded" {
   var draft = postal_state()
   _ = draft.petitions.update("quarry", saved => { saved.stage = :draft })
   expect broken_rule(draft, "clerk", db => force_notice(edit db, notice)) == rule
+}
+
+test "a notice doesn't count until it's confirmed" {
+  rule = "a notice doesn't count until it's confirmed"
+  counted = PrintedNotice { ..notice_for(postal_state(), 1), is_on_paper: true }
+  reprinted = PrintedNotice { ..counted, code_hash: codes.hash("B") }
+  expect broken_rule(noticed_state(), "clerk", db => force_notice(edit db, counted)) is none
+  expect broken_rule(postal_state(), "clerk", db => force_notice(edit db, counted)) == rule
+  expect broken_rule(noticed_state(), "clerk", db => force_notice(edit db, reprinted)) == rule
 }
 
 test "no code outlasts a change to its lot" {
@@ -344,10 +353,10 @@ test "no lot is charged without an email address or a notice for it as it stands
   force_answer(edit db, "ann", 0)
   expect clerk_breaks(db, saved => force_certificate(edit saved, 2, 150)) == rule
 
-  notice = notice_for(db, 1)
+  notice = PrintedNotice { ..notice_for(db, 1), is_on_paper: true }
   var elsewhere = copy notice
   elsewhere.lot.details.postal_address = "PO Box 7"
-  for stale in [elsewhere, PrintedNotice { ..notice, charge: 1 }] {
+  for stale in [elsewhere, PrintedNotice { ..notice, charge: 1 }, notice_for(db, 1)] {
     force_notice(edit db, stale)
     expect clerk_breaks(db, saved => force_certificate(edit saved, 2, 150)) == rule
   }

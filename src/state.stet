@@ -203,6 +203,10 @@ pub State is saved_state.Stored {
       tx.keeps_rule("a notice is printed by a clerk, for a lot as it stands", is_true_notice)
     proved require kept_notices
 
+    is_confirmed = rules.notices_start_unconfirmed(before, after)
+    kept_confirmed = tx.keeps_rule("a notice doesn't count until it's confirmed", is_confirmed)
+    proved require kept_confirmed
+
     is_cancelled = rules.changed_lots_lose_codes(before, after)
     kept_cancelled = tx.keeps_rule("no code outlasts a change to its lot", is_cancelled)
     proved require kept_cancelled
@@ -278,14 +282,16 @@ pub fn State.needs_notice(self, id: Str, saved: Petition, lot: Lot) -> Bool {
   lot.details.email is none and @current_notice(id, saved, lot) is none
 }
 
-// Whether each lot in the stretch has been mailed or answered for, or has a notice for it as it
-// stands, at its charge. This reads the rows for itself, so that it would notice a mistake above.
+// Whether each lot in the stretch has been mailed or answered for, or has a notice on paper for it
+// as it stands, at its charge. This reads the rows for itself, so that it would notice a mistake
+// above.
 pub fn State.are_all_told(self, id: Str, saved: Petition, found: Stretch) -> Bool {
   found.to <= saved.lots.size and saved.lots[found.from..found.to].all(lot => {
     if lot.details.email is not none {
       @unsent_mail.get((id, lot.id)) != lot.revision or @has_answered(id, lot)
     } else {
       @printed_notices.get((id, lot.id)) is some(notice)
+        and notice.is_on_paper
         and (notice.lot, notice.charge) == (lot, saved.charge_for(lot))
     }
   })
