@@ -34,8 +34,10 @@ Mail:
 
 Notices by post:
 
-- Notices are printed only while a petition is open, and only for lots with no email address. Such a lot needs one until it's printed, and another after each correction to it or change of cost, even one that's undone.
-- No new certificate charges a lot with no email address, unless a notice was printed for that lot as it stands, at that charge. The refusal names the lots.
+- Notices are printed only while a petition is open, and only for lots with no email address. Such a lot needs one until it's printed and confirmed, and another after each correction to it or change of cost, even one that's undone.
+- A notice counts only once a clerk confirms, on the screen that shows it, that it's on paper. Until then its code works, but its lot needs a notice, even if an earlier one counted. Notices that were printed before clerks had to confirm still count.
+- Confirming doesn't count a notice that a reprint, a correction or a new cost has outdated, and names its lot.
+- No new certificate charges a lot with no email address, unless its latest notice counts, and is for that lot as it stands, at that charge. The refusal names the lots.
 - A code gives one lot to one account, once, and never takes a lot that has an email address. It works only while its petition is open.
 - Printing a lot's notice again cancels its code for good, and so does correcting or removing the lot. A new cost doesn't.
 - A wrong, used or cancelled code gets one and the same refusal, which names no lot or road.
@@ -55,7 +57,7 @@ The stretch:
 - No certification charges a lot twice for the same road, even if older data lists it twice. The refusal names the lot.
 - A petition isn't opened, and an open one's lot isn't added, pasted or corrected, if that would list a lot that's in another open petition or a certified stretch. The refusal names the lot. Drafts, closed petitions and lots outside a certified stretch block nothing.
 - Every edit that a clerk makes to an open petition's lots or terms is listed under "Changes since opening", with its date and clerk, for all who can see the petition and on the printed certificate. The list never shows an email address, a postal address or anyone's answer.
-- Everything that's done to a petition once it's open is recorded in a history that only clerks see and nobody can change. That includes each printing of notices, without its codes, and each claim, with the account's name and email address.
+- Everything that's done to a petition once it's open is recorded in a history that only clerks see and nobody can change. That includes each printing or confirming of notices, without their codes, and each claim, with the account's name and email address.
 
 Drafting the rest:
 
@@ -74,9 +76,10 @@ Drafting the rest:
 - A lot that older data has in two petitions can still be corrected, since that lists nothing new. The first certified stretch that has it charges it.
 - A petition can't be opened until it has a lot. A lot with no email address can't be signed for until it's claimed, and is still charged if it's in the stretch.
 - A postal address is one line of up to 200 characters, with a letter of any alphabet. Changing it alone cancels the lot's code and calls for a new notice. It leaves the owner's answer as it was, even a decline or a withdrawal, and their count of 50 too.
-- A clerk prints the notices that are needed, all of them, or one lot's. Each starts a page, and goes to the postal address, or else to the lot on its road. A notice counts as printed once the app has made it, and its code can't be shown again.
+- A clerk prints the notices that are needed, all of them, or one lot's. Each starts a page, and goes to the postal address, or else to the lot on its road. Its code can't be shown again. A page takes no other "Print" while notices are on their way to it.
+- A clerk confirms all the notices on a screen at once, while the petition is open. One whose lot has been claimed or removed is outdated too, and the clerk is told which lots need another. A confirming that counts nothing new isn't recorded.
 - A code has 16 letters and digits, with no look-alikes. Case, spaces and hyphens don't matter.
-- A claim changes a lot, so a clerk who was about to certify or close looks again. Printing doesn't have that effect. A clerk undoes a claim by clearing the lot's email address, and the lot then needs a notice.
+- A claim changes a lot, so a clerk who was about to certify or close looks again. Printing and confirming don't have that effect. A clerk undoes a claim by clearing the lot's email address, and the lot then needs a notice.
 - An account can't claim if a clerk couldn't list its email address, as when that has letters beyond ASCII. It's told so, and the code isn't used up.
 - Once a petition is certified or closed, a clerk can print the result for each lot with no email address. Those letters have no code, and printing them changes nothing.
 - "Draft the rest" is offered on a certified or closed petition that has a lot it didn't charge. Any other request is refused with the reason, and makes nothing. Each press makes an ordinary draft, or two, with the old road's name, note, cost and share. The lots keep their order, address, owner, frontage, email address and postal address. Nothing is added to the old petition's history.

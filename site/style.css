@@ -69,7 +69,7 @@ fieldset[name=code] { display: contents }
 .letter .code { padding: .5rem; border: 2px solid; font: 700 clamp(1rem, 5vw, 1.625rem) monospace; letter-spacing: .08em; text-align: center }
 
 /* A parcel number or a name may be one long word. */
-.certificate :is(h1, .finding, .seal), .stretch-card hgroup, .amendments, .made-drafts, td.wrap { overflow-wrap: anywhere }
+.certificate :is(h1, .finding, .seal), .stretch-card hgroup, .amendments, .made-drafts, .outdated, td.wrap { overflow-wrap: anywhere }
 
 @media print {
   .screen-only, .shell > header { display: none }

@@ -82,7 +82,7 @@ fn check_told(db: State, id: Str, saved: Petition, found: Stretch) {
 
   unposted = lots.filter(lot => db.needs_notice(id, saved, lot))
   if not unposted.is_empty() {
-    reasons.push("First print a notice, under Edit lots, for {addresses(unposted)}.")
+    reasons.push("First print and confirm a notice, under Edit lots, for {addresses(unposted)}.")
   }
 
   if not reasons.is_empty() { fail refusal(reasons.join(" ")) }

@@ -97,7 +97,7 @@ test "an owner can't certify, and a clerk can't make up a stretch" with scenario
   })
 }
 
-const first_print = "Nothing was certified. First print a notice, under Edit lots, for"
+const first_print = "Nothing was certified. First print and confirm a notice, under Edit lots, for"
 
 test "a stretch isn't certified while a lot in it needs a notice" with scenarios {
   play(() => {

@@ -12,7 +12,7 @@ import ./certifying { Proposal }
 import ./claiming { enter_code, expect_refused }
 import ./disabling { set_disabled }
 import ./elm_road { open_draft }
-import ./letters { needing, Selection }
+import ./letters { confirming, needing, NoticeBatch, Selection }
 import ./lots { correct_lot, drafted, lot_of }
 import ./main { play }
 import ./notices { quiet }
@@ -41,12 +41,15 @@ type Step =
   | clear_email(Pick)
   | change_postal_address(Pick)
   | print(is_all: Bool)
+  | confirm(Pick)
   | post_and_claim(Pick, Person)
   | crash
 
 // ## The model
 
 data ModelAnswer { giver: Person, choice: Choice, is_current: Bool = true }
+
+type ModelNotice = missing | on_screen | on_paper
 
 // `owner` is the name on the lot, and `holder` is whose email address it has. `code` is the one
 // that would claim it. `version` goes up whenever its holder's screen would be out of date.
@@ -57,7 +60,7 @@ data ModelLot {
   feet: Int,
   has_po_box: Bool = false,
   code: Text? = none,
-  has_notice: Bool = false,
+  notice: ModelNotice = :missing,
   answer: ModelAnswer? = none,
   version: Int = 0,
 }
@@ -66,11 +69,11 @@ fn ModelLot.is_signed(self) -> Bool {
   @answer is some(last) and last.choice is :signed and last.is_current
 }
 
-fn ModelLot.needs_notice(self) -> Bool { @holder is none and not @has_notice }
+fn ModelLot.needs_notice(self) -> Bool { @holder is none and @notice is not :on_paper }
 
 fn ModelLot.lapse(edit self) {
   @version += 1
-  @has_notice = false
+  @notice = :missing
   if edit @answer is some(last) { last.is_current = false }
 }
 
@@ -106,6 +109,7 @@ data Model {
   edits: Int = 0,
   answers: Int = 0,
   printings: Int = 0,
+  confirmings: Int = 0,
   email_corrections: Int = 0,
   postal_corrections: Int = 0,
   codes: List<Text> = [],
@@ -173,6 +177,7 @@ data Run {
   model: Model,
   ballots: Map<(Int, Int), (Person, Ballot)> = Map(),
   proposals: Map<(Int, Best), Proposal> = Map(),
+  batches: List<NoticeBatch> = [],
 }
 
 fn Run.client(self, person: Person) -> TestClient { copy @clients[Int(person)] }
@@ -233,6 +238,7 @@ fn Run.take_step(edit self, step: Step) {
       @correct(pick % count, ModelLot { ..@model.lots[pick % count], holder: none })
     :change_postal_address(pick) => @change_postal_address(pick % count)
     :print(is_all) => @print(if is_all { :all } else { :needed })
+    :confirm(pick) => if not @batches.is_empty() { @confirm(pick % @batches.size) }
     :post_and_claim(pick, claimant) => @post_and_claim(pick % count, claimant)
     :crash => {
       kill()
@@ -285,7 +291,7 @@ fn Run.change_postal_address(edit self, position: Int) {
     ..was,
     has_po_box: not was.has_po_box,
     code: none,
-    has_notice: false,
+    notice: :missing,
   }
 
   correct_lot(@client(:admin), @id, position, @model.lots[position].details())
@@ -301,17 +307,36 @@ fn Run.print(edit self, which: Selection) {
     return
   }
 
-  letters = @client(:admin).send(printing).letters
+  batch = @client(:admin).send(printing)
+  letters = batch.letters
   expect letters.map(letter => (copy letter.to.lot, letter.charge.units))
     == due.map(lot => (Text(lot.details().address), lot.feet * @model.cost * 100))
   for edit lot in @model.lots {
     letter = letters.first_where(it => it.to.lot == lot.details().address) else continue
     expect (letter.to.postal_address is not none) == lot.has_po_box
-    (lot.code, lot.has_notice) = (letter.code, true)
+    (lot.code, lot.notice) = (letter.code, :on_screen)
   }
 
   @model.codes.extend(letters.map(letter => copy letter.code))
   @model.printings += 1
+  @batches.push(batch)
+}
+
+// The clerk confirms from the screen that showed this batch, however old.
+fn Run.confirm(edit self, number: Int) {
+  batch = copy @batches[number]
+  var counted = List<Text>(), is_news = false
+  for edit lot in @model.lots {
+    letter = batch.letters.first_where(it => lot.code == it.code) else continue
+    if lot.notice is :missing { continue }
+    if lot.notice is :on_screen { is_news = true }
+    lot.notice = :on_paper
+    counted.push(letter.code)
+  }
+
+  if is_news { @model.confirmings += 1 }
+  expect @client(:admin).send(confirming(@id, batch)).map(outdated => outdated.lot_id)
+    == batch.letters.filter(letter => not counted.has(letter.code)).map(letter => letter.lot_id)
 }
 
 // They use the code that the lot has, however old, or else a new one.
@@ -497,6 +522,7 @@ fn Run.finish(edit self) {
       named = untold.map(lot => Text(lot.details().address)).join("; ")
       expect clerk.send(certify) fails e and e.message.ends_with(" for {named}.")
       @print(:needed)
+      @confirm(@batches.size - 1)
     }
 
     clerk.send(certify)
@@ -514,7 +540,7 @@ fn Run.finish(edit self) {
 
   // The history also has the opening and the end.
   expect clerk.send(Server.history.list(@id)).size
-    == @model.edits + @model.answers + @model.printings + 2
+    == @model.edits + @model.answers + @model.printings + @model.confirmings + 2
   @look()
 }
 
@@ -615,5 +641,12 @@ test "a code outlasts moves, costs and crashes, but no correction" with scenario
 test "both sides of a stretch are drafted, with no answer, notice or code" with scenarios {
   follow(100, [
     :sign(0), :sign(2), :take_back(0), :clear_email(3), :print(true), :take_back(1), :crash,
+  ])
+}
+
+test "an old screen confirms just the notices that are still good" with scenarios {
+  follow(50, [
+    :clear_email(1), :clear_email(2), :print(false), :change_postal_address(1), :confirm(0),
+    :print(true), :confirm(0), :crash, :confirm(1), :set_terms(true, false), :confirm(1), :sign(3),
   ])
 }

@@ -5,7 +5,7 @@ import ./account { join_by_form, joined, signed_in }
 import ./answers { choose, standings }
 import ./certifying { certifying }
 import ./elm_road { postal_lots, postal_road, PostalRoad, remove_lot }
-import ./letters { needing, print_codes }
+import ./letters { confirming, needing, print_codes }
 import ./lots { correct_lot, set_postal_address }
 import ./main { play }
 import ./notices { mail_to, quiet }
@@ -128,7 +128,9 @@ test "a code outlasts a new cost, until its notice is printed again" with scenar
     enter_code(di, printed[1])
     expect di.open_tab("/petitions/{id}").texts(css(".estimate strong")) == ["$18,000.00"]
 
-    again = clerk.send(Server.letters.print_notices(id, :needed)).letters
+    batch = clerk.send(Server.letters.print_notices(id, :needed))
+    expect clerk.send(confirming(id, batch)).is_empty()
+    again = batch.letters
     expect again.size == 1 and again[0].to.owner == "Bo" and again[0].charge == 3_600
     expect_refused(bo, printed[0])
     clerk.send(certifying(clerk, id))

@@ -18,9 +18,11 @@ pub data NoticeStatus { lot_id: Int, printed_at: Moment? }
 export query statuses(clerk: Staff, db: State, id: Text) -> List<NoticeStatus> {
   saved = access.petition(db, User.of_staff(clerk), id)
   if saved.stage is not :open { return [] }
-  saved.lots
-    .filter(lot => lot.details.email is none)
-    .map(lot => NoticeStatus { lot_id: lot.id, printed_at: db.current_notice(id, saved, lot)?.at })
+  saved.lots.filter(lot => lot.details.email is none).map(lot => {
+    notice = db.current_notice(id, saved, lot)
+    printed_at = if notice?.is_on_paper == true { notice?.at } else { none }
+    NoticeStatus { lot_id: lot.id, printed_at }
+  })
 }
 
 // `lot` is the lot's street address.
@@ -31,7 +33,7 @@ fn addressee(lot: Lot) -> Addressee {
   Addressee { owner: details.owner, lot: details.address, postal_address: details.postal_address }
 }
 
-pub data NoticeLetter { to: Addressee, frontage: Frontage, charge: Usd, code: Text }
+pub data NoticeLetter { lot_id: Int, to: Addressee, frontage: Frontage, charge: Usd, code: Text }
 pub data NoticeBatch { terms: Terms, site_url: Text, at: Moment, letters: List<NoticeLetter> }
 
 pub type Selection = needed | all | one(lot_id: Int)
@@ -55,16 +57,21 @@ data Printing { id: Text, which: Selection, site_url: Text, new_codes: List<Text
 
 Printing is backend.Change {
   fn save(self, clerk: Staff, edit db: State, edit tx: Tx) -> NoticeBatch {
-    saved = access.petition_to_change(db, clerk, @id)
-    if saved.stage is :draft {
-      fail calls.invalid("Open the petition before you print notices.")
-    }
-
+    saved = open_petition(db, clerk, @id)
     chosen = chosen_lots(db, @id, saved, @which)
     letters = issue(edit db, @id, saved, chosen, @new_codes, tx.now)
     history.record(edit db, tx, @id, describe(letters))
     NoticeBatch { terms: saved.terms, site_url: @site_url, at: tx.now, letters }
   }
+}
+
+fn open_petition(db: State, clerk: Staff, id: Str) -> Petition {
+  saved = access.petition_to_change(db, clerk, id)
+  if saved.stage is :draft {
+    fail calls.invalid("Open the petition before you print notices.")
+  }
+
+  saved
 }
 
 // Saves a notice for each of the lots, in place of any earlier one, and returns their letters.
@@ -76,7 +83,7 @@ fn issue(
   new_codes: [Text],
   at: Moment,
 ) -> List<NoticeLetter> {
-  claim only_issued(old db, db, id, saved, lots)
+  claim only_noticed(old db, db, id, saved, lots)
   claim result.size == lots.size
   claim every i, lot in lots { is_letter_for(saved, lot, result[i]) }
 
@@ -85,16 +92,22 @@ fn issue(
     invariant letters.size == i
 
     (code, charge) = (new_codes[i], saved.charge_for(lot))
-    notice = PrintedNotice { lot, charge, at, code_hash: codes.hash(code) }
+    notice = PrintedNotice { lot, charge, at, code_hash: codes.hash(code), is_on_paper: false }
     db.printed_notices.put((id, lot.id), notice)
-    letters.push(NoticeLetter { to: addressee(lot), frontage: lot.details.frontage, charge, code })
+    letters.push(NoticeLetter {
+      lot_id: lot.id,
+      to: addressee(lot),
+      frontage: lot.details.frontage,
+      charge,
+      code,
+    })
   }
 
   letters
 }
 
 // Whether all that has changed is that some of these lots have a notice at their charge.
-spec fn only_issued(before: State, after: State, id: Str, saved: Petition, lots: [Lot]) -> Bool {
+spec fn only_noticed(before: State, after: State, id: Str, saved: Petition, lots: [Lot]) -> Bool {
   identical(after, State { ..before, printed_notices: after.printed_notices })
     and every key: (Text, Int) {
       identical(after.printed_notices.row(key), before.printed_notices.row(key))
@@ -143,6 +156,56 @@ fn chosen_lots(db: State, id: Str, saved: Petition, which: Selection) -> List<Lo
 fn describe(letters: [NoticeLetter]) -> Text {
   lots: List<Text> = letters.map(letter => "{letter.to.lot} ({dollars(letter.charge)})")
   "Printed {letters.size.with_noun("notice", "notices")}: {lots.join("; ")}"
+}
+
+// A notice on the clerk's screen. Its code tells it from any other printing for that lot.
+pub data ShownNotice { lot_id: Int, code: Text }
+
+// The lot of an outdated notice may need no other, as when it has been claimed or removed.
+pub data Outdated { lot_id: Int, needs_notice: Bool }
+
+// Counts these notices as on paper, apart from those that are outdated, which it returns.
+export mutation confirm_notices(
+  clerk: Staff,
+  edit db: State,
+  edit tx: Tx,
+  id: Text,
+  shown: List<ShownNotice>,
+) -> List<Outdated> {
+  // No notice is counted without its own code.
+  claim every key: (Text, Int) {
+    db.printed_notices.row(key) == (old db).printed_notices.row(key) or any seen in shown {
+      key == (id, seen.lot_id) and db.printed_notices.row(key)?.code_hash == codes.hash(seen.code)
+    }
+  }
+
+  saved = open_petition(db, clerk, id)
+  posted_to = saved.lots.filter(lot => lot.details.email is none)
+  current = posted_to.filter_map(lot => db.current_notice(id, saved, lot)).filter(notice => {
+    shown.any(seen => seen.lot_id == notice.lot.id and codes.hash(seen.code) == notice.code_hash)
+  })
+
+  unconfirmed = current.filter(notice => not notice.is_on_paper)
+  if not unconfirmed.is_empty() {
+    for notice in unconfirmed {
+      invariant only_noticed(old db, db, id, saved, posted_to)
+
+      db.printed_notices.put((id, notice.lot.id), PrintedNotice { ..notice, is_on_paper: true })
+    }
+
+    addresses = unconfirmed.map(notice => Text(notice.lot.details.address))
+    count = unconfirmed.size.with_noun("notice is", "notices are")
+    history.record(edit db, tx, id, "Confirmed that {count} on paper: {addresses.join("; ")}")
+  }
+
+  shown
+    .filter(seen => not current.any(notice => notice.lot.id == seen.lot_id))
+    .map(seen => Outdated {
+      lot_id: seen.lot_id,
+      needs_notice: saved.lots.any(
+        lot => lot.id == seen.lot_id and db.needs_notice(id, saved, lot)
+      ),
+    })
 }
 
 // `charge` is none if the lot isn't charged.

@@ -1,3 +1,4 @@
+import tasks
 import test_tabs { css }
 import server/scenarios { TestClient, becomes_true, stored_rows, wait }
 import ./account { joined, signed_in }
@@ -6,6 +7,7 @@ import ./certifying { certified_total, certifying }
 import ./claiming { enter_code, expect_refused }
 import ./elm_road {
   elm_road, draft_of, elm_terms, lot_at, open_draft, postal_lots, postal_road, PostalRoad,
+  remove_lot,
 }
 import ./lots { correct_lot, set_postal_address }
 import ./main { play }
@@ -16,9 +18,16 @@ import ./petition { LotDetails }
 import ./petitions { closing, edit_terms, new_clerk, set_cost }
 import ./roads
 
-// Prints notices, and returns their codes in the lots' order.
+// Prints notices and confirms them, and returns their codes in the lots' order.
 pub fn print_codes(clerk: TestClient, id: Str, which: Selection = :needed) -> List<Text> {
-  clerk.send(Server.letters.print_notices(id, which)).letters.map(letter => copy letter.code)
+  batch = clerk.send(Server.letters.print_notices(id, which))
+  expect clerk.send(confirming(id, batch)).is_empty()
+  batch.letters.map(letter => copy letter.code)
+}
+
+pub fn confirming(id: Str, batch: NoticeBatch) -> calls.ExportCall<List<Outdated>> {
+  shown = batch.letters.map(letter => ShownNotice { lot_id: letter.lot_id, code: letter.code })
+  Server.letters.confirm_notices(id, shown)
 }
 
 // Returns the ids of the lots that need a notice.
@@ -28,8 +37,9 @@ pub fn needing(clerk: TestClient, id: Str) -> List<Int> {
 }
 
 fn printed_lots(elm: PostalRoad, which: Selection) -> List<Text> {
-  elm.clerk.send(Server.letters.print_notices(elm.id, which)).letters
-    .map(letter => copy letter.to.lot)
+  batch = elm.clerk.send(Server.letters.print_notices(elm.id, which))
+  expect elm.clerk.send(confirming(elm.id, batch)).is_empty()
+  batch.letters.map(letter => copy letter.to.lot)
 }
 
 test "a clerk prints one notice, those that are needed, or all of them" with scenarios {
@@ -44,13 +54,18 @@ test "a clerk prints one notice, those that are needed, or all of them" with sce
   })
 }
 
-test "a printing is recorded without its codes, and changes nothing else" with scenarios {
+test "a printing and its confirming are recorded without codes, and change nothing else"
+    with scenarios {
   play(() => {
     (elm, since) = (postal_road(), quiet())
     was = elm.clerk.send(Server.roads.one(elm.id))
     printed = print_codes(elm.clerk, elm.id)
-    expect elm.clerk.send(Server.history.list(elm.id))[0].what
-      == "Printed 2 notices: 2 Elm ($3,200.00); 4 Elm ($16,000.00)"
+    expect elm.clerk.send(Server.history.list(elm.id))[..2].map(entry => copy entry.what) == [
+      "Confirmed that 2 notices are on paper: 2 Elm; 4 Elm",
+      "Printed 2 notices: 2 Elm ($3,200.00); 4 Elm ($16,000.00)",
+    ]
+
+    expect since.places_reached(printed[0]).is_empty()
     expect printed[0] != printed[1] and stored_rows("printed_notices").size == 2
     expect not stored_rows("printed_notices")
       .any(row => printed.any(code => row.value.contains(code)))
@@ -132,10 +147,10 @@ test "a notice has its address, the terms, the charge, the steps and a code"
     }
 
     expect Set.of(tab.texts(css(".letter .code"))).size == 2
-    expect not tab.is_visible("Done") and not tab.screen().contains("Ann")
+    expect not tab.is_visible("They're on paper") and not tab.screen().contains("Ann")
 
     tab.set_printing(false)
-    tab.click("Done")
+    tab.click("They're on paper")
     expect tab.texts(css(".lot-notice .badge"))
       == ["Notice printed March 1, 2027", "Notice printed March 1, 2027"]
     expect tab.is_disabled("Print needed notices")
@@ -147,8 +162,9 @@ test "a clerk is warned before a notice is printed again" with scenarios, test_t
     elm = postal_road()
     tab = elm.clerk.open_tab("/petitions/{elm.id}?tab=lots")
     tab.click("Print a notice for 4 Elm")
-    expect tab.count(css(".letter")) == 1 and needing(elm.clerk, elm.id) == [2]
-    tab.click("Done")
+    expect tab.count(css(".letter")) == 1
+    tab.click("They're on paper")
+    expect needing(elm.clerk, elm.id) == [2]
 
     (button, count) = each(("Print a notice for 4 Elm", 1), ("Print all notices", 2))
     tab.click(button)
@@ -272,13 +288,14 @@ test "a clerk who is made an owner isn't shown the codes again" with scenarios, 
   play(() => {
     (elm, admin) = (postal_road(), signed_in("admin"))
     same_call = elm.clerk.with_header("idempotency-key", "k1")
-    _ = print_codes(same_call, elm.id, :one(4))
+    printing = Server.letters.print_notices(elm.id, :one(4))
+    _ = same_call.send(printing)
     correct_lot(admin, elm.id, 2, lot_at("3 Elm", "clerk", 120))
     tab = elm.clerk.open_tab("/petitions/{elm.id}?tab=lots")
     tab.click("Print needed notices")
 
     admin.send(Server.people.set_role(id_of(admin, "clerk"), :owner))
-    expect print_codes(same_call, elm.id, :one(4)) fails e and e.kind is :forbidden
+    expect same_call.send(printing) fails e and e.kind is :forbidden
     expect becomes_true(1m, () => tab.count(css(".letter")) == 0)
   })
 }
@@ -354,6 +371,77 @@ test "a notice counts only once it's confirmed, and only while it's the latest"
     expect_refused(bo, earlier_code)
     enter_code(bo, new_code)
     expect bo.send(Server.roads.one(id)).lots[1].is_mine
+  })
+}
+
+test "notices arrive although the clerk has looked at another tab" with scenarios, test_tabs {
+  play(() => {
+    clerk = new_clerk()
+    tab = clerk.open_tab("/petitions/{birch_road(clerk)}?tab=lots")
+    tab.set_network(:late_reply(8s), only: "/_calls/letters/print_notices")
+    tab.click("Print a notice for 2 Birch")
+    tab.click("Overview")
+    expect tab.count(css(".letter")) == 0
+    wait(30s)
+    expect tab.texts(css(".letter address div:first-child")) == ["Bo"]
+  })
+}
+
+test "confirming counts no outdated notice, and says if its lot needs another" with scenarios {
+  play(() => {
+    clerk = new_clerk()
+    id = birch_road(clerk)
+    batch = clerk.send(Server.letters.print_notices(id, :one(2)))
+    meanwhile =
+      each("reprint", "postal address", "cost put back", "confirmed reprint", "claim", "removal")
+    match meanwhile {
+      "reprint" => _ = clerk.send(Server.letters.print_notices(id, :one(2)))
+      "postal address" => set_postal_address(clerk, id, 1, "PO Box 7")
+      "cost put back" => {
+        set_cost(clerk, id, 45)
+        set_cost(clerk, id, 40)
+      }
+      "confirmed reprint" => _ = print_codes(clerk, id, :one(2))
+      "claim" => enter_code(joined("bo"), batch.letters[0].code)
+      else => remove_lot(clerk, id, 1)
+    }
+
+    needs_notice = meanwhile is "reprint" | "postal address" | "cost put back"
+    recorded = clerk.send(Server.history.list(id))
+    expect clerk.send(confirming(id, batch)) == [Outdated { lot_id: 2, needs_notice }]
+    expect needing(clerk, id).has(2) == needs_notice
+    expect clerk.send(Server.history.list(id)) == recorded
+  })
+}
+
+test "only a clerk confirms, once, while the petition is open" with scenarios {
+  play(() => {
+    elm = postal_road()
+    (clerk, id) = (elm.clerk, elm.id)
+    confirm = confirming(id, clerk.send(Server.letters.print_notices(id, :all)))
+    expect elm.ann.send(confirm) fails e and e.kind is :forbidden
+    for _ in 0..2 { expect clerk.send(confirm).is_empty() }
+    expect clerk.send(Server.history.list(id)).count(it => it.what.starts_with("Confirmed")) == 1
+    clerk.send(closing(clerk, id))
+    expect clerk.send(confirm) fails e and e.message.ends_with("so it can't be changed.")
+  })
+}
+
+test "a reprint that races a confirming leaves the lot needing a notice" with scenarios {
+  play(() => {
+    (clerk, deputy) = (new_clerk(), new_clerk("deputy"))
+    id = birch_road(clerk)
+    confirm = confirming(id, clerk.send(Server.letters.print_notices(id, :all)))
+    (reprint, confirmer) = (Server.letters.print_notices(id, :one(2)), each(0, 1))
+    replies = simulate(only: [], () => {
+      tasks.map_index(2, i => if i == confirmer {
+        clerk.post_call(confirm)
+      } else {
+        deputy.post_call(reprint)
+      })
+    })
+
+    expect replies.all(reply => reply.status() < 300) and needing(clerk, id) == [2]
   })
 }
 

@@ -279,7 +279,7 @@ pub fn State.current_notice(self, id: Str, saved: Petition, lot: Lot) -> Printed
 }
 
 pub fn State.needs_notice(self, id: Str, saved: Petition, lot: Lot) -> Bool {
-  lot.details.email is none and @current_notice(id, saved, lot) is none
+  lot.details.email is none and @current_notice(id, saved, lot)?.is_on_paper != true
 }
 
 // Whether each lot in the stretch has been mailed or answered for, or has a notice on paper for it

@@ -71,6 +71,11 @@ def details_of(id):
     return [lot["details"] for lot in call("lots/list", id=id)]
 
 
+def confirm(id, letters):
+    shown = [{"lot_id": letter["lot_id"], "code": letter["code"]} for letter in letters]
+    return call("letters/confirm_notices", id=id, shown=shown)
+
+
 def certify_longest_road():
     call("account/sign_in", email=EMAIL, password=PASSWORD)
     id = call("petitions/create", terms=TERMS)
@@ -114,8 +119,9 @@ def post_longest_road():
     assert call("lots/paste", id=id, text="\n".join(f"{line}\t{'é' * 200}" for line in lines)) == 300
     call("petitions/open", id=id, seen_revision=call("roads/one", id=id)["revision"])
     assert len(call("letters/statuses", id=id)) == 300
-    codes = [letter["code"] for letter in call("letters/print_notices", id=id, which="needed")["letters"]]
-    assert len(set(codes)) == 300
+    letters = call("letters/print_notices", id=id, which="needed")["letters"]
+    codes = [letter["code"] for letter in letters]
+    assert len(set(codes)) == 300 and confirm(id, letters) == []
 
     # After a new cost the codes still work, and the lots that aren't claimed need new notices.
     call("petitions/set_terms", id=id, change={"was": TERMS, "now": {**TERMS, "cost_per_foot": 99999}})
@@ -131,7 +137,10 @@ def post_longest_road():
     except SystemExit as refusal:
         assert re.findall(r"\d{80}", str(refusal)) == [f"{number:080}" for number in range(750, 900)]
 
-    assert len(call("letters/print_notices", id=id, which="all")["letters"]) == 150
+    outdated = confirm(id, letters)
+    assert [notice["needs_notice"] for notice in outdated] == [False] * 150 + [True] * 150
+    letters = call("letters/print_notices", id=id, which="all")["letters"]
+    assert len(letters) == 150 and confirm(id, letters) == []
     call("certifying/certify", id=id, seen=seen)
     assert [letter["charge"] for letter in call("letters/results", id=id)["letters"]] == [9_999_900_000] * 150
 

@@ -2,27 +2,59 @@
 import icons { Icon }
 import locale
 import ../../share/measures { dollars, feet, percent }
-import ../../src/letters { Addressee, NoticeBatch, NoticeLetter, ResultBatch, ResultLetter }
+import ../../src/letters { Addressee, NoticeBatch, NoticeLetter, Outdated, ResultBatch, ResultLetter, ShownNotice }
 
 // This takes the petition's place, so that nothing else is printed.
-pub view NoticeSheets(batch: NoticeBatch, on.close) {
+pub view NoticeSheets(id: Text, batch: NoticeBatch, on.close) {
+  var outdated: List<Outdated> = []
+
+  fn confirm() {
+    shown = batch.letters.map(letter => ShownNotice { lot_id: letter.lot_id, code: letter.code })
+    @outdated = await Server.letters.confirm_notices(id, shown)
+    if @outdated.is_empty() { await on.close() }
+  }
+
   task open_print_dialog {
     _ = await Window.next_frame()
     Window.print()
   }
 
+  if not @outdated.is_empty() {
+    <OutdatedNotices batch={batch} outdated={@outdated} on.close={on.close()}/>
+    return
+  }
   <div class="stack screen-only">
     <div class="row">
       <h1>"{batch.letters.size.with_noun("notice", "notices")} to post"</h1>
-      <button class="end" on.click={on.close()}>"Done"</button>
-      <button class="primary" on.click={Window.print()}><Icon name={icons.printer}/>"Print"</button>
+      <button class="end" on.click={on.close()}>"Leave without confirming"</button>
+      <button on.click={Window.print()}><Icon name={icons.printer}/>"Print"</button>
+      <button class="primary" on.click={await confirm()}>"They're on paper"</button>
     </div>
     <p class="alert warning">
-      "These now count as printed, and their codes can't be shown again. Check that they're all on paper before you leave this screen."
+      "These don't count until you confirm that they're all on paper. Their codes can't be shown again once you leave this screen."
     </p>
   </div>
   <div class="letters">
     for letter in batch.letters key letter.code { <NoticeSheet batch={batch} letter={letter}/> }
+  </div>
+}
+
+view OutdatedNotices(batch: NoticeBatch, outdated: List<Outdated>, on.close) {
+  <div class="stack outdated">
+    <h1>"{batch.letters.size - outdated.size} of {batch.letters.size.with_noun("notice", "notices")} counted"</h1>
+    <p class="alert warning" role="alert">
+      "A reprint, a new cost or a change to the lot has outdated the notices below. They weren't counted, so don't post them."
+    </p>
+    <ul>
+      for letter in batch.letters key letter.lot_id {
+        found = outdated.first_where(notice => notice.lot_id == letter.lot_id) else continue
+        <li>
+          {letter.to.lot}
+          if found.needs_notice { ", which still needs a notice" } else { ", which needs no other" }
+        </li>
+      }
+    </ul>
+    <div class="row"><button class="primary" on.click={on.close()}>"Done"</button></div>
   </div>
 }
 

@@ -4,6 +4,9 @@ import locale
 import widgets/dialog
 import ../../src/letters { NoticeStatus, Selection }
 
+// A second printing would take the first one's place on the screen.
+live is_printing = not Server.letters.print_notices.pending.is_empty()
+
 pub view NoticeBar(statuses: List<NoticeStatus>, on.print: Selection) {
   live needed = statuses.count(status => status.printed_at is none)
 
@@ -19,11 +22,11 @@ pub view NoticeBar(statuses: List<NoticeStatus>, on.print: Selection) {
         "{@needed.with_noun("lot needs", "lots need")} a notice by post."
       }
     </span>
-    <button class="end" disabled={@needed == 0} on.click={await on.print(:needed)}>
+    <button class="end" disabled={@needed == 0 or @is_printing} on.click={await on.print(:needed)}>
       <Icon name={icons.printer}/>
       "Print needed notices"
     </button>
-    <button on.click={await print_all()}>"Print all notices"</button>
+    <button disabled={@is_printing} on.click={await print_all()}>"Print all notices"</button>
   </div>
 }
 
@@ -40,7 +43,7 @@ pub view LotNotice(status: NoticeStatus, address: Str, on.print: Selection) {
     } else {
       <span class="badge warning">"Needs a notice"</span>
     }
-    <button class="ghost small" aria-label="Print a notice for {address}" on.click={await print()}>
+    <button class="ghost small" aria-label="Print a notice for {address}" disabled={@is_printing} on.click={await print()}>
       <Icon name={icons.printer}/>
       "Print"
     </button>

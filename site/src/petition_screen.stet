@@ -30,7 +30,7 @@ view PetitionScreen(id: Text, edit tab: Tab = :overview) at "/petitions/{id}" in
 
   <title>{@road.terms.road}</title>
   if @is_clerk and @printed is some(batch) {
-    <NoticeSheets batch={batch} on.close={@printed = none}/>
+    <NoticeSheets id={id} batch={batch} on.close={@printed = none}/>
     return
   }
   <header class="petition-header">
