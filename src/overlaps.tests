@@ -1,12 +1,14 @@
 import tasks
-import server/scenarios
+import server/scenarios { TestClient }
+import ./account { joined }
 import ./answers { choose }
-import ./certifying { certifying }
+import ./certifying { certified_total, certifying }
 import ./elm_road { draft_of, elm_lots, elm_road, elm_terms, lot_at, open_draft, remove_lot }
 import ./lots { correct_lot }
 import ./main { play }
-import ./older_data { id_of_road, play_on_older_data, returning }
+import ./older_data { id_of_road, play_on_older_data, play_on_unchecked_data, returning }
 import ./petitions { closing, new_clerk, seen_revision }
+import ./remainder { draft_rest }
 import ./roads
 
 test "a lot in an open petition or a certified stretch can't be in another" with scenarios {
@@ -90,4 +92,74 @@ test "a lot that older data has twice in one petition is named only if both are 
     found = Stretch { from: Size(from), to: Size(to), frontage: 0, signed: 0 }
     expect charged_twice(State {}, "elm", saved, found)?.id == named
   }
+}
+
+// ## Both sides of a certified stretch
+
+fn opposite(first: Str, second: Str) -> Text {
+  "{first} and {second} are on opposite sides of a certified stretch of this road, so they need separate petitions."
+}
+
+test "no petition brings together lots from both sides of a certified stretch" with scenarios {
+  play(() => {
+    clerk = new_clerk()
+    listed: List<LotDetails> = [
+      lot_at("1 Elm", "ann", 500), lot_at("2 Elm", "bo", 400), lot_at("3 Elm", "cy", 300),
+    ]
+    closed = draft_of(clerk, "Elm Road", listed)
+    open_draft(clerk, closed)
+    clerk.send(closing(clerk, closed))
+    paved = copy draft_rest(clerk, closed)[0]
+    open_draft(clerk, paved)
+    choose(joined("bo"), paved, 1)
+    expect certified_total(clerk, paved) == "400 ft at $16,000.00"
+
+    id = copy draft_rest(clerk, closed)[0]
+    remove_lot(clerk, id, 1)
+    expect open_draft(clerk, id) fails e and e.message == opposite("1 Elm", "3 Elm")
+    remove_lot(clerk, id, 1)
+    open_draft(clerk, id)
+
+    // The certified petition didn't list 9 Elm, so it has no known side.
+    clerk.send(Server.lots.add(id, lot_at("9 Elm", "di", 50)))
+    (beyond, refusal) = (lot_at("3 ELM", "cy", 300), opposite("1 Elm", "3 ELM"))
+    expect clerk.send(Server.lots.add(id, beyond)) fails e and e.message == refusal
+    expect clerk.send(Server.lots.paste(id, "8 Elm,Ed,,50\n3 ELM,Cy,,300")) fails e
+      and e.message == refusal
+    expect correct_lot(clerk, id, 1, beyond) fails e and e.message == refusal
+    expect clerk.send(Server.lots.list(id)).map(lot => lot.details.address) == ["1 Elm", "9 Elm"]
+
+    // Its only lot on one side can become one on the other.
+    correct_lot(clerk, id, 0, beyond)
+    expect clerk.send(Server.lots.add(id, listed[0])) fails e and e.message == refusal
+    remove_lot(clerk, id, 0)
+    expect clerk.send(Server.lots.paste(id, "3 ELM,Cy,,300\n1 Elm,Ann,,500")) fails e
+      and e.message == refusal
+
+    clerk.send(Server.lots.add(id, listed[0]))
+    open_draft(clerk, draft_of(clerk, "Elm Road", listed[2..]))
+    open_draft(clerk, draft_of(clerk, "Oak Road", listed))
+  })
+}
+
+test "a petition that's already open with both sides can't certify a stretch that has both"
+    with scenarios {
+  play_on_unchecked_data(() => {
+    admin = returning("admin")
+    id = id_of_road(admin, "Elm Road")
+    choose(returning("ann"), id, 0)
+    expect admin.send(Server.roads.one(id)).stretch?.frontage == 800
+    expect admin.send(certifying(admin, id)) fails e
+      and e.message == "Nothing was certified. {opposite("1 Elm", "3 Elm")}"
+
+    // An edit that brings nothing together isn't held up.
+    admin.send(Server.lots.add(id, lot_at("9 Elm", "di", 900)))
+    if each(true, false) {
+      remove_lot(admin, id, 1)
+    } else {
+      correct_lot(admin, id, 1, lot_at("3 ELM", "cy", 900))
+    }
+
+    expect certified_total(admin, id) == "500 ft at $20,000.00"
+  })
 }
