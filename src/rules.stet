@@ -338,6 +338,27 @@ fn charges_once(db: State, id: Str, saved: Petition, found: Stretch) -> Bool {
   true
 }
 
+pub fn never_across_paving(before: State, after: State) -> Bool {
+  after.petitions.all_changes(before.petitions, (id, _, now) => {
+    later = now else return true
+    :certified(certificate) = later.stage else return true
+    skips_no_paving(before, id, later, certificate.stretch)
+  })
+}
+
+// Whether no other petition for this road listed two of the stretch's lots on opposite sides of
+// what it certified. Older data may list a single lot on both sides.
+pub fn skips_no_paving(db: State, id: Str, saved: Petition, found: Stretch) -> Bool {
+  (road, keys) = (saved.road_key(), saved.keys_in(found))
+  db.petitions.all().to_list().all(((other_id, other)) => {
+    :certified(theirs) = other.stage else return true
+    if other_id == id or other.road_key() != road { return true }
+    near = other.lots[..theirs.stretch.from].filter(lot => keys.has(lot.key()))
+    far = other.lots[theirs.stretch.to..].filter(lot => keys.has(lot.key()))
+    near.all(first => far.all(second => first.key() == second.key()))
+  })
+}
+
 // ## History
 
 pub fn all_recorded(before: State, after: State) -> Bool {

@@ -9,7 +9,7 @@ import ./answer { Choice }
 import ./codes
 import ./history
 import ./lots { lot_of }
-import ./petition { Certificate, Closure, Lot, Petition, Terms }
+import ./petition { Certificate, Closure, Lot, LotDetails, Petition, Terms }
 import ./petitions { quarry_terms }
 import ./state { Account, database, Event }
 
@@ -464,6 +464,25 @@ test "no certification charges a lot twice for the same road" {
   db.petitions.remove("other")
   _ = db.petitions.update("quarry", saved => { saved.lots[1].details.address = "1 QUARRY RD" })
   expect clerk_breaks(db, saved => force_certificate(edit saved, 2, 150)) == rule
+}
+
+test "no certified stretch skips an earlier one" {
+  var db = sample_state()
+  force_answer(edit db, "ann", 0)
+  (road, paved) = (each("quarry  ROAD", "Mill Lane"), Size(each(0, 1, 2)))
+  var listed: List<LotDetails> = [lot_of("bo", 2, 50), lot_of("ann", 1, 100)]
+  listed.insert(paved, lot_of("cy", 3, 10))
+  var other = Petition.draft_of(Terms { ..quarry_terms, road }, listed)
+  stretch = Stretch { from: paved, to: paved + 1, frontage: 10, signed: 10 }
+  other.stage = :certified(Certificate { stretch, clerk: "Clerk", at: Moment.epoch() })
+  db.petitions.put("other", other)
+
+  broken = clerk_breaks(db, saved => force_certificate(edit saved, 2, 150))
+  if paved == 1 and road != "Mill Lane" {
+    expect broken == "no certified stretch skips an earlier one"
+  } else {
+    expect broken is none
+  }
 }
 
 test "a certified or closed petition never changes" {

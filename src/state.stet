@@ -166,6 +166,10 @@ pub State is saved_state.Stored {
     kept_once = tx.keeps_rule("no certification charges a lot twice for the same road", is_once)
     proved require kept_once
 
+    is_one_side = rules.never_across_paving(before, after)
+    kept_side = tx.keeps_rule("no certified stretch skips an earlier one", is_one_side)
+    proved require kept_side
+
     is_told = rules.never_charged_untold(before, after)
     kept_told = tx.keeps_rule("no lot is charged until it has been sent mail or a notice", is_told)
     proved require kept_told
