@@ -2,7 +2,7 @@
 
 ## Open questions about the spec
 
-1. When the certified stretch has lots on both sides, should "Draft the rest" make one draft or two? For now it makes two, one for each side. In one list the lots at either end of the paved part would be neighbors, so a stretch could skip the lots between them, and signatures on one side could get the other side charged.
+None.
 
 ## Rules that must always hold
 
@@ -55,7 +55,8 @@ The stretch:
 - A lot is charged its frontage times the cost per foot, to the nearest cent, and only if it's in the certified stretch.
 - No lot is listed twice in a petition.
 - No certification charges a lot twice for the same road, even if older data lists it twice. The refusal names the lot.
-- A petition isn't opened, and an open one's lot isn't added, pasted or corrected, if that would list a lot that's in another open petition or a certified stretch. The refusal names the lot. Drafts, closed petitions and lots outside a certified stretch block nothing.
+- A petition isn't opened, and an open one's lot isn't added, pasted or corrected, if that would list a lot that's in another open petition or a certified stretch. The refusal names the lot. Drafts and closed petitions block nothing, and a lot outside a certified stretch can be listed again.
+- No new certificate has lots that an earlier certified petition for the road listed on opposite sides of its stretch. A petition isn't opened, and an open one's lot isn't added, pasted or corrected, if that would bring such lots together. Each refusal names one lot from each side.
 - Every edit that a clerk makes to an open petition's lots or terms is listed under "Changes since opening", with its date and clerk, for all who can see the petition and on the printed certificate. The list never shows an email address, a postal address or anyone's answer.
 - Everything that's done to a petition once it's open is recorded in a history that only clerks see and nobody can change. That includes each printing or confirming of notices, without their codes, and each claim, with the account's name and email address.
 
@@ -74,6 +75,7 @@ Drafting the rest:
 - Frontage, cost and share have two decimals, so two thirds is entered as 66.66 or 66.67. Half a cent is rounded up, and a share that's shown is rounded down.
 - A petition lists up to 300 lots. Two lots are the same if their road's names and their addresses differ only in case, spacing or invisible characters.
 - A lot that older data has in two petitions can still be corrected, since that lists nothing new. The first certified stretch that has it charges it.
+- An older petition that's open with lots on both sides of a certified stretch takes no more lots from either side. It can otherwise be edited, and can certify a stretch that's all on one side. A lot that older data lists on both sides is on both, so it can only be petitioned for with lots of no known side.
 - A petition can't be opened until it has a lot. A lot with no email address can't be signed for until it's claimed, and is still charged if it's in the stretch.
 - A postal address is one line of up to 200 characters, with a letter of any alphabet. Changing it alone cancels the lot's code and calls for a new notice. It leaves the owner's answer as it was, even a decline or a withdrawal, and their count of 50 too.
 - A clerk prints the notices that are needed, all of them, or one lot's. Each starts a page, and goes to the postal address, or else to the lot on its road. Its code can't be shown again. A page takes no other "Print" while notices are on their way to it.

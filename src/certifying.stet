@@ -6,7 +6,7 @@ import ../share/stretch { needed, Parcel, Stretch }
 import ./access
 import ./account
 import ./changes
-import ./overlaps { is_charged_once }
+import ./overlaps { is_charged_once, is_unbroken }
 import ./petition { Certificate, Lot, Petition }
 import ./roles { Role }
 import ./state { State }
@@ -23,6 +23,7 @@ export mutation certify(clerk: Staff, edit db: State, edit tx: Tx, id: Text, see
         and shown.revision == seen.value.revision
         and (old db).longest_stretch(id, shown) == seen.value.stretch
         and is_charged_once(old db, id, shown, seen.value.stretch)
+        and is_unbroken(old db, id, shown, seen.value.stretch)
         and (old db).are_all_told(id, shown, seen.value.stretch))
   }
 
@@ -48,6 +49,7 @@ fn check_proposal(db: State, clerk: Staff, id: Str, saved: Petition, seen: Propo
       and seen.revision == saved.revision
       and db.longest_stretch(id, saved) == seen.stretch
       and is_charged_once(db, id, saved, seen.stretch)
+      and is_unbroken(db, id, saved, seen.stretch)
       and db.are_all_told(id, saved, seen.stretch))
 
   if saved.stage is not :open { fail refusal("The petition isn't open.") }
@@ -65,7 +67,18 @@ fn check_proposal(db: State, clerk: Staff, id: Str, saved: Petition, seen: Propo
     fail refusal("{lot.details.address.trim()} would be charged twice for this road.")
   }
 
+  check_unbroken(db, id, saved, seen.stretch)
   check_told(db, id, saved, seen.stretch)
+}
+
+// An earlier release may have opened a petition with lots on both sides of a certified stretch.
+fn check_unbroken(db: State, id: Str, saved: Petition, found: Stretch) {
+  claim succeeds == is_unbroken(db, id, saved, found)
+
+  lots = saved.lots[found.from..found.to]
+  if overlaps.across_paving(db, id, saved, lots, lots) is some((near, far)) {
+    fail refusal(overlaps.why_apart(near, far))
+  }
 }
 
 fn check_told(db: State, id: Str, saved: Petition, found: Stretch) {

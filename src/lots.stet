@@ -28,6 +28,10 @@ export mutation add(clerk: Staff, edit db: State, edit tx: Tx, id: Text, details
   }
 
   saved.add_lot(details)
+  if saved.stage is :open {
+    overlaps.check_one_side(db, id, saved, saved.lots[saved.lots.size - 1..], "address")
+  }
+
   what: Text = "Added {describe_lot(details)}"
   changes.save(edit db, edit tx, id, saved, what, listed: [addition(details)])
 }
@@ -53,6 +57,10 @@ export mutation paste(clerk: Staff, edit db: State, edit tx: Tx, id: Text, text:
     saved.add_lot(details) catch refusal { fail calls.invalid(refusal.message, field: "text") }
   }
 
+  if saved.stage is :open {
+    overlaps.check_one_side(db, id, saved, saved.lots[saved.lots.size - pasted.size..], "text")
+  }
+
   what: Text = "Added {pasted.map(describe_lot).join("; ")}"
   changes.save(edit db, edit tx, id, saved, what, listed: pasted.map(addition))
   pasted.size
@@ -73,11 +81,16 @@ export mutation correct(
   if details == was { return details }
 
   access.check_may_list(db, tx, saved, details, "email", correcting: saved.lots[position])
-  if saved.stage is :open and not saved.lots[position].is_at(details.address) {
+  is_newly_listed = saved.stage is :open and not saved.lots[position].is_at(details.address)
+  if is_newly_listed {
     overlaps.check_free(db, id, saved, [copy details], "address")
   }
 
   saved.correct_lot(position, details)
+  if is_newly_listed {
+    overlaps.check_one_side(db, id, saved, [copy saved.lots[position]], "address")
+  }
+
   db.printed_notices.remove((id, lot_id))
   what: Text = "Corrected {describe_lot(was)} to {describe_lot(details)}"
   changes.save(edit db, edit tx, id, saved, what, listed: amendment.of_lot(was, details))

@@ -42,8 +42,8 @@ pub fn answer_is_taken(
   db.is_signed(id, saved, lot) == (choice is :signed)
 }
 
-// A clerk can certify the stretch that's drawn, unless it would charge a lot twice or one of its
-// lots needs mail or a notice, and that's the one that is then shown as certified.
+// A clerk can certify the stretch that's drawn, unless it would charge a lot twice, skip paved
+// lots or charge an owner untold, and that's the one that is then shown as certified.
 pub fn drawn_stretch_is_certified(edit db: State, edit tx: Tx, clerk: Staff, id: Text) -> Bool
     fails nothing {
   claim result
@@ -53,6 +53,8 @@ pub fn drawn_stretch_is_certified(edit db: State, edit tx: Tx, clerk: Staff, id:
   road = roads.one(User.of_staff(clerk), db, id) catch _ { return false }
   stretch = road.stretch else return true
   if overlaps.charged_twice(db, id, saved, stretch) is not none { return true }
+  lots = saved.lots[stretch.from..stretch.to]
+  if overlaps.across_paving(db, id, saved, lots, lots) is not none { return true }
   if not db.are_all_told(id, saved, stretch) { return true }
   seen = Seen.of(Proposal { revision: road.revision, stretch })
   certifying.certify(clerk, edit db, edit tx, id, seen) catch _ { return false }

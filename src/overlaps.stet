@@ -1,4 +1,5 @@
 // Keeps a lot from being in two petitions for the same road, and so from being charged twice.
+// Also keeps the two sides of a certified stretch apart, so that no later stretch skips it.
 import calls
 import ../share/stretch { Stretch }
 import ./petition { address_key, Lot, LotDetails, Petition }
@@ -63,4 +64,73 @@ fn others_on_road(db: State, id: Str, saved: Petition) -> List<(Text, Petition)>
   }
 
   on_road.filter(((other_id, _)) => other_id != id)
+}
+
+// ## The two sides of a certified stretch
+
+// Refuses if one of the petition's newly `listed` lots is across a certified stretch from another.
+pub fn check_one_side(db: State, id: Str, saved: Petition, listed: [Lot], field: Str? = none) {
+  (near, far) = across_paving(db, id, saved, listed, saved.lots)
+    else across_paving(db, id, saved, saved.lots, listed)
+    else return
+  fail calls.invalid(why_apart(near, far), field: field)
+}
+
+// Returns one of `near` that a certified petition listed before its stretch, and another lot, from
+// `far`, that it listed after.
+pub fn across_paving(db: State, id: Str, saved: Petition, near: [Lot], far: [Lot]) -> (Lot, Lot)? {
+  claim (result is none) == nothing_separates(db, id, saved, near, far)
+
+  for (_, other) in others_on_road(db, id, saved) {
+    if across_stretch(other, near, far) is some(pair) { return pair }
+  }
+
+  none
+}
+
+fn across_stretch(other: Petition, near: [Lot], far: [Lot]) -> (Lot, Lot)? {
+  claim (result is not none) == separates(other, near, far)
+
+  :certified(theirs) = other.stage else return none
+  before = also_in(other.lots[..theirs.stretch.from], near)
+  after = also_in(other.lots[theirs.stretch.to..], far)
+  for first in before {
+    second = after.first_where(lot => lot.key() != first.key()) else continue
+    return (copy first, copy second)
+  }
+
+  none
+}
+
+fn also_in(side: [Lot], lots: [Lot]) -> List<Lot> {
+  keys = side.map(lot => lot.key())
+  lots.filter(lot => keys.has(lot.key()))
+}
+
+pub fn why_apart(near: Lot, far: Lot) -> Text {
+  "{near.details.address.trim()} and {far.details.address.trim()} are on opposite sides of a certified stretch of this road, so they need separate petitions."
+}
+
+pub spec fn is_unbroken(db: State, id: Str, saved: Petition, found: Stretch) -> Bool {
+  lots = saved.lots[found.from..found.to]
+  nothing_separates(db, id, saved, lots, lots)
+}
+
+spec fn nothing_separates(db: State, id: Str, saved: Petition, near: [Lot], far: [Lot]) -> Bool {
+  every other_id: Text {
+    if other_on_road(db, id, saved, other_id) is some(other) { not separates(other, near, far) }
+  }
+}
+
+// Whether it listed two of these lots on opposite sides of its certified stretch. Older data may
+// list a single lot on both sides.
+pub spec fn separates(other: Petition, near: [Lot], far: [Lot]) -> Bool {
+  :certified(theirs) = other.stage else return false
+  any first in near {
+    any second in far {
+      first.key() != second.key()
+        and (any i, lot in other.lots { i < theirs.stretch.from and lot.key() == first.key() })
+        and any i, lot in other.lots { i >= theirs.stretch.to and lot.key() == second.key() }
+    }
+  }
 }

@@ -7,6 +7,7 @@ import ./elm_road { draft_of, elm_lots, elm_road, elm_terms, lot_at, open_draft,
 import ./lots { correct_lot }
 import ./main { play }
 import ./older_data { id_of_road, play_on_older_data, play_on_unchecked_data, returning }
+import ./petition { Certificate }
 import ./petitions { closing, new_clerk, seen_revision }
 import ./remainder { draft_rest }
 import ./roads
@@ -162,4 +163,18 @@ test "a petition that's already open with both sides can't certify a stretch tha
 
     expect certified_total(admin, id) == "500 ft at $20,000.00"
   })
+}
+
+test "a lot that older data lists on both sides isn't across the stretch from itself" {
+  listed = ["1 Elm", "2 Elm", "1 ELM", "3 Elm"].map(address => lot_at(address, "bo", 100))
+  var paved = Petition.draft_of(elm_terms, listed), db = State {}
+  stretch = Stretch { from: 1, to: 2, frontage: 100, signed: 100 }
+  paved.stage = :certified(Certificate { stretch, clerk: "Clerk", at: Moment.epoch() })
+  db.petitions.put("paved", paved)
+
+  alone = Petition.draft_of(elm_terms, listed[..1])
+  check_one_side(db, "elm", alone, alone.lots)
+  both = Petition.draft_of(elm_terms, listed[2..])
+  expect check_one_side(db, "elm", both, both.lots) fails e
+    and e.message == opposite("1 ELM", "3 Elm")
 }

@@ -61,6 +61,7 @@ export mutation open(
   }
 
   overlaps.check_free(db, id, saved, saved.lots.map(lot => copy lot.details))
+  overlaps.check_one_side(db, id, saved, saved.lots)
   saved.stage = :open
   saved.has_all_amendments = true
   changes.save(edit db, edit tx, id, saved, "Opened the petition: {describe_terms(saved.terms)}")

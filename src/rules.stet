@@ -4,7 +4,7 @@ import server/saved_state { Tx }
 import ../share/stretch { Stretch }
 import ./answer { Answer }
 import ./overlaps
-import ./petition { address_key, email_key, Petition }
+import ./petition { address_key, email_key, Lot, Petition }
 import ./printed_notice { PrintedNotice }
 import ./roles { Role }
 import ./state { State }
@@ -346,17 +346,28 @@ pub fn never_across_paving(before: State, after: State) -> Bool {
   })
 }
 
-// Whether no other petition for this road listed two of the stretch's lots on opposite sides of
-// what it certified. Older data may list a single lot on both sides.
-pub fn skips_no_paving(db: State, id: Str, saved: Petition, found: Stretch) -> Bool {
-  (road, keys) = (saved.road_key(), saved.keys_in(found))
-  db.petitions.all().to_list().all(((other_id, other)) => {
-    :certified(theirs) = other.stage else return true
-    if other_id == id or other.road_key() != road { return true }
-    near = other.lots[..theirs.stretch.from].filter(lot => keys.has(lot.key()))
-    far = other.lots[theirs.stretch.to..].filter(lot => keys.has(lot.key()))
-    near.all(first => far.all(second => first.key() == second.key()))
-  })
+// Like `charges_once`, this doesn't depend on the index of roads.
+fn skips_no_paving(db: State, id: Str, saved: Petition, found: Stretch) -> Bool {
+  claim result == overlaps.is_unbroken(db, id, saved, found)
+
+  (road, lots) = (saved.road_key(), saved.lots[found.from..found.to])
+  for (other_id, other) in db.petitions.all().to_list() {
+    if other_id == id or other.road_key() != road { continue }
+    prove overlaps.other_on_road(db, id, saved, other_id) == other
+    if not are_on_one_side(other, lots) { return false }
+  }
+
+  true
+}
+
+fn are_on_one_side(other: Petition, lots: [Lot]) -> Bool {
+  claim result == not overlaps.separates(other, lots, lots)
+
+  :certified(theirs) = other.stage else return true
+  keys = lots.map(lot => lot.key())
+  near = other.lots[..theirs.stretch.from].filter(lot => keys.has(lot.key()))
+  far = other.lots[theirs.stretch.to..].filter(lot => keys.has(lot.key()))
+  near.all(first => far.all(second => first.key() == second.key()))
 }
 
 // ## History

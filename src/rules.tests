@@ -9,7 +9,7 @@ import ./answer { Choice }
 import ./codes
 import ./history
 import ./lots { lot_of }
-import ./petition { Certificate, Closure, Lot, LotDetails, Petition, Terms }
+import ./petition { Certificate, Closure, LotDetails, Petition, Terms }
 import ./petitions { quarry_terms }
 import ./state { Account, database, Event }
 

@@ -2,7 +2,9 @@
 import icons { Icon }
 import locale
 import ../../share/measures { dollars, feet, percent }
-import ../../src/letters { Addressee, NoticeBatch, NoticeLetter, Outdated, ResultBatch, ResultLetter, ShownNotice }
+import ../../src/letters {
+  Addressee, NoticeBatch, NoticeLetter, Outdated, ResultBatch, ResultLetter, ShownNotice,
+}
 
 // This takes the petition's place, so that nothing else is printed.
 pub view NoticeSheets(id: Text, batch: NoticeBatch, on.close) {
@@ -41,7 +43,9 @@ pub view NoticeSheets(id: Text, batch: NoticeBatch, on.close) {
 
 view OutdatedNotices(batch: NoticeBatch, outdated: List<Outdated>, on.close) {
   <div class="stack outdated">
-    <h1>"{batch.letters.size - outdated.size} of {batch.letters.size.with_noun("notice", "notices")} counted"</h1>
+    <h1>
+      "{batch.letters.size - outdated.size} of {batch.letters.size.with_noun("notice", "notices")} counted"
+    </h1>
     <p class="alert warning" role="alert">
       "A reprint, a new cost or a change to the lot has outdated the notices below. They weren't counted, so don't post them."
     </p>

@@ -43,7 +43,12 @@ pub view LotNotice(status: NoticeStatus, address: Str, on.print: Selection) {
     } else {
       <span class="badge warning">"Needs a notice"</span>
     }
-    <button class="ghost small" aria-label="Print a notice for {address}" disabled={@is_printing} on.click={await print()}>
+    <button
+      class="ghost small"
+      aria-label="Print a notice for {address}"
+      disabled={@is_printing}
+      on.click={await print()}
+    >
       <Icon name={icons.printer}/>
       "Print"
     </button>
