@@ -1,6 +1,6 @@
 import tasks
 import test_tabs { css }
-import server/scenarios { TestClient, becomes_true, stored_rows, wait }
+import server/scenarios { TestClient, becomes_true, start, stored_rows, wait }
 import ./account { joined, signed_in }
 import ./answers { choose }
 import ./certifying { certified_total, certifying }
@@ -10,7 +10,7 @@ import ./elm_road {
   remove_lot,
 }
 import ./lots { correct_lot, set_postal_address }
-import ./main { play }
+import ./main { play, play_without_mail }
 import ./notices { quiet }
 import ./older_data { id_of_road, play_on_unchecked_data, returning }
 import ./people { id_of }
@@ -304,9 +304,7 @@ test "a clerk who is made an owner isn't shown the codes again" with scenarios, 
 
 // Ann has signed for 1 Birch, which carries 2 Birch and 3 Birch. Those have no email addresses.
 fn birch_road(clerk: TestClient) -> Text {
-  id = draft_of(clerk, "Birch Road", [lot_at("1 Birch", "ann", 100)])
-  _ = clerk.send(Server.lots.paste(id, "2 Birch,Bo,,20\n3 Birch,Cy,,20"))
-  open_draft(clerk, id)
+  id = unsigned_birch_road(clerk)
   choose(joined("ann"), id, 0)
   id
 }
@@ -449,5 +447,41 @@ test "notices that an earlier release printed still count" with scenarios {
   play_on_unchecked_data(() => {
     admin = returning("admin")
     expect certified_total(admin, id_of_road(admin, "Birch Road")) == "140 ft at $5,600.00"
+  })
+}
+
+// ## The site's address
+
+fn unsigned_birch_road(clerk: TestClient) -> Text {
+  id = draft_of(clerk, "Birch Road", [lot_at("1 Birch", "ann", 100)])
+  _ = clerk.send(Server.lots.paste(id, "2 Birch,Bo,,20\n3 Birch,Cy,,20"))
+  open_draft(clerk, id)
+  id
+}
+
+test "a public server prints no notice until SITE_URL is set" with scenarios {
+  host = each("HOST=0.0.0.0", "HOST=127.0.0.1")  // A proxy can make the second public.
+  public: [Str] = [host, "HOSTS=paving.example", "STET_BEHIND_PROXY=none"]
+  play_without_mail(public, () => {
+    admin = signed_in("admin")
+    id = unsigned_birch_road(admin)
+    expect print_codes(admin, id) fails e and e.message.contains("SITE_URL")
+    expect needing(admin, id) == [2, 3] and stored_rows("printed_notices").is_empty()
+    expect admin.send(Server.history.list(id)).size == 1
+
+    start(["SITE_URL=https://paving.example"])
+    expect admin.send(Server.letters.print_notices(id, :needed)).site_url
+      == "https://paving.example"
+
+    // There's still no relay, so Ann's mail is waiting.
+    expect admin.send(Server.lots.unmailed(id)) == [1]
+  })
+}
+
+test "notices are printed with no settings on one's own machine" with scenarios {
+  play_without_mail([], () => {
+    admin = signed_in("admin")
+    batch = admin.send(Server.letters.print_notices(unsigned_birch_road(admin), :needed))
+    expect batch.site_url == "http://127.0.0.1:8090"
   })
 }

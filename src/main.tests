@@ -14,3 +14,9 @@ pub fn play(files: [(Str, [u8])] = [], autostart: Bool = true, scene: fn()) {
 
   scenarios.run(main, autostart: autostart, settings: settings, files: files, scene)
 }
+
+// Like `play`, with no settings for mail. Nobody but the admin can sign in.
+pub fn play_without_mail(more: [Str], scene: fn()) {
+  settings: [Str] = ["ADMIN_EMAIL=admin@example.com", "ADMIN_PASSWORD=a-password"]
+  scenarios.run(main, settings: settings + more, scene)
+}
