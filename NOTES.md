@@ -38,6 +38,7 @@ Notices by post:
 - A notice counts only once a clerk confirms, on the screen that shows it, that it's on paper. Until then its code works, but its lot needs a notice, even if an earlier one counted. Notices that were printed before clerks had to confirm still count.
 - Confirming doesn't count a notice that a reprint, a correction or a new cost has outdated, and names its lot.
 - No new certificate charges a lot with no email address, unless its latest notice counts, and is for that lot as it stands, at that charge. The refusal names the lots.
+- Until SITE_URL is set, printing notices is refused, names that setting and saves nothing. The exception is a trial that no other machine can reach, and that prints its mail, under `stet run` or with SMTP=log.
 - A code gives one lot to one account, once, and never takes a lot that has an email address. It works only while its petition is open.
 - Printing a lot's notice again cancels its code for good, and so does correcting or removing the lot. A new cost doesn't.
 - A wrong, used or cancelled code gets one and the same refusal, which names no lot or road.

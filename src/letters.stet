@@ -46,7 +46,9 @@ export mutation print_notices(
   which: Selection,
 ) -> After<Printing, NoticeBatch> {
   site_url = mail_settings.site_url() catch _ {
-    fail calls.forbidden("A notice gives this site's address, which hasn't been set yet.")
+    fail calls.forbidden(
+      "Nothing was printed. A notice gives this site's address, so whoever runs the server has to set SITE_URL first."
+    )
   }
 
   new_codes = List.filled_by(max_lots, _ => codes.new_code())
