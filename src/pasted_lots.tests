@@ -11,6 +11,46 @@ test "CSV is read, with its quotes" {
   expect summary(`1 Elm,"Lee, Ann", ann@example.com, 75`) == ["1 Elm|Lee, Ann|ann|75.00"]
 }
 
+fn in_full(text: Str) -> List<Text> {
+  read(text).map(lot => "{lot.address}|{lot.owner}|{lot.frontage}|{lot.postal_address else "none"}")
+}
+
+test "spaces around a quoted value are ignored" {
+  expect in_full(`12 Quarry Rd, "Lee, Ann", ann@example.com, "1,200", "PO Box 7, Ash"`)
+    == ["12 Quarry Rd|Lee, Ann|1200.00|PO Box 7, Ash"]
+}
+
+test "a quotation mark inside a value is kept, and spare empty cells are ignored" {
+  line = `1 Ash,Robert "Bud" Smith,,100,,,`.replace(",", each(",", "\t"))
+  expect in_full(line) == [`1 Ash|Robert "Bud" Smith|100.00|none`]
+}
+
+test "a sixth cell with something in it is refused, and so is a quoted value that doesn't end" {
+  bad = each(
+    "1 Ash,Ann,,100,,x",
+    "1 Ash,Ann,,100,,,x,",
+    `1 Ash, "Lee, Ann,,100`,
+    `1 Ash, "Bud" Smith,,100`,
+    "1 Ash, \",,100\n2 Ash, \",,50",
+    "1 Ash,\u{a0}\",,100\n2 Ash,\u{a0}\",,50",
+  )
+
+  expect read(bad) fails e and e.message.starts_with("Line 1 can't be read.")
+}
+
+test "only a first line that can't be read might be a heading" {
+  bad = each("Parcel,Owner,Email,Front feet", "Ash Road", `"Parcel" no.,Owner,Email,Feet`)
+  expect read("{bad}\n1 Ash,Ann,,100") fails e
+    and e.message.ends_with(". Line 1 should be left out if it's a heading.")
+  expect read("\n, ,,\n{bad}\n1 Ash,Ann,,100") fails e
+    and e.message.ends_with(". Line 3 should be left out if it's a heading.")
+  for above in ["1 Ash,Ann,,100", "Address,Owner,Email,Frontage,,,"] {
+    expect read("{above}\n{bad}") fails e
+      and e.message.starts_with("Line 2 can't be read.")
+      and not e.message.contains("heading")
+  }
+}
+
 test "a fifth column is a postal address, which any line may leave out" {
   heading = each("", "Address,Owner,Email,Frontage,Mailing address\n")
   lots = read(heading + `1 Oak,Ed,,90,"9 Pine St, Ash"` + "\n2 Oak,Flo,,110\n3 Oak,Gus,,70, ")
