@@ -136,6 +136,45 @@ test "every pasted lot is listed in order, or else none is" {
   expect lots.map(lot => Text(lot.address)) == ["1 Elm", "2 Elm", "3 Elm"]
 }
 
+table Gap  | text: Str {
+  nothing  | ""
+  space    | " "
+  no_break | " \u{a0}"
+}
+
+// How a person or a spreadsheet might write one cell.
+data Style { before: Gap, after: Gap, always_quotes: Bool }
+
+fn Style.write(self, value: Str, separator: Str) -> Text {
+  is_quoted = @always_quotes or value.contains(separator) or value.starts_with(`"`)
+  cell: Text = if is_quoted { `"` + value.replace(`"`, `""`) + `"` } else { value }
+  "{@before.text}{cell}{@after.text}"
+}
+
+table Name | text: Str {
+  plain    | "Ann"
+  reversed | "Lee, Ann"
+  nickname | `Robert "Bud" Smith`
+  leading  | `"Bud" Smith`
+  trailing | `Smith, "Bud"`
+  inches   | `Culvert 12"`
+}
+
+test "a lot is read back however its cells are spaced and quoted" (
+  names: [Name; 3],
+  styles: [Style; 5],
+  spare: List<Style>,
+  has_tabs: Bool,
+) {
+  separator = if has_tabs { "\t" } else { "," }
+  values = [names[0].text, names[1].text, "", "1,200", names[2].text]
+  cells = List.filled_by(5, i => styles[i].write(values[i], separator))
+    + spare.map(style => style.write("", separator))
+  line = cells.join(separator)
+  expect in_full("{line}\r\n{line}")
+    == List.filled(2, "{values[0]}|{values[1]}|1200.00|{values[4]}")
+}
+
 test "a stray comma doesn't change a frontage" {
   typed = each("1,2,3", "0,125", ",500", "1.5,000")
   expect summary("1 Elm\tAnn\t\t{typed}") fails e and e.message.starts_with("Line 1 can't be read.")
