@@ -98,6 +98,7 @@ Drafting the rest:
 - "Mail not sent" goes once the relay takes any mail that asks for an answer and gives the lot as it stands. Mail about another of the owner's lots, or only about a new note, doesn't mark it. A signature that lapsed by disabling still counts as having answered. Once the tries have run out, the mark stays until the clerk corrects the lot or the owner answers.
 - Mail from before that mark was kept counts as sent, unless it was still in the queue at the upgrade. An open petition's queued mail then gets a fresh month of tries, even if it had been given up, and any that asks for an answer marks all of its owner's lots there.
 - Pasted lots are added together or not at all. Each has to be on one line, with the postal address as an optional fifth column. A frontage or a postal address that has a comma needs quotation marks, unless tabs separate the columns. A line is refused if its fifth column is only a number and "ft" or "feet", in any case, with or without a space. A line above them is taken for a heading if its third column has "mail", its fourth begins with "frontage", and it has no digit or @.
+- In a paste, spaces around a quoted value are ignored, and so are empty cells after the fifth. A quotation mark is an ordinary character in a value that doesn't begin with one. Any kind of space beside one is read as a plain space. If the first line that isn't blank can't be read, the refusal adds that it should be left out if it's a heading.
 - "Changes since opening" is oldest first, and gives each clerk's name as it was then. It has the address, owner and frontage of a lot that's added or removed, the old and new places of one that's moved, and the old and new values of an address, owner, frontage or cost. Of an email address, a postal address or the note, it only says that it changed. A move to the same place isn't listed, and the CSV doesn't have the list.
 - A petition that was opened before that list was kept says that it may have had changes that aren't shown.
 - The certificate never shows who declined, even to a clerk.

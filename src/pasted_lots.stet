@@ -8,11 +8,22 @@ import ../share/measures { Feet, Frontage }
 import ../share/postal { PostalAddress }
 import ./petition { Address, LotDetails, OwnerName }
 
+type Unreadable { line: Int, problem: Text }
+
 // Fails at the first line that can't be read, since to leave one out would skip a lot.
 pub fn read(text: Str) -> List<LotDetails> {
-  var reader = csv.reader(text, if text.has('\t') { '\t' } else { ',' }), lots = List<LotDetails>()
+  lots = read_lines(text) catch unreadable { fail refusal(text, unreadable) }
+  if lots.is_empty() { fail calls.invalid("Paste at least one lot.", field: "text") }
+  lots
+}
+
+fn read_lines(text: Str) -> List<LotDetails> {
+  separator: csv.Separator = if text.has('\t') { '\t' } else { ',' }
+  strict = as_strict_csv(text, separator)
+  var reader = csv.reader(strict, separator), lots = List<LotDetails>()
   while (reader.next() catch problem { fail at_line(problem.line, "Check its quotation marks.") }) {
-    cells = reader.row.map(cell => Text(unicode.trim(cell)))
+    var cells = reader.row.map(cell => Text(unicode.trim(cell)))
+    if cells.size > 5 and cells[5..].all(cell => cell.is_empty()) { cells.truncate(5) }
     if cells.all(cell => cell.is_empty()) or (lots.is_empty() and is_heading(cells)) { continue }
 
     // Two stray quotation marks, such as ditto marks, make one cell of the lots between them.
@@ -23,8 +34,27 @@ pub fn read(text: Str) -> List<LotDetails> {
     lots.push(read_lot(reader.line, cells))
   }
 
-  if lots.is_empty() { fail calls.invalid("Paste at least one lot.", field: "text") }
   lots
+}
+
+const leniency = csv.Leniency { quotes: :allow_bare, trim_around_quotes: true }
+
+fn as_strict_csv(text: Str, separator: csv.Separator) -> Text {
+  spaced = text.split('"').list().map(with_plain_ends).join(`"`)
+
+  // The blank line keeps `repair` from also taking a lone CR for the end of a line.
+  Text(csv.repair("\n{spaced}", separator, leniency)[1..])
+}
+
+// Beside a quotation mark, `repair` only knows a plain space, and not one such as a no-break space.
+fn with_plain_ends(part: Str) -> Text {
+  (leading, rest) = unicode.split_prefix_where(part, is_gap)
+  (middle, trailing) = unicode.split_suffix_where(rest, is_gap)
+  " ".repeat(leading.char_count()) + middle + " ".repeat(trailing.char_count())
+}
+
+fn is_gap(char: Char) -> Bool {
+  (char.is_space() and char is not '\t'..='\r') or char == '\u{feff}'
 }
 
 // This is strict, so that a first lot with a mistake in it isn't taken for a heading.
@@ -94,6 +124,16 @@ fn read_frontage(cell: Str) -> Frontage? {
   Frontage.of(try Feet.read(plain))
 }
 
-fn at_line(line: Int, problem: Str) -> calls.CallError {
-  calls.invalid("Line {line} can't be read. {problem}", field: "text")
+fn at_line(line: Int, problem: Str) -> Unreadable { Unreadable { line, problem } }
+
+fn refusal(text: Str, unreadable: Unreadable) -> calls.CallError {
+  line = unreadable.line
+  first_filled = text.lines().find_where(row => not unicode.trim(row.replace(",", "")).is_empty())
+  hint: Text = if first_filled == line - 1 {
+    " Line {line} should be left out if it's a heading."
+  } else {
+    ""
+  }
+
+  calls.invalid("Line {line} can't be read. {unreadable.problem}{hint}", field: "text")
 }

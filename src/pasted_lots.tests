@@ -78,6 +78,7 @@ test "a line that can't be read is named, and never skipped" {
     "2 Elm,Bo,,0",
     "3 Oak,Gus,,1,200",
     "3 Oak,Gus,,1,200.5",
+    "3 Oak,Gus,,1,200,,",
     "3 Oak,Gus,,1,200,PO Box 7",
     "2 Elm,Bo,,80,9 Pine St, Ash",
     "2 Elm,Bo,,80,{"a".repeat(201)}",
@@ -129,11 +130,14 @@ test "every pasted lot is listed in order, or else none is" {
   lines.push("3 Elm|Cy||50")
 
   lots = read(lines.join("\n").replace("|", each(",", "\t"))) catch _ {
-    expect rows.any(row => row is not :plain | :without_email | :quoted | :with_postal)
+    expect rows.any(
+      row => row is not :plain | :without_email | :quoted | :with_postal | :closing_quote
+    )
     return
   }
 
-  expect lots.map(lot => Text(lot.address)) == ["1 Elm", "2 Elm", "3 Elm"]
+  marks = rows.map(row => if row is :closing_quote { `"` } else { "" })
+  expect lots.map(lot => Text(lot.address)) == ["1 Elm{marks[0]}", "2 Elm{marks[1]}", "3 Elm"]
 }
 
 table Gap  | text: Str {
