@@ -163,6 +163,30 @@ def redraft_longest_road():
     call("certifying/certify", id=second, seen={"revision": road["revision"], "stretch": road["stretch"]})
     assert [details_of(side) for side in call("petitions/draft_rest", id=second)] == [listed[:150], listed[151:]]
 
+    [third] = call("petitions/draft_rest", id=id)
+    call("lots/remove", id=third, seen=call("lots/list", id=third)[150])
+    try:
+        call("petitions/open", id=third, seen_revision=call("roads/one", id=third)["revision"])
+        raise AssertionError("it was opened with both sides")
+    except SystemExit as refusal:
+        assert re.findall(r"\d{80}", str(refusal)) == [f"{900:080}", f"{1051:080}"]
+
+
+def mail_longest_road():
+    """Certifies a petition with 300 owners, once they've all been mailed."""
+    id = call("petitions/create", terms={**TERMS, "required_share": 0.01})
+    lines = [longest_lots([number], f"owner{number}@example.com") for number in range(1201, 1500)]
+    call("lots/paste", id=id, text="\n".join([longest_lots([1200], EMAIL), *lines]))
+    call("petitions/open", id=id, seen_revision=call("roads/one", id=id)["revision"])
+    call("answers/give", seen=call("roads/one", id=id)["lots"][0]["ballot"], choice="signed")
+    for _ in range(300):
+        if not call("lots/unmailed", id=id):
+            break
+        time.sleep(0.1)
+    road = call("roads/one", id=id)
+    assert road["stretch"]["to"] == 300
+    call("certifying/certify", id=id, seen={"revision": road["revision"], "stretch": road["stretch"]})
+
 
 log = tempfile.NamedTemporaryFile()
 settings = {**os.environ, "ADMIN_EMAIL": EMAIL, "ADMIN_PASSWORD": PASSWORD, "SMTP": "log"}
@@ -173,6 +197,7 @@ try:
     lapse_longest_road()
     post_longest_road()
     redraft_longest_road()
+    mail_longest_road()
     print(f"The slowest call took {slowest:.2f} s.")
 finally:
     server.terminate()
