@@ -356,7 +356,10 @@ test "a notice counts only once it's confirmed, and only while it's the latest"
     tab.click("Print needed notices")
     earlier_code = copy tab.texts(css(".letter .code"))[0]
     correct_lot(deputy, id, 2, LotDetails { ..lot_at("3 Birch", "Cy", 25), email: none })
+    tab.set_network(:lost_reply(1), only: "/_calls/letters/confirm_notices")
     tab.click("They're on paper")
+    expect tab.is_disabled("Leave without confirming")
+    wait(30s)
     expect tab.texts(css(".outdated li")) == ["3 Birch, which still needs a notice"]
     expect needing(clerk, id) == [3]
 

@@ -28,7 +28,13 @@ pub view NoticeSheets(id: Text, batch: NoticeBatch, on.close) {
   <div class="stack screen-only">
     <div class="row">
       <h1>"{batch.letters.size.with_noun("notice", "notices")} to post"</h1>
-      <button class="end" on.click={on.close()}>"Leave without confirming"</button>
+      <button
+        class="end"
+        disabled={not Server.letters.confirm_notices.pending.is_empty()}
+        on.click={on.close()}
+      >
+        "Leave without confirming"
+      </button>
       <button on.click={Window.print()}><Icon name={icons.printer}/>"Print"</button>
       <button class="primary" on.click={await confirm()}>"They're on paper"</button>
     </div>
