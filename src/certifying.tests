@@ -122,7 +122,7 @@ test "a stretch isn't certified while a lot in it needs a notice" with scenarios
 
 test "a petition that an earlier release opened needs notices too, and keeps its signatures"
     with scenarios {
-  play_on_older_data(() => {
+  play_on_older_data(:before_amendments, () => {
     admin = returning("admin")
     id = id_of_road(admin, "Elm Road")
     set_postal_address(admin, id, 0, "5 Lake Dr, Ash")

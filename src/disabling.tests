@@ -103,7 +103,7 @@ test "a signature that races the disabling of its account doesn't count" with sc
 }
 
 test "an account that an earlier release disabled loses its signature, once" with scenarios {
-  play_on_older_data(() => {
+  play_on_older_data(:before_amendments, () => {
     since = Checkpoint {}  // This is from before the server started.
     admin = returning("admin")
     id = id_of_road(admin, "Oak Road")

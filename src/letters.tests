@@ -12,7 +12,7 @@ import ./elm_road {
 import ./lots { correct_lot, set_postal_address }
 import ./main { play, play_without_mail }
 import ./notices { quiet }
-import ./older_data { id_of_road, play_on_unchecked_data, returning }
+import ./older_data { id_of_road, play_on_older_data, returning }
 import ./people { id_of }
 import ./petition { LotDetails }
 import ./petitions { closing, edit_terms, new_clerk, set_cost }
@@ -447,7 +447,7 @@ test "a reprint that races a confirming leaves the lot needing a notice" with sc
 }
 
 test "notices that an earlier release printed still count" with scenarios {
-  play_on_unchecked_data(() => {
+  play_on_older_data(:before_mail_checks, () => {
     admin = returning("admin")
     expect certified_total(admin, id_of_road(admin, "Birch Road")) == "140 ft at $5,600.00"
   })

@@ -1,7 +1,4 @@
-// test/older_data is a store that an earlier release wrote, with what can no longer be made:
-// - "Elm Road" and "elm  ROAD" are both open with `elm_lots()`, and Ann and Cy have signed both.
-// - "Oak Road" is open with just Di's lot. She signed, and her account was then disabled.
-// - Bo has an invitation as an owner, which has expired.
+// Scenes on the stores in test/older_data, each of which an earlier release wrote.
 import test_tabs { css }
 import server/scenarios { TestClient, anonymous, checkpoint, set_peer, start, wait }
 import ./account { mailed_code, signed_in }
@@ -10,39 +7,39 @@ import ./main { play }
 import ./reset
 import ./roads
 
-const state_0: [u8] = embed "../test/older_data/state.0"
-const state_1: [u8] = embed "../test/older_data/state.1"
-const state_end: [u8] = embed "../test/older_data/state.end"
+// From before edits were listed for owners, with what can no longer be made:
+// - "Elm Road" and "elm  ROAD" are both open with `elm_lots()`, and Ann and Cy have signed both.
+// - "Oak Road" is open with just Di's lot. She signed, and her account was then disabled.
+// - Bo has an invitation as an owner, which has expired.
+const before_amendments = embed "../test/older_data/before_amendments/"
 
-pub fn play_on_older_data(scene: fn()) {
-  play(
-    files: [("data/state.0", state_0), ("data/state.1", state_1), ("data/state.end", state_end)],
-    scene,
-  )
-}
-
-// test/unchecked_data is from the last release that didn't check on mail, paper or paved lots:
+// From the last release that didn't check on mail, paper or paved lots:
 // - "Ash Road" is open with Ann's 100 ft, signed, Bo's 50, Cy's 5 and Di's 5. The relay took Ann's
 //   and Cy's mail, and refused Bo's. Di's was never tried.
 // - "Birch Road" is open with Ann's 100 ft, signed, and two lots of 20 whose notices were printed.
 // - "Elm Road" listed 1 Elm to 3 Elm, and 2 Elm alone was certified. Its newest petition is open
 //   with just 1 Elm, Ann's 500 ft, and 3 Elm, Cy's 300.
-const unchecked_0: [u8] = embed "../test/unchecked_data/state.0"
-const unchecked_1: [u8] = embed "../test/unchecked_data/state.1"
-const unchecked_end: [u8] = embed "../test/unchecked_data/state.end"
+const before_mail_checks = embed "../test/older_data/before_mail_checks/"
 
-// The relay refuses the waiting mail once more, so that isn't tried again for some minutes.
-pub fn play_on_unchecked_data(scene: fn()) {
-  files: [(Str, [u8])] = [
-    ("data/state.0", unchecked_0),
-    ("data/state.1", unchecked_1),
-    ("data/state.end", unchecked_end),
-  ]
+pub type OlderData = before_amendments | before_mail_checks
+
+// The relay refuses any mail that's waiting once more, so that isn't tried again for some minutes.
+pub fn play_on_older_data(which: OlderData, scene: fn()) {
+  (store, has_waiting_mail) = match which {
+    :before_amendments => (before_amendments[..], false)
+    :before_mail_checks => (before_mail_checks[..], true)
+  }
+
+  paths: List<Text> = store.map(((name, _)) => "data/{name}")
+  files = List.filled_by(store.size, i => (paths[i][..], store[i].1[..]))
   play(files: files, autostart: false, () => {
-    set_peer("smtp", :status(550))
+    if has_waiting_mail { set_peer("smtp", :status(550)) }
     start([])
-    wait(30s)
-    set_peer("smtp", :ok)
+    if has_waiting_mail {
+      wait(30s)
+      set_peer("smtp", :ok)
+    }
+
     scene()
   })
 }
@@ -62,7 +59,7 @@ pub fn id_of_road(viewer: TestClient, name: Str) -> Text {
 
 test "a petition that was opened before edits were listed doesn't say that it had none"
     with scenarios, test_tabs {
-  play_on_older_data(() => {
+  play_on_older_data(:before_amendments, () => {
     admin = returning("admin")
     id = id_of_road(admin, "Elm Road")
     is_moved = each(false, true)

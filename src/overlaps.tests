@@ -6,7 +6,7 @@ import ./certifying { certified_total, certifying }
 import ./elm_road { draft_of, elm_lots, elm_road, elm_terms, lot_at, open_draft, remove_lot }
 import ./lots { correct_lot }
 import ./main { play }
-import ./older_data { id_of_road, play_on_older_data, play_on_unchecked_data, returning }
+import ./older_data { id_of_road, play_on_older_data, returning }
 import ./petition { Certificate }
 import ./petitions { closing, new_clerk, seen_revision }
 import ./remainder { draft_rest }
@@ -65,7 +65,7 @@ test "of two drafts with the same lot that are opened at the same time, exactly 
 }
 
 test "a lot that older data has in two petitions is charged by only one" with scenarios {
-  play_on_older_data(() => {
+  play_on_older_data(:before_amendments, () => {
     admin = returning("admin")
     (first, second) = (id_of_road(admin, "Elm Road"), id_of_road(admin, "elm  ROAD"))
 
@@ -145,7 +145,7 @@ test "no petition brings together lots from both sides of a certified stretch" w
 
 test "a petition that's already open with both sides can't certify a stretch that has both"
     with scenarios {
-  play_on_unchecked_data(() => {
+  play_on_older_data(:before_mail_checks, () => {
     admin = returning("admin")
     id = id_of_road(admin, "Elm Road")
     choose(returning("ann"), id, 0)

@@ -86,7 +86,7 @@ test "the page only offers an admin to invite clerks and admins" with scenarios,
 }
 
 test "a clerk deletes an owner's old invitation, and they can then join" with scenarios, test_tabs {
-  play_on_older_data(() => {
+  play_on_older_data(:before_amendments, () => {
     _ = returning("admin")
     invited("clerk", :clerk).0.open_tab("/people").click("Delete bo@example.com")
     expect joined("bo").send(Server.account.my_name()) == "bo"

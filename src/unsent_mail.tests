@@ -13,7 +13,7 @@ import ./letters { print_codes }
 import ./lots { correct_lot, set_postal_address }
 import ./main { play }
 import ./notices { mail_to }
-import ./older_data { id_of_road, play_on_unchecked_data, returning }
+import ./older_data { id_of_road, play_on_older_data, returning }
 import ./petition { LotDetails }
 import ./petitions { edit_terms, new_clerk, opened, set_cost }
 import ./roads
@@ -132,7 +132,7 @@ test "mail that was on its way when the cost changed doesn't lift the mark" with
 }
 
 test "an earlier release's mail counts as sent, unless it's still in the queue" with scenarios {
-  play_on_unchecked_data(() => {
+  play_on_older_data(:before_mail_checks, () => {
     admin = returning("admin")
     (id, since) = (id_of_road(admin, "Ash Road"), checkpoint())
     expect_held_up(admin, id, "2 Ash; 4 Ash")
