@@ -1,9 +1,10 @@
+import csv
 import tasks
 import test_tabs { css }
 import server/scenarios { TestClient, becomes_true, wait }
 import ./account { joined }
 import ./answers { ballot_of, choose, standings }
-import ./elm_road { postal_road }
+import ./elm_road { draft_of, lot_at, open_draft, postal_road }
 import ./letters { print_codes }
 import ./lots { correct_lot, drafted, lot_of, set_postal_address }
 import ./main { play }
@@ -314,6 +315,29 @@ test "the certificate and its CSV list just the lots that are charged" with scen
       "3,3 Quarry Rd,cy,No,80.00,3400.00",
       "4,4 Quarry Rd,di,Yes,120.00,5100.00",
     ]
+  })
+}
+
+test "a gap in an address makes another lot, and the CSV keeps a parcel number from being changed"
+    with scenarios, test_tabs {
+  play(() => {
+    clerk = new_clerk()
+    listed: List<LotDetails> = [
+      lot_at("0012-0034", "ann", 500), lot_at("12A Oak", "bo", 20), lot_at("12 A Oak", "cy", 20),
+    ]
+    id = draft_of(clerk, "Oak Road", listed)
+    open_draft(clerk, id)
+    choose(joined("ann"), id, 0)
+    expect certified_total(clerk, id) == "540 ft at $21,600.00"
+
+    tab = clerk.open_tab("/petitions/{id}/certificate")
+    tab.click("Download CSV")
+    expect csv.rows(tab.downloads()[0].text(), ',')[1..].map(row => copy row[1])
+      == ["'0012-0034", "12A Oak", "12 A Oak"]
+
+    draft = draft_of(clerk, "Oak Road", listed[2..])
+    expect clerk.send(Server.lots.add(draft, lot_at("12  a  OAK", "di", 20))) fails e
+      and e.message == "12  a  OAK is already listed."
   })
 }
 

@@ -3,8 +3,9 @@ import server/scenarios {
   Checkpoint, PeerResponse, checkpoint, kill, last_as_reply, set_peer, start, wait,
 }
 import ./account { joined }
-import ./certifying { certifying }
-import ./elm_road { elm_lots, elm_road, remove_lot }
+import ./answers { choose }
+import ./certifying { certified_total, certifying }
+import ./elm_road { draft_of, elm_lots, elm_road, lot_at, open_draft, remove_lot }
 import ./lots { correct_lot, drafted, lot_of }
 import ./main { play }
 import ./petition { LotDetails }
@@ -101,6 +102,27 @@ test "every owner is told whether they're charged" with scenarios {
 
     expect last_mail(since, "cy").contains("- 3 Quarry Rd: {cys}")
     expect last_mail(since, "ed").contains("- 5 Quarry Rd: not charged")
+  })
+}
+
+test "an owner with lots in and out of the certified stretch gets one mail about both"
+    with scenarios {
+  play(() => {
+    clerk = new_clerk()
+    id = draft_of(clerk, "Oak Road", [
+      lot_at("1 Oak", "ann", 150), lot_at("2 Oak", "bo", 50), lot_at("3 Oak", "ann", 400),
+    ])
+    open_draft(clerk, id)
+    choose(joined("ann"), id, 0)
+    since = quiet()
+    expect certified_total(clerk, id) == "200 ft at $8,000.00"
+    expect counts(since) == [1, 1]
+    expect last_mail(since, "ann").lines()[..4] == [
+      "The clerk has certified 200 ft of Oak Road for paving.",
+      "",
+      "- 1 Oak: in the stretch, and charged an estimated $6,000.00",
+      "- 3 Oak: not charged",
+    ]
   })
 }
 

@@ -2,6 +2,8 @@
 import test_tabs { css }
 import server/scenarios { TestClient, anonymous, checkpoint, set_peer, start, wait }
 import ./account { mailed_code, signed_in }
+import ./certifying { certified_total, certifying }
+import ./letters { print_codes }
 import ./lots
 import ./main { play }
 import ./reset
@@ -21,13 +23,19 @@ const before_amendments = embed "../test/older_data/before_amendments/"
 //   with just 1 Elm, Ann's 500 ft, and 3 Elm, Cy's 300.
 const before_mail_checks = embed "../test/older_data/before_mail_checks/"
 
-pub type OlderData = before_amendments | before_mail_checks
+// From the last release whose code called a queued mail a Notice. It could send no mail:
+// - "Ash Road" is open with Ann's 100 ft, signed, Bo's 20 and Cy's 20. Di's lot was removed.
+// - Cy has no email address, and his notice was printed but not confirmed.
+const before_mail_renaming = embed "../test/older_data/before_mail_renaming/"
+
+pub type OlderData = before_amendments | before_mail_checks | before_mail_renaming
 
 // The relay refuses any mail that's waiting once more, so that isn't tried again for some minutes.
 pub fn play_on_older_data(which: OlderData, scene: fn()) {
   (store, has_waiting_mail) = match which {
     :before_amendments => (before_amendments[..], false)
     :before_mail_checks => (before_mail_checks[..], true)
+    :before_mail_renaming => (before_mail_renaming[..], true)
   }
 
   paths: List<Text> = store.map(((name, _)) => "data/{name}")
@@ -68,5 +76,30 @@ test "a petition that was opened before edits were listed doesn't say that it ha
     expect tab.has_text(css(".amendments"), "it may have had changes that aren't shown")
     expect not tab.has_text(css(".amendments"), "haven't changed")
     expect tab.count(css(".amendment")) == if is_moved { 1 } else { 0 }
+  })
+}
+
+test "an earlier release's queued mail is sent, and its mark and unconfirmed notice are kept"
+    with scenarios {
+  play_on_older_data(:before_mail_renaming, () => {
+    (admin, since) = (returning("admin"), checkpoint())
+    id = id_of_road(admin, "Ash Road")
+    expect admin.send(Server.lots.unmailed(id)) == [2]
+
+    wait(2h)
+    for (name, subject) in [
+      ("ann", "Sign or decline"),
+      ("bo", "Sign or decline"),
+      ("di", "Your lot was removed"),
+    ] {
+      expect since.outgoing_calls("MAIL {name}@example.com").map(mail => mail.header("subject"))
+        == ["{subject}: paving Ash Road"]
+    }
+
+    expect admin.send(Server.lots.unmailed(id)).is_empty()
+    expect admin.send(certifying(admin, id)) fails e
+      and e.message.ends_with("under Edit lots, for 3 Ash.")
+    _ = print_codes(admin, id)
+    expect certified_total(admin, id) == "140 ft at $5,600.00"
   })
 }

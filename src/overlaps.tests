@@ -143,6 +143,38 @@ test "no petition brings together lots from both sides of a certified stretch" w
   })
 }
 
+test "a lot that can't be listed for several reasons is always refused for the same one"
+    with scenarios {
+  play(() => {
+    (clerk, ann) = (new_clerk(), joined("ann"))
+    listed = List.filled_by(5, i => lot_at("{i + 1} Elm", "ann", 100))
+    paved = draft_of(clerk, "Elm Road", listed)
+    open_draft(clerk, paved)
+    choose(ann, paved, 1)
+    expect certified_total(clerk, paved) == "100 ft at $4,000.00"
+    [near, far] = draft_rest(clerk, paved) else panic("it should make two")
+    for id in [near, far] { open_draft(clerk, id) }
+
+    taken = "3 Elm is already in another open petition for this road."
+    expect clerk.send(Server.lots.add(near, listed[2])) fails e and e.message == taken
+    expect clerk.send(Server.lots.add(near, lot_at("3 Elm", "clerk", 100))) fails e
+      and e.message
+        == "The petition is open, so another clerk has to put your email address on 3 Elm."
+    expect clerk.send(Server.lots.paste(near, "3 Elm,Me,clerk@example.com,100")) fails e
+      and e.message == taken
+
+    choose(ann, far, 1)
+    expect certified_total(clerk, far) == "100 ft at $4,000.00"
+    expect clerk.send(Server.lots.add(near, listed[2])) fails e
+      and e.message == opposite("1 Elm", "3 Elm")
+    expect clerk.send(Server.lots.paste(near, "3 Elm,Cy,,100\n1 Elm,Ann,,100")) fails e
+      and e.message == "1 Elm is already listed."
+    expect open_draft(clerk, draft_of(clerk, "Elm Road", [listed[4], listed[2]])) fails e
+      and e.message == opposite("3 Elm", "5 Elm")
+    for lot in [listed[2], listed[4]] { open_draft(clerk, draft_of(clerk, "Elm Road", [lot])) }
+  })
+}
+
 test "a petition that's already open with both sides can't certify a stretch that has both"
     with scenarios {
   play_on_older_data(:before_mail_checks, () => {

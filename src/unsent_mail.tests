@@ -8,14 +8,15 @@ import ../share/measures { Frontage }
 import ./account { joined, signed_in }
 import ./answers { choose }
 import ./certifying { certified_total, certifying }
+import ./claiming { enter_code }
 import ./elm_road { draft_of, lot_at, open_draft }
-import ./letters { print_codes }
+import ./letters { needing, print_codes }
 import ./lots { correct_lot, set_postal_address }
 import ./main { play }
 import ./notices { mail_to }
 import ./older_data { id_of_road, play_on_older_data, returning }
 import ./petition { LotDetails }
-import ./petitions { edit_terms, new_clerk, opened, set_cost }
+import ./petitions { closing, edit_terms, new_clerk, opened, set_cost }
 import ./roads
 
 // The relay answers "no such user" to their mail from now on.
@@ -101,6 +102,29 @@ test "one refusal names the lots that need mail and those that need a notice" wi
     expect ash.clerk.send(certifying(ash.clerk, ash.id)) fails e
       and e.message.contains("Mail hasn't been sent for 2 Ash; 4 Ash.")
       and e.message.ends_with("under Edit lots, for 3 Ash.")
+  })
+}
+
+test "a claimed lot isn't marked until it needs a new answer" with scenarios {
+  play(() => {
+    (clerk, ann, bo) = (new_clerk(), joined("ann"), joined("bo"))
+    id = draft_of(clerk, "Birch Road", [
+      lot_at("1 Birch", "ann", 100),
+      LotDetails { ..lot_at("2 Birch", "bo", 20), email: none },
+    ])
+    open_draft(clerk, id)
+    choose(ann, id, 0)
+    refuse_mail_to("bo")
+    enter_code(bo, clerk.send(Server.letters.print_notices(id, :needed)).letters[0].code)
+    expect needing(clerk, id).is_empty() and clerk.send(Server.lots.unmailed(id)).is_empty()
+
+    set_cost(clerk, id, 45)
+    choose(ann, id, 0)
+    wait(30s)
+    expect clerk.send(Server.lots.unmailed(id)) == [2]
+    expect_held_up(clerk, id, "2 Birch")
+    clerk.send(closing(clerk, id))
+    expect clerk.send(Server.letters.results(id)).letters.is_empty()
   })
 }
 
