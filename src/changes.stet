@@ -3,7 +3,7 @@ import server/backend { Tx }
 import ./account
 import ./amendment { Amendment, Change }
 import ./history
-import ./notices
+import ./mail_queue
 import ./petition { Petition }
 import ./state { State }
 
@@ -29,5 +29,5 @@ pub fn save(
     db.amendments.insert((id, number), Amendment { at: tx.now, clerk, changes: listed })
   }
 
-  notices.queue(edit db, edit tx, id, earlier, changed, clerk)
+  mail_queue.queue(edit db, edit tx, id, earlier, changed, clerk)
 }

@@ -15,7 +15,7 @@ import ./elm_road { open_draft }
 import ./letters { confirming, needing, NoticeBatch, Selection }
 import ./lots { correct_lot, drafted, lot_of }
 import ./main { play }
-import ./notices { quiet }
+import ./mail_queue { quiet }
 import ./petition { LotDetails, Terms }
 import ./petitions { closing, edit_terms, new_clerk }
 import ./remainder { details_of, draft_rest }

@@ -8,7 +8,7 @@ import ./elm_road { postal_lots, postal_road, PostalRoad, remove_lot }
 import ./letters { confirming, needing, print_codes }
 import ./lots { correct_lot, set_postal_address }
 import ./main { play }
-import ./notices { mail_to, quiet }
+import ./mail_queue { mail_to, quiet }
 import ./petition { LotDetails }
 import ./petitions { closing, set_cost }
 import ./roads { Standing }

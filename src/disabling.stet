@@ -2,7 +2,7 @@
 import server/backend { Tx }
 import server/rules as server_rules
 import ./history
-import ./notices
+import ./mail_queue
 import ./petition { Lot }
 import ./rules
 import ./state { database, State }
@@ -14,7 +14,7 @@ pub fn lapse_signatures(edit db: State, edit tx: Tx, user_id: Str) {
     invariant only_lapsed(start, db)
 
     lapsed = lapse_in_petition(edit db, tx, id, user_id)
-    if not lapsed.is_empty() { notices.queue_lapse(edit tx, id, account.email, lapsed) }
+    if not lapsed.is_empty() { mail_queue.queue_lapse(edit tx, id, account.email, lapsed) }
   }
 }
 

@@ -9,7 +9,7 @@ import ./certifying { certifying }
 import ./elm_road { draft_of, elm_road, lot_at, open_draft }
 import ./history
 import ./main { play }
-import ./notices { mail_to, quiet }
+import ./mail_queue { mail_to, quiet }
 import ./older_data { id_of_road, play_on_older_data, returning }
 import ./people { id_of }
 import ./petitions { closing }

@@ -11,7 +11,7 @@ import ./elm_road {
 }
 import ./lots { correct_lot, set_postal_address }
 import ./main { play, play_without_mail }
-import ./notices { quiet }
+import ./mail_queue { quiet }
 import ./older_data { id_of_road, play_on_older_data, returning }
 import ./people { id_of }
 import ./petition { LotDetails }

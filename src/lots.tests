@@ -7,7 +7,7 @@ import ./account { joined }
 import ./answers { ballot_of, choose, standings }
 import ./elm_road { elm_lots, elm_road, lot_at }
 import ./main { play }
-import ./notices { quiet }
+import ./mail_queue { quiet }
 import ./petition { Terms }
 import ./petitions { new_clerk, opened, quarry_terms }
 import ./roads

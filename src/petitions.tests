@@ -6,7 +6,7 @@ import ./answers { standings }
 import ./elm_road { draft_of, elm_road, elm_terms, open_draft }
 import ./lots { drafted, lot_of }
 import ./main { play }
-import ./notices { mail_to, quiet }
+import ./mail_queue { mail_to, quiet }
 import ./people { invited }
 import ./roads
 

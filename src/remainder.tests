@@ -12,7 +12,7 @@ import ./history
 import ./letters { needing, print_codes }
 import ./lots
 import ./main { play }
-import ./notices { mail_to, quiet }
+import ./mail_queue { mail_to, quiet }
 import ./petition { Certificate, Closure, Stage, Terms }
 import ./petitions { closing, edit_terms, new_clerk, seen_revision }
 import ./roads

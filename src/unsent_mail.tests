@@ -13,7 +13,7 @@ import ./elm_road { draft_of, lot_at, open_draft }
 import ./letters { needing, print_codes }
 import ./lots { correct_lot, set_postal_address }
 import ./main { play }
-import ./notices { mail_to }
+import ./mail_queue { mail_to }
 import ./older_data { id_of_road, play_on_older_data, returning }
 import ./petition { LotDetails }
 import ./petitions { closing, edit_terms, new_clerk, opened, set_cost }

@@ -126,7 +126,7 @@ test "an owner with lots in and out of the certified stretch gets one mail about
   })
 }
 
-test "a notice outlasts a relay that's down for a long weekend" with scenarios {
+test "a mail outlasts a relay that's down for a long weekend" with scenarios {
   play(() => {
     (clerk, _) = (new_clerk(), quiet())
     set_peer("smtp", :down)

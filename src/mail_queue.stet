@@ -11,8 +11,8 @@ import ./mail_settings { Mailer }
 import ./petition { Lot, Petition }
 import ./state { database, State }
 
-// The letter is written when it's sent, so that it never has a charge that's out of date.
-data Notice { petition_id: Text, email: Text, topic: Topic = :progress }
+// Its words are chosen when it's sent, so that it never gives a charge that's out of date.
+data OwnerMail { petition_id: Text, email: Text, topic: Topic = :progress }
 
 // `progress` asks for an answer, or gives the result. A Loss is for someone who may no longer be
 // able to see the petition.
@@ -30,13 +30,13 @@ fn Topic.asks(self) -> Bool { self is :progress | :new_cost_and_note }
 // `address` is the lot's, as its owner knew it.
 data Loss { address: Text, clerk: Text }
 
-Notice is Json { is_saved = true }
+OwnerMail is Json { is_saved = true }
 
-data Notices {}
+data OwnerMails {}
 
-Notices is jobs.Queue {
-  name = "notices"
-  Value = Notice
+OwnerMails is jobs.Queue {
+  name = "notices"  // Earlier releases queued their mail under this name, so it has to stay.
+  Value = OwnerMail
 }
 
 // Queues the mail for each owner whom this clerk's change concerns.
@@ -53,7 +53,7 @@ pub fn queue(edit db: State, edit tx: Tx, id: Str, earlier: Petition, later: Pet
       (false, false) => continue
     }
 
-    Notices {}.add(edit tx, id, Notice { petition_id: id, email, topic })
+    OwnerMails {}.add(edit tx, id, OwnerMail { petition_id: id, email, topic })
   }
 
   for lot in earlier.lots {
@@ -62,13 +62,13 @@ pub fn queue(edit db: State, edit tx: Tx, id: Str, earlier: Petition, later: Pet
     if kept?.owner_email() == email { continue }
     loss = Loss { address: lot.details.address, clerk }
     topic: Topic = if kept is none { :lot_removed(loss) } else { :email_replaced(loss) }
-    Notices {}.add(edit tx, id, Notice { petition_id: id, email, topic })
+    OwnerMails {}.add(edit tx, id, OwnerMail { petition_id: id, email, topic })
   }
 }
 
 // `addresses` are those of the lots whose signatures lapsed when the account was disabled.
 pub fn queue_lapse(edit tx: Tx, id: Str, email: Str, addresses: List<Text>) {
-  Notices {}.add(edit tx, id, Notice { petition_id: id, email, topic: :disabled(addresses) })
+  OwnerMails {}.add(edit tx, id, OwnerMail { petition_id: id, email, topic: :disabled(addresses) })
 }
 
 fn mark_unsent(edit db: State, id: Str, lots: [Lot]) {
@@ -99,10 +99,10 @@ spec fn is_marked(db: State, id: Str, lots: [Lot], lot_id: Int) -> Bool {
   }
 }
 
-// `asked` has the lots as the letter gave them. One that has changed since needs another.
-fn mark_sent(edit db: State, edit _tx: Tx, notice: Notice, asked: List<Lot>) {
+// `asked` has the lots as the mail gave them. One that has changed since needs another.
+fn mark_sent(edit db: State, edit _tx: Tx, queued: OwnerMail, asked: List<Lot>) {
   for lot in asked {
-    key = (copy notice.petition_id, lot.id)
+    key = (copy queued.petition_id, lot.id)
     if db.unsent_mail.get(key) == lot.revision { db.unsent_mail.remove(key) }
   }
 }
@@ -120,34 +120,34 @@ pub fn mark_older_mail() {
 fn mark_queued(edit db: State, edit tx: Tx, id: Str) {
   saved = db.petitions.get(id) else return
   if saved.stage is not :open { return }
-  asking = requeue(edit tx, id).filter(notice => notice.topic.asks())
-  asked = saved.lots.filter(lot => asking.any(notice => lot.owner_email() == notice.email))
+  asking = requeue(edit tx, id).filter(queued => queued.topic.asks())
+  asked = saved.lots.filter(lot => asking.any(queued => lot.owner_email() == queued.email))
   mark_unsent(edit db, id, asked)
 }
 
 // Returns a petition's unsent mail, including what was given up, and starts its tries afresh. A
 // queue only shows its first job, so they all have to be taken out to be seen.
-fn requeue(edit tx: Tx, id: Str) -> List<Notice> {
-  Notices {}.retry_now_for(edit tx, id)
-  var unsent = List<Notice>()
-  while Notices {}.first_for(tx, id) is some(job) {
-    Notices {}.cancel(edit tx, job)
+fn requeue(edit tx: Tx, id: Str) -> List<OwnerMail> {
+  OwnerMails {}.retry_now_for(edit tx, id)
+  var unsent = List<OwnerMail>()
+  while OwnerMails {}.first_for(tx, id) is some(job) {
+    OwnerMails {}.cancel(edit tx, job)
     unsent.push(job.value)
   }
 
-  for notice in unsent { Notices {}.add(edit tx, id, notice) }
+  for queued in unsent { OwnerMails {}.add(edit tx, id, queued) }
   unsent
 }
 
 // An owner who isn't told holds up the certificate, and a relay may word a full mailbox or a
-// sending limit as a refusal. So even a refused notice is tried again, for about a month.
+// sending limit as a refusal. So even a refused mail is tried again, for about a month.
 const retries = jobs.Options { waits: [10s, 1m, 10m, 1h], give_up: :after_tries(720) }
 
 // Sends them until the server stops. With no settings for mail they wait, and account_mail logs
 // why.
 pub fn send_all() {
   (mailer, site_url) = (mail_settings.mailer(), mail_settings.site_url()) catch _ { return }
-  Notices {}.run(
+  OwnerMails {}.run(
     database,
     :one_peer,
     job => send(mailer, site_url, job.value),
@@ -157,13 +157,13 @@ pub fn send_all() {
 }
 
 // Returns the lots whose answers it asked for.
-fn send(mailer: Mailer, site_url: Href, notice: Notice) -> List<Lot> {
+fn send(mailer: Mailer, site_url: Href, queued: OwnerMail) -> List<Lot> {
   claim if succeeds and not result.is_empty() { jobs.require_sent returned _ }
 
-  saved = database.state().petitions.get(notice.petition_id) else return []
-  link: Href = "{site_url}/petitions/{notice.petition_id}"
-  (subject, text) = letter(saved, notice, link) else return []
-  address = smtp.Address.parse_international(notice.email)
+  saved = database.state().petitions.get(queued.petition_id) else return []
+  link: Href = "{site_url}/petitions/{queued.petition_id}"
+  (subject, text) = subject_and_text(saved, queued, link) else return []
+  address = smtp.Address.parse_international(queued.email)
     else fail jobs.give_up(error.other("an owner's address can't be mailed"))
   message = smtp.Mail {
     sender: smtp.Mailbox { name: "Pave Our Stretch", address: mailer.sender },
@@ -173,24 +173,24 @@ fn send(mailer: Mailer, site_url: Href, notice: Notice) -> List<Lot> {
   }
 
   with mail.Transport = mailer.relay { jobs.require_sent(mail.try_send("", message)) }
-  if saved.stage is not :open or not notice.topic.asks() { return [] }
-  saved.lots.filter(lot => lot.owner_email() == notice.email)
+  if saved.stage is not :open or not queued.topic.asks() { return [] }
+  saved.lots.filter(lot => lot.owner_email() == queued.email)
 }
 
 const if_wrong = "If that's a mistake, please contact the county tax clerk's office.\n"
 
-// Returns the subject and the text, or none if there's no longer anything to say.
-fn letter(saved: Petition, notice: Notice, link: Href) -> (Text, Text)? {
+// Returns none if there's no longer anything to say.
+fn subject_and_text(saved: Petition, queued: OwnerMail, link: Href) -> (Text, Text)? {
   road = saved.terms.road.words().list().join(" ")  // A subject can't have a line break.
-  match notice.topic {
+  match queued.topic {
     :progress | :new_cost_and_note => {
       (subject, news) = try news_of(saved, road)
-      also = if notice.topic is :progress { "" } else { " The note to owners has changed too." }
-      (subject, try with_lots("{news}{also}", saved, notice.email, link))
+      also = if queued.topic is :progress { "" } else { " The note to owners has changed too." }
+      (subject, try with_lots("{news}{also}", saved, queued.email, link))
     }
     :new_note => {
       news: Text = "The clerk has changed the note to owners on the petition to pave {road}. That doesn't affect any answer that you've given."
-      ("A new note: paving {road}", try with_lots(news, saved, notice.email, link))
+      ("A new note: paving {road}", try with_lots(news, saved, queued.email, link))
     }
     :lot_removed(loss) => (
       "Your lot was removed: paving {road}",
