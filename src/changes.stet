@@ -29,5 +29,5 @@ pub fn save(
     db.amendments.insert((id, number), Amendment { at: tx.now, clerk, changes: listed })
   }
 
-  mail_queue.queue(edit db, edit tx, id, earlier, changed, clerk)
+  mail_queue.add_for_change(edit db, edit tx, id, earlier, changed, clerk)
 }

@@ -14,7 +14,7 @@ pub fn lapse_signatures(edit db: State, edit tx: Tx, user_id: Str) {
     invariant only_lapsed(start, db)
 
     lapsed = lapse_in_petition(edit db, tx, id, user_id)
-    if not lapsed.is_empty() { mail_queue.queue_lapse(edit tx, id, account.email, lapsed) }
+    if not lapsed.is_empty() { mail_queue.add_for_lapse(edit tx, id, account.email, lapsed) }
   }
 }
 

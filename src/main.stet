@@ -14,7 +14,7 @@ import server/private_rows
 import server/saved_state
 import ./access
 import ./disabling
-import ./mail_queue
+import ./mail_upgrade
 import ./offers
 import ./people
 import ./privacy
@@ -44,7 +44,7 @@ fn main() {
     earlier_pages.remember(edit page, database.upload_folder().path)
     people.add_first_admin()
     disabling.lapse_older_signatures()
-    mail_queue.mark_older_mail()
+    mail_upgrade.mark_older_mail()
 
     // Up to four cores serve requests. They share what's provided above, and each has its own
     // copy of anything that's created inside this call (stet doc SERVICE.cores).

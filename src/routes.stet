@@ -11,7 +11,7 @@ import ./claiming
 import ./history
 import ./letters
 import ./lots
-import ./mail_queue
+import ./mail_sending
 import ./people
 import ./reset
 import ./roads
@@ -41,7 +41,7 @@ pub fn add(edit router: backend.Router) {
   backend.add_sign_out(edit router, database)
   router.background(() => account_mail.send_codes(database))
   router.background(() => account_mail.send_links(database))
-  router.background(() => mail_queue.send_all())
+  router.background(() => mail_sending.send_all())
 }
 
 // Says who sent each request.
