@@ -17,7 +17,7 @@ import ./people { id_of, invited }
 import ./petition { LotDetails, Terms }
 import ./petitions { closing, new_clerk, opened, quarry_terms, seen_revision, set_cost }
 import ./remainder { draft_rest }
-import ./unsent_mail { refuse_mail_to }
+import ./unmailed { refuse_mail_to }
 
 // This fails if the owner on one road can see or change anything on another, or use what's only for
 // clerks. It finds each export by itself.

@@ -10,6 +10,7 @@ import ./overlaps { is_charged_once, is_unbroken }
 import ./petition { Certificate, Lot, Petition }
 import ./roles { Role }
 import ./state { State }
+import ./unmailed { is_unmailed }
 
 // The stretch that the clerk was shown, and the petition's revision at the time.
 pub data Proposal { revision: Int, stretch: Stretch }
@@ -86,7 +87,7 @@ fn check_told(db: State, id: Str, saved: Petition, found: Stretch) {
 
   lots = saved.lots[found.from..found.to]
   var reasons = List<Text>()
-  unmailed = lots.filter(lot => db.needs_mail(id, lot))
+  unmailed = lots.filter(lot => is_unmailed(db, id, lot))
   if not unmailed.is_empty() {
     reasons.push(
       "Mail hasn't been sent for {addresses(unmailed)}. Wait for it to be tried again, correct the email address, or clear that and post a notice."

@@ -9,6 +9,7 @@ import ./overlaps
 import ./pasted_lots
 import ./petition { Lot, LotDetails }
 import ./state { State }
+import ./unmailed { is_unmailed }
 
 export query list(clerk: Staff, db: State, id: Text) -> List<Lot> {
   access.petition(db, User.of_staff(clerk), id).lots
@@ -17,7 +18,7 @@ export query list(clerk: Staff, db: State, id: Text) -> List<Lot> {
 // Gives the ids of the lots to mark "Mail not sent".
 export query unmailed(clerk: Staff, db: State, id: Text) -> List<Int> {
   saved = access.petition(db, User.of_staff(clerk), id)
-  saved.lots.filter(lot => db.needs_mail(id, lot)).map(lot => lot.id)
+  saved.lots.filter(lot => is_unmailed(db, id, lot)).map(lot => lot.id)
 }
 
 export mutation add(clerk: Staff, edit db: State, edit tx: Tx, id: Text, details: LotDetails) {

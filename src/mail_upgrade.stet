@@ -24,16 +24,16 @@ fn mark_queued(edit db: State, edit tx: Tx, id: Str) {
   unmailed.mark(edit db, id, asked)
 }
 
-// Returns a petition's unsent mail, including what was given up, and starts its tries afresh. A
+// Returns a petition's queued mail, including what was given up, and starts its tries afresh. A
 // queue only shows its first job, so they all have to be taken out to be seen.
 fn requeue(edit tx: Tx, id: Str) -> List<OwnerMail> {
   OwnerMails {}.retry_now_for(edit tx, id)
-  var unsent = List<OwnerMail>()
+  var waiting = List<OwnerMail>()
   while OwnerMails {}.first_for(tx, id) is some(job) {
     OwnerMails {}.cancel(edit tx, job)
-    unsent.push(job.value)
+    waiting.push(job.value)
   }
 
-  for queued in unsent { OwnerMails {}.add(edit tx, id, queued) }
-  unsent
+  for queued in waiting { OwnerMails {}.add(edit tx, id, queued) }
+  waiting
 }

@@ -181,27 +181,27 @@ pub fn only_while_open(before: State, after: State) -> Bool {
 
 // An owner has to be told when the petition opens, and whenever their lot needs a new answer. One
 // who claims a lot has been told by its notice.
-pub fn asked_lots_are_marked(before: State, after: State, tx: Tx) -> Bool {
+pub fn asked_lots_start_unmailed(before: State, after: State, tx: Tx) -> Bool {
   after.petitions.all_changes(before.petitions, (id, was, now) => {
     later = now else return true
     later.stage is not :open or is_claim(before, after, tx, id) or later.lots.all(lot => {
       lot.details.email is none
         or (was is some(earlier) and earlier.stage is :open and lot.revision <= earlier.revision)
-        or is_marked(after, id, lot.id)
+        or has_unmailed_row(after, id, lot.id)
     })
   })
 }
 
 // Only the queue of mail, which runs for no user, knows what the relay has taken.
-pub fn marks_stay(before: State, after: State, tx: Tx) -> Bool {
-  after.unsent_mail.all_changes(before.unsent_mail, ((id, lot_id), _, now) => {
-    if now is none { tx.user_id.is_empty() } else { is_marked(after, id, lot_id) }
+pub fn unmailed_rows_stay(before: State, after: State, tx: Tx) -> Bool {
+  after.unmailed.all_changes(before.unmailed, ((id, lot_id), _, now) => {
+    if now is none { tx.user_id.is_empty() } else { has_unmailed_row(after, id, lot_id) }
   })
 }
 
-fn is_marked(db: State, id: Str, lot_id: Int) -> Bool {
+fn has_unmailed_row(db: State, id: Str, lot_id: Int) -> Bool {
   saved = db.petitions.get(id) else return false
-  revision = db.unsent_mail.get((id, lot_id)) else return false
+  revision = db.unmailed.get((id, lot_id)) else return false
   saved.lots.any(lot => lot.id == lot_id and lot.revision == revision)
 }
 

@@ -45,7 +45,7 @@ fn broken_rule(
   user_id: Str,
   is_recorded: Bool = true,
   is_listed: Bool = true,
-  is_marked: Bool = true,
+  adds_unmailed_rows: Bool = true,
   make_edit: fn(edit State),
 ) -> Text? {
   role: Role = if user_id == "clerk" { :clerk } else { :owner }
@@ -53,8 +53,8 @@ fn broken_rule(
   if is_recorded { history.record(edit after, tx, "quarry", "Something") }
   if is_listed { list_edit(edit after, [:note]) }
   make_edit(edit after)
-  if is_marked and after.petitions.get("quarry") is some(saved) {
-    for lot in saved.lots { after.unsent_mail.put(("quarry", lot.id), lot.revision) }
+  if adds_unmailed_rows and after.petitions.get("quarry") is some(saved) {
+    for lot in saved.lots { after.unmailed.put(("quarry", lot.id), lot.revision) }
   }
 
   saved_state.run_rules(before, after, edit tx)
@@ -365,10 +365,10 @@ test "no lot is charged without an email address or a notice for it as it stands
   expect clerk_breaks(db, saved => force_certificate(edit saved, 2, 150)) is none
 }
 
-test "no lot is charged while its mail is unsent, unless its owner has answered" {
+test "no lot is charged while it's unmailed, unless its owner has answered" {
   var db = sample_state()
   force_answer(edit db, "ann", 0)
-  db.unsent_mail.put(("quarry", 2), 2)
+  db.unmailed.put(("quarry", 2), 2)
   expect clerk_breaks(db, saved => force_certificate(edit saved, 2, 150))
     == "no lot is charged until it has been sent mail or a notice"
 
@@ -379,7 +379,7 @@ test "no lot is charged while its mail is unsent, unless its owner has answered"
 test "a lot's mail starts out as not sent" {
   edited = each("opened", "added", "corrected", "cost")
   before = if edited == "opened" { draft_state() } else { sample_state() }
-  broken = broken_rule(before, "clerk", is_marked: false, db => {
+  broken = broken_rule(before, "clerk", adds_unmailed_rows: false, db => {
     _ = db.petitions.update("quarry", saved => match edited {
       "opened" => saved.stage = :open
       "added" => saved.add_lot(lot_of("cy", 3, 10))
@@ -394,13 +394,21 @@ test "a lot's mail starts out as not sent" {
 test "no caller can pass a lot's mail off as sent" {
   rule = "no caller can pass a lot's mail off as sent"
   var before = sample_state()
-  before.unsent_mail.put(("quarry", 2), 2)
-  expect broken_rule(before, "", is_marked: false, db => db.unsent_mail.remove(("quarry", 2)))
+  before.unmailed.put(("quarry", 2), 2)
+  expect broken_rule(before, "", adds_unmailed_rows: false, db => db.unmailed.remove(("quarry", 2)))
     is none
-  expect broken_rule(before, "clerk", is_marked: false, db => db.unsent_mail.remove(("quarry", 2)))
-    == rule
-  expect broken_rule(before, "clerk", is_marked: false, db => db.unsent_mail.put(("quarry", 2), 1))
-    == rule
+  expect broken_rule(
+    before,
+    "clerk",
+    adds_unmailed_rows: false,
+    db => db.unmailed.remove(("quarry", 2)),
+  ) == rule
+  expect broken_rule(
+    before,
+    "clerk",
+    adds_unmailed_rows: false,
+    db => db.unmailed.put(("quarry", 2), 1),
+  ) == rule
 }
 
 // Returns a clerk's Tx in which Ann is a member, and her id.

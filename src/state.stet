@@ -11,6 +11,7 @@ import ./petition { email_key, Lot, Petition }
 import ./printed_notice { NoticeIndexes, PrintedNotice }
 import ./roles { Role }
 import ./rules
+import ./unmailed { has_answered }
 
 // A form shows the message that follows each `where`.
 pub type UserName = Text
@@ -67,14 +68,14 @@ pub type State {
     store.Table(),
 
   // By the ids of the petition and the lot, the lot's revision when its owner was last asked for an
-  // answer. A row is removed once the relay has taken that mail.
-  pub unsent_mail: store.Table<(Text, Int), Int> = store.Table(),
+  // answer. A row is removed once the relay has taken that mail. unmailed.stet keeps these.
+  pub unmailed: store.Table<(Text, Int), Int> = store.Table(),
 
   // Whether that also covers the mail that an earlier release left in the queue.
   pub has_marked_older_mail: Bool = false,
 }
 
-pub State is store.Tables
+pub State is store.Tables { unmailed as "unsent_mail" }
 
 pub const database = saved_state.Database<State>.new()
 
@@ -102,7 +103,7 @@ pub State is saved_state.Stored {
       history: _,
       amendments: _,
       printed_notices: _,
-      unsent_mail: _,
+      unmailed: _,
       has_marked_older_mail: _,
     } = after
 
@@ -174,11 +175,11 @@ pub State is saved_state.Stored {
     kept_told = tx.keeps_rule("no lot is charged until it has been sent mail or a notice", is_told)
     proved require kept_told
 
-    is_marked = rules.asked_lots_are_marked(before, after, tx)
+    is_marked = rules.asked_lots_start_unmailed(before, after, tx)
     kept_marked = tx.keeps_rule("a lot's mail starts out as not sent", is_marked)
     proved require kept_marked
 
-    is_still_marked = rules.marks_stay(before, after, tx)
+    is_still_marked = rules.unmailed_rows_stay(before, after, tx)
     kept_marks = tx.keeps_rule("no caller can pass a lot's mail off as sent", is_still_marked)
     proved require kept_marks
 
@@ -248,32 +249,12 @@ pub fn State.is_signed(self, id: Str, saved: Petition, lot: Lot) -> Bool {
   given.choice is :signed and given.is_current(saved, lot)
 }
 
-// Whether its owner has answered for the lot as it stands, and so knows of its charge. That holds
-// even if the answer has been voided since.
-pub fn State.has_answered(self, id: Str, lot: Lot) -> Bool {
-  // The rules and the code both call this, so only its claim would notice a mistake in it.
-  claim result
-    == (@answers.row((id, lot.id)) is some(stored)
-      and stored.read(private_rows.read_as(stored.owner))?.lot == lot.as_answered())
-
-  stored = @answers.get((id, lot.id)) else return false
-  given = stored.read(private_rows.read_as(stored.owner)) else return false
-  given.lot == lot.as_answered()
-}
-
 // Returns false if this user has no answer for the lot.
 pub fn State.void_answer(edit self, id: Str, lot_id: Int, user_id: Str) -> Bool {
   stored = @answers.get((id, lot_id)) else return false
   given = stored.read(private_rows.read_as(user_id)) else return false
   @answers.put((id, lot_id), Private(user_id, Answer { ..given, is_void: true }))
   true
-}
-
-// Whether the mail that asks for this lot's answer is refused or waiting, and is still needed.
-pub fn State.needs_mail(self, id: Str, lot: Lot) -> Bool {
-  lot.details.email is not none
-    and @unsent_mail.get((id, lot.id)) == lot.revision
-    and not @has_answered(id, lot)
 }
 
 // Returns none unless it was printed for the lot and its charge as they are now.
@@ -292,7 +273,7 @@ pub fn State.needs_notice(self, id: Str, saved: Petition, lot: Lot) -> Bool {
 pub fn State.are_all_told(self, id: Str, saved: Petition, found: Stretch) -> Bool {
   found.to <= saved.lots.size and saved.lots[found.from..found.to].all(lot => {
     if lot.details.email is not none {
-      @unsent_mail.get((id, lot.id)) != lot.revision or @has_answered(id, lot)
+      @unmailed.get((id, lot.id)) != lot.revision or has_answered(self, id, lot)
     } else {
       @printed_notices.get((id, lot.id)) is some(notice)
         and notice.is_on_paper
