@@ -5,19 +5,19 @@ import server/request_search
 import server/scenarios { Reply, TestClient, anonymous }
 import server/two_worlds
 import ../share/postal { PostalAddress }
-import ./account { joined, signed_in }
-import ./answers { ballot_of, choose }
-import ./certifying { certifying }
-import ./claiming { enter_code }
-import ./elm_road { postal_road }
-import ./letters { print_codes }
-import ./lots { correct_lot, drafted, lot_of }
+import ./answers
+import ./claiming
+import ./helpers {
+  ballot_of, id_of, certifying, drafted, joined, quarry_terms, set_cost, seen_revision, enter_code,
+  choose, correct_lot, opened, print_codes, closing, draft_rest, signed_in, postal_road,
+  refuse_mail_to, new_clerk, invited, lot_of,
+}
+import ./letters
+import ./lots
 import ./main { play }
-import ./people { id_of, invited }
+import ./people
 import ./petition { LotDetails, Terms }
-import ./petitions { closing, new_clerk, opened, quarry_terms, seen_revision, set_cost }
-import ./remainder { draft_rest }
-import ./unmailed { refuse_mail_to }
+import ./petitions
 
 // This fails if the owner on one road can see or change anything on another, or use what's only for
 // clerks. It finds each export by itself.

@@ -1,13 +1,13 @@
 import email { Email }
 import test_tabs { BrowserTab, css }
 import server/scenarios { becomes_true }
-import ./answers { choose, standings }
-import ./certifying { certifying }
-import ./elm_road { draft_of, elm_lots, elm_road, elm_terms, lot_at, open_draft, remove_lot }
-import ./lots { correct_lot }
+import ./helpers {
+  certifying, choose, correct_lot, elm_lots, elm_terms, standings, open_draft, lot_at, remove_lot,
+  draft_of, edit_terms, elm_road, new_clerk,
+}
+import ./lots
 import ./main { play }
 import ./petition { LotDetails, Terms }
-import ./petitions { edit_terms, new_clerk }
 
 fn changes_on(tab: BrowserTab) -> List<Text> { tab.texts(css(".amendment")) }
 

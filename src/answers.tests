@@ -1,23 +1,12 @@
 import test_tabs { css }
 import server/scenarios { TestClient, anonymous, becomes_true, kill, start, stored_rows, wait }
 import ../share/measures { CostPerFoot }
-import ./account { joined }
-import ./lots { correct_lot, drafted, lot_of }
+import ./helpers {
+  ballot_of, drafted, joined, set_cost, choose, correct_lot, standings, opened, new_clerk, lot_of,
+}
+import ./lots
 import ./main { play }
-import ./petitions { new_clerk, opened, set_cost }
 import ./roads { Standing }
-
-pub fn ballot_of(owner: TestClient, id: Str, position: Int) -> Ballot {
-  copy (owner.send(Server.roads.one(id)).lots[position].ballot else panic("they can't answer"))
-}
-
-pub fn choose(owner: TestClient, id: Str, position: Int, choice: Choice = :signed) {
-  owner.send(Server.answers.give(Seen.of(ballot_of(owner, id, position)), choice))
-}
-
-pub fn standings(viewer: TestClient, id: Str) -> List<Standing> {
-  viewer.send(Server.roads.one(id)).lots.map(lot => lot.standing)
-}
 
 test "the clerk sees every answer, and a neighbor only which lots are signed" with scenarios {
   play(() => {

@@ -2,32 +2,19 @@ import csv
 import tasks
 import test_tabs { css }
 import server/scenarios { TestClient, becomes_true, wait }
-import ./account { joined }
-import ./answers { ballot_of, choose, standings }
-import ./elm_road { draft_of, lot_at, open_draft, postal_road }
-import ./letters { print_codes }
-import ./lots { correct_lot, drafted, lot_of, set_postal_address }
+import ./account
+import ./answers
+import ./helpers {
+  ballot_of, certifying, set_postal_address, drafted, joined, certified_total, set_cost,
+  seen_revision, choose, partly_signed, correct_lot, standings, play_on_older_data, opened,
+  open_draft, lot_at, print_codes, draft_of, edit_terms, closing, id_of_road, postal_road,
+  returning, new_clerk, lot_of,
+}
+import ./lots
 import ./main { play }
-import ./older_data { id_of_road, play_on_older_data, returning }
 import ./petition { LotDetails, Terms }
-import ./petitions { closing, new_clerk, opened, seen_revision, set_cost, edit_terms }
-import ./roads { partly_signed }
-
-// Returns the call that would certify the stretch that the clerk sees now.
-pub fn certifying(clerk: TestClient, id: Str) -> calls.ExportCall<()> {
-  road = clerk.send(Server.roads.one(id))
-  stretch = road.stretch else panic("nothing qualifies")
-  Server.certifying.certify(id, Seen.of(Proposal { revision: road.revision, stretch }))
-}
-
-// Certifies the stretch, and returns its length and what it's charged in all.
-pub fn certified_total(clerk: TestClient, id: Str) -> Text {
-  clerk.send(certifying(clerk, id))
-  road = clerk.send(Server.roads.one(id))
-  found = road.stretch else panic("it was just certified")
-  total = road.lots[found.from..found.to].sum(lot => lot.charge)
-  "{feet(found.frontage)} at {measures.dollars(total)}"
-}
+import ./petitions
+import ./roads
 
 fn is_certified(clerk: TestClient, id: Str) -> Bool {
   clerk.send(Server.roads.one(id)).stage is :certified(_)

@@ -5,20 +5,18 @@ import email { Email }
 import server/scenarios { Checkpoint, TestClient, checkpoint, kill, start, wait }
 import ../share/measures { CostPerFoot, Frontage, Share }
 import ../share/postal { PostalAddress }
-import ./account { joined, signed_in }
 import ./amendments { SinceOpening }
-import ./answers { Ballot, Choice, standings }
+import ./answers { Ballot, Choice }
 import ./certifying { Proposal }
-import ./claiming { enter_code, expect_refused }
-import ./disabling { set_disabled }
-import ./elm_road { open_draft }
-import ./letters { confirming, needing, NoticeBatch, Selection }
-import ./lots { correct_lot, drafted, lot_of }
+import ./helpers {
+  expect_refused, drafted, joined, lot_of, needing, details_of, enter_code, correct_lot, standings,
+  open_draft, set_disabled, edit_terms, closing, draft_rest, signed_in, confirming, new_clerk,
+  quiet,
+}
+import ./letters { NoticeBatch, Selection }
+import ./lots
 import ./main { play }
-import ./mail_queue { quiet }
 import ./petition { LotDetails, Terms }
-import ./petitions { closing, edit_terms, new_clerk }
-import ./remainder { details_of, draft_rest }
 import ./roads { Road, Standing }
 
 type Pick = Int where 0 <= it <= 5

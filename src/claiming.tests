@@ -1,26 +1,16 @@
 import tasks
 import test_tabs { css, open_tab }
 import server/scenarios { TestClient, anonymous, wait }
-import ./account { join_by_form, joined, signed_in }
-import ./answers { choose, standings }
-import ./certifying { certifying }
-import ./elm_road { postal_lots, postal_road, PostalRoad, remove_lot }
-import ./letters { confirming, needing, print_codes }
-import ./lots { correct_lot, set_postal_address }
-import ./main { play }
-import ./mail_queue { mail_to, quiet }
-import ./petition { LotDetails }
-import ./petitions { closing, set_cost }
-import ./roads { Standing }
-
-pub fn enter_code(owner: TestClient, code: Str) { _ = owner.send(Server.claiming.claim_lot(code)) }
-
-pub fn expect_refused(owner: TestClient, code: Str) {
-  expect enter_code(owner, code) fails e
-    and e.kind is :invalid
-    and e.message
-      == "That code doesn't work. Check it against your latest notice, or contact the county tax clerk's office."
+import ./helpers {
+  certifying, set_postal_address, expect_refused, PostalRoad, joined, needing, set_cost, enter_code,
+  choose, correct_lot, standings, remove_lot, print_codes, postal_lots, closing, join_by_form,
+  signed_in, postal_road, confirming, quiet, mail_to,
 }
+import ./letters
+import ./lots
+import ./main { play }
+import ./petition { LotDetails }
+import ./roads { Standing }
 
 fn stretch_feet(elm: PostalRoad) -> Int {
   (elm.clerk.send(Server.roads.one(elm.id)).stretch else panic("none qualifies")).frontage.units

@@ -3,21 +3,15 @@ import tasks
 import test_tabs { css }
 import server/scenarios { Checkpoint, TestClient, kill, start }
 import ../share/stretch { Stretch }
-import ./account { joined, signed_in }
-import ./answers { ballot_of, choose, standings }
-import ./certifying { certifying }
-import ./elm_road { draft_of, elm_road, lot_at, open_draft }
+import ./answers
+import ./helpers {
+  ballot_of, id_of, certifying, joined, choose, standings, play_on_older_data, open_draft, lot_at,
+  set_disabled, draft_of, closing, id_of_road, signed_in, returning, elm_road, quiet, mail_to,
+}
 import ./history
 import ./main { play }
-import ./mail_queue { mail_to, quiet }
-import ./older_data { id_of_road, play_on_older_data, returning }
-import ./people { id_of }
-import ./petitions { closing }
+import ./people
 import ./roads
-
-pub fn set_disabled(admin: TestClient, name: Str, is_disabled: Bool) {
-  admin.send(Server.people.set_disabled(id_of(admin, name), is_disabled))
-}
 
 test "a disabled owner's signature lapses for good, and they can sign again once they're enabled"
     with scenarios, test_tabs {

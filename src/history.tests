@@ -1,12 +1,11 @@
 import calls { Seen }
 import test_tabs { css }
 import server/scenarios
-import ./account { joined }
-import ./answers { choose }
-import ./certifying { certifying }
-import ./lots { correct_lot, lot_of }
+import ./helpers {
+  certifying, joined, quarry_terms, set_cost, choose, correct_lot, opened, new_clerk, lot_of,
+}
+import ./lots
 import ./main { play }
-import ./petitions { new_clerk, opened, quarry_terms, set_cost }
 
 test "the history has everything since the petition was opened, newest first"
     with scenarios, test_tabs {

@@ -1,40 +1,17 @@
 import tasks
 import test_tabs { css }
 import server/scenarios { TestClient, becomes_true, start, stored_rows, wait }
-import ./account { joined, signed_in }
-import ./answers { choose }
-import ./certifying { certified_total, certifying }
-import ./claiming { enter_code, expect_refused }
-import ./elm_road {
-  elm_road, draft_of, elm_terms, lot_at, open_draft, postal_lots, postal_road, PostalRoad,
-  remove_lot,
+import ./helpers {
+  elm_terms, id_of, certifying, set_postal_address, expect_refused, PostalRoad, joined, needing,
+  certified_total, set_cost, enter_code, choose, correct_lot, play_on_older_data, open_draft,
+  lot_at, remove_lot, print_codes, postal_lots, draft_of, edit_terms, closing, id_of_road,
+  signed_in, postal_road, returning, elm_road, confirming, new_clerk, quiet,
 }
-import ./lots { correct_lot, set_postal_address }
+import ./lots
 import ./main { play, play_without_mail }
-import ./mail_queue { quiet }
-import ./older_data { id_of_road, play_on_older_data, returning }
-import ./people { id_of }
+import ./people
 import ./petition { LotDetails }
-import ./petitions { closing, edit_terms, new_clerk, set_cost }
 import ./roads
-
-// Prints notices and confirms them, and returns their codes in the lots' order.
-pub fn print_codes(clerk: TestClient, id: Str, which: Selection = :needed) -> List<Text> {
-  batch = clerk.send(Server.letters.print_notices(id, which))
-  expect clerk.send(confirming(id, batch)).is_empty()
-  batch.letters.map(letter => copy letter.code)
-}
-
-pub fn confirming(id: Str, batch: NoticeBatch) -> calls.ExportCall<List<Outdated>> {
-  shown = batch.letters.map(letter => ShownNotice { lot_id: letter.lot_id, code: letter.code })
-  Server.letters.confirm_notices(id, shown)
-}
-
-// Returns the ids of the lots that need a notice.
-pub fn needing(clerk: TestClient, id: Str) -> List<Int> {
-  listed = clerk.send(Server.letters.statuses(id))
-  listed.filter(status => status.printed_at is none).map(status => status.lot_id)
-}
 
 fn printed_lots(elm: PostalRoad, which: Selection) -> List<Text> {
   batch = elm.clerk.send(Server.letters.print_notices(elm.id, which))

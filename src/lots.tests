@@ -1,39 +1,17 @@
 import email { Email }
 import test_tabs { BrowserTab, css }
 import server/scenarios { TestClient, wait }
-import ../share/measures { Frontage }
 import ../share/postal { PostalAddress }
-import ./account { joined }
-import ./answers { ballot_of, choose, standings }
-import ./elm_road { elm_lots, elm_road, lot_at }
+import ./answers
+import ./helpers {
+  ballot_of, set_postal_address, drafted, joined, choose, correct_lot, standings, opened, lot_at,
+  elm_lots, elm_road, new_clerk, quiet, lot_of,
+}
 import ./main { play }
-import ./mail_queue { quiet }
 import ./petition { Terms }
-import ./petitions { new_clerk, opened, quarry_terms }
 import ./roads
 
-// Returns the lot at that number on Quarry Road, whose owner is `joined(name)`.
-pub fn lot_of(name: Str, number: Int, frontage: Frontage) -> LotDetails {
-  email = Email.read("{name}@example.com")
-  LotDetails { address: "{number} Quarry Rd", owner: name, email, frontage }
-}
-
-// Returns the id of a petition that isn't open yet. Its lots' ids and numbers count from 1.
-pub fn drafted(clerk: TestClient, owners: [(Str, Frontage)], road: Str = "Quarry Road") -> Text {
-  id = clerk.send(Server.petitions.create(Terms { ..quarry_terms, road }))
-  for i, (name, frontage) in owners {
-    clerk.send(Server.lots.add(id, lot_of(name, i + 1, frontage)))
-  }
-
-  id
-}
-
-pub fn correct_lot(clerk: TestClient, id: Str, position: Int, details: LotDetails) {
-  lot = copy clerk.send(Server.lots.list(id))[position]
-  _ = clerk.send(Server.lots.correct(id, lot.id, Edit.of(lot.details, details)))
-}
-
-pub fn listed_owners(clerk: TestClient, id: Str) -> List<Text> {
+fn listed_owners(clerk: TestClient, id: Str) -> List<Text> {
   clerk.send(Server.lots.list(id)).map(lot => lot.details.owner)
 }
 
@@ -65,11 +43,6 @@ test "a clerk adds, corrects and removes lots" with scenarios, test_tabs {
     expect tab.texts(css(".lot-row strong")) == ["2 Quarry Rd"]
     expect tab.texts(css(".lot-row .lot-number")) == ["1"]
   })
-}
-
-pub fn set_postal_address(clerk: TestClient, id: Str, position: Int, address: Str) {
-  was = copy clerk.send(Server.lots.list(id))[position].details
-  correct_lot(clerk, id, position, LotDetails { ..was, postal_address: PostalAddress.of(address) })
 }
 
 test "a clerk gives a lot a postal address, and clears it" with scenarios, test_tabs {

@@ -2,32 +2,20 @@ import email { Email }
 import server/scenarios {
   Checkpoint, PeerResponse, checkpoint, kill, last_as_reply, set_peer, start, wait,
 }
-import ./account { joined }
-import ./answers { choose }
-import ./certifying { certified_total, certifying }
-import ./elm_road { draft_of, elm_lots, elm_road, lot_at, open_draft, remove_lot }
-import ./lots { correct_lot, drafted, lot_of }
+import ./helpers {
+  certifying, drafted, elm_lots, joined, certified_total, set_cost, seen_revision, choose,
+  partly_signed, correct_lot, opened, open_draft, lot_at, remove_lot, draft_of, closing, elm_road,
+  new_clerk, quiet, lot_of, mail_to,
+}
+import ./lots
 import ./main { play }
 import ./petition { LotDetails }
-import ./petitions { closing, new_clerk, opened, seen_revision, set_cost }
-import ./roads { partly_signed }
-
-// Returns a checkpoint from after all the earlier mail has gone.
-pub fn quiet() -> Checkpoint {
-  wait(30s)
-  checkpoint()
-}
+import ./petitions
 
 // Returns how many mails Ann and Bo have had.
 fn counts(since: Checkpoint) -> List<Int> {
   wait(30s)
   ["ann", "bo"].map(name => since.outgoing_calls("MAIL {name}@example.com").size)
-}
-
-// Returns the text of each mail that they've had.
-pub fn mail_to(since: Checkpoint, name: Str) -> List<Text> {
-  wait(30s)
-  since.outgoing_calls("MAIL {name}@example.com").map(call => copy call.body)
 }
 
 fn last_mail(since: Checkpoint, name: Str) -> Text {

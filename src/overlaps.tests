@@ -1,15 +1,14 @@
 import tasks
 import server/scenarios { TestClient }
-import ./account { joined }
-import ./answers { choose }
-import ./certifying { certified_total, certifying }
-import ./elm_road { draft_of, elm_lots, elm_road, elm_terms, lot_at, open_draft, remove_lot }
-import ./lots { correct_lot }
+import ./helpers {
+  certifying, elm_terms, joined, certified_total, seen_revision, choose, correct_lot,
+  play_on_older_data, open_draft, lot_at, remove_lot, draft_of, elm_lots, closing, draft_rest,
+  id_of_road, returning, elm_road, new_clerk,
+}
+import ./lots
 import ./main { play }
-import ./older_data { id_of_road, play_on_older_data, returning }
 import ./petition { Certificate }
-import ./petitions { closing, new_clerk, seen_revision }
-import ./remainder { draft_rest }
+import ./petitions
 import ./roads
 
 test "a lot in an open petition or a certified stretch can't be in another" with scenarios {

@@ -1,50 +1,12 @@
 import test_tabs { css, open_tab }
 import server/scenarios { TestClient, becomes_true }
-import ../share/measures { CostPerFoot, Frontage }
-import ./account { join_by_form, joined }
-import ./answers { standings }
-import ./elm_road { draft_of, elm_road, elm_terms, open_draft }
-import ./lots { drafted, lot_of }
+import ./helpers {
+  drafted, elm_terms, joined, seen_revision, quarry_terms, standings, opened, open_draft, draft_of,
+  edit_terms, closing, join_by_form, elm_road, new_clerk, quiet, lot_of, mail_to,
+}
+import ./lots
 import ./main { play }
-import ./mail_queue { mail_to, quiet }
-import ./people { invited }
 import ./roads
-
-pub const quarry_terms = Terms {
-  road: "Quarry Road",
-  description: "",
-  cost_per_foot: 42.50,
-  required_share: 60,
-}
-
-pub fn new_clerk(name: Str = "clerk") -> TestClient { invited(name, :clerk).0 }
-
-// Returns the id of a petition that's open for signatures.
-pub fn opened(clerk: TestClient, owners: [(Str, Frontage)], road: Str = "Quarry Road") -> Text {
-  id = drafted(clerk, owners, road)
-  clerk.send(Server.petitions.open(id, seen_revision(clerk, id)))
-  id
-}
-
-pub fn seen_revision(clerk: TestClient, id: Str) -> Seen<Int> {
-  Seen.of(clerk.send(Server.roads.one(id)).revision)
-}
-
-// Returns the call that would close the petition as the clerk sees it now.
-pub fn closing(clerk: TestClient, id: Str) -> calls.ExportCall<()> {
-  road = clerk.send(Server.roads.one(id))
-  seen = Seen.of(Progress { revision: road.revision, stretch: road.stretch })
-  Server.petitions.close(id, seen, "No funds")
-}
-
-pub fn edit_terms(clerk: TestClient, id: Str, terms: Terms) {
-  was = clerk.send(Server.roads.one(id)).terms
-  _ = clerk.send(Server.petitions.set_terms(id, Edit.of(was, terms)))
-}
-
-pub fn set_cost(clerk: TestClient, id: Str, cost_per_foot: CostPerFoot) {
-  edit_terms(clerk, id, Terms { ..clerk.send(Server.roads.one(id)).terms, cost_per_foot })
-}
 
 test "a clerk starts a petition, and is told what's wrong with its terms"
     with scenarios, test_tabs {

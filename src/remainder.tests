@@ -3,18 +3,16 @@ import test_tabs { css }
 import server/scenarios { TestClient, anonymous, wait }
 import ../share/postal { PostalAddress }
 import ../share/stretch { Stretch }
-import ./account { joined }
-import ./answers { choose, standings }
-import ./certifying { certifying }
-import ./claiming { enter_code, expect_refused }
-import ./elm_road { draft_of, elm_terms, lot_at, open_draft, remove_lot }
+import ./helpers {
+  certifying, elm_terms, expect_refused, joined, needing, details_of, seen_revision, enter_code,
+  choose, standings, open_draft, lot_at, remove_lot, print_codes, draft_of, edit_terms, closing,
+  draft_rest, new_clerk, quiet, mail_to,
+}
 import ./history
-import ./letters { needing, print_codes }
 import ./lots
 import ./main { play }
-import ./mail_queue { mail_to, quiet }
 import ./petition { Certificate, Closure, Stage, Terms }
-import ./petitions { closing, edit_terms, new_clerk, seen_revision }
+import ./petitions
 import ./roads
 
 const asphalt = Terms { ..elm_terms, description: "Asphalt" }
@@ -67,17 +65,9 @@ fn certified_elm() -> Elm {
   elm
 }
 
-pub fn draft_rest(clerk: TestClient, id: Str) -> List<Text> {
-  clerk.send(Server.petitions.draft_rest(id))
-}
-
 fn only_draft(clerk: TestClient, id: Str) -> Text {
   [draft] = draft_rest(clerk, id) else panic("it should make one draft")
   draft
-}
-
-pub fn details_of(clerk: TestClient, id: Str) -> List<LotDetails> {
-  clerk.send(Server.lots.list(id)).map(lot => copy lot.details)
 }
 
 fn count_petitions(viewer: TestClient) -> Int { viewer.send(Server.roads.list()).size }

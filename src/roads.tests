@@ -1,10 +1,7 @@
 import test_tabs { css }
 import server/scenarios { TestClient, becomes_true }
-import ./account { joined }
-import ./answers { choose }
-import ./lots { correct_lot, lot_of }
+import ./helpers { joined, choose, partly_signed, correct_lot, opened, new_clerk, lot_of }
 import ./main { play }
-import ./petitions { new_clerk, opened }
 
 test "an owner sees only their own roads, whatever the case of their address" with scenarios {
   play(() => {
@@ -46,14 +43,6 @@ test "someone who has sold their lot no longer sees the petition" with scenarios
 }
 
 // ## The stretch
-
-// Opens a road of 1,000 ft, on which Bo's and Di's signatures carry lots 2 to 4.
-pub fn partly_signed(clerk: TestClient, bo: TestClient, di: TestClient) -> Text {
-  id = opened(clerk, [("ann", 200), ("bo", 100), ("cy", 80), ("di", 120), ("ed", 500)])
-  choose(bo, id, 1)
-  choose(di, id, 3)
-  id
-}
 
 test "the stretch is drawn to scale, with its figures, though the whole road falls short"
     with scenarios, test_tabs {

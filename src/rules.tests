@@ -7,10 +7,9 @@ import ../share/stretch { Stretch }
 import ./amendment { Amendment, Change }
 import ./answer { Choice }
 import ./codes
+import ./helpers { quarry_terms, lot_of }
 import ./history
-import ./lots { lot_of }
 import ./petition { Certificate, Closure, LotDetails, Petition, Terms }
-import ./petitions { quarry_terms }
 import ./state { Account, database, Event }
 
 fn sample_state() -> State {

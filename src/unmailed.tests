@@ -5,24 +5,16 @@ import server/scenarios {
   start, wait,
 }
 import ../share/measures { Frontage }
-import ./account { joined, signed_in }
-import ./answers { choose }
-import ./certifying { certified_total, certifying }
-import ./claiming { enter_code }
-import ./elm_road { draft_of, lot_at, open_draft }
-import ./letters { needing, print_codes }
-import ./lots { correct_lot, set_postal_address }
-import ./main { play }
-import ./mail_queue { mail_to }
-import ./older_data { id_of_road, play_on_older_data, returning }
-import ./petition { LotDetails }
-import ./petitions { closing, edit_terms, new_clerk, opened, set_cost }
-import ./roads
-
-// The relay answers "no such user" to their mail from now on.
-pub fn refuse_mail_to(name: Str) {
-  set_peer_behavior("smtp", Behavior { response: :status(550), path: "{name}@example.com" })
+import ./helpers {
+  certifying, set_postal_address, joined, needing, certified_total, set_cost, enter_code, choose,
+  correct_lot, play_on_older_data, opened, open_draft, lot_at, print_codes, draft_of, edit_terms,
+  closing, id_of_road, signed_in, refuse_mail_to, returning, new_clerk, mail_to,
 }
+import ./letters
+import ./lots
+import ./main { play }
+import ./petition { LotDetails }
+import ./roads
 
 data AshRoad { id: Text, clerk: TestClient, ann: TestClient, bo: TestClient }
 
