@@ -8,9 +8,10 @@ import ../share/postal { PostalAddress }
 import ./answers
 import ./claiming
 import ./helpers {
-  ballot_of, id_of, certifying, drafted, joined, quarry_terms, set_cost, seen_revision, enter_code,
-  choose, correct_lot, opened, print_codes, closing, draft_rest, signed_in, postal_road,
-  refuse_mail_to, new_clerk, invited, lot_of,
+  ballot_of, certifying, choose, closing, correct_lot, draft_of, draft_rest, elm_terms, enter_code,
+  id_of, invited, joined, lot_at, new_clerk, open_draft, open_road, postal_road, print_codes,
+  quarry_lots, quarry_terms, refuse_mail_to, remove_lot, seen_revision, set_cost, signed_in,
+  terms_for,
 }
 import ./letters
 import ./lots
@@ -41,7 +42,7 @@ test "a neighbor can't tell a decline from silence" with scenarios {
   set_time_limit(5m)
   two_worlds.run(play, worlds => {
     (clerk, ann, bo) = (new_clerk(), joined("ann"), joined("bo"))
-    id = opened(clerk, [("ann", 100), ("bo", 100)])
+    id = open_road(clerk, quarry_lots([("ann", 100), ("bo", 100)]))
     declining = Server.answers.give(Seen.of(ballot_of(ann, id, 0)), :declined)
     anns_ballot = Seen.of(ballot_of(ann, id, 0))
     _ = worlds.secretly(owner: ann, outsiders: [bo, anonymous()], () => ann.post_call(declining))
@@ -55,8 +56,8 @@ test "a neighbor can't tell what an owner's email address is" with scenarios {
   set_time_limit(5m)
   two_worlds.run(play, worlds => {
     (clerk, bo) = (new_clerk(), joined("bo"))
-    id = opened(clerk, [("bo", 100)])
-    anns = lot_of("ann", 2, 100)
+    id = open_road(clerk, quarry_lots([("bo", 100)]))
+    anns = lot_at("2 Quarry Rd", "ann", 100)
     other = LotDetails { ..anns, email: Email.read("amy@example.com") }
     _ = worlds.secretly_either(
       owner: clerk,
@@ -74,7 +75,7 @@ test "a neighbor can't tell whose mail was refused" with scenarios {
   set_time_limit(5m)
   two_worlds.run(play, worlds => {
     (clerk, bo) = (new_clerk(), joined("bo"))
-    id = opened(clerk, [("bo", 100)])
+    id = open_road(clerk, quarry_lots([("bo", 100)]))
     _ = worlds.secretly_either(
       owner: clerk,
       outsiders: [bo, anonymous()],
@@ -98,8 +99,8 @@ test "a neighbor can't tell what a lot's email address was changed to" with scen
   set_time_limit(5m)
   two_worlds.run(play, worlds => {
     (clerk, bo) = (new_clerk(), joined("bo"))
-    id = opened(clerk, [("bo", 100), ("ann", 100)])
-    was = lot_of("ann", 2, 100)
+    id = open_road(clerk, quarry_lots([("bo", 100), ("ann", 100)]))
+    was = lot_at("2 Quarry Rd", "ann", 100)
     other = LotDetails { ..was, email: Email.read("amy@example.com") }
     cleared = LotDetails { ..was, email: none }
     _ = worlds.secretly_either(
@@ -118,8 +119,8 @@ test "not even a lot's owner can tell what its postal address is" with scenarios
   set_time_limit(5m)
   two_worlds.run(play, worlds => {
     (clerk, bo) = (new_clerk(), joined("bo"))
-    id = opened(clerk, [("bo", 100)])
-    was = lot_of("bo", 1, 100)
+    id = open_road(clerk, quarry_lots([("bo", 100)]))
+    was = lot_at("1 Quarry Rd", "bo", 100)
     moves = ["5 Lake Dr, Ash", "PO Box 7, Ash"].map(address => {
       now = LotDetails { ..was, postal_address: PostalAddress.of(address) }
       Server.lots.correct(id, 1, Edit.of(was, now))
@@ -175,11 +176,11 @@ test "an owner can't tell that their lot has been copied into a draft" with scen
   set_time_limit(5m)
   two_worlds.run(play, worlds => {
     (clerk, bo) = (new_clerk(), joined("bo"))
-    ended = opened(clerk, [("bo", 100)], road: "Elm Road")
+    ended = open_road(clerk, quarry_lots([("bo", 100)]), elm_terms)
     clerk.send(closing(clerk, ended))
     drafting = Server.petitions.draft_rest(ended)
     _ = worlds.secretly(owner: clerk, outsiders: [bo, anonymous()], () => clerk.post_call(drafting))
-    id = opened(clerk, [("bo", 100)])
+    id = open_road(clerk, quarry_lots([("bo", 100)]))
     choose(bo, id, 0)
     try_clerks_calls([bo, anonymous()], clerk, id)
   })
@@ -196,7 +197,7 @@ test "only a clerk can tell what a member's email address is" with scenarios {
       () => admin.post_call(Server.people.invite("Ann", "amy@example.com", :clerk)),
     )
 
-    id = opened(admin, [("bo", 100)])
+    id = open_road(admin, quarry_lots([("bo", 100)]))
     choose(bo, id, 0)
     try_clerks_calls([bo, anonymous()], admin, id)
   })
@@ -213,8 +214,8 @@ fn former_clerk(name: Str) -> TestClient {
 // claims a lot.
 fn try_clerks_calls(outsiders: [TestClient], clerk: TestClient, id: Str) {
   (certify, close) = (certifying(clerk, id), closing(clerk, id))
-  correction = Edit.of(lot_of("ann", 2, 100), lot_of("bo", 2, 100))
-  clerk.send(Server.lots.add(id, LotDetails { ..lot_of("bo", 8, 10), email: none }))
+  correction = Edit.of(lot_at("2 Quarry Rd", "ann", 100), lot_at("2 Quarry Rd", "bo", 100))
+  clerk.send(Server.lots.add(id, LotDetails { ..lot_at("8 Quarry Rd", "bo", 10), email: none }))
   added = copy clerk.send(Server.lots.list(id)).reversed()[0]
   enter_code(outsiders[0], print_codes(clerk, id, :one(added.id))[0])
   for outsider in outsiders {
@@ -245,10 +246,10 @@ fn set_up_users(name: Str) -> Customer {
   _ = draft_for(clerk, name, "Road")
   for is_to_certify in [false, true] {
     id = draft_for(clerk, name, if is_to_certify { "Lane" } else { "Street" })
-    clerk.send(Server.petitions.open(id, seen_revision(clerk, id)))
-    clerk.send(Server.lots.add(id, lot_of(name, 3, 10)))
-    clerk.send(Server.lots.add(id, LotDetails { ..lot_of(name, 4, 10), email: none }))
-    clerk.send(Server.lots.add(id, LotDetails { ..lot_of(name, 5, 10), email: none }))
+    open_draft(clerk, id)
+    clerk.send(Server.lots.add(id, lot_at("3 Quarry Rd", name, 10)))
+    clerk.send(Server.lots.add(id, LotDetails { ..lot_at("4 Quarry Rd", name, 10), email: none }))
+    clerk.send(Server.lots.add(id, LotDetails { ..lot_at("5 Quarry Rd", name, 10), email: none }))
     enter_code(user, print_codes(clerk, id)[0])
     choose(user, id, 0)
     if is_to_certify {
@@ -279,24 +280,24 @@ fn set_up_search(name: Str) -> Customer {
   admin.send(Server.people.set_disabled(left_id, false))
   admin.send(Server.people.withdraw(left_id))
 
-  unwanted = drafted(admin, [])
+  unwanted = draft_of(admin, [])
   admin.send(Server.petitions.delete_draft(unwanted, seen_revision(admin, unwanted)))
 
-  closed = opened(admin, [(name, 100)], road: "{name} Street")
-  correct_lot(admin, closed, 0, lot_of(name, 1, 60))
-  admin.send(Server.lots.remove(closed, Seen.of(admin.send(Server.lots.list(closed))[0])))
+  closed = open_road(admin, quarry_lots([(name, 100)]), terms_for("{name} Street"))
+  correct_lot(admin, closed, 0, lot_at("1 Quarry Rd", name, 60))
+  remove_lot(admin, closed, 0)
   set_cost(admin, closed, 50)
   admin.send(closing(admin, closed))
 
-  certified = opened(admin, [(name, 100), (name, 100)], road: "{name} Lane")
+  certified = open_road(admin, quarry_lots([(name, 100), (name, 100)]), terms_for("{name} Lane"))
   choose(owner, certified, 0)
   admin.send(certifying(admin, certified))
   _ = draft_rest(admin, certified)
 
   id = draft_for(admin, name, "Road")
-  admin.send(Server.petitions.open(id, seen_revision(admin, id)))
-  admin.send(Server.lots.add(id, LotDetails { ..lot_of(name, 4, 10), email: none }))
-  admin.send(Server.lots.add(id, LotDetails { ..lot_of(name, 5, 10), email: none }))
+  open_draft(admin, id)
+  admin.send(Server.lots.add(id, LotDetails { ..lot_at("4 Quarry Rd", name, 10), email: none }))
+  admin.send(Server.lots.add(id, LotDetails { ..lot_at("5 Quarry Rd", name, 10), email: none }))
   enter_code(owner, print_codes(admin, id, :all)[0])
   choose(owner, id, 0)
   Customer { people: [admin, owner] }
@@ -305,10 +306,10 @@ fn set_up_search(name: Str) -> Customer {
 // The test recognizes a leak by the user's name, so that's in the road's name too.
 fn draft_for(clerk: TestClient, name: Str, kind: Str) -> Text {
   id = clerk.send(Server.petitions.create(Terms { ..quarry_terms, road: "{name} {kind}" }))
-  clerk.send(Server.lots.add(id, lot_of(name, 1, 100)))
+  clerk.send(Server.lots.add(id, lot_at("1 Quarry Rd", name, 100)))
   _ = clerk.send(Server.lots.paste(id, "2 Quarry Rd,{name},{name}@example.com,50"))
-  correct_lot(clerk, id, 1, lot_of(name, 2, 60))
-  clerk.send(Server.lots.add(id, lot_of(name, 3, 10)))
-  clerk.send(Server.lots.remove(id, Seen.of(clerk.send(Server.lots.list(id))[2])))
+  correct_lot(clerk, id, 1, lot_at("2 Quarry Rd", name, 60))
+  clerk.send(Server.lots.add(id, lot_at("3 Quarry Rd", name, 10)))
+  remove_lot(clerk, id, 2)
   id
 }

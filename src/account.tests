@@ -2,7 +2,7 @@ import test_tabs { BrowserTab, open_tab }
 import server/scenarios {
   Checkpoint, Reply, TestClient, anonymous, as_user, becomes_true, checkpoint, last_as_reply,
 }
-import ./helpers { post_join, joined, mailed_code, sign_in_by_form, signed_in }
+import ./helpers { joined, mailed_code, post_join, sign_in_by_form, signed_in }
 import ./main { play }
 
 test "signing in takes the right password, which its owner can change" with scenarios, test_tabs {

@@ -2,8 +2,8 @@ import email { Email }
 import test_tabs { BrowserTab, css }
 import server/scenarios { becomes_true }
 import ./helpers {
-  certifying, choose, correct_lot, elm_lots, elm_terms, standings, open_draft, lot_at, remove_lot,
-  draft_of, edit_terms, elm_road, new_clerk,
+  certifying, choose, correct_lot, draft_of, edit_terms, elm_lots, elm_road, elm_terms, lot_at,
+  new_clerk, open_draft, remove_lot, standings, terms_for,
 }
 import ./lots
 import ./main { play }
@@ -83,7 +83,11 @@ test "a draft's edits aren't listed, and nor are answers or edits that change no
     with scenarios, test_tabs {
   play(() => {
     clerk = new_clerk()
-    id = draft_of(clerk, "Oak Road", [lot_at("1 Oak", "bo", 100), lot_at("2 Oak", "clerk", 100)])
+    id = draft_of(
+      clerk,
+      [lot_at("1 Oak", "bo", 100), lot_at("2 Oak", "clerk", 100)],
+      terms_for("Oak Road"),
+    )
     remove_lot(clerk, id, 0)
     expect not clerk.open_tab("/petitions/{id}").is_visible("Changes since opening")
 

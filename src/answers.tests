@@ -2,7 +2,8 @@ import test_tabs { css }
 import server/scenarios { TestClient, anonymous, becomes_true, kill, start, stored_rows, wait }
 import ../share/measures { CostPerFoot }
 import ./helpers {
-  ballot_of, drafted, joined, set_cost, choose, correct_lot, standings, opened, new_clerk, lot_of,
+  ballot_of, choose, correct_lot, draft_of, joined, lot_at, new_clerk, open_road, quarry_lots,
+  set_cost, standings,
 }
 import ./lots
 import ./main { play }
@@ -11,7 +12,9 @@ import ./roads { Standing }
 test "the clerk sees every answer, and a neighbor only which lots are signed" with scenarios {
   play(() => {
     (clerk, ann, bo) = (new_clerk(), joined("ann"), joined("bo"))
-    id = opened(clerk, [("ann", 10), ("ann", 10), ("ann", 10), ("ann", 10), ("bo", 10)])
+    id = open_road(clerk, quarry_lots([
+      ("ann", 10), ("ann", 10), ("ann", 10), ("ann", 10), ("bo", 10),
+    ]))
     choose(ann, id, 0)
     choose(ann, id, 1, :declined)
     choose(ann, id, 2)
@@ -25,7 +28,7 @@ test "the clerk sees every answer, and a neighbor only which lots are signed" wi
 test "nobody else can answer for a lot, even with its owner's ballot" with scenarios {
   play(() => {
     (clerk, ann, bo) = (new_clerk(), joined("ann"), joined("bo"))
-    id = opened(clerk, [("ann", 100), ("bo", 100)])
+    id = open_road(clerk, quarry_lots([("ann", 100), ("bo", 100)]))
     forged = Server.answers.give(Seen.of(ballot_of(ann, id, 0)), each(Choice.all))
     expect bo.send(forged) fails e and e.message == "Only a lot's owner can answer for it."
     expect clerk.send(forged) fails e and e.message == "Only a lot's owner can answer for it."
@@ -38,7 +41,7 @@ test "nobody else can answer for a lot, even with its owner's ballot" with scena
 test "a clerk who owns a lot can't sign before the petition is open" with scenarios {
   play(() => {
     clerk = new_clerk()
-    id = drafted(clerk, [("clerk", 100)])
+    id = draft_of(clerk, quarry_lots([("clerk", 100)]))
     expect clerk.send(Server.roads.one(id)).lots[0].ballot is none
     made_up = Ballot {
       petition_id: id,
@@ -57,7 +60,7 @@ test "a clerk who owns a lot can't sign before the petition is open" with scenar
 test "nobody signs for a charge that they haven't seen" with scenarios {
   play(() => {
     (clerk, ann) = (new_clerk(), joined("ann"))
-    id = opened(clerk, [("ann", 100)])
+    id = open_road(clerk, quarry_lots([("ann", 100)]))
     seen = Seen.of(ballot_of(ann, id, 0))
     set_cost(clerk, id, 80)
     expect ann.send(Server.answers.give(seen, :signed)) fails e
@@ -69,7 +72,7 @@ test "nobody signs for a charge that they haven't seen" with scenarios {
 test "a signature lapses when the cost changes, and doesn't come back with it" with scenarios {
   play(() => {
     (clerk, ann) = (new_clerk(), joined("ann"))
-    id = opened(clerk, [("ann", 100)])
+    id = open_road(clerk, quarry_lots([("ann", 100)]))
     choose(ann, id, 0)
     set_cost(clerk, id, each(42.49, 42.51))
     expect standings(ann, id) == [:lapsed]
@@ -83,11 +86,11 @@ test "a signature lapses when the cost changes, and doesn't come back with it" w
 test "a correction lapses only its own lot's signature, and a buyer starts afresh" with scenarios {
   play(() => {
     (clerk, ann, bo) = (new_clerk(), joined("ann"), joined("bo"))
-    id = opened(clerk, [("ann", 100), ("ann", 100), ("ann", 100)])
+    id = open_road(clerk, quarry_lots([("ann", 100), ("ann", 100), ("ann", 100)]))
     for position in 0..3 { choose(ann, id, position) }
-    correct_lot(clerk, id, 0, lot_of("ann", 1, 120))
-    correct_lot(clerk, id, 1, lot_of("bo", 2, 100))
-    correct_lot(clerk, id, 2, lot_of("ann", 3, 100))  // This changes nothing.
+    correct_lot(clerk, id, 0, lot_at("1 Quarry Rd", "ann", 120))
+    correct_lot(clerk, id, 1, lot_at("2 Quarry Rd", "bo", 100))
+    correct_lot(clerk, id, 2, lot_at("3 Quarry Rd", "ann", 100))  // This changes nothing.
     expect standings(clerk, id) == [:lapsed, :silent, :signed]
     expect ballot_of(bo, id, 1).last_choice is none
 
@@ -99,7 +102,7 @@ test "a correction lapses only its own lot's signature, and a buyer starts afres
 test "a signature that arrives late doesn't undo a withdrawal" with scenarios {
   play(() => {
     ann = joined("ann")
-    id = opened(new_clerk(), [("ann", 100)])
+    id = open_road(new_clerk(), quarry_lots([("ann", 100)]))
     late = Server.answers.give(Seen.of(ballot_of(ann, id, 0)), :signed)
     expect choose(ann, id, 0, :withdrawn) fails e
       and e.message == "This lot has no signature to withdraw."
@@ -113,7 +116,7 @@ test "a signature that arrives late doesn't undo a withdrawal" with scenarios {
 test "a signature outlasts a crash, and sending it again is harmless" with scenarios {
   play(() => {
     ann = joined("ann")
-    id = opened(new_clerk(), [("ann", 100)])
+    id = open_road(new_clerk(), quarry_lots([("ann", 100)]))
     signing = Server.answers.give(Seen.of(ballot_of(ann, id, 0)), :signed)
     same_call = ann.with_header("idempotency-key", "k1")
     same_call.send(signing)
@@ -127,7 +130,7 @@ test "a signature outlasts a crash, and sending it again is harmless" with scena
 test "an owner can't decline without end" with scenarios {
   play(() => {
     (clerk, ann) = (new_clerk(), joined("ann"))
-    id = opened(clerk, [("ann", 100)])
+    id = open_road(clerk, quarry_lots([("ann", 100)]))
     for _ in 0..100 {
       _ = ann.post_call(Server.answers.give(Seen.of(ballot_of(ann, id, 0)), :declined))
     }
@@ -140,7 +143,7 @@ test "an owner has 50 answers for each lot, and 50 more when they're asked again
   set_time_limit(2m)
   play(() => {
     (clerk, ann) = (new_clerk(), joined("ann"))
-    id = opened(clerk, [("ann", 100), ("ann", 100)])
+    id = open_road(clerk, quarry_lots([("ann", 100), ("ann", 100)]))
     for cost in [50, 60] {
       set_cost(clerk, id, CostPerFoot(cost))
       for _ in 0..25 {
@@ -161,7 +164,7 @@ test "whatever an owner repeats, the store stops growing, and they can still wit
   set_time_limit(2m)
   play(() => {
     (clerk, ann) = (new_clerk(), joined("ann"))
-    id = opened(clerk, [("ann", 100)])
+    id = open_road(clerk, quarry_lots([("ann", 100)]))
     repeated = [each(Choice.all), each(Choice.all)]
     sizes = [60, 5].map(times => {
       for _ in 0..times {
@@ -184,7 +187,8 @@ test "whatever an owner repeats, the store stops growing, and they can still wit
 
 test "an owner sees their charge, and declines, signs and withdraws" with scenarios, test_tabs {
   play(() => {
-    tab = joined("ann").open_tab("/petitions/{opened(new_clerk(), [("bo", 300), ("ann", 80.25)])}")
+    tab = joined("ann")
+      .open_tab("/petitions/{open_road(new_clerk(), quarry_lots([("bo", 300), ("ann", 80.25)]))}")
     expect tab.texts(css(".estimate strong")) == ["$3,410.63"]
       and tab.is_visible("80.25 ft × $42.50")
     expect not tab.is_visible("Sign for 1 Quarry Rd")
@@ -204,7 +208,7 @@ test "an owner sees their charge, and declines, signs and withdraws" with scenar
 test "a cost that goes up while the owner is deciding isn't signed for" with scenarios, test_tabs {
   play(() => {
     clerk = new_clerk()
-    id = opened(clerk, [("ann", 100)])
+    id = open_road(clerk, quarry_lots([("ann", 100)]))
     tab = joined("ann").open_tab("/petitions/{id}")
     tab.click("Sign for 1 Quarry Rd")
     set_cost(clerk, id, 80)
@@ -219,7 +223,7 @@ test "the clerk is warned before signatures lapse, and the owner is told"
     with scenarios, test_tabs {
   play(() => {
     (clerk, ann) = (new_clerk(), joined("ann"))
-    id = opened(clerk, [("ann", 100), ("bo", 100)])
+    id = open_road(clerk, quarry_lots([("ann", 100), ("bo", 100)]))
     choose(ann, id, 0)
     office = clerk.open_tab("/petitions/{id}")
     office.click("Edit lots")
@@ -243,7 +247,7 @@ test "the clerk is warned before signatures lapse, and the owner is told"
 
 test "a signature is saved, whatever the network does" with scenarios, test_tabs {
   play(() => {
-    tab = joined("ann").open_tab("/petitions/{opened(new_clerk(), [("ann", 100)])}")
+    tab = joined("ann").open_tab("/petitions/{open_road(new_clerk(), quarry_lots([("ann", 100)]))}")
     tab.click("Sign for 1 Quarry Rd")
     tab.set_network(each(:lost_request(1), :lost_reply(1), :repeat(5s)))
     tab.click("Sign the petition")

@@ -5,15 +5,14 @@ import server/scenarios { TestClient, becomes_true, wait }
 import ./account
 import ./answers
 import ./helpers {
-  ballot_of, certifying, set_postal_address, drafted, joined, certified_total, set_cost,
-  seen_revision, choose, partly_signed, correct_lot, standings, play_on_older_data, opened,
-  open_draft, lot_at, print_codes, draft_of, edit_terms, closing, id_of_road, postal_road,
-  returning, new_clerk, lot_of,
+  ballot_of, certified_total, certifying, choose, closing, correct_lot, draft_of, edit_terms,
+  id_of_road, joined, lot_at, new_clerk, open_draft, open_road, partly_signed, play_on_older_data,
+  postal_road, print_codes, quarry_lots, remove_lot, returning, seen_revision, set_cost,
+  set_postal_address, standings, terms_for,
 }
 import ./lots
 import ./main { play }
 import ./petition { LotDetails, Terms }
-import ./petitions
 import ./roads
 
 fn is_certified(clerk: TestClient, id: Str) -> Bool {
@@ -60,9 +59,9 @@ test "a clerk looks again after any edit, even one that leaves the stretch's fig
     id = partly_signed(clerk, joined("bo"), joined("di"))
     (stale, road) = (certifying(clerk, id), clerk.send(Server.roads.one(id)))
     match each("remove", "add", "correct", "note") {
-      "remove" => clerk.send(Server.lots.remove(id, Seen.of(clerk.send(Server.lots.list(id))[4])))
-      "add" => clerk.send(Server.lots.add(id, lot_of("flo", 6, 10)))
-      "correct" => correct_lot(clerk, id, 2, lot_of("flo", 3, 80))
+      "remove" => remove_lot(clerk, id, 4)
+      "add" => clerk.send(Server.lots.add(id, lot_at("6 Quarry Rd", "flo", 10)))
+      "correct" => correct_lot(clerk, id, 2, lot_at("3 Quarry Rd", "flo", 80))
       else => edit_terms(clerk, id, Terms { ..road.terms, description: "Two lanes." })
     }
 
@@ -143,7 +142,7 @@ test "nothing changes once a petition is certified or closed" with scenarios {
     for call in [
       certify,
       close,
-      Server.lots.add(id, lot_of("flo", 6, 10)),
+      Server.lots.add(id, lot_at("6 Quarry Rd", "flo", 10)),
       Server.lots.move(id, 1, none),
     ] {
       expect clerk.send(call) fails e and e.message == too_late
@@ -206,7 +205,7 @@ test "a clerk certifies the stretch, and owners see whether they're charged"
 test "a clerk is told of a withdrawal that comes while they're deciding" with scenarios, test_tabs {
   play(() => {
     (clerk, ann) = (new_clerk(), joined("ann"))
-    id = opened(clerk, [("ann", 100), ("bo", 50)])
+    id = open_road(clerk, quarry_lots([("ann", 100), ("bo", 50)]))
     choose(ann, id, 0)
     office = clerk.open_tab("/petitions/{id}")
     office.click("Certify the stretch")
@@ -257,7 +256,7 @@ test "a clerk looks again if support or the terms change before they close"
     with scenarios, test_tabs {
   play(() => {
     (clerk, ann) = (new_clerk(), joined("ann"))
-    id = opened(clerk, [("ann", 100), ("bo", 50)])
+    id = open_road(clerk, quarry_lots([("ann", 100), ("bo", 50)]))
     office = clerk.open_tab("/petitions/{id}")
     is_asked_first = each(true, false)
     if is_asked_first { office.click("Close petition") }
@@ -312,8 +311,7 @@ test "a gap in an address makes another lot, and the CSV keeps a parcel number f
     listed: List<LotDetails> = [
       lot_at("0012-0034", "ann", 500), lot_at("12A Oak", "bo", 20), lot_at("12 A Oak", "cy", 20),
     ]
-    id = draft_of(clerk, "Oak Road", listed)
-    open_draft(clerk, id)
+    id = open_road(clerk, listed, terms_for("Oak Road"))
     choose(joined("ann"), id, 0)
     expect certified_total(clerk, id) == "540 ft at $21,600.00"
 
@@ -322,7 +320,7 @@ test "a gap in an address makes another lot, and the CSV keeps a parcel number f
     expect csv.rows(tab.downloads()[0].text(), ',')[1..].map(row => copy row[1])
       == ["'0012-0034", "12A Oak", "12 A Oak"]
 
-    draft = draft_of(clerk, "Oak Road", listed[2..])
+    draft = draft_of(clerk, listed[2..], terms_for("Oak Road"))
     expect clerk.send(Server.lots.add(draft, lot_at("12  a  OAK", "di", 20))) fails e
       and e.message == "12  a  OAK is already listed."
   })
@@ -346,7 +344,7 @@ test "a long parcel number doesn't push the charges off the printed page"
   set_time_limit(2m)
   play(() => {
     clerk = new_clerk()
-    id = opened(clerk, [("clerk", 100)])
+    id = open_road(clerk, quarry_lots([("clerk", 100)]))
     _ = clerk.send(Server.lots.paste(id, "{"9".repeat(50)},Featherstonehaugh,,20"))
     _ = print_codes(clerk, id)
     choose(clerk, id, 0)
@@ -364,10 +362,10 @@ test "a petition and its certificate fit a phone and paper, with every text at i
   set_time_limit(2m)
   play(() => {
     (clerk, word) = (new_clerk(), "W".repeat(80))
-    id = drafted(clerk, [("clerk", 100)])
+    id = draft_of(clerk, quarry_lots([("clerk", 100)]))
     terms = clerk.send(Server.roads.one(id)).terms
     edit_terms(clerk, id, Terms { ..terms, road: word, description: "W".repeat(2_000) })
-    clerk.send(Server.petitions.open(id, seen_revision(clerk, id)))
+    open_draft(clerk, id)
     _ = clerk.send(Server.lots.paste(id, "{word},{"W".repeat(100)},,20"))
     _ = print_codes(clerk, id)
     _ = clerk.send(Server.account.rename(calls.Edit.of("clerk", "W".repeat(100))))
@@ -387,11 +385,11 @@ test "the certificate of the longest road lists all 300 lots" with scenarios, te
   set_time_limit(2m)
   play(() => {
     (clerk, ann) = (new_clerk(), joined("ann"))
-    id = drafted(clerk, [("ann", 100_000)])
+    id = draft_of(clerk, quarry_lots([("ann", 100_000)]))
     lines: List<Text> = List.filled_by(299, i => "{i} Elm,Bo,,50")
     _ = clerk.send(Server.lots.paste(id, lines.join("\n")))
     set_cost(clerk, id, 100_000)
-    clerk.send(Server.petitions.open(id, seen_revision(clerk, id)))
+    open_draft(clerk, id)
     choose(ann, id, 0)
     _ = print_codes(clerk, id)
     clerk.send(certifying(clerk, id))

@@ -9,9 +9,9 @@ import ./amendments { SinceOpening }
 import ./answers { Ballot, Choice }
 import ./certifying { Proposal }
 import ./helpers {
-  expect_refused, drafted, joined, lot_of, needing, details_of, enter_code, correct_lot, standings,
-  open_draft, set_disabled, edit_terms, closing, draft_rest, signed_in, confirming, new_clerk,
-  quiet,
+  closing, confirming, correct_lot, details_of, draft_of, draft_rest, edit_terms, enter_code,
+  expect_refused, joined, lot_at, needing, new_clerk, open_draft, quarry_lots, quiet, remove_lot,
+  set_disabled, signed_in, standings,
 }
 import ./letters { NoticeBatch, Selection }
 import ./lots
@@ -89,7 +89,7 @@ fn ModelLot.standing(self, viewer: Person) -> Standing {
 
 fn ModelLot.details(self) -> LotDetails {
   LotDetails {
-    ..lot_of(@owner.name, @number, Frontage(@feet)),
+    ..lot_at("{@number} Quarry Rd", @owner.name, Frontage(@feet)),
     email: if @holder is some(person) { Email.read("{person.name}@example.com") } else { none },
     postal_address: if @has_po_box { PostalAddress.of("PO Box 7") } else { none },
   }
@@ -217,7 +217,7 @@ fn Run.take_step(edit self, step: Step) {
       @model.edits += 1
     }
     :remove(pick) => if count > 1 {
-      clerk.send(Server.lots.remove(@id, Seen.of(clerk.send(Server.lots.list(@id))[pick % count])))
+      remove_lot(clerk, @id, pick % count)
       lot = @model.lots.remove(pick % count)
       if lot.holder is some(holder) {
         @model.mail.push((holder, "Admin, has removed {lot.number} Quarry Rd from"))
@@ -577,7 +577,7 @@ fn follow(share: Int, steps: [Step]) {
     })
 
     (clerk, model) = (signed_in("admin"), Model { lots, added: 4, share })
-    id = drafted(clerk, [("ann", 60), ("bo", 40), ("ann", 60), ("bo", 120)])
+    id = draft_of(clerk, quarry_lots([("ann", 60), ("bo", 40), ("ann", 60), ("bo", 120)]))
     edit_terms(clerk, id, model.terms())
     open_draft(clerk, id)
     var run = Run {

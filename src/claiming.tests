@@ -2,9 +2,9 @@ import tasks
 import test_tabs { css, open_tab }
 import server/scenarios { TestClient, anonymous, wait }
 import ./helpers {
-  certifying, set_postal_address, expect_refused, PostalRoad, joined, needing, set_cost, enter_code,
-  choose, correct_lot, standings, remove_lot, print_codes, postal_lots, closing, join_by_form,
-  signed_in, postal_road, confirming, quiet, mail_to,
+  certifying, choose, closing, confirming, correct_lot, enter_code, expect_refused, join_by_form,
+  joined, mail_to, needing, postal_lots, postal_road, PostalRoad, print_codes, quiet, remove_lot,
+  set_cost, set_postal_address, signed_in, standings,
 }
 import ./letters
 import ./lots

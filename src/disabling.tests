@@ -5,8 +5,9 @@ import server/scenarios { Checkpoint, TestClient, kill, start }
 import ../share/stretch { Stretch }
 import ./answers
 import ./helpers {
-  ballot_of, id_of, certifying, joined, choose, standings, play_on_older_data, open_draft, lot_at,
-  set_disabled, draft_of, closing, id_of_road, signed_in, returning, elm_road, quiet, mail_to,
+  ballot_of, certifying, choose, closing, elm_road, elm_terms, id_of, id_of_road, joined, lot_at,
+  mail_to, open_road, play_on_older_data, quiet, returning, set_disabled, signed_in, standings,
+  terms_for,
 }
 import ./history
 import ./main { play }
@@ -66,8 +67,11 @@ test "disabling lapses their signatures on every open petition, with a mail abou
     with scenarios {
   play(() => {
     (elm, admin) = (elm_road(), signed_in("admin"))
-    oak = draft_of(admin, "Oak Road", [lot_at("1 Oak", "CY", 10), lot_at("2 Oak", "cy", 10)])
-    open_draft(admin, oak)
+    oak = open_road(
+      admin,
+      [lot_at("1 Oak", "CY", 10), lot_at("2 Oak", "cy", 10)],
+      terms_for("Oak Road"),
+    )
     for position in 0..2 { choose(elm.cy, oak, position) }
     since = quiet()
     set_disabled(admin, "cy", true)
@@ -80,8 +84,7 @@ test "disabling lapses their signatures on every open petition, with a mail abou
 test "a signature that races the disabling of its account doesn't count" with scenarios {
   play(() => {
     (admin, ann) = (signed_in("admin"), joined("ann"))
-    id = draft_of(admin, "Elm Road", [lot_at("1 Elm", "ann", 100)])
-    open_draft(admin, id)
+    id = open_road(admin, [lot_at("1 Elm", "ann", 100)], elm_terms)
     racers = [
       (copy ann, Server.answers.give(Seen.of(ballot_of(ann, id, 0)), :signed)),
       (copy admin, Server.people.set_disabled(id_of(admin, "ann"), true)),

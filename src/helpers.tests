@@ -89,44 +89,29 @@ pub fn sign_in_by_form(tab: BrowserTab, name: Str, password: Str) {
 
 // ## Setting up a road
 
-pub const elm_terms = Terms {
-  road: "Elm Road",
-  description: "",
-  cost_per_foot: 40,
-  required_share: 60,
+pub fn terms_for(road: Str) -> Terms {
+  Terms { road, description: "", cost_per_foot: 40, required_share: 60 }
 }
 
-pub const quarry_terms = Terms {
-  road: "Quarry Road",
-  description: "",
-  cost_per_foot: 42.50,
-  required_share: 60,
-}
+pub const elm_terms = terms_for("Elm Road")
+
+// At this cost, a charge may have to be rounded.
+pub const quarry_terms = Terms { ..terms_for("Quarry Road"), cost_per_foot: 42.50 }
 
 // The lot's owner is `joined(name)`.
 pub fn lot_at(address: Str, name: Str, frontage: Frontage) -> LotDetails {
   LotDetails { address, owner: name, email: Email.read("{name}@example.com"), frontage }
 }
 
-// Returns the lot at that number on Quarry Road, whose owner is `joined(name)`.
-pub fn lot_of(name: Str, number: Int, frontage: Frontage) -> LotDetails {
-  email = Email.read("{name}@example.com")
-  LotDetails { address: "{number} Quarry Rd", owner: name, email, frontage }
+// Returns "1 Quarry Rd" and the lots after it, with these owners and frontages.
+pub fn quarry_lots(owners: [(Str, Frontage)]) -> List<LotDetails> {
+  List.filled_by(owners.size, i => lot_at("{i + 1} Quarry Rd", owners[i].0, owners[i].1))
 }
 
-pub fn draft_of(clerk: TestClient, road: Str, listed: [LotDetails]) -> Text {
-  id = clerk.send(Server.petitions.create(Terms { ..elm_terms, road }))
+// Returns the new draft's id. Its lots' ids count from 1.
+pub fn draft_of(clerk: TestClient, listed: [LotDetails], terms: Terms = quarry_terms) -> Text {
+  id = clerk.send(Server.petitions.create(terms))
   for details in listed { clerk.send(Server.lots.add(id, details)) }
-  id
-}
-
-// Returns the id of a petition that isn't open yet. Its lots' ids and numbers count from 1.
-pub fn drafted(clerk: TestClient, owners: [(Str, Frontage)], road: Str = "Quarry Road") -> Text {
-  id = clerk.send(Server.petitions.create(Terms { ..quarry_terms, road }))
-  for i, (name, frontage) in owners {
-    clerk.send(Server.lots.add(id, lot_of(name, i + 1, frontage)))
-  }
-
   id
 }
 
@@ -134,10 +119,14 @@ pub fn open_draft(clerk: TestClient, id: Str) {
   clerk.send(Server.petitions.open(id, seen_revision(clerk, id)))
 }
 
-// Returns the id of a petition that's open for signatures.
-pub fn opened(clerk: TestClient, owners: [(Str, Frontage)], road: Str = "Quarry Road") -> Text {
-  id = drafted(clerk, owners, road)
-  clerk.send(Server.petitions.open(id, seen_revision(clerk, id)))
+// Drafts a petition and opens it.
+pub fn open_road(
+  clerk: TestClient,
+  listed: [LotDetails],
+  terms: Terms = quarry_terms,
+) -> ignorable Text {
+  id = draft_of(clerk, listed, terms)
+  open_draft(clerk, id)
   id
 }
 
@@ -145,7 +134,9 @@ pub fn opened(clerk: TestClient, owners: [(Str, Frontage)], road: Str = "Quarry 
 
 // Opens a road of 1,000 ft, on which Bo's and Di's signatures carry lots 2 to 4.
 pub fn partly_signed(clerk: TestClient, bo: TestClient, di: TestClient) -> Text {
-  id = opened(clerk, [("ann", 200), ("bo", 100), ("cy", 80), ("di", 120), ("ed", 500)])
+  id = open_road(clerk, quarry_lots([
+    ("ann", 200), ("bo", 100), ("cy", 80), ("di", 120), ("ed", 500),
+  ]))
   choose(bo, id, 1)
   choose(di, id, 3)
   id
@@ -160,8 +151,7 @@ pub data ElmRoad { id: Text, clerk: TestClient, ann: TestClient, bo: TestClient,
 // Ann and Cy have signed, and Bo, between them, has declined. The stretch is 3 Elm alone.
 pub fn elm_road() -> ElmRoad {
   (clerk, ann, bo, cy) = (new_clerk(), joined("ann"), joined("bo"), joined("cy"))
-  id = draft_of(clerk, "Elm Road", elm_lots())
-  open_draft(clerk, id)
+  id = open_road(clerk, elm_lots(), elm_terms)
   choose(ann, id, 0)
   choose(bo, id, 1, :declined)
   choose(cy, id, 2)
@@ -187,8 +177,7 @@ pub data PostalRoad { id: Text, clerk: TestClient, ann: TestClient, cy: TestClie
 // Ann and Cy have signed, so the stretch is 1 Elm to 3 Elm. Nothing has been printed.
 pub fn postal_road() -> PostalRoad {
   (clerk, ann, cy) = (new_clerk(), joined("ann"), joined("cy"))
-  id = draft_of(clerk, "Elm Road", postal_lots())
-  open_draft(clerk, id)
+  id = open_road(clerk, postal_lots(), elm_terms)
   choose(ann, id, 0)
   choose(cy, id, 2)
   PostalRoad { id, clerk, ann, cy }

@@ -2,7 +2,8 @@ import calls { Seen }
 import test_tabs { css }
 import server/scenarios
 import ./helpers {
-  certifying, joined, quarry_terms, set_cost, choose, correct_lot, opened, new_clerk, lot_of,
+  certifying, choose, correct_lot, joined, lot_at, new_clerk, open_road, quarry_lots, quarry_terms,
+  remove_lot, set_cost,
 }
 import ./lots
 import ./main { play }
@@ -11,13 +12,13 @@ test "the history has everything since the petition was opened, newest first"
     with scenarios, test_tabs {
   play(() => {
     (clerk, ann) = (new_clerk(), joined("ann"))
-    id = opened(clerk, [("ann", 100), ("bo", 50)])
+    id = open_road(clerk, quarry_lots([("ann", 100), ("bo", 50)]))
     choose(ann, id, 0, :declined)
     set_cost(clerk, id, 40)
-    correct_lot(clerk, id, 1, lot_of("cy", 2, 55))
-    clerk.send(Server.lots.add(id, lot_of("di", 3, 10)))
+    correct_lot(clerk, id, 1, lot_at("2 Quarry Rd", "cy", 55))
+    clerk.send(Server.lots.add(id, lot_at("3 Quarry Rd", "di", 10)))
     clerk.send(Server.lots.move(id, 2, 1))
-    clerk.send(Server.lots.remove(id, Seen.of(clerk.send(Server.lots.list(id))[2])))
+    remove_lot(clerk, id, 2)
     choose(ann, id, 1)
     clerk.send(certifying(clerk, id))
 

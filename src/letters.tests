@@ -2,10 +2,10 @@ import tasks
 import test_tabs { css }
 import server/scenarios { TestClient, becomes_true, start, stored_rows, wait }
 import ./helpers {
-  elm_terms, id_of, certifying, set_postal_address, expect_refused, PostalRoad, joined, needing,
-  certified_total, set_cost, enter_code, choose, correct_lot, play_on_older_data, open_draft,
-  lot_at, remove_lot, print_codes, postal_lots, draft_of, edit_terms, closing, id_of_road,
-  signed_in, postal_road, returning, elm_road, confirming, new_clerk, quiet,
+  certified_total, certifying, choose, closing, confirming, correct_lot, draft_of, edit_terms,
+  elm_road, elm_terms, enter_code, expect_refused, id_of, id_of_road, joined, lot_at, needing,
+  new_clerk, open_draft, play_on_older_data, postal_lots, postal_road, PostalRoad, print_codes,
+  quiet, remove_lot, returning, set_cost, set_postal_address, signed_in, terms_for,
 }
 import ./lots
 import ./main { play, play_without_mail }
@@ -62,7 +62,7 @@ test "a notice is only printed by a clerk, for an open petition's lot that has n
     expect print_codes(clerk, id, :one(1)) fails e
       and e.message == "Nothing was printed. 1 Elm has an email address."
     expect print_codes(clerk, id, :one(9)) fails e and e.kind is :not_found
-    expect print_codes(clerk, draft_of(clerk, "Oak Road", postal_lots()), :all) fails e
+    expect print_codes(clerk, draft_of(clerk, postal_lots(), terms_for("Oak Road")), :all) fails e
       and e.message == "Open the petition before you print notices."
     clerk.send(closing(clerk, id))
     expect print_codes(clerk, id, :all) fails e and e.message.ends_with("so it can't be changed.")
@@ -168,7 +168,7 @@ test "300 notices are printed in one go, and none for a draft" with scenarios, t
   set_time_limit(2m)
   play(() => {
     clerk = new_clerk()
-    id = draft_of(clerk, "Oak Road", [])
+    id = draft_of(clerk, [], terms_for("Oak Road"))
     lines: List<Text> = List.filled_by(300, i => "{i} Oak,Ed,,90,PO Box {i}")
     _ = clerk.send(Server.lots.paste(id, lines.join("\n")))
     expect clerk.send(Server.letters.statuses(id)).is_empty()
@@ -433,7 +433,7 @@ test "notices that an earlier release printed still count" with scenarios {
 // ## The site's address
 
 fn unsigned_birch_road(clerk: TestClient) -> Text {
-  id = draft_of(clerk, "Birch Road", [lot_at("1 Birch", "ann", 100)])
+  id = draft_of(clerk, [lot_at("1 Birch", "ann", 100)], terms_for("Birch Road"))
   _ = clerk.send(Server.lots.paste(id, "2 Birch,Bo,,20\n3 Birch,Cy,,20"))
   open_draft(clerk, id)
   id

@@ -4,8 +4,8 @@ import server/scenarios { TestClient, wait }
 import ../share/postal { PostalAddress }
 import ./answers
 import ./helpers {
-  ballot_of, set_postal_address, drafted, joined, choose, correct_lot, standings, opened, lot_at,
-  elm_lots, elm_road, new_clerk, quiet, lot_of,
+  ballot_of, choose, correct_lot, draft_of, elm_lots, elm_road, joined, lot_at, new_clerk,
+  open_road, quarry_lots, quiet, set_postal_address, standings, terms_for,
 }
 import ./main { play }
 import ./petition { Terms }
@@ -26,7 +26,7 @@ fn add_by_form(tab: BrowserTab, address: Str, owner: Str, email: Str, frontage: 
 test "a clerk adds, corrects and removes lots" with scenarios, test_tabs {
   play(() => {
     clerk = new_clerk()
-    tab = clerk.open_tab("/petitions/{drafted(clerk, [])}?tab=lots")
+    tab = clerk.open_tab("/petitions/{draft_of(clerk, [])}?tab=lots")
     add_by_form(tab, "1 Quarry Rd", "Ann", "ann@example.com", "120.5")
     add_by_form(tab, "2 Quarry Rd", "Bo", "", "80")
     expect tab.texts(css(".lot-row small"))
@@ -48,7 +48,7 @@ test "a clerk adds, corrects and removes lots" with scenarios, test_tabs {
 test "a clerk gives a lot a postal address, and clears it" with scenarios, test_tabs {
   play(() => {
     clerk = new_clerk()
-    tab = clerk.open_tab("/petitions/{drafted(clerk, [])}?tab=lots")
+    tab = clerk.open_tab("/petitions/{draft_of(clerk, [])}?tab=lots")
     tab.type("Postal address", "200")
     add_by_form(tab, "1 Quarry Rd", "Bo", "bo@example.com", "80")
     expect tab.has_text(css("main"), "Enter a postal address on one line, with a letter")
@@ -124,7 +124,7 @@ test "a signature lapses if anything else is corrected along with the postal add
 test "a repeated address or an impossible frontage is explained" with scenarios, test_tabs {
   play(() => {
     clerk = new_clerk()
-    tab = clerk.open_tab("/petitions/{drafted(clerk, [("ann", 100)])}?tab=lots")
+    tab = clerk.open_tab("/petitions/{draft_of(clerk, quarry_lots([("ann", 100)]))}?tab=lots")
     add_by_form(tab, "1  quarry RD", "Bo", "", each("0", "-5", "100001"))
     expect tab.is_visible("Enter a frontage above 0, up to 100,000 feet.")
     add_by_form(tab, "1 quarry RD", "Bo", "", "80")
@@ -136,8 +136,8 @@ test "a repeated address or an impossible frontage is explained" with scenarios,
 test "a lot can't be corrected to another's address" with scenarios {
   play(() => {
     clerk = new_clerk()
-    id = drafted(clerk, [("ann", 100), ("bo", 100)])
-    expect correct_lot(clerk, id, 1, lot_of("bo", 1, 100)) fails e
+    id = draft_of(clerk, quarry_lots([("ann", 100), ("bo", 100)]))
+    expect correct_lot(clerk, id, 1, lot_at("1 Quarry Rd", "bo", 100)) fails e
       and e.message == "1 Quarry Rd is already listed."
   })
 }
@@ -145,7 +145,7 @@ test "a lot can't be corrected to another's address" with scenarios {
 test "a lot isn't listed again with a space that looks like another, or like none" with scenarios {
   play(() => {
     clerk = new_clerk()
-    id = drafted(clerk, [("ann", 100)])
+    id = draft_of(clerk, quarry_lots([("ann", 100)]))
     for address in ["1\u{a0}Quarry Rd", "1 Quarry\u{200b} Rd"] {
       expect clerk.send(Server.lots.paste(id, "{address},ann,,100")) fails e
         and e.message == "{address} is already listed."
@@ -156,7 +156,7 @@ test "a lot isn't listed again with a space that looks like another, or like non
 test "pasted lots are all added, or else none is" with scenarios, test_tabs {
   play(() => {
     clerk = new_clerk()
-    id = drafted(clerk, [("ann", 100)])
+    id = draft_of(clerk, quarry_lots([("ann", 100)]))
     tab = clerk.open_tab("/petitions/{id}?tab=lots")
     tab.type("Lots to add", "2 Quarry Rd,bo,,80\n1 Quarry Rd,cy,,90")
     tab.click("Add these lots")
@@ -172,7 +172,7 @@ test "a pasted frontage with a comma and its unit isn't taken for a postal addre
     with scenarios, test_tabs {
   play(() => {
     clerk = new_clerk()
-    id = drafted(clerk, [], road: "Oak Road")
+    id = draft_of(clerk, [], terms_for("Oak Road"))
     tab = clerk.open_tab("/petitions/{id}?tab=lots")
     tab.type("Lots to add", each("3 Oak,Gus,,1,200 ft", "3 Oak,Gus,,1,200.5FEET"))
     tab.click("Add these lots")
@@ -189,10 +189,10 @@ test "a pasted frontage with a comma and its unit isn't taken for a postal addre
 test "a petition takes 300 lots, and no more" with scenarios {
   play(() => {
     clerk = new_clerk()
-    id = drafted(clerk, [])
+    id = draft_of(clerk, [])
     lines: List<Text> = List.filled_by(300, i => "{i} Elm,Ann,,50")
     expect clerk.send(Server.lots.paste(id, lines.join("\n"))) == 300
-    expect clerk.send(Server.lots.add(id, lot_of("bo", 1, 50))) fails e
+    expect clerk.send(Server.lots.add(id, lot_at("1 Quarry Rd", "bo", 50))) fails e
       and e.message == "A petition can list up to 300 lots."
   })
 }
@@ -200,7 +200,7 @@ test "a petition takes 300 lots, and no more" with scenarios {
 test "a lot can be moved anywhere, but not next to one that has gone" with scenarios {
   play(() => {
     clerk = new_clerk()
-    id = drafted(clerk, [("ann", 100), ("bo", 100), ("cy", 100)])
+    id = draft_of(clerk, quarry_lots([("ann", 100), ("bo", 100), ("cy", 100)]))
     clerk.send(Server.lots.move(id, 1, 3))
     expect listed_owners(clerk, id) == ["bo", "ann", "cy"]
     clerk.send(Server.lots.move(id, 2, none))
@@ -213,7 +213,7 @@ test "a lot can be moved anywhere, but not next to one that has gone" with scena
 test "a lot is moved with the keys" with scenarios, test_tabs {
   play(() => {
     clerk = new_clerk()
-    id = drafted(clerk, [("ann", 100), ("bo", 100), ("cy", 100)])
+    id = draft_of(clerk, quarry_lots([("ann", 100), ("bo", 100), ("cy", 100)]))
     tab = clerk.open_tab("/petitions/{id}?tab=lots")
     tab.click("Move 1 Quarry Rd")
     tab.press("arrowdown")
@@ -226,10 +226,10 @@ test "a lot is moved with the keys" with scenarios, test_tabs {
 test "a clerk can't overwrite or remove a correction that they haven't seen" with scenarios {
   play(() => {
     (clerk, deputy) = (new_clerk(), new_clerk("deputy"))
-    id = drafted(clerk, [("ann", 100)])
+    id = draft_of(clerk, quarry_lots([("ann", 100)]))
     seen = copy clerk.send(Server.lots.list(id))[0]
-    correct_lot(deputy, id, 0, lot_of("bo", 1, 100))
-    late = Server.lots.correct(id, 1, Edit.of(seen.details, lot_of("ann", 1, 90)))
+    correct_lot(deputy, id, 0, lot_at("1 Quarry Rd", "bo", 100))
+    late = Server.lots.correct(id, 1, Edit.of(seen.details, lot_at("1 Quarry Rd", "ann", 90)))
     expect clerk.send(late) fails e and e.code == "changed_elsewhere"
     expect clerk.send(Server.lots.remove(id, Seen.of(seen))) fails e
       and e.code == "changed_elsewhere"
@@ -261,16 +261,18 @@ test "a clerk can't put their own address on an open petition's lot, but another
 test "a clerk can correct a lot of their own, but can't make it another lot" with scenarios {
   play(() => {
     clerk = new_clerk()
-    id = opened(clerk, [("clerk", 100)])
+    id = open_road(clerk, quarry_lots([("clerk", 100)]))
     correct_lot(clerk, id, 0, lot_at("1 QUARRY RD", "Clerk", 90))
-    expect correct_lot(clerk, id, 0, lot_of("clerk", 2, 90)) fails e and e.kind is :invalid
+    expect correct_lot(clerk, id, 0, lot_at("2 Quarry Rd", "clerk", 90)) fails e
+      and e.kind is :invalid
   })
 }
 
 test "an owner can't list or change lots" with scenarios {
   play(() => {
-    (ann, id) = (joined("ann"), drafted(new_clerk(), [("ann", 100)]))
+    (ann, id) = (joined("ann"), draft_of(new_clerk(), quarry_lots([("ann", 100)])))
     expect ann.send(Server.lots.list(id)) fails e and e.kind is :forbidden
-    expect ann.send(Server.lots.add(id, lot_of("ann", 2, 900))) fails e and e.kind is :forbidden
+    expect ann.send(Server.lots.add(id, lot_at("2 Quarry Rd", "ann", 900))) fails e
+      and e.kind is :forbidden
   })
 }

@@ -3,14 +3,13 @@ import server/scenarios {
   Checkpoint, PeerResponse, checkpoint, kill, last_as_reply, set_peer, start, wait,
 }
 import ./helpers {
-  certifying, drafted, elm_lots, joined, certified_total, set_cost, seen_revision, choose,
-  partly_signed, correct_lot, opened, open_draft, lot_at, remove_lot, draft_of, closing, elm_road,
-  new_clerk, quiet, lot_of, mail_to,
+  certified_total, certifying, choose, closing, correct_lot, draft_of, elm_lots, elm_road, joined,
+  lot_at, mail_to, new_clerk, open_draft, open_road, partly_signed, quarry_lots, quiet, remove_lot,
+  set_cost, terms_for,
 }
 import ./lots
 import ./main { play }
 import ./petition { LotDetails }
-import ./petitions
 
 // Returns how many mails Ann and Bo have had.
 fn counts(since: Checkpoint) -> List<Int> {
@@ -26,9 +25,9 @@ fn last_mail(since: Checkpoint, name: Str) -> Text {
 test "each owner is mailed their own charges once, when the petition is opened" with scenarios {
   play(() => {
     (clerk, since) = (new_clerk(), quiet())
-    id = drafted(clerk, [("ann", 100), ("bo", 80), ("ANN", 10)])
+    id = draft_of(clerk, quarry_lots([("ann", 100), ("bo", 80), ("ANN", 10)]))
     expect counts(since) == [0, 0]
-    clerk.send(Server.petitions.open(id, seen_revision(clerk, id)))
+    open_draft(clerk, id)
     expect counts(since) == [1, 1]
     expect last_mail(since, "ann").lines()[2..6] == [
       "- 1 Quarry Rd: an estimated $4,250.00, if it's in the stretch that's paved",
@@ -42,10 +41,10 @@ test "each owner is mailed their own charges once, when the petition is opened" 
 test "a change is mailed only to the owners who have to answer again" with scenarios {
   play(() => {
     clerk = new_clerk()
-    (id, since) = (opened(clerk, [("ann", 100), ("bo", 80)]), quiet())
+    (id, since) = (open_road(clerk, quarry_lots([("ann", 100), ("bo", 80)])), quiet())
     clerk.send(Server.lots.move(id, 1, none))
     expect counts(since) == [0, 0]
-    correct_lot(clerk, id, 0, lot_of("bo", 2, 90))
+    correct_lot(clerk, id, 0, lot_at("2 Quarry Rd", "bo", 90))
     expect counts(since) == [0, 1]
     set_cost(clerk, id, 50)
     expect counts(since) == [1, 2] and last_mail(since, "bo").contains("$4,500.00")
@@ -97,10 +96,11 @@ test "an owner with lots in and out of the certified stretch gets one mail about
     with scenarios {
   play(() => {
     clerk = new_clerk()
-    id = draft_of(clerk, "Oak Road", [
-      lot_at("1 Oak", "ann", 150), lot_at("2 Oak", "bo", 50), lot_at("3 Oak", "ann", 400),
-    ])
-    open_draft(clerk, id)
+    id = open_road(
+      clerk,
+      [lot_at("1 Oak", "ann", 150), lot_at("2 Oak", "bo", 50), lot_at("3 Oak", "ann", 400)],
+      terms_for("Oak Road"),
+    )
     choose(joined("ann"), id, 0)
     since = quiet()
     expect certified_total(clerk, id) == "200 ft at $8,000.00"
@@ -118,7 +118,7 @@ test "a mail outlasts a relay that's down for a long weekend" with scenarios {
   play(() => {
     (clerk, _) = (new_clerk(), quiet())
     set_peer("smtp", :down)
-    _ = opened(clerk, [("ann", 100)])
+    open_road(clerk, quarry_lots([("ann", 100)]))
     wait(80h)
     since = checkpoint()
     set_peer("smtp", :ok)
@@ -133,7 +133,7 @@ test "every owner is told once the relay works, however it failed, and across a 
   play(() => {
     (clerk, _) = (new_clerk(), quiet())
     set_peer("smtp", each<PeerResponse>(:status(552), :status(550), :status(451), :down, :drop))
-    _ = opened(clerk, [("ann", 100), ("bo", 80)])
+    open_road(clerk, quarry_lots([("ann", 100), ("bo", 80)]))
     wait(each(10m, 336h))
     kill()
     since = checkpoint()

@@ -2,7 +2,7 @@
 import test_tabs { css }
 import server/scenarios { TestClient, anonymous, checkpoint, set_peer, start, wait }
 import ./helpers {
-  certifying, certified_total, play_on_older_data, print_codes, id_of_road, returning,
+  certified_total, certifying, id_of_road, play_on_older_data, print_codes, returning,
 }
 import ./lots
 

@@ -1,9 +1,9 @@
 import tasks
 import server/scenarios { TestClient }
 import ./helpers {
-  certifying, elm_terms, joined, certified_total, seen_revision, choose, correct_lot,
-  play_on_older_data, open_draft, lot_at, remove_lot, draft_of, elm_lots, closing, draft_rest,
-  id_of_road, returning, elm_road, new_clerk,
+  certified_total, certifying, choose, closing, correct_lot, draft_of, draft_rest, elm_lots,
+  elm_road, elm_terms, id_of_road, joined, lot_at, new_clerk, open_draft, open_road,
+  play_on_older_data, remove_lot, returning, seen_revision, terms_for,
 }
 import ./lots
 import ./main { play }
@@ -15,7 +15,11 @@ test "a lot in an open petition or a certified stretch can't be in another" with
   play(() => {
     elm = elm_road()
     clerk = elm.clerk
-    id = draft_of(clerk, "elm  ROAD", [lot_at("3 ELM", "cy", 120), lot_at("2 Elm", "bo", 300)])
+    id = draft_of(
+      clerk,
+      [lot_at("3 ELM", "cy", 120), lot_at("2 Elm", "bo", 300)],
+      terms_for("elm  ROAD"),
+    )
     expect open_draft(clerk, id) fails e
       and e.message == "3 ELM is already in another open petition for this road."
 
@@ -39,8 +43,8 @@ test "another road, a draft and a closed petition block nothing" with scenarios 
   play(() => {
     elm = elm_road()
     clerk = elm.clerk
-    open_draft(clerk, draft_of(clerk, "Oak Road", elm_lots()[2..]))
-    (second, _) = (draft_of(clerk, "Elm Road", elm_lots()), draft_of(clerk, "Elm Road", elm_lots()))
+    open_road(clerk, elm_lots()[2..], terms_for("Oak Road"))
+    (second, _) = (draft_of(clerk, elm_lots(), elm_terms), draft_of(clerk, elm_lots(), elm_terms))
     expect open_draft(clerk, second) fails e and e.message.starts_with("1 Elm is already in")
     clerk.send(closing(clerk, elm.id))
     open_draft(clerk, second)
@@ -52,7 +56,7 @@ test "of two drafts with the same lot that are opened at the same time, exactly 
   play(() => {
     clerks = [new_clerk(), new_clerk("deputy")]
     openings = clerks.map(clerk => {
-      id = draft_of(clerk, "Elm Road", elm_lots()[..1])
+      id = draft_of(clerk, elm_lots()[..1], elm_terms)
       Server.petitions.open(id, seen_revision(clerk, id))
     })
 
@@ -106,8 +110,7 @@ test "no petition brings together lots from both sides of a certified stretch" w
     listed: List<LotDetails> = [
       lot_at("1 Elm", "ann", 500), lot_at("2 Elm", "bo", 400), lot_at("3 Elm", "cy", 300),
     ]
-    closed = draft_of(clerk, "Elm Road", listed)
-    open_draft(clerk, closed)
+    closed = open_road(clerk, listed, elm_terms)
     clerk.send(closing(clerk, closed))
     paved = copy draft_rest(clerk, closed)[0]
     open_draft(clerk, paved)
@@ -137,8 +140,8 @@ test "no petition brings together lots from both sides of a certified stretch" w
       and e.message == refusal
 
     clerk.send(Server.lots.add(id, listed[0]))
-    open_draft(clerk, draft_of(clerk, "Elm Road", listed[2..]))
-    open_draft(clerk, draft_of(clerk, "Oak Road", listed))
+    open_road(clerk, listed[2..], elm_terms)
+    open_road(clerk, listed, terms_for("Oak Road"))
   })
 }
 
@@ -147,8 +150,7 @@ test "a lot that can't be listed for several reasons is always refused for the s
   play(() => {
     (clerk, ann) = (new_clerk(), joined("ann"))
     listed = List.filled_by(5, i => lot_at("{i + 1} Elm", "ann", 100))
-    paved = draft_of(clerk, "Elm Road", listed)
-    open_draft(clerk, paved)
+    paved = open_road(clerk, listed, elm_terms)
     choose(ann, paved, 1)
     expect certified_total(clerk, paved) == "100 ft at $4,000.00"
     [near, far] = draft_rest(clerk, paved) else panic("it should make two")
@@ -168,9 +170,9 @@ test "a lot that can't be listed for several reasons is always refused for the s
       and e.message == opposite("1 Elm", "3 Elm")
     expect clerk.send(Server.lots.paste(near, "3 Elm,Cy,,100\n1 Elm,Ann,,100")) fails e
       and e.message == "1 Elm is already listed."
-    expect open_draft(clerk, draft_of(clerk, "Elm Road", [listed[4], listed[2]])) fails e
+    expect open_road(clerk, [listed[4], listed[2]], elm_terms) fails e
       and e.message == opposite("3 Elm", "5 Elm")
-    for lot in [listed[2], listed[4]] { open_draft(clerk, draft_of(clerk, "Elm Road", [lot])) }
+    for lot in [listed[2], listed[4]] { open_road(clerk, [lot], elm_terms) }
   })
 }
 

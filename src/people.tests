@@ -1,7 +1,7 @@
 import test_tabs { css, open_tab }
 import server/scenarios { TestClient, anonymous, checkpoint }
 import ./account
-import ./helpers { id_of, joined, mailed_code, play_on_older_data, signed_in, returning, invited }
+import ./helpers { id_of, invited, joined, mailed_code, play_on_older_data, returning, signed_in }
 import ./main { play }
 import ./people
 import ./reset

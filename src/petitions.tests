@@ -1,8 +1,9 @@
 import test_tabs { css, open_tab }
 import server/scenarios { TestClient, becomes_true }
 import ./helpers {
-  drafted, elm_terms, joined, seen_revision, quarry_terms, standings, opened, open_draft, draft_of,
-  edit_terms, closing, join_by_form, elm_road, new_clerk, quiet, lot_of, mail_to,
+  closing, draft_of, edit_terms, elm_road, elm_terms, join_by_form, joined, lot_at, mail_to,
+  new_clerk, open_draft, open_road, quarry_lots, quarry_terms, quiet, seen_revision, standings,
+  terms_for,
 }
 import ./lots
 import ./main { play }
@@ -49,7 +50,7 @@ test "someone who joins is told why they see no petitions, and can sign out of e
 test "an owner sees a petition once the clerk opens it" with scenarios, test_tabs {
   play(() => {
     (clerk, ann) = (new_clerk(), joined("ann"))
-    id = drafted(clerk, [("ann", 100)])
+    id = draft_of(clerk, quarry_lots([("ann", 100)]))
     (office, home) = (clerk.open_tab("/petitions/{id}"), ann.open_tab("/"))
     expect home.is_visible("No petition lists a lot of yours")
     expect ann.send(Server.roads.one(id)) fails e and e.kind is :not_found
@@ -65,10 +66,10 @@ test "an owner sees a petition once the clerk opens it" with scenarios, test_tab
 test "a petition isn't opened if nobody could sign it, or if it has changed unseen" with scenarios {
   play(() => {
     clerk = new_clerk()
-    id = drafted(clerk, [])
+    id = draft_of(clerk, [])
     opening = Server.petitions.open(id, seen_revision(clerk, id))
     expect clerk.send(opening) fails e and e.message.starts_with("Nobody could sign yet.")
-    clerk.send(Server.lots.add(id, lot_of("ann", 1, 100)))
+    clerk.send(Server.lots.add(id, lot_at("1 Quarry Rd", "ann", 100)))
     expect clerk.send(opening) fails e and e.code == "changed_elsewhere"
   })
 }
@@ -76,7 +77,7 @@ test "a petition isn't opened if nobody could sign it, or if it has changed unse
 test "a petition opens with no email addresses" with scenarios {
   play(() => {
     clerk = new_clerk()
-    id = draft_of(clerk, "Oak Road", [])
+    id = draft_of(clerk, [], terms_for("Oak Road"))
     expect clerk.send(Server.lots.paste(id, `1 Oak,Ed,,90,"9 Pine St, Ash"` + "\n2 Oak,Flo,,110"))
       == 2
     expect clerk.send(Server.lots.paste(id, "3 Oak,Gus,,1,200")) fails e and e.kind is :invalid
@@ -89,10 +90,13 @@ test "a petition opens with no email addresses" with scenarios {
 test "a petition isn't deleted or closed if it has changed unseen" with scenarios {
   play(() => {
     clerk = new_clerk()
-    (draft_id, open_id) = (drafted(clerk, []), opened(clerk, [("ann", 100)]))
+    (draft_id, open_id) = (draft_of(clerk, []), open_road(clerk, quarry_lots([("ann", 100)])))
     deleting = Server.petitions.delete_draft(draft_id, seen_revision(clerk, draft_id))
     ending = closing(clerk, open_id)
-    for id in [draft_id, open_id] { clerk.send(Server.lots.add(id, lot_of("bo", 2, 50))) }
+    for id in [draft_id, open_id] {
+      clerk.send(Server.lots.add(id, lot_at("2 Quarry Rd", "bo", 50)))
+    }
+
     expect clerk.send(each(deleting, ending)) fails e and e.code == "changed_elsewhere"
   })
 }
@@ -100,7 +104,7 @@ test "a petition isn't deleted or closed if it has changed unseen" with scenario
 test "a draft can be deleted, but an open petition can't" with scenarios, test_tabs {
   play(() => {
     clerk = new_clerk()
-    (draft_id, open_id) = (drafted(clerk, []), opened(clerk, [("ann", 100)]))
+    (draft_id, open_id) = (draft_of(clerk, []), open_road(clerk, quarry_lots([("ann", 100)])))
     tab = clerk.open_tab("/petitions/{draft_id}")
     tab.click("Delete draft")
     tab.click("Delete")
@@ -113,7 +117,7 @@ test "a draft can be deleted, but an open petition can't" with scenarios, test_t
 test "a clerk edits a draft's terms" with scenarios, test_tabs {
   play(() => {
     clerk = new_clerk()
-    tab = clerk.open_tab("/petitions/{drafted(clerk, [])}")
+    tab = clerk.open_tab("/petitions/{draft_of(clerk, [])}")
     tab.click("Edit terms")
     tab.type("Road", "Oak Road")
     tab.type("Cost per foot ($)", "50")
@@ -162,7 +166,7 @@ test "a clerk is warned that opening locks the share and the name, and can still
     with scenarios, test_tabs {
   play(() => {
     clerk = new_clerk()
-    id = drafted(clerk, [("ann", 100)])
+    id = draft_of(clerk, quarry_lots([("ann", 100)]))
 
     // If the form tidied this name, every edit would be refused.
     terms = Terms { ..quarry_terms, road: " Quarry\n Road " }
@@ -187,7 +191,7 @@ test "a new name that's typed as another clerk opens the petition is refused, an
     with scenarios, test_tabs {
   play(() => {
     clerk = new_clerk()
-    id = drafted(clerk, [("ann", 100)])
+    id = draft_of(clerk, quarry_lots([("ann", 100)]))
     tab = clerk.open_tab("/petitions/{id}")
     tab.click("Edit terms")
     tab.type("Road", "Oak Road")

@@ -4,9 +4,9 @@ import server/scenarios { TestClient, anonymous, wait }
 import ../share/postal { PostalAddress }
 import ../share/stretch { Stretch }
 import ./helpers {
-  certifying, elm_terms, expect_refused, joined, needing, details_of, seen_revision, enter_code,
-  choose, standings, open_draft, lot_at, remove_lot, print_codes, draft_of, edit_terms, closing,
-  draft_rest, new_clerk, quiet, mail_to,
+  certifying, choose, closing, details_of, draft_of, draft_rest, edit_terms, elm_terms, enter_code,
+  expect_refused, joined, lot_at, mail_to, needing, new_clerk, open_draft, print_codes, quiet,
+  remove_lot, seen_revision, standings, terms_for,
 }
 import ./history
 import ./lots
@@ -47,7 +47,7 @@ fn open_elm() -> Elm {
   (clerk, ann, ed, flo) = (new_clerk(), joined("ann"), joined("ed"), joined("flo"))
   var listed = six_lots()
   listed[4].email = none
-  id = draft_of(clerk, "Elm Road", listed)
+  id = draft_of(clerk, listed, elm_terms)
   edit_terms(clerk, id, asphalt)
   open_draft(clerk, id)
   printed = print_codes(clerk, id)
@@ -196,7 +196,7 @@ test "nothing is drafted from a petition that hasn't ended, or has no lots left"
   play(() => {
     (elm, di) = (open_elm(), joined("di"))
     clerk = elm.clerk
-    oak = draft_of(clerk, "Oak Road", six_lots()[..1])
+    oak = draft_of(clerk, six_lots()[..1], terms_for("Oak Road"))
     for id in [oak, elm.id] {
       reason = "The rest can't be drafted until this petition is certified or closed."
       expect_nothing_drafted(clerk, id, reason)
@@ -231,7 +231,7 @@ test "owners and visitors can't draft the rest" with scenarios, test_tabs {
 fn paved_in_the_middle(clerk: TestClient) -> Text {
   var listed = six_lots()
   listed[3] = lot_at("4 Elm", "di", 400)
-  id = draft_of(clerk, "Elm Road", listed)
+  id = draft_of(clerk, listed, elm_terms)
   edit_terms(clerk, id, Terms { ..asphalt, required_share: 100 })
   open_draft(clerk, id)
   choose(joined("di"), id, 3)

@@ -1,13 +1,15 @@
 import test_tabs { css }
 import server/scenarios { TestClient, becomes_true }
-import ./helpers { joined, choose, partly_signed, correct_lot, opened, new_clerk, lot_of }
+import ./helpers {
+  choose, correct_lot, joined, lot_at, new_clerk, open_road, partly_signed, quarry_lots, terms_for,
+}
 import ./main { play }
 
 test "an owner sees only their own roads, whatever the case of their address" with scenarios {
   play(() => {
     (clerk, ann) = (new_clerk(), joined("Ann"))
-    theirs = opened(clerk, [("aNN", 100), ("ann", 50)])
-    other = opened(clerk, [("bo", 100)], road: "Mill Lane")
+    theirs = open_road(clerk, quarry_lots([("aNN", 100), ("ann", 50)]))
+    other = open_road(clerk, quarry_lots([("bo", 100)]), terms_for("Mill Lane"))
     expect ann.send(Server.roads.list()).map(road => road.id) == [copy theirs]
     expect ann.send(Server.roads.one(other)) fails e and e.kind is :not_found
     expect clerk.send(Server.roads.list()).map(road => road.id) == [other, theirs]
@@ -17,8 +19,11 @@ test "an owner sees only their own roads, whatever the case of their address" wi
 test "an owner's roads are listed newest first, whichever changed last" with scenarios {
   play(() => {
     (clerk, ann) = (new_clerk(), joined("ann"))
-    ids = List.filled_by(3, i => opened(clerk, [("ann", 100)], road: "Route {i}"))
-    correct_lot(clerk, ids[1], 0, lot_of("ann", 1, 90))
+    ids = List.filled_by(
+      3,
+      i => open_road(clerk, quarry_lots([("ann", 100)]), terms_for("Route {i}")),
+    )
+    correct_lot(clerk, ids[1], 0, lot_at("1 Quarry Rd", "ann", 90))
     expect ann.send(Server.roads.list()).map(road => road.id) == ids.reversed()
   })
 }
@@ -26,7 +31,7 @@ test "an owner's roads are listed newest first, whichever changed last" with sce
 test "an address that's only like the owner's doesn't own the lot" with scenarios {
   play(() => {
     (listed, other) = each(("ann.lee", "annlee"), ("ann+lot", "ann"), ("joann", "ann"))
-    id = opened(new_clerk(), [(listed, 100)])
+    id = open_road(new_clerk(), quarry_lots([(listed, 100)]))
     expect joined(other).send(Server.roads.one(id)) fails e and e.kind is :not_found
     expect joined(listed).send(Server.roads.one(id)).lots[0].is_mine
   })
@@ -35,8 +40,8 @@ test "an address that's only like the owner's doesn't own the lot" with scenario
 test "someone who has sold their lot no longer sees the petition" with scenarios {
   play(() => {
     (clerk, ann) = (new_clerk(), joined("ann"))
-    id = opened(clerk, [("ann", 100)])
-    correct_lot(clerk, id, 0, lot_of("bo", 1, 100))
+    id = open_road(clerk, quarry_lots([("ann", 100)]))
+    correct_lot(clerk, id, 0, lot_at("1 Quarry Rd", "bo", 100))
     expect ann.send(Server.roads.list()).is_empty()
     expect ann.send(Server.roads.one(id)) fails e and e.kind is :not_found
   })
@@ -98,7 +103,7 @@ test "an owner isn't told that their signature would help when it wouldn't"
     with scenarios, test_tabs {
   play(() => {
     bo = joined("bo")
-    id = opened(new_clerk(), [("bo", 300), ("ann", 10), ("cy", 900), ("ann", 20)])
+    id = open_road(new_clerk(), quarry_lots([("bo", 300), ("ann", 10), ("cy", 900), ("ann", 20)]))
     choose(bo, id, 0)
     expect joined("ann").open_tab("/petitions/{id}").texts(css(".outlook")) == [
       "Your lot is in the stretch that qualifies now.",
@@ -110,7 +115,7 @@ test "an owner isn't told that their signature would help when it wouldn't"
 test "a road goes from no stretch to all of it" with scenarios, test_tabs {
   play(() => {
     ann = joined("ann")
-    id = opened(new_clerk(), [("ann", 60), ("bo", 40)])
+    id = open_road(new_clerk(), quarry_lots([("ann", 60), ("bo", 40)]))
     tab = ann.open_tab("/petitions/{id}")
     expect tab.is_visible("No stretch qualifies yet") and tab.count(css(".is-paved")) == 0
     expect tab.texts(css(".stats dd")) == ["0%", "60 ft more would pave it all"]

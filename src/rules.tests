@@ -7,7 +7,7 @@ import ../share/stretch { Stretch }
 import ./amendment { Amendment, Change }
 import ./answer { Choice }
 import ./codes
-import ./helpers { quarry_terms, lot_of }
+import ./helpers { lot_at, quarry_terms }
 import ./history
 import ./petition { Certificate, Closure, LotDetails, Petition, Terms }
 import ./state { Account, database, Event }
@@ -19,8 +19,8 @@ fn sample_state() -> State {
   }
 
   lots: List<Lot> = [
-    Lot { id: 1, revision: 1, details: lot_of("ann", 1, 100) },
-    Lot { id: 2, revision: 2, details: lot_of("bo", 2, 50) },
+    Lot { id: 1, revision: 1, details: lot_at("1 Quarry Rd", "ann", 100) },
+    Lot { id: 2, revision: 2, details: lot_at("2 Quarry Rd", "bo", 50) },
   ]
 
   sample.petitions.put("quarry", Petition { terms: quarry_terms, lots, revision: 2, stage: :open })
@@ -88,8 +88,8 @@ test "only a clerk can change a petition" {
 
 test "no lot is listed twice" {
   repeat = each(
-    Lot { id: 1, revision: 3, details: lot_of("cy", 3, 10) },
-    Lot { id: 3, revision: 3, details: lot_of("cy", 1, 10) },
+    Lot { id: 1, revision: 3, details: lot_at("3 Quarry Rd", "cy", 10) },
+    Lot { id: 3, revision: 3, details: lot_at("1 Quarry Rd", "cy", 10) },
   )
 
   broken = clerk_breaks(sample_state(), saved => {
@@ -130,14 +130,16 @@ test "the share and the road's name are locked at opening" {
 
 test "no clerk gives themselves a lot in an open petition" {
   rule = "no clerk gives themselves a lot in an open petition"
-  (db, own) = (sample_state(), lot_of("CLERK", 3, 10))
+  (db, own) = (sample_state(), lot_at("3 Quarry Rd", "CLERK", 10))
   expect clerk_breaks(db, saved => saved.add_lot(own)) == rule
-  expect clerk_breaks(db, saved => saved.correct_lot(1, lot_of("clerk", 2, 50))) == rule
+  expect clerk_breaks(db, saved => saved.correct_lot(1, lot_at("2 Quarry Rd", "clerk", 50))) == rule
 
   var owning = sample_state()
   _ = owning.petitions.update("quarry", saved => saved.add_lot(own))
-  expect clerk_breaks(owning, saved => saved.correct_lot(2, lot_of("clerk", 3, 20))) is none
-  expect clerk_breaks(owning, saved => saved.correct_lot(2, lot_of("clerk", 4, 10))) == rule
+  expect clerk_breaks(owning, saved => saved.correct_lot(2, lot_at("3 Quarry Rd", "clerk", 20)))
+    is none
+  expect clerk_breaks(owning, saved => saved.correct_lot(2, lot_at("4 Quarry Rd", "clerk", 10)))
+    == rule
 }
 
 // Saves an answer for the lot at `position`, with none of the mutation's checks.
@@ -381,8 +383,8 @@ test "a lot's mail starts out as not sent" {
   broken = broken_rule(before, "clerk", adds_unmailed_rows: false, db => {
     _ = db.petitions.update("quarry", saved => match edited {
       "opened" => saved.stage = :open
-      "added" => saved.add_lot(lot_of("cy", 3, 10))
-      "corrected" => saved.correct_lot(1, lot_of("cy", 2, 50))
+      "added" => saved.add_lot(lot_at("3 Quarry Rd", "cy", 10))
+      "corrected" => saved.correct_lot(1, lot_at("2 Quarry Rd", "cy", 50))
       else => saved.set_terms(Terms { ..saved.terms, cost_per_foot: 9 })
     })
   })
@@ -477,8 +479,10 @@ test "no certified stretch skips an earlier one" {
   var db = sample_state()
   force_answer(edit db, "ann", 0)
   (road, paved) = (each("quarry  ROAD", "Mill Lane"), Size(each(0, 1, 2)))
-  var listed: List<LotDetails> = [lot_of("bo", 2, 50), lot_of("ann", 1, 100)]
-  listed.insert(paved, lot_of("cy", 3, 10))
+  var listed: List<LotDetails> = [
+    lot_at("2 Quarry Rd", "bo", 50), lot_at("1 Quarry Rd", "ann", 100),
+  ]
+  listed.insert(paved, lot_at("3 Quarry Rd", "cy", 10))
   var other = Petition.draft_of(Terms { ..quarry_terms, road }, listed)
   stretch = Stretch { from: paved, to: paved + 1, frontage: 10, signed: 10 }
   other.stage = :certified(Certificate { stretch, clerk: "Clerk", at: Moment.epoch() })

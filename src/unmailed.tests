@@ -6,9 +6,9 @@ import server/scenarios {
 }
 import ../share/measures { Frontage }
 import ./helpers {
-  certifying, set_postal_address, joined, needing, certified_total, set_cost, enter_code, choose,
-  correct_lot, play_on_older_data, opened, open_draft, lot_at, print_codes, draft_of, edit_terms,
-  closing, id_of_road, signed_in, refuse_mail_to, returning, new_clerk, mail_to,
+  certified_total, certifying, choose, closing, correct_lot, edit_terms, enter_code, id_of_road,
+  joined, lot_at, mail_to, needing, new_clerk, open_road, play_on_older_data, print_codes,
+  quarry_lots, refuse_mail_to, returning, set_cost, set_postal_address, signed_in, terms_for,
 }
 import ./letters
 import ./lots
@@ -22,11 +22,11 @@ data AshRoad { id: Text, clerk: TestClient, ann: TestClient, bo: TestClient }
 fn ash_road(bos_frontage: Frontage = 50) -> AshRoad {
   (clerk, ann, bo) = (new_clerk(), joined("ann"), joined("bo"))
   refuse_mail_to("bo")
-  id = draft_of(clerk, "Ash Road", [
-    lot_at("1 Ash", "ann", 100),
-    lot_at("2 Ash", "bo", bos_frontage),
-  ])
-  open_draft(clerk, id)
+  id = open_road(
+    clerk,
+    [lot_at("1 Ash", "ann", 100), lot_at("2 Ash", "bo", bos_frontage)],
+    terms_for("Ash Road"),
+  )
   choose(ann, id, 0)
   wait(30s)
   AshRoad { id, clerk, ann, bo }
@@ -100,11 +100,11 @@ test "one refusal names the lots that need mail and those that need a notice" wi
 test "a claimed lot isn't marked until it needs a new answer" with scenarios {
   play(() => {
     (clerk, ann, bo) = (new_clerk(), joined("ann"), joined("bo"))
-    id = draft_of(clerk, "Birch Road", [
-      lot_at("1 Birch", "ann", 100),
-      LotDetails { ..lot_at("2 Birch", "bo", 20), email: none },
-    ])
-    open_draft(clerk, id)
+    id = open_road(
+      clerk,
+      [lot_at("1 Birch", "ann", 100), LotDetails { ..lot_at("2 Birch", "bo", 20), email: none }],
+      terms_for("Birch Road"),
+    )
     choose(ann, id, 0)
     refuse_mail_to("bo")
     enter_code(bo, clerk.send(Server.letters.print_notices(id, :needed)).letters[0].code)
@@ -179,7 +179,7 @@ test "a lot is marked from when it needs an answer until it's mailed or answered
     (clerk, ann, bo) = (new_clerk(), joined("ann"), joined("bo"))
     trouble: PeerResponse = if is_refused { :status(550) } else { :down }
     set_peer("smtp", trouble, optional: true)
-    id = opened(clerk, [("ann", 100), ("bo", 100), ("ann", 100)])
+    id = open_road(clerk, quarry_lots([("ann", 100), ("bo", 100), ("ann", 100)]))
     var is_told = [false; 3]
     for step in steps {
       match step {
