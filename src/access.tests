@@ -9,7 +9,7 @@ import ./answers
 import ./claiming
 import ./helpers {
   ballot_of, certifying, choose, closing, correct_lot, draft_of, draft_rest, elm_terms, enter_code,
-  id_of, invited, joined, lot_at, new_clerk, open_draft, open_road, postal_road, print_codes,
+  id_of, invited, joined, lot_at, new_clerk, open_draft, open_road, post_notices, postal_road,
   quarry_lots, quarry_terms, refuse_mail_to, remove_lot, seen_revision, set_cost, signed_in,
   terms_for,
 }
@@ -160,12 +160,12 @@ test "a neighbor can't tell which lot was claimed" with scenarios {
   set_time_limit(5m)
   two_worlds.run(play, worlds => {
     (elm, di) = (postal_road(), joined("di"))
-    printed = print_codes(elm.clerk, elm.id)
+    printed = post_notices(elm.clerk, elm.id)
     _ = worlds.secretly_either(
       owner: di,
       outsiders: [elm.ann, anonymous()],
-      () => di.post_call(Server.claiming.claim_lot(printed[0])),
-      () => di.post_call(Server.claiming.claim_lot(printed[1])),
+      () => di.post_call(Server.claiming.claim_lot(printed[0].code)),
+      () => di.post_call(Server.claiming.claim_lot(printed[1].code)),
     )
 
     try_clerks_calls([elm.ann, anonymous()], elm.clerk, elm.id)
@@ -217,7 +217,7 @@ fn try_clerks_calls(outsiders: [TestClient], clerk: TestClient, id: Str) {
   correction = Edit.of(lot_at("2 Quarry Rd", "ann", 100), lot_at("2 Quarry Rd", "bo", 100))
   clerk.send(Server.lots.add(id, LotDetails { ..lot_at("8 Quarry Rd", "bo", 10), email: none }))
   added = copy clerk.send(Server.lots.list(id)).reversed()[0]
-  enter_code(outsiders[0], print_codes(clerk, id, :one(added.id))[0])
+  enter_code(outsiders[0], post_notices(clerk, id, :one(added.id))[0].code)
   for outsider in outsiders {
     expect outsider.send(certify) fails e and e.kind is :forbidden | :signed_out
     expect outsider.send(close) fails e and e.kind is :forbidden | :signed_out
@@ -250,7 +250,7 @@ fn set_up_users(name: Str) -> Customer {
     clerk.send(Server.lots.add(id, lot_at("3 Quarry Rd", name, 10)))
     clerk.send(Server.lots.add(id, LotDetails { ..lot_at("4 Quarry Rd", name, 10), email: none }))
     clerk.send(Server.lots.add(id, LotDetails { ..lot_at("5 Quarry Rd", name, 10), email: none }))
-    enter_code(user, print_codes(clerk, id)[0])
+    enter_code(user, post_notices(clerk, id)[0].code)
     choose(user, id, 0)
     if is_to_certify {
       clerk.send(certifying(clerk, id))
@@ -298,7 +298,7 @@ fn set_up_search(name: Str) -> Customer {
   open_draft(admin, id)
   admin.send(Server.lots.add(id, LotDetails { ..lot_at("4 Quarry Rd", name, 10), email: none }))
   admin.send(Server.lots.add(id, LotDetails { ..lot_at("5 Quarry Rd", name, 10), email: none }))
-  enter_code(owner, print_codes(admin, id, :all)[0])
+  enter_code(owner, post_notices(admin, id, :all)[0].code)
   choose(owner, id, 0)
   Customer { people: [admin, owner] }
 }

@@ -6,9 +6,9 @@ import ./account
 import ./answers
 import ./helpers {
   ballot_of, certified_total, certifying, choose, closing, correct_lot, draft_of, edit_terms,
-  id_of_road, joined, lot_at, new_clerk, open_draft, open_road, partly_signed, play_on_older_data,
-  postal_road, print_codes, quarry_lots, remove_lot, returning, seen_revision, set_cost,
-  set_postal_address, standings, terms_for,
+  expect_held_up, id_of_road, joined, lot_at, new_clerk, open_draft, open_road, partly_signed,
+  play_on_older_data, post_notices, postal_road, quarry_lots, remove_lot, returning, seen_revision,
+  set_cost, set_postal_address, standings, terms_for,
 }
 import ./lots
 import ./main { play }
@@ -84,24 +84,22 @@ test "an owner can't certify, and a clerk can't make up a stretch" with scenario
   })
 }
 
-const first_print = "Nothing was certified. First print and confirm a notice, under Edit lots, for"
-
 test "a stretch isn't certified while a lot in it needs a notice" with scenarios {
   play(() => {
     elm = postal_road()
     (clerk, id) = (elm.clerk, elm.id)
-    expect clerk.send(certifying(clerk, id)) fails e and e.message == "{first_print} 2 Elm."
-    _ = print_codes(clerk, id, :one(4))
-    expect clerk.send(certifying(clerk, id)) fails e and e.message == "{first_print} 2 Elm."
-    _ = print_codes(clerk, id)
+    expect_held_up(clerk, id, without_notice: "2 Elm")
+    post_notices(clerk, id, :one(4))
+    expect_held_up(clerk, id, without_notice: "2 Elm")
+    post_notices(clerk, id)
     set_postal_address(clerk, id, 1, "PO Box 8, Ash")
     _ = clerk.send(Server.lots.paste(id, "0 Elm,Ed,,10"))
     clerk.send(Server.lots.move(id, clerk.send(Server.lots.list(id))[4].id, 1))
     certify = certifying(clerk, id)
-    expect clerk.send(certify) fails e and e.message == "{first_print} 0 Elm; 2 Elm."
+    expect_held_up(clerk, id, without_notice: "0 Elm; 2 Elm")
 
     // Printing doesn't put the clerk's screen out of date.
-    _ = print_codes(clerk, id)
+    post_notices(clerk, id)
     clerk.send(certify)
     expect is_certified(clerk, id)
   })
@@ -121,8 +119,8 @@ test "a petition that an earlier release opened needs notices too, and keeps its
     })
 
     expect standings(admin, id) == [:signed, :silent, :signed]
-    expect admin.send(certifying(admin, id)) fails e and e.message == "{first_print} 2 Elm."
-    _ = print_codes(admin, id)
+    expect_held_up(admin, id, without_notice: "2 Elm")
+    post_notices(admin, id)
     admin.send(certifying(admin, id))
   })
 }
@@ -346,7 +344,7 @@ test "a long parcel number doesn't push the charges off the printed page"
     clerk = new_clerk()
     id = open_road(clerk, quarry_lots([("clerk", 100)]))
     _ = clerk.send(Server.lots.paste(id, "{"9".repeat(50)},Featherstonehaugh,,20"))
-    _ = print_codes(clerk, id)
+    post_notices(clerk, id)
     choose(clerk, id, 0)
     clerk.send(certifying(clerk, id))
 
@@ -367,7 +365,7 @@ test "a petition and its certificate fit a phone and paper, with every text at i
     edit_terms(clerk, id, Terms { ..terms, road: word, description: "W".repeat(2_000) })
     open_draft(clerk, id)
     _ = clerk.send(Server.lots.paste(id, "{word},{"W".repeat(100)},,20"))
-    _ = print_codes(clerk, id)
+    post_notices(clerk, id)
     _ = clerk.send(Server.account.rename(calls.Edit.of("clerk", "W".repeat(100))))
     choose(clerk, id, 0)
     clerk.send(certifying(clerk, id))
@@ -391,7 +389,7 @@ test "the certificate of the longest road lists all 300 lots" with scenarios, te
     set_cost(clerk, id, 100_000)
     open_draft(clerk, id)
     choose(ann, id, 0)
-    _ = print_codes(clerk, id)
+    post_notices(clerk, id)
     clerk.send(certifying(clerk, id))
 
     tab = clerk.open_tab("/petitions/{id}/certificate")

@@ -2,11 +2,10 @@ import tasks
 import test_tabs { css, open_tab }
 import server/scenarios { TestClient, anonymous, wait }
 import ./helpers {
-  certifying, choose, closing, confirming, correct_lot, enter_code, expect_refused, join_by_form,
-  joined, mail_to, needing, postal_lots, postal_road, PostalRoad, print_codes, quiet, remove_lot,
-  set_cost, set_postal_address, signed_in, standings,
+  certifying, choose, closing, correct_lot, enter_code, expect_held_up, expect_refused,
+  join_by_form, joined, mail_to, needing, post_notices, postal_lots, postal_road, PostalRoad, quiet,
+  remove_lot, set_cost, set_postal_address, signed_in, standings,
 }
-import ./letters
 import ./lots
 import ./main { play }
 import ./petition { LotDetails }
@@ -21,13 +20,13 @@ test "an owner joins and claims a lot, which doesn't sign it, list a change or s
     with scenarios, test_tabs {
   play(() => {
     elm = postal_road()
-    (printed, tab) = (print_codes(elm.clerk, elm.id), open_tab("/"))
+    (printed, tab) = (post_notices(elm.clerk, elm.id), open_tab("/"))
     join_by_form(tab, "di")
     since = quiet()
     tab.type("Code from your notice", "not-a-code")
     tab.click("Claim the lot")
     expect tab.has_text(css("form"), "That code doesn't work.")
-    tab.type("Code from your notice", " {printed[1].lower_ascii().replace("-", "  ")}")
+    tab.type("Code from your notice", " {printed[1].code.lower_ascii().replace("-", "  ")}")
     tab.click("Claim the lot")
     expect tab.address() == "/petitions/{elm.id}" and tab.is_visible("Your lot at 4 Elm")
     expect tab.texts(css(".my-lot .standing")) == ["No answer"] and stretch_feet(elm) == 300
@@ -53,9 +52,9 @@ test "an owner joins and claims a lot, which doesn't sign it, list a change or s
 test "one account claims several lots, each once, and keeps its signature" with scenarios {
   play(() => {
     elm = postal_road()
-    for code in print_codes(elm.clerk, elm.id) {
-      enter_code(elm.ann, code)
-      for owner in [elm.ann, elm.cy] { expect_refused(owner, code) }
+    for notice in post_notices(elm.clerk, elm.id) {
+      enter_code(elm.ann, notice.code)
+      for owner in [elm.ann, elm.cy] { expect_refused(owner, notice.code) }
     }
 
     expect standings(elm.ann, elm.id) == [:signed, :silent, :signed, :silent]
@@ -65,7 +64,7 @@ test "one account claims several lots, each once, and keeps its signature" with 
 test "of two accounts that enter a code at the same time, just one gets the lot" with scenarios {
   play(() => {
     (elm, racers) = (postal_road(), [joined("bo"), joined("mal")])
-    entering = Server.claiming.claim_lot(print_codes(elm.clerk, elm.id)[0])
+    entering = Server.claiming.claim_lot(post_notices(elm.clerk, elm.id)[0].code)
     made_up = racers[0].post_call(Server.claiming.claim_lot("AAAA-AAAA-AAAA-AAAA"))
     replies = simulate(only: [], () => tasks.map_index(2, i => racers[i].post_call(entering)))
     expect replies.count(reply => reply.status() < 300) == 1
@@ -84,7 +83,7 @@ test "clerks, admins and visitors can't claim, and don't use the code up"
     with scenarios, test_tabs {
   play(() => {
     elm = postal_road()
-    code = copy print_codes(elm.clerk, elm.id)[1]
+    code = copy post_notices(elm.clerk, elm.id)[1].code
     for staff in [elm.clerk, signed_in("admin")] {
       expect enter_code(staff, code) fails e and e.kind is :forbidden
     }
@@ -99,7 +98,7 @@ test "an account whose address couldn't be listed is told so, and doesn't use th
     with scenarios {
   play(() => {
     elm = postal_road()
-    code = copy print_codes(elm.clerk, elm.id)[1]
+    code = copy post_notices(elm.clerk, elm.id)[1].code
     expect enter_code(joined("d/i"), code) fails e
       and e.message.starts_with("Your account's email address can't be put on a lot.")
     enter_code(joined("di"), code)
@@ -110,19 +109,17 @@ test "a code outlasts a new cost, until its notice is printed again" with scenar
   play(() => {
     (elm, bo, di) = (postal_road(), joined("bo"), joined("di"))
     (clerk, id) = (elm.clerk, elm.id)
-    printed = print_codes(clerk, id)
+    printed = post_notices(clerk, id)
     set_cost(clerk, id, 45)
     choose(elm.ann, id, 0)
     choose(elm.cy, id, 2)
-    expect clerk.send(certifying(clerk, id)) fails e and e.message.ends_with("for 2 Elm.")
-    enter_code(di, printed[1])
+    expect_held_up(clerk, id, without_notice: "2 Elm")
+    enter_code(di, printed[1].code)
     expect di.open_tab("/petitions/{id}").texts(css(".estimate strong")) == ["$18,000.00"]
 
-    batch = clerk.send(Server.letters.print_notices(id, :needed))
-    expect clerk.send(confirming(id, batch)).is_empty()
-    again = batch.letters
+    again = post_notices(clerk, id)
     expect again.size == 1 and again[0].to.owner == "Bo" and again[0].charge == 3_600
-    expect_refused(bo, printed[0])
+    expect_refused(bo, printed[0].code)
     clerk.send(certifying(clerk, id))
     expect di.open_tab("/petitions/{id}/certificate").texts(css(".roll-total strong"))
       == ["$13,500.00"]
@@ -133,7 +130,7 @@ test "a correction or a removal cancels a code for good" with scenarios {
   play(() => {
     (elm, di) = (postal_road(), joined("di"))
     (clerk, id, was) = (elm.clerk, elm.id, copy postal_lots()[3])
-    printed = print_codes(clerk, id)
+    printed = post_notices(clerk, id)
     edited = each("owner", "postal address", "email", "removed")
     match edited {
       "owner" => correct_lot(clerk, id, 3, LotDetails { ..was, owner: "Flo" })
@@ -142,9 +139,9 @@ test "a correction or a removal cancels a code for good" with scenarios {
       else => remove_lot(clerk, id, 3)
     }
 
-    expect_refused(di, printed[1])
+    expect_refused(di, printed[1].code)
     if edited == "email" {
-      expect print_codes(clerk, id, :one(4)) fails e and e.kind is :invalid
+      expect post_notices(clerk, id, :one(4)) fails e and e.kind is :invalid
     }
 
     if edited == "removed" {
@@ -153,26 +150,26 @@ test "a correction or a removal cancels a code for good" with scenarios {
       correct_lot(clerk, id, 3, was)
     }
 
-    expect_refused(di, printed[1])
+    expect_refused(di, printed[1].code)
     expect needing(clerk, id) == [clerk.send(Server.lots.list(id))[3].id]
-    enter_code(di, printed[0])
+    enter_code(di, printed[0].code)
   })
 }
 
 test "no code works once its petition is certified or closed" with scenarios {
   play(() => {
     (elm, di) = (postal_road(), joined("di"))
-    printed = print_codes(elm.clerk, elm.id)
+    printed = post_notices(elm.clerk, elm.id)
     elm.clerk.send(each(certifying(elm.clerk, elm.id), closing(elm.clerk, elm.id)))
-    for code in printed { expect_refused(di, code) }
+    for notice in printed { expect_refused(di, notice.code) }
   })
 }
 
 test "a clerk looks again if a lot is claimed before they certify" with scenarios {
   play(() => {
     elm = postal_road()
-    (printed, stale) = (print_codes(elm.clerk, elm.id), certifying(elm.clerk, elm.id))
-    enter_code(joined("bo"), printed[0])
+    (printed, stale) = (post_notices(elm.clerk, elm.id), certifying(elm.clerk, elm.id))
+    enter_code(joined("bo"), printed[0].code)
     expect elm.clerk.send(stale) fails e and e.message.contains("an owner has claimed a lot")
     elm.clerk.send(certifying(elm.clerk, elm.id))
   })
@@ -182,7 +179,7 @@ test "a clerk undoes a wrong claim, and its signature never comes back" with sce
   play(() => {
     (elm, mal) = (postal_road(), joined("mal"))
     (clerk, id) = (elm.clerk, elm.id)
-    code = copy print_codes(clerk, id)[1]
+    code = copy post_notices(clerk, id)[1].code
     enter_code(mal, code)
     choose(mal, id, 3)
     expect stretch_feet(elm) == 700
@@ -200,7 +197,7 @@ test "a clerk undoes a wrong claim, and its signature never comes back" with sce
       (mal, Standing.lapsed)
     }
 
-    enter_code(next, print_codes(clerk, id)[0])
+    enter_code(next, post_notices(clerk, id)[0].code)
     expect standings(next, id)[3] == standing and stretch_feet(elm) == 300
   })
 }

@@ -12,7 +12,7 @@ import ./account
 import ./answers { Ballot, Choice }
 import ./certifying { Proposal }
 import ./claiming
-import ./letters { NoticeBatch, Outdated, Selection, ShownNotice }
+import ./letters { NoticeBatch, NoticeLetter, Outdated, Selection, ShownNotice }
 import ./lots
 import ./main { play }
 import ./people
@@ -256,11 +256,15 @@ pub fn refuse_mail_to(name: Str) {
 
 // ## Notices and claims
 
-// Prints notices and confirms them, and returns their codes in the lots' order.
-pub fn print_codes(clerk: TestClient, id: Str, which: Selection = :needed) -> List<Text> {
+// Prints notices and confirms them, and returns them in the lots' order.
+pub fn post_notices(
+  clerk: TestClient,
+  id: Str,
+  which: Selection = :needed,
+) -> ignorable List<NoticeLetter> {
   batch = clerk.send(Server.letters.print_notices(id, which))
   expect clerk.send(confirming(id, batch)).is_empty()
-  batch.letters.map(letter => copy letter.code)
+  batch.letters
 }
 
 pub fn confirming(id: Str, batch: NoticeBatch) -> calls.ExportCall<List<Outdated>> {
@@ -299,6 +303,22 @@ pub fn certified_total(clerk: TestClient, id: Str) -> Text {
   found = road.stretch else panic("it was just certified")
   total = road.lots[found.from..found.to].sum(lot => lot.charge)
   "{feet(found.frontage)} at {dollars(total)}"
+}
+
+// Expects certifying to be refused, naming just these lots, as in "2 Ash; 4 Ash".
+pub fn expect_held_up(clerk: TestClient, id: Str, unmailed: Str = "", without_notice: Str = "") {
+  var refusal = "Nothing was certified."
+  if not unmailed.is_empty() {
+    refusal.add(
+      " Mail hasn't been sent for {unmailed}. Wait for it to be tried again, correct the email address, or clear that and post a notice."
+    )
+  }
+
+  if not without_notice.is_empty() {
+    refusal.add(" First print and confirm a notice, under Edit lots, for {without_notice}.")
+  }
+
+  expect clerk.send(certifying(clerk, id)) fails e and e.message == refusal
 }
 
 // Returns the call that would close the petition as the clerk sees it now.

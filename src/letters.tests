@@ -3,9 +3,9 @@ import test_tabs { css }
 import server/scenarios { TestClient, becomes_true, start, stored_rows, wait }
 import ./helpers {
   certified_total, certifying, choose, closing, confirming, correct_lot, draft_of, edit_terms,
-  elm_road, elm_terms, enter_code, expect_refused, id_of, id_of_road, joined, lot_at, needing,
-  new_clerk, open_draft, play_on_older_data, postal_lots, postal_road, PostalRoad, print_codes,
-  quiet, remove_lot, returning, set_cost, set_postal_address, signed_in, terms_for,
+  elm_road, elm_terms, enter_code, expect_held_up, expect_refused, id_of, id_of_road, joined,
+  lot_at, needing, new_clerk, open_draft, play_on_older_data, post_notices, postal_lots,
+  postal_road, quiet, remove_lot, returning, set_cost, set_postal_address, signed_in, terms_for,
 }
 import ./lots
 import ./main { play, play_without_mail }
@@ -13,21 +13,18 @@ import ./people
 import ./petition { LotDetails }
 import ./roads
 
-fn printed_lots(elm: PostalRoad, which: Selection) -> List<Text> {
-  batch = elm.clerk.send(Server.letters.print_notices(elm.id, which))
-  expect elm.clerk.send(confirming(elm.id, batch)).is_empty()
-  batch.letters.map(letter => copy letter.to.lot)
-}
-
 test "a clerk prints one notice, those that are needed, or all of them" with scenarios {
   play(() => {
     elm = postal_road()
-    expect needing(elm.clerk, elm.id) == [2, 4]
-    expect printed_lots(elm, :one(4)) == ["4 Elm"] and needing(elm.clerk, elm.id) == [2]
-    expect printed_lots(elm, :needed) == ["2 Elm"] and needing(elm.clerk, elm.id).is_empty()
-    expect printed_lots(elm, :needed) fails e
+    (clerk, id) = (elm.clerk, elm.id)
+    expect needing(clerk, id) == [2, 4]
+    expect post_notices(clerk, id, :one(4)).map(notice => copy notice.to.lot) == ["4 Elm"]
+    expect needing(clerk, id) == [2]
+    expect post_notices(clerk, id, :needed).map(notice => copy notice.to.lot) == ["2 Elm"]
+    expect needing(clerk, id).is_empty()
+    expect post_notices(clerk, id, :needed) fails e
       and e.message == "Nothing was printed. No lot needs a notice."
-    expect printed_lots(elm, :all) == ["2 Elm", "4 Elm"]
+    expect post_notices(clerk, id, :all).map(notice => copy notice.to.lot) == ["2 Elm", "4 Elm"]
   })
 }
 
@@ -36,16 +33,16 @@ test "a printing and its confirming are recorded without codes, and change nothi
   play(() => {
     (elm, since) = (postal_road(), quiet())
     was = elm.clerk.send(Server.roads.one(elm.id))
-    printed = print_codes(elm.clerk, elm.id)
+    printed = post_notices(elm.clerk, elm.id)
     expect elm.clerk.send(Server.history.list(elm.id))[..2].map(entry => copy entry.what) == [
       "Confirmed that 2 notices are on paper: 2 Elm; 4 Elm",
       "Printed 2 notices: 2 Elm ($3,200.00); 4 Elm ($16,000.00)",
     ]
 
-    expect since.places_reached(printed[0]).is_empty()
-    expect printed[0] != printed[1] and stored_rows("printed_notices").size == 2
+    expect since.places_reached(printed[0].code).is_empty()
+    expect printed[0].code != printed[1].code and stored_rows("printed_notices").size == 2
     expect not stored_rows("printed_notices")
-      .any(row => printed.any(code => row.value.contains(code)))
+      .any(row => printed.any(notice => row.value.contains(notice.code)))
     wait(30s)
     expect elm.clerk.send(Server.roads.one(elm.id)) == was
       and since.outgoing_calls("MAIL").is_empty()
@@ -57,15 +54,15 @@ test "a notice is only printed by a clerk, for an open petition's lot that has n
   play(() => {
     elm = postal_road()
     (clerk, id) = (elm.clerk, elm.id)
-    expect print_codes(elm.ann, id) fails e and e.kind is :forbidden
+    expect post_notices(elm.ann, id) fails e and e.kind is :forbidden
     expect needing(elm.ann, id) fails e and e.kind is :forbidden
-    expect print_codes(clerk, id, :one(1)) fails e
+    expect post_notices(clerk, id, :one(1)) fails e
       and e.message == "Nothing was printed. 1 Elm has an email address."
-    expect print_codes(clerk, id, :one(9)) fails e and e.kind is :not_found
-    expect print_codes(clerk, draft_of(clerk, postal_lots(), terms_for("Oak Road")), :all) fails e
+    expect post_notices(clerk, id, :one(9)) fails e and e.kind is :not_found
+    expect post_notices(clerk, draft_of(clerk, postal_lots(), terms_for("Oak Road")), :all) fails e
       and e.message == "Open the petition before you print notices."
     clerk.send(closing(clerk, id))
-    expect print_codes(clerk, id, :all) fails e and e.message.ends_with("so it can't be changed.")
+    expect post_notices(clerk, id, :all) fails e and e.message.ends_with("so it can't be changed.")
   })
 }
 
@@ -74,7 +71,7 @@ test "a lot needs another notice after a correction or a new cost, even one that
   play(() => {
     elm = postal_road()
     (clerk, id) = (elm.clerk, elm.id)
-    _ = print_codes(clerk, id)
+    post_notices(clerk, id)
     edit_terms(clerk, id, Terms { ..elm_terms, description: "Two lanes." })
     clerk.send(Server.lots.move(id, 4, 1))
     correct_lot(clerk, id, 2, postal_lots()[1])
@@ -187,7 +184,7 @@ test "result letters give each lot's charge, have no code, and aren't recorded"
     elm = postal_road()
     (clerk, id) = (elm.clerk, elm.id)
     expect clerk.send(Server.letters.results(id)) fails e and e.kind is :invalid
-    _ = print_codes(clerk, id)
+    post_notices(clerk, id)
     clerk.send(certifying(clerk, id))
     recorded = clerk.send(Server.history.list(id))
 
@@ -211,7 +208,7 @@ test "a claimed lot gets no result letter, and a closed petition's charge nobody
     with scenarios, test_tabs {
   play(() => {
     (elm, di) = (postal_road(), joined("di"))
-    enter_code(di, print_codes(elm.clerk, elm.id)[1])
+    enter_code(di, post_notices(elm.clerk, elm.id)[1].code)
     choose(di, elm.id, 3)
     (ending, outcome) = each(
       (
@@ -242,7 +239,8 @@ test "no postal address or code is on an owner's page, the certificate or its CS
   play(() => {
     elm = postal_road()
     set_postal_address(elm.clerk, elm.id, 0, "5 Lake Dr, Ash")
-    secrets = print_codes(elm.clerk, elm.id) + ["Lake Dr", "PO Box"]
+    secrets =
+      post_notices(elm.clerk, elm.id).map(notice => copy notice.code) + ["Lake Dr", "PO Box"]
     anns = elm.ann.open_tab("/petitions/{elm.id}")
     expect anns.texts(css(".amendment")) == ["Changed the postal address for 1 Elm"]
     elm.clerk.send(certifying(elm.clerk, elm.id))
@@ -286,11 +284,6 @@ fn birch_road(clerk: TestClient) -> Text {
   id
 }
 
-fn expect_held_up(clerk: TestClient, id: Str, named: Str) {
-  expect clerk.send(certifying(clerk, id)) fails e
-    and e.message.ends_with("Edit lots, for {named}.")
-}
-
 test "no other Print is taken while notices are on their way" with scenarios, test_tabs {
   play(() => {
     clerk = new_clerk()
@@ -308,7 +301,7 @@ test "no other Print is taken while notices are on their way" with scenarios, te
     expect tab.texts(css(".letter address div:first-child")) == ["Bo"]
     expect stored_rows("printed_notices").size == 1
     tab.click("They're on paper")
-    expect_held_up(clerk, id, "3 Birch")
+    expect_held_up(clerk, id, without_notice: "3 Birch")
 
     tab.click("Print a notice for 3 Birch")
     tab.click("They're on paper")
@@ -327,7 +320,7 @@ test "a notice counts only once it's confirmed, and only while it's the latest"
     tab.click("Account")
     wait(30s)
     expect tab.address() == "/account" and needing(clerk, id) == [2, 3]
-    expect_held_up(clerk, id, "2 Birch; 3 Birch")
+    expect_held_up(clerk, id, without_notice: "2 Birch; 3 Birch")
 
     tab.back()
     tab.click("Print needed notices")
@@ -379,7 +372,7 @@ test "confirming counts no outdated notice, and says if its lot needs another" w
         set_cost(clerk, id, 45)
         set_cost(clerk, id, 40)
       }
-      "confirmed reprint" => _ = print_codes(clerk, id, :one(2))
+      "confirmed reprint" => post_notices(clerk, id, :one(2))
       "claim" => enter_code(joined("bo"), batch.letters[0].code)
       else => remove_lot(clerk, id, 1)
     }
@@ -445,7 +438,7 @@ test "a public server prints no notice until SITE_URL is set" with scenarios {
   play_without_mail(public, () => {
     admin = signed_in("admin")
     id = unsigned_birch_road(admin)
-    expect print_codes(admin, id) fails e and e.message.contains("SITE_URL")
+    expect post_notices(admin, id) fails e and e.message.contains("SITE_URL")
     expect needing(admin, id) == [2, 3] and stored_rows("printed_notices").is_empty()
     expect admin.send(Server.history.list(id)).size == 1
 

@@ -2,7 +2,7 @@
 import test_tabs { css }
 import server/scenarios { TestClient, anonymous, checkpoint, set_peer, start, wait }
 import ./helpers {
-  certified_total, certifying, id_of_road, play_on_older_data, print_codes, returning,
+  certified_total, expect_held_up, id_of_road, play_on_older_data, post_notices, returning,
 }
 import ./lots
 
@@ -38,9 +38,8 @@ test "an earlier release's queued mail is sent, and its mark and unconfirmed not
     }
 
     expect admin.send(Server.lots.unmailed(id)).is_empty()
-    expect admin.send(certifying(admin, id)) fails e
-      and e.message.ends_with("under Edit lots, for 3 Ash.")
-    _ = print_codes(admin, id)
+    expect_held_up(admin, id, without_notice: "3 Ash")
+    post_notices(admin, id)
     expect certified_total(admin, id) == "140 ft at $5,600.00"
   })
 }

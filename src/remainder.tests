@@ -5,7 +5,7 @@ import ../share/postal { PostalAddress }
 import ../share/stretch { Stretch }
 import ./helpers {
   certifying, choose, closing, details_of, draft_of, draft_rest, edit_terms, elm_terms, enter_code,
-  expect_refused, joined, lot_at, mail_to, needing, new_clerk, open_draft, print_codes, quiet,
+  expect_refused, joined, lot_at, mail_to, needing, new_clerk, open_draft, post_notices, quiet,
   remove_lot, seen_revision, standings, terms_for,
 }
 import ./history
@@ -50,13 +50,13 @@ fn open_elm() -> Elm {
   id = draft_of(clerk, listed, elm_terms)
   edit_terms(clerk, id, asphalt)
   open_draft(clerk, id)
-  printed = print_codes(clerk, id)
-  enter_code(ed, printed[1])
+  printed = post_notices(clerk, id)
+  enter_code(ed, printed[1].code)
   choose(ann, id, 0)
   choose(joined("cy"), id, 2)
   choose(ed, id, 4)
   choose(flo, id, 5, :declined)
-  Elm { id, clerk, ann, ed, flo, dis_code: printed[0] }
+  Elm { id, clerk, ann, ed, flo, dis_code: printed[0].code }
 }
 
 fn certified_elm() -> Elm {

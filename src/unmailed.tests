@@ -6,8 +6,8 @@ import server/scenarios {
 }
 import ../share/measures { Frontage }
 import ./helpers {
-  certified_total, certifying, choose, closing, correct_lot, edit_terms, enter_code, id_of_road,
-  joined, lot_at, mail_to, needing, new_clerk, open_road, play_on_older_data, print_codes,
+  certified_total, choose, closing, correct_lot, edit_terms, enter_code, expect_held_up, id_of_road,
+  joined, lot_at, mail_to, needing, new_clerk, open_road, play_on_older_data, post_notices,
   quarry_lots, refuse_mail_to, returning, set_cost, set_postal_address, signed_in, terms_for,
 }
 import ./letters
@@ -36,28 +36,22 @@ fn marks(office: BrowserTab) -> List<Bool> {
   office.texts(css(".lot-row")).map(row => row.contains("Mail not sent"))
 }
 
-fn expect_held_up(clerk: TestClient, id: Str, named: Str) {
-  expect clerk.send(certifying(clerk, id)) fails e
-    and e.message
-      == "Nothing was certified. Mail hasn't been sent for {named}. Wait for it to be tried again, correct the email address, or clear that and post a notice."
-}
-
 test "a lot whose mail is refused isn't charged until it's posted a notice"
     with scenarios, test_tabs {
   play(() => {
     ash = ash_road()
     (clerk, id) = (ash.clerk, ash.id)
-    expect_held_up(clerk, id, "2 Ash")
+    expect_held_up(clerk, id, unmailed: "2 Ash")
     kill()
     start([])
-    expect_held_up(clerk, id, "2 Ash")
+    expect_held_up(clerk, id, unmailed: "2 Ash")
 
     office = clerk.open_tab("/petitions/{id}?tab=lots")
     expect marks(office) == [false, true]
     expect not ash.ann.open_tab("/petitions/{id}?tab=lots").screen().contains("Mail not sent")
 
     correct_lot(clerk, id, 1, LotDetails { ..lot_at("2 Ash", "bo", 50), email: none })
-    _ = print_codes(clerk, id)
+    post_notices(clerk, id)
     expect becomes_true(15s, () => marks(office) == [false, false])
     expect certified_total(clerk, id) == "150 ft at $6,000.00"
   })
@@ -91,9 +85,7 @@ test "one refusal names the lots that need mail and those that need a notice" wi
   play(() => {
     ash = ash_road()
     _ = ash.clerk.send(Server.lots.paste(ash.id, "3 Ash,Cy,,5\n4 Ash,Bo,BO@example.com,5"))
-    expect ash.clerk.send(certifying(ash.clerk, ash.id)) fails e
-      and e.message.contains("Mail hasn't been sent for 2 Ash; 4 Ash.")
-      and e.message.ends_with("under Edit lots, for 3 Ash.")
+    expect_held_up(ash.clerk, ash.id, unmailed: "2 Ash; 4 Ash", without_notice: "3 Ash")
   })
 }
 
@@ -114,7 +106,7 @@ test "a claimed lot isn't marked until it needs a new answer" with scenarios {
     choose(ann, id, 0)
     wait(30s)
     expect clerk.send(Server.lots.unmailed(id)) == [2]
-    expect_held_up(clerk, id, "2 Birch")
+    expect_held_up(clerk, id, unmailed: "2 Birch")
     clerk.send(closing(clerk, id))
     expect clerk.send(Server.letters.results(id)).letters.is_empty()
   })
@@ -129,7 +121,7 @@ test "a lot stays marked once its mail has been given up" with scenarios {
     set_peer("smtp", :ok)
     wait(2h)
     expect mail_to(since, "bo").is_empty()
-    expect_held_up(signed_in("clerk"), ash.id, "2 Ash")
+    expect_held_up(signed_in("clerk"), ash.id, unmailed: "2 Ash")
   })
 }
 
@@ -151,7 +143,7 @@ test "an earlier release's mail counts as sent, unless it's still in the queue" 
   play_on_older_data(:before_mail_checks, () => {
     admin = returning("admin")
     (id, since) = (id_of_road(admin, "Ash Road"), checkpoint())
-    expect_held_up(admin, id, "2 Ash; 4 Ash")
+    expect_held_up(admin, id, unmailed: "2 Ash; 4 Ash")
     wait(2h)
     expect ["ann", "bo", "cy", "di"].map(name => mail_to(since, name).size) == [0, 1, 0, 1]
     expect certified_total(admin, id) == "160 ft at $6,400.00"
