@@ -7,7 +7,7 @@ import ./changes
 import ./history { describe_lot }
 import ./overlaps
 import ./pasted_lots
-import ./petition { Lot, LotDetails }
+import ./petition { Lot, LotDetails, Petition }
 import ./state { State }
 import ./unmailed { is_unmailed }
 
@@ -24,14 +24,9 @@ export query unmailed(clerk: Staff, db: State, id: Text) -> List<Int> {
 export mutation add(clerk: Staff, edit db: State, edit tx: Tx, id: Text, details: LotDetails) {
   var saved = access.petition_to_change(db, clerk, id)
   access.check_may_list(db, tx, saved, details, "email")
-  if saved.stage is :open {
-    overlaps.check_free(db, id, saved, [copy details], "address")
-  }
-
-  saved.add_lot(details)
-  if saved.stage is :open {
-    overlaps.check_one_side(db, id, saved, saved.lots[saved.lots.size - 1..], "address")
-  }
+  overlaps.list_lots(db, id, edit saved, [copy details], "address", edited => {
+    edited.add_lot(details)
+  })
 
   what: Text = "Added {describe_lot(details)}"
   changes.save(edit db, edit tx, id, saved, what, listed: [addition(details)])
@@ -41,7 +36,17 @@ export mutation add(clerk: Staff, edit db: State, edit tx: Tx, id: Text, details
 export mutation paste(clerk: Staff, edit db: State, edit tx: Tx, id: Text, text: Text) -> Int {
   var saved = access.petition_to_change(db, clerk, id)
   pasted = pasted_lots.read(text)
-  if saved.stage is :open { overlaps.check_free(db, id, saved, pasted, "text") }
+  overlaps.list_lots(db, id, edit saved, pasted, "text", edited => {
+    add_pasted(db, tx, edit edited, pasted)
+  })
+
+  what: Text = "Added {pasted.map(describe_lot).join("; ")}"
+  changes.save(edit db, edit tx, id, saved, what, listed: pasted.map(addition))
+  pasted.size
+}
+
+// A refusal is for the first line that has one, and is shown at the field that was pasted into.
+fn add_pasted(db: State, tx: Tx, edit saved: Petition, pasted: [LotDetails]) {
   spec earlier = saved
   for details in pasted {
     invariant saved == earlier or saved.revision > earlier.revision
@@ -57,14 +62,6 @@ export mutation paste(clerk: Staff, edit db: State, edit tx: Tx, id: Text, text:
     access.check_may_list(db, tx, saved, details, "text")
     saved.add_lot(details) catch refusal { fail calls.invalid(refusal.message, field: "text") }
   }
-
-  if saved.stage is :open {
-    overlaps.check_one_side(db, id, saved, saved.lots[saved.lots.size - pasted.size..], "text")
-  }
-
-  what: Text = "Added {pasted.map(describe_lot).join("; ")}"
-  changes.save(edit db, edit tx, id, saved, what, listed: pasted.map(addition))
-  pasted.size
 }
 
 export mutation correct(
@@ -82,15 +79,11 @@ export mutation correct(
   if details == was { return details }
 
   access.check_may_list(db, tx, saved, details, "email", correcting: saved.lots[position])
-  is_newly_listed = saved.stage is :open and not saved.lots[position].is_at(details.address)
-  if is_newly_listed {
-    overlaps.check_free(db, id, saved, [copy details], "address")
-  }
-
-  saved.correct_lot(position, details)
-  if is_newly_listed {
-    overlaps.check_one_side(db, id, saved, [copy saved.lots[position]], "address")
-  }
+  is_same_lot = saved.lots[position].is_at(details.address)
+  new_lots: List<LotDetails> = if is_same_lot { [] } else { [details] }
+  overlaps.list_lots(db, id, edit saved, new_lots, "address", edited => {
+    edited.correct_lot(position, details)
+  })
 
   db.printed_notices.remove((id, lot_id))
   what: Text = "Corrected {describe_lot(was)} to {describe_lot(details)}"

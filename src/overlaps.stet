@@ -5,8 +5,28 @@ import ../share/stretch { Stretch }
 import ./petition { address_key, Lot, LotDetails, Petition }
 import ./state { State }
 
+// Every way of listing a lot goes through this. It calls `make_edit`, which puts the `listed` lots
+// in the petition, and refuses any that can't be in it while it's open. A draft may list anything.
+//
+// A lot that another petition has is refused before the edit, so the clerk hears that first,
+// whatever else the edit would refuse. The sides are compared after it, since they depend on all
+// the lots that the petition ends up with, and a correction may replace its only lot on one side.
+pub inline fn list_lots(
+  db: State,
+  id: Str,
+  edit saved: Petition,
+  listed: [LotDetails],
+  field: Str?,
+  make_edit: fn(edit Petition) fails calls.CallError,
+) {
+  is_checked = saved.stage is :open and not listed.is_empty()
+  if is_checked { check_free(db, id, saved, listed, field) }
+  make_edit(edit saved)
+  if is_checked { check_one_side(db, id, saved, listed, field) }
+}
+
 // Refuses the first of these lots that's in another open petition or a certified stretch.
-pub fn check_free(db: State, id: Str, saved: Petition, listed: [LotDetails], field: Str? = none) {
+fn check_free(db: State, id: Str, saved: Petition, listed: [LotDetails], field: Str?) {
   for (_, other) in others_on_road(db, id, saved) {
     (keys, place) = if other.stage is :open {
       (other.lots.map(lot => lot.key()), "another open petition for")
@@ -69,9 +89,11 @@ fn others_on_road(db: State, id: Str, saved: Petition) -> List<(Text, Petition)>
 // ## The two sides of a certified stretch
 
 // Refuses if one of the petition's newly `listed` lots is across a certified stretch from another.
-pub fn check_one_side(db: State, id: Str, saved: Petition, listed: [Lot], field: Str? = none) {
-  (near, far) = across_paving(db, id, saved, listed, saved.lots)
-    else across_paving(db, id, saved, saved.lots, listed)
+fn check_one_side(db: State, id: Str, saved: Petition, listed: [LotDetails], field: Str?) {
+  addresses = Set.of(listed.map(details => details.address))
+  new_lots = saved.lots.filter(lot => addresses.has(lot.details.address))
+  (near, far) = across_paving(db, id, saved, new_lots, saved.lots)
+    else across_paving(db, id, saved, saved.lots, new_lots)
     else return
   fail calls.invalid(why_apart(near, far), field: field)
 }

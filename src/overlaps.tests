@@ -206,8 +206,8 @@ test "a lot that older data lists on both sides isn't across the stretch from it
   db.petitions.put("paved", paved)
 
   alone = Petition.draft_of(elm_terms, listed[..1])
-  check_one_side(db, "elm", alone, alone.lots)
+  check_one_side(db, "elm", alone, listed[..1], none)
   both = Petition.draft_of(elm_terms, listed[2..])
-  expect check_one_side(db, "elm", both, both.lots) fails e
+  expect check_one_side(db, "elm", both, listed[2..], none) fails e
     and e.message == opposite("1 ELM", "3 Elm")
 }

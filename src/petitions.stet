@@ -60,10 +60,11 @@ export mutation open(
     fail calls.invalid("Nobody could sign yet. List a lot first.")
   }
 
-  overlaps.check_free(db, id, saved, saved.lots.map(lot => copy lot.details))
-  overlaps.check_one_side(db, id, saved, saved.lots)
   saved.stage = :open
   saved.has_all_amendments = true
+
+  // Its lots are all new to an open petition, though they're already in place.
+  overlaps.list_lots(db, id, edit saved, saved.lots.map(lot => copy lot.details), none, _ => {})
   changes.save(edit db, edit tx, id, saved, "Opened the petition: {describe_terms(saved.terms)}")
 }
 
