@@ -4,6 +4,7 @@ import calls
 import email { Email }
 import server/backend { Staff, Tx, User }
 import server/private_rows
+import ./account { is_owner }
 import ./answer { Answer }
 import ./codes
 import ./petition { email_key, Lot, LotDetails, Petition }
@@ -12,12 +13,12 @@ import ./state { Event, State }
 
 pub fn is_clerk(user: User) -> Bool { user.role >= Role.clerk.rank() }
 
-pub fn owns(db: State, user: User, lot: Lot) -> Bool { db.is_owner(user.id, lot) }
+pub fn owns(db: State, user: User, lot: Lot) -> Bool { is_owner(db, user.id, lot) }
 
 pub fn may_see(db: State, user: User, saved: Petition) -> Bool {
   claim result
     == (user.role >= Role.clerk.rank()
-      or (saved.stage != :draft and any lot in saved.lots { db.is_owner(user.id, lot) }))
+      or (saved.stage != :draft and any lot in saved.lots { is_owner(db, user.id, lot) }))
 
   is_clerk(user) or (saved.stage is not :draft and saved.lots.any(lot => owns(db, user, lot)))
 }
@@ -59,7 +60,7 @@ pub fn petition(db: State, user: User, id: Str) -> Petition {
   claim succeeds
     == (db.petitions.row(id) is some(asked)
       and (user.role >= Role.clerk.rank()
-        or (asked.stage != :draft and any lot in asked.lots { db.is_owner(user.id, lot) })))
+        or (asked.stage != :draft and any lot in asked.lots { is_owner(db, user.id, lot) })))
 
   claim if succeeds { db.petitions.row(id) == result }
 
@@ -97,7 +98,7 @@ pub fn check_may_list(
   field: Str,
   correcting: Lot? = none,
 ) {
-  if correcting is some(lot) and db.is_owner(tx.user_id, lot) and lot.is_at(details.address) {
+  if correcting is some(lot) and is_owner(db, tx.user_id, lot) and lot.is_at(details.address) {
     return
   }
 
@@ -113,7 +114,7 @@ pub fn check_may_list(
 // Returns one of the user's own lots, on a petition that they can still answer.
 pub fn lot_to_answer(db: State, user: User, saved: Petition, lot_id: Int) -> Lot {
   claim if succeeds {
-    saved.lots.has(result) and result.id == lot_id and db.is_owner(user.id, result)
+    saved.lots.has(result) and result.id == lot_id and is_owner(db, user.id, result)
   }
 
   lot = saved.lots[saved.position_of(lot_id)]

@@ -4,12 +4,21 @@ import server/backend { Password, Session, User }
 import ../share/joining { anyone_may_join }
 import ./access
 import ./account_mail
+import ./petition { Lot }
 import ./roles { Role }
 import ./state { Account, database, State }
 
 pub type UserName = state.UserName
 
 pub fn name_of(db: State, user_id: Str) -> Text { db.accounts.get(user_id)?.name else "" }
+
+pub fn is_owner(db: State, user_id: Str, lot: Lot) -> Bool {
+  // The rules and the code both call this, so only its claim would notice a mistake in it.
+  claim result == (db.accounts.row(user_id) is some(account) and lot.owner_email() == account.email)
+
+  email = lot.owner_email() else return false
+  db.accounts.get(user_id)?.email == email
+}
 
 export query my_name(user: User, db: State) -> UserName {
   db.accounts.get(user.id)?.name else panic("joining saves an account")

@@ -4,10 +4,12 @@ import server/backend { Tx, User }
 import server/private_rows { Private }
 import ../share/measures { dollars, Usd }
 import ./access
+import ./account { is_owner }
 import ./answer { Answer }
 import ./history
 import ./petition { Lot, Petition }
 import ./state { State }
+import ./support { is_signed }
 
 pub type Choice = answer.Choice
 
@@ -66,7 +68,7 @@ export mutation give(user: User, edit db: State, edit tx: Tx, seen: Seen<Ballot>
   lot = access.lot_to_answer(db, user, saved, seen.value.lot_id)
   current = ballot(db, user, id, saved, lot)
   seen.check_unchanged(current, message: why_stale(seen.value, current))
-  if choice is :withdrawn and not db.is_signed(id, saved, lot) {
+  if choice is :withdrawn and not is_signed(db, id, saved, lot) {
     fail calls.invalid("This lot has no signature to withdraw.")
   }
 
@@ -96,10 +98,10 @@ spec fn is_valid(db: State, user: User, seen: Ballot, choice: Choice) -> Bool {
   lot = saved.lots.first_where(listed => listed.id == seen.lot_id) else return false
   last = access.answer(db, user, seen.petition_id, lot.id)
   saved.stage is :open
-    and db.is_owner(user.id, lot)
+    and is_owner(db, user.id, lot)
     and (seen.lot_revision, seen.charge) == (lot.revision, saved.charge_for(lot))
     and (seen.last_choice, seen.answered_at) == (last?.choice, last?.at)
-    and (choice is not :withdrawn or db.is_signed(seen.petition_id, saved, lot))
+    and (choice is not :withdrawn or is_signed(db, seen.petition_id, saved, lot))
     and (choice is :withdrawn or times_answered(db, user, seen.petition_id, lot) < 50)
 }
 
@@ -110,7 +112,7 @@ spec fn is_saved(db: State, user_id: Str, seen: Ballot, choice: Choice) -> Bool 
   stored = db.answers.row((seen.petition_id, lot.id)) else return false
   given = stored.read(private_rows.read_as(user_id)) else return false
   (given.choice, given.lot, given.charge) == (choice, lot.as_answered(), seen.charge)
-    and db.is_signed(seen.petition_id, saved, lot) == (choice is :signed)
+    and is_signed(db, seen.petition_id, saved, lot) == (choice is :signed)
 }
 
 table verb(choice: Choice) -> Str {

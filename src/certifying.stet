@@ -8,8 +8,11 @@ import ./account
 import ./changes
 import ./overlaps { is_charged_once, is_unbroken }
 import ./petition { Certificate, Lot, Petition }
+import ./printed_notice { needs_notice }
 import ./roles { Role }
+import ./rules { are_all_told }
 import ./state { State }
+import ./support { longest_stretch, parcels }
 import ./unmailed { is_unmailed }
 
 // The stretch that the clerk was shown, and the petition's revision at the time.
@@ -22,10 +25,10 @@ export mutation certify(clerk: Staff, edit db: State, edit tx: Tx, id: Text, see
       == ((old db).petitions.row(id) is some(shown)
         and shown.stage is :open
         and shown.revision == seen.value.revision
-        and (old db).longest_stretch(id, shown) == seen.value.stretch
+        and longest_stretch(old db, id, shown) == seen.value.stretch
         and is_charged_once(old db, id, shown, seen.value.stretch)
         and is_unbroken(old db, id, shown, seen.value.stretch)
-        and (old db).are_all_told(id, shown, seen.value.stretch))
+        and are_all_told(old db, id, shown, seen.value.stretch))
   }
 
   claim if succeeds {
@@ -48,10 +51,10 @@ fn check_proposal(db: State, clerk: Staff, id: Str, saved: Petition, seen: Propo
   claim succeeds
     == (saved.stage is :open
       and seen.revision == saved.revision
-      and db.longest_stretch(id, saved) == seen.stretch
+      and longest_stretch(db, id, saved) == seen.stretch
       and is_charged_once(db, id, saved, seen.stretch)
       and is_unbroken(db, id, saved, seen.stretch)
-      and db.are_all_told(id, saved, seen.stretch))
+      and are_all_told(db, id, saved, seen.stretch))
 
   if saved.stage is not :open { fail refusal("The petition isn't open.") }
   if seen.revision != saved.revision {
@@ -60,7 +63,7 @@ fn check_proposal(db: State, clerk: Staff, id: Str, saved: Petition, seen: Propo
     )
   }
 
-  if db.longest_stretch(id, saved) != seen.stretch {
+  if longest_stretch(db, id, saved) != seen.stretch {
     fail refusal(what_changed(db, clerk, id, saved, seen.stretch))
   }
 
@@ -83,7 +86,7 @@ fn check_unbroken(db: State, id: Str, saved: Petition, found: Stretch) {
 }
 
 fn check_told(db: State, id: Str, saved: Petition, found: Stretch) {
-  claim succeeds == db.are_all_told(id, saved, found)
+  claim succeeds == are_all_told(db, id, saved, found)
 
   lots = saved.lots[found.from..found.to]
   var reasons = List<Text>()
@@ -94,7 +97,7 @@ fn check_told(db: State, id: Str, saved: Petition, found: Stretch) {
     )
   }
 
-  unposted = lots.filter(lot => db.needs_notice(id, saved, lot))
+  unposted = lots.filter(lot => needs_notice(db, id, saved, lot))
   if not unposted.is_empty() {
     reasons.push("First print and confirm a notice, under Edit lots, for {addresses(unposted)}.")
   }
@@ -106,9 +109,9 @@ fn addresses(lots: [Lot]) -> Text { lots.map(lot => Text(lot.details.address.tri
 
 fn what_changed(db: State, clerk: Staff, id: Str, saved: Petition, seen: Stretch) -> Text {
   if seen.to > saved.lots.size { return "That stretch isn't on this road." }
-  parcels = db.parcels(id, saved)[seen.from..seen.to]
-  signed = total_frontage(parcels.filter(parcel => parcel.is_signed))
-  least = needed(total_frontage(parcels), saved.terms.required_share)
+  inside = parcels(db, id, saved)[seen.from..seen.to]
+  signed = total_frontage(inside.filter(parcel => parcel.is_signed))
+  least = needed(total_frontage(inside), saved.terms.required_share)
   has_void = saved.lots[seen.from..seen.to].any(lot => {
     access.answer(db, User.of_staff(clerk), id, lot.id)?.is_void == true
   })

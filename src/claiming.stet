@@ -1,7 +1,7 @@
 // How an owner claims a lot, with the code on its notice.
 import server/backend { Tx, User }
 import ./access
-import ./account
+import ./account { is_owner }
 import ./codes
 import ./history
 import ./rules
@@ -14,7 +14,7 @@ export mutation claim_lot(_: User, edit db: State, edit tx: Tx, code: Text) -> T
   claim if succeeds {
     db.petitions.row(result) is some(later) and any lot in later.lots {
       (old db).printed_notices.row((result, lot.id))?.code_hash == codes.hash(code)
-        and db.is_owner(tx.user_id, lot)
+        and is_owner(db, tx.user_id, lot)
     }
   }
 
@@ -30,7 +30,7 @@ export mutation claim_lot(_: User, edit db: State, edit tx: Tx, code: Text) -> T
   var (id, saved, position) = access.lot_to_claim(db, code)
   lot = copy saved.lots[position]
   saved.give_lot(position, email)
-  prove db.is_owner(tx.user_id, saved.lots[position])
+  prove is_owner(db, tx.user_id, saved.lots[position])
   db.petitions.put(id, saved)
   db.printed_notices.remove((id, lot.id))
   prove rules.is_claim(old db, db, tx, id)

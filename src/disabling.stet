@@ -1,11 +1,14 @@
 // A disabled owner can't sign in to withdraw, so their signatures on open petitions lapse.
 import server/backend { Tx }
+import server/private_rows { Private }
 import server/rules as server_rules
+import ./answer { Answer }
 import ./history
 import ./mail_queue
 import ./petition { Lot }
 import ./rules
 import ./state { database, State }
+import ./support { is_signed }
 
 pub fn lapse_signatures(edit db: State, edit tx: Tx, user_id: Str) {
   account = db.accounts.get(user_id) else return
@@ -39,7 +42,7 @@ fn lapse_in_petition(edit db: State, tx: Tx, id: Str, user_id: Str) -> List<Text
   for lot in saved.lots {
     invariant only_lapsed(old db, db)
 
-    if db.is_signed(id, saved, lot) and lapse(edit db, tx, id, lot, user_id) {
+    if is_signed(db, id, saved, lot) and lapse(edit db, tx, id, lot, user_id) {
       lapsed.push(lot.details.address)
     }
   }
@@ -52,10 +55,18 @@ fn lapse(edit db: State, tx: Tx, id: Str, lot: Lot, user_id: Str) -> Bool {
   proved require db.petitions.row(id)?.stage == :open
   claim only_lapsed(old db, db)
 
-  if not db.void_answer(id, lot.id, user_id) { return false }
+  if not void_answer(edit db, id, lot.id, user_id) { return false }
   what: Text =
     "The signature for {lot.details.address} lapsed, since its owner's account was disabled"
   history.record(edit db, tx, id, what)
+  true
+}
+
+// Returns false if this user has no answer for the lot.
+pub fn void_answer(edit db: State, id: Str, lot_id: Int, user_id: Str) -> Bool {
+  stored = db.answers.get((id, lot_id)) else return false
+  given = stored.read(private_rows.read_as(user_id)) else return false
+  db.answers.put((id, lot_id), Private(user_id, Answer { ..given, is_void: true }))
   true
 }
 

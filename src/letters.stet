@@ -8,7 +8,7 @@ import ./codes
 import ./history
 import ./mail_settings
 import ./petition { Lot, max_lots, Petition, Stage, Terms }
-import ./printed_notice { PrintedNotice }
+import ./printed_notice { current_notice, needs_notice, PrintedNotice }
 import ./state { State }
 
 // A lot needs a notice unless it has a `printed_at`.
@@ -19,7 +19,7 @@ export query statuses(clerk: Staff, db: State, id: Text) -> List<NoticeStatus> {
   saved = access.petition(db, User.of_staff(clerk), id)
   if saved.stage is not :open { return [] }
   saved.lots.filter(lot => lot.details.email is none).map(lot => {
-    notice = db.current_notice(id, saved, lot)
+    notice = current_notice(db, id, saved, lot)
     printed_at = if notice?.is_on_paper == true { notice?.at } else { none }
     NoticeStatus { lot_id: lot.id, printed_at }
   })
@@ -139,7 +139,7 @@ fn chosen_lots(db: State, id: Str, saved: Petition, which: Selection) -> List<Lo
 
   chosen = saved.lots.filter(
     lot => lot.details.email is none and match which {
-      :needed => db.needs_notice(id, saved, lot)
+      :needed => needs_notice(db, id, saved, lot)
       :all => true
       :one(lot_id) => lot.id == lot_id
     }
@@ -183,7 +183,7 @@ export mutation confirm_notices(
 
   saved = open_petition(db, clerk, id)
   posted_to = saved.lots.filter(lot => lot.details.email is none)
-  current = posted_to.filter_map(lot => db.current_notice(id, saved, lot)).filter(notice => {
+  current = posted_to.filter_map(lot => current_notice(db, id, saved, lot)).filter(notice => {
     shown.any(seen => seen.lot_id == notice.lot.id and codes.hash(seen.code) == notice.code_hash)
   })
 
@@ -205,7 +205,7 @@ export mutation confirm_notices(
     .map(seen => Outdated {
       lot_id: seen.lot_id,
       needs_notice: saved.lots.any(
-        lot => lot.id == seen.lot_id and db.needs_notice(id, saved, lot)
+        lot => lot.id == seen.lot_id and needs_notice(db, id, saved, lot)
       ),
     })
 }

@@ -2,6 +2,7 @@
 import calls { Edit, Seen }
 import server/backend { Staff, Tx, User }
 import ./access
+import ./account { is_owner }
 import ./amendment { addition, Change, removal }
 import ./changes
 import ./history { describe_lot }
@@ -56,7 +57,7 @@ fn add_pasted(db: State, tx: Tx, edit saved: Petition, pasted: [LotDetails]) {
     }
 
     invariant every lot in saved.lots {
-      if saved.stage is :open and db.is_owner(tx.user_id, lot) { earlier.lots.has(lot) }
+      if saved.stage is :open and is_owner(db, tx.user_id, lot) { earlier.lots.has(lot) }
     }
 
     access.check_may_list(db, tx, saved, details, "text")

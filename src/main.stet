@@ -21,15 +21,16 @@ import ./privacy
 import ./routes
 import ./rules
 import ./state { database }
+import ./support
 import ./unmailed
 
 // Only these can look inside a saved answer or the history.
 claim never uses private_rows.read_as except [
   access.answer,
   access.events,
-  state.State.is_signed,
+  support.is_signed,
   unmailed.has_answered,
-  state.State.void_answer,
+  disabling.void_answer,
   rules.only_own_lots,
   rules.is_voided,
 ]

@@ -2,6 +2,7 @@
 // and sends back what its button would. Nothing calls this code: `stet prove` proves it.
 import calls { Seen }
 import server/backend { Staff, Tx, User }
+import ./account { is_owner }
 import ./answers { Choice }
 import ./certifying { Proposal }
 import ./overlaps
@@ -9,7 +10,9 @@ import ./petition { Lot, Petition, Reason }
 import ./petitions { Progress }
 import ./roads
 import ./roles { Role }
+import ./rules { are_all_told }
 import ./state { State }
+import ./support { is_signed, longest_stretch }
 
 // An owner's answer is taken, and counts as support only if it's a signature. Their screen may be
 // from an `earlier` state, in which anything was different but their own lot, charge and answer.
@@ -27,7 +30,7 @@ pub fn answer_is_taken(
   shown = open_petition(earlier, id) else return true
   saved = open_petition(db, id) else return true
   lot = shown.lots.get(position) else return true
-  is_theirs = earlier.is_owner(user.id, lot) and db.is_owner(user.id, lot)
+  is_theirs = is_owner(earlier, user.id, lot) and is_owner(db, user.id, lot)
   is_unchanged = saved.lots.first_where(listed => listed.id == lot.id)?.as_answered()
       == lot.as_answered()
     and saved.charge_for(lot) == shown.charge_for(lot)
@@ -39,7 +42,7 @@ pub fn answer_is_taken(
   ballot = road.lots[position].ballot else return false
   if choice is :withdrawn and road.lots[position].standing is not :signed { return true }
   answers.give(user, edit db, edit tx, Seen.of(ballot), choice) catch _ { return false }
-  db.is_signed(id, saved, lot) == (choice is :signed)
+  is_signed(db, id, saved, lot) == (choice is :signed)
 }
 
 // A clerk can certify the stretch that's drawn, unless it would charge a lot twice, skip paved
@@ -55,7 +58,7 @@ pub fn drawn_stretch_is_certified(edit db: State, edit tx: Tx, clerk: Staff, id:
   if overlaps.charged_twice(db, id, saved, stretch) is not none { return true }
   lots = saved.lots[stretch.from..stretch.to]
   if overlaps.across_paving(db, id, saved, lots, lots) is not none { return true }
-  if not db.are_all_told(id, saved, stretch) { return true }
+  if not are_all_told(db, id, saved, stretch) { return true }
   seen = Seen.of(Proposal { revision: road.revision, stretch })
   certifying.certify(clerk, edit db, edit tx, id, seen) catch _ { return false }
   certified = roads.one(User.of_staff(clerk), db, id) catch _ { return false }
@@ -77,7 +80,7 @@ pub fn only_what_was_seen_is_closed(
   if clerk.role < Role.clerk.rank() or open_petition(earlier, id) is none { return true }
   saved = open_petition(db, id) else return true
   road = roads.one(User.of_staff(clerk), earlier, id) catch _ { return false }
-  is_unchanged = saved.revision == road.revision and db.longest_stretch(id, saved) == road.stretch
+  is_unchanged = saved.revision == road.revision and longest_stretch(db, id, saved) == road.stretch
   seen = Seen.of(Progress { revision: road.revision, stretch: road.stretch })
   petitions.close(clerk, edit db, edit tx, id, seen, reason) catch _ { return not is_unchanged }
   is_unchanged

@@ -11,6 +11,7 @@ import ./petition { Closure, Petition, Reason, Stage, Terms }
 import ./remainder
 import ./roles { Role }
 import ./state { State }
+import ./support { longest_stretch }
 
 // Returns the new petition's id.
 export mutation create(_: Staff, edit db: State, edit tx: Tx, terms: Terms) -> Text {
@@ -107,7 +108,7 @@ export mutation close(
 
   seen.check_unchanged(Progress {
     revision: saved.revision,
-    stretch: db.longest_stretch(id, saved),
+    stretch: longest_stretch(db, id, saved),
   })
 
   saved.stage = :closed(Closure { reason, at: tx.now })

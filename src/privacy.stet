@@ -5,6 +5,7 @@ import calls { Seen }
 import server/backend { Tx, User }
 import server/private_rows { Private }
 import ../share/measures { Frontage }
+import ./account { is_owner }
 import ./amendment { Amendment }
 import ./amendments
 import ./answer { Answer }
@@ -14,6 +15,7 @@ import ./petition { Lot, Petition }
 import ./roads
 import ./roles { Role }
 import ./state { State }
+import ./support { is_signed, parcels }
 
 // ## What an owner may know
 
@@ -37,7 +39,7 @@ spec fn amendments_of(db: State, id: Str) -> List<Amendment> {
 
 spec fn is_on_road(db: State, user: User, id: Str) -> Bool {
   saved = db.petitions.row(id) else return false
-  saved.stage != :draft and any lot in saved.lots { db.is_owner(user.id, lot) }
+  saved.stage != :draft and any lot in saved.lots { is_owner(db, user.id, lot) }
 }
 
 // Of a neighbor's lot, they know nothing but this. Of their own, they don't know its postal
@@ -53,14 +55,14 @@ spec data Known {
 }
 
 spec fn known(db: State, user: User, id: Str, saved: Petition, lot: Lot) -> Known {
-  is_theirs = db.is_owner(user.id, lot)
+  is_theirs = is_owner(db, user.id, lot)
   stored = db.answers.row((id, lot.id))
   Known {
     id: lot.id,
     address: lot.details.address,
     owner: lot.details.owner,
     frontage: lot.details.frontage,
-    is_signed: db.is_signed(id, saved, lot),
+    is_signed: is_signed(db, id, saved, lot),
     own_lot: if is_theirs { lot.as_answered() } else { none },
     own_answer: if is_theirs and stored?.owner == user.id { stored } else { none },
   }
@@ -188,7 +190,7 @@ proof fn roads_are_shown_alike(
     lots_are_shown_alike(a, b, user, id, in_a, in_b, lot, in_b.lots[i])
   }
 
-  prove a.parcels(id, in_a) == b.parcels(id, in_b)
+  prove parcels(a, id, in_a) == parcels(b, id, in_b)
 }
 
 proof fn ballots_are_alike(
@@ -207,7 +209,7 @@ proof fn ballots_are_alike(
     == in_b.lots.find_where(lot => lot.id == lot_id)
   claim if in_a.lots.find_where(lot => lot.id == lot_id) is some(i) {
     known(a, user, id, in_a, in_a.lots[i]) == known(b, user, id, in_b, in_b.lots[i])
-      and if a.is_owner(user.id, in_a.lots[i]) {
+      and if is_owner(a, user.id, in_a.lots[i]) {
         answers.ballot(a, user, id, in_a, in_a.lots[i])
             == answers.ballot(b, user, id, in_b, in_b.lots[i])
           and answers.times_answered(a, user, id, in_a.lots[i])

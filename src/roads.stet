@@ -3,9 +3,11 @@ import server/backend { User }
 import ../share/measures { Frontage, Usd }
 import ../share/stretch { Stretch }
 import ./access
+import ./account { is_owner }
 import ./answers { Ballot }
 import ./petition { Lot, Petition, Terms }
 import ./state { State }
+import ./support { is_signed, longest_stretch }
 
 pub type Stage = petition.Stage
 
@@ -68,7 +70,7 @@ spec fn shows(db: State, user: User, saved: Petition, road: Road) -> Bool {
   (road.revision, road.terms, road.stage) == (saved.revision, saved.terms, saved.stage)
     and road.lots.size == saved.lots.size
     and (every i, lot in saved.lots { shows_lot(db, user, road.id, saved, lot, road.lots[i]) })
-    and (if saved.stage is :open { road.stretch == db.longest_stretch(road.id, saved) })
+    and (if saved.stage is :open { road.stretch == longest_stretch(db, road.id, saved) })
     and (if saved.stage is :certified(certificate) { road.stretch == certificate.stretch })
     and (if saved.stage is :draft | :closed(_) { road.stretch is none })
 }
@@ -85,8 +87,8 @@ spec fn shows_lot(
   (shown.id, shown.address, shown.owner) == (lot.id, details.address, details.owner)
     and shown.frontage == details.frontage
     and shown.charge == saved.charge_for(lot)
-    and (shown.standing is :signed) == db.is_signed(id, saved, lot)
-    and shown.is_mine == db.is_owner(user.id, lot)
+    and (shown.standing is :signed) == is_signed(db, id, saved, lot)
+    and shown.is_mine == is_owner(db, user.id, lot)
     and (shown.ballot is not none) == (shown.is_mine and saved.stage is :open)
     and (if shown.ballot is some(ballot) {
       (ballot.petition_id, ballot.lot_id, ballot.charge) == (id, lot.id, shown.charge)
@@ -104,7 +106,7 @@ pub fn shown_road(db: State, user: User, id: Str, saved: Petition) -> Road {
     lots: saved.lots.map(lot => shown_lot(db, user, id, saved, lot)),
     stretch: match saved.stage {
       :draft | :closed(_) => none
-      :open => db.longest_stretch(id, saved)
+      :open => longest_stretch(db, id, saved)
       :certified(certificate) => certificate.stretch
     },
   }
@@ -131,10 +133,10 @@ pub fn shown_lot(db: State, user: User, id: Str, saved: Petition, lot: Lot) -> R
 }
 
 fn standing_of(db: State, user: User, id: Str, saved: Petition, lot: Lot) -> Standing {
-  claim (result == :signed) == db.is_signed(id, saved, lot)
+  claim (result == :signed) == is_signed(db, id, saved, lot)
   claim if not access.may_read_answer(db, user, lot) { result is :signed | :not_signed }
 
-  if db.is_signed(id, saved, lot) { return :signed }
+  if is_signed(db, id, saved, lot) { return :signed }
   if not access.may_read_answer(db, user, lot) { return :not_signed }
   given = access.answer(db, user, id, lot.id) else return :silent
   is_by_this_owner = given.lot.owner_email() == lot.owner_email()

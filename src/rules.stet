@@ -2,12 +2,15 @@
 import server/private_rows { Private }
 import server/saved_state { Tx }
 import ../share/stretch { Stretch }
+import ./account { is_owner }
 import ./answer { Answer }
 import ./overlaps
 import ./petition { address_key, email_key, Lot, Petition }
 import ./printed_notice { PrintedNotice }
 import ./roles { Role }
 import ./state { State }
+import ./support { is_signed, longest_stretch, parcels }
+import ./unmailed { has_answered }
 
 fn is_by_clerk(tx: Tx) -> Bool { tx.role >= Role.clerk.rank() }
 fn is_disabled(tx: Tx, user_id: Str) -> Bool { tx.members.get(user_id)?.disabled == true }
@@ -94,9 +97,9 @@ pub fn clerks_gain_no_lots(before: State, after: State, tx: Tx) -> Bool {
   after.petitions.all_changes(before.petitions, (id, was, now) => {
     (some(earlier), some(later)) = (was, now) else return true
     earlier.stage is :draft or is_claim(before, after, tx, id) or later.lots.all(lot => {
-      not before.is_owner(tx.user_id, lot) or earlier.lots.any(held => {
+      not is_owner(before, tx.user_id, lot) or earlier.lots.any(held => {
         held.id == lot.id
-          and before.is_owner(tx.user_id, held)
+          and is_owner(before, tx.user_id, held)
           and address_key(held.details.address) == address_key(lot.details.address)
       })
     })
@@ -134,7 +137,7 @@ pub fn is_voided(was: Private<Answer>, now: Private<Answer>) -> Bool {
 fn is_for_own_lot(db: State, user_id: Str, id: Str, given: Answer) -> Bool {
   saved = db.petitions.get(id) else return false
   saved.lots.any(lot => lot.id == given.lot.id and lot.as_answered() == given.lot)
-    and db.is_owner(user_id, given.lot)
+    and is_owner(db, user_id, given.lot)
     and given.charge == saved.charge_for(given.lot)
 }
 
@@ -145,8 +148,8 @@ pub fn edits_never_sign(before: State, after: State) -> Bool {
   after.petitions.all_changes(before.petitions, (id, was, now) => {
     later = now else return true
     later.lots.all(lot => {
-      if not after.is_signed(id, later, lot) { return true }
-      was is some(earlier) and earlier.lists(lot) and before.is_signed(id, earlier, lot)
+      if not is_signed(after, id, later, lot) { return true }
+      was is some(earlier) and earlier.lists(lot) and is_signed(before, id, earlier, lot)
     })
   })
 }
@@ -213,7 +216,7 @@ pub fn notices_are_true(before: State, after: State, tx: Tx) -> Bool {
     notice = now
       else return is_by_clerk(tx)
         or (is_claim(before, after, tx, id)
-          and saved.lots.any(lot => lot.id == lot_id and before.is_owner(tx.user_id, lot)))
+          and saved.lots.any(lot => lot.id == lot_id and is_owner(before, tx.user_id, lot)))
 
     is_by_clerk(tx)
       and saved.stage is :open
@@ -263,7 +266,7 @@ pub fn is_claim(before: State, after: State, tx: Tx, id: Str) -> Bool {
     and earlier.stage is :open
     and lot.details.email is none
     and before.printed_notices.get((id, lot.id))?.lot.details == lot.details
-    and before.is_owner(tx.user_id, claimed)
+    and is_owner(before, tx.user_id, claimed)
 }
 
 // ## Certificates
@@ -277,7 +280,7 @@ pub fn only_the_longest(before: State, after: State) -> Bool {
     earlier.stage is :open
       and later.lots == earlier.lots
       and later.terms == earlier.terms
-      and before.longest_stretch(id, earlier) == certificate.stretch
+      and longest_stretch(before, id, earlier) == certificate.stretch
   })
 }
 
@@ -285,8 +288,17 @@ pub fn never_short(before: State, after: State) -> Bool {
   after.petitions.all_changes(before.petitions, (id, was, now) => {
     later = now else return true
     :certified(certificate) = later.stage else return true
-    was is some(earlier) and before.is_enough(id, earlier, certificate.stretch)
+    was is some(earlier) and is_enough(before, id, earlier, certificate.stretch)
   })
+}
+
+// Counts the signatures in a stretch for itself, so that it doesn't depend on the search.
+pub fn is_enough(db: State, id: Str, saved: Petition, found: Stretch) -> Bool {
+  if found.to > saved.lots.size { return false }
+  inside = parcels(db, id, saved)[found.from..found.to]
+  whole = inside.sum(parcel => parcel.frontage.units)
+  signed = inside.sum(parcel => if parcel.is_signed { parcel.frontage.units } else { 0 })
+  signed * 10_000 >= whole * saved.terms.required_share.units
 }
 
 pub fn no_disabled_signers(before: State, after: State, tx: Tx) -> Bool {
@@ -294,7 +306,7 @@ pub fn no_disabled_signers(before: State, after: State, tx: Tx) -> Bool {
     later = now else return true
     later.stage is not :certified(_) or later.lots.all(lot => {
       stored = after.answers.get((id, lot.id)) else return true
-      not after.is_signed(id, later, lot) or not is_disabled(tx, stored.owner)
+      not is_signed(after, id, later, lot) or not is_disabled(tx, stored.owner)
     })
   })
 }
@@ -303,7 +315,22 @@ pub fn never_charged_untold(before: State, after: State) -> Bool {
   after.petitions.all_changes(before.petitions, (id, _, now) => {
     later = now else return true
     :certified(certificate) = later.stage else return true
-    before.are_all_told(id, later, certificate.stretch)
+    are_all_told(before, id, later, certificate.stretch)
+  })
+}
+
+// Whether each lot in the stretch has been mailed or answered for, or has a notice on paper for it
+// as it stands, at its charge. This reads the rows for itself, so that it would notice a mistake
+// in `is_unmailed` or `needs_notice`.
+pub fn are_all_told(db: State, id: Str, saved: Petition, found: Stretch) -> Bool {
+  found.to <= saved.lots.size and saved.lots[found.from..found.to].all(lot => {
+    if lot.details.email is not none {
+      db.unmailed.get((id, lot.id)) != lot.revision or has_answered(db, id, lot)
+    } else {
+      db.printed_notices.get((id, lot.id)) is some(notice)
+        and notice.is_on_paper
+        and (notice.lot, notice.charge) == (lot, saved.charge_for(lot))
+    }
   })
 }
 

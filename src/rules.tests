@@ -7,6 +7,7 @@ import ../share/stretch { Stretch }
 import ./amendment { Amendment, Change }
 import ./answer { Choice }
 import ./codes
+import ./disabling { void_answer }
 import ./helpers { lot_at, quarry_terms }
 import ./history
 import ./petition { Certificate, Closure, LotDetails, Petition, Terms }
@@ -443,10 +444,10 @@ test "all that anyone else can do to an answer is to void it, once its account i
   (is_disabled, edited) = (each(true, false), each("voided", "revived", "declined"))
   var (tx, ann_id) = tx_with_ann(is_disabled), before = sample_state()
   force_answer(edit before, ann_id, 0)
-  if edited == "revived" { _ = before.void_answer("quarry", 1, ann_id) }
+  if edited == "revived" { _ = void_answer(edit before, "quarry", 1, ann_id) }
   var after = copy before
   force_answer(edit after, ann_id, 0, if edited == "declined" { :declined } else { :signed })
-  if edited != "revived" { _ = after.void_answer("quarry", 1, ann_id) }
+  if edited != "revived" { _ = void_answer(edit after, "quarry", 1, ann_id) }
   history.record(edit after, tx, "quarry", "Something")
   saved_state.run_rules(before, after, edit tx)
   broken = tx.broken_rule.map(rule => Text("{rule.text()}"))

@@ -4,7 +4,6 @@ import server/members
 import server/private_rows { Private }
 import server/saved_state
 import server/store
-import ../share/stretch { Parcel, Stretch }
 import ./amendment { Amendment }
 import ./answer { Answer }
 import ./petition { email_key, Lot, Petition }
@@ -224,88 +223,4 @@ pub State is saved_state.Stored {
       proved require if rules.revisions_are_past(before) { is_unsigned }
     }
   }
-}
-
-pub fn State.is_owner(self, user_id: Str, lot: Lot) -> Bool {
-  // The rules and the code both call this, so only its claim would notice a mistake in it.
-  claim result == (@accounts.row(user_id) is some(account) and lot.owner_email() == account.email)
-
-  email = lot.owner_email() else return false
-  @accounts.get(user_id)?.email == email
-}
-
-// Whether a lot counts as support. Neighbors may know this much about an answer, and no more.
-pub fn State.is_signed(self, id: Str, saved: Petition, lot: Lot) -> Bool {
-  claim result
-    == (@answers.row((id, lot.id)) is some(stored)
-      and stored.read(private_rows.read_as(stored.owner)) is some(given)
-      and given.choice == :signed
-      and not given.is_void
-      and given.lot == lot.as_answered()
-      and given.charge == saved.charge_for(lot))
-
-  stored = @answers.get((id, lot.id)) else return false
-  given = stored.read(private_rows.read_as(stored.owner)) else return false
-  given.choice is :signed and given.is_current(saved, lot)
-}
-
-// Returns false if this user has no answer for the lot.
-pub fn State.void_answer(edit self, id: Str, lot_id: Int, user_id: Str) -> Bool {
-  stored = @answers.get((id, lot_id)) else return false
-  given = stored.read(private_rows.read_as(user_id)) else return false
-  @answers.put((id, lot_id), Private(user_id, Answer { ..given, is_void: true }))
-  true
-}
-
-// Returns none unless it was printed for the lot and its charge as they are now.
-pub fn State.current_notice(self, id: Str, saved: Petition, lot: Lot) -> PrintedNotice? {
-  notice = try @printed_notices.get((id, lot.id))
-  if notice.lot == lot and notice.charge == saved.charge_for(lot) { notice } else { none }
-}
-
-pub fn State.needs_notice(self, id: Str, saved: Petition, lot: Lot) -> Bool {
-  lot.details.email is none and @current_notice(id, saved, lot)?.is_on_paper != true
-}
-
-// Whether each lot in the stretch has been mailed or answered for, or has a notice on paper for it
-// as it stands, at its charge. This reads the rows for itself, so that it would notice a mistake
-// above.
-pub fn State.are_all_told(self, id: Str, saved: Petition, found: Stretch) -> Bool {
-  found.to <= saved.lots.size and saved.lots[found.from..found.to].all(lot => {
-    if lot.details.email is not none {
-      @unmailed.get((id, lot.id)) != lot.revision or has_answered(self, id, lot)
-    } else {
-      @printed_notices.get((id, lot.id)) is some(notice)
-        and notice.is_on_paper
-        and (notice.lot, notice.charge) == (lot, saved.charge_for(lot))
-    }
-  })
-}
-
-pub fn State.parcels(self, id: Str, saved: Petition) -> List<Parcel> {
-  claim result.size == saved.lots.size
-  claim every i, lot in saved.lots {
-    result[i].frontage == lot.details.frontage and result[i].is_signed == @is_signed(id, saved, lot)
-  }
-
-  saved.lots.map(lot => Parcel {
-    frontage: lot.details.frontage,
-    is_signed: @is_signed(id, saved, lot),
-  })
-}
-
-pub fn State.longest_stretch(self, id: Str, saved: Petition) -> Stretch? {
-  claim result == stretch.longest(@parcels(id, saved), saved.terms.required_share)
-  claim if result is some(found) { @is_enough(id, saved, found) }
-
-  stretch.longest(@parcels(id, saved), saved.terms.required_share)
-}
-
-// Counts the signatures in a stretch for itself, so that it doesn't depend on the search.
-pub fn State.is_enough(self, id: Str, saved: Petition, found: Stretch) -> Bool {
-  if found.to > saved.lots.size { return false }
-  parcels = @parcels(id, saved)[found.from..found.to]
-  whole = parcels.sum(parcel => parcel.frontage.units)
-  signed = parcels.sum(parcel => if parcel.is_signed { parcel.frontage.units } else { 0 })
-  signed * 10_000 >= whole * saved.terms.required_share.units
 }
