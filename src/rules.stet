@@ -1,4 +1,5 @@
-// What each rule in `State.rules` means. Each function says whether one change keeps its rule.
+// What each rule in `State.rules` means, under the same headings and in the same order. Each
+// function says whether one change keeps its rule.
 import server/private_rows { Private }
 import server/saved_state { Tx }
 import ../share/stretch { Stretch }
@@ -70,16 +71,6 @@ fn repeats(saved: Petition) -> Int {
   saved.lots.size - Set.of(saved.lots.map(lot => address_key(lot.details.address))).size
 }
 
-// So two looks at a petition that find the same revision have found the same lots and terms, which
-// is how a clerk is known to have seen what they open, certify or close.
-pub fn changed_petitions_are_revised(before: State, after: State) -> Bool {
-  after.petitions.all_changes(before.petitions, (_, was, now) => {
-    (some(earlier), some(later)) = (was, now) else return true
-    is_same = later.lots == earlier.lots and later.terms == earlier.terms
-    later.revision > earlier.revision or (is_same and later.revision == earlier.revision)
-  })
-}
-
 // This is why a signature that has lapsed can't come back.
 pub fn changed_lots_are_revised(before: State, after: State) -> Bool {
   after.petitions.all_changes(before.petitions, (_, was, now) => {
@@ -88,6 +79,16 @@ pub fn changed_lots_are_revised(before: State, after: State) -> Bool {
     later.revision >= earlier.revision and later.lots.all(lot => {
       earlier.revision < lot.revision <= later.revision or (is_same_cost and earlier.lists(lot))
     })
+  })
+}
+
+// So two looks at a petition that find the same revision have found the same lots and terms, which
+// is how a clerk is known to have seen what they open, certify or close.
+pub fn changed_petitions_are_revised(before: State, after: State) -> Bool {
+  after.petitions.all_changes(before.petitions, (_, was, now) => {
+    (some(earlier), some(later)) = (was, now) else return true
+    is_same = later.lots == earlier.lots and later.terms == earlier.terms
+    later.revision > earlier.revision or (is_same and later.revision == earlier.revision)
   })
 }
 
@@ -120,6 +121,14 @@ pub fn only_own_lots(before: State, after: State, tx: Tx) -> Bool {
   })
 }
 
+// The answer also has to be for the lot and the charge as they really are.
+fn is_for_own_lot(db: State, user_id: Str, id: Str, given: Answer) -> Bool {
+  saved = db.petitions.get(id) else return false
+  saved.lots.any(lot => lot.id == given.lot.id and lot.as_answered() == given.lot)
+    and is_owner(db, user_id, given.lot)
+    and given.charge == saved.charge_for(given.lot)
+}
+
 pub fn only_disabled_are_voided(before: State, after: State, tx: Tx) -> Bool {
   after.answers.all_changes(before.answers, (_, was, now) => {
     (some(earlier), some(later)) = (was, now) else return true
@@ -133,12 +142,10 @@ pub fn is_voided(was: Private<Answer>, now: Private<Answer>) -> Bool {
   later == Answer { ..earlier, is_void: true }
 }
 
-// The answer also has to be for the lot and the charge as they really are.
-fn is_for_own_lot(db: State, user_id: Str, id: Str, given: Answer) -> Bool {
-  saved = db.petitions.get(id) else return false
-  saved.lots.any(lot => lot.id == given.lot.id and lot.as_answered() == given.lot)
-    and is_owner(db, user_id, given.lot)
-    and given.charge == saved.charge_for(given.lot)
+pub fn only_while_open(before: State, after: State) -> Bool {
+  after.answers.all_changes(before.answers, ((id, _), _, _) => {
+    before.petitions.get(id)?.stage == :open and after.petitions.get(id)?.stage == :open
+  })
 }
 
 // Whatever a clerk does to a petition, a lot that wasn't signed doesn't become signed, and nor does
@@ -174,12 +181,6 @@ pub spec fn revisions_are_past(db: State) -> Bool {
 
 pub proof fn revisions_start_past() { claim revisions_are_past(State {}) }
 
-pub fn only_while_open(before: State, after: State) -> Bool {
-  after.answers.all_changes(before.answers, ((id, _), _, _) => {
-    before.petitions.get(id)?.stage == :open and after.petitions.get(id)?.stage == :open
-  })
-}
-
 // ## Mail
 
 // An owner has to be told when the petition opens, and whenever their lot needs a new answer. One
@@ -208,7 +209,7 @@ fn has_unmailed_row(db: State, id: Str, lot_id: Int) -> Bool {
   saved.lots.any(lot => lot.id == lot_id and lot.revision == revision)
 }
 
-// ## Notices by post
+// ## Notices by post, and claims
 
 pub fn notices_are_true(before: State, after: State, tx: Tx) -> Bool {
   after.printed_notices.all_changes(before.printed_notices, ((id, lot_id), _, now) => {
@@ -271,19 +272,6 @@ pub fn is_claim(before: State, after: State, tx: Tx, id: Str) -> Bool {
 
 // ## Certificates
 
-// The change that certifies a petition changes nothing else about it.
-pub fn only_the_longest(before: State, after: State) -> Bool {
-  after.petitions.all_changes(before.petitions, (id, was, now) => {
-    later = now else return true
-    :certified(certificate) = later.stage else return true
-    earlier = was else return false
-    earlier.stage is :open
-      and later.lots == earlier.lots
-      and later.terms == earlier.terms
-      and longest_stretch(before, id, earlier) == certificate.stretch
-  })
-}
-
 pub fn never_short(before: State, after: State) -> Bool {
   after.petitions.all_changes(before.petitions, (id, was, now) => {
     later = now else return true
@@ -299,6 +287,19 @@ pub fn is_enough(db: State, id: Str, saved: Petition, found: Stretch) -> Bool {
   whole = inside.sum(parcel => parcel.frontage.units)
   signed = inside.sum(parcel => if parcel.is_signed { parcel.frontage.units } else { 0 })
   signed * 10_000 >= whole * saved.terms.required_share.units
+}
+
+// The change that certifies a petition changes nothing else about it.
+pub fn only_the_longest(before: State, after: State) -> Bool {
+  after.petitions.all_changes(before.petitions, (id, was, now) => {
+    later = now else return true
+    :certified(certificate) = later.stage else return true
+    earlier = was else return false
+    earlier.stage is :open
+      and later.lots == earlier.lots
+      and later.terms == earlier.terms
+      and longest_stretch(before, id, earlier) == certificate.stretch
+  })
 }
 
 pub fn no_disabled_signers(before: State, after: State, tx: Tx) -> Bool {

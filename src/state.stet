@@ -10,7 +10,6 @@ import ./petition { email_key, Lot, Petition }
 import ./printed_notice { NoticeIndexes, PrintedNotice }
 import ./roles { Role }
 import ./rules
-import ./unmailed { has_answered }
 
 // A form shows the message that follows each `where`.
 pub type UserName = Text
@@ -92,7 +91,9 @@ pub State is saved_state.Stored {
   keeps_jobs = true
   staff_role = Role.clerk.rank()  // The lowest rank for an export that takes `Staff`.
 
-  // This runs after every change, and nothing is saved if a rule is broken.
+  // This runs after every change, and nothing is saved if a rule is broken. For a rule that's
+  // listed with `keeps_rule`, it's also proved that no mutation can break it. That proof needs its
+  // two lines to be in this function itself, and not in one that it calls.
   fn rules(before: State, after: State, edit tx: saved_state.Tx) {
     // A new table won't compile until it's listed here, as a reminder to give it a rule.
     State {
@@ -106,114 +107,81 @@ pub State is saved_state.Stored {
       has_marked_older_mail: _,
     } = after
 
-    has_real_emails = rules.emails_are_real(before, after, tx)
-    tx.guard_rule("an account has the address that it signs in with", has_real_emails)
+    // ## Accounts
+
+    tx.guard_rule(
+      "an account has the address that it signs in with",
+      rules.emails_are_real(before, after, tx),
+    )
+
+    kept_only_own_name = tx.keeps_rule(
+      "only a clerk can set someone else's name",
+      rules.only_own_name(before, after, tx),
+    )
+    proved require kept_only_own_name
+
+    // ## Petitions
+
+    kept_only_clerks = tx.keeps_rule(
+      "only a clerk can change a petition, except by a claim",
+      rules.only_clerks(before, after, tx),
+    )
+    proved require kept_only_clerks
+
+    kept_never_hidden = tx.keeps_rule(
+      "a petition that has been opened is never deleted or hidden",
+      rules.never_hidden(before, after),
+    )
+    proved require kept_never_hidden
+
+    kept_share_and_road_stay = tx.keeps_rule(
+      "the share and the road's name are locked at opening",
+      rules.share_and_road_stay(before, after),
+    )
+    proved require kept_share_and_road_stay
+
+    kept_final_is_final = tx.keeps_rule(
+      "a certified or closed petition never changes",
+      rules.final_is_final(before, after),
+    )
+    proved require kept_final_is_final
+
     tx.guard_rule("no lot is listed twice", rules.no_repeated_lots(before, after))
-    has_able_signers = rules.no_disabled_signers(before, after, tx)
-    tx.guard_rule("a disabled account's signature is never certified", has_able_signers)
-    is_rightly_void = rules.only_disabled_are_voided(before, after, tx)
-    tx.guard_rule("only a disabled account's signature is voided", is_rightly_void)
 
-    // The rest are checked in the same way, and it's also proved that no mutation can break them.
-    is_own_name = rules.only_own_name(before, after, tx)
-    kept_names = tx.keeps_rule("only a clerk can set someone else's name", is_own_name)
-    proved require kept_names
+    kept_changed_lots_are_revised = tx.keeps_rule(
+      "a lot whose charge or details change gets a new revision",
+      rules.changed_lots_are_revised(before, after),
+    )
+    proved require kept_changed_lots_are_revised
 
-    is_by_clerk = rules.only_clerks(before, after, tx)
-    kept_clerks =
-      tx.keeps_rule("only a clerk can change a petition, except by a claim", is_by_clerk)
-    proved require kept_clerks
+    kept_changed_petitions_are_revised = tx.keeps_rule(
+      "a petition whose lots or terms change gets a new revision",
+      rules.changed_petitions_are_revised(before, after),
+    )
+    proved require kept_changed_petitions_are_revised
 
-    is_shown = rules.never_hidden(before, after)
-    kept_shown =
-      tx.keeps_rule("a petition that has been opened is never deleted or hidden", is_shown)
-    proved require kept_shown
+    kept_clerks_gain_no_lots = tx.keeps_rule(
+      "no clerk gives themselves a lot in an open petition",
+      rules.clerks_gain_no_lots(before, after, tx),
+    )
+    proved require kept_clerks_gain_no_lots
 
-    is_locked = rules.share_and_road_stay(before, after)
-    kept_locked = tx.keeps_rule("the share and the road's name are locked at opening", is_locked)
-    proved require kept_locked
+    // ## Answers
 
-    is_revised = rules.changed_lots_are_revised(before, after)
-    kept_revised =
-      tx.keeps_rule("a lot whose charge or details change gets a new revision", is_revised)
-    proved require kept_revised
+    kept_only_own_lots =
+      tx.keeps_rule("owners answer only for their own lots", rules.only_own_lots(before, after, tx))
+    proved require kept_only_own_lots
 
-    is_new = rules.changed_petitions_are_revised(before, after)
-    kept_new = tx.keeps_rule("a petition whose lots or terms change gets a new revision", is_new)
-    proved require kept_new
+    tx.guard_rule(
+      "only a disabled account's signature is voided",
+      rules.only_disabled_are_voided(before, after, tx),
+    )
 
-    gains_none = rules.clerks_gain_no_lots(before, after, tx)
-    kept_apart = tx.keeps_rule("no clerk gives themselves a lot in an open petition", gains_none)
-    proved require kept_apart
-
-    is_by_owner = rules.only_own_lots(before, after, tx)
-    kept_owners = tx.keeps_rule("owners answer only for their own lots", is_by_owner)
-    proved require kept_owners
-
-    is_in_time = rules.only_while_open(before, after)
-    kept_in_time = tx.keeps_rule("owners answer only while the petition is open", is_in_time)
-    proved require kept_in_time
-
-    is_enough = rules.never_short(before, after)
-    kept_enough = tx.keeps_rule("a stretch that's short is never certified", is_enough)
-    proved require kept_enough
-
-    is_longest = rules.only_the_longest(before, after)
-    kept_longest = tx.keeps_rule("only the longest stretch that qualifies is certified", is_longest)
-    proved require kept_longest
-
-    is_once = rules.never_charged_twice(before, after)
-    kept_once = tx.keeps_rule("no certification charges a lot twice for the same road", is_once)
-    proved require kept_once
-
-    is_one_side = rules.never_across_paving(before, after)
-    kept_side = tx.keeps_rule("no certified stretch skips an earlier one", is_one_side)
-    proved require kept_side
-
-    is_told = rules.never_charged_untold(before, after)
-    kept_told = tx.keeps_rule("no lot is charged until it has been sent mail or a notice", is_told)
-    proved require kept_told
-
-    is_marked = rules.asked_lots_start_unmailed(before, after, tx)
-    kept_marked = tx.keeps_rule("a lot's mail starts out as not sent", is_marked)
-    proved require kept_marked
-
-    is_still_marked = rules.unmailed_rows_stay(before, after, tx)
-    kept_marks = tx.keeps_rule("no caller can pass a lot's mail off as sent", is_still_marked)
-    proved require kept_marks
-
-    is_final = rules.final_is_final(before, after)
-    kept_final = tx.keeps_rule("a certified or closed petition never changes", is_final)
-    proved require kept_final
-
-    is_recorded = rules.all_recorded(before, after)
-    kept_recorded = tx.keeps_rule("every change to an open petition is recorded", is_recorded)
-    proved require kept_recorded
-
-    kept_history =
-      tx.keeps_rule("the history is never rewritten", rules.history_stays(before, after))
-    proved require kept_history
-
-    is_listed = rules.all_edits_listed(before, after, tx)
-    kept_listed = tx.keeps_rule("every edit since opening is listed for owners", is_listed)
-    proved require kept_listed
-
-    is_list_kept = rules.amendments_stay(before, after)
-    kept_list = tx.keeps_rule("the list of edits is never rewritten", is_list_kept)
-    proved require kept_list
-
-    is_true_notice = rules.notices_are_true(before, after, tx)
-    kept_notices =
-      tx.keeps_rule("a notice is printed by a clerk, for a lot as it stands", is_true_notice)
-    proved require kept_notices
-
-    is_confirmed = rules.notices_start_unconfirmed(before, after)
-    kept_confirmed = tx.keeps_rule("a notice doesn't count until it's confirmed", is_confirmed)
-    proved require kept_confirmed
-
-    is_cancelled = rules.changed_lots_lose_codes(before, after)
-    kept_cancelled = tx.keeps_rule("no code outlasts a change to its lot", is_cancelled)
-    proved require kept_cancelled
+    kept_only_while_open = tx.keeps_rule(
+      "owners answer only while the petition is open",
+      rules.only_while_open(before, after),
+    )
+    proved require kept_only_while_open
 
     // This one's proof rests on a fact about all the rows, which every change is proved to keep.
     is_unsigned = rules.edits_never_sign(before, after)
@@ -222,5 +190,98 @@ pub State is saved_state.Stored {
       proved require if rules.revisions_are_past(before) { rules.revisions_are_past(after) }
       proved require if rules.revisions_are_past(before) { is_unsigned }
     }
+
+    // ## Mail
+
+    kept_asked_lots_start_unmailed = tx.keeps_rule(
+      "a lot's mail starts out as not sent",
+      rules.asked_lots_start_unmailed(before, after, tx),
+    )
+    proved require kept_asked_lots_start_unmailed
+
+    kept_unmailed_rows_stay = tx.keeps_rule(
+      "no caller can pass a lot's mail off as sent",
+      rules.unmailed_rows_stay(before, after, tx),
+    )
+    proved require kept_unmailed_rows_stay
+
+    // ## Notices by post, and claims
+
+    kept_notices_are_true = tx.keeps_rule(
+      "a notice is printed by a clerk, for a lot as it stands",
+      rules.notices_are_true(before, after, tx),
+    )
+    proved require kept_notices_are_true
+
+    kept_notices_start_unconfirmed = tx.keeps_rule(
+      "a notice doesn't count until it's confirmed",
+      rules.notices_start_unconfirmed(before, after),
+    )
+    proved require kept_notices_start_unconfirmed
+
+    kept_changed_lots_lose_codes = tx.keeps_rule(
+      "no code outlasts a change to its lot",
+      rules.changed_lots_lose_codes(before, after),
+    )
+    proved require kept_changed_lots_lose_codes
+
+    // ## Certificates
+
+    kept_never_short =
+      tx.keeps_rule("a stretch that's short is never certified", rules.never_short(before, after))
+    proved require kept_never_short
+
+    kept_only_the_longest = tx.keeps_rule(
+      "only the longest stretch that qualifies is certified",
+      rules.only_the_longest(before, after),
+    )
+    proved require kept_only_the_longest
+
+    tx.guard_rule(
+      "a disabled account's signature is never certified",
+      rules.no_disabled_signers(before, after, tx),
+    )
+
+    kept_never_charged_untold = tx.keeps_rule(
+      "no lot is charged until it has been sent mail or a notice",
+      rules.never_charged_untold(before, after),
+    )
+    proved require kept_never_charged_untold
+
+    kept_never_charged_twice = tx.keeps_rule(
+      "no certification charges a lot twice for the same road",
+      rules.never_charged_twice(before, after),
+    )
+    proved require kept_never_charged_twice
+
+    kept_never_across_paving = tx.keeps_rule(
+      "no certified stretch skips an earlier one",
+      rules.never_across_paving(before, after),
+    )
+    proved require kept_never_across_paving
+
+    // ## History
+
+    kept_all_recorded = tx.keeps_rule(
+      "every change to an open petition is recorded",
+      rules.all_recorded(before, after),
+    )
+    proved require kept_all_recorded
+
+    kept_history_stays =
+      tx.keeps_rule("the history is never rewritten", rules.history_stays(before, after))
+    proved require kept_history_stays
+
+    // ## Changes since opening
+
+    kept_all_edits_listed = tx.keeps_rule(
+      "every edit since opening is listed for owners",
+      rules.all_edits_listed(before, after, tx),
+    )
+    proved require kept_all_edits_listed
+
+    kept_amendments_stay =
+      tx.keeps_rule("the list of edits is never rewritten", rules.amendments_stay(before, after))
+    proved require kept_amendments_stay
   }
 }
