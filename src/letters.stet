@@ -1,5 +1,5 @@
-// The letters that a clerk prints for lots with no email address. Each export's `id` is the
-// petition's.
+// The letters that a clerk prints for lots with no email address: a notice while the petition is
+// open, and its result afterward. Each export's `id` is the petition's.
 import calls
 import server/backend { After, Staff, Tx, User }
 import ../share/measures { dollars, Frontage, Usd }
@@ -8,8 +8,10 @@ import ./codes
 import ./history
 import ./mail_settings
 import ./petition { Lot, max_lots, Petition, Stage, Terms }
-import ./printed_notice { current_notice, needs_notice, PrintedNotice }
+import ./printed_notice { counted_notice, current_notice, needs_notice, PrintedNotice }
 import ./state { State }
+
+// ## Which lots need a notice
 
 // A lot needs a notice unless it has a `printed_at`.
 pub data NoticeStatus { lot_id: Int, printed_at: Moment? }
@@ -18,12 +20,12 @@ pub data NoticeStatus { lot_id: Int, printed_at: Moment? }
 export query statuses(clerk: Staff, db: State, id: Text) -> List<NoticeStatus> {
   saved = access.petition(db, User.of_staff(clerk), id)
   if saved.stage is not :open { return [] }
-  saved.lots.filter(lot => lot.details.email is none).map(lot => {
-    notice = current_notice(db, id, saved, lot)
-    printed_at = if notice?.is_on_paper == true { notice?.at } else { none }
-    NoticeStatus { lot_id: lot.id, printed_at }
-  })
+  saved.lots
+    .filter(lot => lot.details.email is none)
+    .map(lot => NoticeStatus { lot_id: lot.id, printed_at: counted_notice(db, id, saved, lot)?.at })
 }
+
+// ## Printing notices
 
 // `lot` is the lot's street address.
 pub data Addressee { owner: Text, lot: Text, postal_address: Text? }
@@ -62,7 +64,7 @@ Printing is backend.Change {
     saved = open_petition(db, clerk, @id)
     chosen = chosen_lots(db, @id, saved, @which)
     letters = issue(edit db, @id, saved, chosen, @new_codes, tx.now)
-    history.record(edit db, tx, @id, describe(letters))
+    history.record(edit db, tx, @id, describe_printing(letters))
     NoticeBatch { terms: saved.terms, site_url: @site_url, at: tx.now, letters }
   }
 }
@@ -155,10 +157,12 @@ fn chosen_lots(db: State, id: Str, saved: Petition, which: Selection) -> List<Lo
   fail calls.invalid("Nothing was printed. {why}")
 }
 
-fn describe(letters: [NoticeLetter]) -> Text {
+fn describe_printing(letters: [NoticeLetter]) -> Text {
   lots: List<Text> = letters.map(letter => "{letter.to.lot} ({dollars(letter.charge)})")
   "Printed {letters.size.with_noun("notice", "notices")}: {lots.join("; ")}"
 }
+
+// ## Confirming that they're on paper
 
 // A notice on the clerk's screen. Its code tells it from any other printing for that lot.
 pub data ShownNotice { lot_id: Int, code: Text }
@@ -182,33 +186,60 @@ export mutation confirm_notices(
   }
 
   saved = open_petition(db, clerk, id)
-  posted_to = saved.lots.filter(lot => lot.details.email is none)
-  current = posted_to.filter_map(lot => current_notice(db, id, saved, lot)).filter(notice => {
-    shown.any(seen => seen.lot_id == notice.lot.id and codes.hash(seen.code) == notice.code_hash)
-  })
-
+  current = still_current(db, id, saved, shown)
   unconfirmed = current.filter(notice => not notice.is_on_paper)
   if not unconfirmed.is_empty() {
-    for notice in unconfirmed {
-      invariant only_noticed(old db, db, id, saved, posted_to)
-
-      db.printed_notices.put((id, notice.lot.id), PrintedNotice { ..notice, is_on_paper: true })
-    }
-
-    addresses = unconfirmed.map(notice => Text(notice.lot.details.address))
-    count = unconfirmed.size.with_noun("notice is", "notices are")
-    history.record(edit db, tx, id, "Confirmed that {count} on paper: {addresses.join("; ")}")
+    put_on_paper(edit db, id, unconfirmed)
+    history.record(edit db, tx, id, describe_confirming(unconfirmed))
   }
 
-  shown
-    .filter(seen => not current.any(notice => notice.lot.id == seen.lot_id))
-    .map(seen => Outdated {
-      lot_id: seen.lot_id,
-      needs_notice: saved.lots.any(
-        lot => lot.id == seen.lot_id and needs_notice(db, id, saved, lot)
-      ),
-    })
+  outdated(db, id, saved, shown, current)
 }
+
+// Returns the saved notices that have these codes, and are for their lots as they stand.
+fn still_current(db: State, id: Str, saved: Petition, shown: [ShownNotice]) -> List<PrintedNotice> {
+  posted_to = saved.lots.filter(lot => lot.details.email is none)
+  posted_to.filter_map(lot => current_notice(db, id, saved, lot)).filter(notice => {
+    shown.any(seen => seen.lot_id == notice.lot.id and codes.hash(seen.code) == notice.code_hash)
+  })
+}
+
+fn put_on_paper(edit db: State, id: Str, notices: [PrintedNotice]) {
+  claim identical(db, State { ..old db, printed_notices: db.printed_notices })
+  claim every key: (Text, Int) {
+    identical(db.printed_notices.row(key), (old db).printed_notices.row(key))
+      or any notice in notices {
+        key == (id, notice.lot.id)
+          and db.printed_notices.row(key) == PrintedNotice { ..notice, is_on_paper: true }
+      }
+  }
+
+  for notice in notices {
+    db.printed_notices.put((id, notice.lot.id), PrintedNotice { ..notice, is_on_paper: true })
+  }
+}
+
+fn describe_confirming(notices: [PrintedNotice]) -> Text {
+  addresses = notices.map(notice => Text(notice.lot.details.address))
+  count = notices.size.with_noun("notice is", "notices are")
+  "Confirmed that {count} on paper: {addresses.join("; ")}"
+}
+
+fn outdated(
+  db: State,
+  id: Str,
+  saved: Petition,
+  shown: [ShownNotice],
+  current: [PrintedNotice],
+) -> List<Outdated> {
+  left_out = shown.filter(seen => not current.any(notice => notice.lot.id == seen.lot_id))
+  left_out.map(seen => Outdated {
+    lot_id: seen.lot_id,
+    needs_notice: saved.lots.any(lot => lot.id == seen.lot_id and needs_notice(db, id, saved, lot)),
+  })
+}
+
+// ## Result letters
 
 // `charge` is none if the lot isn't charged.
 pub data ResultLetter { to: Addressee, charge: Usd? }

@@ -29,6 +29,12 @@ pub fn current_notice(db: State, id: Str, saved: Petition, lot: Lot) -> PrintedN
   if notice.lot == lot and notice.charge == saved.charge_for(lot) { notice } else { none }
 }
 
+// Returns none unless the lot has a current notice that a clerk has confirmed.
+pub fn counted_notice(db: State, id: Str, saved: Petition, lot: Lot) -> PrintedNotice? {
+  notice = try current_notice(db, id, saved, lot)
+  if notice.is_on_paper { notice } else { none }
+}
+
 pub fn needs_notice(db: State, id: Str, saved: Petition, lot: Lot) -> Bool {
-  lot.details.email is none and current_notice(db, id, saved, lot)?.is_on_paper != true
+  lot.details.email is none and counted_notice(db, id, saved, lot) is none
 }
