@@ -44,6 +44,11 @@ pub fn add_for_change(
   later: Petition,
   clerk: Str,
 ) {
+  // Opening a petition makes all of its lots unmailed.
+  claim if earlier.stage is :draft and later.stage is :open {
+    unmailed.only_added_rows(old db, db, id, later.lots)
+  }
+
   has_new_note = later.terms.description != earlier.terms.description
   asked = later.lots.filter(lot => later.stage != earlier.stage or lot.revision > earlier.revision)
   if later.stage is :open { unmailed.mark(edit db, id, asked) }

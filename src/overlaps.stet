@@ -11,7 +11,7 @@ import ./state { State }
 // A lot that another petition has is refused before the edit, so the clerk hears that first,
 // whatever else the edit would refuse. The sides are compared after it, since they depend on all
 // the lots that the petition ends up with, and a correction may replace its only lot on one side.
-pub inline fn list_lots(
+pub fn list_lots(
   db: State,
   id: Str,
   edit saved: Petition,

@@ -36,7 +36,7 @@ pub fn mark(edit db: State, id: Str, lots: [Lot]) {
 }
 
 // Whether each of these lots that has an email address has its row, and nothing else has changed.
-spec fn only_added_rows(before: State, after: State, id: Str, lots: [Lot]) -> Bool {
+pub spec fn only_added_rows(before: State, after: State, id: Str, lots: [Lot]) -> Bool {
   identical(after, State { ..before, unmailed: after.unmailed })
     and (every lot in lots {
       lot.details.email is none or has_row_from(after, id, lots, lot.id)
