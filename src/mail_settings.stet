@@ -1,13 +1,13 @@
-// Reads the settings for sending mail:
+// Reads the settings for sending mail, and the site's address:
 // - SMTP: the mail relay's HOST:PORT. It has to offer TLS, unless it needs no login and has a local
 //   address, such as 10.0.0.5 or mail.internal. To print each mail instead, on your own machine,
 //   set it to log. `stet run` does that by itself if none of these is set.
 // - SMTP_LOGIN: user:password@HOST, if the relay needs a login.
 // - MAIL_FROM: the sender's address.
-// - SITE_URL: where links lead, if a mail has any, such as https://app.example.com. To use it in
-//   place of HOSTS as well, pass it as `public_url` in `http.Config`.
+// - SITE_URL: the address that mail links to and notices give, such as https://paving.example.gov.
+//   Without it, no notice is printed and no mail is sent, except in a trial on your own machine.
 //
-// To have the server refuse to start without them, call `mailer` in main too.
+// The server starts without them, but owners can't join, and their mail waits in the queue.
 import error
 import settings
 import smtp

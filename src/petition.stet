@@ -208,7 +208,8 @@ fn Petition.check_unlisted(self, address: Str, lot_id: Int) {
   }
 }
 
-// Addresses that differ only in case, spacing or characters that can't be seen are the same lot.
+// Addresses are the same lot if they differ only in case, in characters that can't be seen, or in
+// the spaces at either end or in a gap. A gap itself counts, so "12A Oak" isn't "12 A Oak".
 pub fn address_key(address: Str) -> Text {
   var visible = ""
   for char in address.chars {

@@ -1,4 +1,4 @@
-// Takes a petition through generated steps, and compares the server with a plain model after each.
+// Takes a petition through generated steps, and compares the whole server with a plain model.
 // Everyone keeps what their screens have offered, and sends it again once it's out of date.
 import calls { CallError, Seen }
 import email { Email }
@@ -13,6 +13,7 @@ import ./helpers {
   expect_refused, joined, lot_at, needing, new_clerk, open_draft, quarry_lots, quiet, remove_lot,
   set_disabled, signed_in, standings,
 }
+import ./history
 import ./letters { NoticeBatch, Selection }
 import ./lots
 import ./main { play }
