@@ -1,4 +1,4 @@
-// Every helper that more than one file of tests uses, apart from `play`, which is in main.tests.
+// Every helper that several files of tests use, apart from those in main.tests that start a scene.
 import calls { Edit, Seen }
 import email { Email }
 import test_tabs { BrowserTab }
@@ -14,7 +14,7 @@ import ./certifying { Proposal }
 import ./claiming
 import ./letters { NoticeBatch, NoticeLetter, Outdated, Selection, ShownNotice }
 import ./lots
-import ./main { play }
+import ./main { play_with }
 import ./people
 import ./petition { LotDetails, Terms }
 import ./petitions { Progress }
@@ -365,7 +365,7 @@ pub fn play_on_older_data(which: OlderData, scene: fn()) {
 
   paths: List<Text> = store.map(((name, _)) => "data/{name}")
   files = List.filled_by(store.size, i => (paths[i][..], store[i].1[..]))
-  play(files: files, autostart: false, () => {
+  play_with(files: files, autostart: false, () => {
     if has_waiting_mail { set_peer("smtp", :status(550)) }
     start([])
     if has_waiting_mail {

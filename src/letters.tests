@@ -8,7 +8,7 @@ import ./helpers {
   postal_road, quiet, remove_lot, returning, set_cost, set_postal_address, signed_in, terms_for,
 }
 import ./lots
-import ./main { play, play_without_mail }
+import ./main { play, play_with }
 import ./people
 import ./petition { LotDetails }
 import ./roads
@@ -435,7 +435,7 @@ fn unsigned_birch_road(clerk: TestClient) -> Text {
 test "a public server prints no notice until SITE_URL is set" with scenarios {
   host = each("HOST=0.0.0.0", "HOST=127.0.0.1")  // A proxy can make the second public.
   public: [Str] = [host, "HOSTS=paving.example", "STET_BEHIND_PROXY=none"]
-  play_without_mail(public, () => {
+  play_with(has_mail: false, more_settings: public, () => {
     admin = signed_in("admin")
     id = unsigned_birch_road(admin)
     expect post_notices(admin, id) fails e and e.message.contains("SITE_URL")
@@ -452,7 +452,7 @@ test "a public server prints no notice until SITE_URL is set" with scenarios {
 }
 
 test "notices are printed with no settings on one's own machine" with scenarios {
-  play_without_mail([], () => {
+  play_with(has_mail: false, () => {
     admin = signed_in("admin")
     batch = admin.send(Server.letters.print_notices(unsigned_birch_road(admin), :needed))
     expect batch.site_url == "http://127.0.0.1:8090"
