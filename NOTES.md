@@ -64,13 +64,13 @@ The stretch:
 
 - It runs on past its last supporter if there's frontage to spare. One signed lot qualifies by itself.
 - Of two equally long stretches, the one with more signed frontage wins, and then the one nearer the start of the list.
-- Frontage, cost and share have two decimals, so two thirds is entered as 66.66 or 66.67. Half a cent is rounded up.
+- Frontage, cost and share have two decimals, so two thirds is entered as 66.66 or 66.67. Half a cent is rounded up, and a share that's shown is rounded down.
 
 Lots:
 
 - A petition lists up to 300 lots, in one row. A clerk with lots on both sides of the road lists them in the order that they're passed.
 - Two lots are the same if their road's names and their addresses differ only in case, invisible characters, spaces at either end, or the number or kind of spaces in a gap. Whether there's a gap does matter, so `12  a  OAK` is `12 A Oak`, but `12A Oak` is another lot.
-- A lot with several owners is answered for by whoever has its one email address. If that only changes in case, it's still the same owner's, and they're just asked to answer again. An owner with several lots answers for each separately, and a clerk who owns one answers as anyone does.
+- A lot with no email address can't be signed for until it's claimed. A lot with several owners is answered for by whoever has its one email address. If that only changes in case, it's still the same owner's, and they're just asked to answer again. An owner with several lots answers for each separately, and a clerk who owns one answers as anyone does.
 - A postal address is one line of up to 200 characters, with a letter of any alphabet. A letter goes to that address, or else to the lot on its road.
 - Pasted lots are added together or not at all, one to a line. A line above them is taken for a heading if its third column has "mail", its fourth begins with "frontage", and it has no digit or @. If the first line that isn't blank can't be read, the refusal adds that it should be left out if it's a heading.
 - A pasted value with a comma needs quotation marks, unless tabs separate the columns. Spaces around a quoted value are ignored, and so are empty cells after the fifth. A quotation mark is an ordinary character in a value that doesn't begin with one, and any kind of space beside one is read as a plain space.
@@ -80,7 +80,7 @@ Petitions:
 - A draft can be deleted, and can't be opened until it has a lot. An open petition ends when a clerk certifies it, or closes it with a reason.
 - While it's open, a clerk can add, correct, move and remove lots, and change the cost or the note. A move or a new note lapses nothing. A decline or a withdrawal that lapses goes back to "no answer".
 - "Changes since opening" is oldest first, and gives each clerk's name as it was then. It has the address, owner and frontage of a lot that's added or removed, the old and new places of one that has really moved, and the old and new values of an address, owner, frontage or cost. Of an email address, a postal address or the note, it only says that it changed.
-- The certificate's CSV is meant for a spreadsheet, and begins with a byte-order mark. A name or an address gets a ' before it if a spreadsheet would run it as a formula, or would change it, as it would `0012-0034` or `123456789012`. `12` and `12A Oak` get none.
+- The certificate never shows who declined, even to a clerk. Its CSV is meant for a spreadsheet, and begins with a byte-order mark. A name or an address gets a ' before it if a spreadsheet would run it as a formula, or would change it, as it would `0012-0034` or `123456789012`. `12` and `12A Oak` get none.
 - "Draft the rest" is offered on a certified or closed petition that has a lot it didn't charge. Any other request is refused with the reason. Each press makes one draft, or two, with the old terms and the lots' details and order, even for lots that another petition has opened or charged since. The clerk is taken to the draft, or shown a link to each.
 
 Mail and letters:
